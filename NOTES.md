@@ -1,0 +1,18 @@
+# Notes
+
+## Open questions about the spec
+- **Should a permitted phrase excuse text that is spaced differently?** Spacing is ignored in both
+  lists alike, so permitting "therapist" also excuses "the rapist".
+- **What if a phrase is on both lists?** The permitted one covers the whole occurrence, so it's
+  excused.
+
+## Rules that must always hold
+1. No blocked phrase reaches the wall unreviewed: every occurrence is found, even one that overlaps
+   another or lies inside it.
+2. An occurrence is excused only when one permitted phrase covers all of it. Touching it, covering
+   a part of it, or appearing elsewhere in the message is not enough.
+3. Staff aren't sent innocent text: every span holds a blocked phrase that nothing excuses.
+4. Changing a message's case or spacing doesn't hide a phrase.
+5. A span points at what the visitor typed, and never cuts a character in two.
+6. Nothing that a visitor types can crash or stall the kiosk.
+7. A huge list takes only a few bytes for each state.

@@ -1,0 +1,3 @@
+// Screens messages against a huge list of blocked phrases and their innocent exceptions.
+
+pub module
