@@ -46,6 +46,8 @@ pub fn Trie.new(phrases: [Text]) -> Trie {
   Trie { alphabet, first_states, parents, suffix_ends, phrase_states }
 }
 
+pub fn Trie.symbol_count(self) -> Size { @first_states.size - 1 }
+
 // The trie in the order of its forward text. Node 0 is the root, and its label means nothing.
 type Nodes { parents: List<u32>, labels: List<u32>, of_phrases: List<u32> }
 

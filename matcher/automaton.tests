@@ -1,0 +1,67 @@
+import random
+
+// Tries every stretch of the text that is no longer than a phrase.
+fn plain_find(phrases: [Text], text: [Char]) -> List<Span> {
+  wanted = Set.of(phrases.map(phrase => phrase.char_list()))
+  longest = phrases.map(phrase => phrase.char_count()).max() else 0
+  var found = List<Span>()
+  for end in 1..=text.size {
+    for start in max(0, end - longest)..end {
+      if wanted.has(text[start..end]) { found.push(Span { start, end }) }
+    }
+  }
+
+  found
+}
+
+fn expect_plain_matches(blocked: List<Text>, permitted: List<Text>, text: Str) {
+  chars = text.char_list()
+  matches = Automaton(blocked, permitted).find_all(chars)
+  expect matches.blocked == plain_find(blocked, chars)
+  expect matches.permitted == plain_find(permitted, chars)
+}
+
+// Low letters are much the commonest, so phrases overlap even in a large alphabet.
+fn random_text(edit rng: random.Rng, size: Size, letters: Size) -> Text {
+  var text = ""
+  for _ in 0..size {
+    letter = rng.below(if rng.chance(0.7) { min(letters, 3) } else { letters })
+    text.push_char(Char.of(u32(0x4e00 + letter)) else panic("these are all ideographs"))
+  }
+
+  text
+}
+
+test "the example from Aho and Corasick's paper" {
+  automaton = Automaton(["he", "she", "hers"], ["his", "she"])
+  matches = automaton.find_all("ushers".char_list())
+  expect automaton.state_count == 10
+  expect matches.blocked.map(span => (span.start, span.end)) == [(1, 4), (2, 4), (2, 6)]
+  expect matches.permitted == [Span { start: 1, end: 4 }]
+}
+
+test "an automaton with no phrases finds nothing" {
+  expect Automaton([], []).find_all("any".char_list()) == Matches {}
+}
+
+test "small automata agree with trying every stretch" (seed: u32) {
+  var rng = random.new(seed)
+  letters = 1 + rng.below(4)
+  blocked = List.filled_by(rng.below(12), _ => random_text(edit rng, 1 + rng.below(6), letters))
+  permitted = List.filled_by(rng.below(6), _ => random_text(edit rng, 1 + rng.below(6), letters))
+  expect_plain_matches(blocked, permitted, random_text(edit rng, 60, letters + rng.below(2)))
+}
+
+test "large automata agree with trying every stretch" {
+  var rng = random.new(6)
+  letters = each(3, 40, 2000)
+  phrases = List.filled_by(4000, _ => random_text(edit rng, 1 + rng.below(12), letters))
+  var text = random_text(edit rng, 2000, letters)
+  for i in 0..phrases.size by 8 { text.add(phrases[i]) }
+  expect_plain_matches(copy phrases[..3000], copy phrases[2500..], text)
+}
+
+test "a long chain of fallbacks is climbed to its end" {
+  run = "a".repeat(300)
+  expect_plain_matches([run + "b", "ac", "a"], [run], run + "ac" + run + "b")
+}

@@ -1,0 +1,2 @@
+// The positions from `start` up to, but not including, `end`.
+pub data Span { start: Size, end: Size }
