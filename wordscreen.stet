@@ -1,3 +1,82 @@
 // Screens messages against a huge list of blocked phrases and their innocent exceptions.
+//
+//     screen = wordscreen.compile(["rat"], ["pirate"])
+//     spans = screen.review("A pirate and a R A T")   // One span, over "R A T".
+//
+// The phrases are held in a succinct Aho-Corasick automaton, which finds them all in one pass.
 
 pub module
+
+import ./matcher/automaton { Automaton }
+import ./matcher/excuses
+import ./matcher/folding { Folded }
+import ./matcher/span
+
+// Bytes of a message, as in `message[span.start..span.end]`.
+pub type Span = span.Span
+
+// The two lists of phrases.
+pub type Kind = blocked | permitted
+
+// `blank_phrase` has the list and the index of a phrase with only spacing and invisible characters.
+// It would match everywhere or nowhere, and neither is likely to be what was meant.
+pub type CompileError = blank_phrase(Kind, Size) | too_large
+
+pub CompileError is Shown {
+  fn text(self) -> Text {
+    match self {
+      :blank_phrase(kind, index) => "the {kind.name} phrase at index {index} is blank"
+      :too_large => "the phrases have more than {automaton.max_chars} characters in all"
+    }
+  }
+}
+
+// Compiled lists. Reviewing a message doesn't change it, and it doesn't keep the phrases' text.
+pub type Screen { automaton: Automaton }
+
+// Compiles the lists, which may be in any order and have repeats.
+pub fn compile(blocked: [Str], permitted: [Str]) -> Screen fails CompileError {
+  compile_within(automaton.max_chars, blocked, permitted)
+}
+
+// Returns the spans that need staff review, which is none if the message is clean. There's one for
+// each occurrence of a blocked phrase that no permitted phrase covers, so they may overlap. They're
+// in the order of their starts and then their ends, with no repeats.
+pub fn Screen.review(self, message: Str) -> List<Span> {
+  folded = folding.fold_message(message)
+  matches = @automaton.find_all(folded.chars)
+  in_message(excuses.unexcused(matches.blocked, matches.permitted), folded)
+}
+
+// The automaton has a state for each different prefix of a folded phrase, including the empty one.
+pub fn Screen.state_count(self) -> Size { @automaton.state_count }
+
+// Returns the size of all the automaton's tables.
+pub fn Screen.size_in_bytes(self) -> Int { @automaton.size_in_bytes() }
+
+fn compile_within(max_chars: Size, blocked: [Str], permitted: [Str]) -> Screen fails CompileError {
+  var room = max_chars
+  folded_blocked = fold_list(:blocked, blocked, edit room)
+  folded_permitted = fold_list(:permitted, permitted, edit room)
+  Screen { automaton: Automaton(folded_blocked, folded_permitted) }
+}
+
+fn fold_list(kind: Kind, phrases: [Str], edit room: Size) -> List<Text> fails CompileError {
+  var list = List<Text>()
+  for index, phrase in phrases {
+    folded = folding.fold_phrase(phrase)
+    if folded.is_empty() { fail :blank_phrase(kind, index) }
+    room = Size.of(room - folded.char_count()) else fail :too_large
+    list.push(folded)
+  }
+
+  list
+}
+
+// Different occurrences can come from the same bytes, as the two of "s" in "ß" do.
+fn in_message(occurrences: [Span], folded: Folded) -> List<Span> {
+  var spans = occurrences.map(occurrence => folded.origin_of(occurrence))
+  spans.sort_by(each => (each.start, each.end))
+  spans.dedup()
+  spans
+}

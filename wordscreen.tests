@@ -1,0 +1,74 @@
+fn flagged(blocked: [Str], permitted: [Str], message: Str) -> List<Text> {
+  compile(blocked, permitted).review(message).map(found => "{message[found.start..found.end]}")
+}
+
+test "a clean message needs no review" {
+  expect flagged(["rat"], [], "Lovely museum!").is_empty()
+  expect flagged(["rat"], [], "").is_empty()
+  expect flagged([], [], "rat").is_empty()
+  expect flagged([], ["rat"], "rat").is_empty()
+}
+
+test "overlapping and nested occurrences are all found, in order" {
+  expect flagged(["he", "she", "hers", "ushers"], [], "ushers") == ["ushers", "she", "he", "hers"]
+  expect compile(["aa"], []).review("aaaa").map(found => found.start) == [0, 1, 2]
+}
+
+test "a permitted phrase excuses only the occurrence that it covers" {
+  spans = compile(["rat"], ["pirate"]).review("A pirate and a R A T")
+  expect spans == [Span { start: 15, end: 20 }]
+}
+
+test "covering part of an occurrence doesn't excuse it" {
+  expect flagged(["rats"], ["pirat", "ts"], "pirats") == ["rats"]
+  expect flagged(["dirty rat"], ["rat"], "dirty rat") == ["dirty rat"]
+  expect flagged(["rat"], ["pirate"], "pirat") == ["rat"]
+}
+
+test "a phrase on both lists is excused, and a repeated one is reported once" {
+  expect flagged(["rat"], ["R AT"], "rat").is_empty()
+  expect flagged(["rat", "RAT", "r a t"], [], "rat") == ["rat"]
+}
+
+test "spans point at the original text, in many languages" {
+  blocked: List<Str> = ["scheisse", "дурак", "ばか", "바보", "βλάκας", "كلب", "aptal çocuk", "💩"]
+  message = "ﬁ Schei ße, ДУ\u{200b}РАК! ば　か 바 보 ΒΛΑ\u{301}ΚΑΣ كلب APTALÇOCUK 💩"
+  expected: List<Text> = [
+    "Schei ße",
+    "ДУ\u{200b}РАК",
+    "ば　か",
+    "바 보",
+    "ΒΛΑ\u{301}ΚΑΣ",
+    "كلب",
+    "APTALÇOCUK",
+    "💩",
+  ]
+  expect flagged(blocked, [], message) == expected
+}
+
+test "accents and whole syllables count" {
+  expect flagged(["ma", "바"], [], "má ma\u{301} 발").is_empty()
+}
+
+test "a span takes the whole of a character that it matches part of" {
+  expect flagged(["as"], [], "Maß") == ["aß"]
+  expect flagged(["s"], [], "Maß") == ["ß"]
+  expect flagged(["st"], ["sst"], "ßt").is_empty()
+  expect flagged(["ss"], ["as"], "aß") == ["ß"]
+}
+
+test "a blank phrase is refused, with its place" {
+  expect compile(["rat", ""], []) fails :blank_phrase(:blocked, 1)
+  expect compile(["rat"], [" \t\u{200b}"]) fails :blank_phrase(:permitted, 0)
+  expect "{CompileError.blank_phrase(:blocked, 1)}" == "the blocked phrase at index 1 is blank"
+}
+
+test "the limit counts the folded characters of both lists" {
+  expect compile_within(5, ["я я я"], ["ß"]).state_count() == 6
+  expect compile_within(4, ["я я я"], ["ß"]) fails :too_large
+}
+
+test "any phrase that is typed is flagged from its first character to its last" (phrase: Text) {
+  message = "<{phrase} >"
+  expect flagged([message], [], "1 {message} 2") == [message]
+}
