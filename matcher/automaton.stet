@@ -91,6 +91,7 @@ pub fn Automaton.size_in_bytes(self) -> Int {
 // Follows the symbol's edge from the state, or else from the first of its fallbacks that has one.
 inline fn Automaton.advance(self, state: Size, symbol: Size) -> Size {
   if state != start_state {
+    @fallbacks.prefetch(state)  // If there turns out to be no edge, this has loaded meanwhile.
     if @child(state, symbol) is some(next) { return next }
     var node = @fallbacks.node(state)
     while node.depth > 1 {
@@ -103,6 +104,8 @@ inline fn Automaton.advance(self, state: Size, symbol: Size) -> Size {
 }
 
 inline fn Automaton.child(self, state: Size, symbol: Size) -> Size? {
+  // A large automaton mostly waits for memory, so the labels are fetched along with the degrees.
+  @labels.prefetch(@degrees.estimate(state) - state)
   opening = @degrees.select(state)
   degree = @degrees.next_one(opening + 1) - opening - 1
   first_edge = opening - state

@@ -67,6 +67,11 @@ pub inline fn Selectable.select(self, index: Size) -> Size {
   64 * at + select_in_word(@words[at], left)
 }
 
+// Guesses `select` without reading the row itself, as if every other bit were a one.
+pub inline fn Selectable.estimate(self, index: Size) -> Size {
+  Int(@samples[index / 64]) + 2 * (index % 64)
+}
+
 // Returns the position of the first one at or after `from`. There has to be such a one.
 pub inline fn Selectable.next_one(self, from: Size) -> Size {
   var at = from / 64

@@ -9,6 +9,7 @@
 // With the counts in the middle, a query reads 64 adjacent bytes and counts the bits of one word.
 // Those counts start again in each section of 65,536 digits, and the section has the full ones.
 
+import arrays
 import ./bits
 
 pub type Digit = u8 where it < 16
@@ -18,7 +19,7 @@ const section_size = 1 << 16
 
 type Block = [u64; 12]
 
-pub type Digits { blocks: List<Block>, before_section: List<[Int; 16]> }
+pub type Digits { blocks: List<Block>, before_section: List<[Size; 16]> }
 
 pub fn Digits.new(digits: [Digit]) -> Digits {
   var blocks = List.filled(digits.size / block_size + 1, [u64(0); 12])
@@ -29,8 +30,8 @@ pub fn Digits.new(digits: [Digit]) -> Digits {
     }
   }
 
-  var before_section = List.filled(digits.size / section_size + 1, [0; 16])
-  var totals = [0; 16]
+  var before_section = List<[Size; 16]>.filled(digits.size / section_size + 1, [0; 16])
+  var totals: [Size; 16] = [0; 16]
   for i, edit block in blocks {
     section = i * block_size / section_size
     if i * block_size % section_size == 0 { before_section[section] = totals }
@@ -51,9 +52,11 @@ pub inline fn Digits.rank(self, digit: Digit, at: Size) -> Int {
   half = half_of(at)
   found = matching(block, half, digit)
   count = u16.wrap(block[4 + digit / 4] >> (16 * (digit % 4)))
-  before_middle = @before_section[at / section_size][digit] + count
+  before_middle = Int(@before_section[at / section_size][digit]) + count
   before_middle - (1 - half) * found.count_ones() + bits.below(found, at % 64).count_ones()
 }
+
+pub inline fn Digits.prefetch(self, at: Size) { @blocks.prefetch(at / block_size) }
 
 pub fn Digits.size_in_bytes(self) -> Int { 96 * @blocks.size + 128 * @before_section.size }
 
@@ -63,10 +66,14 @@ inline fn half_of(at: Size) -> Half { at / 64 % 2 }
 
 // Returns a bit for each of the 64 digits in one half of a block, set where it equals `digit`.
 inline fn matching(block: Block, half: Half, digit: Digit) -> u64 {
-  var found = ~u64(0)
-  for plane in 0..4 {
-    found &= block[8 * half + plane] ^ (u64((digit >> plane) & 1) -% 1)
-  }
-
-  found
+  flips = plane_flips[digit]
+  at = 8 * half
+  (block[at] ^ flips[0])
+    & (block[at + 1] ^ flips[1])
+    & (block[at + 2] ^ flips[2])
+    & (block[at + 3] ^ flips[3])
 }
+
+// For each digit, a word of ones for each of its bits that is clear.
+const plane_flips: List<[u64; 4]> =
+  List.filled_by(16, digit => arrays.map([0, 1, 2, 3], plane => u64((digit >> plane) & 1) -% 1))

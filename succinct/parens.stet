@@ -58,6 +58,13 @@ pub inline fn Tree.node(self, index: Size) -> Node {
   Node { index, depth: 2 * index - @parens.select(index) }
 }
 
+// Starts to load what finding the node and its parent will read first.
+pub inline fn Tree.prefetch(self, index: Size) {
+  word = @parens.estimate(index) / 64
+  @parens.words.prefetch(word)
+  @lowest[0].prefetch(word / 16)
+}
+
 pub inline fn Tree.parent(self, node: Node) -> Node {
   require node.depth > 0
 

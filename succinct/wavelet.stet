@@ -78,6 +78,9 @@ pub inline fn Wavelet.sorted_position(self, symbol: Size, start: Size, end: Size
   }
 }
 
+// Starts to load what a search from `at` will read first.
+pub inline fn Wavelet.prefetch(self, at: Size) { @digits.prefetch(at) }
+
 pub fn Wavelet.size_in_bytes(self) -> Int {
   @digits.size_in_bytes() + 16 * 16 * @nodes.size + 8 * @codes.size
 }
