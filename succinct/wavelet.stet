@@ -82,7 +82,8 @@ pub inline fn Wavelet.sorted_position(self, symbol: Size, start: Size, end: Size
 pub inline fn Wavelet.prefetch(self, at: Size) { @digits.prefetch(at) }
 
 pub fn Wavelet.size_in_bytes(self) -> Int {
-  @digits.size_in_bytes() + 16 * 16 * @nodes.size + 8 * @codes.size
+  branch_bytes = 12
+  @digits.size_in_bytes() + 16 * branch_bytes * @nodes.size + 8 * @codes.size
 }
 
 // Writes each digit of each symbol's code at the next free place in its node.
