@@ -1,8 +1,9 @@
 # Notes
 
 ## Open questions about the spec
-- **Should a permitted phrase excuse text that is spaced differently?** Spacing is ignored in both
-  lists alike, so permitting "therapist" also excuses "the rapist".
+- **Should a permitted phrase excuse text that is spaced differently?** By default spacing is
+  ignored in both lists alike, so permitting "therapist" also excuses "the rapist". Compiling with
+  `:collapsed` stops that, but then "b a d" no longer matches "bad".
 - **What if a phrase is on both lists?** The permitted one covers the whole occurrence, so it's
   excused.
 
@@ -12,7 +13,8 @@
 2. An occurrence is excused only when one permitted phrase covers all of it. Touching it, covering
    a part of it, or appearing elsewhere in the message is not enough.
 3. Staff aren't sent innocent text: every span holds a blocked phrase that nothing excuses.
-4. Changing a message's case or spacing doesn't hide a phrase.
+4. Changing a message's case doesn't hide a phrase, and nor does changing its spacing, unless the
+   screen was compiled to keep words apart.
 5. A span points at what the visitor typed, and never cuts a character in two.
 6. Nothing that a visitor types can crash or stall the kiosk.
 7. A huge list takes only a few bytes for each state.

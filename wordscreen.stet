@@ -15,6 +15,9 @@ import ./matcher/span
 // Bytes of a message, as in `message[span.start..span.end]`.
 pub type Span = span.Span
 
+// How spacing is compared: `:ignored` finds "b a d", and `:collapsed` keeps words apart.
+pub type Spacing = folding.Spacing
+
 // The two lists of phrases.
 pub type Kind = blocked | permitted
 
@@ -32,18 +35,19 @@ pub CompileError is Shown {
 }
 
 // Compiled lists. Reviewing a message doesn't change it, and it doesn't keep the phrases' text.
-pub type Screen { automaton: Automaton }
+pub type Screen { automaton: Automaton, spacing: Spacing }
 
 // Compiles the lists, which may be in any order and have repeats.
-pub fn compile(blocked: [Str], permitted: [Str]) -> Screen fails CompileError {
-  compile_within(automaton.max_chars, blocked, permitted)
+pub fn compile(blocked: [Str], permitted: [Str], spacing: Spacing = :ignored) -> Screen
+    fails CompileError {
+  compile_within(automaton.max_chars, blocked, permitted, spacing)
 }
 
 // Returns the spans that need staff review, which is none if the message is clean. There's one for
 // each occurrence of a blocked phrase that no permitted phrase covers, so they may overlap. They're
 // in the order of their starts and then their ends, with no repeats.
 pub fn Screen.review(self, message: Str) -> List<Span> {
-  folded = folding.fold_message(message)
+  folded = folding.fold_message(message, @spacing)
   matches = @automaton.find_all(folded.chars)
   in_message(excuses.unexcused(matches.blocked, matches.permitted), folded)
 }
@@ -54,17 +58,19 @@ pub fn Screen.state_count(self) -> Size { @automaton.state_count }
 // Returns the size of all the automaton's tables.
 pub fn Screen.size_in_bytes(self) -> Int { @automaton.size_in_bytes() }
 
-fn compile_within(max_chars: Size, blocked: [Str], permitted: [Str]) -> Screen fails CompileError {
+fn compile_within(max_chars: Size, blocked: [Str], permitted: [Str], spacing: Spacing) -> Screen
+    fails CompileError {
   var room = max_chars
-  folded_blocked = fold_list(:blocked, blocked, edit room)
-  folded_permitted = fold_list(:permitted, permitted, edit room)
-  Screen { automaton: Automaton(folded_blocked, folded_permitted) }
+  folded_blocked = fold_list(:blocked, blocked, spacing, edit room)
+  folded_permitted = fold_list(:permitted, permitted, spacing, edit room)
+  Screen { automaton: Automaton(folded_blocked, folded_permitted), spacing }
 }
 
-fn fold_list(kind: Kind, phrases: [Str], edit room: Size) -> List<Text> fails CompileError {
+fn fold_list(kind: Kind, phrases: [Str], spacing: Spacing, edit room: Size) -> List<Text>
+    fails CompileError {
   var list = List<Text>()
   for index, phrase in phrases {
-    folded = folding.fold_phrase(phrase)
+    folded = folding.fold_phrase(phrase, spacing)
     if folded.is_empty() { fail :blank_phrase(kind, index) }
     room = Size.of(room - folded.char_count()) else fail :too_large
     list.push(folded)

@@ -57,6 +57,19 @@ test "a span takes the whole of a character that it matches part of" {
   expect flagged(["ss"], ["as"], "aß") == ["ß"]
 }
 
+test "ignored spacing joins words, in both lists" {
+  expect flagged(["rat"], [], "for a time") == ["r a t"]
+  expect flagged(["rat"], ["pirate"], "the pi rate").is_empty()
+}
+
+test "collapsed spacing keeps words apart, in both lists" {
+  screen = compile(["rat", " go  away "], ["pirate"], :collapsed)
+  expect screen.review("for a time, pirate, goaway").is_empty()
+  expect screen.review("the pi rate") == [Span { start: 7, end: 10 }]
+  expect screen.review("  GO\n\taway ") == [Span { start: 2, end: 10 }]
+  expect compile([" "], [], :collapsed) fails :blank_phrase(:blocked, 0)
+}
+
 test "a blank phrase is refused, with its place" {
   expect compile(["rat", ""], []) fails :blank_phrase(:blocked, 1)
   expect compile(["rat"], [" \t\u{200b}"]) fails :blank_phrase(:permitted, 0)
@@ -64,8 +77,8 @@ test "a blank phrase is refused, with its place" {
 }
 
 test "the limit counts the folded characters of both lists" {
-  expect compile_within(5, ["я я я"], ["ß"]).state_count() == 6
-  expect compile_within(4, ["я я я"], ["ß"]) fails :too_large
+  expect compile_within(5, ["я я я"], ["ß"], :ignored).state_count() == 6
+  expect compile_within(4, ["я я я"], ["ß"], :ignored) fails :too_large
 }
 
 test "any phrase that is typed is flagged from its first character to its last" (phrase: Text) {

@@ -7,12 +7,16 @@ import unicode
 import ../succinct/bits
 import ./span { Span }
 
+// With `ignored`, "b a d" matches "bad", and so does "club admission". With `collapsed`, neither
+// does: spacing separates words, and only its kind and amount are ignored.
+pub type Spacing = ignored | collapsed
+
 // Each character's origin is the bytes of its piece. One piece may make several, as ß makes ss.
 pub data Folded { chars: List<Char>, origins: List<Span> }
 
-pub fn fold_message(message: Str) -> Folded {
+pub fn fold_message(message: Str, spacing: Spacing) -> Folded {
   var folded = Folded { chars: [], origins: [] }
-  each_folded(message, (c, origin) => {
+  each_folded(message, spacing, (c, origin) => {
     folded.chars.push(c)
     folded.origins.push(origin)
   })
@@ -20,9 +24,9 @@ pub fn fold_message(message: Str) -> Folded {
   folded
 }
 
-pub fn fold_phrase(phrase: Str) -> Text {
+pub fn fold_phrase(phrase: Str, spacing: Spacing) -> Text {
   var folded = ""
-  each_folded(phrase, (c, _) => folded.push_char(c))
+  each_folded(phrase, spacing, (c, _) => folded.push_char(c))
   folded
 }
 
@@ -33,7 +37,22 @@ pub fn Folded.origin_of(self, span: Span) -> Span {
   Span { start: @origins[span.start].start, end: @origins[span.end - 1].end }
 }
 
-inline fn each_folded(text: Str, visit: fn(Char, Span)) {
+// Collapsed spacing is passed on only once a word follows it, so there's none at either end. That
+// also means that no match starts or ends with it, so it can borrow that word's origin.
+inline fn each_folded(text: Str, spacing: Spacing, visit: fn(Char, Span)) {
+  var has_begun = false, owes_space = false
+  each_caseless(text, (c, origin) => {
+    if is_spacing(c) {
+      owes_space = has_begun and spacing is :collapsed
+    } else {
+      if owes_space { visit(' ', origin) }
+      visit(c, origin)
+      (has_begun, owes_space) = (true, false)
+    }
+  })
+}
+
+inline fn each_caseless(text: Str, visit: fn(Char, Span)) {
   var start: Size = 0
   while text.bytes.decode_char(start) is some((first, size)) {
     var end = start + size
@@ -43,11 +62,9 @@ inline fn each_folded(text: Str, visit: fn(Char, Span)) {
 
     origin = Span { start, end }
     if end == start + size and is_simple(first) {
-      if not is_spacing(first) { visit(first.lower_ascii(), origin) }
+      visit(first.lower_ascii(), origin)
     } else {
-      for c in fold_piece(text[start..end]).chars {
-        if not is_spacing(c) { visit(c, origin) }
-      }
+      for c in fold_piece(text[start..end]).chars { visit(c, origin) }
     }
 
     start = end

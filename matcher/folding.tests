@@ -1,4 +1,6 @@
-test fold_phrase {
+fn unspaced(text: Str) -> Text { fold_phrase(text, :ignored) }
+
+test unspaced {
   "Bad Word"                         => "badword"
   " b\ta\r\nd\u{a0}\u{3000}\u{2800}" => "bad"
   "b\u{200b}a\u{ad}d\u{0}\u{fe0f}"   => "bad"
@@ -14,8 +16,13 @@ test fold_phrase {
   "b.a-d 1"                          => "b.a-d1"
 }
 
+test "collapsed spacing is one space between words, and none at the ends" {
+  expect fold_phrase(" \tA\r\n\u{200b} b\u{a0}c\u{200b}d  ", :collapsed) == "a b cd"
+  expect fold_phrase(" \u{3000}", :collapsed) == ""
+}
+
 test "each character remembers the bytes of its piece" {
-  folded = fold_message(" Aß\u{3000}e\u{301}!")
+  folded = fold_message(" Aß\u{3000}e\u{301}!", :ignored)
   expect folded.chars == "ass\u{e9}!".char_list()
   origins = folded.origins.map(origin => (origin.start, origin.end))
   expect origins == [(1, 2), (2, 4), (2, 4), (7, 10), (10, 11)]
@@ -38,17 +45,17 @@ test "every character folds like its other cases and its decomposed form" {
   for c in chars_of_block(each(0..24)) {
     text = "{c}"
     for other in [unicode.upper(text), unicode.lower(text), unicode.nfd(text)] {
-      expect other == text or fold_phrase(other) == fold_phrase(text)
+      expect other == text or unspaced(other) == unspaced(text)
     }
   }
 }
 
 test "origins are whole characters, and never go backward" (message: Text) {
-  folded = fold_message(message)
-  expect folded.chars == fold_phrase(message).char_list()
+  folded = fold_message(message, :ignored)
+  expect folded.chars == unspaced(message).char_list()
   for i, origin in folded.origins {
     piece = message.bytes[origin.start..origin.end].utf8() else panic("a character was cut")
-    expect fold_phrase(piece).char_list().has(folded.chars[i])
+    expect unspaced(piece).char_list().has(folded.chars[i])
     expect i == 0 or folded.origins[i - 1] == origin or folded.origins[i - 1].end <= origin.start
   }
 }
