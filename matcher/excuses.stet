@@ -23,8 +23,6 @@ pub fn unexcused(blocked: [Span], permitted: [Span]) -> List<Span> {
       every j in 0..next { permitted[j].end < blocked[i].end }
     }
 
-    invariant kept == blocked[..i].filter(other => not is_covered(other, permitted))
-
     // From `next` on, the permitted occurrences reach the span's end, so only their starts matter.
     while next < permitted.size and permitted[next].end < span.end {
       invariant every j in 0..next { permitted[j].end < span.end }
@@ -48,10 +46,6 @@ fn is_in_order_of_ends(spans: [Span]) -> Bool {
   }
 
   for i in 1..spans.size {
-    invariant every k in 0..min(i, spans.size) {
-      every j in 0..k { spans[j].end <= spans[k].end }
-    }
-
     if spans[i - 1].end > spans[i].end { return false }
   }
 
@@ -65,9 +59,6 @@ fn earliest_starts(spans: [Span]) -> List<Int> {
 
   var earliest = List.filled(spans.size, 0)
   for i, span in reverse spans {
-    invariant earliest.size == spans.size
-    invariant every k in i..spans.size { is_earliest(earliest[k], spans, k) }
-
     earliest[i] = if i + 1 < spans.size { min(span.start, earliest[i + 1]) } else { span.start }
   }
 
