@@ -9,7 +9,6 @@
 // With the counts in the middle, a query reads 64 adjacent bytes and counts the bits of one word.
 // Those counts start again in each section of 65,536 digits, and the section has the full ones.
 
-import arrays
 import ./bits
 
 pub type Digit = u8 where it < 16
@@ -75,5 +74,10 @@ inline fn matching(block: Block, half: Half, digit: Digit) -> u64 {
 }
 
 // For each digit, a word of ones for each of its bits that is clear.
-const plane_flips: List<[u64; 4]> =
-  List.filled_by(16, digit => arrays.map([0, 1, 2, 3], plane => u64((digit >> plane) & 1) -% 1))
+const plane_flips: List<[u64; 4]> = List.filled_by(16, digit => flips_of(digit))
+
+fn flips_of(digit: Size) -> [u64; 4] {
+  var flips = [u64(0); 4]
+  for plane in 0..4 { flips[plane] = u64((digit >> plane) & 1) -% 1 }
+  flips
+}
