@@ -18,3 +18,14 @@
 5. A span points at what the visitor typed, and never cuts a character in two.
 6. Nothing that a visitor types can crash or stall the kiosk.
 7. A huge list takes only a few bytes for each state.
+
+## Other rules
+- Turkish ı and İ both count as i, so that capitals can't hide a Turkish phrase. Words that differ
+  only in those letters can't be told apart, in either list.
+- A span takes the whole of each character that it touches, with any marks and invisible characters
+  that follow it. "as" is found in "Maß" as "aß".
+- Covering is judged on the folded text, so permitting "as" doesn't excuse the "ss" of "aß".
+- Occurrences that come from the same bytes make one span.
+- Control characters are invisible, apart from those that are whitespace. The blank braille pattern
+  is spacing.
+- A Korean syllable or a voiced kana is one character, so "바" isn't found in "발".
