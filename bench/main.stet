@@ -23,11 +23,21 @@ fn main() -> u8 {
 
   lines = messages.lines()
   compiled = Clock.monotonic()
-  spans = lines.sum(message => screen.review(message).size)
+  var spans = 0, digest = u64(0)  // Two builds that give the same answers have the same digest.
+  for message in lines {
+    found = screen.review(message)
+    spans += found.size
+    for span in found { digest = mix(mix(digest, span.start), span.end) }
+    digest = mix(digest, found.size)
+  }
+
   elapsed = Clock.monotonic() - compiled
   per_char = 1e9 * elapsed.float_seconds() / F64(messages.char_count())
   Console.print(
     "{spans} spans in {lines.size} messages in {elapsed}, or {per_char.to_fixed(1)} ns a character"
   )
+  Console.print("digest {digest.hex(16)}")
   0
 }
+
+fn mix(digest: u64, number: Size) -> u64 { (digest ^ u64(number)) *% 0x100_0000_01b3 }
