@@ -1,3 +1,6 @@
+import random
+import unicode
+
 fn unspaced(text: Str) -> Text { fold_phrase(text, :ignored) }
 
 test unspaced {
@@ -33,11 +36,60 @@ fn chars_of_block(block: Int) -> List<Char> {
   List.filled_by(0x2000, i => u32(0x2000 * block + i)).filter_map(code => Char.of(code))
 }
 
-test "the quick way gives the same answer as the slow one, for every character" {
-  for c in chars_of_block(each(0..8)).filter(is_simple) {
-    expect not combines(c) and not is_invisible(c)
-    expect is_spacing(c) or fold_piece("{c}") == "{c.lower_ascii()}"
+// Folds every piece by the rule itself, with no shortcuts.
+fn plain_fold(text: Str, spacing: Spacing) -> List<(Char, Span)> {
+  var origins = List<Span>()
+  for (at, c) in unicode.char_indices(text) {
+    if edit origins.last() is some(last) and pieces.attaches(c) {
+      last.end = at + c.utf8_size()
+    } else {
+      origins.push(Span { start: at, end: at + c.utf8_size() })
+    }
   }
+
+  var folded = List<(Char, Span)>(), owes_space = false
+  for origin in origins {
+    for c in pieces.fold_piece(text[origin.start..origin.end]).chars {
+      if pieces.is_spacing(c) {
+        owes_space = not folded.is_empty() and spacing is :collapsed
+        continue
+      }
+
+      if owes_space { folded.push((' ', origin)) }
+      folded.push((c, origin))
+      owes_space = false
+    }
+  }
+
+  folded
+}
+
+// No match starts or ends with a space, so a space's origin doesn't matter.
+fn expect_plain_fold(text: Str, spacing: Spacing) {
+  folded = fold_message(text, spacing)
+  plain = plain_fold(text, spacing)
+  expect folded.chars == plain.map(((c, _)) => c)
+  for i, (c, origin) in plain { expect c == ' ' or folded.origins[i] == origin }
+}
+
+test "the quick way gives the same answer as the slow one, for every character" {
+  for c in chars_of_block(each(0..9)) { expect_plain_fold("{c}-{c}", :collapsed) }
+}
+
+test "the quick way agrees where marks follow their own script, or one another" (seed: u32) {
+  var rng = random.new(seed)
+  first = each(0x300, 0x590, 0x600, 0x900, 0x980, 0xb00, 0xb80, 0xc80, 0xd00, 0xe00, 0xf40, 0x3040)
+  var text = ""
+  for _ in 0..60 {
+    code = if rng.chance(0.15) { rng.below(0x180) } else { first + rng.below(0x80) }
+    text.push_char(Char.of(u32(code)) else panic("none of these is a surrogate"))
+  }
+
+  expect_plain_fold(text, :ignored)
+}
+
+test "the quick way agrees on any text" (text: Text, spacing: Spacing) {
+  expect_plain_fold(text, spacing)
 }
 
 // No character from 0x3_0000 on has a case or a decomposition.

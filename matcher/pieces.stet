@@ -1,0 +1,129 @@
+// The rules for folding a *piece*, which is a character with the marks and invisible characters
+// that follow it, and a table of shortcuts that is worked out from them as the package is built.
+
+import unicode
+
+// This is Unicode's NFKC_Casefold, except that Turkish ı and İ are both i. Otherwise, typing a
+// Turkish phrase in capitals would hide it.
+pub fn fold_piece(piece: Str) -> Text {
+  var visible = ""
+  for c in piece.chars {
+    if not is_invisible(c) { visible.push_char(c) }
+  }
+
+  caseless = unicode.fold_full(unicode.nfkd(visible))
+  unicode.nfkc(caseless.replace("ı", "i").replace("i\u{307}", "i"))
+}
+
+// The blank braille pattern isn't whitespace to Unicode, but it looks like it on a wall.
+pub fn is_spacing(c: Char) -> Bool { c.is_space() or c == '\u{2800}' }
+
+fn is_invisible(c: Char) -> Bool {
+  unicode.is_default_ignorable(c) or (unicode.category(c) is :control and not c.is_space())
+}
+
+// Whether the character belongs to the piece before it.
+pub fn attaches(c: Char) -> Bool { is_invisible(c) or combines(c) }
+
+fn combines(c: Char) -> Bool {
+  match c {
+    '\u{1160}'..='\u{11ff}' => true    // Hangul's vowels and final consonants.
+    '\u{ff9e}' | '\u{ff9f}' => true    // The voicing marks of half-width katakana.
+    '\u{16d67}' | '\u{16d68}' => true  // Kirat Rai's vowels, which Unicode counts as letters.
+    else => unicode.category(c) is :nonspacing_mark | :spacing_mark | :enclosing_mark
+  }
+}
+
+// What is known about a character without asking Unicode's tables: its folded form in the low 16
+// bits, with all spacing as ' ', and flags above that.
+pub type Shortcut { bits: u32 }
+
+// The character has no shortcut, and its piece needs `fold_piece`.
+const slow_flag: u32 = 1 << 16
+const attaches_flag: u32 = 1 << 17
+
+// Normalizing changes two neighbors only by reordering or composing them. Each takes a mark that
+// has the flag, after a character that has it `before_shift` bits higher.
+const reorders_flag: u32 = 1 << 18
+const composes_flag: u32 = 1 << 19
+const before_shift = 2
+const before_anything = (reorders_flag | composes_flag) << before_shift
+
+const table_size = 0x1_0000
+const shortcuts: List<u32> = find_shortcuts()
+
+pub inline fn Shortcut.of(code: u32) -> Shortcut {
+  Shortcut { bits: if code < table_size { shortcuts[code] } else { beyond_table(code) } }
+}
+
+pub inline fn Shortcut.folded(self) -> u16 { u16.wrap(@bits) }
+pub inline fn Shortcut.is_slow(self) -> Bool { @bits & slow_flag != 0 }
+pub inline fn Shortcut.attaches(self) -> Bool { @bits & attaches_flag != 0 }
+
+// Whether folding this character and the mark after it may differ from folding each by itself.
+pub inline fn Shortcut.interacts_with(self, mark: Shortcut) -> Bool {
+  (@bits >> before_shift) & mark.bits & (reorders_flag | composes_flag) != 0
+}
+
+fn beyond_table(code: u32) -> u32 {
+  if attaches(char_of(code)) { slow_flag | attaches_flag } else { slow_flag }
+}
+
+fn find_shortcuts() -> List<u32> {
+  var table = List.filled_by(table_size, code => u32(code))
+  for code in codes_with("Mark") {
+    if can_be_reordered(char_of(code)) { table[code] |= reorders_flag * (1 + (1 << before_shift)) }
+  }
+
+  flag_decompositions(edit table)
+  unusual = codes_with("Changes_When_NFKC_Casefolded") + codes_with("Control")
+  for code in unusual + codes_with("White_Space") + [Int('ı'), 0x2800] {
+    table[code] = changed_shortcut(char_of(code))
+  }
+
+  for code in codes_with("Mark") { table[code] |= attaches_flag }
+  for code in 0x1160..0x1200 { table[code] = slow_flag | attaches_flag }
+  table
+}
+
+// A character that folding changes has a shortcut if it begins a piece and becomes one character.
+fn changed_shortcut(c: Char) -> u32 {
+  if attaches(c) { return slow_flag | attaches_flag }
+  [folded] = fold_piece("{c}").char_list() else return slow_flag
+  if Int(folded) >= table_size { return slow_flag }
+  u32(Int(if is_spacing(folded) { ' ' } else { folded })) | before_anything
+}
+
+// Flags the characters that others are composed of, and has a composed one act as its parts do.
+fn flag_decompositions(edit table: [u32]) {
+  var composed = List<(Int, List<Int>)>()
+  for code in codes_with("Assigned") {
+    // Hangul's syllables only compose with its own letters, which are slow.
+    if code is 0x3400..=0x9fff | 0xac00..=0xf8ff { continue }
+    var parts = List<Int>()
+    unicode.push_nfd_codes(edit parts, char_of(code))
+    if parts.size < 2 { continue }
+    table[parts[0]] |= composes_flag << before_shift
+    for part in parts[1..] { table[part] |= composes_flag }
+    composed.push((code, parts))
+  }
+
+  for (code, parts) in composed {
+    table[code] |= before_anything | (table[parts[0]] & (reorders_flag | composes_flag))
+  }
+}
+
+// Only a mark whose combining class isn't 0 lets the highest and lowest classes pass each other.
+fn can_be_reordered(c: Char) -> Bool { not unicode.nfd("\u{345}{c}\u{334}").starts_with("\u{345}") }
+
+fn codes_with(property: Str) -> List<Int> {
+  ranges = unicode.property_ranges(property) else panic("Unicode has this property")
+  var codes = List<Int>()
+  for i in 0..ranges.size by 2 {
+    for code in ranges[i]..min(ranges[i + 1] + 1, table_size) { codes.push(code) }
+  }
+
+  codes
+}
+
+fn char_of(code: Int) -> Char { Char.of(u32(code)) else panic("{code} is a surrogate") }
