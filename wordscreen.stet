@@ -10,6 +10,7 @@ pub module
 import ./matcher/automaton { Automaton }
 import ./matcher/excuses
 import ./matcher/folding { Folded }
+import ./matcher/phrases { Phrases }
 import ./matcher/span
 
 // Bytes of a message, as in `message[span.start..span.end]`.
@@ -18,8 +19,8 @@ pub type Span = span.Span
 // How spacing is compared: `:ignored` finds "b a d", and `:collapsed` keeps words apart.
 pub type Spacing = folding.Spacing
 
-// The two lists of phrases.
-pub type Kind = blocked | permitted
+// The two lists of phrases: `:blocked` and `:permitted`.
+pub type Kind = phrases.Kind
 
 // `blank_phrase` has the list and the index of a phrase with only spacing and invisible characters.
 // It would match everywhere or nowhere, and neither is likely to be what was meant.
@@ -60,23 +61,14 @@ pub fn Screen.size_in_bytes(self) -> Int { @automaton.size_in_bytes() }
 
 fn compile_within(max_chars: Size, blocked: [Str], permitted: [Str], spacing: Spacing) -> Screen
     fails CompileError {
-  var room = max_chars
-  folded_blocked = fold_list(:blocked, blocked, spacing, edit room)
-  folded_permitted = fold_list(:permitted, permitted, spacing, edit room)
-  Screen { automaton: Automaton(folded_blocked, folded_permitted), spacing }
-}
-
-fn fold_list(kind: Kind, phrases: [Str], spacing: Spacing, edit room: Size) -> List<Text>
-    fails CompileError {
-  var list = List<Text>()
-  for index, phrase in phrases {
-    folded = folding.fold_phrase(phrase, spacing)
-    if folded.is_empty() { fail :blank_phrase(kind, index) }
-    room = Size.of(room - folded.char_count()) else fail :too_large
-    list.push(folded)
+  folded = Phrases(blocked, permitted, spacing, max_chars) catch refusal {
+    match refusal {
+      :blank(kind, index) => fail CompileError.blank_phrase(kind, index)
+      :too_large => fail CompileError.too_large
+    }
   }
 
-  list
+  Screen { automaton: Automaton(folded), spacing }
 }
 
 // Different occurrences can come from the same bytes, as the two of "s" in "ß" do.

@@ -7,9 +7,12 @@
 // - A state's fallback is its longest proper suffix that is a state too. The numbers are a preorder
 //   of the tree that those links make, so its shape, as parentheses, is all that has to be kept.
 
-import ../succinct/bits { Ranked, Selectable }
+import ../succinct/bits { Selectable }
 import ../succinct/parens { Tree }
 import ../succinct/wavelet { Wavelet }
+import ./alphabet { Alphabet }
+import ./code
+import ./phrases { Phrases }
 import ./reports { Ending, Reports }
 import ./span { Span }
 import ./trie { Trie }
@@ -21,13 +24,13 @@ pub const max_chars = (1 << 31) - 2
 const start_state = 0
 
 // A phrase's value in `Reports` is its length, above a flag for each list that has it.
-const blocked_flag = 1
-const permitted_flag = 2
+const blocked_flag = code.blocked_mark
+const permitted_flag = code.permitted_mark
 const flag_bits = 2
 
 pub type Automaton {
   pub readonly state_count: Size,
-  alphabet: Ranked,
+  alphabet: Alphabet,
 
   // Each state is a one and then a zero for each of its edges, and a last one ends the row.
   degrees: Selectable,
@@ -42,32 +45,29 @@ pub type Automaton {
 // Every occurrence, in characters. Each list is in the order of their ends, and then their starts.
 pub data Matches { blocked: List<Span> = [], permitted: List<Span> = [] }
 
-// No phrase may be empty, and they may have `max_chars` characters in all.
-pub fn Automaton.new(take blocked: List<Text>, take permitted: List<Text>) -> Automaton {
-  blocked_count = blocked.size
-  var phrases = take blocked
-  phrases.append(permitted)
+// The phrases may have `max_chars` characters in all.
+pub fn Automaton.new(phrases: Phrases) -> Automaton {
   states = Trie(phrases)
-  reports = Reports(endings_of(phrases, blocked_count, states), states.suffix_ends)
+  reports = Reports(endings_of(states), states.suffix_ends)
   fallbacks = Tree(fallback_depths(states.suffix_ends))
   (degrees, labels) = pack_edges(states)
 
   // A text of one symbol comes before all the others that end in it.
-  from_start = states.first_states[..states.symbol_count()].map(
+  from_start = states.first_states[code.first_symbol..states.symbol_count()].map(
     first => if states.parents[first] == start_state { first } else { u32(start_state) }
   )
 
   state_count = states.parents.size
-  alphabet = take states.alphabet
+  alphabet = Alphabet(phrases.chars)
   Automaton { state_count, alphabet, degrees, labels, fallbacks, reports, from_start }
 }
 
 // It's `simd` so that it gets a version with the processor's own instruction for counting bits.
-pub simd fn Automaton.find_all(self, text: [Char]) -> Matches {
+pub simd fn Automaton.find_all(self, text: [u32]) -> Matches {
   var matches = Matches {}, state: Size = start_state
   for at, c in text {
-    state = if @alphabet.index_of(Int(c)) is some(symbol) {
-      @advance(state, symbol)
+    state = if @alphabet.symbol_of(c) is some(symbol) {
+      @advance(state, symbol - code.first_symbol)
     } else {
       start_state
     }
@@ -126,12 +126,12 @@ fn pack_edges(states: Trie) -> (Selectable, Wavelet) {
   var labels = List.filled(count - 1, u32(0))
   for symbol in 0..states.symbol_count() {
     for parent in states.parents[states.first_states[symbol]..states.first_states[symbol + 1]] {
-      labels[free[parent]] = u32(symbol)
+      labels[free[parent]] = u32(symbol - code.first_symbol)
       free[parent] += 1
     }
   }
 
-  (Selectable(degrees), Wavelet(labels, states.symbol_count()))
+  (Selectable(degrees), Wavelet(labels, states.symbol_count() - code.first_symbol))
 }
 
 // A state's depth among the fallbacks is the number of earlier states that its text ends with.
@@ -147,10 +147,9 @@ fn fallback_depths(suffix_ends: [u32]) -> List<u32> {
 }
 
 // Returns one ending for each different phrase, in the order of their states.
-fn endings_of(phrases: [Text], blocked_count: Size, states: Trie) -> List<Ending> {
-  var all = List.filled_by(phrases.size, i => {
-    flag = if i < blocked_count { blocked_flag } else { permitted_flag }
-    Ending { state: states.phrase_states[i], value: (phrases[i].char_count() << flag_bits) | flag }
+fn endings_of(states: Trie) -> List<Ending> {
+  var all = states.endings.map(ending => {
+    Ending { state: ending.state, value: (Int(ending.length) << flag_bits) | ending.mark }
   })
 
   all.sort_by_int(ending => Int(ending.state))

@@ -14,9 +14,17 @@ fn plain_find(phrases: [Text], text: [Char]) -> List<Span> {
   found
 }
 
+fn automaton_of(blocked: [Text], permitted: [Text]) -> Automaton {
+  Automaton(
+    Phrases(blocked.map(text => text[..]), permitted.map(text => text[..]), :ignored, max_chars)
+  )
+}
+
+fn codes(text: Str) -> List<u32> { text.char_list().map(c => u32(Int(c))) }
+
 fn expect_plain_matches(blocked: List<Text>, permitted: List<Text>, text: Str) {
   chars = text.char_list()
-  matches = Automaton(blocked, permitted).find_all(chars)
+  matches = automaton_of(blocked, permitted).find_all(codes(text))
   expect matches.blocked == plain_find(blocked, chars)
   expect matches.permitted == plain_find(permitted, chars)
 }
@@ -33,15 +41,15 @@ fn random_text(edit rng: random.Rng, size: Size, letters: Size) -> Text {
 }
 
 test "the example from Aho and Corasick's paper" {
-  automaton = Automaton(["he", "she", "hers"], ["his", "she"])
-  matches = automaton.find_all("ushers".char_list())
+  automaton = automaton_of(["he", "she", "hers"], ["his", "she"])
+  matches = automaton.find_all(codes("ushers"))
   expect automaton.state_count == 10
   expect matches.blocked.map(span => (span.start, span.end)) == [(1, 4), (2, 4), (2, 6)]
   expect matches.permitted == [Span { start: 1, end: 4 }]
 }
 
 test "an automaton with no phrases finds nothing" {
-  expect Automaton([], []).find_all("any".char_list()) == Matches {}
+  expect automaton_of([], []).find_all(codes("any")) == Matches {}
 }
 
 test "small automata agree with trying every stretch" (seed: u32) {

@@ -10,23 +10,27 @@ import ./span { Span }
 // does: spacing separates words, and only its kind and amount are ignored.
 pub type Spacing = ignored | collapsed
 
+// No text folds to more characters than this for each of its bytes.
+pub const most_chars_per_byte = 6
+
 // Each character's origin is the bytes of its piece. One piece may make several, as ß makes ss.
-pub data Folded { chars: List<Char>, origins: List<Span> }
+pub data Folded { chars: List<u32>, origins: List<Span> }
 
 pub fn fold_message(message: Str, spacing: Spacing) -> Folded {
-  var folded = Folded { chars: [], origins: [] }
-  each_folded(message, spacing, (c, origin) => {
-    folded.chars.push(c)
-    folded.origins.push(origin)
+  var chars = List.filled(message.size, u32(0))
+  var origins = List.filled(message.size, Span { start: 0, end: 0 })
+  size = fold(message, spacing, (at, char, origin) => {
+    if at >= chars.size {
+      chars.push(char)
+      origins.push(origin)
+    } else {
+      (chars[at], origins[at]) = (char, origin)
+    }
   })
 
-  folded
-}
-
-pub fn fold_phrase(phrase: Str, spacing: Spacing) -> Text {
-  var folded = ""
-  each_folded(phrase, spacing, (c, _) => folded.push_char(c))
-  folded
+  chars.truncate(size)
+  origins.truncate(size)
+  Folded { chars, origins }
 }
 
 // Returns the bytes of the message that a stretch of its folded characters came from.
@@ -36,27 +40,28 @@ pub fn Folded.origin_of(self, span: Span) -> Span {
   Span { start: @origins[span.start].start, end: @origins[span.end - 1].end }
 }
 
-// Collapsed spacing is passed on only once a word follows it, so there's none at either end. That
-// also means that no match starts or ends with it, so it can borrow that word's origin.
-inline fn each_folded(text: Str, spacing: Spacing, visit: fn(Char, Span)) {
-  var has_begun = false, owes_space = false
-  each_caseless(text, (c, origin) => {
-    if c == ' ' {
-      owes_space = has_begun and spacing is :collapsed
-    } else {
-      if owes_space { visit(' ', origin) }
-      visit(c, origin)
-      (has_begun, owes_space) = (true, false)
-    }
+// Calls `put` with each folded character's position, code point and origin, and returns how many
+// there are. A space that doesn't count is put too, since testing for it is slower. The next
+// character then takes its position, unless the text has ended.
+pub inline fn fold(text: Str, spacing: Spacing, put: fn(Size, u32, Span)) -> Size {
+  var size: Size = 0, size_to_last_word: Size = 0, keeps_space = false
+  each_caseless(text, (char, origin) => {
+    put(size, char, origin)
+    is_word = char != ' '
+    size += Int(is_word | keeps_space)
+    size_to_last_word = if is_word { size } else { size_to_last_word }
+    keeps_space = is_word & (spacing is :collapsed)
   })
+
+  size_to_last_word
 }
 
-inline fn each_caseless(text: Str, visit: fn(Char, Span)) {
+inline fn each_caseless(text: Str, visit: fn(u32, Span)) {
   var start: Size = 0, (shortcut, end) = read_char(text, 0)
   while start < text.size {
     var (next, next_end) = read_char(text, end)
     if not (shortcut.is_slow() | next.attaches()) {
-      visit(folded_char(shortcut), Span { start, end })
+      visit(shortcut.folded(), Span { start, end })
     } else {
       var is_slow = shortcut.is_slow()
       while next.attaches() {
@@ -67,23 +72,19 @@ inline fn each_caseless(text: Str, visit: fn(Char, Span)) {
 
       if is_slow {
         for c in pieces.fold_piece(text[start..end]).chars {
-          visit(if pieces.is_spacing(c) { ' ' } else { c }, Span { start, end })
+          visit(if pieces.is_spacing(c) { ' ' } else { u32(Int(c)) }, Span { start, end })
         }
       } else {
         var at = start
         while at < end {
           (shortcut, at) = read_char(text, at)
-          visit(folded_char(shortcut), Span { start, end })
+          visit(shortcut.folded(), Span { start, end })
         }
       }
     }
 
     (start, shortcut, end) = (end, next, next_end)
   }
-}
-
-inline fn folded_char(shortcut: Shortcut) -> Char {
-  Char.of(u32(shortcut.folded())) else panic("a shortcut is never a surrogate")
 }
 
 // Returns the shortcut for the character at `at`, and where it ends. The text's end is like a

@@ -1,6 +1,16 @@
 import random
 import unicode
 
+fn fold_phrase(text: Str, spacing: Spacing) -> Text {
+  var folded = ""
+  for c in as_chars(fold_message(text, spacing).chars) { folded.push_char(c) }
+  folded
+}
+
+fn as_chars(codes: [u32]) -> List<Char> {
+  codes.map(code => Char.of(code) else panic("{code} isn't a character"))
+}
+
 fn unspaced(text: Str) -> Text { fold_phrase(text, :ignored) }
 
 test unspaced {
@@ -26,7 +36,7 @@ test "collapsed spacing is one space between words, and none at the ends" {
 
 test "each character remembers the bytes of its piece" {
   folded = fold_message(" Aß\u{3000}e\u{301}!", :ignored)
-  expect folded.chars == "ass\u{e9}!".char_list()
+  expect as_chars(folded.chars) == "ass\u{e9}!".char_list()
   origins = folded.origins.map(origin => (origin.start, origin.end))
   expect origins == [(1, 2), (2, 4), (2, 4), (7, 10), (10, 11)]
   expect folded.origin_of(Span { start: 2, end: 4 }) == Span { start: 2, end: 10 }
@@ -68,7 +78,7 @@ fn plain_fold(text: Str, spacing: Spacing) -> List<(Char, Span)> {
 fn expect_plain_fold(text: Str, spacing: Spacing) {
   folded = fold_message(text, spacing)
   plain = plain_fold(text, spacing)
-  expect folded.chars == plain.map(((c, _)) => c)
+  expect as_chars(folded.chars) == plain.map(((c, _)) => c)
   for i, (c, origin) in plain { expect c == ' ' or folded.origins[i] == origin }
 }
 
@@ -96,6 +106,7 @@ test "the quick way agrees on any text" (text: Text, spacing: Spacing) {
 test "every character folds like its other cases and its decomposed form" {
   for c in chars_of_block(each(0..24)) {
     text = "{c}"
+    expect fold_message(text, :collapsed).chars.size <= most_chars_per_byte * text.size
     for other in [unicode.upper(text), unicode.lower(text), unicode.nfd(text)] {
       expect other == text or unspaced(other) == unspaced(text)
     }
@@ -104,10 +115,10 @@ test "every character folds like its other cases and its decomposed form" {
 
 test "origins are whole characters, and never go backward" (message: Text) {
   folded = fold_message(message, :ignored)
-  expect folded.chars == unspaced(message).char_list()
+  expect as_chars(folded.chars) == unspaced(message).char_list()
   for i, origin in folded.origins {
     piece = message.bytes[origin.start..origin.end].utf8() else panic("a character was cut")
-    expect unspaced(piece).char_list().has(folded.chars[i])
+    expect unspaced(piece).char_list().has(as_chars(folded.chars)[i])
     expect i == 0 or folded.origins[i - 1] == origin or folded.origins[i - 1].end <= origin.start
   }
 }

@@ -5,12 +5,10 @@
 // order of their parents, and the states that end with a state's whole text come right after it.
 
 import sorted/numbers
-import ../succinct/bits { Ranked }
+import ./code
+import ./phrases { Phrases }
 
 pub data Trie {
-  // A bit for each character that is used. A character's *symbol* is its rank there.
-  alphabet: Ranked,
-
   // The states that end in symbol s are from first_states[s] up to first_states[s + 1].
   first_states: List<u32>,
 
@@ -20,14 +18,17 @@ pub data Trie {
   // For each state, the first later one that doesn't end with its text.
   suffix_ends: List<u32>,
 
-  // The state at the end of each phrase.
-  phrase_states: List<u32>,
+  // Where each phrase ends, in no order.
+  endings: List<Ending>,
 }
 
+// `mark` says which list has the phrase, and `length` is in characters.
+pub data Ending { state: u32, mark: u8, length: u32 }
+
 // The phrases may repeat, and have to have fewer than 2^31 - 1 characters in all.
-pub fn Trie.new(phrases: [Text]) -> Trie {
-  var nodes = insert_all(phrases)
-  (alphabet, first_states) = number_symbols(edit nodes.labels)
+pub fn Trie.new(phrases: Phrases) -> Trie {
+  nodes = insert_all(phrases)
+  first_states = first_states_of(nodes.labels, phrases.chars.size)
   states = number_states(nodes, first_states)
 
   var parents = List.filled(states.size, u32(0))
@@ -42,26 +43,32 @@ pub fn Trie.new(phrases: [Text]) -> Trie {
     suffix_ends[state] = u32(state + count_below(same_symbol, suffix_ends[parents[state]]))
   }
 
-  phrase_states = nodes.of_phrases.map(node => states[node])
-  Trie { alphabet, first_states, parents, suffix_ends, phrase_states }
+  endings = nodes.endings.map(ending => Ending { ..ending, state: states[ending.state] })
+  Trie { first_states, parents, suffix_ends, endings }
 }
 
 pub fn Trie.symbol_count(self) -> Size { @first_states.size - 1 }
 
 // The trie in the order of its forward text. Node 0 is the root, and its label means nothing.
-type Nodes { parents: List<u32>, labels: List<u32>, of_phrases: List<u32> }
+type Nodes { parents: List<u32>, labels: List<u32>, endings: List<Ending> }
 
 // In sorted order, a phrase can only share nodes with the path of the one before it.
-fn insert_all(phrases: [Text]) -> Nodes {
-  var order = List.filled_by(phrases.size, i => u32(i))
-  order.sort_by(i => phrases[i][..])
+fn insert_all(phrases: Phrases) -> Nodes {
+  text = phrases.text[..]
+  var spelled = List<(Size, Size)>(), start: Size = 0
+  for at, byte in text {
+    if byte != 0 { continue }
+    if start < at { spelled.push((start, at - 1)) }
+    start = at + 1
+  }
 
-  var nodes = Nodes { parents: [0], labels: [0], of_phrases: List.filled(phrases.size, u32(0)) }
-  var path = List<u32>()
-  for i in order {
+  spelled.sort_by(((from, mark)) => text[from..mark])
+  var nodes = Nodes { parents: [0], labels: [0], endings: [] }, path = List<u32>()
+  for (from, mark) in spelled {
     var node = u32(0), depth = 0
-    for c in phrases[i].chars {
-      label = u32(Int(c))
+    for at in from..mark {
+      if code.is_trail(text[at]) { continue }
+      label = phrases.code.symbol_at(text, at)
       if depth == path.size or nodes.labels[path[depth]] != label {
         path.truncate(depth)
         path.push(u32(nodes.parents.size))
@@ -73,27 +80,18 @@ fn insert_all(phrases: [Text]) -> Nodes {
       depth += 1
     }
 
-    nodes.of_phrases[i] = node
+    nodes.endings.push(Ending { state: node, mark: text[mark], length: u32(depth) })
   }
 
   nodes
 }
 
-// Turns each label from a character into a symbol, and returns the alphabet and the first states.
-fn number_symbols(edit labels: [u32]) -> (Ranked, List<u32>) {
-  var used = bits.zeros(labels.max() else panic("there's always a root"))
-  for label in labels[1..] { bits.set(edit used, label) }
-  var first_states = List.filled(used.sum(word => word.count_ones()) + 1, u32(0))
-  alphabet = Ranked(used)
-
-  for edit label in labels[1..] {
-    label = u32(alphabet.index_of(label) else panic("every label was added"))
-    first_states[label + 1] += 1
-  }
-
+fn first_states_of(labels: [u32], symbol_count: Size) -> List<u32> {
+  var first_states = List.filled(symbol_count + 1, u32(0))
+  for label in labels[1..] { first_states[label + 1] += 1 }
   first_states[0] = 1
   for symbol in 1..first_states.size { first_states[symbol] += first_states[symbol - 1] }
-  (alphabet, first_states)
+  first_states
 }
 
 // Places in the order whose nodes can't yet be told apart.

@@ -1,34 +1,42 @@
-fn expect_plain_states(phrases: [Text]) {
+import ./folding
+
+fn folded(texts: [Text]) -> Phrases { Phrases(texts.map(text => text[..]), [], :ignored, 1 << 30) }
+
+fn expect_plain_states(any_texts: [Text]) {
+  visible = any_texts.filter(text => not folding.fold_message(text, :ignored).chars.is_empty())
+  phrases = folded(visible)
+  spelled = visible.map(text => {
+    folding.fold_message(text, :ignored).chars.map(char => phrases.chars.find(char) else -1)
+  })
+
   // These are the states' texts, written backward.
-  var prefixes = Set<List<Char>>.of([[]])
-  for phrase in phrases {
-    chars = phrase.char_list()
-    for size in 1..=chars.size { prefixes.add(chars[..size].reversed()) }
+  var prefixes = Set<List<Int>>.of([[]])
+  for symbols in spelled {
+    for size in 1..=symbols.size { prefixes.add(symbols[..size].reversed()) }
   }
 
   texts = prefixes.keys().sorted()
   trie = Trie(phrases)
   expect trie.parents.size == texts.size
-  for i, phrase in phrases {
-    expect texts[trie.phrase_states[i]] == phrase.char_list().reversed()
-  }
+  expect trie.endings.map(ending => texts[ending.state].reversed()).sorted() == spelled.sorted()
+  expect trie.endings.all(ending => ending.length == texts[ending.state].size)
 
   for state, text in texts {
     other = texts[state..].find_where(later => later.first_items(text.size) != text)
     expect trie.suffix_ends[state] == state + (other else texts.size - state)
-    last = text.first() else continue
+    symbol = text.first() else continue
     expect texts[trie.parents[state]] == text[1..]
-    symbol = trie.alphabet.index_of(Int(last)) else panic("{last} isn't in the alphabet")
     expect trie.first_states[symbol] <= state < trie.first_states[symbol + 1]
   }
 }
 
 test "states are numbered by their reversed text, worked by hand" {
-  // The states are "", "he", "she", "h", "sh", "her", "s" and "hers".
-  trie = Trie(["he", "she", "hers"])
-  expect trie.phrase_states == [1, 2, 7]
-  expect trie.parents == [0, 3, 4, 0, 6, 1, 0, 5]
-  expect trie.suffix_ends == [8, 3, 3, 5, 5, 6, 8, 8]
+  // The symbols are e, h, s and r, so the states are "", "he", "she", "h", "sh", "s", "hers",
+  // "her".
+  trie = Trie(folded(["he", "she", "hers"]))
+  expect trie.endings.map(ending => ending.state).sorted() == [1, 2, 6]
+  expect trie.parents == [0, 3, 4, 0, 5, 0, 7, 1]
+  expect trie.suffix_ends == [8, 3, 3, 5, 5, 7, 7, 8]
 }
 
 type Letter = a | b | c

@@ -1,0 +1,35 @@
+// Returns each phrase's text, followed by + if it's permitted.
+fn read_back(phrases: Phrases) -> List<Text> {
+  var texts = List<Text>(), text = ""
+  for at, byte in phrases.text {
+    if byte == 0 or code.is_trail(byte) { continue }
+    symbol = phrases.code.symbol_at(phrases.text, at)
+    if symbol >= code.first_symbol {
+      text.push_char(Char.of(phrases.chars[symbol]) else panic("{symbol} has no character"))
+    } else {
+      texts.push(replace(edit text, "") + if symbol == code.permitted_mark { "+" } else { "" })
+    }
+  }
+
+  texts
+}
+
+test "phrases are folded and marked, and the commonest character has the first symbol" {
+  phrases = Phrases(["B a D", "💩\u{20001}"], ["Aß a"], :ignored, 99)
+  expect read_back(phrases) == ["bad", "💩\u{20001}", "assa+"]
+  expect phrases.chars[code.first_symbol] == u32('a') and phrases.longest == 4
+}
+
+test "several batches and a large alphabet read back in order" {
+  texts = List.filled_by(batch_size + 9, i => "{Char.of(u32(0x2_0000 + i % 13_000)) else '?'}")
+  expect read_back(Phrases(texts.map(text => text[..]), [], :ignored, 1 << 30)) == texts
+}
+
+test "the first problem is the one that's reported" {
+  var list = List<Str>.filled(batch_size + 2, "a")
+  list[batch_size + 1] = " "
+  expect Phrases(list, [""], :ignored, 1 << 30) fails :blank(:blocked, batch_size + 1)
+  expect Phrases(["ab"], ["", "c"], :ignored, 2) fails :blank(:permitted, 0)
+  expect Phrases(["ab"], ["c", ""], :ignored, 2) fails :too_large
+  expect Phrases(["\u{fdfa}"], [], :collapsed, 17) fails :too_large
+}
