@@ -2,16 +2,15 @@
 // dictionary matching with no slowdown" (2010).
 //
 // Both kinds of link follow from numbering the states by their reversed text (trie.stet):
-// - List the edges by the state that they leave, and sort them stably by symbol. The nth edge then
-//   leads to state n + 1, so a forward step only has to count the edges that sort before its own.
+// - The nth edge with a symbol leads to the nth state that ends in it, so a forward step only has
+//   to count the edges before its own (edges.stet).
 // - A state's fallback is its longest proper suffix that is a state too. The numbers are a preorder
 //   of the tree that those links make, so its shape, as parentheses, is all that has to be kept.
 
-import ../succinct/bits { Selectable }
 import ../succinct/parens { Tree }
-import ../succinct/wavelet { Wavelet }
 import ./alphabet { Alphabet }
 import ./code
+import ./edges { Edges, Letter }
 import ./phrases { Phrases }
 import ./reports { Ending, Reports }
 import ./span { Span }
@@ -31,15 +30,9 @@ const flag_bits = 2
 pub type Automaton {
   pub readonly state_count: Size,
   alphabet: Alphabet,
-
-  // Each state is a one and then a zero for each of its edges, and a last one ends the row.
-  degrees: Selectable,
-  labels: Wavelet,
+  edges: Edges,
   fallbacks: Tree,
   reports: Reports,
-
-  // The start state is by far the busiest, so its step by each symbol is counted in advance.
-  from_start: List<u32>,
 }
 
 // Every occurrence, in characters. Each list is in the order of their ends, and then their starts.
@@ -50,24 +43,17 @@ pub fn Automaton.new(phrases: Phrases) -> Automaton {
   states = Trie(phrases)
   reports = Reports(endings_of(states), states.suffix_ends)
   fallbacks = Tree(fallback_depths(states.suffix_ends))
-  (degrees, labels) = pack_edges(states)
-
-  // A text of one symbol comes before all the others that end in it.
-  from_start = states.first_states[code.first_symbol..states.symbol_count()].map(
-    first => if states.parents[first] == start_state { first } else { u32(start_state) }
-  )
-
-  state_count = states.parents.size
-  alphabet = Alphabet(phrases.chars)
-  Automaton { state_count, alphabet, degrees, labels, fallbacks, reports, from_start }
+  (table, letters) = edges.build(states.outline(), phrases.chars.size)
+  alphabet = Alphabet(phrases.chars, letters)
+  Automaton { state_count: table.state_count, alphabet, edges: table, fallbacks, reports }
 }
 
 // It's `simd` so that it gets a version with the processor's own instruction for counting bits.
 pub simd fn Automaton.find_all(self, text: [u32]) -> Matches {
   var matches = Matches {}, state: Size = start_state
   for at, c in text {
-    state = if @alphabet.symbol_of(c) is some(symbol) {
-      @advance(state, symbol - code.first_symbol)
+    state = if @alphabet.letter_of(c) is some(letter) {
+      @advance(state, letter)
     } else {
       start_state
     }
@@ -83,55 +69,26 @@ pub simd fn Automaton.find_all(self, text: [u32]) -> Matches {
 }
 
 pub fn Automaton.size_in_bytes(self) -> Int {
-  symbols = @alphabet.size_in_bytes() + 4 * @from_start.size
-  edges = @degrees.size_in_bytes() + @labels.size_in_bytes()
-  symbols + edges + @fallbacks.size_in_bytes() + @reports.size_in_bytes()
+  links = @edges.size_in_bytes() + @fallbacks.size_in_bytes()
+  @alphabet.size_in_bytes() + links + @reports.size_in_bytes()
 }
 
-// Follows the symbol's edge from the state, or else from the first of its fallbacks that has one.
-inline fn Automaton.advance(self, state: Size, symbol: Size) -> Size {
-  if state != start_state {
-    @fallbacks.prefetch(state)  // If there turns out to be no edge, this has loaded meanwhile.
-    if @child(state, symbol) is some(next) { return next }
-    var node = @fallbacks.node(state)
-    while node.depth > 1 {
-      node = @fallbacks.parent(node)
-      if @child(node.index, symbol) is some(next) { return next }
-    }
+// Follows the letter's edge from the state, or else from the first of its fallbacks that has one.
+inline fn Automaton.advance(self, state: Size, letter: Letter) -> Size {
+  @fallbacks.prefetch(state)  // If there turns out to be no edge, this has loaded meanwhile.
+  if @child(u32(state), letter) is some(next) { return next }
+  var node = @fallbacks.node(state)
+  while node.depth > 0 {
+    node = @fallbacks.parent(node)
+    if @child(u32(node.index), letter) is some(next) { return next }
   }
 
-  @from_start[symbol]
+  start_state
 }
 
-inline fn Automaton.child(self, state: Size, symbol: Size) -> Size? {
-  // A large automaton mostly waits for memory, so the labels are fetched along with the degrees.
-  @labels.prefetch(@degrees.estimate(state) - state)
-  opening = @degrees.select(state)
-  degree = @degrees.next_one(opening + 1) - opening - 1
-  first_edge = opening - state
-  1 + (try @labels.sorted_position(symbol, first_edge, first_edge + degree))
-}
-
-fn pack_edges(states: Trie) -> (Selectable, Wavelet) {
-  count = states.parents.size
-  var free = List.filled(count + 1, u32(0))  // This becomes each state's next place for an edge.
-  for parent in states.parents[1..] { free[parent + 1] += 1 }
-
-  var degrees = bits.zeros(2 * count)
-  for state in 0..=count {
-    if state > 0 { free[state] += free[state - 1] }
-    bits.set(edit degrees, state + free[state])
-  }
-
-  var labels = List.filled(count - 1, u32(0))
-  for symbol in 0..states.symbol_count() {
-    for parent in states.parents[states.first_states[symbol]..states.first_states[symbol + 1]] {
-      labels[free[parent]] = u32(symbol - code.first_symbol)
-      free[parent] += 1
-    }
-  }
-
-  (Selectable(degrees), Wavelet(labels, states.symbol_count() - code.first_symbol))
+inline fn Automaton.child(self, state: u32, letter: Letter) -> u32? {
+  block = @edges.block(@edges.locate(state, letter.symbol), state, letter)
+  if (block.bits >> (state % 16)) & 1 == 1 { edges.follow(block, state % 16) } else { none }
 }
 
 // A state's depth among the fallbacks is the number of earlier states that its text ends with.

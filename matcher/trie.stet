@@ -6,6 +6,7 @@
 
 import sorted/numbers
 import ./code
+import ./outline { Outline, Token }
 import ./phrases { Phrases }
 
 pub data Trie {
@@ -48,6 +49,43 @@ pub fn Trie.new(phrases: Phrases) -> Trie {
 }
 
 pub fn Trie.symbol_count(self) -> Size { @first_states.size - 1 }
+
+pub fn Trie.outline(self) -> Outline {
+  lengths = Set.of(@endings.map(ending => ending.length)).keys().sorted()
+  var owned = List<(u32, Token)>()
+  for symbol in 0..@symbol_count() {
+    for parent in @parents[@first_states[symbol]..@first_states[symbol + 1]] {
+      owned.push((parent, Token.edge(u32(symbol))))
+    }
+  }
+
+  for ending in @endings {
+    place = lengths.partition_point(length => length < ending.length)
+    owned.push((ending.state, Token.ending(place, ending.mark == code.permitted_mark)))
+  }
+
+  if owned.is_empty() { owned.push((0, Token.blank())) }
+  owned.sort_by_int(((state, _)) => Int(state))
+
+  var tokens = List<Token>(), open_until = List<u32>()
+  for i, (state, token) in owned {
+    opens = i == 0 or owned[i - 1].0 != state
+    var closes = 0
+    while open_until.last() is some(end) and end <= state {
+      if closes == outline.most_closes {
+        tokens.push(Token.blank().placed(replace(edit closes, 0), false))
+      }
+
+      closes += 1
+      _ = open_until.pop()
+    }
+
+    if opens { open_until.push(@suffix_ends[state]) }
+    tokens.push(token.placed(closes, opens))
+  }
+
+  Outline { tokens, lengths }
+}
 
 // The trie in the order of its forward text. Node 0 is the root, and its label means nothing.
 type Nodes { parents: List<u32>, labels: List<u32>, endings: List<Ending> }

@@ -1,0 +1,68 @@
+import random
+
+// Takes the symbols of each state's edges, and checks some states against counting them all.
+fn expect_plain_steps(
+  states: [List<u32>],
+  symbol_end: Size,
+  is_roomy: Bool,
+  stride: Size,
+) -> Edges {
+  var tokens = List<Token>(), counts = List.filled(symbol_end, u32(0))
+  for symbols in states {
+    if symbols.is_empty() { tokens.push(Token.ending(0, false).placed(0, true)) }
+    for i, symbol in symbols {
+      tokens.push(Token.edge(symbol).placed(0, i == 0))
+      counts[symbol] += 1
+    }
+  }
+
+  (edges, letters) = build(Outline { tokens, lengths: [1] }, symbol_end, is_roomy)
+  expect edges.state_count == states.size
+
+  var next = List.filled_by(symbol_end, symbol => 1 + counts[..symbol].sum())
+  for i, symbols in states {
+    if i % stride == 0 {
+      state = u32(i)
+      for letter in letters[1..] {
+        block = edges.block(edges.locate(state, letter.symbol), state, letter)
+        expect ((block.bits >> (i % 16)) & 1 == 1) == symbols.has(letter.symbol)
+        expect not symbols.has(letter.symbol) or follow(block, i % 16) == next[letter.symbol]
+      }
+    }
+
+    for symbol in symbols { next[symbol] += 1 }
+  }
+
+  edges
+}
+
+fn random_states(edit rng: random.Rng, count: Size, symbols: Size) -> List<List<u32>> {
+  List.filled_by(count, _ => {
+    first = u32(1 + rng.below(symbols))
+    match rng.below(8) {
+      0 => []
+      1 => [first, u32(symbols + 1)]
+      else => [first]
+    }
+  })
+}
+
+test "edges lead where counting says" (seed: u32, is_roomy: Bool) {
+  var rng = random.new(seed)
+  symbols = each(1, 4, 30)
+  _ = expect_plain_steps(
+    random_states(edit rng, 1 + rng.below(150), symbols),
+    symbols + 2,
+    is_roomy,
+    1,
+  )
+}
+
+test "a section with a table and one with lists can be neighbors" {
+  var rng = random.new(1)
+  states = random_states(edit rng, section_size, 4)
+    + random_states(edit rng, section_size, 30)
+    + random_states(edit rng, 3000, 3)
+  edges = expect_plain_steps(states, 32, each(false, true), 61)
+  expect edges.lists.map(own => own is none) == [true, false, true]
+}

@@ -1,0 +1,81 @@
+// The automaton as one row of tokens, which is the only thing that its tables are built from.
+//
+// The states are in the order of their numbers. Each has a token for every edge that leaves it and
+// for every list that has its whole text as a phrase, and the first of those *opens* the state.
+// That is its opening parenthesis in the tree of fallbacks, and a token also counts the closing
+// ones that come just before it.
+
+import parallel
+
+// The low 21 bits are a label: 0 for nothing, a symbol, or from `first_ending` on, a phrase's end.
+pub type Token { bits: u32 }
+
+const label_bits = 21
+const first_ending = 0x12_0000
+const opens_flag: u32 = 1 << label_bits
+
+pub const most_closes = (1 << (31 - label_bits)) - 1
+
+// An ending's token has the place of its phrase's length, in characters, in `lengths`.
+pub data Outline { tokens: List<Token>, lengths: List<u32> }
+
+pub inline fn Token.edge(symbol: u32) -> Token { Token { bits: symbol } }
+
+pub inline fn Token.ending(length_place: Size, is_permitted: Bool) -> Token {
+  require length_place < 1 << 18
+
+  Token { bits: u32(first_ending + 2 * length_place + Int(is_permitted)) }
+}
+
+// This is for a state that has nothing else, and for more closes than one token can count.
+pub inline fn Token.blank() -> Token { Token { bits: 0 } }
+
+pub inline fn Token.placed(self, closes: Size, opens: Bool) -> Token {
+  require closes <= most_closes
+
+  Token { bits: @bits | (u32(opens) << label_bits) | (u32(closes) << (label_bits + 1)) }
+}
+
+pub inline fn Token.opens(self) -> Bool { @bits & opens_flag != 0 }
+pub inline fn Token.closes(self) -> Size { @bits >> (label_bits + 1) }
+
+// Returns 0 if it isn't an edge.
+pub inline fn Token.symbol(self) -> u32 { @label() * u32(not @is_ending()) }
+
+pub inline fn Token.is_ending(self) -> Bool { @label() >= first_ending }
+pub inline fn Token.is_permitted(self) -> Bool { @bits & 1 == 1 }
+pub inline fn Token.length_place(self) -> Size { (Int(@label()) - first_ending) / 2 }
+
+inline fn Token.label(self) -> u32 { @bits & (opens_flag - 1) }
+
+// The tokens from `bounds[i]` up to `bounds[i + 1]` are those of the ith group of states.
+pub data Groups { bounds: List<Size>, state_count: Size }
+
+// Divides the states into groups of one size, of which the last may be short.
+pub fn Outline.groups(self, size: Size) -> Groups {
+  piece_size = min(size, 4096)
+  pieces = @tokens.chunks(piece_size).list()
+  var bounds = List<Size>(), state_count: Size = 0
+  for i, count in parallel.map(pieces, count_states) {
+    var left = state_count.round_up(size) - state_count
+    if left < count {
+      for at, token in pieces[i] {
+        left -= Int(token.opens())
+        if left >= 0 { continue }
+        bounds.push(i * piece_size + at)
+        break
+      }
+    }
+
+    state_count += count
+  }
+
+  bounds.push(@tokens.size)
+  Groups { bounds, state_count }
+}
+
+simd fn count_states(tokens: [Token]) -> Size {
+  var count = u32(0)
+  for token in tokens { count +%= u32(token.opens()) }  // A piece is far too short to wrap it.
+  count
+}
