@@ -24,8 +24,6 @@ const bytes_per_hundred = 290
 type SlotSize = Int where 5 <= it <= 6
 
 pub type Edges {
-  pub readonly state_count: Size,
-
   // A block's slot is the sum of its section's start, its states' shift and its symbol. A slot's
   // count is among its own symbol's states, which tells it from the other symbols' slots.
   section_starts: List<Size>,
@@ -46,16 +44,13 @@ type Section = fitted(List<u16>, List<u8>) | listed(Lists)
 
 // Also returns each symbol's letter. `is_roomy` asks for slots that any number of states would fit.
 pub fn build(outline: Outline, symbol_end: Size, is_roomy: Bool = false) -> (Edges, List<Letter>) {
-  groups = outline.groups(section_size)
-  slot_size = if is_roomy or groups.state_count > 1 << 24 { 6 } else { 5 }
-  parts = List.filled_by(
-    groups.bounds.size - 1,
-    i => outline.tokens[groups.bounds[i]..groups.bounds[i + 1]],
-  )
+  bounds = outline.group_bounds(section_size)
+  slot_size = if is_roomy or outline.state_count > 1 << 24 { 6 } else { 5 }
+  parts = List.filled_by(bounds.size - 1, i => outline.tokens[bounds[i]..bounds[i + 1]])
   var tallies = parallel.map(parts, tokens => tally(tokens, symbol_end))
   letters = number_states(edit tallies, symbol_end)
   sections = parallel.filled_by(parts.size, i => build_section(parts[i], tallies[i], slot_size))
-  (join(sections, groups.state_count, slot_size), letters)
+  (join(sections, outline.state_count, slot_size), letters)
 }
 
 // Returns where the symbol's block for this state would be, and starts to load it.
@@ -180,7 +175,7 @@ fn list_blocks(tokens: [Token], symbol_end: Size) -> (List<Entry>, List<u32>) {
 }
 
 fn join(take sections: List<Section>, state_count: Size, slot_size: SlotSize) -> Edges {
-  var edges = Edges { state_count, section_starts: [], shifts: [], slots: [], slot_size, lists: [] }
+  var edges = Edges { section_starts: [], shifts: [], slots: [], slot_size, lists: [] }
   size = sections.sum(each => if each is :fitted(_, slots) { slots.size } else { 0 })
   edges.slots.reserve_exact(size + 3)
   for i, section in take sections {

@@ -17,7 +17,7 @@ const opens_flag: u32 = 1 << label_bits
 pub const most_closes = (1 << (31 - label_bits)) - 1
 
 // An ending's token has the place of its phrase's length, in characters, in `lengths`.
-pub data Outline { tokens: List<Token>, lengths: List<u32> }
+pub data Outline { tokens: List<Token>, lengths: List<u32>, state_count: Size }
 
 pub inline fn Token.edge(symbol: u32) -> Token { Token { bits: symbol } }
 
@@ -48,11 +48,9 @@ pub inline fn Token.length_place(self) -> Size { (Int(@label()) - first_ending) 
 
 inline fn Token.label(self) -> u32 { @bits & (opens_flag - 1) }
 
-// The tokens from `bounds[i]` up to `bounds[i + 1]` are those of the ith group of states.
-pub data Groups { bounds: List<Size>, state_count: Size }
-
-// Divides the states into groups of one size, of which the last may be short.
-pub fn Outline.groups(self, size: Size) -> Groups {
+// Divides the states into groups of one size, of which the last may be short. The ith group's
+// tokens are from the ith bound up to the next.
+pub fn Outline.group_bounds(self, size: Size) -> List<Size> {
   piece_size = min(size, 4096)
   pieces = @tokens.chunks(piece_size).list()
   var bounds = List<Size>(), state_count: Size = 0
@@ -71,7 +69,7 @@ pub fn Outline.groups(self, size: Size) -> Groups {
   }
 
   bounds.push(@tokens.size)
-  Groups { bounds, state_count }
+  bounds
 }
 
 simd fn count_states(tokens: [Token]) -> Size {

@@ -1,65 +1,124 @@
 // Says which phrases end at a state: the one that is its whole text, and any that are suffixes.
 //
-// Most states have none, which one bit tells. The others are the nodes of a tree, where a node's
-// parent is the longest phrase that is a proper suffix of it. So listing a state's phrases takes a
-// step for each, however many fallbacks lie between them.
+// Most states have none, which one bit tells. The others only need the phrases' lengths and lists,
+// and even a million phrases make only a few thousand different *chains* of those. States that end
+// alike are neighbors, so a chain's number is kept only where it differs from the last state's.
 
-import ../succinct/bits { Ranked }
 import ../succinct/packed { Packed }
-import ../succinct/parens { Tree }
+import ./outline { Outline }
 
-// A phrase's last state, with a number that is handed back whenever the phrase is found.
-pub data Ending { state: u32, value: Size }
+// A phrase of this length is on one list or both, and the shorter ones are in chain `rest`.
+pub data Link { length: u32, is_blocked: Bool, is_permitted: Bool, rest: u32 }
+
+const empty_chain = 0
 
 pub type Reports {
-  // A bit for each state at which any phrase ends. Its node is its rank plus 1, for the root.
-  reporting: Ranked,
-  suffixes: Tree,
-
-  // A bit for each node whose whole text is a phrase. Its rank is its place in `values`.
-  whole: Ranked,
-  values: Packed,
+  blocks: List<Block>,
+  chains: Packed,  // The empty chain, and then the chain at each change.
+  links: List<Link>,
 }
 
-// The endings have to be in the order of their states, with none repeated or at the start state.
-pub fn Reports.new(endings: [Ending], suffix_ends: [u32]) -> Reports {
-  var reporting = bits.zeros(suffix_ends.size), whole = bits.zeros(suffix_ends.size)
-  var depths: List<u32> = [0]
-  var open_until = List<u32>(), next = 0
-  for state, suffix_end in suffix_ends {
-    while open_until.last() is some(end) and end <= state { _ = open_until.pop() }
-    is_phrase = next < endings.size and endings[next].state == state
-    if open_until.is_empty() and not is_phrase { continue }
+// For 64 states, a bit for each that has any phrase, and one for each of those whose chain changes.
+type Block { reporting: u64, changes: u64, changes_before: u32 }
 
-    node = depths.size
-    bits.set(edit reporting, state)
-    depths.push(u32(open_until.size + 1))
-    if is_phrase {
-      bits.set(edit whole, node)
-      open_until.push(suffix_end)
-      next += 1
+pub simd fn Reports.new(outline: Outline) -> Reports {
+  var blocks = List<Block>(), chains: List<u32> = [empty_chain]
+  var links: List<Link> = [Link { length: 0, is_blocked: false, is_permitted: false, rest: 0 }]
+  var known = Map<u64, u32>()
+  blocks.reserve_exact(outline.state_count.ceil_div(64))
+
+  // These are the chains of the fallbacks that are open, and of the block's states.
+  var open = List<u32>(), depth = 0, own = [u32(empty_chain); 65]
+  tokens = outline.tokens[..]
+  var at: Size = 0
+  while at < tokens.size {
+    open.grow_to(depth + 65, empty_chain)
+    var count = 0
+    while at < tokens.size and count + Int(tokens[at].opens()) <= 64 {
+      token = tokens[at]
+      depth -= token.closes()
+      var chain = open[depth]
+      if token.is_ending() {
+        length = outline.lengths[token.length_place()]
+        chain = extended(chain, length, token.is_permitted(), edit links, edit known)
+      }
+
+      depth += Int(token.opens())
+      count += Int(token.opens())
+      open[depth] = chain
+      own[count] = if token.opens() | token.is_ending() { chain } else { own[count] }
+      at += 1
     }
+
+    blocks.push(block_of(own[1..=count], edit chains))
   }
 
-  Reports {
-    reporting: Ranked(reporting),
-    suffixes: Tree(depths),
-    whole: Ranked(copy whole[..depths.size / 64 + 1]),
-    values: Packed(List<Size>.filled_by(endings.size, i => endings[i].value)),
+  Reports { blocks, chains: Packed(chains), links }
+}
+
+// If any phrase ends at the state, returns what to give `each_at`, and starts to load what it
+// needs.
+pub inline fn Reports.locate(self, state: u32) -> Size? {
+  block = @blocks[state / 64]
+  if (block.reporting >> (state % 64)) & 1 == 0 { return none }
+  place = Int(block.changes_before) + (block.changes <<% (63 - state % 64)).count_ones()
+  @chains.prefetch(place)
+  place
+}
+
+// Calls `visit` for each length of phrase that ends there, longest first.
+pub inline fn Reports.each_at(self, place: Size, visit: fn(Link)) {
+  var chain = @chains.get(place)
+  while chain != empty_chain {
+    link = @links[chain]
+    visit(link)
+    chain = link.rest
   }
 }
 
-// Calls `visit` with the value of each phrase that ends at the state, longest first.
-pub inline fn Reports.each_at(self, state: Size, visit: fn(Size)) {
-  rank = @reporting.index_of(state) else return
-  var node = @suffixes.node(rank + 1)
-  while node.depth > 0 {
-    if @whole.index_of(node.index) is some(place) { visit(@values.get(place)) }
-    node = @suffixes.parent(node)
-  }
-}
+pub inline fn Reports.prefetch(self, state: u32) { @blocks.prefetch(state / 64) }
 
 pub fn Reports.size_in_bytes(self) -> Int {
-  rows = @reporting.size_in_bytes() + @whole.size_in_bytes()
-  rows + @suffixes.size_in_bytes() + @values.size_in_bytes()
+  20 * @blocks.size + @chains.size_in_bytes() + 10 * @links.size
+}
+
+// Returns the chain with one more phrase, which is at least as long as those that it has.
+inline fn extended(
+  chain: u32,
+  length: u32,
+  is_permitted: Bool,
+  edit links: List<Link>,
+  edit known: Map<u64, u32>,
+) -> u32 {
+  key = (u64(chain) << 32) | (u64(length) << 1) | u64(is_permitted)
+  known.get_or_insert_by(key, () => {
+    var link = links[chain]
+    if link.length != length {
+      link = Link { length, is_blocked: false, is_permitted: false, rest: chain }
+    }
+
+    if is_permitted { link.is_permitted = true } else { link.is_blocked = true }
+    if link == links[chain] { return chain }  // The phrase is a repeat.
+    links.push(link)
+    u32(links.size - 1)
+  })
+}
+
+inline fn block_of(own: [u32], edit chains: List<u32>) -> Block {
+  require own.size <= 64
+
+  var block = Block { reporting: 0, changes: 0, changes_before: u32(chains.size - 1) }
+  var last = chains[chains.size - 1], changed = [u32(0); 65], count = 0
+  for i, chain in own {
+    reports = chain != empty_chain
+    changes = reports & (chain != last)
+    block.reporting |= u64(reports) << i
+    block.changes |= u64(changes) << i
+    changed[count] = chain
+    count += Int(changes)
+    last = if reports { chain } else { last }
+  }
+
+  chains.extend(changed[..count])
+  block
 }

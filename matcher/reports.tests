@@ -1,16 +1,39 @@
-fn values_at(reports: Reports, state: Size) -> List<Int> {
-  var values = List<Int>()
-  reports.each_at(state, value => values.push(value))
-  values
+import ./outline { Token }
+
+fn links_at(reports: Reports, state: Int) -> List<(Int, Bool, Bool)> {
+  var links = List<(Int, Bool, Bool)>()
+  if reports.locate(u32(state)) is some(place) {
+    reports.each_at(place, link => links.push((link.length, link.is_blocked, link.is_permitted)))
+  }
+
+  links
 }
 
 test "a state lists the phrases that its text ends with, longest first" {
-  // The states are "", "a", "ba", "cba", "dcba", "ea", "b" and "cb". Three of them are phrases.
-  suffix_ends: List<u32> = [8, 6, 5, 5, 5, 6, 8, 8]
-  endings = [(1, 10), (3, 30), (7, 70)].map(((state, value)) => Ending { state: u32(state), value })
-  reports = Reports(endings, suffix_ends)
-  expected: List<List<Int>> = [[], [10], [10], [30, 10], [30, 10], [10], [], [70]]
-  expect List.filled_by(8, state => values_at(reports, state)) == expected
+  // The states are "", "a", "ba", "cba", "dcba", "ea", "b" and "cb". "a" is blocked, "cba" is on
+  // both lists, and "cb" is permitted. Their edges don't matter here.
+  tokens: List<Token> = [
+    Token.blank().placed(0, true),
+    Token.ending(0, false).placed(0, true),
+    Token.blank().placed(0, true),
+    Token.edge(5).placed(0, true),
+    Token.ending(2, false),
+    Token.ending(2, true),
+    Token.blank().placed(0, true),
+    Token.blank().placed(2, false),
+    Token.blank().placed(1, true),
+    Token.blank().placed(2, true),
+    Token.ending(1, true).placed(0, true),
+  ]
+  reports = Reports(Outline { tokens, lengths: [1, 2, 3], state_count: 8 })
+  a = (1, true, false)
+  cba = (3, true, true)
+  cb = (2, false, true)
+  expected: List<List<(Int, Bool, Bool)>> = [[], [a], [a], [cba, a], [cba, a], [a], [], [cb]]
+  expect List.filled_by(8, state => links_at(reports, state)) == expected
 }
 
-expect values_at(Reports([], [1]), 0).is_empty()
+expect links_at(
+  Reports(Outline { tokens: [Token.blank().placed(0, true)], lengths: [], state_count: 1 }),
+  0,
+).is_empty()

@@ -1,28 +1,27 @@
 // A list of numbers that each take only as many bits as the largest needs.
 
-import ./bits
+pub type Packed { bytes: List<u8>, width: Int where 0 <= it <= 32 }
 
-pub type Packed { words: List<u64>, width: bits.Bit }
+pub simd fn Packed.new(numbers: [u32]) -> Packed {
+  width = (numbers.max() else 0).bit_width()
 
-pub fn Packed.new(numbers: [Size]) -> Packed {
-  width = u64(numbers.max() else 0).bit_width()
-
-  // With a spare word at the end, every number can be written to two words and read from two.
-  var words = bits.zeros(numbers.size * width + 64)
+  // With eight spare bytes at the end, every number can be written and read as one word.
+  var bytes = List.filled(numbers.size * width / 8 + 8, u8(0)), word = u64(0)
   for i, number in numbers {
     at = i * width
-    words[at / 64] |= u64(number) <<% (at % 64)
-    words[at / 64 + 1] |= (u64(number) >> 1) >> (63 - at % 64)
+    word |= u64(number) << (at % 8)
+    bytes.store_le64(at / 8, word)
+    word >>= (at % 8 + width) / 8 * 8
   }
 
-  Packed { words, width }
+  Packed { bytes, width }
 }
 
-pub inline fn Packed.get(self, index: Size) -> Size {
+pub inline fn Packed.get(self, index: Size) -> u32 {
   at = index * @width
-  low = @words[at / 64] >> (at % 64)
-  high = (@words[at / 64 + 1] <<% 1) <<% (63 - at % 64)
-  Int(bits.below(low | high, @width))
+  u32((@bytes.load_le64(at / 8) >> (at % 8)) & ((u64(1) << @width) - 1))
 }
 
-pub fn Packed.size_in_bytes(self) -> Int { 8 * @words.size }
+pub inline fn Packed.prefetch(self, index: Size) { @bytes.prefetch(index * @width / 8) }
+
+pub fn Packed.size_in_bytes(self) -> Int { @bytes.size }

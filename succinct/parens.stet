@@ -1,155 +1,118 @@
-// A tree that is stored as balanced parentheses, and finds any node's parent, in under four bits
-// for each node.
+// A tree that is stored as balanced parentheses, and finds a node's ancestors with one read.
 //
-// Nodes are numbered in preorder. Each is written as a one, then its children, then a zero. The
-// *level* at a position is the number of ones before it less the number of zeros, so a node opens
-// at the level of its depth, and at position 2 * index - depth. Its parent opens at the nearest
-// earlier position whose level is one less.
+// Nodes are numbered in preorder. Each is written as a one, then its children, then a zero. The row
+// is cut into blocks of 16 nodes, and a block keeps only the parentheses of its own nodes, so it's
+// a small forest. Its roots have their parents in earlier blocks, and nearly all share one or two.
+// As in Jacobson's "Space-efficient static trees and graphs" (1989), a root whose parent differs
+// from the last root's is a *pioneer*, and only the pioneers' parents are sampled.
 
-import masks
-import ./bits { Selectable }
+import ./bits
 
-// A node carries its depth, so that climbing several steps needs only one select.
-pub data Node { index: Size, depth: Size }
+pub type Tree { blocks: List<Block>, more_parents: List<u32> }
 
-type Row = [u32; 16]
+// If there are over two pioneers, `parents[1]` is where the later ones' are in `more_parents`.
+type Block { parens: u32, pioneers: u16, parents: [u32; 2] }
 
-pub type Tree {
-  parens: Selectable,
+// Returns a bit for each of the node's ancestors that is in its own block.
+pub inline fn Tree.near_ancestors(self, node: u32) -> u16 {
+  parens = @blocks[node / 16].parens
 
-  // The first tier has the lowest level in each word, including the level at its end. Each later
-  // tier has the lowest of each row of the tier before, and the last has a single row.
-  lowest: List<List<Row>>,
-
-  // How far each word ends above its lowest level.
-  rises: List<u8>,
-}
-
-// Takes each node's depth, in preorder. Only the root has depth 0.
-pub fn Tree.new(depths: [u32]) -> Tree {
-  require 0 < depths.size < 1 << 31
-
-  size = 2 * depths.size
-  var words = bits.zeros(size)
-  for index, depth in depths { bits.set(edit words, 2 * index - depth) }
-
-  var lows = List.filled(words.size, u32(0)), rises = List.filled(words.size, u8(0)), level = 0
-  for i, word in words {
-    var low = level
-    for bit in 0..min(64, size - 64 * i) {
-      level += 2 * Int((word >> bit) & 1) - 1
-      low = min(low, level)
-    }
-
-    lows[i] = u32(low)
-    rises[i] = u8(level - low)
+  // This reads backward from the node, a byte at a time. The shift brings in only zeros.
+  before = u64(parens) <<% (32 - bits.select(parens, node % 16))
+  var ancestors = u32(0), index = Int(node % 16), unmatched = 0
+  for i in 0..4 {
+    byte = u8.wrap(before >> (24 - 8 * i))
+    shape = byte_shapes[byte]
+    index -= byte.count_ones()
+    ancestors |= u32(shape.still_open[min(unmatched, 8)]) << index
+    unmatched = max(unmatched - shape.opens, 0) + shape.closes
   }
 
-  var lowest: List<List<Row>> = [in_rows(lows)]
-  while lows.size > 16 {
-    lows = lowest[lowest.size - 1].map(row => row.min() else panic("a row has 16 items"))
-    lowest.push(in_rows(lows))
+  u16(ancestors)
+}
+
+// Returns the node's nearest ancestor in an earlier block. In the first block, it returns the root.
+pub inline fn Tree.far_ancestor(self, node: u32) -> u32 {
+  block = @blocks[node / 16]
+  later = (u32(block.pioneers) & ((u32(2) << (node % 16)) - 2)).count_ones()
+  if (later > 0) & (block.pioneers.count_ones() > 2) {
+    return @more_parents[Int(block.parents[1]) + later - 1]
   }
 
-  Tree { parens: Selectable(words), lowest, rises }
+  block.parents[later]
 }
 
-pub inline fn Tree.node(self, index: Size) -> Node {
-  Node { index, depth: 2 * index - @parens.select(index) }
+pub inline fn Tree.prefetch(self, node: u32) { @blocks.prefetch(node / 16) }
+
+pub fn Tree.size_in_bytes(self) -> Int { 14 * @blocks.size + 4 * @more_parents.size }
+
+// Takes the nodes a block at a time, and knows which earlier ones are still open.
+pub type Builder { tree: Tree, open: List<u32> = [], depth: Size = 0 }
+
+pub fn Builder.new(node_count: Size) -> Builder {
+  var tree = Tree { blocks: [], more_parents: [] }
+  tree.blocks.reserve_exact(node_count.ceil_div(16))
+  Builder { tree }
 }
 
-// Starts to load what finding the node and its parent will read first.
-pub inline fn Tree.prefetch(self, index: Size) {
-  word = @parens.estimate(index) / 64
-  @parens.words.prefetch(word)
-  @lowest[0].prefetch(word / 16)
-}
+// Takes how many parentheses close before each node opens. Only the last block may be short, and
+// the root is never closed.
+pub inline fn Builder.add_block(edit self, closes: [u32]) {
+  require 0 < closes.size <= 16
 
-pub inline fn Tree.parent(self, node: Node) -> Node {
-  require node.depth > 0
-
-  depth = node.depth - 1
-  if depth == 0 { return Node { index: 0, depth } }
-  open = @last_at_level(depth, 2 * node.index - node.depth)
-  Node { index: (open + depth) / 2, depth }
-}
-
-pub fn Tree.size_in_bytes(self) -> Int {
-  @parens.size_in_bytes() + @lowest.sum(tier => 64 * tier.size) + @rises.size
-}
-
-// Returns the last position before `end` that is at `level`. The level at `end` is one more.
-inline fn Tree.last_at_level(self, level: Size, end: Size) -> Size {
-  near = end / 64
-  if @lowest[0][near / 16][near % 16] <= level {
-    // The shift brings in zeros, which only lead upward.
-    unread = 64 - end % 64
-    if steps_back((@parens.words[near] <<% 1) <<% (unread - 1), 1) is some(steps) {
-      return end - steps
-    }
+  // The parent of a node at depth d is `open[d]`, and the root is its own.
+  @open.grow_to(@depth + 17, 0)
+  edit open = @open[..]
+  first = u32(16 * @tree.blocks.size)
+  var block = Block { parens: 0, pioneers: 0, parents: [0, 0] }, parents = [u32(0); 17]
+  var depth = @depth, own_depth = 0, at = 0, pioneer_count = 0
+  for i, count in closes {
+    depth -= count
+    is_pioneer = (count > own_depth) | (i == 0)
+    own_closes = min(Int(count), own_depth)
+    block.parens |= u32(1) << (at + own_closes)
+    block.pioneers |= u16(is_pioneer) << i
+    parents[pioneer_count] = open[depth]
+    pioneer_count += Int(is_pioneer)
+    at += own_closes + 1
+    own_depth += 1 - own_closes
+    depth += 1
+    open[depth] = first + u32(i)
   }
 
-  far = @last_word_reaching(level, near)
-  drop = Int(@lowest[0][far / 16][far % 16]) + @rises[far] - level
-  64 * far + 64 - (steps_back(@parens.words[far], drop) else panic("this word reaches the level"))
-}
-
-// Returns the last word before `end` that goes as low as `level`. The first word always does.
-inline fn Tree.last_word_reaching(self, level: Size, end: Size) -> Size {
-  var tier = 0, at = end
-  var reaching = bits.below(at_most(@lowest[0][at / 16], u32(level)), at % 16)
-  while reaching == 0 {
-    tier += 1
-    at /= 16
-    reaching = bits.below(at_most(@lowest[tier][at / 16], u32(level)), at % 16)
+  @depth = depth
+  block.parents = [parents[0], parents[1]]
+  if pioneer_count > 2 {
+    block.parents[1] = u32(@tree.more_parents.size)
+    @tree.more_parents.extend(parents[1..pioneer_count])
   }
 
-  at = at / 16 * 16 + reaching.bit_width() - 1
-  for lower in reverse 0..tier {
-    at = 16 * at + at_most(@lowest[lower][at], u32(level)).bit_width() - 1
-  }
-
-  at
+  @tree.blocks.push(block)
 }
 
-inline fn at_most(row: Row, level: u32) -> u64 { masks.bitmask_x16(k => row[k] <= level) }
+pub fn Builder.finish(take self) -> Tree { take @tree }
 
-// The last row is padded with a level that is too high to be looked for.
-fn in_rows(levels: [u32]) -> List<Row> {
-  var rows = List.filled(levels.size.ceil_div(16), [u32.max_value(); 16])
-  for i, level in levels { rows[i / 16][i % 16] = level }
-  rows
-}
+// A byte of parentheses leaves `opens` of its own unmatched, and `closes` earlier ones. With n more
+// closes after it, `still_open[n]` has a bit for each of its nodes that is open.
+type ByteShape { opens: u8, closes: u8, still_open: [u8; 9] }
 
-// Returns how many bits must be read, from the top of the word, for the level to fall by `drop`.
-inline fn steps_back(word: u64, drop: Int) -> Size? {
-  require drop > 0
+const byte_shapes: List<ByteShape> = List.filled_by(256, byte => shape_of(u8(byte)))
 
-  var left = drop
-  for i in 0..8 {
-    byte = u8.wrap(word >> (56 - 8 * i))
-    if left <= byte_drops[byte].deepest { return 8 * i + byte_drops[byte].steps[left - 1] }
-    left -= 2 * byte.count_ones() - 8
-  }
-
-  none
-}
-
-// Read from its top, a byte first falls by n + 1 after steps[n] bits, and never by more than
-// `deepest`.
-type ByteDrops { deepest: u8, steps: [u8; 8] }
-
-const byte_drops: List<ByteDrops> = List.filled_by(256, byte => drops_of(u8(byte)))
-
-fn drops_of(byte: u8) -> ByteDrops {
-  var drops = ByteDrops { deepest: 0, steps: [0; 8] }, drop = 0
-  for step in 1..=8 {
-    drop += 2 * Int((byte >> (8 - step)) & 1) - 1
-    if drop > drops.deepest {
-      drops.steps[drops.deepest] = u8(step)
-      drops.deepest += 1
+fn shape_of(byte: u8) -> ByteShape {
+  var open = List<Int>(), nodes = 0, closes = u8(0)
+  for bit in 0..8 {
+    if (byte >> bit) & 1 == 1 {
+      open.push(nodes)
+      nodes += 1
+    } else if open.pop() is none {
+      closes += 1
     }
   }
 
-  drops
+  var still_open = [u8(0); 9]
+  for n in 0..open.size {
+    still_open[n] = u8(open[..open.size - n].sum(node => 1 << node))
+  }
+
+  ByteShape { opens: u8(open.size), closes, still_open }
 }

@@ -1,17 +1,17 @@
 import random
 
 fn expect_plain_parents(depths: [u32]) {
-  tree = Tree(depths)
-  var path = List<Int>()
+  closes =
+    List.filled_by(depths.size, i => if i == 0 { u32(0) } else { depths[i - 1] + 1 - depths[i] })
+  var builder = Builder(depths.size), path = List<u32>()
+  for block in closes.chunks(16) { builder.add_block(block) }
+  tree = builder.finish()
   for index, depth in depths {
     path.truncate(depth)
-    node = tree.node(index)
-    expect node == Node { index, depth }
-    if path.last() is some(parent) {
-      expect tree.parent(node) == Node { index: parent, depth: depth - 1 }
-    }
-
-    path.push(index)
+    far = path.partition_point(ancestor => ancestor / 16 < index / 16)
+    expect tree.far_ancestor(u32(index)) == (path[..far].last() else 0)
+    expect tree.near_ancestors(u32(index)) == path[far..].sum(ancestor => u16(1) << (ancestor % 16))
+    path.push(u32(index))
   }
 }
 
@@ -26,7 +26,7 @@ test "parents agree with a stack" (climbs: List<u8>) {
   expect_plain_parents(depths_from(climbs.map(climb => Int(climb % 4))))
 }
 
-test "parents are found across every tier of a large tree" {
+test "parents are found across the blocks of a large tree" {
   var rng = random.new(5)
   size = each(511, 512, 8192, 20_000)
   expect_plain_parents(depths_from(List.filled_by(size, _ => rng.below(3))))
