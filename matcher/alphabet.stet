@@ -22,6 +22,8 @@ pub fn Alphabet.new(chars: [u32], by_symbol: [Letter]) -> Alphabet {
   Alphabet { used, letters }
 }
 
-pub inline fn Alphabet.letter_of(self, char: u32) -> Letter? { @letters[try @used.index_of(char)] }
+pub inline fn Alphabet.letter_of(self, char: u32) -> Letter {
+  if @used.index_of(char) is some(place) { @letters[place] } else { Letter {} }
+}
 
-pub fn Alphabet.size_in_bytes(self) -> Int { @used.size_in_bytes() + 12 * @letters.size }
+pub fn Alphabet.size_in_bytes(self) -> Int { @used.size_in_bytes() + 16 * @letters.size }

@@ -73,3 +73,9 @@ test "a long chain of fallbacks is climbed to its end" {
   run = "a".repeat(300)
   expect_plain_matches([run + "b", "ac", "a"], [run], run + "ac" + run + "b")
 }
+
+test "a phrase is found wherever the lanes start, and whichever of them gets ahead" {
+  phrase = "abcabcabdabcabcabeabcabcabdabcabcabf"
+  text = "abc".repeat(each(0..12)) + phrase + "-ab".repeat(each(0, 1, 40)) + phrase
+  expect_plain_matches([phrase, "cabd", "bea"], ["abcab"], text)
+}

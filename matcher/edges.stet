@@ -37,8 +37,9 @@ pub type Edges {
 
 const no_table = 1 << 40
 
-// The states that end in a symbol are the `count` from `first` on.
-pub data Letter { symbol: u32, first: u32, count: u32 }
+// The states that end in a symbol are the `count` from `first` on. The start state is by far the
+// busiest, so its step is counted in advance. A character that no phrase has is all zeros.
+pub data Letter { symbol: u32 = 0, first: u32 = 0, count: u32 = 0, from_start: u32 = 0 }
 
 type Section = fitted(List<u16>, List<u8>) | listed(Lists)
 
@@ -48,7 +49,14 @@ pub fn build(outline: Outline, symbol_end: Size, is_roomy: Bool = false) -> (Edg
   slot_size = if is_roomy or outline.state_count > 1 << 24 { 6 } else { 5 }
   parts = List.filled_by(bounds.size - 1, i => outline.tokens[bounds[i]..bounds[i + 1]])
   var tallies = parallel.map(parts, tokens => tally(tokens, symbol_end))
-  letters = number_states(edit tallies, symbol_end)
+  var letters = number_states(edit tallies, symbol_end)
+  for i, token in outline.tokens {
+    if i > 0 and token.opens() { break }
+    if token.symbol() != 0 {
+      letters[token.symbol()].from_start = letters[token.symbol()].first
+    }
+  }
+
   sections = parallel.filled_by(parts.size, i => build_section(parts[i], tallies[i], slot_size))
   (join(sections, outline.state_count, slot_size), letters)
 }
@@ -97,8 +105,7 @@ fn tally(tokens: [Token], symbol_end: Size) -> List<Tally> {
 
 // Gives each tally the state that its first edge leads to.
 fn number_states(edit tallies: [List<Tally>], symbol_end: Size) -> List<Letter> {
-  var letters =
-    List.filled_by(symbol_end, symbol => Letter { symbol: u32(symbol), first: 0, count: 0 })
+  var letters = List.filled_by(symbol_end, symbol => Letter { symbol: u32(symbol) })
   for edit section in tallies {
     for edit each in section {
       each.first = letters[each.symbol].count
