@@ -11,8 +11,9 @@ import parallel
 import ../succinct/parens { Tree }
 import ./alphabet { Alphabet }
 import ./edges { Edges, Letter }
-import ./outline { Outline }
+import ./outline { Outline, Token }
 import ./phrases { Phrases }
+import ./prefixes
 import ./reports { Reports }
 import ./span { Span }
 import ./trie { Trie }
@@ -35,7 +36,7 @@ pub data Matches { blocked: List<Span> = [], permitted: List<Span> = [] }
 
 // The phrases may have `max_chars` characters in all.
 pub fn Automaton.new(phrases: Phrases) -> Automaton {
-  outline = Trie(phrases).outline()
+  outline = outline_of(phrases)
   ((table, letters), (fallbacks, reports)) = parallel.both_complete(
     () => edges.build(outline, phrases.chars.size),
     () => parallel.both_complete(() => fallbacks_of(outline), () => Reports(outline)),
@@ -152,13 +153,19 @@ inline fn Automaton.lane_at(self, at: Size, state: u32, letter: Letter) -> Lane 
   Lane { at, state, slot: @edges.locate(state, letter.symbol) }
 }
 
+// Sorting has tables to set up, which a few phrases aren't worth.
+fn outline_of(phrases: Phrases) -> Outline {
+  is_worth_sorting = phrases.text.size > 8192 and prefixes.can_outline(phrases)
+  if is_worth_sorting { prefixes.outline_of(phrases) } else { Trie(phrases).outline() }
+}
+
 simd fn fallbacks_of(outline: Outline) -> Tree {
   tokens = outline.tokens[..]
   var builder = parens.Builder(outline.state_count), closes = [u32(0); 16], at: Size = 0
   while at < tokens.size {
     var count = 0, pending = u32(0)
     while at < tokens.size and count < 16 {
-      token = tokens[at]
+      token = Token(tokens[at])
       pending += u32(token.closes())
       closes[count] = pending
       count += Int(token.opens())

@@ -50,7 +50,8 @@ pub fn build(outline: Outline, symbol_end: Size, is_roomy: Bool = false) -> (Edg
   parts = List.filled_by(bounds.size - 1, i => outline.tokens[bounds[i]..bounds[i + 1]])
   var tallies = parallel.map(parts, tokens => tally(tokens, symbol_end))
   var letters = number_states(edit tallies, symbol_end)
-  for i, token in outline.tokens {
+  for i, bits in outline.tokens {
+    token = Token(bits)
     if i > 0 and token.opens() { break }
     if token.symbol() != 0 {
       letters[token.symbol()].from_start = letters[token.symbol()].first
@@ -91,9 +92,9 @@ pub fn Edges.size_in_bytes(self) -> Int {
   tables + @lists.sum(each => each?.size_in_bytes() else 0)
 }
 
-fn tally(tokens: [Token], symbol_end: Size) -> List<Tally> {
+fn tally(tokens: [u32], symbol_end: Size) -> List<Tally> {
   var counts = List.filled(symbol_end, u32(0)), tallies = List<Tally>()
-  for token in tokens { counts[token.symbol()] += 1 }
+  for bits in tokens { counts[Token(bits).symbol()] += 1 }
   for symbol in 1..symbol_end {
     if counts[symbol] > 0 {
       tallies.push(Tally { symbol: u32(symbol), count: counts[symbol], first: 0 })
@@ -126,7 +127,7 @@ fn number_states(edit tallies: [List<Tally>], symbol_end: Size) -> List<Letter> 
   letters
 }
 
-simd fn build_section(tokens: [Token], tallies: [Tally], slot_size: SlotSize) -> Section {
+simd fn build_section(tokens: [u32], tallies: [Tally], slot_size: SlotSize) -> Section {
   symbol_end = Int(tallies.last()?.symbol else 0) + 1
   (entries, bounds) = list_blocks(tokens, symbol_end)
   room = min(1 << 16, tallies.sum(each => Int(each.count)) * bytes_per_hundred / (100 * slot_size))
@@ -149,7 +150,7 @@ simd fn build_section(tokens: [Token], tallies: [Tally], slot_size: SlotSize) ->
 }
 
 // Returns the section's blocks, and where those of each 16 states begin and end.
-fn list_blocks(tokens: [Token], symbol_end: Size) -> (List<Entry>, List<u32>) {
+fn list_blocks(tokens: [u32], symbol_end: Size) -> (List<Entry>, List<u32>) {
   var entries = List<Entry>(), bounds: List<u32> = [0]
   var bits_of = List.filled(symbol_end, u16(0)), seen = List.filled(symbol_end + 1, u32(0))
   var at: Size = 0
@@ -157,7 +158,7 @@ fn list_blocks(tokens: [Token], symbol_end: Size) -> (List<Entry>, List<u32>) {
     var seen_count: Size = 0, state_bit = u32(1) << 15
     bits_of[0] = 1  // So tokens that aren't edges are never seen.
     while at < tokens.size {
-      token = tokens[at]
+      token = Token(tokens[at])
       state_bit <<%= Int(token.opens())
       if state_bit == 0 { break }
       symbol = token.symbol()

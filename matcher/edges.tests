@@ -16,8 +16,11 @@ fn expect_plain_steps(
     }
   }
 
-  (edges, letters) =
-    build(Outline { tokens, lengths: [1], state_count: states.size }, symbol_end, is_roomy)
+  (edges, letters) = build(
+    Outline { tokens: tokens.map(token => token.bits), lengths: [1], state_count: states.size },
+    symbol_end,
+    is_roomy,
+  )
 
   var next = List.filled_by(symbol_end, symbol => 1 + counts[..symbol].sum())
   for i, symbols in states {

@@ -8,7 +8,7 @@
 import parallel
 
 // The low 21 bits are a label: 0 for nothing, a symbol, or from `first_ending` on, a phrase's end.
-pub type Token { bits: u32 }
+pub data Token { bits: u32 }
 
 const label_bits = 21
 const first_ending = 0x12_0000
@@ -16,8 +16,11 @@ const opens_flag: u32 = 1 << label_bits
 
 pub const most_closes = (1 << (31 - label_bits)) - 1
 
-// An ending's token has the place of its phrase's length, in characters, in `lengths`.
-pub data Outline { tokens: List<Token>, lengths: List<u32>, state_count: Size }
+// The tokens are kept as their bits, so that a list of other numbers can be turned into them where
+// it is. An ending's token has the place of its phrase's length, in characters, in `lengths`.
+pub data Outline { tokens: List<u32>, lengths: List<u32>, state_count: Size }
+
+pub inline fn Token.new(bits: u32) -> Token { Token { bits } }
 
 pub inline fn Token.edge(symbol: u32) -> Token { Token { bits: symbol } }
 
@@ -57,8 +60,8 @@ pub fn Outline.group_bounds(self, size: Size) -> List<Size> {
   for i, count in parallel.map(pieces, count_states) {
     var left = state_count.round_up(size) - state_count
     if left < count {
-      for at, token in pieces[i] {
-        left -= Int(token.opens())
+      for at, bits in pieces[i] {
+        left -= Int(Token(bits).opens())
         if left >= 0 { continue }
         bounds.push(i * piece_size + at)
         break
@@ -72,8 +75,8 @@ pub fn Outline.group_bounds(self, size: Size) -> List<Size> {
   bounds
 }
 
-simd fn count_states(tokens: [Token]) -> Size {
+simd fn count_states(tokens: [u32]) -> Size {
   var count = u32(0)
-  for token in tokens { count +%= u32(token.opens()) }  // A piece is far too short to wrap it.
+  for bits in tokens { count +%= u32(Token(bits).opens()) }  // A piece is far too short to wrap it.
   count
 }

@@ -7,7 +7,8 @@ import ./folding { Spacing }
 pub type Kind = blocked | permitted
 pub type Refusal = blank(Kind, Size) | too_large
 
-// The text has this many zeros at each end, so that it can be read a vector at a time.
+// The text has this many zeros at each end, and a multiple of it in all, so that it can be read a
+// vector at a time.
 pub const margin = 64
 
 pub data Phrases {
@@ -57,7 +58,7 @@ pub fn Phrases.new(blocked: [Str], permitted: [Str], spacing: Spacing, max_chars
   }
 
   for mark in [blocked_mark, permitted_mark] { spellings[mark].size = 2 }
-  var text = List.filled(bounds[batches.size] + margin, u8(0))
+  var text = List.filled((bounds[batches.size] + margin).round_up(64), u8(0))
   parallel.parts(edit text, bounds, (i, edit part) => spell(batches[i].units, spellings, edit part))
   Phrases { text, code, chars, longest: batches.map(batch => batch.longest).max() else 0 }
 }

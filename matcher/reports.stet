@@ -5,7 +5,7 @@
 // alike are neighbors, so a chain's number is kept only where it differs from the last state's.
 
 import ../succinct/packed { Packed }
-import ./outline { Outline }
+import ./outline { Outline, Token }
 
 // A phrase of this length is on one list or both, and the shorter ones are in chain `rest`.
 pub data Link { length: u32, is_blocked: Bool, is_permitted: Bool, rest: u32 }
@@ -34,8 +34,8 @@ pub simd fn Reports.new(outline: Outline) -> Reports {
   while at < tokens.size {
     open.grow_to(depth + 65, empty_chain)
     var count = 0
-    while at < tokens.size and count + Int(tokens[at].opens()) <= 64 {
-      token = tokens[at]
+    while at < tokens.size and count + Int(Token(tokens[at]).opens()) <= 64 {
+      token = Token(tokens[at])
       depth -= token.closes()
       var chain = open[depth]
       if token.is_ending() {

@@ -1,5 +1,3 @@
-import ./outline { Token }
-
 fn links_at(reports: Reports, state: Int) -> List<(Int, Bool, Bool)> {
   var links = List<(Int, Bool, Bool)>()
   if reports.locate(u32(state)) is some(place) {
@@ -25,7 +23,8 @@ test "a state lists the phrases that its text ends with, longest first" {
     Token.blank().placed(2, true),
     Token.ending(1, true).placed(0, true),
   ]
-  reports = Reports(Outline { tokens, lengths: [1, 2, 3], state_count: 8 })
+  reports =
+    Reports(Outline { tokens: tokens.map(token => token.bits), lengths: [1, 2, 3], state_count: 8 })
   a = (1, true, false)
   cba = (3, true, true)
   cb = (2, false, true)
@@ -34,6 +33,6 @@ test "a state lists the phrases that its text ends with, longest first" {
 }
 
 expect links_at(
-  Reports(Outline { tokens: [Token.blank().placed(0, true)], lengths: [], state_count: 1 }),
+  Reports(Outline { tokens: [Token.blank().placed(0, true).bits], lengths: [], state_count: 1 }),
   0,
 ).is_empty()

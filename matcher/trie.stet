@@ -84,7 +84,7 @@ pub fn Trie.outline(self) -> Outline {
     tokens.push(token.placed(closes, opens))
   }
 
-  Outline { tokens, lengths, state_count: @parents.size }
+  Outline { tokens: tokens.map(token => token.bits), lengths, state_count: @parents.size }
 }
 
 // The trie in the order of its forward text. Node 0 is the root, and its label means nothing.
