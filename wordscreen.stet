@@ -49,7 +49,7 @@ pub fn compile(blocked: [Str], permitted: [Str], spacing: Spacing = :ignored) ->
 // in the order of their starts and then their ends, with no repeats.
 pub fn Screen.review(self, message: Str) -> List<Span> {
   folded = folding.fold_message(message, @spacing)
-  matches = @automaton.find_all(folded.chars)
+  matches = @automaton.find_all(folded)
   in_message(excuses.unexcused(matches.blocked, matches.permitted), folded)
 }
 
@@ -72,8 +72,9 @@ fn compile_within(max_chars: Size, blocked: [Str], permitted: [Str], spacing: Sp
 }
 
 // Different occurrences can come from the same bytes, as the two of "s" in "ß" do.
-fn in_message(occurrences: [Span], folded: Folded) -> List<Span> {
-  var spans = occurrences.map(occurrence => folded.origin_of(occurrence))
+fn in_message(take occurrences: List<Span>, folded: Folded) -> List<Span> {
+  var spans = take occurrences
+  for edit each in spans { each = folded.origin_of(each) }
   spans.sort_by(each => (each.start, each.end))
   spans.dedup()
   spans

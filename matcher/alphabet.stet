@@ -1,29 +1,38 @@
-// Finds a character's letter.
+// Finds a character's symbol.
 
 import ../succinct/bits { Ranked }
-import ./code
-import ./edges { Letter }
+import ./code { first_symbol }
 
-// `used` has a bit for each character that a phrase has, and its rank is its place in `letters`.
-pub type Alphabet { used: Ranked, letters: List<Letter> }
+// Most alphabets come before this, and the scripts with thousands of characters come after it.
+const first_sparse_char = 0x1100
 
-// Takes the character that each symbol stands for, and its letter.
-pub fn Alphabet.new(chars: [u32], by_symbol: [Letter]) -> Alphabet {
-  var words = bits.zeros(chars.max() else 0)
-  for char in chars[code.first_symbol..] { bits.set(edit words, char) }
-  used = Ranked(words)
+// The early characters have a place each in `direct`. The others have a bit in `used` if a phrase
+// has them, and its rank is their place in `ranked`.
+pub type Alphabet { direct: List<u32>, used: Ranked, ranked: List<u32> }
 
-  var letters = copy by_symbol[code.first_symbol..]
-  for symbol in code.first_symbol..chars.size {
-    letters[used.index_of(chars[symbol]) else panic("every character was added")] =
-      by_symbol[symbol]
+// Takes the character that each symbol stands for.
+pub fn Alphabet.new(chars: [u32]) -> Alphabet {
+  highest = Int(chars.max() else 0)
+  var direct = List.filled(min(highest + 1, first_sparse_char), u32(0))
+  var words = bits.zeros(highest), later = List<u32>()
+  for symbol in first_symbol..chars.size {
+    if chars[symbol] < direct.size {
+      direct[chars[symbol]] = u32(symbol)
+    } else {
+      bits.set(edit words, chars[symbol])
+      later.push(u32(symbol))
+    }
   }
 
-  Alphabet { used, letters }
+  later.sort_by_int(symbol => Int(chars[symbol]))
+  Alphabet { direct, used: Ranked(words), ranked: later }
 }
 
-pub inline fn Alphabet.letter_of(self, char: u32) -> Letter {
-  if @used.index_of(char) is some(place) { @letters[place] } else { Letter {} }
+// Returns 0 for a character that no phrase has.
+pub inline fn Alphabet.symbol_of(self, char: u32) -> u32 {
+  @direct.get(char) else @ranked[@used.index_of(char) else return 0]
 }
 
-pub fn Alphabet.size_in_bytes(self) -> Int { @used.size_in_bytes() + 16 * @letters.size }
+pub fn Alphabet.size_in_bytes(self) -> Int {
+  4 * (@direct.size + @ranked.size) + @used.size_in_bytes()
+}

@@ -10,7 +10,8 @@
 import parallel
 import ../succinct/parens { Tree }
 import ./alphabet { Alphabet }
-import ./edges { Edges, Letter }
+import ./edges { Edges }
+import ./folding { Folded }
 import ./outline { Outline, Token }
 import ./phrases { Phrases }
 import ./prefixes
@@ -37,40 +38,21 @@ pub data Matches { blocked: List<Span> = [], permitted: List<Span> = [] }
 // The phrases may have `max_chars` characters in all.
 pub fn Automaton.new(phrases: Phrases) -> Automaton {
   outline = outline_of(phrases)
-  ((table, letters), (fallbacks, reports)) = parallel.both_complete(
+  (table, (fallbacks, reports)) = parallel.both_complete(
     () => edges.build(outline, phrases.chars.size),
     () => parallel.both_complete(() => fallbacks_of(outline), () => Reports(outline)),
   )
 
-  alphabet = Alphabet(phrases.chars, letters)
+  alphabet = Alphabet(phrases.chars)
   Automaton { state_count: outline.state_count, alphabet, edges: table, fallbacks, reports }
 }
 
-// It's `simd` so that it gets a version with the processor's own instruction for counting bits.
-pub simd fn Automaton.find_all(self, text: [u32]) -> Matches {
-  var steps = List.filled_by(text.size + 1, at => {
-    if at == text.size { return Step { letter: Letter {}, reached: u32.max_value() } }
-    Step { letter: @alphabet.letter_of(text[at]), reached: 0 }
-  })
-
-  @walk(edit steps)
-
-  var ends = List<(Size, Size)>()
-  ends.reserve(text.size)
-  for at in 0..text.size {
-    if @reports.locate(steps[at].reached - 1) is some(place) { ends.push((at + 1, place)) }
-  }
-
-  var matches = Matches {}
-  for (end, place) in ends {
-    @reports.each_at(place, link => {
-      found = Span { start: end - link.length, end }
-      if link.is_blocked { matches.blocked.push(found) }
-      if link.is_permitted { matches.permitted.push(found) }
-    })
-  }
-
-  matches
+pub fn Automaton.find_all(self, text: Folded) -> Matches {
+  var steps = List.filled(text.chars.size + 1, Step { symbol: 0, reached: 0 })
+  for at, char in text.chars { steps[at].symbol = @alphabet.symbol_of(char) }
+  steps[text.chars.size].reached = u32.max_value()
+  @walk(edit steps, text.origins)
+  @list_matches(edit steps[..text.chars.size])
 }
 
 pub fn Automaton.size_in_bytes(self) -> Int {
@@ -79,13 +61,12 @@ pub fn Automaton.size_in_bytes(self) -> Int {
 }
 
 // A character of the text, and one more than the highest state that a lane has had after it.
-type Step { letter: Letter, reached: u32 }
+type Step { symbol: u32, reached: u32 }
 
 // A walk through the text, which is about to try the edge at `slot` for the character at `at`.
-type Lane { at: Size, state: u32, slot: Size }
+type Lane { at: Size, slot: Size, state: u32, symbol: u32 }
 
 const most_lanes = 16
-const lane_spacing = 6
 
 // Finds the state after each character. The last step only marks the end, and stops every lane.
 //
@@ -93,21 +74,34 @@ const lane_spacing = 6
 // the text, and take turns. One that starts late only knows a suffix of the true state's text, and
 // a suffix has a lower number. So the highest state at each place is the true one, and a lane can
 // stop where another has been with a state as high as its own.
-inline fn Automaton.walk(self, edit steps: [Step]) {
-  size = steps.size - 1
-  lane_count = min(size.ceil_div(lane_spacing), most_lanes)
-  var lanes = [Lane { at: 0, state: 0, slot: 0 }; most_lanes], live = 0
-  for k in reverse 0..lane_count {
-    at = k * size / lane_count
-    lanes[live] = @arrive(edit steps, at, steps[at].letter.from_start) else continue
-    live += 1
+//
+// It's `simd` so that it gets a version with the processor's own instruction for counting bits.
+simd fn Automaton.walk(self, edit steps: [Step], origins: [Span]) {
+  var lanes = [Lane { at: 0, slot: 0, state: 0, symbol: 0 }; most_lanes], live: Size = 0
+  least_gap = max(3, origins.size.ceil_div(most_lanes))
+  var start: Size = 0
+  while start < origins.size {
+    if @restart(edit steps, start) is some(lane) {
+      lanes[live] = lane
+      live += 1
+    }
+
+    // A phrase most often starts with a word, and so a lane that does wastes the fewest steps.
+    latest = min(start + least_gap + 9, origins.size)
+    start += least_gap
+    while start < latest and origins[start].start <= origins[start - 1].end { start += 1 }
   }
 
   while live > 0 {
-    count = replace(edit live, 0)
-    for k in 0..count {
-      lanes[live] = @take_turn(edit steps, lanes[k]) else continue
-      live += 1
+    var k = live
+    while k > 0 {
+      k -= 1
+      if @take_turn(edit steps, lanes[k]) is some(lane) {
+        lanes[k] = lane
+      } else {
+        live -= 1
+        lanes[k] = lanes[live]
+      }
     }
   }
 }
@@ -115,42 +109,84 @@ inline fn Automaton.walk(self, edit steps: [Step]) {
 // Follows the edge from the lane's state or its nearest fallback in the same block, or else falls
 // back to an earlier block. Returns none if the lane stops.
 inline fn Automaton.take_turn(self, edit steps: [Step], lane: Lane) -> Lane? {
-  letter = steps[lane.at].letter
-  block = @edges.block(lane.slot, lane.state, letter)
+  block = @edges.block(lane.slot, lane.state, lane.symbol)
   var place = Int(lane.state % 16)
-  if (block.bits >> place) & 1 == 0 {
+  if (u32(block.bits) >> place) & 1 == 0 {
     earlier = block.bits & ((1 << place) - 1)
     near = if earlier == 0 { earlier } else { earlier & @fallbacks.near_ancestors(lane.state) }
     if near == 0 {
       far = @fallbacks.far_ancestor(lane.state)
-      if far == start_state { return @arrive(edit steps, lane.at, letter.from_start) }
-      return @lane_at(lane.at, far, letter)
+      if far == start_state { return @restart(edit steps, lane.at) }
+      return @lane_at(lane.at, far, lane.symbol)
     }
 
     place = near.bit_width() - 1
   }
 
-  @arrive(edit steps, lane.at, edges.follow(block, place))
+  state = edges.follow(block, place)
+  if not @record(edit steps[lane.at], state) { return none }
+  symbol = steps[lane.at + 1].symbol
+  if symbol == 0 { @restart(edit steps, lane.at + 1) } else { @lane_at(lane.at + 1, state, symbol) }
 }
 
-// Records the state after the character at `from`, and takes any steps after it that needn't wait.
-inline fn Automaton.arrive(self, edit steps: [Step], from: Size, reached: u32) -> Lane? {
-  var at = from, state = reached
-  while steps[at].reached <= state {
-    steps[at].reached = state + 1
-    @reports.prefetch(state)
+// Goes on from the start state, whose steps needn't wait.
+inline fn Automaton.restart(self, edit steps: [Step], from: Size) -> Lane? {
+  var at = from
+  loop {
+    state = @edges.step_from_start(steps[at].symbol)
+    if not @record(edit steps[at], state) { return none }
     at += 1
-    letter = steps[at].letter
-    if (state != start_state) & (letter.symbol != 0) { return @lane_at(at, state, letter) }
-    state = letter.from_start
+    symbol = steps[at].symbol
+    if state != start_state and symbol != 0 { return @lane_at(at, state, symbol) }
+  }
+}
+
+// Returns false if another lane has been here with a state as high.
+inline fn Automaton.record(self, edit step: Step, state: u32) -> Bool {
+  if step.reached > state { return false }
+  step.reached = state + 1
+  @reports.prefetch(state)
+  true
+}
+
+inline fn Automaton.lane_at(self, at: Size, state: u32, symbol: u32) -> Lane {
+  @fallbacks.prefetch(state)  // If there turns out to be no edge, this has loaded meanwhile.
+  Lane { at, slot: @edges.locate(state, symbol), state, symbol }
+}
+
+// It takes 64 steps at a time, and starts to load all their phrases before it reads any.
+simd fn Automaton.list_matches(self, edit steps: [Step]) -> Matches {
+  var matches = Matches {}
+  for first in 0..steps.size by 64 {
+    edit some_steps = steps[first..].first_items(64)
+    var ending = u64(0)
+    for step in reverse some_steps {
+      ending = (ending <<% 1) | u64(@reports.has_any(step.reached - 1))
+    }
+
+    if ending == 0 { continue }
+
+    var left = ending
+    while left != 0 {
+      edit step = some_steps[left.trailing_zeros()]
+      step.reached = @reports.locate(step.reached - 1)
+      left &= left - 1
+    }
+
+    matches.blocked.reserve(2 * ending.count_ones())
+    while ending != 0 {
+      end = first + ending.trailing_zeros() + 1
+      @reports.each_at(some_steps[ending.trailing_zeros()].reached, link => {
+        found = Span { start: end - link.length, end }
+        if link.is_blocked { matches.blocked.push(found) }
+        if link.is_permitted { matches.permitted.push(found) }
+      })
+
+      ending &= ending - 1
+    }
   }
 
-  none
-}
-
-inline fn Automaton.lane_at(self, at: Size, state: u32, letter: Letter) -> Lane {
-  @fallbacks.prefetch(state)  // If there turns out to be no edge, this has loaded meanwhile.
-  Lane { at, state, slot: @edges.locate(state, letter.symbol) }
+  matches
 }
 
 // Sorting has tables to set up, which a few phrases aren't worth.

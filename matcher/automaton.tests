@@ -20,11 +20,11 @@ fn automaton_of(blocked: [Text], permitted: [Text]) -> Automaton {
   )
 }
 
-fn codes(text: Str) -> List<u32> { text.char_list().map(c => u32(Int(c))) }
+fn folded(text: Str) -> Folded { folding.fold_message(text, :ignored) }
 
 fn expect_plain_matches(blocked: List<Text>, permitted: List<Text>, text: Str) {
   chars = text.char_list()
-  matches = automaton_of(blocked, permitted).find_all(codes(text))
+  matches = automaton_of(blocked, permitted).find_all(folded(text))
   expect matches.blocked == plain_find(blocked, chars)
   expect matches.permitted == plain_find(permitted, chars)
 }
@@ -42,14 +42,14 @@ fn random_text(edit rng: random.Rng, size: Size, letters: Size) -> Text {
 
 test "the example from Aho and Corasick's paper" {
   automaton = automaton_of(["he", "she", "hers"], ["his", "she"])
-  matches = automaton.find_all(codes("ushers"))
+  matches = automaton.find_all(folded("ushers"))
   expect automaton.state_count == 10
   expect matches.blocked.map(span => (span.start, span.end)) == [(1, 4), (2, 4), (2, 6)]
   expect matches.permitted == [Span { start: 1, end: 4 }]
 }
 
 test "an automaton with no phrases finds nothing" {
-  expect automaton_of([], []).find_all(codes("any")) == Matches {}
+  expect automaton_of([], []).find_all(folded("any")) == Matches {}
 }
 
 test "small automata agree with trying every stretch" (seed: u32) {

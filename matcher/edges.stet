@@ -9,6 +9,7 @@
 // Each *section* of 65,536 states fits its blocks into a table where one read finds any of them. If
 // that would be large, as it is for random text, it keeps sorted lists instead.
 
+import hint
 import masks { Lane16 }
 import parallel
 import ../succinct/lists { Block, Entry, Lists, Tally }
@@ -24,71 +25,93 @@ const bytes_per_hundred = 290
 type SlotSize = Int where 5 <= it <= 6
 
 pub type Edges {
+  // The states that end in symbol s are from `firsts[s]` up to `firsts[s + 1]`.
+  firsts: List<u32>,
+
+  // The start state is by far the busiest, so its step by each symbol is counted in advance.
+  from_start: List<u32>,
+
   // A block's slot is the sum of its section's start, its states' shift and its symbol. A slot's
   // count is among its own symbol's states, which tells it from the other symbols' slots.
-  section_starts: List<Size>,
+  section_starts: List<u32>,
   shifts: List<u16>,
   slots: List<u8>,
   slot_size: SlotSize,
+  count_mask: u32,
 
   // A section that has lists starts at `no_table`, which is beyond every slot.
   lists: List<Lists?>,
 }
 
-const no_table = 1 << 40
-
-// The states that end in a symbol are the `count` from `first` on. The start state is by far the
-// busiest, so its step is counted in advance. A character that no phrase has is all zeros.
-pub data Letter { symbol: u32 = 0, first: u32 = 0, count: u32 = 0, from_start: u32 = 0 }
+const no_table = u32.max_value()
 
 type Section = fitted(List<u16>, List<u8>) | listed(Lists)
 
-// Also returns each symbol's letter. `is_roomy` asks for slots that any number of states would fit.
-pub fn build(outline: Outline, symbol_end: Size, is_roomy: Bool = false) -> (Edges, List<Letter>) {
+// `is_roomy` asks for slots that any number of states would fit.
+pub fn build(outline: Outline, symbol_end: Size, is_roomy: Bool = false) -> Edges {
   bounds = outline.group_bounds(section_size)
   slot_size = if is_roomy or outline.state_count > 1 << 24 { 6 } else { 5 }
   parts = List.filled_by(bounds.size - 1, i => outline.tokens[bounds[i]..bounds[i + 1]])
   var tallies = parallel.map(parts, tokens => tally(tokens, symbol_end))
-  var letters = number_states(edit tallies, symbol_end)
+  firsts = number_states(edit tallies, symbol_end)
+  var from_start = List.filled(symbol_end, u32(0))
   for i, bits in outline.tokens {
     token = Token(bits)
     if i > 0 and token.opens() { break }
-    if token.symbol() != 0 {
-      letters[token.symbol()].from_start = letters[token.symbol()].first
-    }
+    if token.symbol() != 0 { from_start[token.symbol()] = firsts[token.symbol()] }
   }
 
   sections = parallel.filled_by(parts.size, i => build_section(parts[i], tallies[i], slot_size))
-  (join(sections, outline.state_count, slot_size), letters)
+  count_mask = u32.max_value() >> (48 - 8 * slot_size)
+  var edges = Edges {
+    firsts,
+    from_start,
+    section_starts: [],
+    shifts: [],
+    slots: [],
+    slot_size,
+    count_mask,
+    lists: [],
+  }
+
+  edges.add_sections(sections, outline.state_count)
+  edges
 }
+
+// Returns the start state itself if it has no such edge, as for symbol 0.
+pub inline fn Edges.step_from_start(self, symbol: u32) -> u32 { @from_start[symbol] }
 
 // Returns where the symbol's block for this state would be, and starts to load it.
 pub inline fn Edges.locate(self, state: u32, symbol: u32) -> Size {
-  slot = @slot_size * (@section_starts[state / section_size] + @shifts[state / 16] + symbol)
+  slot = @slot_size * (Int(@section_starts[state / section_size]) + @shifts[state / 16] + symbol)
   @slots.prefetch(slot)
   @slots.prefetch(slot + 7)
   slot
 }
 
-// Returns the letter's block for this state, given what `locate` said.
-pub inline fn Edges.block(self, slot: Size, state: u32, letter: Letter) -> Block {
-  if @slots.le64(slot) is some(bytes) {
-    first = u32.wrap(bytes >> 16) & (u32.max_value() >> (48 - 8 * @slot_size))
-    is_own = first -% letter.first < letter.count
-    return Block { bits: u16.wrap(bytes) * u16(is_own), first }
-  }
+// Returns the symbol's block for this state, given what `locate` said.
+pub inline fn Edges.block(self, slot: Size, state: u32, symbol: u32) -> Block {
+  bytes = @slots.le64(slot) else return @listed_block(state, symbol)
+  first = u32.wrap(bytes >> 16) & @count_mask
+  own = @firsts[symbol..][..2]
+  is_own = first -% own[0] < own[1] -% own[0]
+  Block { bits: if is_own { u16.wrap(bytes) } else { 0 }, first }
+}
 
+fn Edges.listed_block(self, state: u32, symbol: u32) -> Block {
+  hint.no_inline()
   own = @lists[state / section_size] else return Block { bits: 0, first: 0 }
-  own.block(letter.symbol, u16.wrap(state) / 16)
+  own.block(symbol, u16.wrap(state) / 16)
 }
 
 // Returns where the edge leads from the state at this place in the block, which has to have one.
 pub inline fn follow(block: Block, place: Lane16) -> u32 {
-  block.first + u32((block.bits & ((u16(1) << place) - 1)).count_ones())
+  block.first + u32((u32(block.bits) & ((u32(1) << place) - 1)).count_ones())
 }
 
 pub fn Edges.size_in_bytes(self) -> Int {
-  tables = 8 * @section_starts.size + 2 * @shifts.size + @slots.size
+  tables =
+    4 * (@firsts.size + @from_start.size + @section_starts.size) + 2 * @shifts.size + @slots.size
   tables + @lists.sum(each => each?.size_in_bytes() else 0)
 }
 
@@ -104,27 +127,24 @@ fn tally(tokens: [u32], symbol_end: Size) -> List<Tally> {
   tallies
 }
 
-// Gives each tally the state that its first edge leads to.
-fn number_states(edit tallies: [List<Tally>], symbol_end: Size) -> List<Letter> {
-  var letters = List.filled_by(symbol_end, symbol => Letter { symbol: u32(symbol) })
+// Gives each tally the state that its first edge leads to, and returns each symbol's first state.
+fn number_states(edit tallies: [List<Tally>], symbol_end: Size) -> List<u32> {
+  var firsts = List.filled(symbol_end + 1, u32(0))
+  for section in tallies {
+    for each in section { firsts[each.symbol + 1] += each.count }
+  }
+
+  firsts[0] = 1
+  for symbol in 1..=symbol_end { firsts[symbol] += firsts[symbol - 1] }
+  var next = copy firsts
   for edit section in tallies {
     for edit each in section {
-      each.first = letters[each.symbol].count
-      letters[each.symbol].count += each.count
+      each.first = next[each.symbol]
+      next[each.symbol] += each.count
     }
   }
 
-  var next = u32(1)
-  for edit letter in letters {
-    letter.first = next
-    next += letter.count
-  }
-
-  for edit section in tallies {
-    for edit each in section { each.first += letters[each.symbol].first }
-  }
-
-  letters
+  firsts
 }
 
 simd fn build_section(tokens: [u32], tallies: [Tally], slot_size: SlotSize) -> Section {
@@ -182,26 +202,24 @@ fn list_blocks(tokens: [u32], symbol_end: Size) -> (List<Entry>, List<u32>) {
   (entries, bounds)
 }
 
-fn join(take sections: List<Section>, state_count: Size, slot_size: SlotSize) -> Edges {
-  var edges = Edges { section_starts: [], shifts: [], slots: [], slot_size, lists: [] }
+fn Edges.add_sections(edit self, take sections: List<Section>, state_count: Size) {
   size = sections.sum(each => if each is :fitted(_, slots) { slots.size } else { 0 })
-  edges.slots.reserve_exact(size + 3)
+  @slots.reserve_exact(size + 3)
   for i, section in take sections {
     match take section {
       :fitted(shifts, slots) => {
-        edges.section_starts.push(edges.slots.size / slot_size)
-        edges.shifts.extend(shifts)
-        edges.slots.extend(slots)
-        edges.lists.push(none)
+        @section_starts.push(u32(@slots.size / @slot_size))
+        @shifts.extend(shifts)
+        @slots.extend(slots)
+        @lists.push(none)
       }
       :listed(own) => {
-        edges.section_starts.push(no_table)
-        edges.shifts.grow_to(min(state_count, (i + 1) * section_size).ceil_div(16), 0)
-        edges.lists.push(own)
+        @section_starts.push(no_table)
+        @shifts.grow_to(min(state_count, (i + 1) * section_size).ceil_div(16), 0)
+        @lists.push(own)
       }
     }
   }
 
-  edges.slots.grow_by(3, 0)  // A slot is read as eight bytes.
-  edges
+  @slots.grow_by(3, 0)  // A slot is read as eight bytes.
 }

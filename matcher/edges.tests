@@ -16,7 +16,7 @@ fn expect_plain_steps(
     }
   }
 
-  (edges, letters) = build(
+  edges = build(
     Outline { tokens: tokens.map(token => token.bits), lengths: [1], state_count: states.size },
     symbol_end,
     is_roomy,
@@ -26,10 +26,12 @@ fn expect_plain_steps(
   for i, symbols in states {
     if i % stride == 0 {
       state = u32(i)
-      for letter in letters[1..] {
-        block = edges.block(edges.locate(state, letter.symbol), state, letter)
-        expect ((block.bits >> (i % 16)) & 1 == 1) == symbols.has(letter.symbol)
-        expect not symbols.has(letter.symbol) or follow(block, i % 16) == next[letter.symbol]
+      for symbol in u32(1)..u32(symbol_end) {
+        expect i > 0
+          or edges.step_from_start(symbol) == if symbols.has(symbol) { next[symbol] } else { 0 }
+        block = edges.block(edges.locate(state, symbol), state, symbol)
+        expect ((block.bits >> (i % 16)) & 1 == 1) == symbols.has(symbol)
+        expect not symbols.has(symbol) or follow(block, i % 16) == next[symbol]
       }
     }
 

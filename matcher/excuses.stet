@@ -17,6 +17,7 @@ pub fn unexcused(blocked: [Span], permitted: [Span]) -> List<Span> {
 
   earliest = earliest_starts(permitted)
   var kept = List<Span>(), next: Size = 0
+  kept.reserve(blocked.size)
   for i, span in blocked {
     invariant next <= permitted.size
     invariant if i < blocked.size {

@@ -17,20 +17,11 @@ pub const most_chars_per_byte = 6
 pub data Folded { chars: List<u32>, origins: List<Span> }
 
 pub fn fold_message(message: Str, spacing: Spacing) -> Folded {
-  var chars = List.filled(message.size, u32(0))
-  var origins = List.filled(message.size, Span { start: 0, end: 0 })
-  size = fold(message, spacing, (at, char, origin) => {
-    if at >= chars.size {
-      chars.push(char)
-      origins.push(origin)
-    } else {
-      (chars[at], origins[at]) = (char, origin)
-    }
-  })
-
-  chars.truncate(size)
-  origins.truncate(size)
-  Folded { chars, origins }
+  var folded = Folded { chars: [], origins: [] }
+  size = fold_onto(edit folded, message, spacing, true)
+  folded.chars.truncate(size)
+  folded.origins.truncate(size)
+  folded
 }
 
 // Returns the bytes of the message that a stretch of its folded characters came from.
@@ -40,57 +31,109 @@ pub fn Folded.origin_of(self, span: Span) -> Span {
   Span { start: @origins[span.start].start, end: @origins[span.end - 1].end }
 }
 
-// Calls `put` with each folded character's position, code point and origin, and returns how many
-// there are. A space that doesn't count is put too, since testing for it is slower. The next
-// character then takes its position, unless the text has ended.
-pub inline fn fold(text: Str, spacing: Spacing, put: fn(Size, u32, Span)) -> Size {
-  var size: Size = 0, size_to_last_word: Size = 0, keeps_space = false
-  each_caseless(text, (char, origin) => {
-    put(size, char, origin)
-    is_word = char != ' '
-    size += Int(is_word | keeps_space)
-    size_to_last_word = if is_word { size } else { size_to_last_word }
-    keeps_space = is_word & (spacing is :collapsed)
-  })
-
-  size_to_last_word
-}
-
-inline fn each_caseless(text: Str, visit: fn(u32, Span)) {
-  var start: Size = 0, (shortcut, end) = read_char(text, 0)
-  while start < text.size {
-    var (next, next_end) = read_char(text, end)
-    if not (shortcut.is_slow() | next.attaches()) {
-      visit(shortcut.folded(), Span { start, end })
-    } else {
-      var is_slow = shortcut.is_slow()
-      while next.attaches() {
-        is_slow = is_slow | next.is_slow() | shortcut.interacts_with(next)
-        (shortcut, end) = (next, next_end)
-        (next, next_end) = read_char(text, end)
-      }
-
-      if is_slow {
-        for c in pieces.fold_piece(text[start..end]).chars {
-          visit(if pieces.is_spacing(c) { ' ' } else { u32(Int(c)) }, Span { start, end })
-        }
-      } else {
-        var at = start
-        while at < end {
-          (shortcut, at) = read_char(text, at)
-          visit(shortcut.folded(), Span { start, end })
-        }
-      }
+// Writes the text's folded characters, and their origins if those are wanted, over the start of the
+// lists, which grow if they have to. Returns how many there are.
+pub inline fn fold_onto(
+  edit out: Folded,
+  text: Str,
+  spacing: Spacing,
+  wants_origins: Bool,
+) -> Size {
+  // A character that's skipped is written too, since testing for it is slower.
+  skipped = if spacing is :ignored { u32(' ') } else { u32.max_value() }
+  bytes = text.bytes
+  var at: Size = 0, size: Size = 0
+  while at < bytes.size {
+    out.make_room(size + bytes.size - at, wants_origins)
+    edit chars = out.chars[..]
+    edit origins = out.origins[..]
+    while at < bytes.size {
+      (shortcut, end) = read_char(bytes, at)
+      if not shortcut.is_plain() { break }
+      chars[size] = shortcut.folded()
+      if wants_origins { origins[size] = Span { start: at, end } }
+      size += Int(shortcut.folded() != skipped)
+      at = end
     }
 
-    (start, shortcut, end) = (end, next, next_end)
+    if at < bytes.size {
+      (at, size) = fold_unusual(edit out, text, at, size, skipped, wants_origins)
+    }
   }
+
+  if spacing is :collapsed { collapse(edit out, size, wants_origins) } else { size }
 }
 
-// Returns the shortcut for the character at `at`, and where it ends. The text's end is like a
-// space.
+inline fn Folded.make_room(edit self, size: Size, wants_origins: Bool) {
+  if size <= @chars.size { return }
+  @chars.grow_to(size, 0)
+  if wants_origins { @origins.grow_to(size, Span { start: 0, end: 0 }) }
+}
+
+// Folds the piece that has an unusual character at `at`, and returns its end and the new size.
+fn fold_unusual(
+  edit out: Folded,
+  text: Str,
+  at: Size,
+  size_so_far: Size,
+  skipped: u32,
+  wants_origins: Bool,
+) -> (Size, Size) {
+  bytes = text.bytes
+  var start = at, size = size_so_far
+  if at > 0 and read_char(bytes, at).0.attaches() {
+    // The piece began with the plain character before this one, which is taken back.
+    start -= 1
+    while bytes[start] & 0xc0 == 0x80 { start -= 1 }
+    size -= Int(read_char(bytes, start).0.folded() != skipped)
+  }
+
+  var (last, end) = read_char(bytes, start), is_slow = last.is_slow()
+  while end < bytes.size {
+    (next, next_end) = read_char(bytes, end)
+    if not next.attaches() { break }
+    is_slow = is_slow | next.is_slow() | last.interacts_with(next)
+    (last, end) = (next, next_end)
+  }
+
+  first = size
+  if is_slow {
+    folded = pieces.fold_piece(text[start..end])
+    out.make_room(size + folded.size, wants_origins)
+    for c in folded.chars {
+      char = if pieces.is_spacing(c) { ' ' } else { u32(Int(c)) }
+      out.chars[size] = char
+      size += Int(char != skipped)
+    }
+  } else {
+    var from = start
+    while from < end {
+      (last, from) = read_char(bytes, from)
+      out.chars[size] = last.folded()
+      size += Int(last.folded() != skipped)
+    }
+  }
+
+  if wants_origins { out.origins[first..size].fill(Span { start, end }) }
+  (end, size)
+}
+
+// Leaves one space between words, and none at either end. So no match starts or ends with one.
+fn collapse(edit out: Folded, size: Size, wants_origins: Bool) -> Size {
+  var kept: Size = 0, follows_word = false
+  for at in 0..size {
+    char = out.chars[at]
+    out.chars[kept] = char
+    if wants_origins { out.origins[kept] = out.origins[at] }
+    kept += Int(follows_word | (char != ' '))
+    follows_word = char != ' '
+  }
+
+  kept - Int(kept > 0 and not follows_word)
+}
+
+// Returns the shortcut for the character at `at`, and where it ends.
 inline fn read_char(text: [u8], at: Size) -> (Shortcut, Size) {
-  if at >= text.size { return (Shortcut.of(' '), at) }
   lead = u32(text[at])
   if lead < 0x80 { return (Shortcut.of(lead), at + 1) }
   two = ((lead & 0x1f) << 6) | (text[at + 1] & 0x3f)

@@ -2,7 +2,7 @@
 
 import parallel
 import ./code { Code, Spelling, blocked_mark, first_symbol, permitted_mark }
-import ./folding { Spacing }
+import ./folding { Folded, Spacing }
 
 pub type Kind = blocked | permitted
 pub type Refusal = blank(Kind, Size) | too_large
@@ -74,10 +74,10 @@ fn check_size(jobs: [Job], spacing: Spacing, max_chars: Size) fails Refusal {
   bytes = jobs.sum(job => job.phrases.sum(phrase => phrase.size))
   if bytes <= max_chars / folding.most_chars_per_byte { return }
 
-  var room = max_chars
+  var room = max_chars, folded = Folded { chars: [], origins: [] }
   for job in jobs {
     for i, phrase in job.phrases {
-      size = folding.fold(phrase, spacing, (_, _, _) => {})
+      size = folding.fold_onto(edit folded, phrase, spacing, false)
       if size == 0 { fail :blank(job.kind, job.start + i) }
       room = Size.of(room - size) else fail :too_large
     }
@@ -85,25 +85,22 @@ fn check_size(jobs: [Job], spacing: Spacing, max_chars: Size) fails Refusal {
 }
 
 fn fold_batch(job: Job, spacing: Spacing) -> Batch {
-  var units = List<u16>(), counts = List.filled(0x80, u32(0)), chars = List<u32>()
+  mark = u16(if job.kind is :blocked { blocked_mark } else { permitted_mark })
+  var units = List<u16>(), counts = List.filled(0x80, u32(0)), longest: Size = 0
+  var folded = Folded { chars: [], origins: [] }
   units.reserve(job.phrases.sum(phrase => phrase.size + 1))
-  var longest: Size = 0
   for i, phrase in job.phrases {
-    size = folding.fold(phrase, spacing, (at, char, _) => {
-      if at >= chars.size { chars.grow_to(2 * at + 64, 0) }
-      chars[at] = char
-    })
-
+    size = folding.fold_onto(edit folded, phrase, spacing, false)
     if size == 0 { return Batch { units: [], counts: [], longest, blank: i } }
     longest = max(longest, size)
-    for char in chars[..size] {
+    for char in folded.chars[..size] {
       if char >= counts.size { counts.grow_to(Int(char) + 1, 0) }
       counts[char] += 1
       if char > 0xffff { units.push(u16(wide_unit + (char >> 16))) }
       units.push(u16.wrap(char))
     }
 
-    units.push(if job.kind is :blocked { blocked_mark } else { permitted_mark })
+    units.push(mark)
   }
 
   Batch { units, counts: in_use(counts), longest, blank: none }

@@ -57,6 +57,7 @@ pub inline fn Shortcut.of(code: u32) -> Shortcut {
 }
 
 pub inline fn Shortcut.folded(self) -> u16 { u16.wrap(@bits) }
+pub inline fn Shortcut.is_plain(self) -> Bool { @bits & (slow_flag | attaches_flag) == 0 }
 pub inline fn Shortcut.is_slow(self) -> Bool { @bits & slow_flag != 0 }
 pub inline fn Shortcut.attaches(self) -> Bool { @bits & attaches_flag != 0 }
 

@@ -56,12 +56,15 @@ pub simd fn Reports.new(outline: Outline) -> Reports {
   Reports { blocks, chains: Packed(chains), links }
 }
 
-// If any phrase ends at the state, returns what to give `each_at`, and starts to load what it
+pub inline fn Reports.has_any(self, state: u32) -> Bool {
+  (@blocks[state / 64].reporting >> (state % 64)) & 1 == 1
+}
+
+// For a state that has any phrase, returns what to give `each_at`, and starts to load what it
 // needs.
-pub inline fn Reports.locate(self, state: u32) -> Size? {
+pub inline fn Reports.locate(self, state: u32) -> u32 {
   block = @blocks[state / 64]
-  if (block.reporting >> (state % 64)) & 1 == 0 { return none }
-  place = Int(block.changes_before) + (block.changes <<% (63 - state % 64)).count_ones()
+  place = block.changes_before + u32((block.changes <<% (63 - state % 64)).count_ones())
   @chains.prefetch(place)
   place
 }

@@ -1,6 +1,7 @@
 fn links_at(reports: Reports, state: Int) -> List<(Int, Bool, Bool)> {
   var links = List<(Int, Bool, Bool)>()
-  if reports.locate(u32(state)) is some(place) {
+  if reports.has_any(u32(state)) {
+    place = reports.locate(u32(state))
     reports.each_at(place, link => links.push((link.length, link.is_blocked, link.is_permitted)))
   }
 
