@@ -38,13 +38,21 @@ pub data Matches { blocked: List<Span> = [], permitted: List<Span> = [] }
 // The phrases may have `max_chars` characters in all.
 pub fn Automaton.new(phrases: Phrases) -> Automaton {
   outline = outline_of(phrases)
-  (table, (fallbacks, reports)) = parallel.both_complete(
+  (table, (fallbacks, endings)) = parallel.both_complete(
     () => edges.build(outline, phrases.chars.size),
-    () => parallel.both_complete(() => fallbacks_of(outline), () => Reports(outline)),
+    () => parallel.both_complete(() => fallbacks_of(outline), () => reports.build(outline)),
   )
 
+  var marked = take fallbacks
+  marked.mark(endings.1)
   alphabet = Alphabet(phrases.chars)
-  Automaton { state_count: outline.state_count, alphabet, edges: table, fallbacks, reports }
+  Automaton {
+    state_count: outline.state_count,
+    alphabet,
+    edges: table,
+    fallbacks: marked,
+    reports: take endings.0,
+  }
 }
 
 pub fn Automaton.find_all(self, text: Folded) -> Matches {
@@ -87,7 +95,7 @@ simd fn Automaton.walk(self, edit steps: [Step], origins: [Span]) {
     }
 
     // A phrase most often starts with a word, and so a lane that does wastes the fewest steps.
-    latest = min(start + least_gap + 9, origins.size)
+    latest = min(start + least_gap + 6, origins.size)
     start += least_gap
     while start < latest and origins[start].start <= origins[start - 1].end { start += 1 }
   }
@@ -117,6 +125,7 @@ inline fn Automaton.take_turn(self, edit steps: [Step], lane: Lane) -> Lane? {
     if near == 0 {
       far = @fallbacks.far_ancestor(lane.state)
       if far == start_state { return @restart(edit steps, lane.at) }
+      @fallbacks.prefetch(far)
       return @lane_at(lane.at, far, lane.symbol)
     }
 
@@ -145,12 +154,11 @@ inline fn Automaton.restart(self, edit steps: [Step], from: Size) -> Lane? {
 inline fn Automaton.record(self, edit step: Step, state: u32) -> Bool {
   if step.reached > state { return false }
   step.reached = state + 1
-  @reports.prefetch(state)
+  @fallbacks.prefetch(state)
   true
 }
 
 inline fn Automaton.lane_at(self, at: Size, state: u32, symbol: u32) -> Lane {
-  @fallbacks.prefetch(state)  // If there turns out to be no edge, this has loaded meanwhile.
   Lane { at, slot: @edges.locate(state, symbol), state, symbol }
 }
 
@@ -161,7 +169,7 @@ simd fn Automaton.list_matches(self, edit steps: [Step]) -> Matches {
     edit some_steps = steps[first..].first_items(64)
     var ending = u64(0)
     for step in reverse some_steps {
-      ending = (ending <<% 1) | u64(@reports.has_any(step.reached - 1))
+      ending = (ending <<% 1) | u64(@fallbacks.is_marked(step.reached - 1))
     }
 
     if ending == 0 { continue }

@@ -18,13 +18,14 @@ pub type Reports {
   links: List<Link>,
 }
 
-// For 64 states, a bit for each that has any phrase, and one for each of those whose chain changes.
-type Block { reporting: u64, changes: u64, changes_before: u32 }
+// For 64 states, a bit for each whose chain is new. In halves, they need no padding.
+type Block { changes: [u32; 2], changes_before: u32 }
 
-pub simd fn Reports.new(outline: Outline) -> Reports {
+// Also returns a bit for each state at which any phrase ends.
+pub simd fn build(outline: Outline) -> (Reports, List<u64>) {
   var blocks = List<Block>(), chains: List<u32> = [empty_chain]
   var links: List<Link> = [Link { length: 0, is_blocked: false, is_permitted: false, rest: 0 }]
-  var known = Map<u64, u32>()
+  var reporting = List<u64>(), known = Map<u64, u32>()
   blocks.reserve_exact(outline.state_count.ceil_div(64))
 
   // These are the chains of the fallbacks that are open, and of the block's states.
@@ -50,21 +51,18 @@ pub simd fn Reports.new(outline: Outline) -> Reports {
       at += 1
     }
 
-    blocks.push(block_of(own[1..=count], edit chains))
+    blocks.push(block_of(own[1..=count], edit chains, edit reporting))
   }
 
-  Reports { blocks, chains: Packed(chains), links }
-}
-
-pub inline fn Reports.has_any(self, state: u32) -> Bool {
-  (@blocks[state / 64].reporting >> (state % 64)) & 1 == 1
+  (Reports { blocks, chains: Packed(chains), links }, reporting)
 }
 
 // For a state that has any phrase, returns what to give `each_at`, and starts to load what it
 // needs.
 pub inline fn Reports.locate(self, state: u32) -> u32 {
   block = @blocks[state / 64]
-  place = block.changes_before + u32((block.changes <<% (63 - state % 64)).count_ones())
+  changes = (u64(block.changes[1]) << 32) | block.changes[0]
+  place = block.changes_before + u32((changes <<% (63 - state % 64)).count_ones())
   @chains.prefetch(place)
   place
 }
@@ -79,10 +77,8 @@ pub inline fn Reports.each_at(self, place: Size, visit: fn(Link)) {
   }
 }
 
-pub inline fn Reports.prefetch(self, state: u32) { @blocks.prefetch(state / 64) }
-
 pub fn Reports.size_in_bytes(self) -> Int {
-  20 * @blocks.size + @chains.size_in_bytes() + 10 * @links.size
+  12 * @blocks.size + @chains.size_in_bytes() + 12 * @links.size
 }
 
 // Returns the chain with one more phrase, which is at least as long as those that it has.
@@ -107,21 +103,23 @@ inline fn extended(
   })
 }
 
-inline fn block_of(own: [u32], edit chains: List<u32>) -> Block {
+inline fn block_of(own: [u32], edit chains: List<u32>, edit reporting: List<u64>) -> Block {
   require own.size <= 64
 
-  var block = Block { reporting: 0, changes: 0, changes_before: u32(chains.size - 1) }
-  var last = chains[chains.size - 1], changed = [u32(0); 65], count = 0
+  changes_before = u32(chains.size - 1)
+  var last = chains[changes_before], changed = [u32(0); 65], count = 0
+  var reporting_bits = u64(0), change_bits = u64(0)
   for i, chain in own {
     reports = chain != empty_chain
     changes = reports & (chain != last)
-    block.reporting |= u64(reports) << i
-    block.changes |= u64(changes) << i
+    reporting_bits |= u64(reports) << i
+    change_bits |= u64(changes) << i
     changed[count] = chain
     count += Int(changes)
     last = if reports { chain } else { last }
   }
 
   chains.extend(changed[..count])
-  block
+  reporting.push(reporting_bits)
+  Block { changes: [u32.wrap(change_bits), u32(change_bits >> 32)], changes_before }
 }

@@ -1,6 +1,7 @@
-fn links_at(reports: Reports, state: Int) -> List<(Int, Bool, Bool)> {
+fn links_at(built: (Reports, List<u64>), state: Int) -> List<(Int, Bool, Bool)> {
+  (reports, reporting) = built
   var links = List<(Int, Bool, Bool)>()
-  if reports.has_any(u32(state)) {
+  if (reporting[state / 64] >> (state % 64)) & 1 == 1 {
     place = reports.locate(u32(state))
     reports.each_at(place, link => links.push((link.length, link.is_blocked, link.is_permitted)))
   }
@@ -25,7 +26,7 @@ test "a state lists the phrases that its text ends with, longest first" {
     Token.ending(1, true).placed(0, true),
   ]
   reports =
-    Reports(Outline { tokens: tokens.map(token => token.bits), lengths: [1, 2, 3], state_count: 8 })
+    build(Outline { tokens: tokens.map(token => token.bits), lengths: [1, 2, 3], state_count: 8 })
   a = (1, true, false)
   cba = (3, true, true)
   cb = (2, false, true)
@@ -34,6 +35,6 @@ test "a state lists the phrases that its text ends with, longest first" {
 }
 
 expect links_at(
-  Reports(Outline { tokens: [Token.blank().placed(0, true).bits], lengths: [], state_count: 1 }),
+  build(Outline { tokens: [Token.blank().placed(0, true).bits], lengths: [], state_count: 1 }),
   0,
 ).is_empty()

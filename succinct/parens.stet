@@ -11,7 +11,8 @@ import ./bits
 pub type Tree { blocks: List<Block>, more_parents: List<u32> }
 
 // If there are over two pioneers, `parents[1]` is where the later ones' are in `more_parents`.
-type Block { parens: u32, pioneers: u16, parents: [u32; 2] }
+// The marks fill what would be padding.
+type Block { parens: u32, pioneers: u16, marks: u16 = 0, parents: [u32; 2] }
 
 // Returns a bit for each of the node's ancestors that is in its own block.
 pub inline fn Tree.near_ancestors(self, node: u32) -> u16 {
@@ -42,9 +43,18 @@ pub inline fn Tree.far_ancestor(self, node: u32) -> u32 {
   block.parents[later]
 }
 
+// Takes a bit for each node, which can then be read along with its parentheses.
+pub fn Tree.mark(edit self, marks: [u64]) {
+  for i, edit block in @blocks { block.marks = u16.wrap(marks[i / 4] >> (16 * (i % 4))) }
+}
+
+pub inline fn Tree.is_marked(self, node: u32) -> Bool {
+  (u32(@blocks[node / 16].marks) >> (node % 16)) & 1 == 1
+}
+
 pub inline fn Tree.prefetch(self, node: u32) { @blocks.prefetch(node / 16) }
 
-pub fn Tree.size_in_bytes(self) -> Int { 14 * @blocks.size + 4 * @more_parents.size }
+pub fn Tree.size_in_bytes(self) -> Int { 16 * @blocks.size + 4 * @more_parents.size }
 
 // Takes the nodes a block at a time, and knows which earlier ones are still open.
 pub type Builder { tree: Tree, open: List<u32> = [], depth: Size = 0 }

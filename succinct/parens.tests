@@ -38,3 +38,13 @@ test "a chain, a comb and a wide fan" {
   expect_plain_parents(depths_from(List.filled(3000, 0) + List.filled(2999, 2)))
   expect_plain_parents(depths_from(List.filled(40, 0) + List.filled(20_000, 1) + [20]))
 }
+
+test "each node keeps its own mark" (marks: [u64; 2]) {
+  var builder = Builder(100)
+  for block in List.filled(100, u32(0)).chunks(16) { builder.add_block(block) }
+  var tree = builder.finish()
+  tree.mark(marks)
+  for node in 0..100 {
+    expect tree.is_marked(u32(node)) == ((marks[node / 64] >> (node % 64)) & 1 == 1)
+  }
+}
