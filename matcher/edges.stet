@@ -21,6 +21,9 @@ const section_size = 1 << 16
 // A table may take this many bytes for every 100 edges. Lists take about 220, but are slower.
 const bytes_per_hundred = 290
 
+// The sections share this much more, so that a list that is small anyway gets tables throughout.
+const spare_bytes = 1 << 20
+
 // A slot is a block's 16 bits and then its count, which takes three bytes if it can, or else four.
 type SlotSize = Int where 5 <= it <= 6
 
@@ -61,7 +64,9 @@ pub fn build(outline: Outline, symbol_end: Size, is_roomy: Bool = false) -> Edge
     if token.symbol() != 0 { from_start[token.symbol()] = firsts[token.symbol()] }
   }
 
-  sections = parallel.filled_by(parts.size, i => build_section(parts[i], tallies[i], slot_size))
+  spare = spare_bytes / parts.size
+  sections =
+    parallel.filled_by(parts.size, i => build_section(parts[i], tallies[i], slot_size, spare))
   count_mask = u32.max_value() >> (48 - 8 * slot_size)
   var edges = Edges {
     firsts,
@@ -147,10 +152,16 @@ fn number_states(edit tallies: [List<Tally>], symbol_end: Size) -> List<u32> {
   firsts
 }
 
-simd fn build_section(tokens: [u32], tallies: [Tally], slot_size: SlotSize) -> Section {
+simd fn build_section(
+  tokens: [u32],
+  tallies: [Tally],
+  slot_size: SlotSize,
+  spare: Size,
+) -> Section {
   symbol_end = Int(tallies.last()?.symbol else 0) + 1
   (entries, bounds) = list_blocks(tokens, symbol_end)
-  room = min(1 << 16, tallies.sum(each => Int(each.count)) * bytes_per_hundred / (100 * slot_size))
+  edge_count = tallies.sum(each => Int(each.count))
+  room = min(1 << 16, (edge_count * bytes_per_hundred / 100 + spare) / slot_size)
   if entries.size > room { return :listed(Lists(tallies, entries)) }
   fit = rows.fit(entries.map(entry => entry.symbol), bounds, room)
     else return :listed(Lists(tallies, entries))

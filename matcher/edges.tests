@@ -66,8 +66,8 @@ test "edges lead where counting says" (seed: u32, is_roomy: Bool) {
 test "a section with a table and one with lists can be neighbors" {
   var rng = random.new(1)
   states = random_states(edit rng, section_size, 4)
-    + random_states(edit rng, section_size, 30)
+    + random_states(edit rng, section_size, 60)
     + random_states(edit rng, 3000, 3)
-  edges = expect_plain_steps(states, 32, each(false, true), 61)
+  edges = expect_plain_steps(states, 62, each(false, true), 127)
   expect edges.lists.map(own => own is none) == [true, false, true]
 }
