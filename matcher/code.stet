@@ -41,12 +41,14 @@ pub fn Code.spell(self, symbol: Size) -> Spelling {
 }
 
 // Returns the symbol or the mark that starts at `at`. The text has to have three more bytes.
-pub inline fn Code.symbol_at(self, text: [u8], at: Size) -> u32 {
-  bytes = text.load_le32(at)
+pub inline fn Code.symbol_at(self, text: [u8], at: Size) -> u32 { @symbol_in(text.load_le32(at)) }
+
+// The same, from four bytes with the first one lowest.
+pub inline fn Code.symbol_in(self, bytes: u32) -> u32 {
   lead = bytes & 0xff
   digits = ((bytes >> 8) & 0x3f) | ((bytes >> 10) & 0xfc0) | ((bytes >> 12) & 0x3_f000)
   trails = digits & ((1 << (trail_bits * @trail_count)) - 1)
-  lead + u32(is_trail(u8.wrap(bytes >> 8))) * lead_count * (trails + 1)
+  if (bytes >> 8) & 0xff >= first_trail { lead + lead_count * (trails + 1) } else { lead }
 }
 
 pub inline fn is_trail(byte: u8) -> Bool { byte >= first_trail }

@@ -99,7 +99,7 @@ inline fn each_bucket(
     edit bucket = places[own[second] - own[0]..own[second + 1] - own[0]]
     if bucket.is_empty() { continue }
     sorter.sort(text, direction, u16(256 * byte + second), gap, edit bucket)
-    visit(edit bucket, sorter.gaps)
+    visit(edit bucket, sorter.gaps[..bucket.size])
     gap = Gap.of(1, second == 0)
   }
 }
@@ -123,36 +123,73 @@ fn count_repeats(text: [u8], byte: Size, starts: [u32], edit places: [u32]) -> L
 type Part { state_count: Size, still_open: Size }
 
 // Sorts the places that come after one byte, and puts each one's token where it was.
-simd fn write_tokens(phrases: Phrases, byte: Size, starts: [u32], edit places: [u32]) -> Part {
+fn write_tokens(phrases: Phrases, byte: Size, starts: [u32], edit places: [u32]) -> Part {
   if places.is_empty() { return Part { state_count: 0, still_open: 0 } }
   text = phrases.text[..]
 
   // These are the sizes of the open states that others end with, from the start state on.
-  var sizes = [u16(0); longest_phrase + 3], depth = 0, state_count: Size = 0
+  var sizes = [u16(0); longest_phrase + 3], depth: Size = 0, state_count: Size = 0
+  var labels = List<u32>()
   each_bucket(text, :backward, byte, starts, edit places, (edit bucket, gaps) => {
-    for i, edit place in bucket {
-      gap = gaps[i]
-      opens = gap != no_gap
-      var closes = Int(opens & (not gap.extends()))
-      while sizes[depth] > gap.shared() {
-        depth -= 1
-        closes += 1
-      }
-
-      sizes[depth + 1] = u16(gap.shared())
-      depth += Int(gap.extends())
-      state_count += Int(opens)
-      place = token_at(text, phrases.code, place).placed(closes, opens).bits
-    }
+    labels.grow_to(bucket.size, 0)
+    label_tokens(text, phrases.code, edit bucket, edit labels[..bucket.size])
+    state_count += place_tokens(gaps, edit sizes, edit depth, edit bucket)
   })
 
   Part { state_count, still_open: if byte == 0 { 0 } else { depth } }
 }
 
-inline fn token_at(text: [u8], code: Code, place: Size) -> Token {
-  symbol = code.symbol_at(text, place)
-  if symbol >= first_symbol { return Token.edge(symbol) }
-  Token.ending(symbols_before(text, place), symbol == permitted_mark)
+// Turns each place into the token for the symbol or mark that's there.
+simd fn label_tokens(text: [u8], code: Code, edit places: [u32], edit labels: [u32]) {
+  require labels.size == places.size
+
+  for i, place in places { labels[i] = text.load_le32(place) }
+  for edit label in labels { label = code.symbol_in(label) }
+  for first in 0..labels.size by 32 {
+    own = labels[first..].first_items(32)
+    var marks = u32(0)
+    if own.size == 32 {
+      marks = masks.bitmask_x32(k => own[k] < first_symbol)
+    } else {
+      for k, label in own { marks |= u32(label < first_symbol) << k }
+    }
+
+    while marks != 0 {
+      i = first + marks.trailing_zeros()
+      labels[i] = Token.ending(symbols_before(text, places[i]), labels[i] == permitted_mark).bits
+      marks &= marks - 1
+    }
+  }
+
+  places.copy_from(labels)
+}
+
+// Adds the parentheses to the tokens, and returns how many states they open.
+simd fn place_tokens(
+  gaps: [Gap],
+  edit sizes: [u16],
+  edit open_count: Size,
+  edit tokens: [u32],
+) -> Size {
+  require gaps.size == tokens.size
+
+  var depth = open_count, state_count: Size = 0
+  for i, gap in gaps {
+    opens = gap != no_gap
+    var closes = Int(opens & (not gap.extends()))
+    while sizes[depth] > gap.shared() {
+      depth -= 1
+      closes += 1
+    }
+
+    sizes[depth + 1] = u16(gap.shared())
+    depth += Int(gap.extends())
+    state_count += Int(opens)
+    tokens[i] = Token(tokens[i]).placed(closes, opens).bits
+  }
+
+  open_count = depth
+  state_count
 }
 
 inline fn symbols_before(text: [u8], place: Size) -> Size {

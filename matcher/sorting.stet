@@ -112,7 +112,7 @@ inline fn bucket_of(text: [u8], place: Size, direction: Direction) -> u16 {
 
 // Sorts buckets one at a time, and keeps its lists to use again.
 pub type Sorter {
-  // For the last bucket, each string's gap from the one before it.
+  // For the last bucket, each string's gap from the one before it. There are spare ones at the end.
   pub readonly gaps: List<Gap> = [],
 
   // The indexes of the strings that can't yet be told from a neighbor.
@@ -122,6 +122,9 @@ pub type Sorter {
 }
 
 pub fn Sorter.new() -> Sorter { Sorter {} }
+
+// The two strings are the same as far as they've been read.
+const unknown_gap = Gap { bits: 0xffff }
 
 // Ties are mostly between two or three strings, so this many are sorted together.
 const batch_size = 256
@@ -138,61 +141,143 @@ pub simd fn Sorter.sort(
   require not places.is_empty()
 
   @gaps.clear()
-  @gaps.grow_to(places.size, no_gap)
+  @gaps.grow_to(places.size + 33, no_gap)
   @gaps[0] = first_gap
   if places.size == 1 or bucket % 256 == 0 or bucket == empty_bucket { return }
 
-  @keys.grow_to(places.size + 1, 0)
+  @keys.grow_to(places.size, 0)
   @unsorted.grow_to(places.size, 0)
   @tied.grow_to(places.size, 0)
-  edit tied = @tied[..places.size]
-  edit gaps = @gaps[..]
-  for i, edit index in tied { index = u32(i) }
 
-  // A key has this many bytes of a string, which leaves room for its index in its batch.
+  // A key has this many bytes of a string, which leaves room for its index.
   width = if places.size <= 1 << 16 { 6 } else { 4 }
-  var tied_count = places.size, depth = 2
-  while tied_count > 0 {
-    var start = 0, kept = 0
+  edit keys = @keys[..places.size]
+  edit unsorted = @unsorted[..places.size]
+  unsorted.copy_from(places)
+  make_keys(text, unsorted, direction, 2, width, 0, edit keys)
+  numbers.sort_u64s(edit keys)
+  index_mask = u64.max_value() >> (8 * width)
+  for i, edit place in places { place = unsorted[keys[i] & index_mask] }
+  find_gaps(keys, 2, width, edit @gaps[..places.size])
+
+  var depth = 2 + width
+  loop {
+    tied_count = list_ties(@gaps, places.size, edit @tied)
+    if tied_count == 0 { return }
+    var start = 0
     while start < tied_count {
-      end = start + batch_end(tied[start..tied_count], gaps)
-      index_bits = u64(end - start - 1).bit_width()
-      edit keys = @keys[..end - start + 1]
-      edit unsorted = @unsorted[..end - start]
-      batch = tied[start..end]
-      for i, index in batch { unsorted[i] = places[index] }
-
-      var tie = u64(0)
-      for i, index in batch {
-        if depth == 2 and i + 24 < unsorted.size { text.prefetch(Int(unsorted[i + 24]) - 4) }
-        tie += u64((i > 0) & (gaps[index] != no_gap))
-        bytes = window(text, unsorted[i], depth, direction) >> (64 - 8 * width)
-        keys[i] = (((tie <<% (8 * width)) | bytes) <<% index_bits) | u64(i)
-      }
-
-      numbers.sort_u64s(edit keys[..end - start])
-      keys[end - start] = ~keys[end - start - 1]
-
-      var before = ~keys[0] >> index_bits
-      for i in 0..end - start {
-        index = tied[start + i]
-        key = keys[i] >> index_bits
-        places[index] = unsorted[keys[i] & ((u64(1) << index_bits) - 1)]
-        if_differs = gap_between(before <<% (64 - 8 * width), key <<% (64 - 8 * width), depth)
-        is_new = (key != before) & (gaps[index] == no_gap)
-        gaps[index] = if is_new { if_differs } else { gaps[index] }
-        is_tied = (key == before) | (key == keys[i + 1] >> index_bits)
-        tied[kept] = index
-        kept += Int(is_tied & (key & 0xff != 0))
-        before = key
-      }
-
+      end = start + batch_end(@tied[start..tied_count], @gaps)
+      @sort_ties(text, direction, depth, width, start, end, edit places)
       start = end
     }
 
-    tied_count = kept
     depth += width
   }
+}
+
+// Sorts some whole ties by their next bytes. If there are several, each key's top byte is its
+// tie's.
+inline fn Sorter.sort_ties(
+  edit self,
+  text: [u8],
+  direction: Direction,
+  depth: Depth,
+  width: Width,
+  start: Size,
+  end: Size,
+  edit places: [u32],
+) {
+  batch = @tied[start..end]
+  edit gaps = @gaps[..]
+  edit keys = @keys[..batch.size]
+  edit unsorted = @unsorted[..batch.size]
+  for i, index in batch { unsorted[i] = places[index] }
+  tie_bits = if batch.size <= batch_size { 8 } else { 0 }
+  make_keys(text, unsorted, direction, depth, width, tie_bits, edit keys)
+  var tie = u64(0)
+  for i in 1..batch.size {
+    tie += u64(gaps[batch[i]] != unknown_gap)
+    keys[i] |= tie <<% 56
+  }
+
+  numbers.sort_u64s(edit keys)
+  index_mask = u64.max_value() >> (8 * width + tie_bits)
+  var before = u64(0)
+  for i, index in batch {
+    places[index] = unsorted[keys[i] & index_mask]
+    bytes = (keys[i] & ~index_mask) <<% tie_bits
+    gap = gap_between(before, bytes, depth, width)
+    gaps[index] = if gaps[index] == unknown_gap { gap } else { gaps[index] }
+    before = bytes
+  }
+}
+
+type Depth = Int where 0 <= it < 30_016
+type Width = Int where 4 <= it <= 6
+type TieBits = Int where 0 <= it <= 8
+
+// Below its `tie_bits`, a key has its string's bytes from `depth` on, with the first one highest
+// and zeros past the end, and then its index.
+inline fn make_keys(
+  text: [u8],
+  places: [u32],
+  direction: Direction,
+  depth: Depth,
+  width: Width,
+  tie_bits: TieBits,
+  edit keys: [u64],
+) {
+  require keys.size == places.size
+
+  // These loops do nothing else, so that many of their reads are under way at once.
+  if direction is :forward {
+    for i, place in places { keys[i] = text.load_be64(place + depth) }
+  } else {
+    for i, place in places { keys[i] = text.load_le64(place - depth - 8) }
+  }
+
+  low_bits: u64 = 0x7f7f_7f7f_7f7f_7f7f
+  kept = ~(u64.max_value() >> (8 * width))
+  for i, edit key in keys {
+    var ended = ~(((key & low_bits) +% low_bits) | key | low_bits)
+    ended |= ended >> 8
+    ended |= ended >> 16
+    ended |= ended >> 32
+    key = ((key & kept & ~(ended | (ended -% (ended >> 7)))) >> tie_bits) | u64(i)
+  }
+}
+
+inline fn find_gaps(keys: [u64], depth: Depth, width: Width, edit gaps: [Gap]) {
+  require gaps.size == keys.size
+
+  kept = ~(u64.max_value() >> (8 * width))
+  for i in 1..keys.size {
+    gaps[i] = gap_between(keys[i - 1] & kept, keys[i] & kept, depth, width)
+  }
+}
+
+inline fn gap_between(before: u64, after: u64, depth: Depth, width: Width) -> Gap {
+  same_bits = ((before ^ after) | 1).leading_zeros() & 56
+  apart = u16(2 * depth) + u16(same_bits / 4) + u16(before <<% same_bits == 0)
+  alike = no_gap.bits | u16(after <<% (8 * width - 8) != 0)
+  Gap { bits: if before == after { alike } else { apart } }
+}
+
+// Lists the indexes of the strings with an unknown gap on either side, and returns how many.
+inline fn list_ties(gaps: [Gap], size: Size, edit tied: [u32]) -> Size {
+  var count: Size = 0
+  for first in 0..size by 32 {
+    near = gaps[first..][..33]
+    var left = masks.bitmask_x32(k => near[k].bits == unknown_gap.bits)
+    left |= (left >> 1) | (u32(near[32] == unknown_gap) << 31)
+    while left != 0 {
+      tied[count] = u32(first + left.trailing_zeros())
+      count += 1
+      left &= left - 1
+    }
+  }
+
+  count
 }
 
 // Returns how many of the tied strings to sort next: as many whole ties as fit a batch, or else
@@ -200,28 +285,9 @@ pub simd fn Sorter.sort(
 inline fn batch_end(tied: [u32], gaps: [Gap]) -> Size {
   if tied.size <= batch_size { return tied.size }
   for end in reverse 1..=batch_size {
-    if gaps[tied[end]] != no_gap { return end }
+    if gaps[tied[end]] != unknown_gap { return end }
   }
 
-  batch_size
-    + (tied[batch_size..].find_where(index => gaps[index] != no_gap) else tied.size - batch_size)
-}
-
-// Returns eight bytes of a string from `depth` on, with the first one highest and zeros past its
-// end.
-inline fn window(text: [u8], place: u32, depth: Size, direction: Direction) -> u64 {
-  bytes = if direction is :forward {
-    text.load_be64(place + depth)
-  } else {
-    text.load_le64(place - depth - 8)
-  }
-
-  low_bits: u64 = 0x7f7f_7f7f_7f7f_7f7f
-  zeros = ~(((bytes & low_bits) +% low_bits) | bytes | low_bits)
-  bytes & (u64.max_value() <<% ((zeros | 1).bit_width() - 1))
-}
-
-inline fn gap_between(before: u64, after: u64, depth: Size) -> Gap {
-  same = ((before ^ after) | 1).leading_zeros() / 8
-  Gap.of(depth + same, before <<% (8 * same) == 0)
+  rest = tied[batch_size..]
+  batch_size + (rest.find_where(index => gaps[index] != unknown_gap) else rest.size)
 }
