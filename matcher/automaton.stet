@@ -36,23 +36,27 @@ pub type Automaton {
 pub data Matches { blocked: List<Span> = [], permitted: List<Span> = [] }
 
 // The phrases may have `max_chars` characters in all.
-pub fn Automaton.new(phrases: Phrases) -> Automaton {
-  outline = outline_of(phrases)
-  (table, (fallbacks, endings)) = parallel.both_complete(
-    () => edges.build(outline, phrases.chars.size),
+pub fn Automaton.new(take phrases: Phrases) -> Automaton {
+  alphabet = Alphabet(phrases.chars)
+  symbol_end = phrases.chars.size
+
+  // The text and then the outline are large, so each is handed on to be dropped once it's been
+  // used.
+  outline = outline_of(take phrases)
+  state_count = outline.state_count
+  (unjoined, fallbacks, reports) = tables_of(take outline, symbol_end)
+  Automaton { state_count, alphabet, edges: unjoined.join(), fallbacks, reports }
+}
+
+fn tables_of(take outline: Outline, symbol_end: Size) -> (edges.Unjoined, Tree, Reports) {
+  (unjoined, (fallbacks, endings)) = parallel.both_complete(
+    () => edges.build(outline, symbol_end),
     () => parallel.both_complete(() => fallbacks_of(outline), () => reports.build(outline)),
   )
 
   var marked = take fallbacks
   marked.mark(endings.1)
-  alphabet = Alphabet(phrases.chars)
-  Automaton {
-    state_count: outline.state_count,
-    alphabet,
-    edges: table,
-    fallbacks: marked,
-    reports: take endings.0,
-  }
+  (unjoined, marked, take endings.0)
 }
 
 pub fn Automaton.find_all(self, text: Folded) -> Matches {
@@ -198,7 +202,7 @@ simd fn Automaton.list_matches(self, edit steps: [Step]) -> Matches {
 }
 
 // Sorting has tables to set up, which a few phrases aren't worth.
-fn outline_of(phrases: Phrases) -> Outline {
+fn outline_of(take phrases: Phrases) -> Outline {
   is_worth_sorting = phrases.text.size > 8192 and prefixes.can_outline(phrases)
   if is_worth_sorting { prefixes.outline_of(phrases) } else { Trie(phrases).outline() }
 }

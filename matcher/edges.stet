@@ -50,8 +50,11 @@ const no_table = u32.max_value()
 
 type Section = fitted(List<u16>, List<u8>) | listed(Lists)
 
+// The edges before their sections' tables are joined, which can wait until the outline is gone.
+pub type Unjoined { edges: Edges, sections: List<Section>, state_count: Size }
+
 // `is_roomy` asks for slots that any number of states would fit.
-pub fn build(outline: Outline, symbol_end: Size, is_roomy: Bool = false) -> Edges {
+pub fn build(outline: Outline, symbol_end: Size, is_roomy: Bool = false) -> Unjoined {
   bounds = outline.group_bounds(section_size)
   slot_size = if is_roomy or outline.state_count > 1 << 24 { 6 } else { 5 }
   parts = List.filled_by(bounds.size - 1, i => outline.tokens[bounds[i]..bounds[i + 1]])
@@ -68,7 +71,7 @@ pub fn build(outline: Outline, symbol_end: Size, is_roomy: Bool = false) -> Edge
   sections =
     parallel.filled_by(parts.size, i => build_section(parts[i], tallies[i], slot_size, spare))
   count_mask = u32.max_value() >> (48 - 8 * slot_size)
-  var edges = Edges {
+  edges = Edges {
     firsts,
     from_start,
     section_starts: [],
@@ -79,7 +82,12 @@ pub fn build(outline: Outline, symbol_end: Size, is_roomy: Bool = false) -> Edge
     lists: [],
   }
 
-  edges.add_sections(sections, outline.state_count)
+  Unjoined { edges, sections, state_count: outline.state_count }
+}
+
+pub fn Unjoined.join(take self) -> Edges {
+  var edges = take @edges
+  edges.add_sections(take @sections, @state_count)
   edges
 }
 

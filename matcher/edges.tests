@@ -20,7 +20,7 @@ fn expect_plain_steps(
     Outline { tokens: tokens.map(token => token.bits), lengths: [1], state_count: states.size },
     symbol_end,
     is_roomy,
-  )
+  ).join()
 
   var next = List.filled_by(symbol_end, symbol => 1 + counts[..symbol].sum())
   for i, symbols in states {

@@ -18,7 +18,7 @@ pub data Folded { chars: List<u32>, origins: List<Span> }
 
 pub fn fold_message(message: Str, spacing: Spacing) -> Folded {
   var folded = Folded { chars: [], origins: [] }
-  size = fold_onto(edit folded, message, spacing, true)
+  size = fold_onto(edit folded, 0, message, spacing, true)
   folded.chars.truncate(size)
   folded.origins.truncate(size)
   folded
@@ -31,10 +31,11 @@ pub fn Folded.origin_of(self, span: Span) -> Span {
   Span { start: @origins[span.start].start, end: @origins[span.end - 1].end }
 }
 
-// Writes the text's folded characters, and their origins if those are wanted, over the start of the
-// lists, which grow if they have to. Returns how many there are.
+// Writes the text's folded characters, and their origins if those are wanted, over the lists from
+// `first` on, and returns where they end. The lists grow if they have to.
 pub inline fn fold_onto(
   edit out: Folded,
+  first: Size,
   text: Str,
   spacing: Spacing,
   wants_origins: Bool,
@@ -42,7 +43,7 @@ pub inline fn fold_onto(
   // A character that's skipped is written too, since testing for it is slower.
   skipped = if spacing is :ignored { u32(' ') } else { u32.max_value() }
   bytes = text.bytes
-  var at: Size = 0, size: Size = 0
+  var at: Size = 0, size = first
   while at < bytes.size {
     out.make_room(size + bytes.size - at, wants_origins)
     edit chars = out.chars[..]
@@ -61,7 +62,7 @@ pub inline fn fold_onto(
     }
   }
 
-  if spacing is :collapsed { collapse(edit out, size, wants_origins) } else { size }
+  if spacing is :collapsed { collapse(edit out, first, size, wants_origins) } else { size }
 }
 
 inline fn Folded.make_room(edit self, size: Size, wants_origins: Bool) {
@@ -119,9 +120,9 @@ fn fold_unusual(
 }
 
 // Leaves one space between words, and none at either end. So no match starts or ends with one.
-fn collapse(edit out: Folded, size: Size, wants_origins: Bool) -> Size {
-  var kept: Size = 0, follows_word = false
-  for at in 0..size {
+fn collapse(edit out: Folded, first: Size, size: Size, wants_origins: Bool) -> Size {
+  var kept = first, follows_word = false
+  for at in first..size {
     char = out.chars[at]
     out.chars[kept] = char
     if wants_origins { out.origins[kept] = out.origins[at] }
@@ -129,7 +130,7 @@ fn collapse(edit out: Folded, size: Size, wants_origins: Bool) -> Size {
     follows_word = char != ' '
   }
 
-  kept - Int(kept > 0 and not follows_word)
+  kept - Int(kept > first and not follows_word)
 }
 
 // Returns the shortcut for the character at `at`, and where it ends.

@@ -23,7 +23,7 @@ pub data Phrases {
   longest: Size,
 }
 
-const batch_size = 1 << 15
+const batch_size = 1 << 16
 
 // A part of one list, which is folded on one core.
 type Job { kind: Kind, start: Size, phrases: [Str] }
@@ -77,7 +77,7 @@ fn check_size(jobs: [Job], spacing: Spacing, max_chars: Size) fails Refusal {
   var room = max_chars, folded = Folded { chars: [], origins: [] }
   for job in jobs {
     for i, phrase in job.phrases {
-      size = folding.fold_onto(edit folded, phrase, spacing, false)
+      size = folding.fold_onto(edit folded, 0, phrase, spacing, false)
       if size == 0 { fail :blank(job.kind, job.start + i) }
       room = Size.of(room - size) else fail :too_large
     }
@@ -85,25 +85,39 @@ fn check_size(jobs: [Job], spacing: Spacing, max_chars: Size) fails Refusal {
 }
 
 fn fold_batch(job: Job, spacing: Spacing) -> Batch {
-  mark = u16(if job.kind is :blocked { blocked_mark } else { permitted_mark })
-  var units = List<u16>(), counts = List.filled(0x80, u32(0)), longest: Size = 0
-  var folded = Folded { chars: [], origins: [] }
+  mark = u32(if job.kind is :blocked { blocked_mark } else { permitted_mark })
+  var units = List<u16>(), counts = List<u32>(), longest: Size = 0
+  var folded = Folded { chars: [], origins: [] }, size: Size = 0
   units.reserve(job.phrases.sum(phrase => phrase.size + 1))
   for i, phrase in job.phrases {
-    size = folding.fold_onto(edit folded, phrase, spacing, false)
-    if size == 0 { return Batch { units: [], counts: [], longest, blank: i } }
-    longest = max(longest, size)
-    for char in folded.chars[..size] {
-      if char >= counts.size { counts.grow_to(Int(char) + 1, 0) }
-      counts[char] += 1
-      if char > 0xffff { units.push(u16(wide_unit + (char >> 16))) }
-      units.push(u16.wrap(char))
+    end = folding.fold_onto(edit folded, size, phrase, spacing, false)
+    if end == size { return Batch { units: [], counts: [], longest, blank: i } }
+    longest = max(longest, end - size)
+    if end == folded.chars.size { folded.chars.push(0) }
+    folded.chars[end] = mark
+    size = end + 1
+    if size >= 2048 or i == job.phrases.size - 1 {
+      keep(folded.chars[..replace(edit size, 0)], edit units, edit counts)
     }
-
-    units.push(mark)
   }
 
+  counts[mark] = 0
   Batch { units, counts: in_use(counts), longest, blank: none }
+}
+
+simd fn keep(chars: [u32], edit units: List<u16>, edit counts: List<u32>) {
+  highest = chars.max() else 0
+  counts.grow_to(Int(highest) + 1, 0)
+  for char in chars { counts[char] += 1 }
+  if highest <= 0xffff {
+    for char in chars { units.push(u16.wrap(char)) }
+    return
+  }
+
+  for char in chars {
+    if char > 0xffff { units.push(u16(wide_unit + (char >> 16))) }
+    units.push(u16.wrap(char))
+  }
 }
 
 fn in_use(counts: [u32]) -> List<CharCount> {

@@ -4,6 +4,7 @@
 // and even a million phrases make only a few thousand different *chains* of those. States that end
 // alike are neighbors, so a chain's number is kept only where it differs from the last state's.
 
+import masks
 import ../succinct/packed { Packed }
 import ./outline { Outline, Token }
 
@@ -28,13 +29,15 @@ pub simd fn build(outline: Outline) -> (Reports, List<u64>) {
   var reporting = List<u64>(), known = Map<u64, u32>()
   blocks.reserve_exact(outline.state_count.ceil_div(64))
 
-  // These are the chains of the fallbacks that are open, and of the block's states.
+  // These are the chains of the fallbacks that are open, and of the block's states, after the one
+  // before them.
   var open = List<u32>(), depth = 0, own = [u32(empty_chain); 65]
   tokens = outline.tokens[..]
   var at: Size = 0
   while at < tokens.size {
     open.grow_to(depth + 65, empty_chain)
-    var count = 0
+    var count = 0, last = u32(empty_chain)
+    own[0] = own[64]
     while at < tokens.size and count + Int(Token(tokens[at]).opens()) <= 64 {
       token = Token(tokens[at])
       depth -= token.closes()
@@ -47,11 +50,24 @@ pub simd fn build(outline: Outline) -> (Reports, List<u64>) {
       depth += Int(token.opens())
       count += Int(token.opens())
       open[depth] = chain
-      own[count] = if token.opens() | token.is_ending() { chain } else { own[count] }
+      last = if token.opens() | token.is_ending() { chain } else { last }
+      own[count] = last
       at += 1
     }
 
-    blocks.push(block_of(own[1..=count], edit chains, edit reporting))
+    own[count + 1..].fill(empty_chain)
+    reporting.push(masks.bitmask_x64(k => own[k + 1] != empty_chain))
+    changes = reporting[blocks.size] & masks.bitmask_x64(k => own[k + 1] != own[k])
+    blocks.push(Block {
+      changes: [u32.wrap(changes), u32(changes >> 32)],
+      changes_before: u32(chains.size - 1),
+    })
+
+    var left = changes
+    while left != 0 {
+      chains.push(own[left.trailing_zeros() + 1])
+      left &= left - 1
+    }
   }
 
   (Reports { blocks, chains: Packed(chains), links }, reporting)
@@ -101,25 +117,4 @@ inline fn extended(
     links.push(link)
     u32(links.size - 1)
   })
-}
-
-inline fn block_of(own: [u32], edit chains: List<u32>, edit reporting: List<u64>) -> Block {
-  require own.size <= 64
-
-  changes_before = u32(chains.size - 1)
-  var last = chains[changes_before], changed = [u32(0); 65], count = 0
-  var reporting_bits = u64(0), change_bits = u64(0)
-  for i, chain in own {
-    reports = chain != empty_chain
-    changes = reports & (chain != last)
-    reporting_bits |= u64(reports) << i
-    change_bits |= u64(changes) << i
-    changed[count] = chain
-    count += Int(changes)
-    last = if reports { chain } else { last }
-  }
-
-  chains.extend(changed[..count])
-  reporting.push(reporting_bits)
-  Block { changes: [u32.wrap(change_bits), u32(change_bits >> 32)], changes_before }
 }

@@ -74,30 +74,30 @@ pub inline fn Builder.add_block(edit self, closes: [u32]) {
   @open.grow_to(@depth + 17, 0)
   edit open = @open[..]
   first = u32(16 * @tree.blocks.size)
-  var block = Block { parens: 0, pioneers: 0, parents: [0, 0] }, parents = [u32(0); 17]
-  var depth = @depth, own_depth = 0, at = 0, pioneer_count = 0
+  var parents = [u32(0); 17], parens = u32(0), pioneers = u32(0), pioneer_count = 0
+
+  // The nodes that are open down to the lowest depth so far are those of earlier blocks.
+  var depth: Int = @depth, lowest = depth + 1
   for i, count in closes {
     depth -= count
-    is_pioneer = (count > own_depth) | (i == 0)
-    own_closes = min(Int(count), own_depth)
-    block.parens |= u32(1) << (at + own_closes)
-    block.pioneers |= u16(is_pioneer) << i
+    is_pioneer = depth < lowest
+    lowest = min(lowest, depth)
+    parens |= u32(1) << (2 * i - (depth - lowest))
+    pioneers |= u32(is_pioneer) << i
     parents[pioneer_count] = open[depth]
     pioneer_count += Int(is_pioneer)
-    at += own_closes + 1
-    own_depth += 1 - own_closes
     depth += 1
     open[depth] = first + u32(i)
   }
 
   @depth = depth
-  block.parents = [parents[0], parents[1]]
+  var second = parents[1]
   if pioneer_count > 2 {
-    block.parents[1] = u32(@tree.more_parents.size)
+    second = u32(@tree.more_parents.size)
     @tree.more_parents.extend(parents[1..pioneer_count])
   }
 
-  @tree.blocks.push(block)
+  @tree.blocks.push(Block { parens, pioneers: u16(pioneers), parents: [parents[0], second] })
 }
 
 pub fn Builder.finish(take self) -> Tree { take @tree }

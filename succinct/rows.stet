@@ -1,6 +1,8 @@
 // Fits the rows of a sparse table into one list, by shifting each until its entries fall in gaps.
 // This is Tarjan and Yao's row displacement, from "Storing a sparse table" (1979).
 
+import ./bits
+
 // A row's entry for a column goes at its shift plus that column. No two rows have the same shift,
 // so an entry that knows its column can't be taken for another row's. Every shift is below `size`.
 pub data Fit { shifts: List<u16>, size: Size }
@@ -10,78 +12,73 @@ pub data Fit { shifts: List<u16>, size: Size }
 pub simd fn fit(columns: [u32], bounds: [u32], room: Size) -> Fit? {
   require room <= 1 << 16
 
-  var taken = List.filled(2 * room / 8 + 2 * stride, u8(0))
-  var taken_shifts = copy taken
+  if (columns.max() else 0) >= room { return none }
+  var taken = bits.zeros(2 * room + 64 * (stride + 1)), taken_shifts = copy taken
   var shifts = List.filled(bounds.size - 1, u16(0)), size: Size = 0
-  var from: Size = 0, last_rank = -1
-  for (rank, row) in hardest_first(columns, bounds) {
+  var from: Size = 0, last_difficulty = -1
+  for (difficulty, row) in hardest_first(columns, bounds) {
     own = columns[bounds[row]..bounds[row + 1]]
-    widest = Int(own.max() else 0)
-    if widest >= room { return none }
+    if difficulty != last_difficulty { (from, last_difficulty) = (0, difficulty) }
+    shift = try first_fit(own, taken, taken_shifts, from, room)
+    bits.set(edit taken_shifts, shift)
+    size = max(size, shift + 1)
+    for column in own {
+      bits.set(edit taken, shift + column)
+      size = max(size, shift + column + 1)
+    }
 
-    // A row that's as hard as the last one is unlikely to fit much earlier.
-    from = if rank == last_rank { max(0, from - look_back) } else { 0 }
-    shift = try first_fit(own, taken, taken_shifts, from, room - widest)
-    for column in own { set(edit taken, shift + column) }
-    set(edit taken_shifts, shift)
+    if size > room { return none }
     shifts[row] = u16(shift)
-    size = max(size, shift + widest + 1)
-    (from, last_rank) = (shift / 8, rank)
+
+    // The next row is unlikely to fit much earlier, but one unlucky row shouldn't skip many gaps.
+    from += (shift / 64 - from) / 20
   }
 
   Fit { shifts, size }
 }
 
-const look_back = 64
+// The words of bits that are searched at once, with 64 shifts in each.
+const stride = 8
 
-// The bytes of bits that are searched at once.
-const stride = 64
-
-// Long rows need an empty list, and wide ones would make it longer if they came at its end.
-fn hardest_first(columns: [u32], bounds: [u32]) -> List<(Int, Size)> {
-  var rows = List<(Int, Size)>.filled_by(bounds.size - 1, row => {
+// Long rows need an empty list, and wide ones would make it longer if they came near its end.
+inline fn hardest_first(columns: [u32], bounds: [u32]) -> List<(Int, u32)> {
+  var rows = List.filled_by(bounds.size - 1, row => {
     own = columns[bounds[row]..bounds[row + 1]]
-    is_wide = (own.max() else 0) >= 1024
-    (2 * own.size + Int(is_wide), row)
+    (own.size + if own.any(column => column > 512) { 128 } else { 0 }, u32(row))
   })
 
-  rows.sort_by_int(((rank, _)) => -rank)
+  rows.sort_by_int(((difficulty, _)) => -difficulty)
   rows
 }
 
-// Returns the first shift that fits, from byte `from` of the bits on, if it's below `end`.
+// Returns the first shift that fits, from word `from` of the bits on, if it's below `end`.
 inline fn first_fit(
   columns: [u32],
-  taken: [u8],
-  taken_shifts: [u8],
+  taken: [u64],
+  taken_shifts: [u64],
   from: Size,
   end: Size,
 ) -> Size? {
-  var at = from
-  while 8 * at < end {
-    var clashes = [u64(0); 8]
-    own = taken_shifts[at..at + stride]
-    for k in 0..8 { clashes[k] = own.load_le64(8 * k) }
+  for at in from..end.ceil_div(64) by stride {
+    var clashes = [u64(0); stride]
+    own = taken_shifts[at..][..stride]
+    for k in 0..stride { clashes[k] = own[k] }
     for column in columns {
-      near = taken[at + column / 8..][..stride + 8]
-      for k in 0..8 {
-        clashes[k] |= (near.load_le64(8 * k) >> (column % 8))
-          | (near.load_le64(8 * k + 1) <<% (8 - column % 8))
+      near = taken[at + column / 64..][..stride + 1]
+      (low, high) = (near[..stride], near[1..])
+      for k in 0..stride {
+        clashes[k] |= (low[k] >> (column % 64)) | ((high[k] <<% 1) <<% (63 - column % 64))
       }
     }
 
     var open = u32(0)
-    for k in 0..8 { open |= u32(clashes[k] != ~u64(0)) << k }
+    for k in 0..stride { open |= u32(clashes[k] != ~u64(0)) << k }
     if open != 0 {
       word = open.trailing_zeros()
-      shift = 8 * at + 64 * word + (~clashes[word]).trailing_zeros()
+      shift = 64 * (at + word) + (~clashes[word]).trailing_zeros()
       return if shift < end { shift } else { none }
     }
-
-    at += stride
   }
 
   none
 }
-
-inline fn set(edit bits: [u8], at: Size) { bits[at / 8] |= u8(1) << (at % 8) }
