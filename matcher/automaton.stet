@@ -159,6 +159,7 @@ inline fn Automaton.record(self, edit step: Step, state: u32) -> Bool {
   if step.reached > state { return false }
   step.reached = state + 1
   @fallbacks.prefetch(state)
+  @reports.prefetch(state)
   true
 }
 

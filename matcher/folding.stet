@@ -17,7 +17,11 @@ pub const most_chars_per_byte = 6
 pub data Folded { chars: List<u32>, origins: List<Span> }
 
 pub fn fold_message(message: Str, spacing: Spacing) -> Folded {
-  var folded = Folded { chars: [], origins: [] }
+  var folded = Folded {
+    chars: List.filled(message.size, u32(0)),
+    origins: List.filled(message.size, Span { start: 0, end: 0 }),
+  }
+
   size = fold_onto(edit folded, 0, message, spacing, true)
   folded.chars.truncate(size)
   folded.origins.truncate(size)

@@ -93,6 +93,8 @@ pub inline fn Reports.each_at(self, place: Size, visit: fn(Link)) {
   }
 }
 
+pub inline fn Reports.prefetch(self, state: u32) { @blocks.prefetch(state / 64) }
+
 pub fn Reports.size_in_bytes(self) -> Int {
   12 * @blocks.size + @chains.size_in_bytes() + 12 * @links.size
 }
