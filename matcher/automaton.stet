@@ -202,10 +202,13 @@ simd fn Automaton.list_matches(self, edit steps: [Step]) -> Matches {
   matches
 }
 
-// Sorting has tables to set up, which a few phrases aren't worth.
+// Sorting has tables to set up, which a few phrases aren't worth. Its time also grows with the
+// square of a repetitive phrase's length, and the trie's doesn't.
 fn outline_of(take phrases: Phrases) -> Outline {
-  is_worth_sorting = phrases.text.size > 8192 and prefixes.can_outline(phrases)
-  if is_worth_sorting { prefixes.outline_of(phrases) } else { Trie(phrases).outline() }
+  lengths = phrases.lengths
+  is_worth_sorting = lengths.total > 8000 and lengths.total_of_squares <= 200 * lengths.total
+  if is_worth_sorting and prefixes.can_outline(phrases) { return prefixes.outline_of(phrases) }
+  Trie(phrases).outline()
 }
 
 simd fn fallbacks_of(outline: Outline) -> Tree {

@@ -83,7 +83,7 @@ fn expect_plain_fold(text: Str, spacing: Spacing) {
 }
 
 test "the quick way gives the same answer as the slow one, for every character" {
-  for c in chars_of_block(each(0..9)) { expect_plain_fold("{c}-{c}", :collapsed) }
+  for c in chars_of_block(each(0..16)) { expect_plain_fold("{c}-{c}", :collapsed) }
 }
 
 test "the quick way agrees where marks follow their own script, or one another" (seed: u32) {

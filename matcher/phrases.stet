@@ -19,8 +19,16 @@ pub data Phrases {
   // The character that each symbol stands for. Those before `first_symbol` mean nothing.
   chars: List<u32>,
 
-  // The most characters in any one phrase.
-  longest: Size,
+  lengths: Lengths,
+}
+
+// These are of the phrases' lengths in characters.
+pub data Lengths { longest: Size = 0, total: Int = 0, total_of_squares: Int = 0 }
+
+fn Lengths.add(edit self, other: Lengths) {
+  @longest = max(@longest, other.longest)
+  @total += other.total
+  @total_of_squares += other.total_of_squares
 }
 
 const batch_size = 1 << 16
@@ -30,7 +38,7 @@ type Job { kind: Kind, start: Size, phrases: [Str] }
 
 // `units` has each phrase's characters and mark. A character beyond 16 bits takes two units: its
 // high bits added to `wide_unit`, and then its low ones. Folding stops at the first blank phrase.
-type Batch { units: List<u16>, counts: List<CharCount>, longest: Size, blank: Size? }
+type Batch { units: List<u16>, counts: List<CharCount>, lengths: Lengths, blank: Size? }
 type CharCount { char: u32, count: Size }
 
 const wide_unit = 0xd800  // This is a surrogate, and so no character.
@@ -41,26 +49,26 @@ pub fn Phrases.new(blocked: [Str], permitted: [Str], spacing: Spacing, max_chars
   jobs = jobs_for(:blocked, blocked) + jobs_for(:permitted, permitted)
   check_size(jobs, spacing, max_chars)
   batches = parallel.map(jobs, job => fold_batch(job, spacing))
+  var lengths = Lengths {}
   for i, batch in batches {
     if batch.blank is some(index) { fail :blank(jobs[i].kind, jobs[i].start + index) }
+    lengths.add(batch.lengths)
   }
 
   chars = commonest_first(batches)
   code = Code(chars.size)
-  var spellings = List.filled(Int(chars.max() else 0) + 1, Spelling { bytes: 0, size: 0 })
-  for symbol, char in chars { spellings[char] = code.spell(symbol) }
+  spellings = Spellings(chars, code)
 
   // A spelling is stored as four bytes, so each batch has some to spare.
   var bounds: List<Int> = [margin]
   for i, batch in batches {
-    size = batch.counts.sum(each => each.count * Int(spellings[each.char].size))
+    size = batch.counts.sum(each => each.count * Int(spellings.of(each.char).size))
     bounds.push(bounds[i] + size + 2 * jobs[i].phrases.size + 4)
   }
 
-  for mark in [blocked_mark, permitted_mark] { spellings[mark].size = 2 }
   var text = List.filled((bounds[batches.size] + margin).round_up(64), u8(0))
   parallel.parts(edit text, bounds, (i, edit part) => spell(batches[i].units, spellings, edit part))
-  Phrases { text, code, chars, longest: batches.map(batch => batch.longest).max() else 0 }
+  Phrases { text, code, chars, lengths }
 }
 
 fn jobs_for(kind: Kind, phrases: [Str]) -> List<Job> {
@@ -86,44 +94,64 @@ fn check_size(jobs: [Job], spacing: Spacing, max_chars: Size) fails Refusal {
 
 fn fold_batch(job: Job, spacing: Spacing) -> Batch {
   mark = u32(if job.kind is :blocked { blocked_mark } else { permitted_mark })
-  var units = List<u16>(), counts = List<u32>(), longest: Size = 0
+  var units = List<u16>(), counts = List<u32>(), wide_counts = Map<u32, Int>(), lengths = Lengths {}
   var folded = Folded { chars: [], origins: [] }, size: Size = 0
   units.reserve(job.phrases.sum(phrase => phrase.size + 1))
   for i, phrase in job.phrases {
     end = folding.fold_onto(edit folded, size, phrase, spacing, false)
-    if end == size { return Batch { units: [], counts: [], longest, blank: i } }
-    longest = max(longest, end - size)
+    if end == size { return Batch { units: [], counts: [], lengths, blank: i } }
+    length = end - size
+    lengths.add(Lengths { longest: length, total: length, total_of_squares: length * length })
     if end == folded.chars.size { folded.chars.push(0) }
     folded.chars[end] = mark
     size = end + 1
     if size >= 2048 or i == job.phrases.size - 1 {
-      keep(folded.chars[..replace(edit size, 0)], edit units, edit counts)
+      keep(folded.chars[..replace(edit size, 0)], edit units, edit counts, edit wide_counts)
     }
   }
 
   counts[mark] = 0
-  Batch { units, counts: in_use(counts), longest, blank: none }
+  wide = wide_counts.map((char, count) => CharCount { char, count })
+  Batch { units, counts: in_use(counts) + wide, lengths, blank: none }
 }
 
-simd fn keep(chars: [u32], edit units: List<u16>, edit counts: List<u32>) {
+// Counts the characters, and adds them to the units.
+simd fn keep(
+  chars: [u32],
+  edit units: List<u16>,
+  edit counts: List<u32>,
+  edit wide_counts: Map<u32, Int>,
+) {
   highest = chars.max() else 0
-  counts.grow_to(Int(highest) + 1, 0)
-  for char in chars { counts[char] += 1 }
   if highest <= 0xffff {
+    counts.grow_to(Int(highest) + 1, 0)
+    for char in chars { counts[char] += 1 }
     for char in chars { units.push(u16.wrap(char)) }
     return
   }
 
   for char in chars {
-    if char > 0xffff { units.push(u16(wide_unit + (char >> 16))) }
+    if char > 0xffff {
+      wide_counts.increment(char)
+      units.push(u16(wide_unit + (char >> 16)))
+    } else {
+      counts.grow_to(Int(char) + 1, 0)
+      counts[char] += 1
+    }
+
     units.push(u16.wrap(char))
   }
 }
 
-fn in_use(counts: [u32]) -> List<CharCount> {
+// Most of the counts are zeros, which are passed over a vector at a time.
+simd fn in_use(counts: [u32]) -> List<CharCount> {
   var used = List<CharCount>()
-  for char, count in counts {
-    if count > 0 { used.push(CharCount { char: u32(char), count }) }
+  for first in 0..counts.size by 256 {
+    near = counts[first..].first_items(256)
+    if near.max() == 0 { continue }
+    for i, count in near {
+      if count > 0 { used.push(CharCount { char: u32(first + i), count }) }
+    }
   }
 
   used
@@ -131,27 +159,49 @@ fn in_use(counts: [u32]) -> List<CharCount> {
 
 // The marks keep their own numbers, which are control characters and so are in no folded text.
 fn commonest_first(batches: [Batch]) -> List<u32> {
-  highest = batches.filter_map(batch => batch.counts.last()?.char).max() else 0
-  var totals = List.filled(Int(highest) + 1, u32(0))
+  var totals = Map<u32, Int>()
   for batch in batches {
-    for each in batch.counts { totals[each.char] += u32(each.count) }
+    for each in batch.counts { totals.get_or_insert(each.char, 0) += each.count }
   }
 
-  var used = in_use(totals)
-  used.sort_by_int(each => -each.count)
-  List.filled_by(first_symbol, mark => u32(mark)) + used.map(each => each.char)
+  var used = totals.entry_list()
+  used.sort_by_int(each => -each.value)
+  List.filled_by(first_symbol, mark => u32(mark)) + used.map(each => each.key)
 }
 
-fn spell(units: [u16], spellings: [Spelling], edit text: [u8]) {
+// Each character's spelling. A mark's includes the zero after it.
+type Spellings { narrow: List<Spelling>, wide: Map<u32, Spelling> }
+
+fn Spellings.new(chars: [u32], code: Code) -> Spellings {
+  var narrow = List<Spelling>(), wide = Map<u32, Spelling>()
+  for symbol, char in chars {
+    if char > 0xffff {
+      wide[char] = code.spell(symbol)
+    } else {
+      narrow.grow_to(Int(char) + 1, Spelling { bytes: 0, size: 0 })
+      narrow[char] = code.spell(symbol)
+    }
+  }
+
+  for mark in [blocked_mark, permitted_mark] { narrow[mark].size = 2 }
+  Spellings { narrow, wide }
+}
+
+fn Spellings.of(self, char: u32) -> Spelling {
+  @narrow.get(char) else @wide.get(char) else panic("every character was counted")
+}
+
+fn spell(units: [u16], spellings: Spellings, edit text: [u8]) {
   var from: Size = 0, to: Size = 0
   while from < units.size {
-    var char = Int(units[from])
-    if wide_unit <= char <= wide_unit + 16 {
+    unit = units[from]
+    spelling = if wide_unit <= unit <= wide_unit + 16 {
       from += 1
-      char = ((char - wide_unit) << 16) | units[from]
+      spellings.of((u32(unit - wide_unit) << 16) | units[from])
+    } else {
+      spellings.narrow[unit]
     }
 
-    spelling = spellings[char]
     text.store_le32(to, spelling.bytes)
     from += 1
     to += spelling.size

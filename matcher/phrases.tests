@@ -17,7 +17,8 @@ fn read_back(phrases: Phrases) -> List<Text> {
 test "phrases are folded and marked, and the commonest character has the first symbol" {
   phrases = Phrases(["B a D", "💩\u{20001}"], ["Aß a"], :ignored, 99)
   expect read_back(phrases) == ["bad", "💩\u{20001}", "assa+"]
-  expect phrases.chars[code.first_symbol] == u32('a') and phrases.longest == 4
+  expect phrases.chars[code.first_symbol] == u32('a')
+  expect phrases.lengths == Lengths { longest: 4, total: 9, total_of_squares: 29 }
 }
 
 test "several batches and a large alphabet read back in order" {

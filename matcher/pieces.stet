@@ -34,18 +34,18 @@ fn combines(c: Char) -> Bool {
   }
 }
 
-// What is known about a character without asking Unicode's tables: its folded form in the low 16
+// What is known about a character without asking Unicode's tables: its folded form in the low 21
 // bits, with all spacing as ' ', and flags above that.
 pub type Shortcut { bits: u32 }
 
 // The character has no shortcut, and its piece needs `fold_piece`.
-const slow_flag: u32 = 1 << 16
-const attaches_flag: u32 = 1 << 17
+const slow_flag: u32 = 1 << 21
+const attaches_flag: u32 = 1 << 22
 
 // Normalizing changes two neighbors only by reordering or composing them. Each takes a mark that
 // has the flag, after a character that has it `before_shift` bits higher.
-const reorders_flag: u32 = 1 << 18
-const composes_flag: u32 = 1 << 19
+const reorders_flag: u32 = 1 << 23
+const composes_flag: u32 = 1 << 24
 const before_shift = 2
 const before_anything = (reorders_flag | composes_flag) << before_shift
 
@@ -56,7 +56,7 @@ pub inline fn Shortcut.of(code: u32) -> Shortcut {
   Shortcut { bits: if code < table_size { shortcuts[code] } else { beyond_table(code) } }
 }
 
-pub inline fn Shortcut.folded(self) -> u16 { u16.wrap(@bits) }
+pub inline fn Shortcut.folded(self) -> u32 { @bits & (slow_flag - 1) }
 pub inline fn Shortcut.is_plain(self) -> Bool { @bits & (slow_flag | attaches_flag) == 0 }
 pub inline fn Shortcut.is_slow(self) -> Bool { @bits & slow_flag != 0 }
 pub inline fn Shortcut.attaches(self) -> Bool { @bits & attaches_flag != 0 }
@@ -67,6 +67,7 @@ pub inline fn Shortcut.interacts_with(self, mark: Shortcut) -> Bool {
 }
 
 fn beyond_table(code: u32) -> u32 {
+  if code is 0x1_f300..=0x1_faff { return code | before_anything }  // Emoji fold to themselves.
   if attaches(char_of(code)) { slow_flag | attaches_flag } else { slow_flag }
 }
 
@@ -91,7 +92,6 @@ fn find_shortcuts() -> List<u32> {
 fn changed_shortcut(c: Char) -> u32 {
   if attaches(c) { return slow_flag | attaches_flag }
   [folded] = fold_piece("{c}").char_list() else return slow_flag
-  if Int(folded) >= table_size { return slow_flag }
   u32(Int(if is_spacing(folded) { ' ' } else { folded })) | before_anything
 }
 

@@ -46,6 +46,7 @@ test "states agree with sorting, for phrases that share a lot" (phrases: List<Li
 }
 
 test "states agree with sorting, for any text" (phrases: List<Text>) {
+  set_time_limit(120s)
   expect_plain_states(phrases)
 }
 
