@@ -1,11 +1,12 @@
-// An Aho-Corasick automaton that stores no links between its states, after Belazzougui's "Succinct
-// dictionary matching with no slowdown" (2010).
+// An Aho-Corasick automaton that works out the links between its states instead of storing them,
+// after Belazzougui's "Succinct dictionary matching with no slowdown" (2010).
 //
-// Both kinds of link follow from numbering the states by their reversed text (trie.stet):
+// Both kinds of link follow from numbering the states by their reversed text (prefixes.stet):
 // - The nth edge with a symbol leads to the nth state that ends in it, so a forward step only has
 //   to count the edges before its own (edges.stet).
 // - A state's fallback is its longest proper suffix that is a state too. The numbers are a preorder
-//   of the tree that those links make, so its shape, as parentheses, is all that has to be kept.
+//   of the tree that those links make, so its shape, as parentheses, is all that has to be kept,
+//   with a sample or two for each block of them (parens.stet).
 
 import parallel
 import ../succinct/parens { Tree }
@@ -80,6 +81,10 @@ type Lane { at: Size, slot: Size, state: u32, symbol: u32 }
 
 const most_lanes = 16
 
+// A lane starts at least this many characters after the last, and looks this far on for a word.
+const least_lane_gap = 3
+const word_search = 6
+
 // Finds the state after each character. The last step only marks the end, and stops every lane.
 //
 // Each step of a large automaton waits for memory, so several lanes start at different places in
@@ -90,7 +95,7 @@ const most_lanes = 16
 // It's `simd` so that it gets a version with the processor's own instruction for counting bits.
 simd fn Automaton.walk(self, edit steps: [Step], origins: [Span]) {
   var lanes = [Lane { at: 0, slot: 0, state: 0, symbol: 0 }; most_lanes], live: Size = 0
-  least_gap = max(3, origins.size.ceil_div(most_lanes))
+  least_gap = max(least_lane_gap, origins.size.ceil_div(most_lanes))
   var start: Size = 0
   while start < origins.size {
     if @restart(edit steps, start) is some(lane) {
@@ -99,7 +104,7 @@ simd fn Automaton.walk(self, edit steps: [Step], origins: [Span]) {
     }
 
     // A phrase most often starts with a word, and so a lane that does wastes the fewest steps.
-    latest = min(start + least_gap + 6, origins.size)
+    latest = min(start + least_gap + word_search, origins.size)
     start += least_gap
     while start < latest and origins[start].start <= origins[start - 1].end { start += 1 }
   }
@@ -158,7 +163,7 @@ inline fn Automaton.restart(self, edit steps: [Step], from: Size) -> Lane? {
 inline fn Automaton.record(self, edit step: Step, state: u32) -> Bool {
   if step.reached > state { return false }
   step.reached = state + 1
-  @fallbacks.prefetch(state)
+  @fallbacks.prefetch(state)  // If there turns out to be no edge, this has loaded meanwhile.
   @reports.prefetch(state)
   true
 }
@@ -167,7 +172,8 @@ inline fn Automaton.lane_at(self, at: Size, state: u32, symbol: u32) -> Lane {
   Lane { at, slot: @edges.locate(state, symbol), state, symbol }
 }
 
-// It takes 64 steps at a time, and starts to load all their phrases before it reads any.
+// It takes 64 steps at a time, and starts to load all their phrases before it reads any. In
+// between, a step's `reached` holds where its phrases are.
 simd fn Automaton.list_matches(self, edit steps: [Step]) -> Matches {
   var matches = Matches {}
   for first in 0..steps.size by 64 {
@@ -211,6 +217,7 @@ fn outline_of(take phrases: Phrases) -> Outline {
   Trie(phrases).outline()
 }
 
+// Hands the tree 16 states at a time, as the parentheses that close before each.
 simd fn fallbacks_of(outline: Outline) -> Tree {
   tokens = outline.tokens[..]
   var builder = parens.Builder(outline.state_count), closes = [u32(0); 16], at: Size = 0

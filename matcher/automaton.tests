@@ -79,3 +79,11 @@ test "a phrase is found wherever the lanes start, and whichever of them gets ahe
   text = "abc".repeat(each(0..12)) + phrase + "-ab".repeat(each(0, 1, 40)) + phrase
   expect_plain_matches([phrase, "cabd", "bea"], ["abcab"], text)
 }
+
+test "more fallbacks can close at once than one token counts" {
+  run = "a".repeat(outline.most_closes + 30)
+  automaton = automaton_of([run, "bc", "c"], ["ab"])
+  matches = automaton.find_all(folded(run + "bc"))
+  expect matches.blocked.map(span => span.start) == [0, run.size, run.size + 1]
+  expect matches.permitted == [Span { start: run.size - 1, end: run.size + 1 }]
+}

@@ -1,4 +1,6 @@
 // Works out the automaton's states in plain lists, which are thrown away once they've been packed.
+// It's slower than prefixes.stet on most lists, but takes n log n time on any, and checks it in
+// tests.
 //
 // There's a state for each prefix of a phrase, and states are numbered in the order of their
 // reversed text. So the start state is 0, the states that end in one symbol are together and in the
