@@ -179,9 +179,7 @@ simd fn Automaton.list_matches(self, edit steps: [Step]) -> Matches {
   for first in 0..steps.size by 64 {
     edit some_steps = steps[first..].first_items(64)
     var ending = u64(0)
-    for step in reverse some_steps {
-      ending = (ending <<% 1) | u64(@fallbacks.is_marked(step.reached - 1))
-    }
+    for i, step in some_steps { ending |= u64(@fallbacks.is_marked(step.reached - 1)) << i }
 
     if ending == 0 { continue }
 

@@ -9,7 +9,6 @@
 // Each *section* of 65,536 states fits its blocks into a table where one read finds any of them. If
 // that would be large, as it is for random text, it keeps sorted lists instead.
 
-import hint
 import masks { Lane16 }
 import parallel
 import ../succinct/lists { Block, Entry, Lists, Tally }
@@ -107,12 +106,12 @@ pub inline fn Edges.block(self, slot: Size, state: u32, symbol: u32) -> Block {
   bytes = @slots.le64(slot) else return @listed_block(state, symbol)
   first = u32.wrap(bytes >> 16) & @count_mask
   own = @firsts[symbol..][..2]
-  is_own = first -% own[0] < own[1] -% own[0]
+  is_own = (own[0] <= first) & (first < own[1])
   Block { bits: if is_own { u16.wrap(bytes) } else { 0 }, first }
 }
 
-fn Edges.listed_block(self, state: u32, symbol: u32) -> Block {
-  hint.no_inline()
+// Most steps don't need this, so it's kept out of their loop.
+simd fn Edges.listed_block(self, state: u32, symbol: u32) -> Block {
   own = @lists[state / section_size] else return Block { bits: 0, first: 0 }
   own.block(symbol, u16.wrap(state) / 16)
 }

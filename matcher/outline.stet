@@ -75,8 +75,4 @@ pub fn Outline.group_bounds(self, size: Size) -> List<Size> {
   bounds
 }
 
-simd fn count_states(tokens: [u32]) -> Size {
-  var count = u32(0)
-  for bits in tokens { count +%= u32(Token(bits).opens()) }  // A piece is far too short to wrap it.
-  count
-}
+simd fn count_states(tokens: [u32]) -> Size { tokens.count(bits => Token(bits).opens()) }

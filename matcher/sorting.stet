@@ -90,7 +90,11 @@ simd fn deal(
   starts: [u32],
   edit places: [u32],
 ) {
-  var free = starts[..bucket_count].map(start => start -% starts[256 * from_byte])
+  var free = List.filled(bucket_count, u32(0))
+  for bucket in 256 * from_byte..256 * to_byte {
+    free[bucket] = starts[bucket] - starts[256 * from_byte]
+  }
+
   (lowest, range) = (u8(from_byte), u8(to_byte - from_byte - 1))
   for word in 1..chosen.size {
     firsts = text[64 * word - Int(direction is :backward)..][..64]
@@ -197,7 +201,7 @@ inline fn Sorter.sort_ties(
   var tie = u64(0)
   for i in 1..batch.size {
     tie += u64(gaps[batch[i]] != unknown_gap)
-    keys[i] |= tie <<% 56
+    keys[i] |= tie << 56
   }
 
   numbers.sort_u64s(edit keys)
