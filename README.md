@@ -1,8 +1,8 @@
 # wordscreen
 Screens a guestbook's messages against a huge list of blocked phrases and their innocent exceptions,
 in any language. It finds them all in one pass, and returns the spans that staff should review. The
-phrases are held in a succinct Aho-Corasick automaton, of about three bytes a state. It uses no
-files, clock or network.
+phrases are held in a succinct Aho-Corasick automaton, of about four bytes a state. It uses no
+files, clock or network. Compiling uses every core, and reviewing uses only the caller's.
 
 Add it to your program with `stet add DIR museum/wordscreen`, where DIR is this folder.
 
@@ -46,21 +46,29 @@ States are numbered in the order of their reversed text, which implies the links
 
 | To find | It uses | In |
 |-|-|-|
-| A state's edges | Select, on a row with a one for each state and a zero for each edge | succinct/bits.stet |
-| Where an edge leads | Bit counts, in a wavelet tree of the edges' labels | succinct/wavelet.stet |
-| A state's fallback | The enclosing pair in a row of parentheses | succinct/parens.stet |
-| The phrases that end at a state | One bit, and a second tree of parentheses | matcher/reports.stet |
+| The states' order | A sort of the phrases' prefixes, read backward | matcher/prefixes.stet |
+| Where an edge leads | A bit count, in a block of 16 states that has the count before it | matcher/edges.stet |
+| A state's fallback | The enclosing pair of parentheses, with a sample for those in earlier blocks | succinct/parens.stet |
+| The phrases that end at a state | One bit, and a shared chain of lengths | matcher/reports.stet |
 
-These were measured with bench/main.stet on one core of a 2.1 GHz Xeon. The phrases and messages
-came from software translations in many languages.
+A large automaton mostly waits for memory, so a message is walked in several lanes that take turns.
+
+These were measured with bench/main.stet on four cores of a shared 2.1 GHz Xeon, whose times vary by
+a quarter. The phrases and messages came from software translations in many languages.
 
 | Phrases | Their text | States | Size | A state | Compiling | Reviewing |
 |-|-|-|-|-|-|-|
-| 10,000 | 0.2 MB | 92,000 | 0.3 MB | 3.3 bytes | 0.02 s | 140 ns a character |
-| 1,000,000 | 20 MB | 5,600,000 | 15 MB | 2.7 bytes | 2 s | 320 ns a character |
+| 10,000 | 0.2 MB | 105,000 | 0.6 MB | 5.3 bytes | 0.01 s | 45 ns a character |
+| 1,000,000 | 22 MB | 6,900,000 | 26 MB | 3.7 bytes | 0.3 s | 95 ns a character |
 
-Compiling needs much more memory than its result does: the larger run peaked at 230 MB. A list of a
-few phrases takes more for each state, since the tables for its alphabet take a few kilobytes.
+- On one core, compiling the larger list takes 1 s. That run peaked at 130 MB, of which 55 MB was
+  the benchmark's own copy of the lists and messages.
+- The huge lists that were tried took from 3.7 to 4.4 bytes a state. A small one takes more for
+  each, since it may spend a megabyte on speed, and the tables for its alphabet take tens of kilobytes.
+- If a phrase has over 1,000 characters, or most have over 200, the states are numbered on one core
+  (matcher/trie.stet). A million phrases then take about 1.6 s and 265 MB.
+- Random strings are reviewed two or three times as slowly as words, since their edges are kept in
+  a form that stays small.
 
 ## What's proved, and what's tested
 **Proved:** of the occurrences that the automaton reports, a blocked one is dropped exactly when a
@@ -69,6 +77,7 @@ is always kept. The proof needs the occurrences in order, which is checked on ev
 
 **Only tested:** everything else, which includes finding the occurrences, folding the text, pointing
 spans back at it, the size, and that no message causes a panic or a stall. Each succinct structure is
-compared with a plain version, and the whole package with a model of the spec. Every character is
-folded in each of its cases. test/large.stet runs a million phrases, and hostile messages of a
-million characters. An index or a sum that isn't proved safe is checked at run time.
+compared with a plain version, the sort of prefixes with a trie, folding's shortcuts with its plain
+rule, and the whole package with a model of the spec. Every character is folded in each of its
+cases. test/large.stet runs a million phrases, and hostile messages of a million characters. An
+index or a sum that isn't proved safe is checked at run time.
