@@ -1,31 +1,77 @@
 // Compares the package with a model of SPEC.md that shares no code with it.
 
 import random
-import wordscreen { Span }
+import wordscreen { Spacing, Span }
 
-// A few things that a visitor might type, and what is left of each without case and spacing.
-table Key    | typed: Str | meaning: Str {
-  a          | "a"        | "a"
-  capital_a  | "A"        | "a"
-  s          | "s"        | "s"
-  sharp_s    | "ß"        | "ss"
-  ya         | "я"        | "я"
-  capital_ya | "Я"        | "я"
-  accented   | "A\u{301}" | "á"
-  space      | " "        | ""
-  wide_space | "\u{3000}" | ""
+// Things that a visitor might type, and what each is without its case or style. Any kind of spacing
+// means a space, and what's invisible means nothing.
+table Key       | typed: Str         | meaning: Str {
+  a             | "a"                | "a"
+  capital_a     | "A"                | "a"
+  s             | "s"                | "s"
+  sharp_s       | "ß"                | "ss"
+  ya            | "я"                | "я"
+  capital_ya    | "Я"                | "я"
+  accented      | "A\u{301}"         | "á"
+  space         | " "                | " "
+  wide_space    | "\u{3000}"         | " "
+  new_line      | "\n"               | " "
+  braille_blank | "\u{2800}"         | " "
+  zero_width    | "\u{200b}"         | ""
+  control       | "\u{1}"            | ""
+  tag           | "\u{e0061}"        | ""
+  wide_a        | "Ａ"               | "a"
+  bold_a        | "𝐚"                | "a"
+  composed      | "\u{e1}"           | "á"
+  split_accent  | "a\u{ad}\u{301}"   | "á"
+  q             | "q"                | "q"
+  accented_q    | "Q\u{301}"         | "q\u{301}"
+  diaeresis     | "\u{a8}"           | " \u{308}"
+  f             | "f"                | "f"
+  ligature      | "ﬁ"                | "fi"
+  dotted_i      | "İ"                | "i"
+  dotless_i     | "ı"                | "i"
+  syllable      | "\u{bc14}"         | "바"
+  jamo          | "\u{1107}\u{1161}" | "바"
+  long_syllable | "발"               | "발"
+  kana          | "バ"               | "バ"
+  narrow_kana   | "ﾊﾞ"               | "バ"
+  emoji         | "💩"               | "💩"
+  styled_emoji  | "💩\u{fe0f}"       | "💩"
+  ideograph     | "\u{20001}"        | "\u{20001}"
+  period        | "."                | "."
 }
 
-type Phrase = List<Key> where it.size <= 4
+// Generated phrases only have the first few keys, so that they often occur in a generated message.
+type CommonKey = Key where Int(it) <= Int(Key.wide_space)
+type Phrase = List<CommonKey> where it.size <= 4
 type Phrases = List<Phrase> where it.size <= 8
-type Message = List<Key> where it.size <= 40
+type Message = List<CommonKey> where it.size <= 40
 
 fn typed(keys: [Key]) -> Text { keys.map(key => key.typed).join("") }
-fn meaning(keys: [Key]) -> List<Char> { keys.flat_map(key => key.meaning.char_list()) }
 
-fn occurrences(phrases: [Phrase], text: [Char]) -> List<(Int, Int)> {
+// Returns the characters that are compared, each with the place of the key that it came from.
+fn compared(keys: [Key], spacing: Spacing) -> List<(Char, Int)> {
+  var chars = List<(Char, Int)>()
+  for i, key in keys {
+    for c in key.meaning.chars {
+      follows_word = chars.last() is some((last, _)) and last != ' '
+      if c != ' ' or (spacing is :collapsed and follows_word) { chars.push((c, i)) }
+    }
+  }
+
+  if chars.last() is some((' ', _)) { _ = chars.pop() }
+  chars
+}
+
+fn meaning(keys: [Key], spacing: Spacing) -> List<Char> {
+  compared(keys, spacing).map(((c, _)) => c)
+}
+
+fn occurrences(phrases: [List<Key>], message: [Key], spacing: Spacing) -> List<(Int, Int)> {
+  text = meaning(message, spacing)
   var found = List<(Int, Int)>()
-  for phrase in phrases.map(keys => meaning(keys)) {
+  for phrase in phrases.map(keys => meaning(keys, spacing)) {
     for start in 0..text.size {
       if text[start..].first_items(phrase.size) == phrase {
         found.push((start, start + phrase.size))
@@ -36,43 +82,85 @@ fn occurrences(phrases: [Phrase], text: [Char]) -> List<(Int, Int)> {
   found
 }
 
-fn model_review(blocked: [Phrase], permitted: [Phrase], message: [Key]) -> List<Span> {
-  var key_of_char = List<Int>()
-  for i, key in message { key_of_char.grow_by(key.meaning.char_count(), i) }
-
-  excuses = occurrences(permitted, meaning(message))
+fn model_review(
+  blocked: [List<Key>],
+  permitted: [List<Key>],
+  message: [Key],
+  spacing: Spacing,
+) -> List<Span> {
+  key_of_char = compared(message, spacing).map(((_, i)) => i)
+  excuses = occurrences(permitted, message, spacing)
   var spans = List<Span>()
-  for (start, end) in occurrences(blocked, meaning(message)) {
+  for (start, end) in occurrences(blocked, message, spacing) {
     if excuses.any(((from, to)) => from <= start and end <= to) { continue }
+
+    // A span takes the invisible characters that follow it.
+    var next = key_of_char[end - 1] + 1
+    while next < message.size and message[next].meaning.is_empty() { next += 1 }
     before = typed(message[..key_of_char[start]])
-    through = typed(message[..key_of_char[end - 1] + 1])
-    spans.push_unique(Span { start: before.size, end: through.size })
+    spans.push_unique(Span { start: before.size, end: typed(message[..next]).size })
   }
 
   spans.sorted_by(span => (span.start, span.end))
 }
 
-fn expect_model_review(blocked: [Phrase], permitted: [Phrase], message: [Key]) {
-  blocked_texts = blocked.map(keys => typed(keys))
-  permitted_texts = permitted.map(keys => typed(keys))
-  screen =
-    wordscreen.compile(blocked_texts.map(text => text[..]), permitted_texts.map(text => text[..]))
-  expect screen.review(typed(message)) == model_review(blocked, permitted, message)
+// Blank phrases are left out, since they're refused.
+fn expect_model_review(
+  any_blocked: [List<Key>],
+  any_permitted: [List<Key>],
+  message: [Key],
+  spacing: Spacing,
+) {
+  blocked = any_blocked.filter(keys => not meaning(keys, spacing).is_empty())
+  permitted = any_permitted.filter(keys => not meaning(keys, spacing).is_empty())
+  (blocked_texts, permitted_texts) = (blocked.map(typed), permitted.map(typed))
+  screen = wordscreen.compile(
+    blocked_texts.map(text => text[..]),
+    permitted_texts.map(text => text[..]),
+    spacing,
+  )
+  expect screen.review(typed(message)) == model_review(blocked, permitted, message, spacing)
 }
 
-fn not_blank(phrases: [Phrase]) -> List<Phrase> {
-  phrases.filter(keys => not meaning(keys).is_empty())
+fn random_keys(edit rng: random.Rng, size: Size, choices: [Key]) -> List<Key> {
+  List.filled_by(size, _ => choices[rng.below(choices.size)])
+}
+
+// Cuts a phrase from the message, so that it's sure to occur, and types it another way.
+fn retyped_part(edit rng: random.Rng, message: [Key], longest: Size) -> List<Key> {
+  message[rng.below(message.size)..].first_items(1 + rng.below(longest)).map(key => {
+    alike = Key.all.filter(other => other.meaning == key.meaning)
+    alike[rng.below(alike.size)]
+  })
 }
 
 test "review agrees with the model" (blocked: Phrases, permitted: Phrases, message: Message) {
-  expect_model_review(not_blank(blocked), not_blank(permitted), message)
+  expect_model_review(
+    blocked.map(keys => keys.map(key => key)),
+    permitted.map(keys => keys.map(key => key)),
+    message.map(key => key),
+    each(Spacing.all),
+  )
 }
 
-// Phrases that are cut from the message are sure to occur, and often overlap.
 test "review agrees with the model where phrases crowd together" (seed: u32) {
   var rng = random.new(seed)
-  message = List.filled_by(24, _ => Key.all[rng.below(Key.all.size)])
-  phrases =
-    List<Phrase>.filled_by(12, _ => copy message[rng.below(24)..].first_items(1 + rng.below(4)))
-  expect_model_review(not_blank(phrases[..6]), not_blank(phrases[6..]), message)
+  choices = if each(true, false) { copy Key.all[..9] } else { random_keys(edit rng, 8, Key.all) }
+  message = random_keys(edit rng, 24, choices)
+  phrases = List.filled_by(12, _ => retyped_part(edit rng, message, 4))
+  expect_model_review(phrases[..6], phrases[6..], message, each(Spacing.all))
+}
+
+// A list of over 8,000 characters is sorted, unless it has a phrase of over 1,000.
+test "review agrees with the model on long lists, however their states are numbered" {
+  var rng = random.new(each(0..3))
+  message = random_keys(edit rng, 400, Key.all)
+  var phrases = List.filled_by(2400, i => {
+    if i % 10 == 0 { retyped_part(edit rng, message, 6) } else { random_keys(edit rng, 8, Key.all) }
+  })
+
+  spacing = each(Spacing.all)
+  expect phrases.sum(keys => meaning(keys, spacing).size) > 12_000
+  if each(false, true) { phrases.push(List.filled(1001, Key.a)) }
+  expect_model_review(phrases[..1800], phrases[1700..], message, spacing)
 }
