@@ -3,14 +3,11 @@
 
 import random
 import wordscreen { Span }
+import ./plain { check }
 
 // Each has the first letter of a run that folding leaves alone, and the length of that run.
 const scripts = [(0x61, 26), (0x430, 32), (0x5d0, 27), (0x3041, 80), (0x4e00, 3000)]
 const longest_phrase = 12
-
-fn check(holds: Bool, what: Str) {
-  if not holds { panic("expected that {what}") }
-}
 
 fn random_word(edit rng: random.Rng, size: Size) -> Text {
   (first, letters) = scripts[rng.below(scripts.size)]
@@ -21,19 +18,6 @@ fn random_word(edit rng: random.Rng, size: Size) -> Text {
   }
 
   word
-}
-
-fn occurrences(phrases: [Text], message: Str) -> List<Span> {
-  wanted = Set.of(phrases)
-  var edges: List<Size> = [0], found = List<Span>()
-  for i, c in message.char_list() { edges.push(edges[i] + c.utf8_size()) }
-  for i, start in edges {
-    for end in edges[i + 1..].first_items(longest_phrase) {
-      if wanted.has(message[start..end]) { found.push(Span { start, end }) }
-    }
-  }
-
-  found
 }
 
 fn check_a_million_phrases() {
@@ -50,10 +34,7 @@ fn check_a_million_phrases() {
     message.add(random_word(edit rng, 5))
   }
 
-  excuses = occurrences(permitted, message)
-  expected = occurrences(blocked, message).filter(
-    span => not excuses.any(excuse => excuse.start <= span.start and span.end <= excuse.end)
-  )
+  expected = plain.review(blocked, permitted, message)
   check(screen.review(message) == expected, "the spans are those of a plain search")
 }
 
