@@ -49,8 +49,7 @@ pub fn compile(blocked: [Str], permitted: [Str], spacing: Spacing = :ignored) ->
 // in the order of their starts and then their ends, with no repeats.
 pub fn Screen.review(self, message: Str) -> List<Span> {
   folded = folding.fold_message(message, @spacing)
-  matches = @automaton.find_all(folded)
-  in_message(excuses.unexcused(matches.blocked, matches.permitted), folded)
+  in_message(excuses.unexcused(@automaton.chains(), @automaton.endings(folded)), folded)
 }
 
 // The automaton has a state for each different prefix of a folded phrase, including the empty one.
@@ -75,6 +74,7 @@ fn compile_within(max_chars: Size, blocked: [Str], permitted: [Str], spacing: Sp
 fn in_message(take occurrences: List<Span>, folded: Folded) -> List<Span> {
   var spans = take occurrences
   for edit each in spans { each = folded.origin_of(each) }
+  spans.reverse()  // They're then nearly in order.
   spans.sort_by(each => (each.start, each.end))
   spans.dedup()
   spans

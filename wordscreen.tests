@@ -1,3 +1,5 @@
+import sim
+
 fn flagged(blocked: [Str], permitted: [Str], message: Str) -> List<Text> {
   compile(blocked, permitted).review(message).map(found => "{message[found.start..found.end]}")
 }
@@ -84,4 +86,24 @@ test "the limit counts the folded characters of both lists" {
 test "any phrase that is typed is flagged from its first character to its last" (phrase: Text) {
   message = "<{phrase} >"
   expect flagged([message], [], "1 {message} 2") == [message]
+}
+
+// This counts all that a review asks for, even what it has already freed.
+fn bytes_to_review(screen: Screen, message: Str) -> Int {
+  sim.bytes_allocated(() => { _ = screen.review(message) })
+}
+
+test "excused occurrences take no memory, however many there are" {
+  runs = List.filled_by(50, i => "a".repeat(i + 1))
+  screen = compile(runs.map(run => run[..]), [runs[49]])
+  message = "a".repeat(10_000)
+  expect screen.review(message).is_empty()
+  expect bytes_to_review(screen, message) < 30 * message.size
+}
+
+test "a review's other memory is in proportion to the spans that it returns" {
+  runs = List.filled_by(50, i => "a".repeat(i + 1))
+  screen = compile(runs.map(run => run[..]), [])
+  message = "a".repeat(each(100, 700, 1000))
+  expect bytes_to_review(screen, message) < 30 * message.size + 100 * screen.review(message).size
 }

@@ -11,6 +11,7 @@
 import parallel
 import ../succinct/parens { Tree }
 import ./alphabet { Alphabet }
+import ./chains { Chains, empty_chain }
 import ./edges { Edges }
 import ./folding { Folded }
 import ./outline { Outline, Token }
@@ -32,9 +33,6 @@ pub type Automaton {
   fallbacks: Tree,
   reports: Reports,
 }
-
-// Every occurrence, in characters. Each list is in the order of their ends, and then their starts.
-pub data Matches { blocked: List<Span> = [], permitted: List<Span> = [] }
 
 // The phrases may have `max_chars` characters in all.
 pub fn Automaton.new(take phrases: Phrases) -> Automaton {
@@ -60,21 +58,24 @@ fn tables_of(take outline: Outline, symbol_end: Size) -> (edges.Unjoined, Tree, 
   (unjoined, marked, take endings.0)
 }
 
-pub fn Automaton.find_all(self, text: Folded) -> Matches {
-  var steps = List.filled(text.chars.size + 1, Step { symbol: 0, reached: 0 })
-  for at, char in text.chars { steps[at].symbol = @alphabet.symbol_of(char) }
-  steps[text.chars.size].reached = u32.max_value()
-  @walk(edit steps, text.origins)
-  @list_matches(edit steps[..text.chars.size])
+// Returns the chain of the phrases that end with each of the text's characters.
+pub fn Automaton.endings(self, text: Folded) -> List<u32> {
+  size = text.chars.size
+  var symbols = List.filled(size + 1, u32(0)), reached = List.filled(size + 1, u32(0))
+  for at, char in text.chars { symbols[at] = @alphabet.symbol_of(char) }
+  reached[size] = u32.max_value()
+  @walk(symbols, edit reached, text.origins)
+  reached.truncate(size)
+  @find_chains(edit reached)
+  reached
 }
+
+pub fn Automaton.chains(self) -> read Chains { @reports.chains }
 
 pub fn Automaton.size_in_bytes(self) -> Int {
   links = @edges.size_in_bytes() + @fallbacks.size_in_bytes()
   @alphabet.size_in_bytes() + links + @reports.size_in_bytes()
 }
-
-// A character of the text, and one more than the highest state that a lane has had after it.
-type Step { symbol: u32, reached: u32 }
 
 // A walk through the text, which is about to try the edge at `slot` for the character at `at`.
 type Lane { at: Size, slot: Size, state: u32, symbol: u32 }
@@ -85,7 +86,8 @@ const most_lanes = 16
 const least_lane_gap = 3
 const word_search = 6
 
-// Finds the state after each character. The last step only marks the end, and stops every lane.
+// Finds the state after each character, and leaves one more than that in `reached`. Both lists have
+// an extra place at the end, which stops every lane.
 //
 // Each step of a large automaton waits for memory, so several lanes start at different places in
 // the text, and take turns. One that starts late only knows a suffix of the true state's text, and
@@ -93,12 +95,12 @@ const word_search = 6
 // stop where another has been with a state as high as its own.
 //
 // It's `simd` so that it gets a version with the processor's own instruction for counting bits.
-simd fn Automaton.walk(self, edit steps: [Step], origins: [Span]) {
+simd fn Automaton.walk(self, symbols: [u32], edit reached: [u32], origins: [Span]) {
   var lanes = [Lane { at: 0, slot: 0, state: 0, symbol: 0 }; most_lanes], live: Size = 0
   least_gap = max(least_lane_gap, origins.size.ceil_div(most_lanes))
   var start: Size = 0
   while start < origins.size {
-    if @restart(edit steps, start) is some(lane) {
+    if @restart(symbols, edit reached, start) is some(lane) {
       lanes[live] = lane
       live += 1
     }
@@ -113,7 +115,7 @@ simd fn Automaton.walk(self, edit steps: [Step], origins: [Span]) {
     var k = live
     while k > 0 {
       k -= 1
-      if @take_turn(edit steps, lanes[k]) is some(lane) {
+      if @take_turn(symbols, edit reached, lanes[k]) is some(lane) {
         lanes[k] = lane
       } else {
         live -= 1
@@ -125,7 +127,7 @@ simd fn Automaton.walk(self, edit steps: [Step], origins: [Span]) {
 
 // Follows the edge from the lane's state or its nearest fallback in the same block, or else falls
 // back to an earlier block. Returns none if the lane stops.
-inline fn Automaton.take_turn(self, edit steps: [Step], lane: Lane) -> Lane? {
+inline fn Automaton.take_turn(self, symbols: [u32], edit reached: [u32], lane: Lane) -> Lane? {
   block = @edges.block(lane.slot, lane.state, lane.symbol)
   var place = Int(lane.state % 16)
   if (u32(block.bits) >> place) & 1 == 0 {
@@ -133,7 +135,7 @@ inline fn Automaton.take_turn(self, edit steps: [Step], lane: Lane) -> Lane? {
     near = if earlier == 0 { earlier } else { earlier & @fallbacks.near_ancestors(lane.state) }
     if near == 0 {
       far = @fallbacks.far_ancestor(lane.state)
-      if far == start_state { return @restart(edit steps, lane.at) }
+      if far == start_state { return @restart(symbols, edit reached, lane.at) }
       @fallbacks.prefetch(far)
       return @lane_at(lane.at, far, lane.symbol)
     }
@@ -142,27 +144,31 @@ inline fn Automaton.take_turn(self, edit steps: [Step], lane: Lane) -> Lane? {
   }
 
   state = edges.follow(block, place)
-  if not @record(edit steps[lane.at], state) { return none }
-  symbol = steps[lane.at + 1].symbol
-  if symbol == 0 { @restart(edit steps, lane.at + 1) } else { @lane_at(lane.at + 1, state, symbol) }
+  if not @record(edit reached[lane.at], state) { return none }
+  symbol = symbols[lane.at + 1]
+  if symbol == 0 {
+    @restart(symbols, edit reached, lane.at + 1)
+  } else {
+    @lane_at(lane.at + 1, state, symbol)
+  }
 }
 
 // Goes on from the start state, whose steps needn't wait.
-inline fn Automaton.restart(self, edit steps: [Step], from: Size) -> Lane? {
+inline fn Automaton.restart(self, symbols: [u32], edit reached: [u32], from: Size) -> Lane? {
   var at = from
   loop {
-    state = @edges.step_from_start(steps[at].symbol)
-    if not @record(edit steps[at], state) { return none }
+    state = @edges.step_from_start(symbols[at])
+    if not @record(edit reached[at], state) { return none }
     at += 1
-    symbol = steps[at].symbol
+    symbol = symbols[at]
     if state != start_state and symbol != 0 { return @lane_at(at, state, symbol) }
   }
 }
 
 // Returns false if another lane has been here with a state as high.
-inline fn Automaton.record(self, edit step: Step, state: u32) -> Bool {
-  if step.reached > state { return false }
-  step.reached = state + 1
+inline fn Automaton.record(self, edit reached: u32, state: u32) -> Bool {
+  if reached > state { return false }
+  reached = state + 1
   @fallbacks.prefetch(state)  // If there turns out to be no edge, this has loaded meanwhile.
   @reports.prefetch(state)
   true
@@ -172,38 +178,33 @@ inline fn Automaton.lane_at(self, at: Size, state: u32, symbol: u32) -> Lane {
   Lane { at, slot: @edges.locate(state, symbol), state, symbol }
 }
 
-// It takes 64 steps at a time, and starts to load all their phrases before it reads any. In
-// between, a step's `reached` holds where its phrases are.
-simd fn Automaton.list_matches(self, edit steps: [Step]) -> Matches {
-  var matches = Matches {}
-  for first in 0..steps.size by 64 {
-    edit some_steps = steps[first..].first_items(64)
+// Replaces what the walk left at each place with that state's chain.
+//
+// It takes 64 places at a time, and starts to load all their chains before it reads any. In
+// between, a place holds where its chain is.
+simd fn Automaton.find_chains(self, edit places: [u32]) {
+  for first in 0..places.size by 64 {
+    edit near = places[first..].first_items(64)
     var ending = u64(0)
-    for i, step in some_steps { ending |= u64(@fallbacks.is_marked(step.reached - 1)) << i }
-
-    if ending == 0 { continue }
+    for i, edit place in near {
+      is_marked = @fallbacks.is_marked(place - 1)
+      ending |= u64(is_marked) << i
+      place = if is_marked { place } else { empty_chain }
+    }
 
     var left = ending
     while left != 0 {
-      edit step = some_steps[left.trailing_zeros()]
-      step.reached = @reports.locate(step.reached - 1)
+      edit place = near[left.trailing_zeros()]
+      place = @reports.locate(place - 1)
       left &= left - 1
     }
 
-    matches.blocked.reserve(2 * ending.count_ones())
     while ending != 0 {
-      end = first + ending.trailing_zeros() + 1
-      @reports.each_at(some_steps[ending.trailing_zeros()].reached, link => {
-        found = Span { start: end - link.length, end }
-        if link.is_blocked { matches.blocked.push(found) }
-        if link.is_permitted { matches.permitted.push(found) }
-      })
-
+      edit place = near[ending.trailing_zeros()]
+      place = @reports.chain_at(place)
       ending &= ending - 1
     }
   }
-
-  matches
 }
 
 // Sorting has tables to set up, which a few phrases aren't worth. Its time also grows with the

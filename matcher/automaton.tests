@@ -14,6 +14,25 @@ fn plain_find(phrases: [Text], text: [Char]) -> List<Span> {
   found
 }
 
+// Each list is in the order of their ends, and then their starts.
+data Matches { blocked: List<Span> = [], permitted: List<Span> = [] }
+
+fn Automaton.find_all(self, text: Folded) -> Matches {
+  var matches = Matches {}
+  for last, first_link in @endings(text) {
+    var chain = first_link
+    while chain != empty_chain {
+      link = @chains().links[chain]
+      found = Span { start: last + 1 - link.length, end: last + 1 }
+      if link.is_blocked { matches.blocked.push(found) }
+      if link.is_permitted { matches.permitted.push(found) }
+      chain = link.rest
+    }
+  }
+
+  matches
+}
+
 fn automaton_of(blocked: [Text], permitted: [Text]) -> Automaton {
   Automaton(
     Phrases(blocked.map(text => text[..]), permitted.map(text => text[..]), :ignored, max_chars)

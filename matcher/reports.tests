@@ -2,8 +2,12 @@ fn links_at(built: (Reports, List<u64>), state: Int) -> List<(Int, Bool, Bool)> 
   (reports, reporting) = built
   var links = List<(Int, Bool, Bool)>()
   if (reporting[state / 64] >> (state % 64)) & 1 == 1 {
-    place = reports.locate(u32(state))
-    reports.each_at(place, link => links.push((link.length, link.is_blocked, link.is_permitted)))
+    var chain = reports.chain_at(reports.locate(u32(state)))
+    while chain != empty_chain {
+      link = reports.chains.links[chain]
+      links.push((link.length, link.is_blocked, link.is_permitted))
+      chain = link.rest
+    }
   }
 
   links

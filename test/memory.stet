@@ -1,0 +1,15 @@
+// Checks the peak memory of reviewing a long message in which fifty phrases end at every place.
+
+import unix { Process }
+import wordscreen
+import ./plain { check }
+
+fn main() {
+  runs = List.filled_by(50, i => "a".repeat(i + 1))
+  screen = wordscreen.compile(runs.map(run => run[..]), [runs[49]])
+  check(screen.review("a".repeat(1_000_000)).is_empty(), "every run is excused")
+
+  :ok(_, _, peak) = Process.resource_usage() else panic("the system didn't say")
+  Console.print("the peak was {peak.with_commas()} bytes")
+  check(peak < 60_000_000, "the review takes under 60 MB")
+}
