@@ -48,6 +48,13 @@ pub fn compile(blocked: [Str], permitted: [Str], spacing: Spacing = :ignored) ->
 // each occurrence of a blocked phrase that no permitted phrase covers, so they may overlap. They're
 // in the order of their starts and then their ends, with no repeats.
 pub fn Screen.review(self, message: Str) -> List<Span> {
+  // A caller can always slice the message by a span, and gets something to show.
+  claim every span in result {
+    span.start < span.end and message.is_boundary(span.start) and message.is_boundary(span.end)
+  }
+
+  claim is_in_order(result)
+
   folded = folding.fold_message(message, @spacing)
   in_message(excuses.unexcused(@automaton.chains(), @automaton.endings(folded)), folded)
 }
@@ -72,10 +79,33 @@ fn compile_within(max_chars: Size, blocked: [Str], permitted: [Str], spacing: Sp
 
 // Different occurrences can come from the same bytes, as the two of "s" in "ß" do.
 fn in_message(take occurrences: List<Span>, folded: Folded) -> List<Span> {
+  proved require every each in occurrences { each.start < each.end <= folded.origins.size }
+  claim never panics
+  claim is_in_order(result)
+  claim every span: Span {
+    result.has(span) == any each in old occurrences { comes_from(folded, each, span) }
+  }
+
   var spans = take occurrences
   for edit each in spans { each = folded.origin_of(each) }
   spans.reverse()  // They're then nearly in order.
   spans.sort_by(each => (each.start, each.end))
   spans.dedup()
   spans
+}
+
+// The span runs from the piece that made the occurrence's first character to the one that made its
+// last.
+spec fn comes_from(folded: Folded, occurrence: Span, span: Span) -> Bool {
+  occurrence.start < occurrence.end <= folded.origins.size
+    and span.start == folded.origins[occurrence.start].start
+    and span.end == folded.origins[occurrence.end - 1].end
+}
+
+spec fn is_in_order(spans: [Span]) -> Bool {
+  every j in 0..spans.size {
+    every i in 0..j {
+      (spans[i].start, spans[i].end) < (spans[j].start, spans[j].end)
+    }
+  }
 }

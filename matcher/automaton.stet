@@ -60,6 +60,8 @@ fn tables_of(take outline: Outline, symbol_end: Size) -> (edges.Unjoined, Tree, 
 
 // Returns the chain of the phrases that end with each of the text's characters.
 pub fn Automaton.endings(self, text: Folded) -> List<u32> {
+  claim result.size == text.chars.size
+
   size = text.chars.size
   var symbols = List.filled(size + 1, u32(0)), reached = List.filled(size + 1, u32(0))
   for at, char in text.chars { symbols[at] = @alphabet.symbol_of(char) }

@@ -17,6 +17,11 @@ pub const most_chars_per_byte = 6
 pub data Folded { chars: List<u32>, origins: List<Span> }
 
 pub fn fold_message(message: Str, spacing: Spacing) -> Folded {
+  claim never panics
+  claim terminates
+  claim result.origins.size == result.chars.size
+  claim are_origins(message, result.origins, 0, result.origins.size, message.size)
+
   var folded = Folded {
     chars: List.filled(message.size, u32(0)),
     origins: List.filled(message.size, Span { start: 0, end: 0 }),
@@ -26,6 +31,20 @@ pub fn fold_message(message: Str, spacing: Spacing) -> Folded {
   folded.chars.truncate(size)
   folded.origins.truncate(size)
   folded
+}
+
+// The span has one or more of the text's characters, and doesn't cut any in two.
+pub spec fn is_whole(text: Str, span: Span) -> Bool {
+  span.start < span.end and text.is_boundary(span.start) and text.is_boundary(span.end)
+}
+
+// The origins from `first` up to `size` are whole, start before `at`, and never go backward.
+pub spec fn are_origins(text: Str, origins: [Span], first: Int, size: Int, at: Int) -> Bool {
+  0 <= first <= size <= origins.size
+    and (every i in first..size { is_whole(text, origins[i]) and origins[i].start < at })
+    and (every j in first..size {
+      every i in first..j { origins[i].start <= origins[j].start }
+    })
 }
 
 // Returns the bytes of the message that a stretch of its folded characters came from.
@@ -44,29 +63,59 @@ pub inline fn fold_onto(
   spacing: Spacing,
   wants_origins: Bool,
 ) -> Size {
+  proved require out.has_room(first, wants_origins)
+  claim never panics
+  claim terminates
+  claim first <= result and out.has_room(result, wants_origins)
+  claim if wants_origins { are_origins(text, out.origins, first, result, text.size) }
+
   // A character that's skipped is written too, since testing for it is slower.
   skipped = if spacing is :ignored { u32(' ') } else { u32.max_value() }
   bytes = text.bytes
   var at: Size = 0, size = first
+  spec var previous: Size = 0
   while at < bytes.size {
+    invariant text.is_boundary(at) and first <= size and out.has_room(size, wants_origins)
+    invariant if wants_origins { are_origins(text, out.origins, first, size, at) }
+    invariant at == 0 or not attaches_at(text, at)
+    decreases bytes.size - at
+
+    spec run_start = at
     out.make_room(size + bytes.size - at, wants_origins)
     edit chars = out.chars[..]
     edit origins = out.origins[..]
     while at < bytes.size {
-      (shortcut, end) = read_char(bytes, at)
+      invariant text.is_boundary(at) and first <= size and size + bytes.size - at <= chars.size
+      invariant if wants_origins { are_origins(text, origins, first, size, at) }
+      invariant at == run_start
+        or (run_start < at and can_take_back(text, previous, at, size - first, skipped))
+      decreases bytes.size - at
+
+      (shortcut, end) = read_char(text, at)
       if not shortcut.is_plain() { break }
       chars[size] = shortcut.folded()
       if wants_origins { origins[size] = Span { start: at, end } }
       size += Int(shortcut.folded() != skipped)
+      spec previous = at
       at = end
     }
 
     if at < bytes.size {
+      if at > 0 and read_char(text, at).0.attaches() {
+        // The piece began with the plain character before this one, which is taken back.
+        at = char_before(text, at)
+        size -= Int(read_char(text, at).0.folded() != skipped)
+      }
+
       (at, size) = fold_unusual(edit out, text, at, size, skipped, wants_origins)
     }
   }
 
-  if spacing is :collapsed { collapse(edit out, first, size, wants_origins) } else { size }
+  if spacing is :collapsed { collapse(edit out, text, first, size, wants_origins) } else { size }
+}
+
+spec fn Folded.has_room(self, size: Int, wants_origins: Bool) -> Bool {
+  size <= @chars.size and (not wants_origins or @origins.size == @chars.size)
 }
 
 inline fn Folded.make_room(edit self, size: Size, wants_origins: Bool) {
@@ -75,46 +124,78 @@ inline fn Folded.make_room(edit self, size: Size, wants_origins: Bool) {
   if wants_origins { @origins.grow_to(size, Span { start: 0, end: 0 }) }
 }
 
-// Folds the piece that has an unusual character at `at`, and returns its end and the new size.
+// Returns where the character before `at` starts.
+inline fn char_before(text: Str, at: Size) -> Size {
+  proved require at > 0 and text.is_boundary(at)
+  claim never panics
+  claim terminates
+  claim is_one_char(text, result, at)
+
+  var start = at - 1
+  while not text.is_boundary(start) {
+    invariant start < at and every inside in start + 1..at { not text.is_boundary(inside) }
+
+    start -= 1
+  }
+
+  start
+}
+
+// Folds the piece at `start` onto the characters from `first` on. Returns where it ends in the
+// text, and where they now end.
 fn fold_unusual(
   edit out: Folded,
   text: Str,
-  at: Size,
-  size_so_far: Size,
+  start: Size,
+  first: Size,
   skipped: u32,
   wants_origins: Bool,
 ) -> (Size, Size) {
-  bytes = text.bytes
-  var start = at, size = size_so_far
-  if at > 0 and read_char(bytes, at).0.attaches() {
-    // The piece began with the plain character before this one, which is taken back.
-    start -= 1
-    while bytes[start] & 0xc0 == 0x80 { start -= 1 }
-    size -= Int(read_char(bytes, start).0.folded() != skipped)
+  proved require start < text.size and text.is_boundary(start)
+  proved require out.has_room(first, wants_origins)
+  claim never panics
+  claim terminates
+  claim is_whole(text, Span { start, end: result.0 }) and not attaches_at(text, result.0)
+  claim first <= result.1 and out.has_room(result.1, wants_origins)
+  claim if wants_origins {
+    (every i in 0..first { out.origins[i] == (old out).origins[i] })
+      and every i in first..result.1 { out.origins[i] == Span { start, end: result.0 } }
   }
 
-  var (last, end) = read_char(bytes, start), is_slow = last.is_slow()
-  while end < bytes.size {
-    (next, next_end) = read_char(bytes, end)
+  var (last, end) = read_char(text, start), is_slow = last.is_slow()
+  while end < text.size {
+    invariant start < end and text.is_boundary(end)
+    decreases text.size - end
+
+    (next, next_end) = read_char(text, end)
     if not next.attaches() { break }
     is_slow = is_slow | next.is_slow() | last.interacts_with(next)
     (last, end) = (next, next_end)
   }
 
-  first = size
+  var size = first
   if is_slow {
     folded = pieces.fold_piece(text[start..end])
     out.make_room(size + folded.size, wants_origins)
+    edit chars = out.chars[..]
     for c in folded.chars {
+      invariant first <= size and size + _rest.size <= chars.size
+
       char = if pieces.is_spacing(c) { ' ' } else { u32(Int(c)) }
-      out.chars[size] = char
+      chars[size] = char
       size += Int(char != skipped)
     }
   } else {
+    out.make_room(size + end - start, wants_origins)
+    edit chars = out.chars[..]
     var from = start
     while from < end {
-      (last, from) = read_char(bytes, from)
-      out.chars[size] = last.folded()
+      invariant text.is_boundary(from) and from <= end
+      invariant first <= size and size + end - from <= chars.size
+      decreases end - from
+
+      (last, from) = read_char(text, from)
+      chars[size] = last.folded()
       size += Int(last.folded() != skipped)
     }
   }
@@ -124,9 +205,23 @@ fn fold_unusual(
 }
 
 // Leaves one space between words, and none at either end. So no match starts or ends with one.
-fn collapse(edit out: Folded, first: Size, size: Size, wants_origins: Bool) -> Size {
+// Only its claims use the text.
+fn collapse(edit out: Folded, text: Str, first: Size, size: Size, wants_origins: Bool) -> Size {
+  proved require first <= size and out.has_room(size, wants_origins)
+  proved require if wants_origins { are_origins(text, out.origins, first, size, text.size) }
+  claim never panics
+  claim first <= result <= size and out.has_room(size, wants_origins)
+  claim if wants_origins { are_origins(text, out.origins, first, result, text.size) }
+
   var kept = first, follows_word = false
   for at in first..size {
+    invariant first <= kept <= at and out.has_room(size, wants_origins)
+    invariant if wants_origins {
+      are_origins(text, out.origins, first, kept, text.size)
+        and (every i in at..size { out.origins[i] == (old out).origins[i] })
+        and (at == size or every i in first..kept { out.origins[i].start <= out.origins[at].start })
+    }
+
     char = out.chars[at]
     out.chars[kept] = char
     if wants_origins { out.origins[kept] = out.origins[at] }
@@ -137,13 +232,38 @@ fn collapse(edit out: Folded, first: Size, size: Size, wants_origins: Bool) -> S
   kept - Int(kept > first and not follows_word)
 }
 
+spec fn attaches_at(text: Str, at: Size) -> Bool {
+  at < text.size and text.is_boundary(at) and read_char(text, at).0.attaches()
+}
+
 // Returns the shortcut for the character at `at`, and where it ends.
-inline fn read_char(text: [u8], at: Size) -> (Shortcut, Size) {
-  lead = u32(text[at])
+inline fn read_char(text: Str, at: Size) -> (Shortcut, Size) {
+  proved require at < text.size and text.is_boundary(at)
+  claim never panics
+  claim terminates
+  claim is_one_char(text, at, result.1)
+
+  bytes = text.bytes
+  proof utf8_chars_cut(bytes, at)
+  proof utf8_rest(bytes[at..])
+  prove utf8_whole(bytes, at) and text.is_boundary(at + utf8_width(bytes[at]))
+  lead = u32(bytes[at])
   if lead < 0x80 { return (Shortcut.of(lead), at + 1) }
-  two = ((lead & 0x1f) << 6) | (text[at + 1] & 0x3f)
+  two = ((lead & 0x1f) << 6) | (bytes[at + 1] & 0x3f)
   if lead < 0xe0 { return (Shortcut.of(two), at + 2) }
-  three = ((two & 0x3ff) << 6) | (text[at + 2] & 0x3f)
+  three = ((two & 0x3ff) << 6) | (bytes[at + 2] & 0x3f)
   if lead < 0xf0 { return (Shortcut.of(three), at + 3) }
-  (Shortcut.of((three << 6) | (text[at + 3] & 0x3f)), at + 4)
+  (Shortcut.of((three << 6) | (bytes[at + 3] & 0x3f)), at + 4)
+}
+
+spec fn is_one_char(text: Str, start: Int, end: Int) -> Bool {
+  start < end
+    and text.is_boundary(start)
+    and text.is_boundary(end)
+    and every at in start + 1..end { not text.is_boundary(at) }
+}
+
+// The character from `start` to `at` was skipped, or else is among those that were kept.
+spec fn can_take_back(text: Str, start: Size, at: Size, kept: Int, skipped: u32) -> Bool {
+  is_one_char(text, start, at) and (kept > 0 or read_char(text, start).0.folded() == skipped)
 }

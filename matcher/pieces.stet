@@ -6,6 +6,9 @@ import unicode
 // This is Unicode's NFKC_Casefold, except that Turkish ı and İ are both i. Otherwise, typing a
 // Turkish phrase in capitals would hide it.
 pub fn fold_piece(piece: Str) -> Text {
+  claim never panics
+  claim terminates
+
   var visible = ""
   for c in piece.chars {
     if not is_invisible(c) { visible.push_char(c) }
@@ -23,7 +26,12 @@ fn is_invisible(c: Char) -> Bool {
 }
 
 // Whether the character belongs to the piece before it.
-pub fn attaches(c: Char) -> Bool { is_invisible(c) or combines(c) }
+pub fn attaches(c: Char) -> Bool {
+  claim never panics
+  claim terminates
+
+  is_invisible(c) or combines(c)
+}
 
 fn combines(c: Char) -> Bool {
   match c {
@@ -53,6 +61,10 @@ const table_size = 0x1_0000
 const shortcuts: List<u32> = find_shortcuts()
 
 pub inline fn Shortcut.of(code: u32) -> Shortcut {
+  proved require code <= 0x10_ffff
+  claim never panics
+  claim terminates
+
   Shortcut { bits: if code < table_size { shortcuts[code] } else { beyond_table(code) } }
 }
 
