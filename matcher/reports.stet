@@ -5,6 +5,7 @@
 // state's.
 
 import masks
+import ../succinct/bits { Bit }
 import ../succinct/packed { Packed }
 import ./chains { Chains, empty_chain }
 import ./outline { Outline, Token }
@@ -13,10 +14,19 @@ pub type Reports {
   blocks: List<Block>,
   numbers: Packed,  // The empty chain, and then the chain at each change.
   pub readonly chains: Chains,
+  pub readonly state_count: Size,
 }
+  where state_count <= 64 * blocks.size
+    and numbers.size <= 1 << 32
+    and (every block in blocks {
+      block.changes_before + block.all_changes().count_ones() < numbers.size
+    })
+    and (every place in 0..numbers.size { numbers.get(place) < chains.links.size })
 
 // For 64 states, a bit for each whose chain is new. In halves, they need no padding.
 type Block { changes: [u32; 2], changes_before: u32 }
+
+inline fn Block.all_changes(self) -> u64 { (u64(@changes[1]) << 32) | @changes[0] }
 
 // Also returns a bit for each state at which any phrase ends.
 pub simd fn build(outline: Outline) -> (Reports, List<u64>) {
@@ -65,20 +75,46 @@ pub simd fn build(outline: Outline) -> (Reports, List<u64>) {
     }
   }
 
-  (Reports { blocks, numbers: Packed(numbers), chains: builder.finish() }, reporting)
+  // allow(slow-guard): the places are checked once, here, so that no review has to.
+  built = Reports {
+    blocks,
+    numbers: Packed(numbers),
+    chains: builder.finish(),
+    state_count: outline.state_count,
+  }
+
+  (built, reporting)
 }
 
 // For a state that has any phrase, returns what to give `chain_at`, and starts to load what it
 // needs.
 pub inline fn Reports.locate(self, state: u32) -> u32 {
+  require state < @state_count
+
+  claim never panics
+  claim @is_place(result)
+
   block = @blocks[state / 64]
-  changes = (u64(block.changes[1]) << 32) | block.changes[0]
-  place = block.changes_before + u32((changes <<% (63 - state % 64)).count_ones())
+  proof shifting_adds_no_ones(block.all_changes(), 63 - state % 64)
+  place = block.changes_before + u32((block.all_changes() <<% (63 - state % 64)).count_ones())
   @numbers.prefetch(place)
   place
 }
 
-pub inline fn Reports.chain_at(self, place: Size) -> u32 { @numbers.get(place) }
+proof fn shifting_adds_no_ones(word: u64, shift: Bit) {
+  claim (word <<% shift).count_ones() <= word.count_ones() by bits
+}
+
+pub inline fn Reports.is_place(self, place: Size) -> Bool { place < @numbers.size }
+
+pub inline fn Reports.chain_at(self, place: Size) -> u32 {
+  require @is_place(place)
+
+  claim never panics
+  claim result < @chains.links.size
+
+  @numbers.get(place)
+}
 
 pub inline fn Reports.prefetch(self, state: u32) { @blocks.prefetch(state / 64) }
 

@@ -16,21 +16,36 @@ pub inline fn set(edit words: [u64], at: Size) { words[at / 64] |= u64(1) << (at
 inline fn is_set(words: [u64], at: Size) -> Bool { (words[at / 64] >> (at % 64)) & 1 == 1 }
 
 // A row that counts its ones in constant time, for half a bit more per bit.
-pub type Ranked { words: List<u64>, ones_before: List<u32> }
+pub type Ranked { words: List<u64>, ones_before: List<u32>, pub readonly ones: u32 }
+  claim @ones_before.size == @words.size
+  claim every i, word in @words { @ones_before[i] + word.count_ones() <= @ones }
 
 pub fn Ranked.new(take words: List<u64>) -> Ranked {
-  var ones_before = List.filled(words.size, u32(0))
-  for i in 1..words.size {
-    ones_before[i] = ones_before[i - 1] + u32(words[i - 1].count_ones())
+  var ones_before = List.filled(words.size, u32(0)), ones = u32(0)
+  for i, word in words {
+    invariant every j in 0..i { ones_before[j] + words[j].count_ones() <= ones }
+
+    ones_before[i] = ones
+    ones += u32(word.count_ones())
   }
 
-  Ranked { words, ones_before }
+  Ranked { words, ones_before, ones }
 }
 
 // If the bit is a one, returns how many ones come before it. Bits past the end are zeros.
 pub inline fn Ranked.index_of(self, at: Size) -> Size? {
+  claim never panics
+  claim if result is some(index) { index < @ones }
+
   if at / 64 >= @words.size or not is_set(@words, at) { return none }
+  proof fewer_ones_below_a_one(@words[at / 64], at % 64)
   Int(@ones_before[at / 64]) + below(@words[at / 64], at % 64).count_ones()
+}
+
+proof fn fewer_ones_below_a_one(word: u64, bit: Bit) {
+  require (word >> bit) & 1 == 1
+
+  claim below(word, bit).count_ones() < word.count_ones() by bits
 }
 
 pub fn Ranked.size_in_bytes(self) -> Int { 8 * @words.size + 4 * @ones_before.size }

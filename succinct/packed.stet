@@ -1,6 +1,7 @@
 // A list of numbers that each take only as many bits as the largest needs.
 
-pub type Packed { bytes: List<u8>, width: Int where 0 <= it <= 32 }
+pub type Packed { bytes: List<u8>, width: Int where 0 <= it <= 32, pub readonly size: Size }
+  where bytes.size == size * width / 8 + 8
 
 pub simd fn Packed.new(numbers: [u32]) -> Packed {
   width = (numbers.max() else 0).bit_width()
@@ -14,10 +15,14 @@ pub simd fn Packed.new(numbers: [u32]) -> Packed {
     word >>= (at % 8 + width) / 8 * 8
   }
 
-  Packed { bytes, width }
+  Packed { bytes, width, size: numbers.size }
 }
 
 pub inline fn Packed.get(self, index: Size) -> u32 {
+  require index < @size
+
+  claim never panics
+
   at = index * @width
   u32((@bytes.load_le64(at / 8) >> (at % 8)) & ((u64(1) << @width) - 1))
 }
