@@ -54,6 +54,10 @@ pub fn Ranked.size_in_bytes(self) -> Int { 8 * @words.size + 4 * @ones_before.si
 pub inline fn select(word: u32, index: Bit) -> Int {
   require index < word.count_ones()
 
+  claim never panics
+  claim 0 <= result < 32 and (word >> result) & 1 == 1
+  claim (word & ((1 << result) - 1)).count_ones() == index
+
   pairs = word -% ((word >> 1) & (0x55 * each_byte))
   nibbles = (pairs & (0x33 * each_byte)) +% ((pairs >> 2) & (0x33 * each_byte))
   bytes = (nibbles +% (nibbles >> 4)) & (0x0f * each_byte)
@@ -64,11 +68,34 @@ pub inline fn select(word: u32, index: Bit) -> Int {
   passed = (((u32(index) | 0x80) *% each_byte) -% totals) & (0x80 * each_byte)
   shift = 8 * passed.count_ones()
   left = index - Int(((totals <<% 8) >> shift) & 0xff)
-  shift + select_in_byte[8 * Int((word >> shift) & 0xff) + left]
+  byte = u8.wrap(word >> shift)
+  prove shift <= 24 and 0 <= left < byte.count_ones() by bits
+  prove below(word, shift).count_ones() == index - left by bits
+  bit = byte_ones.positions[8 * Int(byte) + left]
+  prove is_nth_one(byte, bit, left)
+  proof counts_add_up(word, shift, bit)
+  shift + bit
+}
+
+fn is_nth_one(byte: u8, bit: u8, index: Int) -> Bool {
+  bit < 8 and (byte >> bit) & 1 == 1 and below(byte, bit).count_ones() == index
+}
+
+proof fn counts_add_up(word: u32, shift: Int, bit: Int) {
+  require shift is 0 | 8 | 16 | 24, 0 <= bit < 8
+
+  claim below(word, shift + bit).count_ones()
+    == below(word, shift).count_ones() + below(u8.wrap(word >> shift), bit).count_ones() by bits
+  claim (word >> (shift + bit)) & 1 == (u8.wrap(word >> shift) >> bit) & 1 by bits
 }
 
 // The position of a byte's nth one is at 8 * byte + n.
-const select_in_byte: List<u8> = list_ones_of_bytes()
+type ByteOnes { positions: List<u8> }
+  where positions.size == 256 * 8 and every byte in 0..256 {
+    every n in 0..u8(byte).count_ones() { is_nth_one(u8(byte), positions[8 * byte + n], n) }
+  }
+
+const byte_ones = ByteOnes { positions: list_ones_of_bytes() }
 
 fn list_ones_of_bytes() -> List<u8> {
   var positions = List.filled(256 * 8, u8(0))
