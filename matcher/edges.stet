@@ -43,19 +43,35 @@ pub type Edges {
 
   // A section that has lists starts at `no_table`, which is beyond every slot.
   lists: List<Lists?>,
+
+  pub readonly state_count: Size,
+  pub readonly symbol_end: Size,
 }
+  where from_start.size == symbol_end
+    and firsts.size == symbol_end + 1
+    and state_count <= min(section_size * section_starts.size, 16 * shifts.size)
+    and lists.size == section_starts.size
+    and (every state in from_start { state < state_count })
+    and (every own in lists { (own?.number_end else 0) <= state_count })
+    and all_lead_to_states(slots, slot_size, count_mask, state_count)
 
 const no_table = u32.max_value()
 
 type Section = fitted(List<u16>, List<u8>) | listed(Lists)
 
 // The edges before their sections' tables are joined, which can wait until the outline is gone.
-pub type Unjoined { edges: Edges, sections: List<Section>, state_count: Size }
+pub type Unjoined {
+  firsts: List<u32>,
+  from_start: List<u32>,
+  sections: List<Section>,
+  slot_size: SlotSize,
+  state_count: Size,
+}
 
 // `is_roomy` asks for slots that any number of states would fit.
 pub fn build(outline: Outline, symbol_end: Size, is_roomy: Bool = false) -> Unjoined {
   bounds = outline.group_bounds(section_size)
-  slot_size = if is_roomy or outline.state_count > 1 << 24 { 6 } else { 5 }
+  slot_size = if is_roomy { 6 } else { slot_size_for(outline.state_count) }
   parts = List.filled_by(bounds.size - 1, i => outline.tokens[bounds[i]..bounds[i + 1]])
   var tallies = parallel.map(parts, tokens => tally(tokens, symbol_end))
   firsts = number_states(edit tallies, symbol_end)
@@ -69,55 +85,170 @@ pub fn build(outline: Outline, symbol_end: Size, is_roomy: Bool = false) -> Unjo
   spare = spare_bytes / parts.size
   sections =
     parallel.filled_by(parts.size, i => build_section(parts[i], tallies[i], slot_size, spare))
-  count_mask = u32.max_value() >> (48 - 8 * slot_size)
-  edges = Edges {
-    firsts,
-    from_start,
-    section_starts: [],
-    shifts: [],
-    slots: [],
-    slot_size,
-    count_mask,
-    lists: [],
-  }
-
-  Unjoined { edges, sections, state_count: outline.state_count }
+  Unjoined { firsts, from_start, sections, slot_size, state_count: outline.state_count }
 }
 
+fn slot_size_for(state_count: Size) -> SlotSize {
+  // A count that lost its high bits would lead to another state, and no review would notice.
+  claim every state: u32 { state >= state_count or state <= count_mask_for(result) }
+
+  if state_count > 1 << 24 { 6 } else { 5 }
+}
+
+fn count_mask_for(slot_size: SlotSize) -> u32 { u32.max_value() >> (48 - 8 * slot_size) }
+
 pub fn Unjoined.join(take self) -> Edges {
-  var edges = take @edges
-  edges.add_sections(take @sections, @state_count)
-  edges
+  var section_starts = List<u32>()
+  var shifts = List<u16>()
+  var slots = List<u8>()
+  var listed = List<Lists?>()
+  size = @sections.sum(each => if each is :fitted(_, own) { own.size } else { 0 })
+  slots.reserve_exact(size + 3)
+  for i, section in take @sections {
+    match take section {
+      :fitted(own_shifts, own_slots) => {
+        section_starts.push(u32(slots.size / @slot_size))
+        shifts.extend(own_shifts)
+        slots.extend(own_slots)
+        listed.push(none)
+      }
+      :listed(own) => {
+        section_starts.push(no_table)
+        shifts.grow_to(min(@state_count, (i + 1) * section_size).ceil_div(16), 0)
+        listed.push(own)
+      }
+    }
+  }
+
+  slots.grow_by(3, 0)  // A slot is read as eight bytes.
+  symbol_end = @from_start.size
+
+  // allow(slow-guard): the edges are checked once, here, so that no review has to.
+  Edges {
+    firsts: take @firsts,
+    from_start: take @from_start,
+    section_starts,
+    shifts,
+    slots,
+    slot_size: @slot_size,
+    count_mask: count_mask_for(@slot_size),
+    lists: listed,
+    state_count: @state_count,
+    symbol_end,
+  }
+}
+
+simd fn all_lead_to_states(
+  slots: [u8],
+  slot_size: SlotSize,
+  count_mask: u32,
+  state_count: Size,
+) -> Bool {
+  claim if result {
+    every index in 0..slots.size {
+      is_sound_slot(slots, slot_size, index, count_mask, state_count)
+    }
+  }
+
+  for index in 0..slots.size {
+    bytes = slots.le64(slot_size * index) else break
+    if not leads_to_states(block_in(bytes, count_mask), state_count) { return false }
+  }
+
+  true
+}
+
+spec fn is_sound_slot(
+  slots: [u8],
+  slot_size: SlotSize,
+  index: Int,
+  count_mask: u32,
+  state_count: Size,
+) -> Bool {
+  at = slot_size * index
+  not (0 <= at <= slots.size - 8)
+    or leads_to_states(block_in(slots.load_le64(at), count_mask), state_count)
+}
+
+// Each of the block's edges leads to a state, and none to the start state.
+pub inline fn leads_to_states(block: Block, state_count: Size) -> Bool {
+  lists.are_numbers(block.first, block.bits.count_ones(), state_count)
+}
+
+inline fn block_in(slot_bytes: u64, count_mask: u32) -> Block {
+  Block { bits: u16.wrap(slot_bytes), first: u32.wrap(slot_bytes >> 16) & count_mask }
 }
 
 // Returns the start state itself if it has no such edge, as for symbol 0.
-pub inline fn Edges.step_from_start(self, symbol: u32) -> u32 { @from_start[symbol] }
+pub inline fn Edges.step_from_start(self, symbol: u32) -> u32 {
+  require symbol < @symbol_end
+
+  claim never panics
+  claim result < @state_count
+
+  @from_start[symbol]
+}
 
 // Returns where the symbol's block for this state would be, and starts to load it.
 pub inline fn Edges.locate(self, state: u32, symbol: u32) -> Size {
+  require state < @state_count
+
+  claim never panics
+  claim result == @slot_for(state, symbol)
+
   slot = @slot_size * (Int(@section_starts[state / section_size]) + @shifts[state / 16] + symbol)
   @slots.prefetch(slot)
   @slots.prefetch(slot + 7)
   slot
 }
 
+pub spec fn Edges.slot_for(self, state: u32, symbol: u32) -> Size {
+  if state >= @state_count { return 0 }
+  @slot_size * (Int(@section_starts[state / section_size]) + @shifts[state / 16] + symbol)
+}
+
 // Returns the symbol's block for this state, given what `locate` said.
 pub inline fn Edges.block(self, slot: Size, state: u32, symbol: u32) -> Block {
+  require symbol < @symbol_end
+
+  claim if state < @state_count and slot == @slot_for(state, symbol) {
+    leads_to_states(result, @state_count)
+  }
+
   bytes = @slots.le64(slot) else return @listed_block(state, symbol)
-  first = u32.wrap(bytes >> 16) & @count_mask
+  found = block_in(bytes, @count_mask)
+  prove if state < @state_count and slot == @slot_for(state, symbol) {
+    leads_to_states(found, @state_count)
+  } by {
+    index = Int(@section_starts[state / section_size]) + @shifts[state / 16] + symbol
+    prove 0 <= index < @slots.size and @slots.le64(@slot_size * index) == bytes
+    prove all_lead_to_states(@slots, @slot_size, @count_mask, @state_count)
+    prove is_sound_slot(@slots, @slot_size, index, @count_mask, @state_count)
+  }
+
   own = @firsts[symbol..][..2]
-  is_own = (own[0] <= first) & (first < own[1])
-  Block { bits: if is_own { u16.wrap(bytes) } else { 0 }, first }
+  is_own = (own[0] <= found.first) & (found.first < own[1])
+  Block { ..found, bits: if is_own { found.bits } else { 0 } }
 }
 
 // Most steps don't need this, so it's kept out of their loop.
 simd fn Edges.listed_block(self, state: u32, symbol: u32) -> Block {
+  require state < @state_count
+
+  claim never panics
+  claim terminates
+  claim leads_to_states(result, @state_count)
+
   own = @lists[state / section_size] else return Block { bits: 0, first: 0 }
   own.block(symbol, u16.wrap(state) / 16)
 }
 
 // Returns where the edge leads from the state at this place in the block, which has to have one.
 pub inline fn follow(block: Block, place: Lane16) -> u32 {
+  claim if (block.bits >> place) & 1 == 1 {
+    block.first <= result < block.first + block.bits.count_ones()
+  }
+
   block.first + u32((u32(block.bits) & ((u32(1) << place) - 1)).count_ones())
 }
 
@@ -218,26 +349,4 @@ fn list_blocks(tokens: [u32], symbol_end: Size) -> (List<Entry>, List<u32>) {
   }
 
   (entries, bounds)
-}
-
-fn Edges.add_sections(edit self, take sections: List<Section>, state_count: Size) {
-  size = sections.sum(each => if each is :fitted(_, slots) { slots.size } else { 0 })
-  @slots.reserve_exact(size + 3)
-  for i, section in take sections {
-    match take section {
-      :fitted(shifts, slots) => {
-        @section_starts.push(u32(@slots.size / @slot_size))
-        @shifts.extend(shifts)
-        @slots.extend(slots)
-        @lists.push(none)
-      }
-      :listed(own) => {
-        @section_starts.push(no_table)
-        @shifts.grow_to(min(state_count, (i + 1) * section_size).ceil_div(16), 0)
-        @lists.push(own)
-      }
-    }
-  }
-
-  @slots.grow_by(3, 0)  // A slot is read as eight bytes.
 }

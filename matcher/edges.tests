@@ -16,8 +16,12 @@ fn expect_plain_steps(
     }
   }
 
+  // Each edge leads to a state of its own, so there may have to be more, which have no edges.
+  state_count = max(states.size, 1 + Int(counts.sum()))
+  tokens.grow_by(state_count - states.size, Token.ending(0, false).placed(0, true))
+
   edges = build(
-    Outline { tokens: tokens.map(token => token.bits), lengths: [1], state_count: states.size },
+    Outline { tokens: tokens.map(token => token.bits), lengths: [1], state_count },
     symbol_end,
     is_roomy,
   ).join()
@@ -70,4 +74,11 @@ test "a section with a table and one with lists can be neighbors" {
     + random_states(edit rng, 3000, 3)
   edges = expect_plain_steps(states, 62, each(false, true), 127)
   expect edges.lists.map(own => own is none) == [true, false, true]
+}
+
+test "the check of the slots refuses an edge that leads beyond the last state, or to the first" {
+  mask = count_mask_for(5)
+  expect all_lead_to_states([0, 0, 0, 0, 0, 0b101, 0, 7, 0, 0, 0, 0, 0], 5, mask, 9)
+  expect not all_lead_to_states([0, 0, 0, 0, 0, 0b101, 0, 7, 0, 0, 0, 0, 0], 5, mask, 8)
+  expect not all_lead_to_states([0, 0, 0, 0, 0, 0b101, 0, 0, 0, 0, 0, 0, 0], 5, mask, 9)
 }

@@ -1,6 +1,7 @@
 // For each symbol, a sorted list of 16-bit positions. It takes a little over two bytes for each,
 // however many symbols there are and however they're scattered.
 
+import masks { Lane16 }
 import ./bits { Ranked }
 
 pub type Lists {
@@ -14,9 +15,27 @@ pub type Lists {
 
   // Added to a position's place in `positions`, this makes its number. The sum is meant to wrap.
   offsets: List<u32>,
+
+  // The numbers are all above 0, and below this.
+  pub readonly number_end: u32,
+}
+  where offsets.size == symbols.ones
+    and part_starts.size == (offsets.size << cut_bits) + 1
+    and every part in 0..part_starts.size - 1 {
+      part_starts[part] <= part_starts[part + 1] <= positions.size
+        and are_numbers(
+          offsets[part >> cut_bits] +% part_starts[part],
+          Int(part_starts[part + 1]) - part_starts[part],
+          number_end,
+        )
+    }
+
+// Whether this many numbers from `first` on are all above 0 and below `end`.
+pub inline fn are_numbers(first: u32, count: Int, end: Size) -> Bool {
+  (count == 0) | ((first > 0) & (count <= end - first))
 }
 
-// A symbol's positions are numbered from `first`, in order.
+// A symbol's positions are numbered in order from `first`, which is above 0.
 pub data Tally { symbol: u32, count: u32, first: u32 }
 
 // A bit for each of 16 positions in a row that a symbol has, and the number of the first of them.
@@ -54,23 +73,40 @@ pub fn Lists.new(tallies: [Tally], entries: [Entry]) -> Lists {
   }
 
   for part in 1..part_starts.size { part_starts[part] += part_starts[part - 1] }
-  Lists { symbols, cut_bits, part_starts, positions, offsets }
+  number_end = tallies.map(tally => tally.first + tally.count).max() else 0
+
+  // allow(slow-guard): the parts are checked once, here, so that no search has to.
+  Lists { symbols, cut_bits, part_starts, positions, offsets, number_end }
 }
 
 // Returns the symbol's block for the positions from 16 * index on.
 pub inline fn Lists.block(self, symbol: u32, index: u16) -> Block {
+  require index < 1 << 12
+
+  claim never panics
+  claim terminates
+  claim are_numbers(result.first, result.bits.count_ones(), @number_end)
+
   list = @symbols.index_of(symbol) else return Block { bits: 0, first: 0 }
   part = part_of(list, index, @cut_bits)
+  prove part >> @cut_bits == list and part < @offsets.size << @cut_bits by { cases @cut_bits }
   start = @part_starts[part]
   near = @positions[start..@part_starts[part + 1]]
   skipped = near.partition_point(position => position / 16 < index)
   var found = u16(0)
-  for position in near[skipped..] {
+  for i, position in near[skipped..] {
+    invariant found.count_ones() <= i
+
     if position / 16 != index { break }
+    proof one_more_at_most(found, position % 16)
     found |= u16(1) << (position % 16)
   }
 
   Block { bits: found, first: @offsets[list] +% (start + u32(skipped)) }
+}
+
+proof fn one_more_at_most(found: u16, bit: Lane16) {
+  claim (found | (u16(1) << bit)).count_ones() <= found.count_ones() + 1 by bits
 }
 
 pub fn Lists.size_in_bytes(self) -> Int {
