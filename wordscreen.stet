@@ -48,6 +48,9 @@ pub fn compile(blocked: [Str], permitted: [Str], spacing: Spacing = :ignored) ->
 // each occurrence of a blocked phrase that no permitted phrase covers, so they may overlap. They're
 // in the order of their starts and then their ends, with no repeats.
 pub fn Screen.review(self, message: Str) -> List<Span> {
+  claim never panics except [excuses.phrase_starts_before_message]
+  claim terminates
+
   // A caller can always slice the message by a span, and gets something to show.
   claim every span in result {
     span.start < span.end and message.is_boundary(span.start) and message.is_boundary(span.end)

@@ -35,6 +35,11 @@ pub type Automaton {
   fallbacks: Tree,
   reports: Reports,
 }
+  where 0 < state_count <= max_chars + 1
+    and edges.state_count == state_count
+    and fallbacks.node_count == state_count
+    and reports.state_count == state_count
+    and edges.symbol_end == alphabet.symbol_end
 
 // The phrases may have `max_chars` characters in all.
 pub fn Automaton.new(take phrases: Phrases) -> Automaton {
@@ -62,7 +67,11 @@ fn tables_of(take outline: Outline, symbol_end: Size) -> (edges.Unjoined, Tree, 
 
 // Returns the chain of the phrases that end with each of the text's characters.
 pub fn Automaton.endings(self, text: Folded) -> List<u32> {
+  proved require text.origins.size == text.chars.size
+  claim never panics
+  claim terminates
   claim result.size == text.chars.size
+  claim every chain in result { chain < @chains().links.size }
 
   size = text.chars.size
   var symbols = List.filled(size + 1, u32(0)), reached = List.filled(size + 1, u32(0))
@@ -86,27 +95,99 @@ pub fn Automaton.size_in_bytes(self) -> Int {
 // It takes 64 places at a time, and starts to load all their chains before it reads any. In
 // between, a place holds where its chain is.
 simd fn Automaton.find_chains(self, edit places: [u32]) {
-  for first in 0..places.size by 64 {
-    edit near = places[first..].first_items(64)
-    var ending = u64(0)
-    for i, edit place in near {
-      is_marked = @fallbacks.is_marked(place - 1)
-      ending |= u64(is_marked) << i
-      place = if is_marked { place } else { empty_chain }
+  proved require every place in places { 0 < place <= @state_count }
+  claim never panics
+  claim terminates
+  claim every i, place in old places { places[i] == @chain_of(place - 1) }
+
+  var first: Size = 0
+  while first < places.size {
+    invariant first <= places.size
+    invariant every i, place in old places {
+      places[i] == if i < first { @chain_of(place - 1) } else { place }
     }
 
-    var left = ending
-    while left != 0 {
-      edit place = near[left.trailing_zeros()]
-      place = @reports.locate(place - 1)
-      left &= left - 1
+    end = min(first + 64, places.size)
+    @find_near_chains(edit places[first..end])
+    first = end
+  }
+}
+
+inline fn Automaton.find_near_chains(self, edit near: [u32]) {
+  proved require near.size <= 64 and every place in near { 0 < place <= @state_count }
+  claim never panics
+  claim terminates
+  claim every i, place in old near { near[i] == @chain_of(place - 1) }
+
+  var ending = u64(0)
+  for i, edit place in near {
+    invariant every k in 0..64 {
+      has_bit(ending, k) == (k < i and @fallbacks.is_marked((old near)[k] - 1))
     }
 
-    while ending != 0 {
-      edit place = near[ending.trailing_zeros()]
-      place = @reports.chain_at(place)
-      ending &= ending - 1
+    invariant every k, was in old near {
+      near[k] == if k >= i or has_bit(ending, k) { was } else { empty_chain }
     }
+
+    is_marked = @fallbacks.is_marked(place - 1)
+    ending |= u64(is_marked) << i
+    place = if is_marked { place } else { empty_chain }
+  }
+
+  var left = ending
+  while left != 0 {
+    invariant every k in 0..64 { has_bit(ending, k) or not has_bit(left, k) }
+    invariant every k, was in old near {
+      near[k]
+        == if has_bit(left, k) {
+          was
+        } else if has_bit(ending, k) {
+          @reports.locate(was - 1)
+        } else {
+          empty_chain
+        }
+    }
+
+    decreases left
+
+    proof clears_lowest_bit(left)
+    edit place = near[left.trailing_zeros()]
+    place = @reports.locate(place - 1)
+    left &= left - 1
+  }
+
+  left = ending
+  while left != 0 {
+    invariant every k in 0..64 { has_bit(ending, k) or not has_bit(left, k) }
+    invariant every k, was in old near {
+      near[k] == if has_bit(left, k) { @reports.locate(was - 1) } else { @chain_of(was - 1) }
+    }
+
+    decreases left
+
+    proof clears_lowest_bit(left)
+    edit place = near[left.trailing_zeros()]
+    place = @reports.chain_at(place)
+    left &= left - 1
+  }
+}
+
+// The chain of the phrases that end at a state.
+spec fn Automaton.chain_of(self, state: u32) -> u32 {
+  claim result < @chains().links.size
+
+  has_phrases = state < @state_count and @fallbacks.is_marked(state)
+  if has_phrases { @reports.chain_at(@reports.locate(state)) } else { empty_chain }
+}
+
+spec fn has_bit(word: u64, bit: Int) -> Bool { 0 <= bit < 64 and (word >> bit) & 1 == 1 }
+
+proof fn clears_lowest_bit(word: u64) {
+  require word != 0
+
+  claim has_bit(word, word.trailing_zeros()) and word & (word - 1) < word
+  claim every bit in 0..64 {
+    has_bit(word & (word - 1), bit) == (has_bit(word, bit) and bit != word.trailing_zeros())
   }
 }
 

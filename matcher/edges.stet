@@ -209,17 +209,14 @@ pub spec fn Edges.slot_for(self, state: u32, symbol: u32) -> Size {
 
 // Returns the symbol's block for this state, given what `locate` said.
 pub inline fn Edges.block(self, slot: Size, state: u32, symbol: u32) -> Block {
-  require symbol < @symbol_end
-
-  claim if state < @state_count and slot == @slot_for(state, symbol) {
-    leads_to_states(result, @state_count)
-  }
+  proved require state < @state_count and symbol < @symbol_end and slot == @slot_for(state, symbol)
+  claim never panics
+  claim terminates
+  claim leads_to_states(result, @state_count)
 
   bytes = @slots.le64(slot) else return @listed_block(state, symbol)
   found = block_in(bytes, @count_mask)
-  prove if state < @state_count and slot == @slot_for(state, symbol) {
-    leads_to_states(found, @state_count)
-  } by {
+  prove leads_to_states(found, @state_count) by {
     index = Int(@section_starts[state / section_size]) + @shifts[state / 16] + symbol
     prove 0 <= index < @slots.size and @slots.le64(@slot_size * index) == bytes
     prove all_lead_to_states(@slots, @slot_size, @count_mask, @state_count)
@@ -245,10 +242,11 @@ simd fn Edges.listed_block(self, state: u32, symbol: u32) -> Block {
 
 // Returns where the edge leads from the state at this place in the block, which has to have one.
 pub inline fn follow(block: Block, place: Lane16) -> u32 {
-  claim if (block.bits >> place) & 1 == 1 {
-    block.first <= result < block.first + block.bits.count_ones()
-  }
+  proved require (block.bits >> place) & 1 == 1 and leads_to_states(block, 1 << 32)
+  claim never panics
+  claim block.first <= result < block.first + block.bits.count_ones()
 
+  prove (u32(block.bits) & ((u32(1) << place) - 1)).count_ones() < block.bits.count_ones() by bits
   block.first + u32((u32(block.bits) & ((u32(1) << place) - 1)).count_ones())
 }
 

@@ -9,6 +9,9 @@ import ./span { Span }
 //
 // It never looks at the excused ones, so however many there are, they take no time or memory.
 pub fn unexcused(chains: Chains, endings: [u32]) -> List<Span> {
+  proved require every chain in endings { chain < chains.links.size }
+  claim never panics except [phrase_starts_before_message]
+  claim terminates
   claim every span: Span { result.has(span) == needs_review(chains, endings, span) }
 
   // However the permitted phrases lie, a position that is in none of them always gets reviewed.
@@ -43,6 +46,9 @@ inline fn keep_uncovered(
   covered_from: Size,
   edit kept: List<Span>,
 ) -> Size {
+  proved require whole < chains.links.size
+  claim never panics except [phrase_starts_before_message]
+  claim terminates
   claim result == covered_from or chains.has(whole, :permitted, end - result)
   claim result <= covered_from
   claim every length: Int {
@@ -73,6 +79,7 @@ inline fn keep_uncovered(
           or (is_blocked(chains, whole, end, span) and end - span.start > chains.longest(chain)))
     }
 
+    invariant chain < chains.links.size
     decreases chain
 
     link = chains.links[chain]

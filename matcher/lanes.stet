@@ -21,10 +21,27 @@ const word_search = 6
 //
 // It's `simd` so that it gets a version with the processor's own instruction for counting bits.
 simd fn Automaton.walk(self, symbols: [u32], edit reached: [u32], origins: [Span]) {
+  proved require @is_walk(symbols, reached) and origins.size == symbols.size - 1
+  proved require every at in 0..origins.size { reached[at] == 0 }
+  claim never panics
+  claim terminates
+  claim @is_walk(symbols, reached)
+  claim every at in 0..origins.size { reached[at] >= @due(symbols, reached, at) }
+
   var lanes = [Lane { at: 0, slot: 0, state: 0, symbol: 0 }; most_lanes], live: Size = 0
   least_gap = max(least_lane_gap, origins.size.ceil_div(most_lanes))
   var start: Size = 0
   while start < origins.size {
+    invariant live * least_gap <= start and live <= most_lanes and (start > 0 or live == 0)
+    invariant @is_walk(symbols, reached) and @are_lanes(symbols, lanes, live)
+    invariant if start == 0 {
+      identical(reached, old reached)
+    } else {
+      @is_in_hand(symbols, reached, lanes, live)
+    }
+
+    decreases origins.size - start
+
     if @restart(symbols, edit reached, start) is some(lane) {
       lanes[live] = lane
       live += 1
@@ -37,8 +54,23 @@ simd fn Automaton.walk(self, symbols: [u32], edit reached: [u32], origins: [Span
   }
 
   while live > 0 {
+    invariant @is_walk(symbols, reached) and @are_lanes(symbols, lanes, live)
+    invariant @is_in_hand(symbols, reached, lanes, live)
+    decreases (live, symbols.size - lanes[0].at, lanes[0].state)
+
+    spec live_before = live
+    spec first = lanes[0]
     var k = live
     while k > 0 {
+      invariant 0 <= k <= live <= live_before
+      invariant @is_walk(symbols, reached) and @are_lanes(symbols, lanes, live)
+      invariant @is_in_hand(symbols, reached, lanes, live)
+      invariant if k > 0 {
+        lanes[0] == first
+      } else {
+        live < live_before or is_further(lanes[0], first)
+      }
+
       k -= 1
       if @take_turn(symbols, edit reached, lanes[k]) is some(lane) {
         lanes[k] = lane
@@ -50,38 +82,76 @@ simd fn Automaton.walk(self, symbols: [u32], edit reached: [u32], origins: [Span
   }
 }
 
-// Follows the edge from the lane's state or its nearest fallback in the same block, or else falls
-// back to an earlier block. Returns none if the lane stops.
+// Moves the lane on by one read of the edges. Returns none if it stops.
 inline fn Automaton.take_turn(self, symbols: [u32], edit reached: [u32], lane: Lane) -> Lane? {
-  block = @edges.block(lane.slot, lane.state, lane.symbol)
-  var place = Int(lane.state % 16)
-  if (u32(block.bits) >> place) & 1 == 0 {
-    earlier = block.bits & ((1 << place) - 1)
-    near = if earlier == 0 { earlier } else { earlier & @fallbacks.near_ancestors(lane.state) }
-    if near == 0 {
-      far = @fallbacks.far_ancestor(lane.state)
+  proved require @is_walk(symbols, reached) and @is_lane(symbols, lane)
+  claim never panics
+  claim terminates
+  claim @is_walk(symbols, reached)
+  claim if result is some(next) { @is_lane(symbols, next) and is_further(next, lane) }
+  claim @hands_on(symbols, old reached, reached, lane.at, lane.state, result)
+
+  match @try_edge(lane.slot, lane.state, lane.symbol) {
+    :back(far) => {
       if far == start_state { return @restart(symbols, edit reached, lane.at) }
       @fallbacks.prefetch(far)
-      return @lane_at(lane.at, far, lane.symbol)
+      @lane_at(lane.at, far, lane.symbol)
     }
+    :forward(state) => {
+      if not @record(edit reached[lane.at], state) { return none }
+      symbol = symbols[lane.at + 1]
+      if symbol == 0 { return @restart(symbols, edit reached, lane.at + 1) }
+      @lane_at(lane.at + 1, state, symbol)
+    }
+  }
+}
 
+type Move = forward(u32) | back(u32)
+
+// Follows the edge from the state or its nearest fallback in the same block, or else falls back to
+// an earlier block.
+inline fn Automaton.try_edge(self, slot: Size, state: u32, symbol: u32) -> Move {
+  proved require start_state < state < @state_count and symbol < @edges.symbol_end
+  proved require slot == @edges.slot_for(state, symbol)
+  claim never panics
+  claim terminates
+  claim if result is :forward(next) { start_state < next < @state_count }
+  claim if result is :back(far) { far < state }
+
+  block = @edges.block(slot, state, symbol)
+  var place = Int(state % 16)
+  if (u32(block.bits) >> place) & 1 == 0 {
+    earlier = block.bits & ((1 << place) - 1)
+    near = if earlier == 0 { earlier } else { earlier & @fallbacks.near_ancestors(state) }
+    if near == 0 { return :back(@fallbacks.far_ancestor(state)) }
     place = near.bit_width() - 1
   }
 
-  state = edges.follow(block, place)
-  if not @record(edit reached[lane.at], state) { return none }
-  symbol = symbols[lane.at + 1]
-  if symbol == 0 {
-    @restart(symbols, edit reached, lane.at + 1)
-  } else {
-    @lane_at(lane.at + 1, state, symbol)
-  }
+  prove (block.bits >> place) & 1 == 1 and block.bits.count_ones() > 0
+  :forward(edges.follow(block, place))
 }
 
 // Goes on from the start state, whose steps needn't wait.
 inline fn Automaton.restart(self, symbols: [u32], edit reached: [u32], from: Size) -> Lane? {
+  proved require @is_walk(symbols, reached) and from < symbols.size
+  claim never panics
+  claim terminates
+  claim @is_walk(symbols, reached)
+  claim if result is some(next) { @is_lane(symbols, next) and next.at > from }
+  claim @hands_on(symbols, old reached, reached, from, start_state, result)
+
   var at = from
   loop {
+    invariant from <= at < symbols.size and @is_walk(symbols, reached)
+    invariant @hands_on(symbols, old reached, reached, from, start_state, Lane {
+      at,
+      slot: 0,
+      state: start_state,
+      symbol: 0,
+    })
+
+    decreases symbols.size - at
+
     state = @edges.step_from_start(symbols[at])
     if not @record(edit reached[at], state) { return none }
     at += 1
@@ -101,4 +171,101 @@ inline fn Automaton.record(self, edit reached: u32, state: u32) -> Bool {
 
 inline fn Automaton.lane_at(self, at: Size, state: u32, symbol: u32) -> Lane {
   Lane { at, slot: @edges.locate(state, symbol), state, symbol }
+}
+
+// The state after one more symbol, for a walk that has the text to itself.
+spec fn Automaton.next_state(self, state: u32, symbol: u32) -> u32 {
+  claim result < @state_count
+  decreases state
+
+  if state >= @state_count or symbol >= @edges.symbol_end { return start_state }
+  if state == start_state or symbol == 0 { return @edges.step_from_start(symbol) }
+  match @move_from(state, symbol) {
+    some(:forward(next)) => next
+    some(:back(far)) => @next_state(far, symbol)
+    none => start_state
+  }
+}
+
+// Only proofs call this. They read its result as none if the call wouldn't return.
+fn Automaton.move_from(self, state: u32, symbol: u32) -> Move? {
+  claim if result is some(:forward(next)) { next < @state_count }
+  claim if result is some(:back(far)) { far < state }
+
+  if not (start_state < state < @state_count and symbol < @edges.symbol_end) { return none }
+  @try_edge(@edges.locate(state, symbol), state, symbol)
+}
+
+spec fn Automaton.is_walk(self, symbols: [u32], reached: [u32]) -> Bool {
+  end = symbols.size - 1
+  0 < symbols.size == reached.size
+    and symbols[end] == 0
+    and reached[end] == u32.max_value()
+    and (every symbol in symbols { symbol < @edges.symbol_end })
+    and (every at in 0..end { reached[at] <= @state_count })
+}
+
+spec fn Automaton.is_lane(self, symbols: [u32], lane: Lane) -> Bool {
+  lane.at < symbols.size - 1
+    and lane.symbol == symbols[lane.at]
+    and lane.symbol != 0
+    and start_state < lane.state < @state_count
+    and lane.slot == @edges.slot_for(lane.state, lane.symbol)
+}
+
+spec fn Automaton.are_lanes(self, symbols: [u32], lanes: [Lane], live: Int) -> Bool {
+  0 <= live <= lanes.size and every k in 0..live { @is_lane(symbols, lanes[k]) }
+}
+
+spec fn is_further(lane: Lane, before: Lane) -> Bool {
+  lane.at > before.at or (lane.at == before.at and lane.state < before.state)
+}
+
+// What a place is *due*: the mark that a lane would leave there if it went on from the highest
+// state at the place before. Nothing is due until a lane has been to that one.
+spec fn Automaton.due(self, symbols: [u32], reached: [u32], at: Int) -> Int {
+  if not (0 <= at < min(symbols.size, reached.size)) { return 0 }
+  if at == 0 { return @next_state(start_state, symbols[0]) + 1 }
+  if reached[at - 1] == 0 { 0 } else { @next_state(reached[at - 1] - 1, symbols[at]) + 1 }
+}
+
+// A lane that is at this place with this state will leave at least what's due.
+spec fn Automaton.brings(self, symbols: [u32], reached: [u32], at: Int, state: u32) -> Bool {
+  0 <= at < symbols.size and @next_state(state, symbols[at]) + 1 >= @due(symbols, reached, at)
+}
+
+// Every place has what it's due, or else a lane is bringing it.
+spec fn Automaton.is_in_hand(
+  self,
+  symbols: [u32],
+  reached: [u32],
+  lanes: [Lane],
+  live: Int,
+) -> Bool {
+  0 <= live <= lanes.size and every at in 0..reached.size - 1 {
+    reached[at] >= @due(symbols, reached, at) or any k in 0..live {
+      lanes[k].at == at and @brings(symbols, reached, at, lanes[k].state)
+    }
+  }
+}
+
+// A lane was at `from` with this state, and became `next`. If a place still lacks what it's due,
+// and `next` isn't bringing it, then it lacked the same before, and wasn't this lane's job.
+spec fn Automaton.hands_on(
+  self,
+  symbols: [u32],
+  before: [u32],
+  after: [u32],
+  from: Int,
+  state: u32,
+  next: Lane?,
+) -> Bool {
+  before.size == after.size and every at in 0..after.size - 1 {
+    due = @due(symbols, after, at)
+    after[at] >= due
+      or (next is some(lane) and lane.at == at and @brings(symbols, after, at, lane.state))
+      or (before[at] < due
+        and due == @due(symbols, before, at)
+        and not (at == from and @brings(symbols, before, at, state)))
+  }
 }

@@ -37,6 +37,7 @@ pub inline fn Tree.near_ancestors(self, node: u32) -> u16 {
   require node < @node_count
 
   claim never panics
+  claim result < 1 << (node % 16)
 
   open_nodes(parens_before(@blocks[node / 16].parens, node % 16), node % 16)
 }
