@@ -8,16 +8,17 @@
 //   of the tree that those links make, so its shape, as parentheses, is all that has to be kept,
 //   with a sample or two for each block of them (parens.stet).
 
-part lanes
+part lanes, meaning
 
 import parallel
 import ../succinct/parens { Tree }
 import ./alphabet { Alphabet }
 import ./chains { Chains, empty_chain }
 import ./edges { Edges }
+import ./excuses
 import ./folding { Folded }
 import ./outline { Outline, Token }
-import ./phrases { Phrases }
+import ./phrases { Kind, Phrases }
 import ./prefixes
 import ./reports { Reports }
 import ./span { Span }
@@ -72,14 +73,24 @@ pub fn Automaton.endings(self, text: Folded) -> List<u32> {
   claim terminates
   claim result.size == text.chars.size
   claim every chain in result { chain < @chains().links.size }
+  claim every meaning: Meaning {
+    if @is_right_for(meaning) { meaning.are_endings(@chains(), text.chars, result) }
+  }
 
   size = text.chars.size
   var symbols = List.filled(size + 1, u32(0)), reached = List.filled(size + 1, u32(0))
   for at, char in text.chars { symbols[at] = @alphabet.symbol_of(char) }
   reached[size] = u32.max_value()
   @walk(symbols, edit reached, text.origins)
+  spec walked = reached
   reached.truncate(size)
   @find_chains(edit reached)
+  prove every meaning: Meaning {
+    if @is_right_for(meaning) { meaning.are_endings(@chains(), text.chars, reached) }
+  } by {
+    finds_phrases(self, meaning, text.chars, symbols, walked, reached)
+  }
+
   reached
 }
 

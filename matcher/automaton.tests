@@ -59,6 +59,57 @@ fn random_text(edit rng: random.Rng, size: Size, letters: Size) -> Text {
   text
 }
 
+// Works out what the states should stand for, from the phrases alone. They're in the order of their
+// symbols, read backward.
+fn meaning_of(automaton: Automaton, blocked: [Text], permitted: [Text]) -> Meaning {
+  var meaning = Meaning {
+    blocked: blocked.map(text => folded(text).chars),
+    permitted: permitted.map(text => folded(text).chars),
+    texts: [],
+  }
+
+  var prefixes = Set<List<u32>>.of([[]])
+  for phrase in meaning.blocked + meaning.permitted {
+    for size in 1..=phrase.size { prefixes.add(copy phrase[..size]) }
+  }
+
+  meaning.texts = prefixes.keys()
+    .sorted_by(text => text.reversed().map(char => automaton.alphabet.symbol_of(char)))
+  meaning
+}
+
+// This is what the proof that every phrase is found has to take for granted.
+fn expect_right_tables(blocked: [Text], permitted: [Text]) {
+  automaton = automaton_of(blocked, permitted)
+  meaning = meaning_of(automaton, blocked, permitted)
+  expect_right_states(automaton, meaning)
+
+  // No phrase has the last two characters, which stand for all the others.
+  for char in Set.of(meaning.texts.flatten() + ['-', 0x9fff]) {
+    expect_right_steps(automaton, meaning, char)
+  }
+}
+
+// Only a claim can call a spec function, so these two run the very words that the proof has.
+fn expect_right_states(automaton: Automaton, meaning: Meaning) {
+  tested claim automaton.has_right_states(meaning)
+
+  expect automaton.state_count == meaning.texts.size
+}
+
+fn expect_right_steps(automaton: Automaton, meaning: Meaning, char: u32) {
+  tested claim automaton.steps_rightly(meaning.texts, char)
+
+  expect (automaton.alphabet.symbol_of(char) != 0) == meaning.texts.any(text => text.has(char))
+}
+
+test "compiling makes the tables that the proof needs" (seed: u32) {
+  var rng = random.new(seed)
+  letters = 1 + rng.below(4)
+  phrases = List.filled_by(rng.below(16), _ => random_text(edit rng, 1 + rng.below(6), letters))
+  expect_right_tables(phrases[phrases.size / 3..], phrases[..phrases.size / 2])
+}
+
 test "the example from Aho and Corasick's paper" {
   automaton = automaton_of(["he", "she", "hers"], ["his", "she"])
   matches = automaton.find_all(folded("ushers"))

@@ -26,7 +26,7 @@ simd fn Automaton.walk(self, symbols: [u32], edit reached: [u32], origins: [Span
   claim never panics
   claim terminates
   claim @is_walk(symbols, reached)
-  claim every at in 0..origins.size { reached[at] >= @due(symbols, reached, at) }
+  claim @is_finished(symbols, reached)
 
   var lanes = [Lane { at: 0, slot: 0, state: 0, symbol: 0 }; most_lanes], live: Size = 0
   least_gap = max(least_lane_gap, origins.size.ceil_div(most_lanes))
@@ -101,6 +101,7 @@ inline fn Automaton.take_turn(self, symbols: [u32], edit reached: [u32], lane: L
       if not @record(edit reached[lane.at], state) { return none }
       symbol = symbols[lane.at + 1]
       if symbol == 0 { return @restart(symbols, edit reached, lane.at + 1) }
+      proof next_is_reachable(self, symbols, lane.at + 1, state)
       @lane_at(lane.at + 1, state, symbol)
     }
   }
@@ -153,9 +154,11 @@ inline fn Automaton.restart(self, symbols: [u32], edit reached: [u32], from: Siz
     decreases symbols.size - at
 
     state = @edges.step_from_start(symbols[at])
+    proof next_is_reachable(self, symbols, at, start_state)
     if not @record(edit reached[at], state) { return none }
     at += 1
     symbol = symbols[at]
+    proof next_is_reachable(self, symbols, at, state)
     if state != start_state and symbol != 0 { return @lane_at(at, state, symbol) }
   }
 }
@@ -196,11 +199,39 @@ fn Automaton.move_from(self, state: u32, symbol: u32) -> Move? {
   @try_edge(@edges.locate(state, symbol), state, symbol)
 }
 
+// The state after the symbols from `from` up to `to`.
+spec fn Automaton.state_after(self, symbols: [u32], from: Int, to: Int) -> u32 {
+  claim result < @state_count
+  decreases max(to, 0)
+
+  if not (0 <= from < to <= symbols.size) { return start_state }
+  @next_state(@state_after(symbols, from, to - 1), symbols[to - 1])
+}
+
+// A walk that began somewhere in the text would have this state after the symbols up to `to`.
+spec fn Automaton.is_reachable(self, symbols: [u32], to: Int, state: u32) -> Bool {
+  any from in 0..to + 1 { @state_after(symbols, from, to) == state }
+}
+
+proof fn next_is_reachable(automaton: Automaton, symbols: [u32], at: Int, state: u32) {
+  require 0 <= at < symbols.size, state == start_state or automaton.is_reachable(symbols, at, state)
+  claim automaton.is_reachable(symbols, at + 1, automaton.next_state(state, symbols[at]))
+
+  prove automaton.state_after(symbols, at, at) == start_state
+  prove every from in 0..at + 1 {
+    automaton.state_after(symbols, from, at + 1)
+      == automaton.next_state(automaton.state_after(symbols, from, at), symbols[at])
+  }
+}
+
 spec fn Automaton.is_walk(self, symbols: [u32], reached: [u32]) -> Bool {
   end = symbols.size - 1
   0 < symbols.size == reached.size
     and symbols[end] == 0
     and reached[end] == u32.max_value()
+    and (every at in 0..end {
+      reached[at] == 0 or @is_reachable(symbols, at + 1, reached[at] - 1)
+    })
     and (every symbol in symbols { symbol < @edges.symbol_end })
     and (every at in 0..end { reached[at] <= @state_count })
 }
@@ -210,6 +241,7 @@ spec fn Automaton.is_lane(self, symbols: [u32], lane: Lane) -> Bool {
     and lane.symbol == symbols[lane.at]
     and lane.symbol != 0
     and start_state < lane.state < @state_count
+    and @is_reachable(symbols, lane.at + 1, @next_state(lane.state, lane.symbol))
     and lane.slot == @edges.slot_for(lane.state, lane.symbol)
 }
 
@@ -227,6 +259,10 @@ spec fn Automaton.due(self, symbols: [u32], reached: [u32], at: Int) -> Int {
   if not (0 <= at < min(symbols.size, reached.size)) { return 0 }
   if at == 0 { return @next_state(start_state, symbols[0]) + 1 }
   if reached[at - 1] == 0 { 0 } else { @next_state(reached[at - 1] - 1, symbols[at]) + 1 }
+}
+
+spec fn Automaton.is_finished(self, symbols: [u32], reached: [u32]) -> Bool {
+  every at in 0..reached.size - 1 { reached[at] >= @due(symbols, reached, at) }
 }
 
 // A lane that is at this place with this state will leave at least what's due.

@@ -1,0 +1,252 @@
+// Says what it means for the tables to be right, and proves that a walk then finds every phrase.
+//
+// That compiling makes them so is only tested, by running `is_right_for` in automaton.tests.
+
+part of automaton
+
+// The phrases as folded characters, and the text that each state stands for.
+pub data Meaning { blocked: List<List<u32>>, permitted: List<List<u32>>, texts: List<List<u32>> }
+
+pub spec fn Meaning.phrases(self, kind: Kind) -> [List<u32>] {
+  if kind is :blocked { @blocked } else { @permitted }
+}
+
+// These characters of the text are a phrase from that list.
+pub spec fn Meaning.has_at(self, kind: Kind, text: [u32], span: Span) -> Bool {
+  span.start < span.end <= text.size and @phrases(kind).has(text[span.start..span.end])
+}
+
+// The chains at the text's places have every occurrence of a phrase, and nothing else.
+pub spec fn Meaning.are_endings(self, chains: Chains, text: [u32], endings: [u32]) -> Bool {
+  every kind: Kind {
+    every span: Span {
+      excuses.occurs(chains, endings, kind, span) == @has_at(kind, text, span)
+    }
+  }
+}
+
+// Each condition is about one state or two, and none is about a message.
+pub spec fn Automaton.is_right_for(self, meaning: Meaning) -> Bool {
+  @has_right_states(meaning) and every char: u32 { @steps_rightly(meaning.texts, char) }
+}
+
+spec fn Automaton.has_right_states(self, meaning: Meaning) -> Bool {
+  texts = meaning.texts
+  texts.size == @state_count
+    and are_states(texts)
+    and (every phrase in meaning.blocked { texts.has(phrase) })
+    and (every phrase in meaning.permitted { texts.has(phrase) })
+    and (every state in 0..texts.size {
+      @reports_rightly(meaning, :blocked, u32(state))
+        and @reports_rightly(meaning, :permitted, u32(state))
+    })
+}
+
+// The start state's text is empty, and every other is one character longer than some state's. A
+// state comes after those that its text ends with.
+spec fn are_states(texts: [List<u32>]) -> Bool {
+  texts.size > 0
+    and texts[start_state].is_empty()
+    and (every text in texts { text.is_empty() or texts.has(text[..text.size - 1]) })
+    and (every later in 0..texts.size {
+      every earlier in 0..later { not ends_with(texts[earlier], texts[later]) }
+    })
+}
+
+spec fn Automaton.steps_rightly(self, texts: [List<u32>], char: u32) -> Bool {
+  texts.size == @state_count and every state in 0..texts.size {
+    is_longest(texts, @next_state(u32(state), @alphabet.symbol_of(char)), texts[state] + [char])
+  }
+}
+
+// The state's chain has just the phrases that its text ends with.
+spec fn Automaton.reports_rightly(self, meaning: Meaning, kind: Kind, state: u32) -> Bool {
+  if state >= meaning.texts.size { return false }
+  text = meaning.texts[state]
+  chain = @chain_of(state)
+  @chains().longest(chain) <= text.size and every length in 1..text.size + 1 {
+    @chains().has(chain, kind, length) == meaning.phrases(kind).has(text[text.size - length..])
+  }
+}
+
+// Of the states' texts, this state's is the longest that the text ends with.
+spec fn is_longest(texts: [List<u32>], state: Int, text: [u32]) -> Bool {
+  0 <= state < texts.size and ends_with(text, texts[state]) and every other in 0..texts.size {
+    if ends_with(text, texts[other]) { texts[other].size <= texts[state].size }
+  }
+}
+
+spec fn ends_with(text: [u32], suffix: [u32]) -> Bool {
+  suffix.size <= text.size and text[text.size - suffix.size..] == suffix
+}
+
+spec fn Automaton.are_symbols_of(self, chars: [u32], symbols: [u32]) -> Bool {
+  chars.size < symbols.size and every at, char in chars { symbols[at] == @alphabet.symbol_of(char) }
+}
+
+// This is Aho and Corasick's argument: a walk is always in the longest state that it could be.
+proof fn walk_is_longest(
+  automaton: Automaton,
+  meaning: Meaning,
+  chars: [u32],
+  symbols: [u32],
+  from: Int,
+  to: Int,
+) {
+  require automaton.is_right_for(meaning), automaton.are_symbols_of(chars, symbols)
+  require 0 <= from <= to <= chars.size
+  claim is_longest(meaning.texts, automaton.state_after(symbols, from, to), chars[from..to])
+  decreases to
+
+  if from < to {
+    walk_is_longest(automaton, meaning, chars, symbols, from, to - 1)
+    before = automaton.state_after(symbols, from, to - 1)
+    prove automaton.steps_rightly(meaning.texts, chars[to - 1])
+    prove chars[from..to] == chars[from..to - 1] + [chars[to - 1]]
+    longest_after_char(
+      meaning.texts,
+      chars[from..to - 1],
+      chars[to - 1],
+      before,
+      automaton.state_after(symbols, from, to),
+    )
+  }
+}
+
+proof fn longest_after_char(texts: [List<u32>], text: [u32], char: u32, before: Int, after: Int) {
+  require are_states(texts), is_longest(texts, before, text)
+  require is_longest(texts, after, texts[before] + [char])
+  claim is_longest(texts, after, text + [char])
+
+  prove ends_with(text + [char], texts[before] + [char])
+
+  suffixes_nest(text + [char], texts[before] + [char], texts[after])
+  prove every other in 0..texts.size {
+    if ends_with(text + [char], texts[other]) and not texts[other].is_empty() {
+      texts[other].size <= texts[after].size
+    }
+  } by {
+    shorter = texts[other][..texts[other].size - 1]
+    prove texts.has(shorter) and ends_with(text, shorter)
+    prove shorter.size <= texts[before].size
+    suffixes_nest(text + [char], texts[before] + [char], texts[other])
+  }
+}
+
+proof fn suffixes_nest(text: [u32], longer: [u32], shorter: [u32]) {
+  require ends_with(text, longer), shorter.size <= longer.size
+  claim ends_with(text, shorter) == ends_with(longer, shorter)
+}
+
+// A walk that starts late only knows a suffix of the true state's text, which has a lower number.
+proof fn late_walk_is_lower(
+  automaton: Automaton,
+  meaning: Meaning,
+  chars: [u32],
+  symbols: [u32],
+  from: Int,
+  to: Int,
+) {
+  require automaton.is_right_for(meaning), automaton.are_symbols_of(chars, symbols)
+  require 0 <= from <= to <= chars.size
+  claim automaton.state_after(symbols, from, to) <= automaton.state_after(symbols, 0, to)
+
+  walk_is_longest(automaton, meaning, chars, symbols, from, to)
+  walk_is_longest(automaton, meaning, chars, symbols, 0, to)
+  late = meaning.texts[automaton.state_after(symbols, from, to)]
+  suffixes_nest(chars[0..to], chars[from..to], late)
+  suffixes_nest(chars[0..to], meaning.texts[automaton.state_after(symbols, 0, to)], late)
+}
+
+// So the highest state that any lane has had at a place is the one that a single walk would have.
+proof fn highest_is_true(
+  automaton: Automaton,
+  meaning: Meaning,
+  chars: [u32],
+  symbols: [u32],
+  reached: [u32],
+  at: Int,
+) {
+  require automaton.is_right_for(meaning), automaton.are_symbols_of(chars, symbols)
+  require automaton.is_walk(symbols, reached), automaton.is_finished(symbols, reached)
+  require 0 <= at < chars.size
+  claim reached[at] == automaton.state_after(symbols, 0, at + 1) + 1
+  decreases at
+
+  if at > 0 {
+    highest_is_true(automaton, meaning, chars, symbols, reached, at - 1)
+  }
+
+  prove reached[at] >= automaton.due(symbols, reached, at)
+  prove every from in 0..at + 2 {
+    automaton.state_after(symbols, from, at + 1) <= automaton.state_after(symbols, 0, at + 1)
+  } by {
+    late_walk_is_lower(automaton, meaning, chars, symbols, from, at + 1)
+  }
+}
+
+// The longest state's chain has every phrase that the text ends with, and no other.
+proof fn chain_is_complete(
+  automaton: Automaton,
+  meaning: Meaning,
+  text: [u32],
+  state: u32,
+  kind: Kind,
+  length: Int,
+) {
+  require automaton.is_right_for(meaning), is_longest(meaning.texts, state, text)
+  claim automaton.chains().has(automaton.chain_of(state), kind, length)
+    == (0 < length <= text.size and meaning.phrases(kind).has(text[text.size - length..]))
+
+  prove automaton.reports_rightly(meaning, kind, state)
+
+  own = meaning.texts[state]
+  if 0 < length <= text.size {
+    suffix = text[text.size - length..]
+    if length <= own.size {
+      prove own[own.size - length..] == suffix
+    } else {
+      prove not meaning.texts.has(suffix)
+    }
+  }
+}
+
+proof fn finds_phrases(
+  automaton: Automaton,
+  meaning: Meaning,
+  chars: [u32],
+  symbols: [u32],
+  reached: [u32],
+  endings: [u32],
+) {
+  require automaton.is_right_for(meaning), automaton.are_symbols_of(chars, symbols)
+  require automaton.is_walk(symbols, reached), automaton.is_finished(symbols, reached)
+  require endings.size == chars.size
+  require every at, chain in endings {
+    reached[at] > 0 and chain == automaton.chain_of(reached[at] - 1)
+  }
+
+  claim meaning.are_endings(automaton.chains(), chars, endings)
+
+  prove every kind: Kind {
+    every span: Span {
+      excuses.occurs(automaton.chains(), endings, kind, span) == meaning.has_at(kind, chars, span)
+    }
+  } by {
+    if 0 < span.end <= chars.size {
+      highest_is_true(automaton, meaning, chars, symbols, reached, span.end - 1)
+      walk_is_longest(automaton, meaning, chars, symbols, 0, span.end)
+      chain_is_complete(
+        automaton,
+        meaning,
+        chars[0..span.end],
+        reached[span.end - 1] - 1,
+        kind,
+        span.end - span.start,
+      )
+      prove if span.start < span.end {
+        chars[0..span.end][span.start..] == chars[span.start..span.end]
+      }
+    }
+  }
+}
