@@ -7,7 +7,7 @@
 
 pub module
 
-import ./matcher/automaton { Automaton }
+import ./matcher/automaton { Automaton, Meaning }
 import ./matcher/excuses
 import ./matcher/folding { Folded }
 import ./matcher/phrases { Phrases }
@@ -58,8 +58,25 @@ pub fn Screen.review(self, message: Str) -> List<Span> {
 
   claim is_in_order(result)
 
+  // If compiling did its job, no unexcused phrase is missed, and staff are sent nothing else.
+  claim every lists: Meaning {
+    if @automaton.is_right_for(lists) {
+      are_spans_for(lists, folding.fold_message(message, @spacing), result)
+    }
+  }
+
   folded = folding.fold_message(message, @spacing)
-  in_message(excuses.unexcused(@automaton.chains(), @automaton.endings(folded)), folded)
+  endings = @automaton.endings(folded)
+  occurrences = excuses.unexcused(@automaton.chains(), endings)
+  prove every lists: Meaning {
+    if @automaton.is_right_for(lists) {
+      every each: Span {
+        occurrences.has(each) == needs_review(lists, folded.chars, each)
+      }
+    }
+  }
+
+  in_message(occurrences, folded)
 }
 
 // The automaton has a state for each different prefix of a folded phrase, including the empty one.
@@ -95,6 +112,22 @@ fn in_message(take occurrences: List<Span>, folded: Folded) -> List<Span> {
   spans.sort_by(each => (each.start, each.end))
   spans.dedup()
   spans
+}
+
+// There's a span for each occurrence that needs review, and no other.
+spec fn are_spans_for(lists: Meaning, folded: Folded, spans: [Span]) -> Bool {
+  every span: Span {
+    spans.has(span) == any each: Span {
+      needs_review(lists, folded.chars, each) and comes_from(folded, each, span)
+    }
+  }
+}
+
+// These characters are a blocked phrase, and no single permitted phrase covers them all.
+spec fn needs_review(lists: Meaning, text: [u32], span: Span) -> Bool {
+  lists.has_at(:blocked, text, span) and not any excuse: Span {
+    lists.has_at(:permitted, text, excuse) and excuse.start <= span.start and span.end <= excuse.end
+  }
 }
 
 // The span runs from the piece that made the occurrence's first character to the one that made its
