@@ -65,6 +65,11 @@ pub fn Screen.review(self, message: Str) -> List<Span> {
     }
   }
 
+  // Nor can the one panic happen then.
+  claim before excuses.phrase_starts_before_message() {
+    every lists: Meaning { not @automaton.is_right_for(lists) }
+  }
+
   folded = folding.fold_message(message, @spacing)
   endings = @automaton.endings(folded)
   occurrences = excuses.unexcused(@automaton.chains(), endings)

@@ -12,6 +12,7 @@ pub fn unexcused(chains: Chains, endings: [u32]) -> List<Span> {
   proved require every chain in endings { chain < chains.links.size }
   claim never panics except [phrase_starts_before_message]
   claim terminates
+  claim before phrase_starts_before_message() { not all_fit(chains, endings) }
   claim every span: Span { result.has(span) == needs_review(chains, endings, span) }
 
   // However the permitted phrases lie, a position that is in none of them always gets reviewed.
@@ -49,6 +50,7 @@ inline fn keep_uncovered(
   proved require whole < chains.links.size
   claim never panics except [phrase_starts_before_message]
   claim terminates
+  claim before phrase_starts_before_message() { chains.longest(whole) > end }
   claim result == covered_from or chains.has(whole, :permitted, end - result)
   claim result <= covered_from
   claim every length: Int {
@@ -79,7 +81,7 @@ inline fn keep_uncovered(
           or (is_blocked(chains, whole, end, span) and end - span.start > chains.longest(chain)))
     }
 
-    invariant chain < chains.links.size
+    invariant chain < chains.links.size and chains.longest(chain) <= chains.longest(whole)
     decreases chain
 
     link = chains.links[chain]
@@ -99,6 +101,11 @@ spec fn is_blocked(chains: Chains, chain: u32, end: Int, span: Span) -> Bool {
 
 // Only a wrong automaton could report a phrase that is longer than the text so far.
 pub fn phrase_starts_before_message() -> never { panic("a phrase starts before the message") }
+
+// No phrase is longer than the text up to its end.
+pub spec fn all_fit(chains: Chains, endings: [u32]) -> Bool {
+  every last, chain in endings { chains.longest(chain) <= last + 1 }
+}
 
 pub spec fn needs_review(chains: Chains, endings: [u32], span: Span) -> Bool {
   occurs(chains, endings, :blocked, span) and not is_covered(chains, endings, span)

@@ -18,7 +18,7 @@ pub spec fn Meaning.has_at(self, kind: Kind, text: [u32], span: Span) -> Bool {
 
 // The chains at the text's places have every occurrence of a phrase, and nothing else.
 pub spec fn Meaning.are_endings(self, chains: Chains, text: [u32], endings: [u32]) -> Bool {
-  every kind: Kind {
+  excuses.all_fit(chains, endings) and every kind: Kind {
     every span: Span {
       excuses.occurs(chains, endings, kind, span) == @has_at(kind, text, span)
     }
@@ -227,6 +227,12 @@ proof fn finds_phrases(
   }
 
   claim meaning.are_endings(automaton.chains(), chars, endings)
+
+  prove every last, chain in endings { automaton.chains().longest(chain) <= last + 1 } by {
+    highest_is_true(automaton, meaning, chars, symbols, reached, last)
+    walk_is_longest(automaton, meaning, chars, symbols, 0, last + 1)
+    prove automaton.reports_rightly(meaning, :blocked, reached[last] - 1)
+  }
 
   prove every kind: Kind {
     every span: Span {
