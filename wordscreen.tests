@@ -1,4 +1,5 @@
 import sim
+import unicode
 
 fn flagged(blocked: [Str], permitted: [Str], message: Str) -> List<Text> {
   compile(blocked, permitted).review(message).map(found => "{message[found.start..found.end]}")
@@ -70,6 +71,39 @@ test "collapsed spacing keeps words apart, in both lists" {
   expect screen.review("the pi rate") == [Span { start: 7, end: 10 }]
   expect screen.review("  GO\n\taway ") == [Span { start: 2, end: 10 }]
   expect compile([" "], [], :collapsed) fails :blank_phrase(:blocked, 0)
+}
+
+fn chars_with(property: Str) -> List<Char> {
+  ranges = unicode.property_ranges(property) else panic("Unicode has this property")
+  var chars = List<Char>()
+  for i in 0..ranges.size by 2 {
+    for code in ranges[i]..=ranges[i + 1] {
+      chars.push(Char.of(u32(code)) else panic("{code} is a surrogate"))
+    }
+  }
+
+  chars
+}
+
+test "no kind of spacing hides a phrase" {
+  (joined, apart) = (compile(["rat"], []), compile(["go away"], [], :collapsed))
+  for c in chars_with("White_Space") {
+    expect joined.review("r{c}a{c}{c}t") == [Span { start: 0, end: 3 + 3 * c.utf8_size() }]
+    expect apart.review("go{c}{c}away") == [Span { start: 0, end: 6 + 2 * c.utf8_size() }]
+  }
+}
+
+test "no invisible character hides a phrase" {
+  screen = compile(["rat"], [], each(Spacing.all))
+  controls = chars_with("Control").filter(c => not c.is_space())
+  for c in chars_with("Default_Ignorable_Code_Point") + controls {
+    expect screen.review("{c}r{c}at") == [Span { start: c.utf8_size(), end: 3 + 2 * c.utf8_size() }]
+  }
+}
+
+// NOTES.md asks whether these should be found.
+test "a character that is typed in separate parts isn't put together" {
+  expect flagged(["é", "バカ", "바보"], [], "e \u{301}, ﾊ ﾞｶ, ㅂㅏㅂㅗ").is_empty()
 }
 
 test "a blank phrase is refused, with its place" {
