@@ -2,7 +2,8 @@
 // against a plain set of the phrases.
 
 import random
-import wordscreen { Span }
+import unix { Process }
+import wordscreen { Screen, Span }
 import ./plain { check }
 
 // Each has the first letter of a run that folding leaves alone, and the length of that run.
@@ -38,18 +39,40 @@ fn check_a_million_phrases() {
   check(screen.review(message) == expected, "the spans are those of a plain search")
 }
 
+// Unlike a clock's time, this doesn't grow while other programs have the processor.
+fn processor_time() -> Duration {
+  :ok(user, system, _) = Process.resource_usage() else panic("the system didn't say")
+  Duration.from_ms((user + system) / 1000)
+}
+
+fn review_in_time(screen: Screen, message: Str) -> List<Span> {
+  started = processor_time()
+  spans = screen.review(message)
+  taken = processor_time() - started
+  Console.print("{message.size} bytes took {taken}")
+  check(taken < 10s, "a hostile message takes under ten seconds")
+  spans
+}
+
 // Each of these would take hours if its work grew with the square of its size.
 fn check_hostile_messages() {
   size = 1_000_000
   run = "a".repeat(size)
   screen = wordscreen.compile(["a", run + "b"], ["aa"])
-  check(screen.review(run + run).is_empty(), "every a is excused")
-  check(screen.review(run + "b") == [Span { start: 0, end: size + 1 }], "a long phrase is found")
+  check(review_in_time(screen, run + run).is_empty(), "every a is excused")
+  check(
+    review_in_time(screen, run + "b") == [Span { start: 0, end: size + 1 }],
+    "a long phrase is found",
+  )
+
+  runs = List.filled_by(5000, i => run[..i + 1])
+  nested = wordscreen.compile(runs, [runs[4999]])
+  check(review_in_time(nested, run.repeat(4)).is_empty(), "5,000 phrases are excused at each place")
 
   short = wordscreen.compile(["rat"], [])
   for filler in [" ", "\u{200b}", "\u{301}\u{323}", "\u{fdfa}"] {
     check(
-      short.review("x" + filler.repeat(size) + "rat").size == 1,
+      review_in_time(short, "x" + filler.repeat(size) + "rat").size == 1,
       "a phrase is found after {size} fillers",
     )
   }
