@@ -113,11 +113,6 @@ simd fn Automaton.find_chains(self, edit places: [u32]) {
 
   var first: Size = 0
   while first < places.size {
-    invariant first <= places.size
-    invariant every i, place in old places {
-      places[i] == if i < first { @chain_of(place - 1) } else { place }
-    }
-
     end = min(first + 64, places.size)
     @find_near_chains(edit places[first..end])
     first = end
@@ -134,10 +129,6 @@ inline fn Automaton.find_near_chains(self, edit near: [u32]) {
   for i, edit place in near {
     invariant every k in 0..64 {
       has_bit(ending, k) == (k < i and @fallbacks.is_marked((old near)[k] - 1))
-    }
-
-    invariant every k, was in old near {
-      near[k] == if k >= i or has_bit(ending, k) { was } else { empty_chain }
     }
 
     is_marked = @fallbacks.is_marked(place - 1)
@@ -169,7 +160,6 @@ inline fn Automaton.find_near_chains(self, edit near: [u32]) {
 
   left = ending
   while left != 0 {
-    invariant every k in 0..64 { has_bit(ending, k) or not has_bit(left, k) }
     invariant every k, was in old near {
       near[k] == if has_bit(left, k) { @reports.locate(was - 1) } else { @chain_of(was - 1) }
     }

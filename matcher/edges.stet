@@ -218,8 +218,6 @@ pub inline fn Edges.block(self, slot: Size, state: u32, symbol: u32) -> Block {
   found = block_in(bytes, @count_mask)
   prove leads_to_states(found, @state_count) by {
     index = Int(@section_starts[state / section_size]) + @shifts[state / 16] + symbol
-    prove 0 <= index < @slots.size and @slots.le64(@slot_size * index) == bytes
-    prove all_lead_to_states(@slots, @slot_size, @count_mask, @state_count)
     prove is_sound_slot(@slots, @slot_size, index, @count_mask, @state_count)
   }
 
@@ -246,7 +244,6 @@ pub inline fn follow(block: Block, place: Lane16) -> u32 {
   claim never panics
   claim block.first <= result < block.first + block.bits.count_ones()
 
-  prove (u32(block.bits) & ((u32(1) << place) - 1)).count_ones() < block.bits.count_ones() by bits
   block.first + u32((u32(block.bits) & ((u32(1) << place) - 1)).count_ones())
 }
 

@@ -75,13 +75,13 @@ inline fn keep_uncovered(
       }
     }
 
+    // Nothing else was kept.
     invariant every span: Span {
       kept.has(span)
         == ((old kept).has(span)
           or (is_blocked(chains, whole, end, span) and end - span.start > chains.longest(chain)))
     }
 
-    invariant chain < chains.links.size and chains.longest(chain) <= chains.longest(whole)
     decreases chain
 
     link = chains.links[chain]
@@ -123,6 +123,8 @@ pub spec fn is_covered(chains: Chains, endings: [u32], span: Span) -> Bool {
   }
 }
 
+// No permitted occurrence that ends past `after` starts before `start`, and one starts there,
+// unless `start` is the end of the text.
 spec fn is_earliest_excuse(chains: Chains, endings: [u32], after: Int, start: Int) -> Bool {
   (every excuse: Span {
     if excuse.end > after and occurs(chains, endings, :permitted, excuse) { start <= excuse.start }

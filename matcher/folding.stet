@@ -132,11 +132,7 @@ inline fn char_before(text: Str, at: Size) -> Size {
   claim is_one_char(text, result, at)
 
   var start = at - 1
-  while not text.is_boundary(start) {
-    invariant start < at and every inside in start + 1..at { not text.is_boundary(inside) }
-
-    start -= 1
-  }
+  while not text.is_boundary(start) { start -= 1 }
 
   start
 }
@@ -179,8 +175,6 @@ fn fold_unusual(
     out.make_room(size + folded.size, wants_origins)
     edit chars = out.chars[..]
     for c in folded.chars {
-      invariant first <= size and size + _rest.size <= chars.size
-
       char = if pieces.is_spacing(c) { ' ' } else { u32(Int(c)) }
       chars[size] = char
       size += Int(char != skipped)
@@ -191,7 +185,6 @@ fn fold_unusual(
     var from = start
     while from < end {
       invariant text.is_boundary(from) and from <= end
-      invariant first <= size and size + end - from <= chars.size
       decreases end - from
 
       (last, from) = read_char(text, from)
@@ -215,7 +208,6 @@ fn collapse(edit out: Folded, text: Str, first: Size, size: Size, wants_origins:
 
   var kept = first, follows_word = false
   for at in first..size {
-    invariant first <= kept <= at and out.has_room(size, wants_origins)
     invariant if wants_origins {
       are_origins(text, out.origins, first, kept, text.size)
         and (every i in at..size { out.origins[i] == (old out).origins[i] })

@@ -33,7 +33,6 @@ simd fn Automaton.walk(self, symbols: [u32], edit reached: [u32], origins: [Span
   var start: Size = 0
   while start < origins.size {
     invariant live * least_gap <= start and live <= most_lanes and (start > 0 or live == 0)
-    invariant @is_walk(symbols, reached) and @are_lanes(symbols, lanes, live)
     invariant if start == 0 {
       identical(reached, old reached)
     } else {
@@ -56,15 +55,17 @@ simd fn Automaton.walk(self, symbols: [u32], edit reached: [u32], origins: [Span
   while live > 0 {
     invariant @is_walk(symbols, reached) and @are_lanes(symbols, lanes, live)
     invariant @is_in_hand(symbols, reached, lanes, live)
+
+    // In each round, a lane stops or else the first one gets further.
     decreases (live, symbols.size - lanes[0].at, lanes[0].state)
 
     spec live_before = live
     spec first = lanes[0]
     var k = live
     while k > 0 {
-      invariant 0 <= k <= live <= live_before
-      invariant @is_walk(symbols, reached) and @are_lanes(symbols, lanes, live)
+      // Every turn keeps this, so once no lane is left, every place has what it's due.
       invariant @is_in_hand(symbols, reached, lanes, live)
+      invariant 0 <= k <= live <= live_before
       invariant if k > 0 {
         lanes[0] == first
       } else {
@@ -128,7 +129,6 @@ inline fn Automaton.try_edge(self, slot: Size, state: u32, symbol: u32) -> Move 
     place = near.bit_width() - 1
   }
 
-  prove (block.bits >> place) & 1 == 1 and block.bits.count_ones() > 0
   :forward(edges.follow(block, place))
 }
 
@@ -158,7 +158,6 @@ inline fn Automaton.restart(self, symbols: [u32], edit reached: [u32], from: Siz
     if not @record(edit reached[at], state) { return none }
     at += 1
     symbol = symbols[at]
-    proof next_is_reachable(self, symbols, at, state)
     if state != start_state and symbol != 0 { return @lane_at(at, state, symbol) }
   }
 }
@@ -175,6 +174,8 @@ inline fn Automaton.record(self, edit reached: u32, state: u32) -> Bool {
 inline fn Automaton.lane_at(self, at: Size, state: u32, symbol: u32) -> Lane {
   Lane { at, slot: @edges.locate(state, symbol), state, symbol }
 }
+
+// The rest of this file is only for the proof, which meaning.stet finishes.
 
 // The state after one more symbol, for a walk that has the text to itself.
 spec fn Automaton.next_state(self, state: u32, symbol: u32) -> u32 {
@@ -217,13 +218,13 @@ proof fn next_is_reachable(automaton: Automaton, symbols: [u32], at: Int, state:
   require 0 <= at < symbols.size, state == start_state or automaton.is_reachable(symbols, at, state)
   claim automaton.is_reachable(symbols, at + 1, automaton.next_state(state, symbols[at]))
 
-  prove automaton.state_after(symbols, at, at) == start_state
   prove every from in 0..at + 1 {
     automaton.state_after(symbols, from, at + 1)
       == automaton.next_state(automaton.state_after(symbols, from, at), symbols[at])
   }
 }
 
+// The lists have their extra place, and each mark is for a state that some walk has there.
 spec fn Automaton.is_walk(self, symbols: [u32], reached: [u32]) -> Bool {
   end = symbols.size - 1
   0 < symbols.size == reached.size
@@ -236,6 +237,7 @@ spec fn Automaton.is_walk(self, symbols: [u32], reached: [u32]) -> Bool {
     and (every at in 0..end { reached[at] <= @state_count })
 }
 
+// The lane is ready for its turn, and is on its way to a state that some walk has there.
 spec fn Automaton.is_lane(self, symbols: [u32], lane: Lane) -> Bool {
   lane.at < symbols.size - 1
     and lane.symbol == symbols[lane.at]

@@ -101,8 +101,6 @@ proof fn walk_is_longest(
   if from < to {
     walk_is_longest(automaton, meaning, chars, symbols, from, to - 1)
     before = automaton.state_after(symbols, from, to - 1)
-    prove automaton.steps_rightly(meaning.texts, chars[to - 1])
-    prove chars[from..to] == chars[from..to - 1] + [chars[to - 1]]
     longest_after_char(
       meaning.texts,
       chars[from..to - 1],
@@ -113,29 +111,12 @@ proof fn walk_is_longest(
   }
 }
 
+// A state that the longer text ends with is one character more than a state that the text ends
+// with.
 proof fn longest_after_char(texts: [List<u32>], text: [u32], char: u32, before: Int, after: Int) {
   require are_states(texts), is_longest(texts, before, text)
   require is_longest(texts, after, texts[before] + [char])
   claim is_longest(texts, after, text + [char])
-
-  prove ends_with(text + [char], texts[before] + [char])
-
-  suffixes_nest(text + [char], texts[before] + [char], texts[after])
-  prove every other in 0..texts.size {
-    if ends_with(text + [char], texts[other]) and not texts[other].is_empty() {
-      texts[other].size <= texts[after].size
-    }
-  } by {
-    shorter = texts[other][..texts[other].size - 1]
-    prove texts.has(shorter) and ends_with(text, shorter)
-    prove shorter.size <= texts[before].size
-    suffixes_nest(text + [char], texts[before] + [char], texts[other])
-  }
-}
-
-proof fn suffixes_nest(text: [u32], longer: [u32], shorter: [u32]) {
-  require ends_with(text, longer), shorter.size <= longer.size
-  claim ends_with(text, shorter) == ends_with(longer, shorter)
 }
 
 // A walk that starts late only knows a suffix of the true state's text, which has a lower number.
@@ -153,9 +134,6 @@ proof fn late_walk_is_lower(
 
   walk_is_longest(automaton, meaning, chars, symbols, from, to)
   walk_is_longest(automaton, meaning, chars, symbols, 0, to)
-  late = meaning.texts[automaton.state_after(symbols, from, to)]
-  suffixes_nest(chars[0..to], chars[from..to], late)
-  suffixes_nest(chars[0..to], meaning.texts[automaton.state_after(symbols, 0, to)], late)
 }
 
 // So the highest state that any lane has had at a place is the one that a single walk would have.
@@ -177,37 +155,10 @@ proof fn highest_is_true(
     highest_is_true(automaton, meaning, chars, symbols, reached, at - 1)
   }
 
-  prove reached[at] >= automaton.due(symbols, reached, at)
   prove every from in 0..at + 2 {
     automaton.state_after(symbols, from, at + 1) <= automaton.state_after(symbols, 0, at + 1)
   } by {
     late_walk_is_lower(automaton, meaning, chars, symbols, from, at + 1)
-  }
-}
-
-// The longest state's chain has every phrase that the text ends with, and no other.
-proof fn chain_is_complete(
-  automaton: Automaton,
-  meaning: Meaning,
-  text: [u32],
-  state: u32,
-  kind: Kind,
-  length: Int,
-) {
-  require automaton.is_right_for(meaning), is_longest(meaning.texts, state, text)
-  claim automaton.chains().has(automaton.chain_of(state), kind, length)
-    == (0 < length <= text.size and meaning.phrases(kind).has(text[text.size - length..]))
-
-  prove automaton.reports_rightly(meaning, kind, state)
-
-  own = meaning.texts[state]
-  if 0 < length <= text.size {
-    suffix = text[text.size - length..]
-    if length <= own.size {
-      prove own[own.size - length..] == suffix
-    } else {
-      prove not meaning.texts.has(suffix)
-    }
   }
 }
 
@@ -231,7 +182,6 @@ proof fn finds_phrases(
   prove every last, chain in endings { automaton.chains().longest(chain) <= last + 1 } by {
     highest_is_true(automaton, meaning, chars, symbols, reached, last)
     walk_is_longest(automaton, meaning, chars, symbols, 0, last + 1)
-    prove automaton.reports_rightly(meaning, :blocked, reached[last] - 1)
   }
 
   prove every kind: Kind {
@@ -242,17 +192,6 @@ proof fn finds_phrases(
     if 0 < span.end <= chars.size {
       highest_is_true(automaton, meaning, chars, symbols, reached, span.end - 1)
       walk_is_longest(automaton, meaning, chars, symbols, 0, span.end)
-      chain_is_complete(
-        automaton,
-        meaning,
-        chars[0..span.end],
-        reached[span.end - 1] - 1,
-        kind,
-        span.end - span.start,
-      )
-      prove if span.start < span.end {
-        chars[0..span.end][span.start..] == chars[span.start..span.end]
-      }
     }
   }
 }

@@ -23,8 +23,6 @@ pub type Ranked { words: List<u64>, ones_before: List<u32>, pub readonly ones: u
 pub fn Ranked.new(take words: List<u64>) -> Ranked {
   var ones_before = List.filled(words.size, u32(0)), ones = u32(0)
   for i, word in words {
-    invariant every j in 0..i { ones_before[j] + words[j].count_ones() <= ones }
-
     ones_before[i] = ones
     ones += u32(word.count_ones())
   }

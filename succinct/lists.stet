@@ -1,7 +1,6 @@
 // For each symbol, a sorted list of 16-bit positions. It takes a little over two bytes for each,
 // however many symbols there are and however they're scattered.
 
-import masks { Lane16 }
 import ./bits { Ranked }
 
 pub type Lists {
@@ -89,7 +88,7 @@ pub inline fn Lists.block(self, symbol: u32, index: u16) -> Block {
 
   list = @symbols.index_of(symbol) else return Block { bits: 0, first: 0 }
   part = part_of(list, index, @cut_bits)
-  prove part >> @cut_bits == list and part < @offsets.size << @cut_bits by { cases @cut_bits }
+  prove part >> @cut_bits == list and part < @offsets.size << @cut_bits
   start = @part_starts[part]
   near = @positions[start..@part_starts[part + 1]]
   skipped = near.partition_point(position => position / 16 < index)
@@ -98,15 +97,10 @@ pub inline fn Lists.block(self, symbol: u32, index: u16) -> Block {
     invariant found.count_ones() <= i
 
     if position / 16 != index { break }
-    proof one_more_at_most(found, position % 16)
     found |= u16(1) << (position % 16)
   }
 
   Block { bits: found, first: @offsets[list] +% (start + u32(skipped)) }
-}
-
-proof fn one_more_at_most(found: u16, bit: Lane16) {
-  claim (found | (u16(1) << bit)).count_ones() <= found.count_ones() + 1 by bits
 }
 
 pub fn Lists.size_in_bytes(self) -> Int {

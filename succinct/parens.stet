@@ -55,10 +55,7 @@ inline fn parens_before(parens: u32, index: Lane16) -> u32 {
 }
 
 proof fn shifting_keeps_low_ones(word: u32, low: Lane32) {
-  claim u32.wrap(u64(word) <<% (32 - low)).count_ones()
-      == (word & ((1 << low) - 1)).count_ones() by {
-    cases low
-  }
+  claim u32.wrap(u64(word) <<% (32 - low)).count_ones() == (word & ((1 << low) - 1)).count_ones()
 }
 
 // Reads the parentheses backward, a byte at a time, and returns a bit for each node that is open.
@@ -70,18 +67,13 @@ inline fn open_nodes(parens: u32, node_count: Lane16) -> u16 {
   var open = u32(0), index = Int(node_count), unmatched = 0
   for i in 0..4 {
     invariant index == (u64(parens) & (0xffff_ffff >> (8 * i))).count_ones()
-    invariant open < 1 << node_count and index <= node_count
 
     byte = u8.wrap(parens >> (24 - 8 * i))
     shape = byte_shapes.of_byte[byte]
-    prove index - byte.count_ones()
-        == (u64(parens) & (0xffff_ffff >> (8 * i + 8))).count_ones() by {
-      cases i
-    }
+    prove index - byte.count_ones() == (u64(parens) & (0xffff_ffff >> (8 * i + 8))).count_ones()
 
     index -= byte.count_ones()
     nodes = shape.still_open[min(unmatched, 8)]
-    prove Int(nodes) >> byte.count_ones() == 0
     proof stays_below(open, nodes, byte.count_ones(), index, node_count)
     open |= u32(nodes) << index
     unmatched = max(unmatched - shape.opens, 0) + shape.closes
