@@ -6,6 +6,15 @@
   `:collapsed` stops that, but then "b a d" no longer matches "bad".
 - **What if a phrase is on both lists?** The permitted one covers the whole occurrence, so it's
   excused.
+- **Should a character that is typed in separate parts be put together?** It isn't, so "バカ" is found
+  in "ﾊﾞｶ" but not in "ﾊ ﾞｶ", nor "é" in an e, a space and an accent, nor "바보" in "ㅂㅏㅂㅗ". The first
+  two fall short of rule 4, if that space counts as a change of spacing.
+- **How many bytes are "a few"?** Huge lists take under about four bytes a state in an alphabet, and
+  six in 20,000 ideographs. I've taken both to meet rule 7. The second could be smaller, at some
+  cost in speed.
+- **Should a review limit its spans?** It returns them all. With 1 to 50 a's blocked and nothing
+  permitted, a million a's have 50 million, which take 800 MB. Rule 6 then depends on the kiosk
+  limiting a message's length.
 
 ## Rules that must always hold
 1. No blocked phrase reaches the wall unreviewed: every occurrence is found, even one that overlaps

@@ -1,8 +1,9 @@
 # wordscreen
 Screens a guestbook's messages against a huge list of blocked phrases and their innocent exceptions,
 in any language. It finds them all in one pass, and returns the spans that staff should review. The
-phrases are held in a succinct Aho-Corasick automaton, of about four bytes a state. It uses no
-files, clock or network. Compiling uses every core, and reviewing uses only the caller's.
+phrases are held in a succinct Aho-Corasick automaton, of about four bytes a state, or six for
+ideographs. It uses no files, clock or network. Compiling uses every core, and reviewing uses only
+the caller's.
 
 Add it to your program with `stet add DIR museum/wordscreen`, where DIR is this folder.
 
@@ -49,9 +50,11 @@ States are numbered in the order of their reversed text, which implies the links
 | The states' order | A sort of the phrases' prefixes, read backward | matcher/prefixes.stet |
 | Where an edge leads | A bit count, in a block of 16 states that has the count before it | matcher/edges.stet |
 | A state's fallback | The enclosing pair of parentheses, with a sample for those in earlier blocks | succinct/parens.stet |
-| The phrases that end at a state | One bit, and a shared chain of lengths | matcher/reports.stet |
+| The phrases that end at a state | One bit, and a shared chain of lengths | matcher/reports.stet, matcher/chains.stet |
 
-A large automaton mostly waits for memory, so a message is walked in several lanes that take turns.
+A large automaton mostly waits for memory, so a message is walked in several lanes that take turns
+(matcher/lanes.stet). Its chains are then read from the end, and each only as far as the first phrase
+that's excused (matcher/excuses.stet).
 
 These were measured with bench/main.stet on four cores of a shared 2.1 GHz Xeon, whose times vary by
 a quarter. The phrases and messages came from software translations in many languages.
@@ -63,21 +66,49 @@ a quarter. The phrases and messages came from software translations in many lang
 
 - On one core, compiling the larger list takes 1 s. That run peaked at 130 MB, of which 55 MB was
   the benchmark's own copy of the lists and messages.
-- The huge lists that were tried took from 3.7 to 4.4 bytes a state. A small one takes more for
-  each, since it may spend a megabyte on speed, and the tables for its alphabet take tens of kilobytes.
+- A state's size grows with the alphabet. Huge lists of random phrases take 2.6 bytes a state in two
+  letters, 3.9 in 26, 4.1 in 80 and 6.0 in 20,000 ideographs. The most that was seen is 14.6, in
+  600,000 unassigned characters. A small list takes more for each, since it may spend a megabyte on
+  speed, and the tables for its alphabet take tens of kilobytes.
+- A review takes about 30 bytes for each byte of the message, or several times that for a character
+  such as ﷺ, which folds to 18. An excused occurrence takes nothing more. Any other takes a span of
+  16 bytes and room to sort it, and many phrases may end at one place, so limit a message's length.
 - If a phrase has over 1,000 characters, or most have over 200, the states are numbered on one core
   (matcher/trie.stet). A million phrases then take about 1.6 s and 265 MB.
 - Random strings are reviewed two or three times as slowly as words, since their edges are kept in
   a form that stays small.
 
 ## What's proved, and what's tested
-**Proved:** of the occurrences that the automaton reports, a blocked one is dropped exactly when a
-single permitted one covers all of it. So one with any character outside every permitted occurrence
-is always kept. The proof needs the occurrences in order, which is checked on every call.
+**Proved, for any screen and any message** (the claims on `Screen.review`, and on `unexcused`):
+- A review always ends, and every index and sum in it is safe. Its only panic is a check that no
+  phrase starts before the message. Running out of memory isn't covered.
+- A span is never empty, lies inside the message, and never cuts a character's bytes in two. Spans
+  are in order, with no repeats.
+- Of the occurrences that the automaton reports, a blocked one is dropped exactly when a single
+  permitted one covers all of it. So one with any character outside every permitted occurrence is
+  always kept.
 
-**Only tested:** everything else, which includes finding the occurrences, folding the text, pointing
-spans back at it, the size, and that no message causes a panic or a stall. Each succinct structure is
-compared with a plain version, the sort of prefixes with a trie, folding's shortcuts with its plain
-rule, and the whole package with a model of the spec. Every character is folded in each of its
-cases. test/large.stet runs a million phrases, and hostile messages of a million characters. An
-index or a sum that isn't proved safe is checked at run time.
+**Proved, if compiling made the right tables:** the spans are exactly those of the blocked phrases in
+the folded message that no single permitted phrase covers. None is missed and nothing else is
+flagged, wherever the lanes start and stop, and that one panic can't happen. *Right* means that each
+state has its place in the order, reads as leading to the right state for each character, and reads
+as having the phrases that its text ends with (`is_right_for`, in matcher/meaning.stet).
+
+The proofs take the claims of Stet's standard and Unicode libraries as given.
+
+**Checked at run time, in `compile`:** each table stays in its bounds. For instance, every edge leads
+to a state, and every fallback to an earlier one. The proof that a review is safe rests on that.
+Many of compiling's own indexes and sums are only checked as it runs too, and it isn't proved to end.
+
+**Only tested:**
+
+| What | How |
+|-|-|
+| The tables are right | `is_right_for`'s conditions are run on generated small lists. Each succinct structure is compared with a plain version, and the sort of prefixes with a trie. Lists of up to 21 million states are compared with a plain search (test/sizes.stet, test/large.stet). |
+| Folding ignores case, spacing and invisible characters, and nothing else that it shouldn't | Every character is folded in each of its cases, and every kind of spacing and invisible character is typed inside a phrase. Folding's shortcuts are compared with its plain rule. |
+| A span is over the characters that made the phrase, with their marks | The whole package is compared with a model of the spec, with both kinds of spacing, on short lists and on those that are sorted (tests/model.tests). |
+| A review doesn't stall | Hostile messages of one to four million characters each have a time limit (test/large.stet). |
+| A review's memory | Its allocations are counted, and test/memory.stet limits its peak. |
+| A state's size | Seven huge lists each have a limit. Stet counts their bytes, and `size_in_bytes` has to agree to within 2.5% (test/sizes.stet). |
+
+Lists near the limit of 2^31 characters have never been run.
