@@ -101,9 +101,16 @@ test "no invisible character hides a phrase" {
   }
 }
 
+test "spacing between a letter and its mark doesn't hide a phrase" {
+  expect flagged(["ﾊﾞｶ"], [], "ﾊ ﾞ ｶ") == ["ﾊ ﾞ ｶ"]
+  expect flagged(["バカ"], [], "ﾊ ﾞｶ") == ["ﾊ ﾞｶ"]
+  expect flagged(["é"], [], "e \u{301} !") == ["e \u{301}"]
+  expect flagged(["바"], [], "\u{1107}\n\u{1161}") == ["\u{1107}\n\u{1161}"]
+}
+
 // NOTES.md asks whether these should be found.
-test "a character that is typed in separate parts isn't put together" {
-  expect flagged(["é", "バカ", "바보"], [], "e \u{301}, ﾊ ﾞｶ, ㅂㅏㅂㅗ").is_empty()
+test "a character that is spelled with stand-alone letters or marks isn't put together" {
+  expect flagged(["é", "バカ", "바보"], [], "e´, ハ゛カ, ㅂㅏㅂㅗ").is_empty()
 }
 
 test "a blank phrase is refused, with its place" {
