@@ -1,3 +1,4 @@
+import random
 import sim
 import unicode
 
@@ -108,9 +109,62 @@ test "spacing between a letter and its mark doesn't hide a phrase" {
   expect flagged(["바"], [], "\u{1107}\n\u{1161}") == ["\u{1107}\n\u{1161}"]
 }
 
+test "every character that has parts is found when they're spaced out" {
+  chars = List.filled_by(0x3_0000, code => u32(code)).filter_map(code => Char.of(code))
+  wholes = chars.map(c => "{c}").filter(text => unicode.nfd(text).char_count() > 1)
+  screen = compile(wholes.map(text => text[..]), [])
+  for whole in wholes {
+    message = unicode.nfd(whole).char_list().map(part => "{part}").join(" ")
+    expect screen.review(message).has(Span { start: 0, end: message.size })
+  }
+}
+
 // NOTES.md asks whether these should be found.
 test "a character that is spelled with stand-alone letters or marks isn't put together" {
   expect flagged(["é", "バカ", "바보"], [], "e´, ハ゛カ, ㅂㅏㅂㅗ").is_empty()
+}
+
+// These letters and marks compose, change places or fold to something else when they meet.
+const parts = "aI<ßﾊハカ바\u{1107}\u{1161}\u{11af}\u{b95}\u{bc6}\u{bbe}\u{628}\u{64e}\u{651}"
+  + "\u{301}\u{307}\u{323}\u{338}\u{345}\u{ff9e}\u{3099}\u{a8}\u{11099}\u{110ba}💩"
+
+const gaps = " \n\u{3000}\u{2800}\u{200b}\u{fe0f}\u{1160}\u{e0061}"
+
+fn random_text(edit rng: random.Rng, size: Size, choices: Str) -> Text {
+  chars = choices.char_list()
+  List.filled_by(size, _ => "{chars[rng.below(chars.size)]}").join("")
+}
+
+fn with_gaps(edit rng: random.Rng, text: Str) -> Text {
+  var spaced = random_text(edit rng, rng.below(3), gaps)
+  for c in text.chars {
+    spaced.add("{c}" + random_text(edit rng, rng.below(4), gaps))
+  }
+
+  spaced
+}
+
+fn without_gaps(text: Str) -> Text {
+  text.char_list().filter(c => not gaps.char_list().has(c)).map(c => "{c}").join("")
+}
+
+test "spacing and invisible characters change nothing that's flagged, wherever they are" (
+  seed: u32,
+) {
+  var rng = random.new(seed)
+  words = List.filled_by(6, _ => random_text(edit rng, rng.between(1, 3), parts))
+  (message, permitted) = (words.join(""), words[2] + words[3])
+  blocked = words + [message]
+  expected = flagged(blocked.map(text => text[..]), [permitted], message)
+  expect expected.has(message)
+
+  spaced = blocked.map(text => with_gaps(edit rng, text))
+  found = flagged(
+    spaced.map(text => text[..]),
+    [with_gaps(edit rng, permitted)],
+    with_gaps(edit rng, message),
+  )
+  expect found.map(text => without_gaps(text)) == expected
 }
 
 test "a blank phrase is refused, with its place" {
