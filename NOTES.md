@@ -6,9 +6,9 @@
   `:collapsed` stops that, but then "b a d" no longer matches "bad".
 - **What if a phrase is on both lists?** The permitted one covers the whole occurrence, so it's
   excused.
-- **Should a character that is typed in separate parts be put together?** It isn't, so "バカ" is found
-  in "ﾊﾞｶ" but not in "ﾊ ﾞｶ", nor "é" in an e, a space and an accent, nor "바보" in "ㅂㅏㅂㅗ". The first
-  two fall short of rule 4, if that space counts as a change of spacing.
+- **Should a character that is spelled with stand-alone letters or marks be put together?** It
+  isn't, so "バカ" isn't found in "ハ゛カ", nor "바보" in "ㅂㅏㅂㅗ". Joining them would hide other
+  phrases, such as "he" in "he´s" and "ㅗ" in "ㅋㅋㅗ".
 - **How many bytes are "a few"?** Huge lists take under about four bytes a state in an alphabet, and
   six in 20,000 ideographs. I've taken both to meet rule 7. The second could be smaller, at some
   cost in speed.
@@ -33,6 +33,8 @@
   only in those letters can't be told apart, in either list.
 - A span takes the whole of each character that it touches, with any marks and invisible characters
   that follow it. "as" is found in "Maß" as "aß".
+- Where spacing is ignored, a mark belongs to the character before it even across spacing, just as
+  if there were none. So "ﾊ ﾞ ｶ" has "バカ", and "アホ ﾟ" has "アポ" and not "アホ".
 - Covering is judged on the folded text, so permitting "as" doesn't excuse the "ss" of "aß".
 - Occurrences that come from the same bytes make one span.
 - Control characters are invisible, apart from those that are whitespace. The blank braille pattern

@@ -1,7 +1,8 @@
 // Reduces text to the characters that are compared, and remembers where each came from.
 //
 // Text is folded a *piece* at a time. A piece is a character with the marks and invisible
-// characters that follow it, so that it folds the same way in a phrase as in any message.
+// characters that follow it, so that it folds the same way in a phrase as in any message. Spacing
+// that is ignored doesn't keep a mark from its character, so a piece may have some inside it.
 
 import ./pieces { Shortcut }
 import ./span { Span }
@@ -73,13 +74,14 @@ pub inline fn fold_onto(
   skipped = if spacing is :ignored { u32(' ') } else { u32.max_value() }
   bytes = text.bytes
   var at: Size = 0, size = first
-  spec var previous: Size = 0
   while at < bytes.size {
     invariant text.is_boundary(at) and first <= size and out.has_room(size, wants_origins)
     invariant if wants_origins { are_origins(text, out.origins, first, size, at) }
     invariant at == 0 or not attaches_at(text, at)
     decreases bytes.size - at
 
+    // The last character that was kept, or else the first of this run.
+    var last = at
     spec run_start = at
     out.make_room(size + bytes.size - at, wants_origins)
     edit chars = out.chars[..]
@@ -87,23 +89,26 @@ pub inline fn fold_onto(
     while at < bytes.size {
       invariant text.is_boundary(at) and first <= size and size + bytes.size - at <= chars.size
       invariant if wants_origins { are_origins(text, origins, first, size, at) }
+      invariant run_start <= last <= at and text.is_boundary(last)
+      invariant if wants_origins { are_origins(text, origins, first, size, last + 1) }
       invariant at == run_start
-        or (run_start < at and can_take_back(text, previous, at, size - first, skipped))
+        or (last < at and (size > first or read_char(text, last).0.folded() == skipped))
       decreases bytes.size - at
 
       (shortcut, end) = read_char(text, at)
       if not shortcut.is_plain() { break }
       chars[size] = shortcut.folded()
       if wants_origins { origins[size] = Span { start: at, end } }
-      size += Int(shortcut.folded() != skipped)
-      spec previous = at
+      is_kept = shortcut.folded() != skipped
+      size += Int(is_kept)
+      last = if is_kept { at } else { last }
       at = end
     }
 
     if at < bytes.size {
       if at > 0 and read_char(text, at).0.attaches() {
-        // The piece began with the plain character before this one, which is taken back.
-        at = char_before(text, at)
+        // The piece began with a plain character, which is taken back.
+        at = last
         size -= Int(read_char(text, at).0.folded() != skipped)
       }
 
@@ -124,21 +129,8 @@ inline fn Folded.make_room(edit self, size: Size, wants_origins: Bool) {
   if wants_origins { @origins.grow_to(size, Span { start: 0, end: 0 }) }
 }
 
-// Returns where the character before `at` starts.
-inline fn char_before(text: Str, at: Size) -> Size {
-  proved require at > 0 and text.is_boundary(at)
-  claim never panics
-  claim terminates
-  claim is_one_char(text, result, at)
-
-  var start = at - 1
-  while not text.is_boundary(start) { start -= 1 }
-
-  start
-}
-
-// Folds the piece at `start` onto the characters from `first` on. Returns where it ends in the
-// text, and where they now end.
+// Folds the piece at `start` onto the characters from `first` on, and passes over any ignored
+// spacing after it. Returns where the text goes on, and where the characters now end.
 fn fold_unusual(
   edit out: Folded,
   text: Str,
@@ -155,18 +147,30 @@ fn fold_unusual(
   claim first <= result.1 and out.has_room(result.1, wants_origins)
   claim if wants_origins {
     (every i in 0..first { out.origins[i] == (old out).origins[i] })
-      and every i in first..result.1 { out.origins[i] == Span { start, end: result.0 } }
+      and every i in first..result.1 {
+        out.origins[i].start == start
+          and is_whole(text, out.origins[i])
+          and out.origins[i].end <= result.0
+      }
   }
 
   var (last, end) = read_char(text, start), is_slow = last.is_slow()
-  while end < text.size {
-    invariant start < end and text.is_boundary(end)
-    decreases text.size - end
+  var at = end
+  while at < text.size {
+    invariant start < end <= at and text.is_boundary(end) and text.is_boundary(at)
+    decreases text.size - at
 
-    (next, next_end) = read_char(text, end)
-    if not next.attaches() { break }
-    is_slow = is_slow | next.is_slow() | last.interacts_with(next)
-    (last, end) = (next, next_end)
+    (next, next_end) = read_char(text, at)
+    if not next.attaches() and next.folded() != skipped { break }
+
+    // After spacing, only a mark makes the piece longer, so that no span ends in a blank.
+    is_apart = at > end
+    if next.attaches() and not (is_apart and next.is_invisible()) {
+      is_slow = is_slow | is_apart | next.is_slow() | last.interacts_with(next)
+      (last, end) = (next, next_end)
+    }
+
+    at = next_end
   }
 
   var size = first
@@ -194,7 +198,7 @@ fn fold_unusual(
   }
 
   if wants_origins { out.origins[first..size].fill(Span { start, end }) }
-  (end, size)
+  (at, size)
 }
 
 // Leaves one space between words, and none at either end. So no match starts or ends with one.
@@ -253,9 +257,4 @@ spec fn is_one_char(text: Str, start: Int, end: Int) -> Bool {
     and text.is_boundary(start)
     and text.is_boundary(end)
     and every at in start + 1..end { not text.is_boundary(at) }
-}
-
-// The character from `start` to `at` was skipped, or else is among those that were kept.
-spec fn can_take_back(text: Str, start: Size, at: Size, kept: Int, skipped: u32) -> Bool {
-  is_one_char(text, start, at) and (kept > 0 or read_char(text, start).0.folded() == skipped)
 }

@@ -26,12 +26,23 @@ test unspaced {
   "a\u{302}\u{323} a\u{323}\u{302}"  => "\u{1ead}\u{1ead}"
   "\u{1107}\u{1161}\u{11af}"         => "\u{bc1c}"
   "ﾊﾞｶ"                              => "バカ"
+  "ﾊ ﾞ ｶ e \u{200b}\n\u{301}"        => "バカ\u{e9}"
   "b.a-d 1"                          => "b.a-d1"
 }
 
 test "collapsed spacing is one space between words, and none at the ends" {
   expect fold_phrase(" \tA\r\n\u{200b} b\u{a0}c\u{200b}d  ", :collapsed) == "a b cd"
   expect fold_phrase(" \u{3000}", :collapsed) == ""
+}
+
+test "collapsed spacing keeps a mark from the letter before it" {
+  expect fold_phrase("e \u{301} ﾊ ﾞ", :collapsed) == "e \u{301} ハ \u{3099}"
+}
+
+test "a piece has the spacing before its mark, and none after it" {
+  folded = fold_message("q \u{301} \u{200b}a \u{fe0f} b", :ignored)
+  origins = folded.origins.map(origin => (origin.start, origin.end))
+  expect origins == [(0, 4), (0, 4), (8, 9), (14, 15)]
 }
 
 test "each character remembers the bytes of its piece" {
@@ -50,6 +61,14 @@ fn chars_of_block(block: Int) -> List<Char> {
 fn plain_fold(text: Str, spacing: Spacing) -> List<(Char, Span)> {
   var origins = List<Span>()
   for (at, c) in unicode.char_indices(text) {
+    if spacing is :ignored and pieces.attaches(c) and not pieces.is_invisible(c) {
+      // A mark reaches back over spacing.
+      while origins.size > 1
+          and pieces.is_spacing(text[origins[origins.size - 1].start..].char_list()[0]) {
+        _ = origins.pop()
+      }
+    }
+
     if edit origins.last() is some(last) and pieces.attaches(c) {
       last.end = at + c.utf8_size()
     } else {
@@ -92,10 +111,11 @@ test "the quick way agrees where marks follow their own script, or one another" 
   var text = ""
   for _ in 0..60 {
     code = if rng.chance(0.15) { rng.below(0x180) } else { first + rng.below(0x80) }
+    if rng.chance(0.1) { text.add(" ") }
     text.push_char(Char.of(u32(code)) else panic("none of these is a surrogate"))
   }
 
-  expect_plain_fold(text, :ignored)
+  expect_plain_fold(text, each(Spacing.all))
 }
 
 test "the quick way agrees on any text" (text: Text, spacing: Spacing) {

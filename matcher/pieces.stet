@@ -4,14 +4,15 @@
 import unicode
 
 // This is Unicode's NFKC_Casefold, except that Turkish ı and İ are both i. Otherwise, typing a
-// Turkish phrase in capitals would hide it.
+// Turkish phrase in capitals would hide it. Spacing between a character and its marks is dropped.
 pub fn fold_piece(piece: Str) -> Text {
   claim never panics
   claim terminates
 
   var visible = ""
   for c in piece.chars {
-    if not is_invisible(c) { visible.push_char(c) }
+    is_inner_spacing = is_spacing(c) and not visible.is_empty()
+    if not is_invisible(c) and not is_inner_spacing { visible.push_char(c) }
   }
 
   caseless = unicode.fold_full(unicode.nfkd(visible))
@@ -21,7 +22,7 @@ pub fn fold_piece(piece: Str) -> Text {
 // The blank braille pattern isn't whitespace to Unicode, but it looks like it on a wall.
 pub fn is_spacing(c: Char) -> Bool { c.is_space() or c == '\u{2800}' }
 
-fn is_invisible(c: Char) -> Bool {
+pub fn is_invisible(c: Char) -> Bool {
   unicode.is_default_ignorable(c) or (unicode.category(c) is :control and not c.is_space())
 }
 
@@ -49,11 +50,12 @@ pub type Shortcut { bits: u32 }
 // The character has no shortcut, and its piece needs `fold_piece`.
 const slow_flag: u32 = 1 << 21
 const attaches_flag: u32 = 1 << 22
+const invisible_flag: u32 = 1 << 23
 
 // Normalizing changes two neighbors only by reordering or composing them. Each takes a mark that
 // has the flag, after a character that has it `before_shift` bits higher.
-const reorders_flag: u32 = 1 << 23
-const composes_flag: u32 = 1 << 24
+const reorders_flag: u32 = 1 << 24
+const composes_flag: u32 = 1 << 25
 const before_shift = 2
 const before_anything = (reorders_flag | composes_flag) << before_shift
 
@@ -72,6 +74,7 @@ pub inline fn Shortcut.folded(self) -> u32 { @bits & (slow_flag - 1) }
 pub inline fn Shortcut.is_plain(self) -> Bool { @bits & (slow_flag | attaches_flag) == 0 }
 pub inline fn Shortcut.is_slow(self) -> Bool { @bits & slow_flag != 0 }
 pub inline fn Shortcut.attaches(self) -> Bool { @bits & attaches_flag != 0 }
+pub inline fn Shortcut.is_invisible(self) -> Bool { @bits & invisible_flag != 0 }
 
 // Whether folding this character and the mark after it may differ from folding each by itself.
 pub inline fn Shortcut.interacts_with(self, mark: Shortcut) -> Bool {
@@ -80,7 +83,12 @@ pub inline fn Shortcut.interacts_with(self, mark: Shortcut) -> Bool {
 
 fn beyond_table(code: u32) -> u32 {
   if code is 0x1_f300..=0x1_faff { return code | before_anything }  // Emoji fold to themselves.
-  if attaches(char_of(code)) { slow_flag | attaches_flag } else { slow_flag }
+  slow_shortcut(char_of(code))
+}
+
+fn slow_shortcut(c: Char) -> u32 {
+  if is_invisible(c) { return slow_flag | attaches_flag | invisible_flag }
+  if combines(c) { slow_flag | attaches_flag } else { slow_flag }
 }
 
 fn find_shortcuts() -> List<u32> {
@@ -96,13 +104,13 @@ fn find_shortcuts() -> List<u32> {
   }
 
   for code in codes_with("Mark") { table[code] |= attaches_flag }
-  for code in 0x1160..0x1200 { table[code] = slow_flag | attaches_flag }
+  for code in 0x1160..0x1200 { table[code] = slow_shortcut(char_of(code)) }
   table
 }
 
 // A character that folding changes has a shortcut if it begins a piece and becomes one character.
 fn changed_shortcut(c: Char) -> u32 {
-  if attaches(c) { return slow_flag | attaches_flag }
+  if attaches(c) { return slow_shortcut(c) }
   [folded] = fold_piece("{c}").char_list() else return slow_flag
   u32(Int(if is_spacing(folded) { ' ' } else { folded })) | before_anything
 }

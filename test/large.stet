@@ -70,7 +70,7 @@ fn check_hostile_messages() {
   check(review_in_time(nested, run.repeat(4)).is_empty(), "5,000 phrases are excused at each place")
 
   short = wordscreen.compile(["rat"], [])
-  for filler in [" ", "\u{200b}", "\u{301}\u{323}", "\u{fdfa}"] {
+  for filler in [" ", "\u{200b}", "\u{301}\u{323}", "\u{fdfa}", " \u{200b}", " \u{301} \u{323}"] {
     check(
       review_in_time(short, "x" + filler.repeat(size) + "rat").size == 1,
       "a phrase is found after {size} fillers",
