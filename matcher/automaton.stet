@@ -152,6 +152,7 @@ inline fn Automaton.find_near_chains(self, edit near: [u32]) {
 
     decreases left
 
+    // Each pass takes one place out of `left`, and leaves the others in.
     proof clears_lowest_bit(left)
     edit place = near[left.trailing_zeros()]
     place = @reports.locate(place - 1)

@@ -88,7 +88,6 @@ pub inline fn fold_onto(
     edit origins = out.origins[..]
     while at < bytes.size {
       invariant text.is_boundary(at) and first <= size and size + bytes.size - at <= chars.size
-      invariant if wants_origins { are_origins(text, origins, first, size, at) }
       invariant run_start <= last <= at and text.is_boundary(last)
       invariant if wants_origins { are_origins(text, origins, first, size, last + 1) }
       invariant at == run_start

@@ -54,6 +54,8 @@ simd fn Automaton.walk(self, symbols: [u32], edit reached: [u32], origins: [Span
 
   while live > 0 {
     invariant @is_walk(symbols, reached) and @are_lanes(symbols, lanes, live)
+
+    // With no lanes left, this says that the walk is finished.
     invariant @is_in_hand(symbols, reached, lanes, live)
 
     // In each round, a lane stops or else the first one gets further.
