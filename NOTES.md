@@ -1,6 +1,14 @@
 # Notes
 
 ## Open questions about the spec
+- **Should Greek accents be ignored?** Greek drops them in capitals, so "βλάκας" isn't found in
+  "ΒΛΑΚΑΣ" unless that is listed too, which falls short of rule 4. If they were ignored, permitting
+  "μαλακά" (soft) would excuse the insult "μαλάκα", and no list could tell the two apart.
+- **Should decoration be ignored?** It isn't, so Arabic's stretched "كـلـب" and vowelled "كَلْب" both
+  hide "كلب", and strike-through, 🅑🅐🅓 and ʙᴀᴅ hide "bad". Ignoring it would need tables of our own,
+  since Unicode's folding keeps all of these.
+- **Should a control that reverses text be flagged?** U+202E is ignored as invisible, so "tar" after
+  it is clean, though a wall that obeys it shows "rat". For now the kiosk has to remove it.
 - **Should a permitted phrase excuse text that is spaced differently?** By default spacing is
   ignored in both lists alike, so permitting "therapist" also excuses "the rapist". Compiling with
   `:collapsed` stops that, but then "b a d" no longer matches "bad".
@@ -9,9 +17,9 @@
 - **Should a character that is spelled with stand-alone letters or marks be put together?** It
   isn't, so "バカ" isn't found in "ハ゛カ", nor "바보" in "ㅂㅏㅂㅗ". Joining them would hide other
   phrases, such as "he" in "he´s" and "ㅗ" in "ㅋㅋㅗ".
-- **How many bytes are "a few"?** Huge lists take under about four bytes a state in an alphabet, and
-  six in 20,000 ideographs. I've taken both to meet rule 7. The second could be smaller, at some
-  cost in speed.
+- **How many bytes are "a few"?** Huge lists of words take about four bytes a state in an alphabet,
+  and six in 20,000 ideographs. I've taken both to meet rule 7. The second could be smaller, at some
+  cost in speed. Contrived lists take up to 15.
 - **Should a review limit its spans?** It returns them all. With 1 to 50 a's blocked and nothing
   permitted, a million a's have 50 million, which take 800 MB. Rule 6 then depends on the kiosk
   limiting a message's length.
@@ -33,10 +41,15 @@
   only in those letters can't be told apart, in either list.
 - A span takes the whole of each character that it touches, with any marks and invisible characters
   that follow it. "as" is found in "Maß" as "aß".
+- An emoji's parts count as separate characters. So "👎" is found in "👎🏽", with a span that leaves out
+  the skin tone, and one flag can be found across two others.
+- An accent that Unicode can't compose with its letter counts as a character after it. So "rat" is
+  found in "rat́", though not in "raṭ".
+- Spacing at a phrase's ends is dropped, even with `:collapsed`. So " rat " is found in "pirate".
 - Where spacing is ignored, a mark belongs to the character before it even across spacing, just as
   if there were none. So "ﾊ ﾞ ｶ" has "バカ", and "アホ ﾟ" has "アポ" and not "アホ".
 - Covering is judged on the folded text, so permitting "as" doesn't excuse the "ss" of "aß".
 - Occurrences that come from the same bytes make one span.
 - Control characters are invisible, apart from those that are whitespace. The blank braille pattern
-  is spacing.
+  is spacing. Hangul's fillers are invisible, so with `:collapsed` one doesn't separate words.
 - A Korean syllable or a voiced kana is one character, so "바" isn't found in "발".

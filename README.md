@@ -35,12 +35,14 @@ demo/main.stet is a longer example. To build and run it: `stet build demo/main.s
 ## What matches
 - A phrase matches anywhere, even inside a word. It's excused only if a single permitted phrase
   covers that whole occurrence.
-- Case is ignored, so ß matches SS. So are invisible characters, and styled forms such as ＢＡＤ or 𝐛𝐚𝐝.
+- Case is ignored, so ß matches SS. So are invisible characters, and the styled forms that Unicode
+  counts as the same letters, such as ＢＡＤ or 𝐛𝐚𝐝. Others, such as 🅑🅐🅓 or ʙᴀᴅ, are look-alikes.
 - Spacing is ignored in both lists. So "rat" is found in "r a t" and in "for a time", and permitting
   "pirate" also excuses "pi rate". With `:collapsed`, any run of spacing counts as one space
   instead, and none of those three happens.
 - Accents, punctuation and look-alikes count: "rat" doesn't match "rát", "r.a.t" or "r4t". List the
   spellings that you want found. It makes no difference whether an accent was typed separately.
+- Greek drops its accents in capitals, so list both "βλάκας" and "ΒΛΑΚΑΣ".
 
 ## How it works
 States are numbered in the order of their reversed text, which implies the links between them.
@@ -67,9 +69,10 @@ a quarter. The phrases and messages came from software translations in many lang
 - On one core, compiling the larger list takes 1 s. That run peaked at 130 MB, of which 55 MB was
   the benchmark's own copy of the lists and messages.
 - A state's size grows with the alphabet. Huge lists of random phrases take 2.6 bytes a state in two
-  letters, 3.9 in 26, 4.1 in 80 and 6.0 in 20,000 ideographs. The most that was seen is 14.6, in
-  600,000 unassigned characters. A small list takes more for each, since it may spend a megabyte on
-  speed, and the tables for its alphabet take tens of kilobytes.
+  letters, 3.9 in 26, 4.1 in 80 and 6.0 in 20,000 ideographs. Contrived lists take more: 14.6 in
+  600,000 unassigned characters, and 14.0 when each list has a random half of all the strings of up
+  to 18 a's and b's. A small list takes more for each too, since it may spend a megabyte on speed,
+  and the tables for its alphabet take tens of kilobytes.
 - A review takes about 30 bytes for each byte of the message, or several times that for a character
   such as ﷺ, which folds to 18. An excused occurrence takes nothing more. Any other takes a span of
   16 bytes and room to sort it, and many phrases may end at one place, so limit a message's length.
@@ -94,6 +97,9 @@ flagged, wherever the lanes start and stop, and that one panic can't happen. *Ri
 state has its place in the order, reads as leading to the right state for each character, and reads
 as having the phrases that its text ends with (`is_right_for`, in matcher/meaning.stet).
 
+No proof says what the folded message holds, or which of the visitor's characters each part of it came
+from. Folding that dropped a letter would still meet every claim, so only tests rule that out.
+
 The proofs take the claims of Stet's standard and Unicode libraries as given.
 
 **Checked at run time, in `compile`:** each table stays in its bounds. For instance, every edge leads
@@ -105,10 +111,11 @@ Many of compiling's own indexes and sums are only checked as it runs too, and it
 | What | How |
 |-|-|
 | The tables are right | `is_right_for`'s conditions are run on generated small lists. Each succinct structure is compared with a plain version, and the sort of prefixes with a trie. Lists of up to 21 million states are compared with a plain search (test/sizes.stet, test/large.stet). |
-| Folding ignores case, spacing and invisible characters, and nothing else that it shouldn't | Every character is folded in each of its cases, and every kind of spacing and invisible character is typed inside a phrase. Folding's shortcuts are compared with its plain rule. |
+| Folding ignores case, spacing and invisible characters, and nothing else that it shouldn't | Every character is folded in each of its cases, and every kind of spacing and invisible character is typed inside a phrase. Spacing drawn between any two code points, of a message or a phrase, has to change nothing that's flagged. Folding's shortcuts are compared with its plain rule. |
 | A span is over the characters that made the phrase, with their marks | The whole package is compared with a model of the spec, with both kinds of spacing, on short lists and on those that are sorted (tests/model.tests). |
 | A review doesn't stall | Hostile messages of one to four million characters each have a time limit (test/large.stet). |
 | A review's memory | Its allocations are counted, and test/memory.stet limits its peak. |
 | A state's size | Seven huge lists each have a limit. Stet counts their bytes, and `size_in_bytes` has to agree to within 2.5% (test/sizes.stet). |
 
-Lists near the limit of 2^31 characters have never been run.
+No test has a list near the limit of 2^31 characters. One at the limit was run by hand: its 2 billion
+states took five minutes and 13 GB to compile, and gave the right spans for 2,000 messages.

@@ -54,6 +54,18 @@ test "accents and whole syllables count" {
   expect flagged(["ma", "바"], [], "má ma\u{301} 발").is_empty()
 }
 
+// NOTES.md asks whether these should be found.
+test "Greek capitals, decoration and reversed text count as other spellings" {
+  expect flagged(["βλάκας", "كلب", "bad"], [], "ΒΛΑΚΑΣ كـلـب كَلْب 🅑🅐🅓 ʙᴀᴅ b\u{336}ad \u{202e}dab")
+    .is_empty()
+  expect flagged(["βλάκας", "ΒΛΑΚΑΣ"], [], "Βλάκας, ΒΛΑΚΑΣ") == ["Βλάκας", "ΒΛΑΚΑΣ"]
+}
+
+test "a skin tone, an accent that doesn't compose and a phrase's outer spacing hide nothing" {
+  expect flagged(["👎", "rat"], [], "👎🏽 rat\u{301}") == ["👎", "rat\u{301}"]
+  expect compile([" rat "], [], :collapsed).review("pirate") == [Span { start: 2, end: 5 }]
+}
+
 test "a span takes the whole of a character that it matches part of" {
   expect flagged(["as"], [], "Maß") == ["aß"]
   expect flagged(["s"], [], "Maß") == ["ß"]
