@@ -10,6 +10,7 @@ pub module
 import ./matcher/automaton { Automaton, Meaning }
 import ./matcher/excuses
 import ./matcher/folding { Folded }
+import ./matcher/letters { bare }
 import ./matcher/phrases { Phrases }
 import ./matcher/span
 
@@ -71,7 +72,7 @@ pub fn Screen.review(self, message: Str) -> List<Span> {
   }
 
   folded = folding.fold_message(message, @spacing)
-  endings = @automaton.endings(folded)
+  endings = @automaton.endings(folded.chars)
   occurrences = excuses.unexcused(@automaton.chains(), endings)
   prove every lists: Meaning {
     if @automaton.is_right_for(lists) {
@@ -130,8 +131,11 @@ spec fn are_spans_for(lists: Meaning, folded: Folded, spans: [Span]) -> Bool {
 
 // These characters are a blocked phrase, and no single permitted phrase covers them all.
 spec fn needs_review(lists: Meaning, text: [u32], span: Span) -> Bool {
-  lists.has_at(:blocked, text, span) and not any excuse: Span {
-    lists.has_at(:permitted, text, excuse) and excuse.start <= span.start and span.end <= excuse.end
+  chars = text.map(letter => bare(letter))
+  lists.has_at(:blocked, chars, span) and not any excuse: Span {
+    lists.has_at(:permitted, chars, excuse)
+      and excuse.start <= span.start
+      and span.end <= excuse.end
   }
 }
 

@@ -16,7 +16,7 @@ import ./alphabet { Alphabet }
 import ./chains { Chains, empty_chain }
 import ./edges { Edges }
 import ./excuses
-import ./folding { Folded }
+import ./letters { bare, is_spaced }
 import ./outline { Outline, Token }
 import ./phrases { Kind, Phrases }
 import ./prefixes
@@ -66,29 +66,30 @@ fn tables_of(take outline: Outline, symbol_end: Size) -> (edges.Unjoined, Tree, 
   (unjoined, marked, take endings.0)
 }
 
-// Returns the chain of the phrases that end with each of the text's characters.
-pub fn Automaton.endings(self, text: Folded) -> List<u32> {
-  proved require text.origins.size == text.chars.size
+// Returns the chain of the phrases that end with each of the text's letters.
+pub fn Automaton.endings(self, text: [u32]) -> List<u32> {
+  spec chars = text.map(letter => bare(letter))
+
   claim never panics
   claim terminates
-  claim result.size == text.chars.size
+  claim result.size == text.size
   claim every chain in result { chain < @chains().links.size }
   claim every meaning: Meaning {
-    if @is_right_for(meaning) { meaning.are_endings(@chains(), text.chars, result) }
+    if @is_right_for(meaning) { meaning.are_endings(@chains(), chars, result) }
   }
 
-  size = text.chars.size
+  size = text.size
   var symbols = List.filled(size + 1, u32(0)), reached = List.filled(size + 1, u32(0))
-  for at, char in text.chars { symbols[at] = @alphabet.symbol_of(char) }
+  for at, letter in text { symbols[at] = @alphabet.symbol_of(bare(letter)) }
   reached[size] = u32.max_value()
-  @walk(symbols, edit reached, text.origins)
+  @walk(symbols, edit reached, text)
   spec walked = reached
   reached.truncate(size)
   @find_chains(edit reached)
   prove every meaning: Meaning {
-    if @is_right_for(meaning) { meaning.are_endings(@chains(), text.chars, reached) }
+    if @is_right_for(meaning) { meaning.are_endings(@chains(), chars, reached) }
   } by {
-    finds_phrases(self, meaning, text.chars, symbols, walked, reached)
+    finds_phrases(self, meaning, chars, symbols, walked, reached)
   }
 
   reached

@@ -1,4 +1,5 @@
 import random
+import ./folding
 
 // Tries every stretch of the text that is no longer than a phrase.
 fn plain_find(phrases: [Text], text: [Char]) -> List<Span> {
@@ -17,7 +18,7 @@ fn plain_find(phrases: [Text], text: [Char]) -> List<Span> {
 // Each list is in the order of their ends, and then their starts.
 data Matches { blocked: List<Span> = [], permitted: List<Span> = [] }
 
-fn Automaton.find_all(self, text: Folded) -> Matches {
+fn Automaton.find_all(self, text: [u32]) -> Matches {
   var matches = Matches {}
   for last, first_link in @endings(text) {
     var chain = first_link
@@ -39,7 +40,7 @@ fn automaton_of(blocked: [Text], permitted: [Text]) -> Automaton {
   )
 }
 
-fn folded(text: Str) -> Folded { folding.fold_message(text, :ignored) }
+fn folded(text: Str) -> List<u32> { folding.fold_message(text, :ignored).chars }
 
 fn expect_plain_matches(blocked: List<Text>, permitted: List<Text>, text: Str) {
   chars = text.char_list()
@@ -63,8 +64,8 @@ fn random_text(edit rng: random.Rng, size: Size, letters: Size) -> Text {
 // symbols, read backward.
 fn meaning_of(automaton: Automaton, blocked: [Text], permitted: [Text]) -> Meaning {
   var meaning = Meaning {
-    blocked: blocked.map(text => folded(text).chars),
-    permitted: permitted.map(text => folded(text).chars),
+    blocked: blocked.map(text => folded(text)),
+    permitted: permitted.map(text => folded(text)),
     texts: [],
   }
 

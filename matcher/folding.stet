@@ -4,6 +4,7 @@
 // characters that follow it, so that it folds the same way in a phrase as in any message. Spacing
 // that is ignored doesn't keep a mark from its character, so a piece may have some inside it.
 
+import ./letters { spaced_flag }
 import ./pieces { Shortcut }
 import ./span { Span }
 
@@ -14,7 +15,8 @@ pub type Spacing = ignored | collapsed
 // No text folds to more characters than this for each of its bytes.
 pub const most_chars_per_byte = 6
 
-// Each character's origin is the bytes of its piece. One piece may make several, as ß makes ss.
+// The characters are letters (letters.stet), and each one's origin is the bytes of its piece. One
+// piece may make several, as ß makes ss.
 pub data Folded { chars: List<u32>, origins: List<Span> }
 
 pub fn fold_message(message: Str, spacing: Spacing) -> Folded {
@@ -73,7 +75,7 @@ pub inline fn fold_onto(
   // A character that's skipped is written too, since testing for it is slower.
   skipped = if spacing is :ignored { u32(' ') } else { u32.max_value() }
   bytes = text.bytes
-  var at: Size = 0, size = first
+  var at: Size = 0, size = first, flag = u32(0)  // The flag is for the next letter.
   while at < bytes.size {
     invariant text.is_boundary(at) and first <= size and out.has_room(size, wants_origins)
     invariant if wants_origins { are_origins(text, out.origins, first, size, at) }
@@ -96,10 +98,11 @@ pub inline fn fold_onto(
 
       (shortcut, end) = read_char(text, at)
       if not shortcut.is_plain() { break }
-      chars[size] = shortcut.folded()
+      chars[size] = shortcut.folded() | flag
       if wants_origins { origins[size] = Span { start: at, end } }
       is_kept = shortcut.folded() != skipped
       size += Int(is_kept)
+      flag = if is_kept { 0 } else { spaced_flag }
       last = if is_kept { at } else { last }
       at = end
     }
@@ -109,9 +112,10 @@ pub inline fn fold_onto(
         // The piece began with a plain character, which is taken back.
         at = last
         size -= Int(read_char(text, at).0.folded() != skipped)
+        flag = chars[size] & spaced_flag
       }
 
-      (at, size) = fold_unusual(edit out, text, at, size, skipped, wants_origins)
+      (at, size) = fold_unusual(edit out, text, at, size, edit flag, skipped, wants_origins)
     }
   }
 
@@ -135,6 +139,7 @@ fn fold_unusual(
   text: Str,
   start: Size,
   first: Size,
+  edit flag: u32,
   skipped: u32,
   wants_origins: Bool,
 ) -> (Size, Size) {
@@ -179,8 +184,9 @@ fn fold_unusual(
     edit chars = out.chars[..]
     for c in folded.chars {
       char = if pieces.is_spacing(c) { ' ' } else { u32(Int(c)) }
-      chars[size] = char
+      chars[size] = char | flag
       size += Int(char != skipped)
+      flag = if char != skipped { 0 } else { spaced_flag }
     }
   } else {
     out.make_room(size + end - start, wants_origins)
@@ -191,11 +197,13 @@ fn fold_unusual(
       decreases end - from
 
       (last, from) = read_char(text, from)
-      chars[size] = last.folded()
+      chars[size] = last.folded() | flag
       size += Int(last.folded() != skipped)
+      flag = if last.folded() != skipped { 0 } else { spaced_flag }
     }
   }
 
+  if at > end { flag = spaced_flag }
   if wants_origins { out.origins[first..size].fill(Span { start, end }) }
   (at, size)
 }

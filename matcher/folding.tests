@@ -1,5 +1,6 @@
 import random
 import unicode
+import ./letters { bare, is_spaced }
 
 fn fold_phrase(text: Str, spacing: Spacing) -> Text {
   var folded = ""
@@ -8,7 +9,7 @@ fn fold_phrase(text: Str, spacing: Spacing) -> Text {
 }
 
 fn as_chars(codes: [u32]) -> List<Char> {
-  codes.map(code => Char.of(code) else panic("{code} isn't a character"))
+  codes.map(code => Char.of(bare(code)) else panic("{code} isn't a character"))
 }
 
 fn unspaced(text: Str) -> Text { fold_phrase(text, :ignored) }
@@ -45,6 +46,12 @@ test "a piece has the spacing before its mark, and none after it" {
   expect origins == [(0, 4), (0, 4), (8, 9), (14, 15)]
 }
 
+test "a letter remembers the spacing before it, unless it's a mark that joined a letter" {
+  folded = fold_message("a b\u{200b}c \u{200b}d \u{301}e\u{301}\nß", :ignored)
+  expect as_chars(folded.chars) == "abcd\u{301}\u{e9}ss".char_list()
+  expect as_chars(folded.chars.filter(letter => is_spaced(letter))) == ['b', 'd', 's']
+}
+
 test "each character remembers the bytes of its piece" {
   folded = fold_message(" Aß\u{3000}e\u{301}!", :ignored)
   expect as_chars(folded.chars) == "ass\u{e9}!".char_list()
@@ -57,8 +64,9 @@ fn chars_of_block(block: Int) -> List<Char> {
   List.filled_by(0x2000, i => u32(0x2000 * block + i)).filter_map(code => Char.of(code))
 }
 
-// Folds every piece by the rule itself, with no shortcuts.
-fn plain_fold(text: Str, spacing: Spacing) -> List<(Char, Span)> {
+// Folds every piece by the rule itself, with no shortcuts. Each character comes with its origin,
+// and whether spacing was dropped between it and the one before.
+fn plain_fold(text: Str, spacing: Spacing) -> List<(Char, Span, Bool)> {
   var origins = List<Span>()
   for (at, c) in unicode.char_indices(text) {
     if spacing is :ignored and pieces.attaches(c) and not pieces.is_invisible(c) {
@@ -76,16 +84,16 @@ fn plain_fold(text: Str, spacing: Spacing) -> List<(Char, Span)> {
     }
   }
 
-  var folded = List<(Char, Span)>(), owes_space = false
+  var folded = List<(Char, Span, Bool)>(), owes_space = false
   for origin in origins {
     for c in pieces.fold_piece(text[origin.start..origin.end]).chars {
       if pieces.is_spacing(c) {
-        owes_space = not folded.is_empty() and spacing is :collapsed
+        owes_space = not folded.is_empty()
         continue
       }
 
-      if owes_space { folded.push((' ', origin)) }
-      folded.push((c, origin))
+      if owes_space and spacing is :collapsed { folded.push((' ', origin, false)) }
+      folded.push((c, origin, owes_space and spacing is :ignored))
       owes_space = false
     }
   }
@@ -97,8 +105,11 @@ fn plain_fold(text: Str, spacing: Spacing) -> List<(Char, Span)> {
 fn expect_plain_fold(text: Str, spacing: Spacing) {
   folded = fold_message(text, spacing)
   plain = plain_fold(text, spacing)
-  expect as_chars(folded.chars) == plain.map(((c, _)) => c)
-  for i, (c, origin) in plain { expect c == ' ' or folded.origins[i] == origin }
+  expect as_chars(folded.chars) == plain.map(((c, _, _)) => c)
+  for i, (c, origin, follows_spacing) in plain {
+    expect c == ' ' or folded.origins[i] == origin
+    expect i == 0 or is_spaced(folded.chars[i]) == follows_spacing
+  }
 }
 
 test "the quick way gives the same answer as the slow one, for every character" {

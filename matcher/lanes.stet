@@ -20,18 +20,18 @@ const word_search = 6
 // stop where another has been with a state as high as its own.
 //
 // It's `simd` so that it gets a version with the processor's own instruction for counting bits.
-simd fn Automaton.walk(self, symbols: [u32], edit reached: [u32], origins: [Span]) {
-  proved require @is_walk(symbols, reached) and origins.size == symbols.size - 1
-  proved require every at in 0..origins.size { reached[at] == 0 }
+simd fn Automaton.walk(self, symbols: [u32], edit reached: [u32], text: [u32]) {
+  proved require @is_walk(symbols, reached) and text.size == symbols.size - 1
+  proved require every at in 0..text.size { reached[at] == 0 }
   claim never panics
   claim terminates
   claim @is_walk(symbols, reached)
   claim @is_finished(symbols, reached)
 
   var lanes = [Lane { at: 0, slot: 0, state: 0, symbol: 0 }; most_lanes], live: Size = 0
-  least_gap = max(least_lane_gap, origins.size.ceil_div(most_lanes))
+  least_gap = max(least_lane_gap, text.size.ceil_div(most_lanes))
   var start: Size = 0
-  while start < origins.size {
+  while start < text.size {
     invariant live * least_gap <= start and live <= most_lanes and (start > 0 or live == 0)
     invariant if start == 0 {
       identical(reached, old reached)
@@ -39,7 +39,7 @@ simd fn Automaton.walk(self, symbols: [u32], edit reached: [u32], origins: [Span
       @is_in_hand(symbols, reached, lanes, live)
     }
 
-    decreases origins.size - start
+    decreases text.size - start
 
     if @restart(symbols, edit reached, start) is some(lane) {
       lanes[live] = lane
@@ -47,9 +47,9 @@ simd fn Automaton.walk(self, symbols: [u32], edit reached: [u32], origins: [Span
     }
 
     // A phrase most often starts with a word, and so a lane that does wastes the fewest steps.
-    latest = min(start + least_gap + word_search, origins.size)
+    latest = min(start + least_gap + word_search, text.size)
     start += least_gap
-    while start < latest and origins[start].start <= origins[start - 1].end { start += 1 }
+    while start < latest and not is_spaced(text[start]) { start += 1 }
   }
 
   while live > 0 {

@@ -3,6 +3,7 @@
 import parallel
 import ./code { Code, Spelling, blocked_mark, first_symbol, permitted_mark }
 import ./folding { Folded, Spacing }
+import ./letters { bare }
 
 pub type Kind = blocked | permitted
 pub type Refusal = blank(Kind, Size) | too_large
@@ -100,6 +101,7 @@ fn fold_batch(job: Job, spacing: Spacing) -> Batch {
   for i, phrase in job.phrases {
     end = folding.fold_onto(edit folded, size, phrase, spacing, false)
     if end == size { return Batch { units: [], counts: [], lengths, blank: i } }
+    for edit letter in folded.chars[size..end] { letter = bare(letter) }
     length = end - size
     lengths.add(Lengths { longest: length, total: length, total_of_squares: length * length })
     if end == folded.chars.size { folded.chars.push(0) }

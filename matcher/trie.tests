@@ -1,4 +1,5 @@
 import ./folding
+import ./letters { bare }
 
 fn folded(texts: [Text]) -> Phrases { Phrases(texts.map(text => text[..]), [], :ignored, 1 << 30) }
 
@@ -6,7 +7,7 @@ fn expect_plain_states(any_texts: [Text]) {
   visible = any_texts.filter(text => not folding.fold_message(text, :ignored).chars.is_empty())
   phrases = folded(visible)
   spelled = visible.map(text => {
-    folding.fold_message(text, :ignored).chars.map(char => phrases.chars.find(char) else -1)
+    folding.fold_message(text, :ignored).chars.map(char => phrases.chars.find(bare(char)) else -1)
   })
 
   // These are the states' texts, written backward.
