@@ -71,18 +71,21 @@ pub fn Screen.review(self, message: Str) -> List<Span> {
     every lists: Meaning { not @automaton.is_right_for(lists) }
   }
 
-  folded = folding.fold_message(message, @spacing)
-  endings = @automaton.endings(folded.chars)
-  occurrences = excuses.unexcused(@automaton.chains(), endings)
+  Folded { chars, origins } = folding.fold_message(message, @spacing)
+  spec letters = chars
+  endings = @automaton.endings(chars)
+
+  // The letters aren't needed again, so their list is reused.
+  var lengths = take chars
+  for at, chain in endings { lengths[at] = @automaton.chains().links[chain].permitted }
+  occurrences = excuses.unexcused(@automaton.chains(), endings, lengths)
   prove every lists: Meaning {
     if @automaton.is_right_for(lists) {
-      every each: Span {
-        occurrences.has(each) == needs_review(lists, folded.chars, each)
-      }
+      every each: Span { occurrences.has(each) == needs_review(lists, letters, each) }
     }
   }
 
-  in_message(occurrences, folded)
+  in_message(occurrences, origins)
 }
 
 // The automaton has a state for each different prefix of a folded phrase, including the empty one.
@@ -104,16 +107,16 @@ fn compile_within(max_chars: Size, blocked: [Str], permitted: [Str], spacing: Sp
 }
 
 // Different occurrences can come from the same bytes, as the two of "s" in "ß" do.
-fn in_message(take occurrences: List<Span>, folded: Folded) -> List<Span> {
-  proved require every each in occurrences { each.start < each.end <= folded.origins.size }
+fn in_message(take occurrences: List<Span>, origins: [Span]) -> List<Span> {
+  proved require every each in occurrences { each.start < each.end <= origins.size }
   claim never panics
   claim is_in_order(result)
   claim every span: Span {
-    result.has(span) == any each in old occurrences { comes_from(folded, each, span) }
+    result.has(span) == any each in old occurrences { comes_from(origins, each, span) }
   }
 
   var spans = take occurrences
-  for edit each in spans { each = folded.origin_of(each) }
+  for edit each in spans { each = folding.origin_of(origins, each) }
   spans.reverse()  // They're then nearly in order.
   spans.sort_by(each => (each.start, each.end))
   spans.dedup()
@@ -124,7 +127,7 @@ fn in_message(take occurrences: List<Span>, folded: Folded) -> List<Span> {
 spec fn are_spans_for(lists: Meaning, folded: Folded, spans: [Span]) -> Bool {
   every span: Span {
     spans.has(span) == any each: Span {
-      needs_review(lists, folded.chars, each) and comes_from(folded, each, span)
+      needs_review(lists, folded.chars, each) and comes_from(folded.origins, each, span)
     }
   }
 }
@@ -141,10 +144,10 @@ spec fn needs_review(lists: Meaning, text: [u32], span: Span) -> Bool {
 
 // The span runs from the piece that made the occurrence's first character to the one that made its
 // last.
-spec fn comes_from(folded: Folded, occurrence: Span, span: Span) -> Bool {
-  occurrence.start < occurrence.end <= folded.origins.size
-    and span.start == folded.origins[occurrence.start].start
-    and span.end == folded.origins[occurrence.end - 1].end
+spec fn comes_from(origins: [Span], occurrence: Span, span: Span) -> Bool {
+  occurrence.start < occurrence.end <= origins.size
+    and span.start == origins[occurrence.start].start
+    and span.end == origins[occurrence.end - 1].end
 }
 
 spec fn is_in_order(spans: [Span]) -> Bool {

@@ -15,19 +15,22 @@ fn plain_find(phrases: [Text], text: [Char]) -> List<Span> {
   found
 }
 
-// Each list is in the order of their ends, and then their starts.
+// Each list is in the order of their ends, and then their starts. `permitted` has only the longest
+// for each end.
 data Matches { blocked: List<Span> = [], permitted: List<Span> = [] }
 
 fn Automaton.find_all(self, text: [u32]) -> Matches {
   var matches = Matches {}
-  for last, first_link in @endings(text) {
-    var chain = first_link
-    while chain != empty_chain {
-      link = @chains().links[chain]
-      found = Span { start: last + 1 - link.length, end: last + 1 }
-      if link.is_blocked { matches.blocked.push(found) }
-      if link.is_permitted { matches.permitted.push(found) }
-      chain = link.rest
+  for last, chain in @endings(text) {
+    var link = @chains().links[chain]
+    end = last + 1
+    if link.permitted > 0 {
+      matches.permitted.push(Span { start: end - link.permitted, end })
+    }
+
+    while link.blocked > 0 {
+      matches.blocked.push(Span { start: end - link.blocked, end })
+      link = @chains().links[link.rest]
     }
   }
 
@@ -46,7 +49,9 @@ fn expect_plain_matches(blocked: List<Text>, permitted: List<Text>, text: Str) {
   chars = text.char_list()
   matches = automaton_of(blocked, permitted).find_all(folded(text))
   expect matches.blocked == plain_find(blocked, chars)
-  expect matches.permitted == plain_find(permitted, chars)
+  var longest = plain_find(permitted, chars)
+  longest.dedup_by(span => span.end)
+  expect matches.permitted == longest
 }
 
 // Low letters are much the commonest, so phrases overlap even in a large alphabet.

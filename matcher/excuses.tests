@@ -1,15 +1,16 @@
 // Takes occurrences as their starts and ends, and chains those with the same end, shortest first.
 fn kept(blocked: [(Size, Size)], permitted: [(Size, Size)]) -> List<(Size, Size)> {
-  var builder = chains.Builder.new(), endings = List.filled(20, u32(empty_chain))
+  var builder = chains.Builder.new(), endings = List.filled(20, u32(chains.empty_chain))
+  var excuses = List.filled(20, u32(0))
   for end in 1..=endings.size {
     for start in reverse 0..end {
       edit chain = endings[end - 1]
       if blocked.has((start, end)) { chain = builder.extend(chain, u32(end - start), false) }
-      if permitted.has((start, end)) { chain = builder.extend(chain, u32(end - start), true) }
+      if permitted.has((start, end)) { excuses[end - 1] = u32(end - start) }
     }
   }
 
-  unexcused(builder.finish(), endings).map(span => (span.start, span.end))
+  unexcused(builder.finish(), endings, excuses).map(span => (span.start, span.end))
 }
 
 fn is_excused(permitted: [(Size, Size)]) -> Bool { kept([(4, 8)], permitted).is_empty() }

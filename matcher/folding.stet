@@ -51,10 +51,10 @@ pub spec fn are_origins(text: Str, origins: [Span], first: Int, size: Int, at: I
 }
 
 // Returns the bytes of the message that a stretch of its folded characters came from.
-pub fn Folded.origin_of(self, span: Span) -> Span {
-  require span.start < span.end <= @origins.size
+pub fn origin_of(origins: [Span], span: Span) -> Span {
+  require span.start < span.end <= origins.size
 
-  Span { start: @origins[span.start].start, end: @origins[span.end - 1].end }
+  Span { start: origins[span.start].start, end: origins[span.end - 1].end }
 }
 
 // Writes the text's folded characters, and their origins if those are wanted, over the lists from

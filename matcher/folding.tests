@@ -57,7 +57,7 @@ test "each character remembers the bytes of its piece" {
   expect as_chars(folded.chars) == "ass\u{e9}!".char_list()
   origins = folded.origins.map(origin => (origin.start, origin.end))
   expect origins == [(1, 2), (2, 4), (2, 4), (7, 10), (10, 11)]
-  expect folded.origin_of(Span { start: 2, end: 4 }) == Span { start: 2, end: 10 }
+  expect origin_of(folded.origins, Span { start: 2, end: 4 }) == Span { start: 2, end: 10 }
 }
 
 fn chars_of_block(block: Int) -> List<Char> {

@@ -16,13 +16,26 @@ pub spec fn Meaning.has_at(self, kind: Kind, text: [u32], span: Span) -> Bool {
   span.start < span.end <= text.size and @phrases(kind).has(text[span.start..span.end])
 }
 
-// The chains at the text's places have every occurrence of a phrase, and nothing else.
+// The chains at the text's places have every occurrence of a blocked phrase and nothing else, and
+// the longest permitted one that ends at each.
 pub spec fn Meaning.are_endings(self, chains: Chains, text: [u32], endings: [u32]) -> Bool {
-  excuses.all_fit(chains, endings) and every kind: Kind {
-    every span: Span {
-      excuses.occurs(chains, endings, kind, span) == @has_at(kind, text, span)
-    }
-  }
+  endings.size == text.size
+    and excuses.all_fit(chains, endings)
+    and (every span: Span {
+      excuses.occurs(chains, endings, span) == @has_at(:blocked, text, span)
+    })
+    and (every last, chain in endings {
+      chain < chains.links.size
+        and is_longest_of(@permitted, chains.links[chain].permitted, text[..last + 1])
+    })
+}
+
+// Of the phrases that the text ends with, the longest has this length, which is 0 if there are
+// none.
+spec fn is_longest_of(phrases: [List<u32>], length: Int, text: [u32]) -> Bool {
+  0 <= length <= text.size
+    and (length == 0 or phrases.has(text[text.size - length..]))
+    and every start in 0..text.size - length { not phrases.has(text[start..]) }
 }
 
 // Each condition is about one state or two, and none is about a message.
@@ -36,10 +49,7 @@ spec fn Automaton.has_right_states(self, meaning: Meaning) -> Bool {
     and are_states(texts)
     and (every phrase in meaning.blocked { texts.has(phrase) })
     and (every phrase in meaning.permitted { texts.has(phrase) })
-    and (every state in 0..texts.size {
-      @reports_rightly(meaning, :blocked, u32(state))
-        and @reports_rightly(meaning, :permitted, u32(state))
-    })
+    and (every state in 0..texts.size { @reports_rightly(meaning, u32(state)) })
 }
 
 // The start state's text is empty, and every other is one character longer than some state's. A
@@ -59,14 +69,18 @@ spec fn Automaton.steps_rightly(self, texts: [List<u32>], char: u32) -> Bool {
   }
 }
 
-// The state's chain has just the phrases that its text ends with.
-spec fn Automaton.reports_rightly(self, meaning: Meaning, kind: Kind, state: u32) -> Bool {
+// The state's chain has just the blocked phrases that its text ends with, and the longest permitted
+// one.
+spec fn Automaton.reports_rightly(self, meaning: Meaning, state: u32) -> Bool {
   if state >= meaning.texts.size { return false }
   text = meaning.texts[state]
   chain = @chain_of(state)
-  @chains().longest(chain) <= text.size and every length in 1..text.size + 1 {
-    @chains().has(chain, kind, length) == meaning.phrases(kind).has(text[text.size - length..])
-  }
+  link = @chains().links[chain]
+  link.blocked <= text.size
+    and (every length in 1..text.size + 1 {
+      @chains().has(chain, length) == meaning.blocked.has(text[text.size - length..])
+    })
+    and is_longest_of(meaning.permitted, link.permitted, text)
 }
 
 // Of the states' texts, this state's is the longest that the text ends with.
@@ -179,15 +193,17 @@ proof fn finds_phrases(
 
   claim meaning.are_endings(automaton.chains(), chars, endings)
 
-  prove every last, chain in endings { automaton.chains().longest(chain) <= last + 1 } by {
+  chains = automaton.chains()
+  prove every last, chain in endings {
+    chains.longest(chain) <= last + 1
+      and is_longest_of(meaning.permitted, chains.links[chain].permitted, chars[..last + 1])
+  } by {
     highest_is_true(automaton, meaning, chars, symbols, reached, last)
     walk_is_longest(automaton, meaning, chars, symbols, 0, last + 1)
   }
 
-  prove every kind: Kind {
-    every span: Span {
-      excuses.occurs(automaton.chains(), endings, kind, span) == meaning.has_at(kind, chars, span)
-    }
+  prove every span: Span {
+    excuses.occurs(chains, endings, span) == meaning.has_at(:blocked, chars, span)
   } by {
     if 0 < span.end <= chars.size {
       highest_is_true(automaton, meaning, chars, symbols, reached, span.end - 1)

@@ -1,16 +1,15 @@
-fn links_at(built: (Reports, List<u64>), state: Int) -> List<(Int, Bool, Bool)> {
+// Returns the lengths of the state's blocked phrases, and of its longest permitted one.
+fn lengths_at(built: (Reports, List<u64>), state: Int) -> (List<Int>, Int) {
   (reports, reporting) = built
-  var links = List<(Int, Bool, Bool)>()
-  if (reporting[state / 64] >> (state % 64)) & 1 == 1 {
-    var chain = reports.chain_at(reports.locate(u32(state)))
-    while chain != empty_chain {
-      link = reports.chains.links[chain]
-      links.push((link.length, link.is_blocked, link.is_permitted))
-      chain = link.rest
-    }
+  if (reporting[state / 64] >> (state % 64)) & 1 == 0 { return ([], 0) }
+  first = reports.chains.links[reports.chain_at(reports.locate(u32(state)))]
+  var blocked = List<Int>(), link = first
+  while link.blocked > 0 {
+    blocked.push(link.blocked)
+    link = reports.chains.links[link.rest]
   }
 
-  links
+  (blocked, first.permitted)
 }
 
 test "a state lists the phrases that its text ends with, longest first" {
@@ -31,14 +30,20 @@ test "a state lists the phrases that its text ends with, longest first" {
   ]
   reports =
     build(Outline { tokens: tokens.map(token => token.bits), lengths: [1, 2, 3], state_count: 8 })
-  a = (1, true, false)
-  cba = (3, true, true)
-  cb = (2, false, true)
-  expected: List<List<(Int, Bool, Bool)>> = [[], [a], [a], [cba, a], [cba, a], [a], [], [cb]]
-  expect List.filled_by(8, state => links_at(reports, state)) == expected
+  expected: List<(List<Int>, Int)> = [
+    ([], 0),
+    ([1], 0),
+    ([1], 0),
+    ([3, 1], 3),
+    ([3, 1], 3),
+    ([1], 0),
+    ([], 0),
+    ([], 2),
+  ]
+  expect List.filled_by(8, state => lengths_at(reports, state)) == expected
 }
 
-expect links_at(
+expect lengths_at(
   build(Outline { tokens: [Token.blank().placed(0, true).bits], lengths: [], state_count: 1 }),
   0,
-).is_empty()
+) == ([], 0)
