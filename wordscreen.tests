@@ -6,6 +6,10 @@ fn flagged(blocked: [Str], permitted: [Str], message: Str) -> List<Text> {
   compile(blocked, permitted).review(message).map(found => "{message[found.start..found.end]}")
 }
 
+fn spans(blocked: [Str], permitted: [Str], message: Str) -> List<(Int, Int)> {
+  compile(blocked, permitted).review(message).map(found => (found.start, found.end))
+}
+
 test "a clean message needs no review" {
   expect flagged(["rat"], [], "Lovely museum!").is_empty()
   expect flagged(["rat"], [], "").is_empty()
@@ -19,8 +23,7 @@ test "overlapping and nested occurrences are all found, in order" {
 }
 
 test "a permitted phrase excuses only the occurrence that it covers" {
-  spans = compile(["rat"], ["pirate"]).review("A pirate and a R A T")
-  expect spans == [Span { start: 15, end: 20 }]
+  expect spans(["rat"], ["pirate"], "A pirate and a R A T") == [(15, 20)]
 }
 
 test "covering part of an occurrence doesn't excuse it" {
@@ -29,8 +32,38 @@ test "covering part of an occurrence doesn't excuse it" {
   expect flagged(["rat"], ["pirate"], "pirat") == ["rat"]
 }
 
-test "a phrase on both lists is excused, and a repeated one is reported once" {
-  expect flagged(["rat"], ["R AT"], "rat").is_empty()
+test "a permitted phrase doesn't excuse text that has more spacing" {
+  expect spans(["rapist"], ["therapist"], "the rapist") == [(4, 10)]
+  expect spans(["rapist"], ["therapist"], "my THERAPIST").is_empty()
+  expect spans(["rapist"], ["therapist"], "the\u{200b}rapist").is_empty()
+}
+
+test "a permitted phrase needs its own word breaks, of any kind and amount" {
+  expect spans(["penis"], ["pen is"], "penis") == [(0, 5)]
+  expect spans(["penis"], ["pen is"], "pe n is") == [(0, 7)]
+  expect spans(["penis"], ["pen is"], "The PEN  is nice").is_empty()
+  expect spans(["penis"], ["pen is"], "pen\nis").is_empty()
+  expect spans(["penis"], [" pen\t is "], "open island").is_empty()
+}
+
+test "permitted phrases that differ only in spacing each count" {
+  expect spans(["tit"], ["blue tit", "bluetit"], each("blue tit", "bluetit")).is_empty()
+  expect spans(["tit"], ["blue tit", "bluetit"], "blu etit") == [(5, 8)]
+}
+
+test "a short permitted phrase still counts inside a longer one that is spaced differently" {
+  expect spans(["rat"], ["pirate", "a pirate ship"], "apirate ship").is_empty()
+  expect spans(["rat"], ["pirate", "spacepirate"], "space pirate").is_empty()
+}
+
+test "a phrase on both lists is excused where it's typed as permitted" {
+  expect spans(["rat"], ["rat"], "rat").is_empty()
+  expect spans(["rat"], ["rat"], "r a t") == [(0, 5)]
+  expect spans(["rat"], ["R AT"], "r at").is_empty()
+  expect spans(["rat"], ["R AT"], "rat") == [(0, 3)]
+}
+
+test "a repeated phrase is reported once" {
   expect flagged(["rat", "RAT", "r a t"], [], "rat") == ["rat"]
 }
 
@@ -73,9 +106,9 @@ test "a span takes the whole of a character that it matches part of" {
   expect flagged(["ss"], ["as"], "aß") == ["ß"]
 }
 
-test "ignored spacing joins words, in both lists" {
+test "ignored spacing joins words, but only to find a blocked phrase" {
   expect flagged(["rat"], [], "for a time") == ["r a t"]
-  expect flagged(["rat"], ["pirate"], "the pi rate").is_empty()
+  expect flagged(["rat"], ["pirate"], "the pi rate") == ["rat"]
 }
 
 test "collapsed spacing keeps words apart, in both lists" {
