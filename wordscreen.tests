@@ -170,10 +170,13 @@ test "a character that is spelled with stand-alone letters or marks isn't put to
 }
 
 // These letters and marks compose, change places or fold to something else when they meet.
-const parts = "aI<ßﾊハカ바\u{1107}\u{1161}\u{11af}\u{b95}\u{bc6}\u{bbe}\u{628}\u{64e}\u{651}"
-  + "\u{301}\u{307}\u{323}\u{338}\u{345}\u{ff9e}\u{3099}\u{a8}\u{11099}\u{110ba}💩"
+const marks = "\u{1161}\u{11af}\u{bc6}\u{bbe}\u{64e}\u{651}\u{301}\u{307}\u{323}\u{338}\u{345}"
+  + "\u{ff9e}\u{3099}\u{110ba}"
 
-const gaps = " \n\u{3000}\u{2800}\u{200b}\u{fe0f}\u{1160}\u{e0061}"
+const parts = "aI<ßﾊハカ바\u{1107}\u{b95}\u{628}\u{a8}\u{11099}💩" + marks
+
+const invisibles = "\u{200b}\u{fe0f}\u{1160}\u{e0061}"
+const gaps = " \n\u{3000}\u{2800}" + invisibles
 
 fn random_text(edit rng: random.Rng, size: Size, choices: Str) -> Text {
   chars = choices.char_list()
@@ -189,27 +192,47 @@ fn with_gaps(edit rng: random.Rng, text: Str) -> Text {
   spaced
 }
 
+// Puts spacing only where it breaks no word: at the ends, and before marks.
+fn with_harmless_gaps(edit rng: random.Rng, text: Str) -> Text {
+  var spaced = random_text(edit rng, rng.below(3), gaps)
+  for c in text.chars {
+    choices = if marks.char_list().has(c) { gaps } else { invisibles }
+    spaced.add(random_text(edit rng, rng.below(4), choices) + "{c}")
+  }
+
+  spaced + random_text(edit rng, rng.below(3), gaps)
+}
+
 fn without_gaps(text: Str) -> Text {
   text.char_list().filter(c => not gaps.char_list().has(c)).map(c => "{c}").join("")
 }
 
-test "spacing and invisible characters change nothing that's flagged, wherever they are" (
+test "spacing and invisible characters change nothing that's found, wherever they are" (seed: u32) {
+  var rng = random.new(seed)
+  words = List.filled_by(6, _ => random_text(edit rng, rng.between(1, 3), parts))
+  message = words.join("")
+  blocked = words + [message]
+  expected = flagged(blocked.map(text => text[..]), [], message)
+  expect expected.has(message)
+
+  spaced = blocked.map(text => with_gaps(edit rng, text))
+  found = flagged(spaced.map(text => text[..]), [], with_gaps(edit rng, message))
+  expect found.map(text => without_gaps(text)) == expected
+}
+
+test "invisible characters, and spacing that breaks no word, change nothing that's excused" (
   seed: u32,
 ) {
   var rng = random.new(seed)
   words = List.filled_by(6, _ => random_text(edit rng, rng.between(1, 3), parts))
   (message, permitted) = (words.join(""), words[2] + words[3])
-  blocked = words + [message]
-  expected = flagged(blocked.map(text => text[..]), [permitted], message)
-  expect expected.has(message)
-
-  spaced = blocked.map(text => with_gaps(edit rng, text))
+  blocked = words.map(text => text[..])
   found = flagged(
-    spaced.map(text => text[..]),
-    [with_gaps(edit rng, permitted)],
-    with_gaps(edit rng, message),
+    blocked,
+    [with_harmless_gaps(edit rng, permitted)],
+    with_harmless_gaps(edit rng, message),
   )
-  expect found.map(text => without_gaps(text)) == expected
+  expect found.map(text => without_gaps(text)) == flagged(blocked, [permitted], message)
 }
 
 test "a blank phrase is refused, with its place" {

@@ -50,30 +50,45 @@ type Message = List<CommonKey> where it.size <= 40
 
 fn typed(keys: [Key]) -> Text { keys.map(key => key.typed).join("") }
 
-// Returns the characters that are compared, each with the place of the key that it came from.
-fn compared(keys: [Key], spacing: Spacing) -> List<(Char, Int)> {
-  var chars = List<(Char, Int)>()
+// A character that is compared, with the place of the key that it came from.
+data Compared { char: Char, key: Int, follows_spacing: Bool }
+
+fn compared(keys: [Key], spacing: Spacing) -> List<Compared> {
+  var chars = List<Compared>(), follows_spacing = false
   for i, key in keys {
-    for c in key.meaning.chars {
-      follows_word = chars.last() is some((last, _)) and last != ' '
-      if c != ' ' or (spacing is :collapsed and follows_word) { chars.push((c, i)) }
+    for char in key.meaning.chars {
+      follows_word = not chars.is_empty() and not follows_spacing
+      if char != ' ' or (spacing is :collapsed and follows_word) {
+        chars.push(Compared { char, key: i, follows_spacing })
+      }
+
+      follows_spacing = char == ' '
     }
   }
 
-  if chars.last() is some((' ', _)) { _ = chars.pop() }
+  if chars.last()?.char == ' ' { _ = chars.pop() }
   chars
 }
 
-fn meaning(keys: [Key], spacing: Spacing) -> List<Char> {
-  compared(keys, spacing).map(((c, _)) => c)
+fn is_found_as(phrase: [Compared], text: [Compared]) -> Bool {
+  phrase.map(each => each.char) == text.map(each => each.char)
 }
 
-fn occurrences(phrases: [List<Key>], message: [Key], spacing: Spacing) -> List<(Int, Int)> {
-  text = meaning(message, spacing)
+fn is_excused_by(phrase: [Compared], text: [Compared]) -> Bool {
+  is_found_as(phrase, text)
+    and phrase[1..].map(each => each.follows_spacing) == text[1..].map(each => each.follows_spacing)
+}
+
+fn occurrences(
+  phrases: [List<Key>],
+  text: [Compared],
+  spacing: Spacing,
+  matches: fn([Compared], [Compared]) -> Bool,
+) -> List<(Int, Int)> {
   var found = List<(Int, Int)>()
-  for phrase in phrases.map(keys => meaning(keys, spacing)) {
+  for phrase in phrases.map(keys => compared(keys, spacing)) {
     for start in 0..text.size {
-      if text[start..].first_items(phrase.size) == phrase {
+      if matches(phrase, text[start..].first_items(phrase.size)) {
         found.push((start, start + phrase.size))
       }
     }
@@ -88,16 +103,16 @@ fn model_review(
   message: [Key],
   spacing: Spacing,
 ) -> List<Span> {
-  key_of_char = compared(message, spacing).map(((_, i)) => i)
-  excuses = occurrences(permitted, message, spacing)
+  text = compared(message, spacing)
+  excuses = occurrences(permitted, text, spacing, is_excused_by)
   var spans = List<Span>()
-  for (start, end) in occurrences(blocked, message, spacing) {
+  for (start, end) in occurrences(blocked, text, spacing, is_found_as) {
     if excuses.any(((from, to)) => from <= start and end <= to) { continue }
 
     // A span takes the invisible characters that follow it.
-    var next = key_of_char[end - 1] + 1
+    var next = text[end - 1].key + 1
     while next < message.size and message[next].meaning.is_empty() { next += 1 }
-    before = typed(message[..key_of_char[start]])
+    before = typed(message[..text[start].key])
     spans.push_unique(Span { start: before.size, end: typed(message[..next]).size })
   }
 
@@ -111,8 +126,8 @@ fn expect_model_review(
   message: [Key],
   spacing: Spacing,
 ) {
-  blocked = any_blocked.filter(keys => not meaning(keys, spacing).is_empty())
-  permitted = any_permitted.filter(keys => not meaning(keys, spacing).is_empty())
+  blocked = any_blocked.filter(keys => not compared(keys, spacing).is_empty())
+  permitted = any_permitted.filter(keys => not compared(keys, spacing).is_empty())
   (blocked_texts, permitted_texts) = (blocked.map(typed), permitted.map(typed))
   screen = wordscreen.compile(
     blocked_texts.map(text => text[..]),
@@ -151,6 +166,24 @@ test "review agrees with the model where phrases crowd together" (seed: u32) {
   expect_model_review(phrases[..6], phrases[6..], message, each(Spacing.all))
 }
 
+// Now and then, leaves out a space or puts one in.
+fn misspelled(edit rng: random.Rng, keys: [Key]) -> List<Key> {
+  keys.flat_map(key => {
+    if rng.chance(0.8) { return [key] }
+    if key.meaning == " " { List<Key>() } else { [key, Key.space] }
+  })
+}
+
+test "review agrees with the model where exceptions nearly match" (seed: u32) {
+  var rng = random.new(seed)
+  choices = random_keys(edit rng, 1 + rng.below(4), Key.all) + [Key.space]
+  message = random_keys(edit rng, 30, choices)
+  blocked = List.filled_by(6, _ => retyped_part(edit rng, message, 3))
+  parts = List.filled_by(8, _ => retyped_part(edit rng, message, 8))
+  permitted = parts.map(keys => misspelled(edit rng, keys))
+  expect_model_review(blocked, permitted, message, each(Spacing.all))
+}
+
 // A list of over 8,000 characters is sorted, unless it has a phrase of over 1,000.
 test "review agrees with the model on long lists, however their states are numbered" {
   var rng = random.new(each(0..3))
@@ -160,7 +193,7 @@ test "review agrees with the model on long lists, however their states are numbe
   })
 
   spacing = each(Spacing.all)
-  expect phrases.sum(keys => meaning(keys, spacing).size) > 12_000
+  expect phrases.sum(keys => compared(keys, spacing).size) > 12_000
   if each(false, true) { phrases.push(List.filled(1001, Key.a)) }
   expect_model_review(phrases[..1800], phrases[1700..], message, spacing)
 }
