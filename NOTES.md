@@ -9,9 +9,6 @@
   since Unicode's folding keeps all of these.
 - **Should a control that reverses text be flagged?** U+202E is ignored as invisible, so "tar" after
   it is clean, though a wall that obeys it shows "rat". For now the kiosk has to remove it.
-- **Should a permitted phrase excuse text that is spaced differently?** By default spacing is
-  ignored in both lists alike, so permitting "therapist" also excuses "the rapist". Compiling with
-  `:collapsed` stops that, but then "b a d" no longer matches "bad".
 - **What if a phrase is on both lists?** The permitted one covers the whole occurrence, so it's
   excused.
 - **Should a character that is spelled with stand-alone letters or marks be put together?** It
@@ -27,8 +24,9 @@
 ## Rules that must always hold
 1. No blocked phrase reaches the wall unreviewed: every occurrence is found, even one that overlaps
    another or lies inside it.
-2. An occurrence is excused only when one permitted phrase covers all of it. Touching it, covering
-   a part of it, or appearing elsewhere in the message is not enough.
+2. An occurrence is excused exactly when one permitted phrase covers all of it, with that phrase's
+   own word breaks. Touching it, covering a part of it, or appearing elsewhere in the message is not
+   enough.
 3. Staff aren't sent innocent text: every span holds a blocked phrase that nothing excuses.
 4. Changing a message's case doesn't hide a phrase, and nor does changing its spacing, unless the
    screen was compiled to keep words apart.
@@ -48,6 +46,8 @@
 - Spacing at a phrase's ends is dropped, even with `:collapsed`. So " rat " is found in "pirate".
 - Where spacing is ignored, a mark belongs to the character before it even across spacing, just as
   if there were none. So "ﾊ ﾞ ｶ" has "バカ", and "アホ ﾟ" has "アポ" and not "アホ".
+- A character that Unicode spells with a space has that word break. So a permitted "ﷺ" has three,
+  and a stand-alone accent has one before it: permitting "he´s" also excuses "he ´s".
 - Covering is judged on the folded text, so permitting "as" doesn't excuse the "ss" of "aß".
 - Occurrences that come from the same bytes make one span.
 - Control characters are invisible, apart from those that are whitespace. The blank braille pattern

@@ -37,9 +37,12 @@ demo/main.stet is a longer example. To build and run it: `stet build demo/main.s
   covers that whole occurrence.
 - Case is ignored, so ß matches SS. So are invisible characters, and the styled forms that Unicode
   counts as the same letters, such as ＢＡＤ or 𝐛𝐚𝐝. Others, such as 🅑🅐🅓 or ʙᴀᴅ, are look-alikes.
-- Spacing is ignored in both lists. So "rat" is found in "r a t" and in "for a time", and permitting
-  "pirate" also excuses "pi rate". With `:collapsed`, any run of spacing counts as one space
-  instead, and none of those three happens.
+- Spacing is ignored in finding a blocked phrase. So "rat" is found in "r a t" and in "for a time".
+  With `:collapsed`, any run of spacing counts as one space instead, and neither happens.
+- A permitted phrase excuses only text that has spacing in exactly the places where it does. So
+  "pen is" doesn't excuse "penis", nor "therapist" "the rapist". The kind and amount of spacing don't
+  matter, nor does spacing at the phrase's ends or around it. Invisible characters aren't spacing,
+  and nor is ignored spacing between a letter and its mark.
 - Accents, punctuation and look-alikes count: "rat" doesn't match "rát", "r.a.t" or "r4t". List the
   spellings that you want found. It makes no difference whether an accent was typed separately.
 - Greek drops its accents in capitals, so list both "βλάκας" and "ΒΛΑΚΑΣ".

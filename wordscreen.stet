@@ -8,16 +8,18 @@
 pub module
 
 import ./matcher/automaton { Automaton, Meaning }
+import ./matcher/exceptions
 import ./matcher/excuses
 import ./matcher/folding { Folded }
-import ./matcher/letters { bare }
+import ./matcher/letters { bare_of }
 import ./matcher/phrases { Phrases }
 import ./matcher/span
 
 // Bytes of a message, as in `message[span.start..span.end]`.
 pub type Span = span.Span
 
-// How spacing is compared: `:ignored` finds "b a d", and `:collapsed` keeps words apart.
+// How spacing is compared in finding a blocked phrase: `:ignored` finds "b a d", and `:collapsed`
+// keeps words apart. With either, a permitted phrase needs its own word breaks.
 pub type Spacing = folding.Spacing
 
 // The two lists of phrases: `:blocked` and `:permitted`.
@@ -61,26 +63,26 @@ pub fn Screen.review(self, message: Str) -> List<Span> {
 
   // If compiling did its job, no unexcused phrase is missed, and staff are sent nothing else.
   claim every lists: Meaning {
-    if @automaton.is_right_for(lists) {
+    if @is_right_for(lists) {
       are_spans_for(lists, folding.fold_message(message, @spacing), result)
     }
   }
 
   // Nor can the one panic happen then.
   claim before excuses.phrase_starts_before_message() {
-    every lists: Meaning { not @automaton.is_right_for(lists) }
+    every lists: Meaning { not @is_right_for(lists) }
   }
 
   Folded { chars, origins } = folding.fold_message(message, @spacing)
   spec letters = chars
-  endings = @automaton.endings(chars)
+  endings = @automaton.endings(chars, :bare)
 
   // The letters aren't needed again, so their list is reused.
   var lengths = take chars
-  for at, chain in endings { lengths[at] = @automaton.chains().links[chain].permitted }
+  exceptions.measure(@automaton, endings, edit lengths)
   occurrences = excuses.unexcused(@automaton.chains(), endings, lengths)
   prove every lists: Meaning {
-    if @automaton.is_right_for(lists) {
+    if @is_right_for(lists) {
       every each: Span { occurrences.has(each) == needs_review(lists, letters, each) }
     }
   }
@@ -89,6 +91,7 @@ pub fn Screen.review(self, message: Str) -> List<Span> {
 }
 
 // The automaton has a state for each different prefix of a folded phrase, including the empty one.
+// A permitted phrase is there both as a blocked one would be, and with its word breaks.
 pub fn Screen.state_count(self) -> Size { @automaton.state_count }
 
 // Returns the size of all the automaton's tables.
@@ -123,6 +126,10 @@ fn in_message(take occurrences: List<Span>, origins: [Span]) -> List<Span> {
   spans
 }
 
+spec fn Screen.is_right_for(self, lists: Meaning) -> Bool {
+  @automaton.is_right_for(lists) and lists.spacing == @spacing
+}
+
 // There's a span for each occurrence that needs review, and no other.
 spec fn are_spans_for(lists: Meaning, folded: Folded, spans: [Span]) -> Bool {
   every span: Span {
@@ -132,13 +139,10 @@ spec fn are_spans_for(lists: Meaning, folded: Folded, spans: [Span]) -> Bool {
   }
 }
 
-// These characters are a blocked phrase, and no single permitted phrase covers them all.
-spec fn needs_review(lists: Meaning, text: [u32], span: Span) -> Bool {
-  chars = text.map(letter => bare(letter))
-  lists.has_at(:blocked, chars, span) and not any excuse: Span {
-    lists.has_at(:permitted, chars, excuse)
-      and excuse.start <= span.start
-      and span.end <= excuse.end
+// These letters' bare text is a blocked phrase, and no single permitted phrase covers them all.
+spec fn needs_review(lists: Meaning, letters: [u32], span: Span) -> Bool {
+  automaton.is_at(lists.blocked, bare_of(letters), span) and not any excuse: Span {
+    lists.permits(letters, excuse) and excuse.start <= span.start and span.end <= excuse.end
   }
 }
 

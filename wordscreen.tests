@@ -246,6 +246,12 @@ test "the limit counts the folded characters of both lists" {
   expect compile_within(4, ["я я я"], ["ß"], :ignored) fails :too_large
 }
 
+test "the limit counts both texts of a permitted phrase that has two" {
+  expect compile_within(8, [], ["я я я"], :ignored).state_count() == 8
+  expect compile_within(7, [], ["я я я"], :ignored) fails :too_large
+  expect compile_within(32, [], ["\u{fdfa}"], :ignored) fails :too_large
+}
+
 test "any phrase that is typed is flagged from its first character to its last" (phrase: Text) {
   message = "<{phrase} >"
   expect flagged([message], [], "1 {message} 2") == [message]
@@ -262,6 +268,14 @@ test "excused occurrences take no memory, however many there are" {
   message = "a".repeat(10_000)
   expect screen.review(message).is_empty()
   expect bytes_to_review(screen, message) < 30 * message.size
+}
+
+test "reading a message again for its word breaks takes memory in proportion to it" {
+  runs = List.filled_by(50, i => "a ".repeat(i + 1))
+  screen = compile(runs.map(run => run[..]), [runs[49]])
+  message = "a ".repeat(5000)
+  expect screen.review(message).is_empty()
+  expect bytes_to_review(screen, message) < 50 * message.size
 }
 
 test "a review's other memory is in proportion to the spans that it returns" {

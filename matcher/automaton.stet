@@ -13,12 +13,13 @@ part lanes, meaning
 import parallel
 import ../succinct/parens { Tree }
 import ./alphabet { Alphabet }
-import ./chains { Chains, empty_chain }
+import ./chains { Chains, Link, empty_chain }
 import ./edges { Edges }
 import ./excuses
-import ./letters { bare, is_spaced }
+import ./folding { Spacing }
+import ./letters { bare, bare_of, exact_of, is_spaced }
 import ./outline { Outline, Token }
-import ./phrases { Kind, Phrases }
+import ./phrases { Phrases }
 import ./prefixes
 import ./reports { Reports }
 import ./span { Span }
@@ -66,9 +67,12 @@ fn tables_of(take outline: Outline, symbol_end: Size) -> (edges.Unjoined, Tree, 
   (unjoined, marked, take endings.0)
 }
 
-// Returns the chain of the phrases that end with each of the text's letters.
-pub fn Automaton.endings(self, text: [u32]) -> List<u32> {
-  spec chars = text.map(letter => bare(letter))
+// Whether a text is letters that are to be read bare, or is an exact text already.
+pub type Reading = bare | exact
+
+// Returns the chain of the phrases that end with each of the text's characters.
+pub fn Automaton.endings(self, text: [u32], reading: Reading) -> List<u32> {
+  spec chars = if reading is :bare { bare_of(text) } else { text }
 
   claim never panics
   claim terminates
@@ -80,7 +84,10 @@ pub fn Automaton.endings(self, text: [u32]) -> List<u32> {
 
   size = text.size
   var symbols = List.filled(size + 1, u32(0)), reached = List.filled(size + 1, u32(0))
-  for at, letter in text { symbols[at] = @alphabet.symbol_of(bare(letter)) }
+  for at, char in text {
+    symbols[at] = @alphabet.symbol_of(if reading is :bare { bare(char) } else { char })
+  }
+
   reached[size] = u32.max_value()
   @walk(symbols, edit reached, text)
   spec walked = reached

@@ -1,5 +1,6 @@
 import random
 import ./folding
+import ./letters { exact_text }
 
 // Tries every stretch of the text that is no longer than a phrase.
 fn plain_find(phrases: [Text], text: [Char]) -> List<Span> {
@@ -21,7 +22,7 @@ data Matches { blocked: List<Span> = [], permitted: List<Span> = [] }
 
 fn Automaton.find_all(self, text: [u32]) -> Matches {
   var matches = Matches {}
-  for last, chain in @endings(text) {
+  for last, chain in @endings(text, :bare) {
     var link = @chains().links[chain]
     end = last + 1
     if link.permitted > 0 {
@@ -69,13 +70,15 @@ fn random_text(edit rng: random.Rng, size: Size, letters: Size) -> Text {
 // symbols, read backward.
 fn meaning_of(automaton: Automaton, blocked: [Text], permitted: [Text]) -> Meaning {
   var meaning = Meaning {
-    blocked: blocked.map(text => folded(text)),
-    permitted: permitted.map(text => folded(text)),
+    spacing: :ignored,
+    blocked: blocked.map(text => folded(text).map(letter => bare(letter))),
+    permitted: permitted.map(text => exact_text(folded(text))),
+    possible: permitted.map(text => folded(text).map(letter => bare(letter))),
     texts: [],
   }
 
   var prefixes = Set<List<u32>>.of([[]])
-  for phrase in meaning.blocked + meaning.permitted {
+  for phrase in meaning.blocked + meaning.permitted + meaning.possible {
     for size in 1..=phrase.size { prefixes.add(copy phrase[..size]) }
   }
 
@@ -114,6 +117,16 @@ test "compiling makes the tables that the proof needs" (seed: u32) {
   letters = 1 + rng.below(4)
   phrases = List.filled_by(rng.below(16), _ => random_text(edit rng, 1 + rng.below(6), letters))
   expect_right_tables(phrases[phrases.size / 3..], phrases[..phrases.size / 2])
+}
+
+test "compiling makes those tables for phrases that have two texts" (seed: u32) {
+  var rng = random.new(seed)
+  parts = ["a", "b", " a", "b "]
+  phrases = List.filled_by(rng.below(12), _ => {
+    List.filled_by(1 + rng.below(4), _ => "{parts[rng.below(parts.size)]}").join("")
+  })
+
+  expect_right_tables(phrases[phrases.size / 2..], phrases[..2 * phrases.size / 3])
 }
 
 test "the example from Aho and Corasick's paper" {

@@ -4,9 +4,11 @@
 // Even a million phrases make only a few thousand different chains, so they share their links. A
 // chain's number is the place of its first link.
 
-// `blocked` and `permitted` are the lengths of each list's longest phrase, or 0 if it has none. The
-// shorter blocked ones are in chain `rest`.
-pub data Link { blocked: u32 = 0, permitted: u32 = 0, rest: u32 = 0 }
+import ./code { blocked_mark, permitted_mark }
+
+// This has the length of the longest phrase of each kind, or 0 if there's none. A permitted one
+// counts as possible too. The shorter blocked ones are in chain `rest`.
+pub data Link { blocked: u32 = 0, permitted: u32 = 0, possible: u32 = 0, rest: u32 = 0 }
 
 pub const empty_chain = 0
 
@@ -33,18 +35,19 @@ pub spec fn Chains.longest(self, chain: Int) -> Int {
   if 0 <= chain < @links.size { @links[chain].blocked } else { 1 << 32 }
 }
 
-pub fn Chains.size_in_bytes(self) -> Int { 12 * @links.size }
+pub fn Chains.size_in_bytes(self) -> Int { 16 * @links.size }
 
 pub type Builder { links: List<Link>, known: Map<Link, u32> = Map() }
 
 pub fn Builder.new() -> Builder { Builder { links: [Link {}] } }
 
 // Returns the chain with one more phrase, which is at least as long as those that it has.
-pub inline fn Builder.extend(edit self, chain: u32, length: u32, is_permitted: Bool) -> u32 {
+pub inline fn Builder.extend(edit self, chain: u32, length: u32, mark: u32) -> u32 {
   edit links = @links
   var link = links[chain]
-  if is_permitted {
-    link.permitted = length
+  if mark != blocked_mark {
+    link.possible = length
+    if mark == permitted_mark { link.permitted = length }
   } else if link.blocked != length {
     (link.blocked, link.rest) = (length, chain)
   }

@@ -4,10 +4,13 @@
 // `first_trail` are one byte, and the others are such a byte followed by a fixed number of trail
 // bytes, whose last is the most significant. So comparing bytes backward compares symbols backward.
 
-// A phrase is followed by one of these two marks, which says which list it's on, and then a zero.
+// A phrase is followed by one of these marks, and then a zero. A blocked phrase is its bare text,
+// and a permitted one is its exact text (letters.stet). If that one's bare text differs, it's kept
+// too, as *possible*.
 pub const blocked_mark = 1
 pub const permitted_mark = 2
-pub const first_symbol = 3
+pub const possible_mark = 3
+pub const first_symbol = 4
 pub const first_trail = 192
 
 const lead_count = first_trail - first_symbol

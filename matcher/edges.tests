@@ -1,4 +1,5 @@
 import random
+import ./code
 
 // Takes the symbols of each state's edges, and checks some states against counting them all.
 fn expect_plain_steps(
@@ -9,7 +10,10 @@ fn expect_plain_steps(
 ) -> Edges {
   var tokens = List<Token>(), counts = List.filled(symbol_end, u32(0))
   for symbols in states {
-    if symbols.is_empty() { tokens.push(Token.ending(0, false).placed(0, true)) }
+    if symbols.is_empty() {
+      tokens.push(Token.ending(0, code.blocked_mark).placed(0, true))
+    }
+
     for i, symbol in symbols {
       tokens.push(Token.edge(symbol).placed(0, i == 0))
       counts[symbol] += 1
@@ -18,7 +22,7 @@ fn expect_plain_steps(
 
   // Each edge leads to a state of its own, so there may have to be more, which have no edges.
   state_count = max(states.size, 1 + Int(counts.sum()))
-  tokens.grow_by(state_count - states.size, Token.ending(0, false).placed(0, true))
+  tokens.grow_by(state_count - states.size, Token.ending(0, code.blocked_mark).placed(0, true))
 
   edges = build(
     Outline { tokens: tokens.map(token => token.bits), lengths: [1], state_count },

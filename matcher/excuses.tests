@@ -1,3 +1,5 @@
+import ./code { blocked_mark }
+
 // Takes occurrences as their starts and ends, and chains those with the same end, shortest first.
 fn kept(blocked: [(Size, Size)], permitted: [(Size, Size)]) -> List<(Size, Size)> {
   var builder = chains.Builder.new(), endings = List.filled(20, u32(chains.empty_chain))
@@ -5,7 +7,10 @@ fn kept(blocked: [(Size, Size)], permitted: [(Size, Size)]) -> List<(Size, Size)
   for end in 1..=endings.size {
     for start in reverse 0..end {
       edit chain = endings[end - 1]
-      if blocked.has((start, end)) { chain = builder.extend(chain, u32(end - start), false) }
+      if blocked.has((start, end)) {
+        chain = builder.extend(chain, u32(end - start), blocked_mark)
+      }
+
       if permitted.has((start, end)) { excuses[end - 1] = u32(end - start) }
     }
   }

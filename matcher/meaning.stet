@@ -4,17 +4,34 @@
 
 part of automaton
 
-// The phrases as folded characters, and the text that each state stands for.
-pub data Meaning { blocked: List<List<u32>>, permitted: List<List<u32>>, texts: List<List<u32>> }
-
-pub spec fn Meaning.phrases(self, kind: Kind) -> [List<u32>] {
-  if kind is :blocked { @blocked } else { @permitted }
+// The blocked phrases' bare texts, the permitted ones' exact and bare texts (letters.stet), and the
+// text that each state stands for.
+pub data Meaning {
+  spacing: Spacing,
+  blocked: List<List<u32>>,
+  permitted: List<List<u32>>,
+  possible: List<List<u32>>,
+  texts: List<List<u32>>,
 }
 
-// These characters of the text are a phrase from that list.
-pub spec fn Meaning.has_at(self, kind: Kind, text: [u32], span: Span) -> Bool {
-  span.start < span.end <= text.size and @phrases(kind).has(text[span.start..span.end])
+// These characters of the text are one of the phrases.
+pub spec fn is_at(phrases: [List<u32>], text: [u32], span: Span) -> Bool {
+  span.start < span.end <= text.size and phrases.has(text[span.start..span.end])
 }
+
+// These letters are a permitted phrase, with its own word breaks and no others.
+pub spec fn Meaning.permits(self, letters: [u32], span: Span) -> Bool {
+  span.start < span.end <= letters.size and @permitted.has(exact_of(letters[span.start..span.end]))
+}
+
+// No permitted phrase starts with a space, and each one's bare text is among the possible ones.
+pub spec fn Meaning.is_consistent(self) -> Bool {
+  every phrase in @permitted {
+    phrase.first() != ' ' and @possible.has(bare_of(phrase.filter(char => is_kept(char, @spacing))))
+  }
+}
+
+pub spec fn is_kept(char: u32, spacing: Spacing) -> Bool { char != ' ' or spacing is :collapsed }
 
 // The chains at the text's places have every occurrence of a blocked phrase and nothing else, and
 // the longest permitted one that ends at each.
@@ -22,12 +39,18 @@ pub spec fn Meaning.are_endings(self, chains: Chains, text: [u32], endings: [u32
   endings.size == text.size
     and excuses.all_fit(chains, endings)
     and (every span: Span {
-      excuses.occurs(chains, endings, span) == @has_at(:blocked, text, span)
+      excuses.occurs(chains, endings, span) == is_at(@blocked, text, span)
     })
     and (every last, chain in endings {
-      chain < chains.links.size
-        and is_longest_of(@permitted, chains.links[chain].permitted, text[..last + 1])
+      chain < chains.links.size and @are_lengths(chains.links[chain], text[..last + 1])
     })
+}
+
+// The link has the longest permitted phrase that the text ends with, and misses no possible one.
+pub spec fn Meaning.are_lengths(self, link: Link, text: [u32]) -> Bool {
+  is_longest_of(@permitted, link.permitted, text)
+    and link.permitted <= link.possible <= text.size
+    and every start in 0..text.size - link.possible { not @possible.has(text[start..]) }
 }
 
 // Of the phrases that the text ends with, the longest has this length, which is 0 if there are
@@ -49,6 +72,8 @@ spec fn Automaton.has_right_states(self, meaning: Meaning) -> Bool {
     and are_states(texts)
     and (every phrase in meaning.blocked { texts.has(phrase) })
     and (every phrase in meaning.permitted { texts.has(phrase) })
+    and (every phrase in meaning.possible { texts.has(phrase) })
+    and meaning.is_consistent()
     and (every state in 0..texts.size { @reports_rightly(meaning, u32(state)) })
 }
 
@@ -80,7 +105,7 @@ spec fn Automaton.reports_rightly(self, meaning: Meaning, state: u32) -> Bool {
     and (every length in 1..text.size + 1 {
       @chains().has(chain, length) == meaning.blocked.has(text[text.size - length..])
     })
-    and is_longest_of(meaning.permitted, link.permitted, text)
+    and meaning.are_lengths(link, text)
 }
 
 // Of the states' texts, this state's is the longest that the text ends with.
@@ -196,14 +221,14 @@ proof fn finds_phrases(
   chains = automaton.chains()
   prove every last, chain in endings {
     chains.longest(chain) <= last + 1
-      and is_longest_of(meaning.permitted, chains.links[chain].permitted, chars[..last + 1])
+      and meaning.are_lengths(chains.links[chain], chars[..last + 1])
   } by {
     highest_is_true(automaton, meaning, chars, symbols, reached, last)
     walk_is_longest(automaton, meaning, chars, symbols, 0, last + 1)
   }
 
   prove every span: Span {
-    excuses.occurs(chains, endings, span) == meaning.has_at(:blocked, chars, span)
+    excuses.occurs(chains, endings, span) == is_at(meaning.blocked, chars, span)
   } by {
     if 0 < span.end <= chars.size {
       highest_is_true(automaton, meaning, chars, symbols, reached, span.end - 1)

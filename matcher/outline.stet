@@ -1,7 +1,7 @@
 // The automaton as one row of tokens, which is the only thing that its tables are built from.
 //
 // The states are in the order of their numbers. Each has a token for every edge that leaves it and
-// for every list that has its whole text as a phrase, and the first of those *opens* the state.
+// for every phrase that is its whole text, and the first of those *opens* the state.
 // That is its opening parenthesis in the tree of fallbacks, and a token also counts the closing
 // ones that come just before it.
 
@@ -24,10 +24,10 @@ pub inline fn Token.new(bits: u32) -> Token { Token { bits } }
 
 pub inline fn Token.edge(symbol: u32) -> Token { Token { bits: symbol } }
 
-pub inline fn Token.ending(length_place: Size, is_permitted: Bool) -> Token {
-  require length_place < 1 << 18
+pub inline fn Token.ending(length_place: Size, mark: u32) -> Token {
+  require length_place < 1 << 17 and mark < 4
 
-  Token { bits: u32(first_ending + 2 * length_place + Int(is_permitted)) }
+  Token { bits: u32(first_ending + 4 * length_place + mark) }
 }
 
 // This is for a state that has nothing else, and for more closes than one token can count.
@@ -46,8 +46,8 @@ pub inline fn Token.closes(self) -> Size { @bits >> (label_bits + 1) }
 pub inline fn Token.symbol(self) -> u32 { @label() * u32(not @is_ending()) }
 
 pub inline fn Token.is_ending(self) -> Bool { @label() >= first_ending }
-pub inline fn Token.is_permitted(self) -> Bool { @bits & 1 == 1 }
-pub inline fn Token.length_place(self) -> Size { (Int(@label()) - first_ending) / 2 }
+pub inline fn Token.mark(self) -> u32 { @bits % 4 }
+pub inline fn Token.length_place(self) -> Size { (Int(@label()) - first_ending) / 4 }
 
 inline fn Token.label(self) -> u32 { @bits & (opens_flag - 1) }
 

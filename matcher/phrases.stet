@@ -1,9 +1,9 @@
 // Folds both lists of phrases into one text of symbols, on every core.
 
 import parallel
-import ./code { Code, Spelling, blocked_mark, first_symbol, permitted_mark }
+import ./code { Code, Spelling, blocked_mark, first_symbol, permitted_mark, possible_mark }
 import ./folding { Folded, Spacing }
-import ./letters { bare }
+import ./letters { bare, exact_text, reads_one_way }
 
 pub type Kind = blocked | permitted
 pub type Refusal = blank(Kind, Size) | too_large
@@ -13,7 +13,7 @@ pub type Refusal = blank(Kind, Size) | too_large
 pub const margin = 64
 
 pub data Phrases {
-  // Each phrase is its symbols and its list's mark, and there are zeros between them.
+  // Each phrase is its symbols and its mark, and there are zeros between them.
   text: List<u8>,
   code: Code,
 
@@ -24,9 +24,14 @@ pub data Phrases {
 }
 
 // These are of the phrases' lengths in characters.
-pub data Lengths { longest: Size = 0, total: Int = 0, total_of_squares: Int = 0 }
+pub data Lengths { count: Size = 0, longest: Size = 0, total: Int = 0, total_of_squares: Int = 0 }
+
+fn Lengths.of(length: Size) -> Lengths {
+  Lengths { count: 1, longest: length, total: length, total_of_squares: length * length }
+}
 
 fn Lengths.add(edit self, other: Lengths) {
+  @count += other.count
   @longest = max(@longest, other.longest)
   @total += other.total
   @total_of_squares += other.total_of_squares
@@ -64,7 +69,7 @@ pub fn Phrases.new(blocked: [Str], permitted: [Str], spacing: Spacing, max_chars
   var bounds: List<Int> = [margin]
   for i, batch in batches {
     size = batch.counts.sum(each => each.count * Int(spellings.of(each.char).size))
-    bounds.push(bounds[i] + size + 2 * jobs[i].phrases.size + 4)
+    bounds.push(bounds[i] + size + 2 * batch.lengths.count + 4)
   }
 
   var text = List.filled((bounds[batches.size] + margin).round_up(64), u8(0))
@@ -81,29 +86,40 @@ fn jobs_for(kind: Kind, phrases: [Str]) -> List<Job> {
 // Lists that might be too large are counted first, so that they're refused before they fill memory.
 fn check_size(jobs: [Job], spacing: Spacing, max_chars: Size) fails Refusal {
   bytes = jobs.sum(job => job.phrases.sum(phrase => phrase.size))
-  if bytes <= max_chars / folding.most_chars_per_byte { return }
+  if bytes <= max_chars / (2 * folding.most_chars_per_byte) { return }
 
   var room = max_chars, folded = Folded { chars: [], origins: [] }
   for job in jobs {
     for i, phrase in job.phrases {
       size = folding.fold_onto(edit folded, 0, phrase, spacing, false)
       if size == 0 { fail :blank(job.kind, job.start + i) }
-      room = Size.of(room - size) else fail :too_large
+      exact_size = second_text(job.kind, folded.chars[..size])?.size else 0
+      room = Size.of(room - size - exact_size) else fail :too_large
     }
   }
 }
 
+// Returns the phrase's exact text, if that has to be kept as well as its bare text.
+inline fn second_text(kind: Kind, letters: [u32]) -> List<u32>? {
+  if kind is :permitted and not reads_one_way(letters) { exact_text(letters) } else { none }
+}
+
 fn fold_batch(job: Job, spacing: Spacing) -> Batch {
-  mark = u32(if job.kind is :blocked { blocked_mark } else { permitted_mark })
-  var units = List<u16>(), counts = List<u32>(), wide_counts = Map<u32, Int>(), lengths = Lengths {}
-  var folded = Folded { chars: [], origins: [] }, size: Size = 0
+  var units = List<u16>(), counts = List.filled(first_symbol, u32(0)), wide_counts = Map<u32, Int>()
+  var folded = Folded { chars: [], origins: [] }, size: Size = 0, lengths = Lengths {}
   units.reserve(job.phrases.sum(phrase => phrase.size + 1))
   for i, phrase in job.phrases {
     end = folding.fold_onto(edit folded, size, phrase, spacing, false)
     if end == size { return Batch { units: [], counts: [], lengths, blank: i } }
+    var mark = u32(if job.kind is :blocked { blocked_mark } else { permitted_mark })
+    if second_text(job.kind, folded.chars[size..end]) is some(exact) {
+      lengths.add(Lengths.of(exact.size))
+      keep(exact + [mark], edit units, edit counts, edit wide_counts)
+      mark = possible_mark
+    }
+
     for edit letter in folded.chars[size..end] { letter = bare(letter) }
-    length = end - size
-    lengths.add(Lengths { longest: length, total: length, total_of_squares: length * length })
+    lengths.add(Lengths.of(end - size))
     if end == folded.chars.size { folded.chars.push(0) }
     folded.chars[end] = mark
     size = end + 1
@@ -112,7 +128,7 @@ fn fold_batch(job: Job, spacing: Spacing) -> Batch {
     }
   }
 
-  counts[mark] = 0
+  counts[..first_symbol].fill(0)
   wide = wide_counts.map((char, count) => CharCount { char, count })
   Batch { units, counts: in_use(counts) + wide, lengths, blank: none }
 }
@@ -185,7 +201,7 @@ fn Spellings.new(chars: [u32], code: Code) -> Spellings {
     }
   }
 
-  for mark in [blocked_mark, permitted_mark] { narrow[mark].size = 2 }
+  for mark in [blocked_mark, permitted_mark, possible_mark] { narrow[mark].size = 2 }
   Spellings { narrow, wide }
 }
 

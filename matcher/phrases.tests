@@ -1,4 +1,4 @@
-// Returns each phrase's text, followed by + if it's permitted.
+// Returns each phrase's text, followed by + if it's permitted, or ? if it's only possible.
 fn read_back(phrases: Phrases) -> List<Text> {
   var texts = List<Text>(), text = ""
   for at, byte in phrases.text {
@@ -7,7 +7,13 @@ fn read_back(phrases: Phrases) -> List<Text> {
     if symbol >= code.first_symbol {
       text.push_char(Char.of(phrases.chars[symbol]) else panic("{symbol} has no character"))
     } else {
-      texts.push(replace(edit text, "") + if symbol == code.permitted_mark { "+" } else { "" })
+      suffix = match symbol {
+        code.permitted_mark => "+"
+        code.possible_mark => "?"
+        else => ""
+      }
+
+      texts.push(replace(edit text, "") + suffix)
     }
   }
 
@@ -15,10 +21,10 @@ fn read_back(phrases: Phrases) -> List<Text> {
 }
 
 test "phrases are folded and marked, and the commonest character has the first symbol" {
-  phrases = Phrases(["B a D", "💩\u{20001}"], ["Aß a"], :ignored, 99)
-  expect read_back(phrases) == ["bad", "💩\u{20001}", "assa+"]
+  phrases = Phrases(["B a D", "💩\u{20001}"], ["Aß a", " a "], :ignored, 99)
+  expect read_back(phrases) == ["bad", "💩\u{20001}", "ass a+", "assa?", "a+"]
   expect phrases.chars[code.first_symbol] == u32('a')
-  expect phrases.lengths == Lengths { longest: 4, total: 9, total_of_squares: 29 }
+  expect phrases.lengths == Lengths { count: 5, longest: 5, total: 15, total_of_squares: 55 }
 }
 
 test "several batches and a large alphabet read back in order" {

@@ -6,7 +6,7 @@
 
 import masks
 import parallel
-import ./code { Code, first_symbol, is_trail, permitted_mark }
+import ./code { Code, first_symbol, is_trail }
 import ./outline { Outline, Token }
 import ./phrases { Phrases }
 import ./sorting { Buckets, Gap, Sorter, no_gap }
@@ -156,7 +156,7 @@ simd fn label_tokens(text: [u8], code: Code, edit places: [u32], edit labels: [u
 
     while marks != 0 {
       i = first + marks.trailing_zeros()
-      labels[i] = Token.ending(symbols_before(text, places[i]), labels[i] == permitted_mark).bits
+      labels[i] = Token.ending(symbols_before(text, places[i]), labels[i]).bits
       marks &= marks - 1
     }
   }

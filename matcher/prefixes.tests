@@ -1,8 +1,8 @@
 import random
 import ./trie { Trie }
 
-// A state's closing parentheses, its edges' symbols, and its phrases' lengths and lists.
-type State { closes: Size, symbols: List<u32> = [], endings: List<(u32, Bool)> = [] }
+// A state's closing parentheses, its edges' symbols, and its phrases' lengths and marks.
+type State { closes: Size, symbols: List<u32> = [], endings: List<(u32, u32)> = [] }
 
 fn states_of(written: Outline) -> List<State> {
   var states = List<State>(), closes: Size = 0
@@ -13,7 +13,7 @@ fn states_of(written: Outline) -> List<State> {
     edit state = states[states.size - 1]
     if token.symbol() != 0 { state.symbols.push(token.symbol()) }
     if token.is_ending() {
-      state.endings.push_unique((written.lengths[token.length_place()], token.is_permitted()))
+      state.endings.push_unique((written.lengths[token.length_place()], token.mark()))
     }
   }
 

@@ -1,3 +1,5 @@
+import ./code
+
 // Returns the lengths of the state's blocked phrases, and of its longest permitted one.
 fn lengths_at(built: (Reports, List<u64>), state: Int) -> (List<Int>, Int) {
   (reports, reporting) = built
@@ -17,16 +19,16 @@ test "a state lists the phrases that its text ends with, longest first" {
   // both lists, and "cb" is permitted. Their edges don't matter here.
   tokens: List<Token> = [
     Token.blank().placed(0, true),
-    Token.ending(0, false).placed(0, true),
+    Token.ending(0, code.blocked_mark).placed(0, true),
     Token.blank().placed(0, true),
     Token.edge(5).placed(0, true),
-    Token.ending(2, false),
-    Token.ending(2, true),
+    Token.ending(2, code.blocked_mark),
+    Token.ending(2, code.permitted_mark),
     Token.blank().placed(0, true),
     Token.blank().placed(2, false),
     Token.blank().placed(1, true),
     Token.blank().placed(2, true),
-    Token.ending(1, true).placed(0, true),
+    Token.ending(1, code.permitted_mark).placed(0, true),
   ]
   reports =
     build(Outline { tokens: tokens.map(token => token.bits), lengths: [1, 2, 3], state_count: 8 })

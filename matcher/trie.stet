@@ -25,7 +25,7 @@ pub data Trie {
   endings: List<Ending>,
 }
 
-// `mark` says which list has the phrase, and `length` is in characters.
+// `mark` says which kind of phrase it is, and `length` is in characters.
 pub data Ending { state: u32, mark: u8, length: u32 }
 
 // The phrases may repeat, and have to have fewer than 2^31 - 1 characters in all.
@@ -63,7 +63,7 @@ pub fn Trie.outline(self) -> Outline {
 
   for ending in @endings {
     place = lengths.partition_point(length => length < ending.length)
-    owned.push((ending.state, Token.ending(place, ending.mark == code.permitted_mark)))
+    owned.push((ending.state, Token.ending(place, ending.mark)))
   }
 
   if owned.is_empty() { owned.push((0, Token.blank())) }

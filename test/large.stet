@@ -69,6 +69,17 @@ fn check_hostile_messages() {
   nested = wordscreen.compile(runs, [runs[4999]])
   check(review_in_time(nested, run.repeat(4)).is_empty(), "5,000 phrases are excused at each place")
 
+  // Without their spacing, all of these are at each place, but only the shortest is as typed.
+  words = "a ".repeat(size)
+  spaced = wordscreen.compile(["a"], runs)
+  check(review_in_time(spaced, words).is_empty(), "5,000 exceptions are spaced differently")
+  sentences = wordscreen.compile(runs, List.filled_by(5000, i => words[..2 * i + 1]))
+  check(review_in_time(sentences, words).is_empty(), "5,000 exceptions are spaced as typed")
+  check(
+    review_in_time(wordscreen.compile(["a"], [words[..size] + "b", run]), words).size == size,
+    "a long exception nearly matches at each place",
+  )
+
   short = wordscreen.compile(["rat"], [])
   for filler in [" ", "\u{200b}", "\u{301}\u{323}", "\u{fdfa}", " \u{200b}", " \u{301} \u{323}"] {
     check(
