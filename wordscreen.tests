@@ -6,8 +6,13 @@ fn flagged(blocked: [Str], permitted: [Str], message: Str) -> List<Text> {
   compile(blocked, permitted).review(message).map(found => "{message[found.start..found.end]}")
 }
 
-fn spans(blocked: [Str], permitted: [Str], message: Str) -> List<(Int, Int)> {
-  compile(blocked, permitted).review(message).map(found => (found.start, found.end))
+fn spans(
+  blocked: [Str],
+  permitted: [Str],
+  message: Str,
+  spacing: Spacing = :ignored,
+) -> List<(Int, Int)> {
+  compile(blocked, permitted, spacing).review(message).map(found => (found.start, found.end))
 }
 
 test "a clean message needs no review" {
@@ -87,11 +92,30 @@ test "accents and whole syllables count" {
   expect flagged(["ma", "바"], [], "má ma\u{301} 발").is_empty()
 }
 
+test "Greek accents don't count in finding a phrase, so capitals hide none" {
+  spacing = each(Spacing.all)
+  expect spans(["βλάκας", "γάιδαρος"], [], each("ΒΛΑΚΑΣ", "βλακας"), spacing) == [(0, 12)]
+  expect spans(["βλάκας", "γάιδαρος"], [], "ΓΑΪΔΑΡΟΣ", spacing) == [(0, 16)]
+  expect spans(["ΒΛΑΚΑΣ"], [], "βλα\u{301}κας", spacing) == [(0, 14)]
+}
+
+test "a permitted phrase needs its own Greek accents" {
+  screen = compile(["μαλάκα"], ["μαλακά"], each(Spacing.all))
+  expect screen.review(each("Μαλακά", "μαλακα\u{301}")).is_empty()
+  expect screen.review(each("μαλάκα", "ΜΑΛΑΚΑ")) == [Span { start: 0, end: 12 }]
+}
+
+test "permitting a Greek word's capitals too excuses them, and still not the insult" {
+  expect flagged(["μαλάκα"], ["μαλακά", "ΜΑΛΑΚΑ"], "ΜΑΛΑΚΑ, μαλακά, μαλάκα") == ["μαλάκα"]
+}
+
+test "other accents still count, on Greek letters too" {
+  expect flagged(["αν", "rat", "иод"], [], "ἀν ἄν ὰν ᾶν rát йод").is_empty()
+}
+
 // NOTES.md asks whether these should be found.
-test "Greek capitals, decoration and reversed text count as other spellings" {
-  expect flagged(["βλάκας", "كلب", "bad"], [], "ΒΛΑΚΑΣ كـلـب كَلْب 🅑🅐🅓 ʙᴀᴅ b\u{336}ad \u{202e}dab")
-    .is_empty()
-  expect flagged(["βλάκας", "ΒΛΑΚΑΣ"], [], "Βλάκας, ΒΛΑΚΑΣ") == ["Βλάκας", "ΒΛΑΚΑΣ"]
+test "decoration and reversed text count as other spellings" {
+  expect flagged(["كلب", "bad"], [], "كـلـب كَلْب 🅑🅐🅓 ʙᴀᴅ b\u{336}ad \u{202e}dab").is_empty()
 }
 
 test "a skin tone, an accent that doesn't compose and a phrase's outer spacing hide nothing" {
