@@ -171,6 +171,29 @@ test "no invisible character hides a phrase" {
   }
 }
 
+// Each row is a bare Greek vowel, and then its accented forms.
+const greek_vowels = ["αά", "εέ", "ηή", "ιίϊΐ", "οό", "υύϋΰ", "ωώ"]
+
+fn ways_to_type(c: Char) -> List<Text> {
+  ["{c}", unicode.upper("{c}")].flat_map(text => [text, unicode.nfd(text), unicode.nfc(text)])
+}
+
+test "each Greek vowel is found as its bare letter, and excused only as itself, however typed" {
+  (listed, row) = (each(greek_vowels).char_list(), each(greek_vowels).char_list())
+  spacing = each(Spacing.all)
+  for c in listed {
+    for phrase in ways_to_type(c) {
+      (blocks, permits) = (compile([phrase], [], spacing), compile([phrase], [phrase], spacing))
+      for other in row {
+        for message in ways_to_type(other) {
+          expect blocks.review(message).size == Int(row == listed)
+          expect permits.review(message).size == Int(row == listed and other != c)
+        }
+      }
+    }
+  }
+}
+
 test "spacing between a letter and its mark doesn't hide a phrase" {
   expect flagged(["ﾊﾞｶ"], [], "ﾊ ﾞ ｶ") == ["ﾊ ﾞ ｶ"]
   expect flagged(["バカ"], [], "ﾊ ﾞｶ") == ["ﾊ ﾞｶ"]

@@ -31,6 +31,15 @@ table Key       | typed: Str         | meaning: Str {
   ligature      | "ﬁ"                | "fi"
   dotted_i      | "İ"                | "i"
   dotless_i     | "ı"                | "i"
+  alpha         | "α"                | "α"
+  capital_alpha | "Α"                | "α"
+  tonos         | "ά"                | "ά"
+  split_tonos   | "Α\u{301}"         | "ά"
+  breathing     | "ἄ"                | "ἄ"
+  iota          | "Ι"                | "ι"
+  dialytika     | "Ϊ"                | "ϊ"
+  both_accents  | "ΐ"                | "ΐ"
+  split_accents | "Ϊ\u{301}"         | "ΐ"
   syllable      | "\u{bc14}"         | "바"
   jamo          | "\u{1107}\u{1161}" | "바"
   long_syllable | "발"               | "발"
@@ -40,6 +49,13 @@ table Key       | typed: Str         | meaning: Str {
   styled_emoji  | "💩\u{fe0f}"       | "💩"
   ideograph     | "\u{20001}"        | "\u{20001}"
   period        | "."                | "."
+}
+
+// What a character counts as in finding a blocked phrase.
+table bare(char: Char) -> Char {
+  'ά'        => 'α'
+  'ϊ' or 'ΐ' => 'ι'
+  else       => char
 }
 
 // Generated phrases only have the first few keys, so that they often occur in a generated message.
@@ -71,11 +87,11 @@ fn compared(keys: [Key], spacing: Spacing) -> List<Compared> {
 }
 
 fn is_found_as(phrase: [Compared], text: [Compared]) -> Bool {
-  phrase.map(each => each.char) == text.map(each => each.char)
+  phrase.map(each => bare(each.char)) == text.map(each => bare(each.char))
 }
 
 fn is_excused_by(phrase: [Compared], text: [Compared]) -> Bool {
-  is_found_as(phrase, text)
+  phrase.map(each => each.char) == text.map(each => each.char)
     and phrase[1..].map(each => each.follows_spacing) == text[1..].map(each => each.follows_spacing)
 }
 
@@ -166,9 +182,13 @@ test "review agrees with the model where phrases crowd together" (seed: u32) {
   expect_model_review(phrases[..6], phrases[6..], message, each(Spacing.all))
 }
 
-// Now and then, leaves out a space or puts one in.
+fn bare_meaning(key: Key) -> List<Char> { key.meaning.char_list().map(bare) }
+
+// Now and then, leaves out a space, puts one in, or types a letter that is found as the same one.
 fn misspelled(edit rng: random.Rng, keys: [Key]) -> List<Key> {
   keys.flat_map(key => {
+    alike = Key.all.filter(other => bare_meaning(other) == bare_meaning(key))
+    if rng.chance(0.2) { return random_keys(edit rng, 1, alike) }
     if rng.chance(0.8) { return [key] }
     if key.meaning == " " { List<Key>() } else { [key, Key.space] }
   })
@@ -177,11 +197,10 @@ fn misspelled(edit rng: random.Rng, keys: [Key]) -> List<Key> {
 test "review agrees with the model where exceptions nearly match" (seed: u32) {
   var rng = random.new(seed)
   choices = random_keys(edit rng, 1 + rng.below(4), Key.all) + [Key.space]
-  message = random_keys(edit rng, 30, choices)
-  blocked = List.filled_by(6, _ => retyped_part(edit rng, message, 3))
-  parts = List.filled_by(8, _ => retyped_part(edit rng, message, 8))
-  permitted = parts.map(keys => misspelled(edit rng, keys))
-  expect_model_review(blocked, permitted, message, each(Spacing.all))
+  message = misspelled(edit rng, random_keys(edit rng, 30, choices))
+  parts = List.filled_by(14, i => retyped_part(edit rng, message, if i < 6 { 3 } else { 8 }))
+  phrases = parts.map(keys => misspelled(edit rng, keys))
+  expect_model_review(phrases[..6], phrases[6..], message, each(Spacing.all))
 }
 
 // A list of over 8,000 characters is sorted, unless it has a phrase of over 1,000.
