@@ -1,9 +1,6 @@
 # Notes
 
 ## Open questions about the spec
-- **Should Greek accents be ignored?** Greek drops them in capitals, so "βλάκας" isn't found in
-  "ΒΛΑΚΑΣ" unless that is listed too, which falls short of rule 4. If they were ignored, permitting
-  "μαλακά" (soft) would excuse the insult "μαλάκα", and no list could tell the two apart.
 - **Should decoration be ignored?** It isn't, so Arabic's stretched "كـلـب" and vowelled "كَلْب" both
   hide "كلب", and strike-through, 🅑🅐🅓 and ʙᴀᴅ hide "bad". Ignoring it would need tables of our own,
   since Unicode's folding keeps all of these.
@@ -25,11 +22,11 @@
 1. No blocked phrase reaches the wall unreviewed: every occurrence is found, even one that overlaps
    another or lies inside it.
 2. An occurrence is excused exactly when one permitted phrase covers all of it, with that phrase's
-   own word breaks. Touching it, covering a part of it, or appearing elsewhere in the message is not
-   enough.
+   own word breaks and letters. Touching it, covering a part of it, or appearing elsewhere in the
+   message is not enough.
 3. Staff aren't sent innocent text: every span holds a blocked phrase that nothing excuses.
-4. Changing a message's case doesn't hide a phrase, and nor does changing its spacing, unless the
-   screen was compiled to keep words apart.
+4. Typing a blocked phrase in capitals, or in any other case, never keeps it from being found. Nor
+   does changing its spacing, unless the screen was compiled to keep words apart.
 5. A span points at what the visitor typed, and never cuts a character in two.
 6. Nothing that a visitor types can crash or stall the kiosk.
 7. A huge list takes only a few bytes for each state.

@@ -43,9 +43,12 @@ demo/main.stet is a longer example. To build and run it: `stet build demo/main.s
   "pen is" doesn't excuse "penis", nor "therapist" "the rapist". The kind and amount of spacing don't
   matter, nor does spacing at the phrase's ends or around it. Invisible characters aren't spacing,
   and nor is ignored spacing between a letter and its mark.
-- Accents, punctuation and look-alikes count: "rat" doesn't match "rát", "r.a.t" or "r4t". List the
-  spellings that you want found. It makes no difference whether an accent was typed separately.
-- Greek drops its accents in capitals, so list both "βλάκας" and "ΒΛΑΚΑΣ".
+- Greek drops its accents in capitals. So in finding a blocked phrase, ά έ ή ί ό ύ ώ ϊ ϋ ΐ ΰ count as
+  their bare letters, and "βλάκας" is found in "ΒΛΑΚΑΣ". A permitted phrase needs its own accents, so
+  "μαλακά" excuses neither "μαλάκα" nor "ΜΑΛΑΚΑ", which could be either word.
+- Other accents, punctuation and look-alikes count: "rat" doesn't match "rát", "r.a.t" or "r4t".
+  List the spellings that you want found. It makes no difference whether an accent was typed
+  separately.
 
 ## How it works
 States are numbered in the order of their reversed text, which implies the links between them.

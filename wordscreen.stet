@@ -91,7 +91,8 @@ pub fn Screen.review(self, message: Str) -> List<Span> {
 }
 
 // The automaton has a state for each different prefix of a folded phrase, including the empty one.
-// A permitted phrase is there both as a blocked one would be, and with its word breaks.
+// A permitted phrase is there both as a blocked one would be, and with its own word breaks and
+// letters.
 pub fn Screen.state_count(self) -> Size { @automaton.state_count }
 
 // Returns the size of all the automaton's tables.

@@ -1,6 +1,6 @@
 import random
 import unicode
-import ./letters { bare, is_spaced }
+import ./letters { exact, is_spaced }
 
 fn fold_phrase(text: Str, spacing: Spacing) -> Text {
   var folded = ""
@@ -9,7 +9,7 @@ fn fold_phrase(text: Str, spacing: Spacing) -> Text {
 }
 
 fn as_chars(codes: [u32]) -> List<Char> {
-  codes.map(code => Char.of(bare(code)) else panic("{code} isn't a character"))
+  codes.map(code => Char.of(exact(code)) else panic("{code} isn't a character"))
 }
 
 fn unspaced(text: Str) -> Text { fold_phrase(text, :ignored) }

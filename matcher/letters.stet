@@ -1,14 +1,33 @@
 // A *letter* is a folded character, with a flag if spacing was dropped just before it.
 //
 // Letters are read in two ways. A blocked phrase is found in their *bare* text, which has no sign
-// of that spacing, and a permitted phrase has to be in their *exact* text, which has a space for
-// it.
+// of that spacing or of what capitals lose. A permitted phrase has to be in their *exact* text,
+// which has a space for the spacing, and each character as it was folded.
 
 pub const spaced_flag: u32 = 1 << 31
 
+// Each of these has a bare character, and then those that count as it. Greek drops its accents in
+// capitals.
+const alike = ["αά", "εέ", "ηή", "ιίϊΐ", "οό", "υύϋΰ", "ωώ"]
+
+const bare_chars: List<u32> = list_bare_chars()
+
 pub inline fn is_spaced(letter: u32) -> Bool { letter >= spaced_flag }
 pub inline fn exact(letter: u32) -> u32 { letter % spaced_flag }
-pub inline fn bare(letter: u32) -> u32 { exact(letter) }
+pub inline fn bare(letter: u32) -> u32 { bare_chars.get(exact(letter)) else exact(letter) }
+
+fn list_bare_chars() -> List<u32> {
+  var chars = List<u32>()
+  for row in alike {
+    codes = row.char_list().map(c => u32(Int(c)))
+    for code in codes {
+      while chars.size <= code { chars.push(u32(chars.size)) }
+      chars[code] = codes[0]
+    }
+  }
+
+  chars
+}
 
 // Whether the letters' exact text is the same as their bare text.
 pub fn reads_one_way(letters: [u32]) -> Bool {
