@@ -109,6 +109,13 @@ test "permitting a Greek word's capitals too excuses them, and still not the ins
   expect flagged(["μαλάκα"], ["μαλακά", "ΜΑΛΑΚΑ"], "ΜΑΛΑΚΑ, μαλακά, μαλάκα") == ["μαλάκα"]
 }
 
+test "a permitted ı excuses only ı" {
+  spacing = each(Spacing.all)
+  expect spans(["sik"], ["sık"], "Sık", spacing).is_empty()
+  expect spans(["sik"], ["sık"], each("sik", "SIK"), spacing) == [(0, 3)]
+  expect spans(["sik"], ["sık"], "SİK", spacing) == [(0, 4)]
+}
+
 test "other accents still count, on Greek letters too" {
   expect flagged(["αν", "rat", "иод"], [], "ἀν ἄν ὰν ᾶν rát йод").is_empty()
 }
