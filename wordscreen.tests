@@ -201,6 +201,29 @@ test "each Greek vowel is found as its bare letter, and excused only as itself, 
   }
 }
 
+// Each row has the ways to type one letter, for excusing.
+const turkish_letters = ["i I İ i\u{307} I\u{307} Ｉ", "ı 𝚤 ı\u{200b}"]
+
+test "every i is found as any other, but excuses only its own kind, whatever its accent" {
+  (listed, row) = (each(turkish_letters), each(turkish_letters))
+  accent = each("", "\u{301}", "\u{302}", "\u{308}\u{301}", "\u{30a}")
+  spacing = each(Spacing.all)
+  for letter in listed.words() {
+    phrase = "s{letter}{accent}k"
+    (blocks, permits) = (compile([phrase], [], spacing), compile([phrase], [phrase], spacing))
+    for other in row.words() {
+      message = "s{other}{accent}k"
+      expect blocks.review(message) == [Span { start: 0, end: message.size }]
+      expect permits.review(message).is_empty() == (row == listed)
+    }
+  }
+}
+
+test "an ı with a dot typed after it is found as i, and excused as neither letter" {
+  expect flagged(["sik"], ["sık", "sik"], "sı\u{307}k") == ["sı\u{307}k"]
+  expect flagged(["sik"], ["sı\u{307}k"], "sı\u{307}k sık sik") == ["sık", "sik"]
+}
+
 test "spacing between a letter and its mark doesn't hide a phrase" {
   expect flagged(["ﾊﾞｶ"], [], "ﾊ ﾞ ｶ") == ["ﾊ ﾞ ｶ"]
   expect flagged(["バカ"], [], "ﾊ ﾞｶ") == ["ﾊ ﾞｶ"]

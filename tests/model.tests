@@ -30,7 +30,9 @@ table Key       | typed: Str         | meaning: Str {
   f             | "f"                | "f"
   ligature      | "ﬁ"                | "fi"
   dotted_i      | "İ"                | "i"
-  dotless_i     | "ı"                | "i"
+  capital_i     | "I"                | "i"
+  dotless_i     | "ı"                | "ı"
+  styled_i      | "𝚤"                | "ı"
   alpha         | "α"                | "α"
   capital_alpha | "Α"                | "α"
   tonos         | "ά"                | "ά"
@@ -55,6 +57,7 @@ table Key       | typed: Str         | meaning: Str {
 table bare(char: Char) -> Char {
   'ά'        => 'α'
   'ϊ' or 'ΐ' => 'ι'
+  'ı'        => 'i'
   else       => char
 }
 
