@@ -32,8 +32,8 @@
 7. A huge list takes only a few bytes for each state.
 
 ## Other rules
-- Turkish ı and İ both count as i, so that capitals can't hide a Turkish phrase. Words that differ
-  only in those letters can't be told apart, in either list.
+- An ı with a dot typed after it is found as i. It looks like one, so a permitted ı doesn't excuse it,
+  and it has an ı, so nor does a permitted i.
 - A span takes the whole of each character that it touches, with any marks and invisible characters
   that follow it. "as" is found in "Maß" as "aß".
 - An emoji's parts count as separate characters. So "👎" is found in "👎🏽", with a span that leaves out

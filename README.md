@@ -46,6 +46,10 @@ demo/main.stet is a longer example. To build and run it: `stet build demo/main.s
 - Greek drops its accents in capitals. So in finding a blocked phrase, ά έ ή ί ό ύ ώ ϊ ϋ ΐ ΰ count as
   their bare letters, and "βλάκας" is found in "ΒΛΑΚΑΣ". A permitted phrase needs its own accents, so
   "μαλακά" excuses neither "μαλάκα" nor "ΜΑΛΑΚΑ", which could be either word.
+- In finding a blocked phrase, Turkish ı and İ are the same letter as i and I. For excusing, ı matches
+  only ı, and the other three match each other. So "sık" excuses neither "sik" nor "SIK".
+- **List an exception in each spacing, and each Greek or Turkish spelling, that it should excuse:**
+  "blue tit" and "bluetit", or "μαλακά" and "ΜΑΛΑΚΑ". Permitting "SIK" also permits "sik".
 - Other accents, punctuation and look-alikes count: "rat" doesn't match "rát", "r.a.t" or "r4t".
   List the spellings that you want found. It makes no difference whether an accent was typed
   separately.

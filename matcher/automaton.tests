@@ -121,7 +121,7 @@ test "compiling makes the tables that the proof needs" (seed: u32) {
 
 test "compiling makes those tables for phrases that have two texts" (seed: u32) {
   var rng = random.new(seed)
-  parts = ["a", " a", "α", "ά", "ά "]
+  parts = ["a", " a", "α", "ά ", "i", "ı"]
   phrases = List.filled_by(rng.below(12), _ => {
     List.filled_by(1 + rng.below(4), _ => "{parts[rng.below(parts.size)]}").join("")
   })

@@ -1,6 +1,6 @@
 import random
 import unicode
-import ./letters { exact, is_spaced }
+import ./letters { bare, exact, is_spaced }
 
 fn fold_phrase(text: Str, spacing: Spacing) -> Text {
   var folded = ""
@@ -14,6 +14,10 @@ fn as_chars(codes: [u32]) -> List<Char> {
 
 fn unspaced(text: Str) -> Text { fold_phrase(text, :ignored) }
 
+fn bare_codes(text: Str) -> List<u32> {
+  fold_message(text, :ignored).chars.map(letter => bare(letter))
+}
+
 test unspaced {
   "Bad Word"                         => "badword"
   " b\ta\r\nd\u{a0}\u{3000}\u{2800}" => "bad"
@@ -22,7 +26,7 @@ test unspaced {
   "Straße STRASSE"                   => "strassestrasse"
   "ΚΑΚΌΣ κακός"                      => "κακόσκακόσ"
   "ПЛОХО"                            => "плохо"
-  "IŞIK ışık İPEK"                   => "işikişikipek"
+  "IŞIK ışık İPEK"                   => "işikIşIkipek"
   "CAFE\u{301} e\u{200b}\u{301}"     => "caf\u{e9}\u{e9}"
   "a\u{302}\u{323} a\u{323}\u{302}"  => "\u{1ead}\u{1ead}"
   "\u{1107}\u{1161}\u{11af}"         => "\u{bc1c}"
@@ -139,7 +143,27 @@ test "every character folds like its other cases and its decomposed form" {
     text = "{c}"
     expect fold_message(text, :collapsed).chars.size <= most_chars_per_byte * text.size
     for other in [unicode.upper(text), unicode.lower(text), unicode.nfd(text)] {
-      expect other == text or unspaced(other) == unspaced(text)
+      expect other == text or bare_codes(other) == bare_codes(text)
+      expect other == text or c == 'ı' or unspaced(other) == unspaced(text)
+    }
+  }
+}
+
+test "ı is found as i with any one or two marks" {
+  marks = List.filled_by(0x70, i => "{Char.of(u32(0x300 + i)) else '?'}")
+  for first in marks {
+    for second in marks + [""] {
+      (dotless, dotted) = ("ı" + first + second, "i" + first + second)
+      expect bare_codes(dotless) == bare_codes(dotted) and unspaced(dotless) != unspaced(dotted)
+    }
+  }
+}
+
+test "no character is found as another, apart from ı and Greek's accented vowels" {
+  for c in chars_of_block(each(0..16)) {
+    for code in fold_message("{c}", :ignored).chars {
+      is_own = bare(code) == exact(code)
+      expect is_own or c is 'ı' | '𝚤' or "άέήίόύώϊϋΐΰ".char_list().has(as_chars([code])[0])
     }
   }
 }

@@ -6,9 +6,14 @@
 
 pub const spaced_flag: u32 = 1 << 31
 
-// Each of these has a bare character, and then those that count as it. Greek drops its accents in
-// capitals.
-const alike = ["αά", "εέ", "ηή", "ιίϊΐ", "οό", "υύϋΰ", "ωώ"]
+// Each of these has a bare character, and then those that count as it.
+const alike = [
+  // Greek drops its accents in capitals.
+  "αά", "εέ", "ηή", "ιίϊΐ", "οό", "υύϋΰ", "ωώ",
+
+  // Turkish ı has the same capital as English i. A capital stands for ı here (pieces.stet).
+  "iIİ", "ìÌ", "íÍ", "îÎ", "ïÏ", "ĩĨ", "īĪ", "ĭĬ", "įĮ", "ǐǏ", "ȉȈ", "ȋȊ", "ḭḬ", "ḯḮ", "ỉỈ", "ịỊ",
+]
 
 const bare_chars: List<u32> = list_bare_chars()
 

@@ -19,7 +19,7 @@ pub spec fn is_at(phrases: [List<u32>], text: [u32], span: Span) -> Bool {
   span.start < span.end <= text.size and phrases.has(text[span.start..span.end])
 }
 
-// These letters are a permitted phrase, with just its own word breaks and accents.
+// These letters are a permitted phrase, with just its own word breaks and letters.
 pub spec fn Meaning.permits(self, letters: [u32], span: Span) -> Bool {
   span.start < span.end <= letters.size and @permitted.has(exact_of(letters[span.start..span.end]))
 }

@@ -3,8 +3,8 @@
 
 import unicode
 
-// This is Unicode's NFKC_Casefold, except that Turkish ı and İ are both i. Otherwise, typing a
-// Turkish phrase in capitals would hide it. Spacing between a character and its marks is dropped.
+// This is Unicode's NFKC_Casefold, except that Turkish İ is i, and ı has a stand-in. Spacing
+// between a character and its marks is dropped.
 pub fn fold_piece(piece: Str) -> Text {
   claim never panics
   claim terminates
@@ -16,7 +16,24 @@ pub fn fold_piece(piece: Str) -> Text {
   }
 
   caseless = unicode.fold_full(unicode.nfkd(visible))
-  unicode.nfkc(caseless.replace("ı", "i").replace("i\u{307}", "i"))
+  folded = unicode.nfkc(caseless.replace("ı", "i").replace("i\u{307}", "i"))
+  if caseless.starts_with("ı") {
+    as_dotless(folded, caseless.starts_with("ı\u{307}"))
+  } else {
+    folded
+  }
+}
+
+// In finding a phrase, ı is an i, which joins its accent as ı itself never does. So that excusing
+// can tell them apart, the character is written as its capital, which no other folded text has.
+fn as_dotless(folded: Str, has_dot: Bool) -> Text {
+  var marked = ""
+  for c in folded.chars {
+    capital = if has_dot and c == 'i' { 'İ' } else { unicode.upper_char(c) }
+    marked.push_char(if marked.is_empty() { capital } else { c })
+  }
+
+  marked
 }
 
 // The blank braille pattern isn't whitespace to Unicode, but it looks like it on a wall.
