@@ -120,9 +120,21 @@ test "other accents still count, on Greek letters too" {
   expect flagged(["αν", "rat", "иод"], [], "ἀν ἄν ὰν ᾶν rát йод").is_empty()
 }
 
-// NOTES.md asks whether these should be found.
-test "decoration and reversed text count as other spellings" {
-  expect flagged(["كلب", "bad"], [], "كـلـب كَلْب 🅑🅐🅓 ʙᴀᴅ b\u{336}ad \u{202e}dab").is_empty()
+test "stretching or striking through hides no phrase, and spoils no exception" {
+  screen = compile(["كلب", "rat"], ["pirate"], each(Spacing.all))
+  expect screen.review("كـلـب") == [Span { start: 0, end: 10 }]
+  expect screen.review("r\u{336}a\u{336}t\u{336}") == [Span { start: 0, end: 9 }]
+  expect screen.review("p\u{336}i\u{336}r\u{336}a\u{336}t\u{336}e\u{336}").is_empty()
+  expect screen.review("rát").is_empty()
+}
+
+test "stretching and striking through are ignored in both lists" {
+  expect flagged(["كـلب", "r\u{335}at"], ["pi\u{336}rate"], "كلب pirate rat") == ["كلب", "rat"]
+  expect compile(["rat"], ["ـ\u{335}\u{336}"]) fails :blank_phrase(:permitted, 0)
+}
+
+test "vowel marks, look-alikes and reversed text count as other spellings" {
+  expect flagged(["كلب", "bad"], [], "كَلْب 🅑🅐🅓 ʙᴀᴅ \u{202e}dab").is_empty()
 }
 
 test "a skin tone, an accent that doesn't compose and a phrase's outer spacing hide nothing" {
