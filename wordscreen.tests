@@ -185,7 +185,7 @@ test "no kind of spacing hides a phrase" {
 test "no invisible character hides a phrase" {
   screen = compile(["rat"], [], each(Spacing.all))
   controls = chars_with("Control").filter(c => not c.is_space())
-  for c in chars_with("Default_Ignorable_Code_Point") + controls {
+  for c in chars_with("Default_Ignorable_Code_Point") + controls + "ـ\u{335}\u{336}".char_list() {
     expect screen.review("{c}r{c}at") == [Span { start: c.utf8_size(), end: 3 + 2 * c.utf8_size() }]
   }
 }
@@ -236,6 +236,17 @@ test "an ı with a dot typed after it is found as i, and excused as neither lett
   expect flagged(["sik"], ["sı\u{307}k"], "sı\u{307}k sık sik") == ["sık", "sik"]
 }
 
+test "a character that Unicode spells with a stretch is found as just its marks" {
+  chars = chars_with("Changes_When_NFKC_Casefolded")
+  stretched = chars.filter(c => unicode.nfkd("{c}").contains("ـ"))
+  expect stretched.size == 9
+  for c in stretched {
+    (message, plain) = ("ك\u{655}{c}ب", "ك\u{655}" + unicode.nfkd("{c}").replace("ـ", "") + "ب")
+    expect flagged([plain], [], message) == [message]
+    expect flagged([message], [], plain) == [plain]
+  }
+}
+
 test "spacing between a letter and its mark doesn't hide a phrase" {
   expect flagged(["ﾊﾞｶ"], [], "ﾊ ﾞ ｶ") == ["ﾊ ﾞ ｶ"]
   expect flagged(["バカ"], [], "ﾊ ﾞｶ") == ["ﾊ ﾞｶ"]
@@ -264,7 +275,7 @@ const marks = "\u{1161}\u{11af}\u{bc6}\u{bbe}\u{64e}\u{651}\u{301}\u{307}\u{323}
 
 const parts = "aI<ßﾊハカ바\u{1107}\u{b95}\u{628}\u{a8}\u{11099}💩" + marks
 
-const invisibles = "\u{200b}\u{fe0f}\u{1160}\u{e0061}"
+const invisibles = "\u{200b}\u{fe0f}\u{1160}\u{e0061}\u{640}\u{335}\u{336}"
 const gaps = " \n\u{3000}\u{2800}" + invisibles
 
 fn random_text(edit rng: random.Rng, size: Size, choices: Str) -> Text {

@@ -20,6 +20,8 @@ table Key       | typed: Str         | meaning: Str {
   zero_width    | "\u{200b}"         | ""
   control       | "\u{1}"            | ""
   tag           | "\u{e0061}"        | ""
+  stretch       | "\u{640}"          | ""
+  stroke        | "\u{336}"          | ""
   wide_a        | "Ａ"               | "a"
   bold_a        | "𝐚"                | "a"
   composed      | "\u{e1}"           | "á"
