@@ -1,9 +1,6 @@
 # Notes
 
 ## Open questions about the spec
-- **Should decoration be ignored?** It isn't, so Arabic's stretched "كـلـب" and vowelled "كَلْب" both
-  hide "كلب", and strike-through, 🅑🅐🅓 and ʙᴀᴅ hide "bad". Ignoring it would need tables of our own,
-  since Unicode's folding keeps all of these.
 - **Should a control that reverses text be flagged?** U+202E is ignored as invisible, so "tar" after
   it is clean, though a wall that obeys it shows "rat". For now the kiosk has to remove it.
 - **What if a phrase is on both lists?** The permitted one covers the whole occurrence, so it's

@@ -12,7 +12,11 @@ pub fn fold_piece(piece: Str) -> Text {
   var visible = ""
   for c in piece.chars {
     is_inner_spacing = is_spacing(c) and not visible.is_empty()
-    if not is_invisible(c) and not is_inner_spacing { visible.push_char(c) }
+    if is_stretched_mark(c) {
+      visible.add(unicode.nfkd("{c}").replace("\u{640}", ""))
+    } else if not is_invisible(c) and not is_inner_spacing {
+      visible.push_char(c)
+    }
   }
 
   caseless = unicode.fold_full(unicode.nfkd(visible))
@@ -39,8 +43,19 @@ fn as_dotless(folded: Str, has_dot: Bool) -> Text {
 // The blank braille pattern isn't whitespace to Unicode, but it looks like it on a wall.
 pub fn is_spacing(c: Char) -> Bool { c.is_space() or c == '\u{2800}' }
 
+// Arabic's stretch and the two strokes through a letter do show, but the word still reads the same.
+const decorations = [0x640, 0x335, 0x336]
+
 pub fn is_invisible(c: Char) -> Bool {
-  unicode.is_default_ignorable(c) or (unicode.category(c) is :control and not c.is_space())
+  unicode.is_default_ignorable(c)
+    or (unicode.category(c) is :control and not c.is_space())
+    or decorations.has(Int(c))
+}
+
+// Unicode spells each of these as Arabic's stretch and then marks, so only the marks count.
+fn is_stretched_mark(c: Char) -> Bool {
+  c is '\u{fcf2}'..='\u{fcf4}' | '\u{fe71}' | '\u{fe77}' | '\u{fe79}' | '\u{fe7b}' | '\u{fe7d}'
+    | '\u{fe7f}'
 }
 
 // Whether the character belongs to the piece before it.
@@ -56,6 +71,7 @@ fn combines(c: Char) -> Bool {
     '\u{1160}'..='\u{11ff}' => true    // Hangul's vowels and final consonants.
     '\u{ff9e}' | '\u{ff9f}' => true    // The voicing marks of half-width katakana.
     '\u{16d67}' | '\u{16d68}' => true  // Kirat Rai's vowels, which Unicode counts as letters.
+    _ if is_stretched_mark(c) => true
     else => unicode.category(c) is :nonspacing_mark | :spacing_mark | :enclosing_mark
   }
 }
@@ -116,7 +132,7 @@ fn find_shortcuts() -> List<u32> {
 
   flag_decompositions(edit table)
   unusual = codes_with("Changes_When_NFKC_Casefolded") + codes_with("Control")
-  for code in unusual + codes_with("White_Space") + [Int('ı'), 0x2800] {
+  for code in unusual + codes_with("White_Space") + [Int('ı'), 0x2800] + decorations {
     table[code] = changed_shortcut(char_of(code))
   }
 

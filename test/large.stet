@@ -81,7 +81,15 @@ fn check_hostile_messages() {
   )
 
   short = wordscreen.compile(["rat"], [])
-  for filler in [" ", "\u{200b}", "\u{301}\u{323}", "\u{fdfa}", " \u{200b}", " \u{301} \u{323}"] {
+  for filler in [
+    " ",
+    "\u{200b}",
+    "\u{301}\u{323}",
+    "\u{fdfa}",
+    " \u{200b}",
+    " \u{301} \u{323}",
+    "\u{640}\u{fe77}",
+  ] {
     check(
       review_in_time(short, "x" + filler.repeat(size) + "rat").size == 1,
       "a phrase is found after {size} fillers",
