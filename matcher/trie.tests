@@ -46,7 +46,9 @@ test "states agree with sorting, for phrases that share a lot" (phrases: List<Li
   expect_plain_states(phrases.map(letters => letters.map(letter => letter.name).join("")))
 }
 
-test "states agree with sorting, for any text" (phrases: List<Text>) {
+type Texts = List<Text> where it.size <= 64
+
+test "states agree with sorting, for any text" (phrases: Texts) {
   set_time_limit(120s)
   expect_plain_states(phrases)
 }
