@@ -17,7 +17,7 @@ import ./chains { Chains, Link, empty_chain }
 import ./edges { Edges }
 import ./excuses
 import ./folding { Spacing }
-import ./letters { bare, bare_of, exact_of, is_spaced }
+import ./letters { bare, bare_of, bared, exact_of, is_spaced }
 import ./outline { Outline, Token }
 import ./phrases { Phrases }
 import ./prefixes

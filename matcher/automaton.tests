@@ -38,13 +38,15 @@ fn Automaton.find_all(self, text: [u32]) -> Matches {
   matches
 }
 
-fn automaton_of(blocked: [Text], permitted: [Text]) -> Automaton {
+fn automaton_of(blocked: [Text], permitted: [Text], spacing: Spacing = :ignored) -> Automaton {
   Automaton(
-    Phrases(blocked.map(text => text[..]), permitted.map(text => text[..]), :ignored, max_chars)
+    Phrases(blocked.map(text => text[..]), permitted.map(text => text[..]), spacing, max_chars)
   )
 }
 
-fn folded(text: Str) -> List<u32> { folding.fold_message(text, :ignored).chars }
+fn folded(text: Str, spacing: Spacing = :ignored) -> List<u32> {
+  folding.fold_message(text, spacing).chars
+}
 
 fn expect_plain_matches(blocked: List<Text>, permitted: List<Text>, text: Str) {
   chars = text.char_list()
@@ -68,12 +70,17 @@ fn random_text(edit rng: random.Rng, size: Size, letters: Size) -> Text {
 
 // Works out what the states should stand for, from the phrases alone. They're in the order of their
 // symbols, read backward.
-fn meaning_of(automaton: Automaton, blocked: [Text], permitted: [Text]) -> Meaning {
+fn meaning_of(
+  automaton: Automaton,
+  blocked: [Text],
+  permitted: [Text],
+  spacing: Spacing,
+) -> Meaning {
   var meaning = Meaning {
-    spacing: :ignored,
-    blocked: blocked.map(text => folded(text).map(letter => bare(letter))),
-    permitted: permitted.map(text => exact_text(folded(text))),
-    possible: permitted.map(text => folded(text).map(letter => bare(letter))),
+    spacing,
+    blocked: blocked.map(text => folded(text, spacing).map(letter => bare(letter))),
+    permitted: permitted.map(text => exact_text(folded(text, spacing))),
+    possible: permitted.map(text => folded(text, spacing).map(letter => bare(letter))),
     texts: [],
   }
 
@@ -88,9 +95,9 @@ fn meaning_of(automaton: Automaton, blocked: [Text], permitted: [Text]) -> Meani
 }
 
 // This is what the proof that every phrase is found has to take for granted.
-fn expect_right_tables(blocked: [Text], permitted: [Text]) {
-  automaton = automaton_of(blocked, permitted)
-  meaning = meaning_of(automaton, blocked, permitted)
+fn expect_right_tables(blocked: [Text], permitted: [Text], spacing: Spacing = :ignored) {
+  automaton = automaton_of(blocked, permitted, spacing)
+  meaning = meaning_of(automaton, blocked, permitted, spacing)
   expect_right_states(automaton, meaning)
 
   // No phrase has the last two characters, which stand for all the others.
@@ -126,7 +133,11 @@ test "compiling makes those tables for phrases that have two texts" (seed: u32) 
     List.filled_by(1 + rng.below(4), _ => "{parts[rng.below(parts.size)]}").join("")
   })
 
-  expect_right_tables(phrases[phrases.size / 2..], phrases[..2 * phrases.size / 3])
+  expect_right_tables(
+    phrases[phrases.size / 2..],
+    phrases[..2 * phrases.size / 3],
+    each(Spacing.all),
+  )
 }
 
 test "the example from Aho and Corasick's paper" {

@@ -4,7 +4,7 @@
 // characters that follow it, so that it folds the same way in a phrase as in any message. Spacing
 // that is ignored doesn't keep a mark from its character, so a piece may have some inside it.
 
-import ./letters { spaced_flag }
+import ./letters { is_letter, spaced_flag }
 import ./pieces { Shortcut }
 import ./span { Span }
 
@@ -23,6 +23,7 @@ pub fn fold_message(message: Str, spacing: Spacing) -> Folded {
   claim never panics
   claim terminates
   claim result.origins.size == result.chars.size
+  claim every letter in result.chars { is_letter(letter, spacing is :ignored) }
   claim are_origins(message, result.origins, 0, result.origins.size, message.size)
 
   var folded = Folded {
@@ -70,6 +71,7 @@ pub inline fn fold_onto(
   claim never panics
   claim terminates
   claim first <= result and out.has_room(result, wants_origins)
+  claim are_letters(out.chars, first, result, spacing is :ignored)
   claim if wants_origins { are_origins(text, out.origins, first, result, text.size) }
 
   // A character that's skipped is written too, since testing for it is slower.
@@ -79,6 +81,7 @@ pub inline fn fold_onto(
   while at < bytes.size {
     invariant text.is_boundary(at) and first <= size and out.has_room(size, wants_origins)
     invariant if wants_origins { are_origins(text, out.origins, first, size, at) }
+    invariant are_letters(out.chars, first, size, skipped == ' ') and is_flag(flag, skipped)
     invariant at == 0 or not attaches_at(text, at)
     decreases bytes.size - at
 
@@ -90,6 +93,7 @@ pub inline fn fold_onto(
     edit origins = out.origins[..]
     while at < bytes.size {
       invariant text.is_boundary(at) and first <= size and size + bytes.size - at <= chars.size
+      invariant are_letters(chars, first, size, skipped == ' ') and is_flag(flag, skipped)
       invariant run_start <= last <= at and text.is_boundary(last)
       invariant if wants_origins { are_origins(text, origins, first, size, last + 1) }
       invariant at == run_start
@@ -122,6 +126,14 @@ pub inline fn fold_onto(
   if spacing is :collapsed { collapse(edit out, text, first, size, wants_origins) } else { size }
 }
 
+spec fn are_letters(chars: [u32], first: Int, size: Int, has_flags: Bool) -> Bool {
+  0 <= first and size <= chars.size and every i in first..size { is_letter(chars[i], has_flags) }
+}
+
+spec fn is_flag(flag: u32, skipped: u32) -> Bool {
+  flag == 0 or (flag == spaced_flag and skipped == ' ')
+}
+
 spec fn Folded.has_room(self, size: Int, wants_origins: Bool) -> Bool {
   size <= @chars.size and (not wants_origins or @origins.size == @chars.size)
 }
@@ -144,11 +156,14 @@ fn fold_unusual(
   wants_origins: Bool,
 ) -> (Size, Size) {
   proved require start < text.size and text.is_boundary(start)
+  proved require (skipped == ' ' or skipped == u32.max_value()) and is_flag(flag, skipped)
   proved require out.has_room(first, wants_origins)
   claim never panics
   claim terminates
   claim is_whole(text, Span { start, end: result.0 }) and not attaches_at(text, result.0)
   claim first <= result.1 and out.has_room(result.1, wants_origins)
+  claim are_letters(out.chars, first, result.1, skipped == ' ') and is_flag(flag, skipped)
+  claim every i in 0..first { out.chars[i] == (old out).chars[i] }
   claim if wants_origins {
     (every i in 0..first { out.origins[i] == (old out).origins[i] })
       and every i in first..result.1 {
@@ -162,6 +177,7 @@ fn fold_unusual(
   var at = end
   while at < text.size {
     invariant start < end <= at and text.is_boundary(end) and text.is_boundary(at)
+    invariant at == end or skipped == ' '
     decreases text.size - at
 
     (next, next_end) = read_char(text, at)
@@ -183,6 +199,8 @@ fn fold_unusual(
     out.make_room(size + folded.size, wants_origins)
     edit chars = out.chars[..]
     for c in folded.chars {
+      invariant are_letters(chars, first, size, skipped == ' ') and is_flag(flag, skipped)
+
       char = if pieces.is_spacing(c) { ' ' } else { u32(Int(c)) }
       chars[size] = char | flag
       size += Int(char != skipped)
@@ -194,6 +212,7 @@ fn fold_unusual(
     var from = start
     while from < end {
       invariant text.is_boundary(from) and from <= end
+      invariant are_letters(chars, first, size, skipped == ' ') and is_flag(flag, skipped)
       decreases end - from
 
       (last, from) = read_char(text, from)
@@ -213,12 +232,15 @@ fn fold_unusual(
 fn collapse(edit out: Folded, text: Str, first: Size, size: Size, wants_origins: Bool) -> Size {
   proved require first <= size and out.has_room(size, wants_origins)
   proved require if wants_origins { are_origins(text, out.origins, first, size, text.size) }
+  proved require are_letters(out.chars, first, size, false)
   claim never panics
   claim first <= result <= size and out.has_room(size, wants_origins)
+  claim are_letters(out.chars, first, size, false)
   claim if wants_origins { are_origins(text, out.origins, first, result, text.size) }
 
   var kept = first, follows_word = false
   for at in first..size {
+    invariant are_letters(out.chars, first, size, false)
     invariant if wants_origins {
       are_origins(text, out.origins, first, kept, text.size)
         and (every i in at..size { out.origins[i] == (old out).origins[i] })

@@ -36,6 +36,9 @@ fn list_bare_chars() -> List<u32> {
 
 // Whether the letters' exact text is the same as their bare text.
 pub fn reads_one_way(letters: [u32]) -> Bool {
+  claim never panics
+  claim result == is_plain(letters)
+
   for i, letter in letters {
     if exact(letter) != bare(letter) or (i > 0 and is_spaced(letter)) { return false }
   }
@@ -44,11 +47,14 @@ pub fn reads_one_way(letters: [u32]) -> Bool {
 }
 
 pub fn exact_text(letters: [u32]) -> List<u32> {
+  claim never panics
   claim result == exact_of(letters)
 
   var text = List<u32>()
   text.reserve_exact(letters.size + letters.count(letter => is_spaced(letter)))
   for i, letter in letters {
+    invariant text == exact_of(letters[..i])
+
     if i > 0 and is_spaced(letter) { text.push(' ') }
     text.push(exact(letter))
   }
@@ -56,11 +62,68 @@ pub fn exact_text(letters: [u32]) -> List<u32> {
   text
 }
 
+// The rest of this file is only for the proof.
+
 pub spec fn bare_of(letters: [u32]) -> [u32] { letters.map(letter => bare(letter)) }
 
 // Spacing before the first letter doesn't count.
 pub spec fn exact_of(letters: [u32]) -> [u32] {
+  claim result.size >= letters.size
+
   last = letters.last() else return []
   before = exact_of(letters[..letters.size - 1])
   before + if letters.size > 1 and is_spaced(last) { [' ', exact(last)] } else { [exact(last)] }
+}
+
+pub spec fn is_plain(letters: [u32]) -> Bool {
+  every i, letter in letters {
+    exact(letter) == bare(letter) and (i == 0 or not is_spaced(letter))
+  }
+}
+
+// Spacing is either a letter or a flag, and no text has both.
+pub spec fn is_letter(letter: u32, has_flags: Bool) -> Bool {
+  if has_flags { exact(letter) != ' ' } else { not is_spaced(letter) }
+}
+
+// The bare text that goes with an exact one.
+pub spec fn bared(text: [u32], has_flags: Bool) -> [u32] {
+  bare_of(text.filter(char => char != ' ' or not has_flags))
+}
+
+// The size of the exact text of the first few letters.
+pub spec fn exact_size(letters: [u32], count: Int) -> Int {
+  if 0 <= count <= letters.size { exact_of(letters[..count]).size } else { 0 }
+}
+
+pub proof fn plain_reads_one_way(letters: [u32]) {
+  require is_plain(letters)
+  claim exact_of(letters) == bare_of(letters)
+
+  if letters.size > 0 { plain_reads_one_way(letters[..letters.size - 1]) }
+}
+
+pub proof fn exact_has_bare(letters: [u32], has_flags: Bool) {
+  require every letter in letters { is_letter(letter, has_flags) }
+  claim bared(exact_of(letters), has_flags) == bare_of(letters)
+
+  if letters.size > 0 { exact_has_bare(letters[..letters.size - 1], has_flags) }
+}
+
+pub proof fn exact_of_prefix(letters: [u32], count: Int) {
+  require 0 <= count <= letters.size
+  claim exact_size(letters, count) + letters.size - count <= exact_of(letters).size
+  claim exact_of(letters[..count]) == exact_of(letters)[..exact_size(letters, count)]
+  decreases letters.size
+
+  if count < letters.size { exact_of_prefix(letters[..letters.size - 1], count) }
+}
+
+pub proof fn exact_of_suffix(letters: [u32], start: Int) {
+  require 0 <= start < letters.size
+  claim 0 < exact_size(letters, start + 1) <= exact_of(letters).size
+  claim exact_of(letters[start..]) == exact_of(letters)[exact_size(letters, start + 1) - 1..]
+  decreases letters.size
+
+  if start + 1 < letters.size { exact_of_suffix(letters[..letters.size - 1], start) }
 }

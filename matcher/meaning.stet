@@ -20,18 +20,16 @@ pub spec fn is_at(phrases: [List<u32>], text: [u32], span: Span) -> Bool {
 }
 
 // These letters are a permitted phrase, with just its own word breaks and letters.
-pub spec fn Meaning.permits(self, letters: [u32], span: Span) -> Bool {
-  span.start < span.end <= letters.size and @permitted.has(exact_of(letters[span.start..span.end]))
+pub spec fn Meaning.permits(self, letters: [u32], start: Int, end: Int) -> Bool {
+  0 <= start < end <= letters.size and @permitted.has(exact_of(letters[start..end]))
 }
 
 // No permitted phrase starts with a space, and each one's bare text is among the possible ones.
 pub spec fn Meaning.is_consistent(self) -> Bool {
   every phrase in @permitted {
-    phrase.first() != ' ' and @possible.has(bare_of(phrase.filter(char => is_kept(char, @spacing))))
+    phrase.first() != ' ' and @possible.has(bared(phrase, @spacing is :ignored))
   }
 }
-
-pub spec fn is_kept(char: u32, spacing: Spacing) -> Bool { char != ' ' or spacing is :collapsed }
 
 // The chains at the text's places have every occurrence of a blocked phrase and nothing else, and
 // the longest permitted one that ends at each.
@@ -55,7 +53,7 @@ pub spec fn Meaning.are_lengths(self, link: Link, text: [u32]) -> Bool {
 
 // Of the phrases that the text ends with, the longest has this length, which is 0 if there are
 // none.
-spec fn is_longest_of(phrases: [List<u32>], length: Int, text: [u32]) -> Bool {
+pub spec fn is_longest_of(phrases: [List<u32>], length: Int, text: [u32]) -> Bool {
   0 <= length <= text.size
     and (length == 0 or phrases.has(text[text.size - length..]))
     and every start in 0..text.size - length { not phrases.has(text[start..]) }
@@ -201,6 +199,39 @@ proof fn highest_is_true(
   }
 }
 
+// Every phrase is a state, so one that the text ends with is at the end of the longest state too.
+proof fn lengths_carry_over(meaning: Meaning, link: Link, text: [u32], state: Int) {
+  require every phrase in meaning.permitted { meaning.texts.has(phrase) }
+  require every phrase in meaning.possible { meaning.texts.has(phrase) }
+  require is_longest(meaning.texts, state, text), meaning.are_lengths(link, meaning.texts[state])
+  claim meaning.are_lengths(link, text)
+
+  own = meaning.texts[state]
+  prove every start in 0..text.size - own.size { not meaning.texts.has(text[start..]) }
+  prove every start in text.size - own.size..text.size + 1 {
+    text[start..] == own[start - (text.size - own.size)..]
+  }
+
+  prove text[text.size - link.permitted..] == own[own.size - link.permitted..]
+  prove every start in 0..text.size - link.permitted {
+    not meaning.permitted.has(text[start..])
+  } by {
+    if start >= text.size - own.size {
+      prove not meaning.permitted.has(own[start - (text.size - own.size)..])
+    } else {
+      prove not meaning.texts.has(text[start..])
+    }
+  }
+
+  prove every start in 0..text.size - link.possible { not meaning.possible.has(text[start..]) } by {
+    if start >= text.size - own.size {
+      prove not meaning.possible.has(own[start - (text.size - own.size)..])
+    } else {
+      prove not meaning.texts.has(text[start..])
+    }
+  }
+}
+
 proof fn finds_phrases(
   automaton: Automaton,
   meaning: Meaning,
@@ -225,6 +256,7 @@ proof fn finds_phrases(
   } by {
     highest_is_true(automaton, meaning, chars, symbols, reached, last)
     walk_is_longest(automaton, meaning, chars, symbols, 0, last + 1)
+    lengths_carry_over(meaning, chains.links[chain], chars[..last + 1], reached[last] - 1)
   }
 
   prove every span: Span {
