@@ -8,7 +8,6 @@
 pub module
 
 import ./matcher/automaton { Automaton, Meaning }
-import ./matcher/chains { Chains }
 import ./matcher/exceptions
 import ./matcher/excuses
 import ./matcher/folding { Folded }
@@ -86,10 +85,6 @@ pub fn Screen.review(self, message: Str) -> List<Span> {
     if @is_right_for(lists) {
       every each: Span { occurrences.has(each) == needs_review(lists, letters, each) }
     }
-  } by {
-    prove every each: Span { occurrences.has(each) == needs_review(lists, letters, each) } by {
-      lengths_decide(lists, @automaton.chains(), letters, endings, lengths, each)
-    }
   }
 
   in_message(occurrences, origins)
@@ -151,45 +146,6 @@ spec fn needs_review(lists: Meaning, letters: [u32], span: Span) -> Bool {
     lists.permits(letters, excuse.start, excuse.end)
       and excuse.start <= span.start
       and span.end <= excuse.end
-  }
-}
-
-proof fn lengths_decide(
-  lists: Meaning,
-  chains: Chains,
-  letters: [u32],
-  endings: [u32],
-  lengths: [u32],
-  span: Span,
-) {
-  require lists.are_endings(chains, bare_of(letters), endings),
-    lengths.size == letters.size <= 1 << 56
-  require every last, length in lengths {
-    exceptions.is_measured(lists, chains, letters, endings, last + 1, length)
-  }
-
-  claim excuses.needs_review(chains, endings, lengths, span) == needs_review(lists, letters, span)
-
-  if excuses.occurs(chains, endings, span) {
-    prove chains.longest(endings[span.end - 1]) > 0
-    prove every last, length in lengths {
-      if last + 1 - length <= span.start and span.end <= last + 1 {
-        not needs_review(lists, letters, span)
-      }
-    } by {
-      excuse = Span { start: last + 1 - length, end: last + 1 }
-      prove lists.permits(letters, excuse.start, excuse.end)
-    }
-
-    prove every excuse: Span {
-      if lists.permits(letters, excuse.start, excuse.end)
-          and excuse.start <= span.start
-          and span.end <= excuse.end {
-        excuses.is_covered(lengths, span)
-      }
-    } by {
-      prove excuse.end - lengths[excuse.end - 1] <= excuse.start
-    }
   }
 }
 

@@ -6,8 +6,9 @@
 import ./automaton { Automaton, Meaning, is_longest_of }
 import ./chains { Chains }
 import ./excuses { phrase_starts_before_message }
-import ./letters as letter_rules {
-  bare_of, exact_of, exact_size, exact_text, is_letter, is_plain, is_spaced, reads_one_way,
+import ./letters {
+  bare_of, exact_has_bare, exact_of, exact_of_prefix, exact_of_suffix, exact_size, exact_text,
+  is_letter, is_plain, is_spaced, plain_reads_one_way, reads_one_way,
 }
 
 // Takes the chains of the letters' bare text. Replaces each letter with the length, in letters, of
@@ -60,29 +61,23 @@ pub fn measure(automaton: Automaton, endings: [u32], edit letters: [u32]) {
     }
 
     start = stretch_start(chains, endings, end)
-    prove letters[start..end] == text[start..end]
-    spec was = letters
     if endings[start..end].all(chain => chains.links[chain].blocked == 0) {
-      letters[start..end].fill(0)
+      letters[start..end].fill(0)  // There's nothing here to excuse.
     } else if reads_one_way(letters[start..end]) {
+      // The first walk has read the exact text already.
       for at in start..end { letters[at] = chains.links[endings[at]].permitted }
     } else {
       read_again(automaton, edit letters[start..end])
     }
 
-    prove every at in 0..letters.size { start <= at < end or letters[at] == was[at] }
     prove every lists: Meaning {
-      if is_walked(automaton, lists, text, endings) {
-        every last in start..end {
+      every last in start..end {
+        if is_walked(automaton, lists, text, endings) {
           is_measured(lists, chains, text, endings, last + 1, letters[last])
         }
       }
     } by {
-      prove every last in start..end {
-        is_measured(lists, chains, text, endings, last + 1, letters[last])
-      } by {
-        stretch_is_enough(automaton, lists, text, endings, start, end, last + 1, letters[last])
-      }
+      stretch_is_enough(automaton, lists, text, endings, start, end, last + 1, letters[last])
     }
 
     end = start
@@ -103,8 +98,6 @@ fn stretch_start(chains: Chains, endings: [u32], end: Size) -> Size {
 
   var start = end - 1, at = end
   while at > start {
-    invariant start <= at <= end and start < end
-    invariant every last in at..end { start <= last + 1 - chains.links[endings[last]].possible }
     decreases at
 
     possible = chains.links[endings[at - 1]].possible
@@ -142,13 +135,14 @@ fn read_again(automaton: Automaton, edit letters: [u32]) {
         and exact_size(text, count) <= at < exact_size(text, count + 1)
     }
 
+    // The letters so far have been replaced with their lengths.
     invariant every lists: Meaning {
       if automaton.is_right_for(lists) {
         every last in 0..i { is_longest_excuse(lists, text, last + 1, letters[last]) }
       }
     }
 
-    proof letter_rules.exact_of_prefix(text, i + 1)
+    proof exact_of_prefix(text, i + 1)
     if i > 0 and is_spaced(letter) { before.push(i) }
     before.push(i)
     prove before.size == exact_size(text, i + 1)
@@ -217,9 +211,8 @@ proof fn stays_within(
   claim every start in 0..first { not lists.permits(letters, start, end) }
 
   prove every start in 0..first { not lists.permits(letters, start, end) } by {
-    letter_rules.exact_has_bare(letters[start..end], lists.spacing is :ignored)
+    exact_has_bare(letters[start..end], lists.spacing is :ignored)
     prove bare_of(letters[start..end]) == bare_of(letters)[..end][start..]
-    prove not lists.possible.has(bare_of(letters)[..end][start..])
   }
 }
 
@@ -246,17 +239,13 @@ proof fn stretch_is_enough(
   stretch = letters[first..limit]
   prove every start in first..end {
     lists.permits(letters, start, end) == lists.permits(stretch, start - first, end - first)
-  } by {
-    prove letters[start..end] == stretch[start - first..end - first]
   }
 
   if is_plain(stretch) {
-    prove lists.are_lengths(automaton.chains().links[endings[end - 1]], bare_of(letters)[..end])
     prove every start in first..end {
       lists.permits(letters, start, end) == lists.permitted.has(bare_of(letters)[..end][start..])
     } by {
-      letter_rules.plain_reads_one_way(letters[start..end])
-      prove bare_of(letters[start..end]) == bare_of(letters)[..end][start..]
+      plain_reads_one_way(letters[start..end])
     }
   }
 }
@@ -273,17 +262,13 @@ proof fn counts_in_letters(lists: Meaning, letters: [u32], chars: Int, length: I
   claim is_longest_excuse(lists, letters, letters.size, length)
 
   first = letters.size - length
-  text = exact_of(letters)
   if length > 0 {
-    letter_rules.exact_of_suffix(letters, first)
-    letter_rules.exact_of_prefix(letters, first + 1)
-    prove text[text.size - chars..].first() != ' '
-    prove text.size - chars == exact_size(letters, first + 1) - 1
+    exact_of_suffix(letters, first)
+    exact_of_prefix(letters, first + 1)
   }
 
   prove every start in 0..first { not lists.permits(letters, start, letters.size) } by {
-    letter_rules.exact_of_suffix(letters, start)
-    letter_rules.exact_of_prefix(letters[..first], start + 1)
-    prove exact_size(letters, start + 1) - 1 < text.size - chars
+    exact_of_suffix(letters, start)
+    exact_of_prefix(letters[..first], start + 1)
   }
 }

@@ -240,7 +240,6 @@ fn collapse(edit out: Folded, text: Str, first: Size, size: Size, wants_origins:
 
   var kept = first, follows_word = false
   for at in first..size {
-    invariant are_letters(out.chars, first, size, false)
     invariant if wants_origins {
       are_origins(text, out.origins, first, kept, text.size)
         and (every i in at..size { out.origins[i] == (old out).origins[i] })

@@ -53,8 +53,6 @@ pub fn exact_text(letters: [u32]) -> List<u32> {
   var text = List<u32>()
   text.reserve_exact(letters.size + letters.count(letter => is_spaced(letter)))
   for i, letter in letters {
-    invariant text == exact_of(letters[..i])
-
     if i > 0 and is_spaced(letter) { text.push(' ') }
     text.push(exact(letter))
   }

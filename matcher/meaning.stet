@@ -207,29 +207,11 @@ proof fn lengths_carry_over(meaning: Meaning, link: Link, text: [u32], state: In
   claim meaning.are_lengths(link, text)
 
   own = meaning.texts[state]
-  prove every start in 0..text.size - own.size { not meaning.texts.has(text[start..]) }
   prove every start in text.size - own.size..text.size + 1 {
     text[start..] == own[start - (text.size - own.size)..]
   }
 
-  prove text[text.size - link.permitted..] == own[own.size - link.permitted..]
-  prove every start in 0..text.size - link.permitted {
-    not meaning.permitted.has(text[start..])
-  } by {
-    if start >= text.size - own.size {
-      prove not meaning.permitted.has(own[start - (text.size - own.size)..])
-    } else {
-      prove not meaning.texts.has(text[start..])
-    }
-  }
-
-  prove every start in 0..text.size - link.possible { not meaning.possible.has(text[start..]) } by {
-    if start >= text.size - own.size {
-      prove not meaning.possible.has(own[start - (text.size - own.size)..])
-    } else {
-      prove not meaning.texts.has(text[start..])
-    }
-  }
+  prove every start in 0..text.size - link.permitted { not meaning.permitted.has(text[start..]) }
 }
 
 proof fn finds_phrases(
