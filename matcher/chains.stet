@@ -37,7 +37,13 @@ pub spec fn Chains.longest(self, chain: Int) -> Int {
 
 pub fn Chains.size_in_bytes(self) -> Int { 16 * @links.size }
 
-pub type Builder { links: List<Link>, known: Map<Link, u32> = Map() }
+// Only a `rest`'s blocked phrases are ever read, so `rests` has one chain for each set of them, by
+// its first link's `blocked` and `rest`.
+pub type Builder {
+  links: List<Link>,
+  known: Map<Link, u32> = Map(),
+  rests: Map<(u32, u32), u32> = Map(),
+}
 
 pub fn Builder.new() -> Builder { Builder { links: [Link {}] } }
 
@@ -49,7 +55,8 @@ pub inline fn Builder.extend(edit self, chain: u32, length: u32, mark: u32) -> u
     link.possible = length
     if mark == permitted_mark { link.permitted = length }
   } else if link.blocked != length {
-    (link.blocked, link.rest) = (length, chain)
+    link.rest = @rests.get_or_insert((link.blocked, link.rest), chain)
+    link.blocked = length
   }
 
   @known.get_or_insert_by(link, () => {

@@ -53,6 +53,42 @@ fn check_load(load: Load) {
   check(screen.review(message) == expected, "the spans are those of a plain search")
 }
 
+fn check_bytes_per_state(name: Str, screen: wordscreen.Screen, most_bytes: F64) {
+  per_state = F64(screen.size_in_bytes()) / F64(screen.state_count())
+  Console.print("{name}: {screen.state_count()} states of {per_state.to_fixed(2)} bytes")
+  check(per_state < most_bytes, "a state takes under {most_bytes} bytes")
+}
+
+// Each phrase is blocked as one word, and permitted as two.
+fn check_spaced_exceptions() {
+  var rng = random.new(1)
+  permitted = List.filled_by(500_000, _ => {
+    random_phrase(edit rng, :latin) + " " + random_phrase(edit rng, :latin)
+  })
+
+  blocked = permitted.map(text => text.replace(" ", ""))
+  screen = wordscreen.compile(blocked.map(text => text[..]), permitted.map(text => text[..]))
+  check_bytes_per_state("spaced", screen, Load.latin.most_bytes)
+  for i in 0..permitted.size by 100 {
+    check(screen.review(permitted[i]).is_empty(), "two words are excused")
+    check(screen.review(blocked[i]).size == 1, "one word is flagged")
+  }
+}
+
+// Each list has half of all the strings of up to 18 a's and b's, so few states share a chain.
+fn check_varied_chains() {
+  var rng = random.new(1)
+  strings = List.filled_by((1 << 19) - 2, i => {
+    (i + 2).to_radix(2, 0)[1..].replace("0", "a").replace("1", "b")
+  })
+
+  all = strings.map(text => text[..])
+  screen = wordscreen.compile(all.filter(_ => rng.chance(0.5)), all.filter(_ => rng.chance(0.5)))
+  check_bytes_per_state("varied", screen, 12.0)
+}
+
 fn main() {
   for load in Load.all { check_load(load) }
+  check_spaced_exceptions()
+  check_varied_chains()
 }
