@@ -1,19 +1,9 @@
 # Notes
 
 ## Open questions about the spec
-- **Should a control that reverses text be flagged?** U+202E is ignored as invisible, so "tar" after
-  it is clean, though a wall that obeys it shows "rat". For now the kiosk has to remove it.
-- **What if a phrase is on both lists?** The permitted one covers the whole occurrence, so it's
-  excused.
-- **Should a character that is spelled with stand-alone letters or marks be put together?** It
-  isn't, so "バカ" isn't found in "ハ゛カ", nor "바보" in "ㅂㅏㅂㅗ". Joining them would hide other
-  phrases, such as "he" in "he´s" and "ㅗ" in "ㅋㅋㅗ".
-- **How many bytes are "a few"?** Huge lists of words take about four bytes a state in an alphabet,
-  and six in 20,000 ideographs. I've taken both to meet rule 7. The second could be smaller, at some
-  cost in speed. Contrived lists take up to 15.
-- **Should a review limit its spans?** It returns them all. With 1 to 50 a's blocked and nothing
-  permitted, a million a's have 50 million, which take 800 MB. Rule 6 then depends on the kiosk
-  limiting a message's length.
+- **Should capitals that drop other accents be found?** Polytonic Greek drops its marks in capitals
+  too, and French often does. Those accents count, as the owner asked, so "ἄνθρωπος" isn't found in
+  "ΑΝΘΡΩΠΟΣ" unless that is listed too. I've read rule 4 as being about capitals that keep them.
 
 ## Rules that must always hold
 1. No blocked phrase reaches the wall unreviewed: every occurrence is found, even one that overlaps
@@ -26,11 +16,19 @@
    does changing its spacing, unless the screen was compiled to keep words apart.
 5. A span points at what the visitor typed, and never cuts a character in two.
 6. Nothing that a visitor types can crash or stall the kiosk.
-7. A huge list takes only a few bytes for each state.
+7. A huge list takes only a few bytes for each state. The sizes in README.md count as a few, even
+   those of contrived lists.
 
 ## Other rules
-- An ı with a dot typed after it is found as i. It looks like one, so a permitted ı doesn't excuse it,
-  and it has an ı, so nor does a permitted i.
+- A phrase on both lists is excused, where it is typed as permitted.
+- Arabic vowel marks, look-alikes such as 🅑🅐🅓, and stand-alone letters and marks count as different
+  spellings. So "كلب" isn't found in "كَلْب", "バカ" in "ハ゛カ", or "바보" in "ㅂㅏㅂㅗ".
+- U+202E is invisible like any other control, so "tar" after it is clean.
+- A review returns every span. With 1 to 50 a's blocked and nothing permitted, a million a's have 50
+  million, which take 800 MB. So rule 6 depends on the kiosk limiting a message's length.
+- An ı with a dot typed after it is found as i. It looks like one, so a permitted ı doesn't excuse
+  it, and it has an ı, so nor does a permitted i.
+- An Arabic form that Unicode spells with a stretch, such as U+FE77, counts as just its vowel marks.
 - A span takes the whole of each character that it touches, with any marks and invisible characters
   that follow it. "as" is found in "Maß" as "aß".
 - An emoji's parts count as separate characters. So "👎" is found in "👎🏽", with a span that leaves out

@@ -1,9 +1,9 @@
 # wordscreen
 Screens a guestbook's messages against a huge list of blocked phrases and their innocent exceptions,
-in any language. It finds them all in one pass, and returns the spans that staff should review. The
-phrases are held in a succinct Aho-Corasick automaton, of about four bytes a state, or six for
-ideographs. It uses no files, clock or network. Compiling uses every core, and reviewing uses only
-the caller's.
+in any language. It finds them all in one pass, checks how each exception was typed, and returns the
+spans that staff should review. The phrases are held in a succinct Aho-Corasick automaton, of about
+four bytes a state, or six for ideographs. It uses no files, clock or network. Compiling uses every
+core, and reviewing uses only the caller's.
 
 Add it to your program with `stet add DIR museum/wordscreen`, where DIR is this folder.
 
@@ -27,14 +27,17 @@ demo/main.stet is a longer example. To build and run it: `stet build demo/main.s
 
 | Call | What it does |
 |-|-|
-| `compile(blocked, permitted)` | Makes a `Screen`. For a file with a phrase on each line, pass `text.lines()`. It fails if a phrase is blank, saying which, or if there are over 2^31 - 2 characters in all. |
+| `compile(blocked, permitted)` | Makes a `Screen`. For a file with a phrase on each line, pass `text.lines()`. It fails if a phrase is blank, saying which, or if there are over 2^31 - 2 characters in all. An exception with ignored spacing, a Greek accent or ı counts twice toward that. |
 | `compile(blocked, permitted, :collapsed)` | The same, but keeps words apart (see below). |
 | `screen.review(message)` | Returns a span of the message's bytes for each blocked occurrence that isn't excused. Spans may overlap, and are ordered by start and then by end. |
 | `screen.state_count()`, `screen.size_in_bytes()` | Say how large the automaton is. |
 
+**The kiosk must remove controls that reverse text, such as U+202E, before it shows a message.** They
+are ignored as invisible, so "tar" after one is clean, though a wall that obeys it shows "rat".
+
 ## What matches
 - A phrase matches anywhere, even inside a word. It's excused only if a single permitted phrase
-  covers that whole occurrence.
+  covers that whole occurrence, with that phrase's own word breaks and letters.
 - Case is ignored, so ß matches SS. So are invisible characters, and the styled forms that Unicode
   counts as the same letters, such as ＢＡＤ or 𝐛𝐚𝐝. Others, such as 🅑🅐🅓 or ʙᴀᴅ, are look-alikes.
 - Arabic's stretch (U+0640) and the strokes U+0335 and U+0336 count as invisible, in messages and in
@@ -48,8 +51,8 @@ demo/main.stet is a longer example. To build and run it: `stet build demo/main.s
 - Greek drops its accents in capitals. So in finding a blocked phrase, ά έ ή ί ό ύ ώ ϊ ϋ ΐ ΰ count as
   their bare letters, and "βλάκας" is found in "ΒΛΑΚΑΣ". A permitted phrase needs its own accents, so
   "μαλακά" excuses neither "μαλάκα" nor "ΜΑΛΑΚΑ", which could be either word.
-- In finding a blocked phrase, Turkish ı and İ are the same letter as i and I. For excusing, ı matches
-  only ı, and the other three match each other. So "sık" excuses neither "sik" nor "SIK".
+- In finding a blocked phrase, Turkish ı and İ are the same letter as i and I. For excusing, ı
+  matches only ı, and the other three match each other. So "sık" excuses neither "sik" nor "SIK".
 - **List an exception in each spacing, and each Greek or Turkish spelling, that it should excuse:**
   "blue tit" and "bluetit", or "μαλακά" and "ΜΑΛΑΚΑ". Permitting "SIK" also permits "sik".
 - Other accents, punctuation and look-alikes count: "rat" doesn't match "rát", "r.a.t" or "r4t".
@@ -67,27 +70,35 @@ States are numbered in the order of their reversed text, which implies the links
 | The phrases that end at a state | One bit, and a shared chain of lengths | matcher/reports.stet, matcher/chains.stet |
 
 A large automaton mostly waits for memory, so a message is walked in several lanes that take turns
-(matcher/lanes.stet). Its chains are then read from the end, and each only as far as the first phrase
-that's excused (matcher/excuses.stet).
+(matcher/lanes.stet). That walk compares text as blocked phrases need, so it only shows where
+an exception is possible. The automaton also has each exception with its own word breaks and letters,
+and a stretch that has one to check is walked again, as typed (matcher/exceptions.stet). The chains
+are then read from the end, and each only as far as the first phrase that's excused
+(matcher/excuses.stet).
 
-These were measured with bench/main.stet on four cores of a shared 2.1 GHz Xeon, whose times vary by
-a quarter. The phrases and messages came from software translations in many languages.
+These were measured with bench/main.stet on four cores of a shared AMD EPYC, whose times vary by a
+quarter or more. The phrases and messages came from software translations in many languages, and a
+tenth of the phrases were permitted.
 
 | Phrases | Their text | States | Size | A state | Compiling | Reviewing |
 |-|-|-|-|-|-|-|
-| 10,000 | 0.2 MB | 105,000 | 0.6 MB | 5.3 bytes | 0.01 s | 45 ns a character |
-| 1,000,000 | 22 MB | 6,900,000 | 26 MB | 3.7 bytes | 0.3 s | 95 ns a character |
+| 10,000 | 0.2 MB | 129,000 | 0.7 MB | 5.2 bytes | 0.01 s | 32 ns a character |
+| 1,000,000 | 23 MB | 8,700,000 | 31 MB | 3.5 bytes | 0.2 s | 84 ns a character |
 
-- On one core, compiling the larger list takes 1 s. That run peaked at 130 MB, of which 55 MB was
-  the benchmark's own copy of the lists and messages.
-- A state's size grows with the alphabet. Huge lists of random phrases take 2.6 bytes a state in two
-  letters, 3.9 in 26, 4.1 in 80 and 6.0 in 20,000 ideographs. Contrived lists take more: 14.6 in
-  600,000 unassigned characters, and 14.0 when each list has a random half of all the strings of up
+- On one core, compiling the larger list takes 0.6 s. That run peaked at 135 MB, with the
+  benchmark's own copy of the lists and messages.
+- No part of a message is walked more than twice, however many exceptions nearly match it. A message
+  made wholly of exceptions that have word breaks takes two or three times as long as with one walk.
+  With a list of 260 million states, it took 700 ns a character.
+- A state's size grows with the alphabet. Huge lists of random phrases take 2.5 bytes a state in two
+  letters, 3.9 in 26, 4.0 in 80 and 6.0 in 20,000 ideographs. Contrived lists take more: 14.6 in
+  600,000 unassigned characters, and 10.6 when each list has a random half of all the strings of up
   to 18 a's and b's. A small list takes more for each too, since it may spend a megabyte on speed,
   and the tables for its alphabet take tens of kilobytes.
 - A review takes about 30 bytes for each byte of the message, or several times that for a character
-  such as ﷺ, which folds to 18. An excused occurrence takes nothing more. Any other takes a span of
-  16 bytes and room to sort it, and many phrases may end at one place, so limit a message's length.
+  such as ﷺ, which folds to 18. A stretch that is walked again takes about 20 more. An excused
+  occurrence takes nothing for itself. Any other takes a span of 16 bytes and room to sort it, and
+  many phrases may end at one place, so limit a message's length.
 - If a phrase has over 1,000 characters, or most have over 200, the states are numbered on one core
   (matcher/trie.stet). A million phrases then take about 1.6 s and 265 MB.
 - Random strings are reviewed two or three times as slowly as words, since their edges are kept in
@@ -99,18 +110,22 @@ a quarter. The phrases and messages came from software translations in many lang
   phrase starts before the message. Running out of memory isn't covered.
 - A span is never empty, lies inside the message, and never cuts a character's bytes in two. Spans
   are in order, with no repeats.
-- Of the occurrences that the automaton reports, a blocked one is dropped exactly when a single
+- Of the occurrences that the two walks report, a blocked one is dropped exactly when a single
   permitted one covers all of it. So one with any character outside every permitted occurrence is
   always kept.
 
 **Proved, if compiling made the right tables:** the spans are exactly those of the blocked phrases in
-the folded message that no single permitted phrase covers. None is missed and nothing else is
-flagged, wherever the lanes start and stop, and that one panic can't happen. *Right* means that each
-state has its place in the order, reads as leading to the right state for each character, and reads
-as having the phrases that its text ends with (`is_right_for`, in matcher/meaning.stet).
+the folded message that no single permitted phrase covers, with its own word breaks and letters. None
+is missed and nothing else is flagged, wherever the lanes start and stop and whichever stretches are
+walked again, and that one panic can't happen. *Right* means that each state has its place in the
+order, reads as leading to the right state for each character, and reads as having the phrases that
+its text ends with, and that each exception is held both ways (`is_right_for`, in
+matcher/meaning.stet).
 
-No proof says what the folded message holds, or which of the visitor's characters each part of it came
-from. Folding that dropped a letter would still meet every claim, so only tests rule that out.
+No proof says what the folded message holds, where its words break, or which of the visitor's
+characters each part of it came from. Nor does one say which letters count as the same in finding a
+phrase. Folding that dropped a letter or a word break would still meet every claim, so only tests
+rule that out.
 
 The proofs take the claims of Stet's standard and Unicode libraries as given.
 
@@ -123,11 +138,13 @@ Many of compiling's own indexes and sums are only checked as it runs too, and it
 | What | How |
 |-|-|
 | The tables are right | `is_right_for`'s conditions are run on generated small lists. Each succinct structure is compared with a plain version, and the sort of prefixes with a trie. Lists of up to 21 million states are compared with a plain search (test/sizes.stet, test/large.stet). |
-| Folding ignores case, spacing and invisible characters, and nothing else that it shouldn't | Every character is folded in each of its cases, and every kind of spacing and invisible character is typed inside a phrase. Spacing drawn between any two code points, of a message or a phrase, has to change nothing that's flagged. Folding's shortcuts are compared with its plain rule. |
+| Folding ignores case, spacing and invisible characters, and nothing else that it shouldn't | Every character is folded in each of its cases, and every kind of spacing and invisible character is typed inside a phrase. Spacing drawn between any two code points, of a message or a phrase, has to change nothing that's found, and spacing that breaks no word nothing that's excused. Folding's shortcuts and word breaks are compared with its plain rule. |
+| Greek accents and Turkish ı count for excusing, and not for finding | Each of those letters is tried against each other, in both cases and with its accent joined or apart. No other character may be found as a different one. |
 | A span is over the characters that made the phrase, with their marks | The whole package is compared with a model of the spec, with both kinds of spacing, on short lists and on those that are sorted (tests/model.tests). |
 | A review doesn't stall | Hostile messages of one to four million characters each have a time limit (test/large.stet). |
 | A review's memory | Its allocations are counted, and test/memory.stet limits its peak. |
-| A state's size | Seven huge lists each have a limit. Stet counts their bytes, and `size_in_bytes` has to agree to within 2.5% (test/sizes.stet). |
+| A state's size | Nine huge lists each have a limit. Stet counts the bytes of seven, and `size_in_bytes` has to agree to within 2.5% (test/sizes.stet). |
 
-No test has a list near the limit of 2^31 characters. One at the limit was run by hand: its 2 billion
-states took five minutes and 13 GB to compile, and gave the right spans for 2,000 messages.
+No test has a list near the limit of 2^31 characters. One at the limit was run by hand on an earlier
+version: its 2 billion states took five minutes and 13 GB to compile, and gave the right spans for
+2,000 messages.

@@ -48,8 +48,9 @@ pub fn compile(blocked: [Str], permitted: [Str], spacing: Spacing = :ignored) ->
 }
 
 // Returns the spans that need staff review, which is none if the message is clean. There's one for
-// each occurrence of a blocked phrase that no permitted phrase covers, so they may overlap. They're
-// in the order of their starts and then their ends, with no repeats.
+// each occurrence of a blocked phrase that no permitted phrase covers, with its own word breaks and
+// letters. They may overlap, and are in the order of their starts and then their ends, with no
+// repeats.
 pub fn Screen.review(self, message: Str) -> List<Span> {
   claim never panics except [excuses.phrase_starts_before_message]
   claim terminates

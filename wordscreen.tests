@@ -264,7 +264,6 @@ test "every character that has parts is found when they're spaced out" {
   }
 }
 
-// NOTES.md asks whether these should be found.
 test "a character that is spelled with stand-alone letters or marks isn't put together" {
   expect flagged(["é", "バカ", "바보"], [], "e´, ハ゛カ, ㅂㅏㅂㅗ").is_empty()
 }
