@@ -1,26 +1,29 @@
 # Notes
 
 ## Open questions about the spec
-- **Should capitals that drop other accents be found?** Polytonic Greek drops its marks in capitals
-  too, and French often does. Those accents count, as the owner asked, so "ἄνθρωπος" isn't found in
-  "ΑΝΘΡΩΠΟΣ" unless that is listed too. I've read rule 4 as being about capitals that keep them.
+None.
 
 ## Rules that must always hold
-1. No blocked phrase reaches the wall unreviewed: every occurrence is found, even one that overlaps
-   another or lies inside it.
-2. An occurrence is excused exactly when one permitted phrase covers all of it, with that phrase's
-   own word breaks and letters. Touching it, covering a part of it, or appearing elsewhere in the
-   message is not enough.
+1. No blocked phrase reaches the wall unreviewed: every occurrence that counts (rule 8) is found, even
+   one that overlaps another or lies inside it.
+2. An occurrence is excused exactly when one permitted phrase that counts covers all of it, with that
+   phrase's own word breaks and letters. Touching it, covering a part of it, or appearing elsewhere
+   in the message is not enough.
 3. Staff aren't sent innocent text: every span holds a blocked phrase that nothing excuses.
 4. Typing a blocked phrase in capitals, or in any other case, never keeps it from being found. Nor
-   does changing its spacing, unless the screen was compiled to keep words apart.
+   does changing the spacing inside it, unless the screen was compiled to keep words apart.
 5. A span points at what the visitor typed, and never cuts a character in two.
 6. Nothing that a visitor types can crash or stall the kiosk.
 7. A huge list takes only a few bytes for each state. The sizes in README.md count as a few, even
    those of contrived lists.
+8. A phrase counts, to block or to excuse, exactly where one of its placements fits.
+9. Narrowing a blocked phrase's placement never adds a span, and narrowing an exception's never
+   removes one.
 
 ## Other rules
-- A phrase on both lists is excused, where it is typed as permitted.
+- A phrase on both lists is excused, where it is typed and placed as permitted.
+- Capitals that drop other accents, as in French or polytonic Greek, are a different spelling, to be
+  listed too. So "ἄνθρωπος" isn't found in "ΑΝΘΡΩΠΟΣ".
 - Arabic vowel marks, look-alikes such as 🅑🅐🅓, and stand-alone letters and marks count as different
   spellings. So "كلب" isn't found in "كَلْب", "バカ" in "ハ゛カ", or "바보" in "ㅂㅏㅂㅗ".
 - U+202E is invisible like any other control, so "tar" after it is clean.
@@ -45,3 +48,10 @@
 - Control characters are invisible, apart from those that are whitespace. The blank braille pattern
   is spacing. Hangul's fillers are invisible, so with `:collapsed` one doesn't separate words.
 - A Korean syllable or a voiced kana is one character, so "바" isn't found in "발".
+- The scripts without spaces are Unicode's Han, Hiragana, Katakana, Bopomofo, Thai, Lao, Khmer and
+  Myanmar, with their digits. Korean has spaces, so its syllables are ordinary letters.
+- A mark takes the kind of the character that it's on, whatever its own script. So a whole-word "rat"
+  isn't found in "rat́", nor with a Thai tone mark on its t. A mark that is on nothing or on a space
+  has an edge on each side, as a stand-alone accent such as ´ does.
+- Hangul's joining vowels and finals (U+1161 to U+11FF) are letters, but ignored spacing before one
+  makes no edge, just as before a mark.
