@@ -1,3 +1,4 @@
+import random
 import ./folding
 import ./letters { bare }
 
@@ -50,6 +51,25 @@ type Texts = List<Text> where it.size <= 64
 
 test "states agree with sorting, for any text" (phrases: Texts) {
   set_time_limit(120s)
+  expect_plain_states(phrases)
+}
+
+// Stet's 200 draws of lists this long take a minute and a half, so this makes 100 of its own.
+test "states agree with sorting, for up to 300 phrases of any text" {
+  set_time_limit(120s)
+  (size, longest) = (each(65, 128, 200, 299, 300), each(8, 60))
+  var rng = random.new(size + 1000 * each(0..10)), phrases = List<Text>()
+  while phrases.size < size {
+    // Some phrases go on from earlier ones, so that they share states.
+    var text = if rng.chance(0.3) { rng.choice(phrases) else "" } else { "" }
+    for _ in 0..1 + rng.below(longest) {
+      code_end = 0x11_0000 >> rng.below(15)
+      if Char.of(u32(rng.below(code_end))) is some(c) { text.push_char(c) }
+    }
+
+    phrases.push(text)
+  }
+
   expect_plain_states(phrases)
 }
 
