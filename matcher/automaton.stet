@@ -11,6 +11,7 @@
 part lanes, meaning
 
 import parallel
+import ../succinct/bits { clears_lowest_bit, has_bit }
 import ../succinct/parens { Tree }
 import ./alphabet { Alphabet }
 import ./chains { Chains, Link, empty_chain }
@@ -188,17 +189,6 @@ spec fn Automaton.chain_of(self, state: u32) -> u32 {
 
   has_phrases = state < @state_count and @fallbacks.is_marked(state)
   if has_phrases { @reports.chain_at(@reports.locate(state)) } else { empty_chain }
-}
-
-spec fn has_bit(word: u64, bit: Int) -> Bool { 0 <= bit < 64 and (word >> bit) & 1 == 1 }
-
-proof fn clears_lowest_bit(word: u64) {
-  require word != 0
-
-  claim has_bit(word, word.trailing_zeros()) and word & (word - 1) < word
-  claim every bit in 0..64 {
-    has_bit(word & (word - 1), bit) == (has_bit(word, bit) and bit != word.trailing_zeros())
-  }
 }
 
 // Sorting has tables to set up, which a few phrases aren't worth. Its time also grows with the

@@ -15,6 +15,17 @@ pub inline fn set(edit words: [u64], at: Size) { words[at / 64] |= u64(1) << (at
 
 inline fn is_set(words: [u64], at: Size) -> Bool { (words[at / 64] >> (at % 64)) & 1 == 1 }
 
+pub spec fn has_bit(word: u64, bit: Int) -> Bool { 0 <= bit < 64 and (word >> bit) & 1 == 1 }
+
+pub proof fn clears_lowest_bit(word: u64) {
+  require word != 0
+
+  claim has_bit(word, word.trailing_zeros()) and word & (word - 1) < word
+  claim every bit in 0..64 {
+    has_bit(word & (word - 1), bit) == (has_bit(word, bit) and bit != word.trailing_zeros())
+  }
+}
+
 // A row that counts its ones in constant time, for half a bit more per bit.
 pub type Ranked { words: List<u64>, ones_before: List<u32>, pub readonly ones: u32 }
   claim @ones_before.size == @words.size
