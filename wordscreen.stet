@@ -143,7 +143,7 @@ spec fn are_spans_for(lists: Meaning, folded: Folded, spans: [Span]) -> Bool {
 
 // These letters' bare text is a blocked phrase, and no single permitted phrase covers them all.
 spec fn needs_review(lists: Meaning, letters: [u32], span: Span) -> Bool {
-  automaton.is_at(lists.blocked, bare_of(letters), span) and not any excuse: Span {
+  automaton.is_at(lists.blocked[0], bare_of(letters), span) and not any excuse: Span {
     lists.permits(letters, excuse.start, excuse.end)
       and excuse.start <= span.start
       and span.end <= excuse.end

@@ -14,10 +14,10 @@ import parallel
 import ../succinct/bits { clears_lowest_bit, has_bit }
 import ../succinct/parens { Tree }
 import ./alphabet { Alphabet }
-import ./chains { Chains, Link, empty_chain }
+import ./chains { Chains, empty_chain }
 import ./edges { Edges }
-import ./excuses
 import ./folding { Spacing }
+import ./lengths { Sets }
 import ./letters { bare, bare_of, bared, exact_of, is_spaced }
 import ./outline { Outline, Token }
 import ./phrases { Phrases }
@@ -25,6 +25,7 @@ import ./prefixes
 import ./reports { Reports }
 import ./span { Span }
 import ./trie { Trie }
+import ./words { Placement }
 
 // The most characters that the phrases can have in all. A state's number has to fit in 31 bits.
 pub const max_chars = (1 << 31) - 2
@@ -78,7 +79,7 @@ pub fn Automaton.endings(self, text: [u32], reading: Reading) -> List<u32> {
   claim never panics
   claim terminates
   claim result.size == text.size
-  claim every chain in result { chain < @chains().links.size }
+  claim every chain in result { chain < @chains().count }
   claim every meaning: Meaning {
     if @is_right_for(meaning) { meaning.are_endings(@chains(), chars, result) }
   }
@@ -185,7 +186,7 @@ inline fn Automaton.find_near_chains(self, edit near: [u32]) {
 
 // The chain of the phrases that end at a state.
 spec fn Automaton.chain_of(self, state: u32) -> u32 {
-  claim result < @chains().links.size
+  claim result < @chains().count
 
   has_phrases = state < @state_count and @fallbacks.is_marked(state)
   if has_phrases { @reports.chain_at(@reports.locate(state)) } else { empty_chain }

@@ -1,5 +1,7 @@
+import arrays
 import random
 import ./folding
+import ./helpers { read_back }
 import ./letters { exact_text }
 
 // Tries every stretch of the text that is no longer than a phrase.
@@ -23,24 +25,33 @@ data Matches { blocked: List<Span> = [], permitted: List<Span> = [] }
 fn Automaton.find_all(self, text: [u32]) -> Matches {
   var matches = Matches {}
   for last, chain in @endings(text, :bare) {
-    var link = @chains().links[chain]
-    end = last + 1
-    if link.permitted > 0 {
-      matches.permitted.push(Span { start: end - link.permitted, end })
+    (sets, end) = (@chains().sets, last + 1)
+    for length in read_back(sets, @chains().permitted(chain, :anywhere)).flatten() {
+      matches.permitted.push(Span { start: end - length, end })
     }
 
-    while link.blocked > 0 {
-      matches.blocked.push(Span { start: end - link.blocked, end })
-      link = @chains().links[link.rest]
+    for length in read_back(sets, @chains().blocked(chain, :anywhere)).flatten() {
+      matches.blocked.push(Span { start: end - length, end })
     }
   }
 
   matches
 }
 
-fn automaton_of(blocked: [Text], permitted: [Text], spacing: Spacing = :ignored) -> Automaton {
+fn automaton_of(
+  blocked: [Text],
+  permitted: [Text],
+  spacing: Spacing = :ignored,
+  placements: [Placement] = [],
+) -> Automaton {
   Automaton(
-    Phrases(blocked.map(text => text[..]), permitted.map(text => text[..]), spacing, max_chars)
+    Phrases(
+      blocked.map(text => text[..]),
+      permitted.map(text => text[..]),
+      spacing,
+      max_chars,
+      placements,
+    )
   )
 }
 
@@ -75,17 +86,26 @@ fn meaning_of(
   blocked: [Text],
   permitted: [Text],
   spacing: Spacing,
+  placements: [Placement],
 ) -> Meaning {
   var meaning = Meaning {
     spacing,
-    blocked: blocked.map(text => folded(text, spacing).map(letter => bare(letter))),
-    permitted: permitted.map(text => exact_text(folded(text, spacing))),
+    blocked: arrays.filled_by(_ => List<List<u32>>()),
+    permitted: arrays.filled_by(_ => List<List<u32>>()),
     possible: permitted.map(text => folded(text, spacing).map(letter => bare(letter))),
     texts: [],
   }
 
+  for i, text in blocked {
+    meaning.blocked[Int(placements[i])].push(folded(text, spacing).map(letter => bare(letter)))
+  }
+
+  for i, text in permitted {
+    meaning.permitted[Int(placements[blocked.size + i])].push(exact_text(folded(text, spacing)))
+  }
+
   var prefixes = Set<List<u32>>.of([[]])
-  for phrase in meaning.blocked + meaning.permitted + meaning.possible {
+  for phrase in meaning.blocked.flatten() + meaning.permitted.flatten() + meaning.possible {
     for size in 1..=phrase.size { prefixes.add(copy phrase[..size]) }
   }
 
@@ -95,9 +115,16 @@ fn meaning_of(
 }
 
 // This is what the proof that every phrase is found has to take for granted.
-fn expect_right_tables(blocked: [Text], permitted: [Text], spacing: Spacing = :ignored) {
-  automaton = automaton_of(blocked, permitted, spacing)
-  meaning = meaning_of(automaton, blocked, permitted, spacing)
+fn expect_right_tables(
+  edit rng: random.Rng,
+  blocked: [Text],
+  permitted: [Text],
+  spacing: Spacing = :ignored,
+) {
+  choices = Placement.all.first_items(each(1, 4))
+  placements = List.filled_by(blocked.size + permitted.size, _ => choices[rng.below(choices.size)])
+  automaton = automaton_of(blocked, permitted, spacing, placements)
+  meaning = meaning_of(automaton, blocked, permitted, spacing, placements)
   expect_right_states(automaton, meaning)
 
   // No phrase has the last two characters, which stand for all the others.
@@ -123,7 +150,7 @@ test "compiling makes the tables that the proof needs" (seed: u32) {
   var rng = random.new(seed)
   letters = 1 + rng.below(4)
   phrases = List.filled_by(rng.below(16), _ => random_text(edit rng, 1 + rng.below(6), letters))
-  expect_right_tables(phrases[phrases.size / 3..], phrases[..phrases.size / 2])
+  expect_right_tables(edit rng, phrases[phrases.size / 3..], phrases[..phrases.size / 2])
 }
 
 test "compiling makes those tables for phrases that have two texts" (seed: u32) {
@@ -134,6 +161,7 @@ test "compiling makes those tables for phrases that have two texts" (seed: u32) 
   })
 
   expect_right_tables(
+    edit rng,
     phrases[phrases.size / 2..],
     phrases[..2 * phrases.size / 3],
     each(Spacing.all),

@@ -1,69 +1,100 @@
-// The phrases that end at one place, as a *chain* of the blocked ones' lengths, longest first. Of
-// the permitted ones it has only the longest, which covers all that the others do.
+// The phrases that end at one place, as a *chain*. For each placement, it has a set of the blocked
+// phrases' lengths, and one of the permitted ones' (lengths.stet). Where it doesn't matter how a
+// permitted phrase starts, the set has only the longest, which covers all that the others do.
 //
-// Even a million phrases make only a few thousand different chains, so they share their links. A
-// chain's number is the place of its first link.
+// Even a million phrases make few different chains, so each is kept once and has a number.
 
-import ./code { blocked_mark, permitted_mark }
-
-// This has the length of the longest phrase of each kind, or 0 if there's none. A permitted one
-// counts as possible too. The shorter blocked ones are in chain `rest`.
-pub data Link { blocked: u32 = 0, permitted: u32 = 0, possible: u32 = 0, rest: u32 = 0 }
+import arrays
+import ../succinct/packed { Packed }
+import ./code { blocked_mark, first_symbol, permitted_mark, possible_mark }
+import ./lengths { Sets, empty_set }
+import ./words { Placement }
 
 pub const empty_chain = 0
 
-pub type Chains { pub readonly links: List<Link> }
-  where links.size > 0 and every chain in 0..links.size { leads_to_shorter(links, chain) }
+pub type Chains {
+  // For each mark, these have a number for each chain. It's a set's, or for `possible_mark`, a
+  // length. They're all 0 for a mark that no phrase has, and then take no memory.
+  numbers: [Packed; first_symbol],
 
-fn leads_to_shorter(links: [Link], chain: Size) -> Bool {
-  require chain < links.size
+  pub readonly sets: Sets,
+  pub readonly placements: List<Placement>,  // Those that any phrase has.
+  pub readonly count: Size,
+}
+  where count > 0
+    and (every own in numbers { own.size == count })
+    and every mark in 0..possible_mark {
+      every chain in 0..count { numbers[mark].get(chain) < sets.windows.size }
+    }
 
-  link = links[chain]
-  link.blocked == 0 or (link.rest < chain and links[link.rest].blocked < link.blocked)
+pub inline fn Chains.blocked(self, chain: u32, placement: Placement) -> u32 {
+  require chain < @count
+
+  claim never panics
+  claim result < @sets.windows.size
+
+  @numbers[blocked_mark + Int(placement)].get(chain)
 }
 
-// Whether the chain has a blocked phrase of this length.
-pub spec fn Chains.has(self, chain: Int, length: Int) -> Bool {
-  claim if result { 0 < length <= @longest(chain) }
-  decreases max(chain, 0)
+pub inline fn Chains.permitted(self, chain: u32, placement: Placement) -> u32 {
+  require chain < @count
 
-  if not (0 <= chain < @links.size) or @links[chain].blocked == 0 { return false }
-  @links[chain].blocked == length or @has(@links[chain].rest, length)
+  claim never panics
+  claim result < @sets.windows.size
+
+  @numbers[permitted_mark + Int(placement)].get(chain)
 }
 
-pub spec fn Chains.longest(self, chain: Int) -> Int {
-  if 0 <= chain < @links.size { @links[chain].blocked } else { 1 << 32 }
+// Returns the length of the longest possible phrase, or 0. A permitted one counts as possible too.
+pub inline fn Chains.possible(self, chain: u32) -> u32 {
+  require chain < @count
+
+  claim never panics
+
+  @numbers[possible_mark].get(chain)
 }
 
-pub fn Chains.size_in_bytes(self) -> Int { 16 * @links.size }
+pub fn Chains.size_in_bytes(self) -> Int {
+  @numbers.sum(own => own.size_in_bytes()) + @sets.size_in_bytes()
+}
 
-// Only a `rest`'s blocked phrases are ever read, so `rests` has one chain for each set of them, by
-// its first link's `blocked` and `rest`.
+// `steps` has what each call of `extend` returned, since that's quicker to look up than a chain.
 pub type Builder {
-  links: List<Link>,
-  known: Map<Link, u32> = Map(),
-  rests: Map<(u32, u32), u32> = Map(),
+  chains: Set<[u32; first_symbol]>,
+  sets: lengths.Builder,
+  steps: Map<(u32, u32, u32), u32> = Map(),
 }
 
-pub fn Builder.new() -> Builder { Builder { links: [Link {}] } }
+pub fn Builder.new() -> Builder {
+  Builder { chains: Set.of([[u32(0); first_symbol]]), sets: lengths.Builder() }
+}
 
 // Returns the chain with one more phrase, which is at least as long as those that it has.
 pub inline fn Builder.extend(edit self, chain: u32, length: u32, mark: u32) -> u32 {
-  edit links = @links
-  var link = links[chain]
-  if mark != blocked_mark {
-    link.possible = length
-    if mark == permitted_mark { link.permitted = length }
-  } else if link.blocked != length {
-    link.rest = @rests.get_or_insert((link.blocked, link.rest), chain)
-    link.blocked = length
+  if @steps.get((chain, length, mark)) is some(known) { return known }
+
+  var numbers = copy @chains.key_at(chain)
+  if mark >= permitted_mark { numbers[possible_mark] = length }
+  if mark != possible_mark {
+    keeps_shorter = mark < permitted_mark or Placement.all[mark - permitted_mark].needs_start
+    numbers[mark] = @sets.extend(if keeps_shorter { numbers[mark] } else { empty_set }, length)
   }
 
-  @known.get_or_insert_by(link, () => {
-    links.push(link)
-    u32(links.size - 1)
-  })
+  @chains.add(numbers)
+  extended = u32(@chains.position(numbers) else panic("the chain was just added"))
+  @steps[(chain, length, mark)] = extended
+  extended
 }
 
-// allow(slow-guard): the links are checked once, here, so that no review has to.
-pub fn Builder.finish(take self) -> Chains { Chains { links: take @links } }
+pub fn Builder.finish(take self) -> Chains {
+  chains = @chains
+  numbers: [Packed; first_symbol] = arrays.filled_by(mark => Packed(chains.map(own => own[mark])))
+  placements = Placement.all.filter(placement => {
+    chains.any(
+      own => own[blocked_mark + Int(placement)] | own[permitted_mark + Int(placement)] != 0
+    )
+  })
+
+  // allow(slow-guard): the sets' numbers are checked once, here, so that no review has to.
+  Chains { numbers, sets: @sets.finish(), placements, count: chains.size }
+}

@@ -6,11 +6,11 @@
 
 // A phrase is followed by one of these marks, and then a zero. A blocked phrase is its bare text,
 // and a permitted one is its exact text (letters.stet). If that one's bare text differs, it's kept
-// too, as *possible*.
+// too, as *possible*. The first two marks have the number of the phrase's placement added to them.
 pub const blocked_mark = 1
-pub const permitted_mark = 2
-pub const possible_mark = 3
-pub const first_symbol = 4
+pub const permitted_mark = 5
+pub const possible_mark = 9
+pub const first_symbol = 10
 pub const first_trail = 192
 
 const lead_count = first_trail - first_symbol

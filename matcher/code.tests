@@ -4,7 +4,8 @@ fn spelled(code: Code, symbol: Size) -> List<u8> {
 }
 
 test "symbols read back, and sort backward in the order of their numbers" {
-  symbol_end = each(10, 193, 12_288, 12_289, 774_336, 774_337, 0x11_0000)
+  symbol_end =
+    each(16, 193, 11_840, 11_841, 12_288, 12_289, 745_664, 745_665, 774_336, 774_337, 0x11_0000)
   code = Code(symbol_end)
   for symbol in first_symbol..symbol_end - 1 {
     if symbol > 700 and symbol % 997 != 0 and symbol < symbol_end - 200 { continue }

@@ -16,7 +16,7 @@ import ./letters {
 // nothing to excuse.
 pub fn measure(automaton: Automaton, endings: [u32], edit letters: [u32]) {
   proved require endings.size == letters.size
-  proved require every chain in endings { chain < automaton.chains().links.size }
+  proved require every chain in endings { chain < automaton.chains().count }
   claim never panics except [phrase_starts_before_message]
   claim terminates
   claim before phrase_starts_before_message() {
@@ -46,7 +46,7 @@ pub fn measure(automaton: Automaton, endings: [u32], edit letters: [u32]) {
 
     decreases end
 
-    if chains.links[endings[end - 1]].possible == 0 {
+    if chains.possible(endings[end - 1]) == 0 {
       prove every lists: Meaning {
         if is_walked(automaton, lists, text, endings) {
           is_measured(lists, chains, text, endings, end, 0)
@@ -61,11 +61,11 @@ pub fn measure(automaton: Automaton, endings: [u32], edit letters: [u32]) {
     }
 
     start = stretch_start(chains, endings, end)
-    if endings[start..end].all(chain => chains.links[chain].blocked == 0) {
+    if endings[start..end].all(chain => chains.blocked(chain, :anywhere) == 0) {
       letters[start..end].fill(0)  // There's nothing here to excuse.
     } else if reads_one_way(letters[start..end]) {
       // The first walk has read the exact text already.
-      for at in start..end { letters[at] = chains.links[endings[at]].permitted }
+      for at in start..end { letters[at] = longest_permitted(chains, endings[at]) }
     } else {
       read_again(automaton, edit letters[start..end])
     }
@@ -86,21 +86,21 @@ pub fn measure(automaton: Automaton, endings: [u32], edit letters: [u32]) {
 
 // Goes back until the stretch has all of each possible phrase that ends in it.
 fn stretch_start(chains: Chains, endings: [u32], end: Size) -> Size {
-  proved require 0 < end <= endings.size and every chain in endings { chain < chains.links.size }
+  proved require 0 < end <= endings.size and every chain in endings { chain < chains.count }
   claim never panics except [phrase_starts_before_message]
   claim terminates
   claim before phrase_starts_before_message() {
-    any last, chain in endings { chains.links[chain].possible > last + 1 }
+    any last, chain in endings { chains.possible(chain) > last + 1 }
   }
 
   claim result < end
-  claim every last in result..end { result <= last + 1 - chains.links[endings[last]].possible }
+  claim every last in result..end { result <= last + 1 - chains.possible(endings[last]) }
 
   var start = end - 1, at = end
   while at > start {
     decreases at
 
-    possible = chains.links[endings[at - 1]].possible
+    possible = chains.possible(endings[at - 1])
     start = min(start, Size.of(at - possible) else phrase_starts_before_message())
     at -= 1
   }
@@ -146,7 +146,7 @@ fn read_again(automaton: Automaton, edit letters: [u32]) {
     if i > 0 and is_spaced(letter) { before.push(i) }
     before.push(i)
     prove before.size == exact_size(text, i + 1)
-    length = automaton.chains().links[endings[before.size - 1]].permitted
+    length = longest_permitted(automaton.chains(), endings[before.size - 1])
     start = Size.of(before.size - length) else phrase_starts_before_message()
     letter = if length == 0 { 0 } else { u32(i + 1 - before[start]) }
     prove every lists: Meaning {
@@ -155,6 +155,10 @@ fn read_again(automaton: Automaton, edit letters: [u32]) {
       counts_in_letters(lists, text[..i + 1], length, letter)
     }
   }
+}
+
+inline fn longest_permitted(chains: Chains, chain: u32) -> u32 {
+  chains.sets.windows[chains.permitted(chain, :anywhere)].longest
 }
 
 // The rest of this file is only for the proof.
@@ -189,7 +193,9 @@ pub spec fn is_measured(
 }
 
 spec fn ends_nothing(chains: Chains, endings: [u32], start: Int, end: Int) -> Bool {
-  0 <= start and end <= endings.size and every at in start..end { chains.longest(endings[at]) == 0 }
+  0 <= start and end <= endings.size and every at in start..end {
+    endings[at] < chains.count and chains.blocked(endings[at], :anywhere) == 0
+  }
 }
 
 spec fn is_longest_excuse(lists: Meaning, letters: [u32], end: Int, length: Int) -> Bool {
@@ -207,7 +213,7 @@ proof fn stays_within(
   end: Int,
 ) {
   require is_walked(automaton, lists, letters, endings), 0 < end <= letters.size
-  require 0 <= first <= end - automaton.chains().links[endings[end - 1]].possible
+  require 0 <= first <= end - automaton.chains().possible(endings[end - 1])
   claim every start in 0..first { not lists.permits(letters, start, end) }
 
   prove every start in 0..first { not lists.permits(letters, start, end) } by {
@@ -228,10 +234,10 @@ proof fn stretch_is_enough(
   length: Int,
 ) {
   require is_walked(automaton, lists, letters, endings), 0 <= first < end <= limit <= letters.size
-  require first <= end - automaton.chains().links[endings[end - 1]].possible
+  require first <= end - automaton.chains().possible(endings[end - 1])
   require (length == 0 and ends_nothing(automaton.chains(), endings, first, limit))
     or (is_plain(letters[first..limit])
-      and length == automaton.chains().links[endings[end - 1]].permitted)
+      and length == longest_permitted(automaton.chains(), endings[end - 1]))
     or is_longest_excuse(lists, letters[first..limit], end - first, length)
   claim is_measured(lists, automaton.chains(), letters, endings, end, length)
 
@@ -243,7 +249,7 @@ proof fn stretch_is_enough(
 
   if is_plain(stretch) {
     prove every start in first..end {
-      lists.permits(letters, start, end) == lists.permitted.has(bare_of(letters)[..end][start..])
+      lists.permits(letters, start, end) == lists.permitted[0].has(bare_of(letters)[..end][start..])
     } by {
       plain_reads_one_way(letters[start..end])
     }
@@ -253,7 +259,7 @@ proof fn stretch_is_enough(
 // The longest phrase at the end of the exact text starts with a letter, and not with a space before
 // one, so it's the longest in letters too.
 proof fn counts_in_letters(lists: Meaning, letters: [u32], chars: Int, length: Int) {
-  require lists.is_consistent(), is_longest_of(lists.permitted, chars, exact_of(letters))
+  require lists.is_consistent(), is_longest_of(lists.permitted[0], chars, exact_of(letters))
   require 0 <= length <= letters.size, (chars == 0) == (length == 0)
   require length == 0
     or exact_size(letters, letters.size - length)

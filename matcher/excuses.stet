@@ -1,17 +1,18 @@
 // Decides which occurrences of blocked phrases are excused.
 
+import ../succinct/bits { clears_lowest_bit, has_bit }
 import ./chains { Chains }
+import ./lengths { Sets, empty_set }
 import ./span { Span }
 
 // For each character, takes the chain of the phrases that end with it, and the length of the
-// longest
-// *excuse* that does, which is a permitted occurrence, or 0. Returns the blocked occurrences that
-// no single excuse covers, from the last end to the first.
+// longest *excuse* that does, which is a permitted occurrence, or 0. Returns the blocked
+// occurrences that no single excuse covers, from the last end to the first.
 //
 // It never looks at the excused ones, so however many there are, they take no time or memory.
 pub fn unexcused(chains: Chains, endings: [u32], excuses: [u32]) -> List<Span> {
   proved require excuses.size == endings.size
-  proved require every chain in endings { chain < chains.links.size }
+  proved require every chain in endings { chain < chains.count }
   claim never panics except [phrase_starts_before_message]
   claim terminates
   claim before phrase_starts_before_message() { not all_fit(chains, endings) }
@@ -37,60 +38,77 @@ pub fn unexcused(chains: Chains, endings: [u32], excuses: [u32]) -> List<Span> {
     }
 
     covered_from = min(covered_from, last + 1 - excuses[last])
-    keep_uncovered(chains, chain, last + 1, covered_from, edit kept)
+    keep_uncovered(chains.sets, chains.blocked(chain, :anywhere), last + 1, covered_from, edit kept)
   }
 
   kept
 }
 
-// Keeps the blocked phrases of one chain that start before every excuse.
+// Keeps the phrases of one set that start before every excuse.
 inline fn keep_uncovered(
-  chains: Chains,
+  sets: Sets,
   whole: u32,
   end: Size,
   covered_from: Int,
   edit kept: List<Span>,
 ) {
-  proved require whole < chains.links.size
+  proved require whole < sets.windows.size
   claim never panics except [phrase_starts_before_message]
   claim terminates
-  claim before phrase_starts_before_message() { chains.longest(whole) > end }
+  claim before phrase_starts_before_message() { sets.longest(whole) > end }
   claim every span: Span {
-    kept.has(span)
-      == ((old kept).has(span)
-        or (is_blocked(chains, whole, end, span) and span.start < covered_from))
+    kept.has(span) == ((old kept).has(span) or is_uncovered(sets, whole, end, covered_from, span))
   }
 
-  var chain = whole
-  while chains.links[chain].blocked > 0 {
-    // The phrases that are longer than the rest of the chain were all kept.
-    invariant every length: Int {
-      if length <= chains.longest(chain) {
-        chains.has(whole, length) == chains.has(chain, length)
-      } else {
-        end - length < covered_from or not chains.has(whole, length)
-      }
-    }
-
-    // Nothing else was kept.
+  var set = whole
+  while set != empty_set {
+    invariant set < sets.windows.size and sets.longest(set) <= sets.longest(whole)
     invariant every span: Span {
-      kept.has(span)
-        == ((old kept).has(span)
-          or (is_blocked(chains, whole, end, span) and end - span.start > chains.longest(chain)))
+      (kept.has(span) or is_uncovered(sets, set, end, covered_from, span))
+        == ((old kept).has(span) or is_uncovered(sets, whole, end, covered_from, span))
     }
 
-    decreases chain
+    decreases set
 
-    link = chains.links[chain]
-    start = Size.of(end - link.blocked) else phrase_starts_before_message()
-    if start >= covered_from { break }
-    kept.push(Span { start, end })
-    chain = link.rest
+    window = sets.windows[set]
+    first = Size.of(end - window.longest) else phrase_starts_before_message()
+    if first >= covered_from { break }
+    keep_starts(window.bits, first, end, covered_from, edit kept)
+    set = window.rest
   }
 }
 
-spec fn is_blocked(chains: Chains, chain: u32, end: Int, span: Span) -> Bool {
-  span.end == end and chains.has(chain, end - span.start)
+// Takes a bit for each of the 64 places from `first` on, and keeps a span from each that's set.
+inline fn keep_starts(
+  starts: u64,
+  first: Size,
+  end: Size,
+  covered_from: Int,
+  edit kept: List<Span>,
+) {
+  proved require covered_from <= 1 << 56
+  claim never panics
+  claim terminates
+  claim every span: Span {
+    kept.has(span)
+      == ((old kept).has(span)
+        or (span.end == end and span.start < covered_from and has_bit(starts, span.start - first)))
+  }
+
+  var left = starts
+  while left != 0 {
+    decreases left
+
+    proof clears_lowest_bit(left)
+    start = first + left.trailing_zeros()
+    if start >= covered_from { break }
+    kept.push(Span { start, end })
+    left &= left - 1
+  }
+}
+
+spec fn is_uncovered(sets: Sets, set: u32, end: Int, covered_from: Int, span: Span) -> Bool {
+  span.end == end and span.start < covered_from and sets.has(set, end - span.start)
 }
 
 // Only a wrong automaton could report a phrase that is longer than the text so far.
@@ -98,7 +116,9 @@ pub fn phrase_starts_before_message() -> never { panic("a phrase starts before t
 
 // No blocked phrase is longer than the text up to its end.
 pub spec fn all_fit(chains: Chains, endings: [u32]) -> Bool {
-  every last, chain in endings { chains.longest(chain) <= last + 1 }
+  every last, chain in endings {
+    chain < chains.count and chains.sets.longest(chains.blocked(chain, :anywhere)) <= last + 1
+  }
 }
 
 pub spec fn needs_review(chains: Chains, endings: [u32], excuses: [u32], span: Span) -> Bool {
@@ -106,7 +126,9 @@ pub spec fn needs_review(chains: Chains, endings: [u32], excuses: [u32], span: S
 }
 
 pub spec fn occurs(chains: Chains, endings: [u32], span: Span) -> Bool {
-  0 < span.end <= endings.size and chains.has(endings[span.end - 1], span.end - span.start)
+  0 < span.end <= endings.size
+    and endings[span.end - 1] < chains.count
+    and chains.sets.has(chains.blocked(endings[span.end - 1], :anywhere), span.end - span.start)
 }
 
 pub spec fn is_covered(excuses: [u32], span: Span) -> Bool {

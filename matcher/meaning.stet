@@ -5,11 +5,11 @@
 part of automaton
 
 // The blocked phrases' bare texts, the permitted ones' exact and bare texts (letters.stet), and the
-// text that each state stands for.
+// text that each state stands for. The first two have a list for each placement.
 pub data Meaning {
   spacing: Spacing,
-  blocked: List<List<u32>>,
-  permitted: List<List<u32>>,
+  blocked: [List<List<u32>>; 4],
+  permitted: [List<List<u32>>; 4],
   possible: List<List<u32>>,
   texts: List<List<u32>>,
 }
@@ -21,34 +21,65 @@ pub spec fn is_at(phrases: [List<u32>], text: [u32], span: Span) -> Bool {
 
 // These letters are a permitted phrase, with just its own word breaks and letters.
 pub spec fn Meaning.permits(self, letters: [u32], start: Int, end: Int) -> Bool {
-  0 <= start < end <= letters.size and @permitted.has(exact_of(letters[start..end]))
+  0 <= start < end <= letters.size and @permitted[0].has(exact_of(letters[start..end]))
 }
 
 // No permitted phrase starts with a space, and each one's bare text is among the possible ones.
 pub spec fn Meaning.is_consistent(self) -> Bool {
-  every phrase in @permitted {
-    phrase.first() != ' ' and @possible.has(bared(phrase, @spacing is :ignored))
+  every phrases in @permitted {
+    every phrase in phrases {
+      phrase.first() != ' ' and @possible.has(bared(phrase, @spacing is :ignored))
+    }
   }
 }
 
-// The chains at the text's places have every occurrence of a blocked phrase and nothing else, and
-// the longest permitted one that ends at each.
-pub spec fn Meaning.are_endings(self, chains: Chains, text: [u32], endings: [u32]) -> Bool {
-  endings.size == text.size
-    and excuses.all_fit(chains, endings)
-    and (every span: Span {
-      excuses.occurs(chains, endings, span) == is_at(@blocked, text, span)
-    })
-    and (every last, chain in endings {
-      chain < chains.links.size and @are_lengths(chains.links[chain], text[..last + 1])
-    })
+// No phrase has any other placement.
+pub spec fn Meaning.has_only(self, placements: [Placement]) -> Bool {
+  every placement in Placement.all {
+    placements.has(placement)
+      or (@blocked[Int(placement)].is_empty() and @permitted[Int(placement)].is_empty())
+  }
 }
 
-// The link has the longest permitted phrase that the text ends with, and misses no possible one.
-pub spec fn Meaning.are_lengths(self, link: Link, text: [u32]) -> Bool {
-  is_longest_of(@permitted, link.permitted, text)
-    and link.permitted <= link.possible <= text.size
-    and every start in 0..text.size - link.possible { not @possible.has(text[start..]) }
+// The chain at each of the text's places has the phrases that end there.
+pub spec fn Meaning.are_endings(self, chains: Chains, text: [u32], endings: [u32]) -> Bool {
+  endings.size == text.size
+    and every last, chain in endings { @are_lengths(chains, chain, text[..last + 1]) }
+}
+
+// The chain has the phrases that the text ends with, and misses no possible one.
+pub spec fn Meaning.are_lengths(self, chains: Chains, chain: u32, text: [u32]) -> Bool {
+  chain < chains.count
+    and chains.possible(chain) <= text.size
+    and (every start in 0..text.size - chains.possible(chain) { not @possible.has(text[start..]) })
+    and every placement in Placement.all { @are_sets(chains, chain, placement, text) }
+}
+
+// Of the phrases with this placement that the text ends with, the chain has just the blocked ones,
+// and the permitted ones or else the longest of those.
+pub spec fn Meaning.are_sets(
+  self,
+  chains: Chains,
+  chain: u32,
+  placement: Placement,
+  text: [u32],
+) -> Bool {
+  if chain >= chains.count { return false }
+  permitted = chains.permitted(chain, placement)
+  is_set_of(@blocked[Int(placement)], chains.sets, chains.blocked(chain, placement), text)
+    and chains.sets.longest(permitted) <= chains.possible(chain)
+    and if placement.needs_start {
+      is_set_of(@permitted[Int(placement)], chains.sets, permitted, text)
+    } else {
+      is_longest_of(@permitted[Int(placement)], chains.sets.longest(permitted), text)
+    }
+}
+
+// The set has the lengths of the phrases that the text ends with, and no others.
+pub spec fn is_set_of(phrases: [List<u32>], sets: Sets, set: u32, text: [u32]) -> Bool {
+  sets.longest(set) <= text.size and every start in 0..text.size {
+    sets.has(set, text.size - start) == phrases.has(text[start..])
+  }
 }
 
 // Of the phrases that the text ends with, the longest has this length, which is 0 if there are
@@ -68,11 +99,21 @@ spec fn Automaton.has_right_states(self, meaning: Meaning) -> Bool {
   texts = meaning.texts
   texts.size == @state_count
     and are_states(texts)
-    and (every phrase in meaning.blocked { texts.has(phrase) })
-    and (every phrase in meaning.permitted { texts.has(phrase) })
-    and (every phrase in meaning.possible { texts.has(phrase) })
+    and meaning.has_states()
     and meaning.is_consistent()
-    and (every state in 0..texts.size { @reports_rightly(meaning, u32(state)) })
+    and meaning.has_only(@chains().placements)
+    and (every state, text in texts { meaning.are_lengths(@chains(), @chain_of(u32(state)), text) })
+}
+
+// Every phrase is some state's text.
+spec fn Meaning.has_states(self) -> Bool {
+  (every phrases in @blocked {
+    every phrase in phrases { @texts.has(phrase) }
+  })
+    and (every phrases in @permitted {
+      every phrase in phrases { @texts.has(phrase) }
+    })
+    and (every phrase in @possible { @texts.has(phrase) })
 }
 
 // The start state's text is empty, and every other is one character longer than some state's. A
@@ -90,20 +131,6 @@ spec fn Automaton.steps_rightly(self, texts: [List<u32>], char: u32) -> Bool {
   texts.size == @state_count and every state in 0..texts.size {
     is_longest(texts, @next_state(u32(state), @alphabet.symbol_of(char)), texts[state] + [char])
   }
-}
-
-// The state's chain has just the blocked phrases that its text ends with, and the longest permitted
-// one.
-spec fn Automaton.reports_rightly(self, meaning: Meaning, state: u32) -> Bool {
-  if state >= meaning.texts.size { return false }
-  text = meaning.texts[state]
-  chain = @chain_of(state)
-  link = @chains().links[chain]
-  link.blocked <= text.size
-    and (every length in 1..text.size + 1 {
-      @chains().has(chain, length) == meaning.blocked.has(text[text.size - length..])
-    })
-    and meaning.are_lengths(link, text)
 }
 
 // Of the states' texts, this state's is the longest that the text ends with.
@@ -200,18 +227,24 @@ proof fn highest_is_true(
 }
 
 // Every phrase is a state, so one that the text ends with is at the end of the longest state too.
-proof fn lengths_carry_over(meaning: Meaning, link: Link, text: [u32], state: Int) {
-  require every phrase in meaning.permitted { meaning.texts.has(phrase) }
-  require every phrase in meaning.possible { meaning.texts.has(phrase) }
-  require is_longest(meaning.texts, state, text), meaning.are_lengths(link, meaning.texts[state])
-  claim meaning.are_lengths(link, text)
-
-  own = meaning.texts[state]
-  prove every start in text.size - own.size..text.size + 1 {
-    text[start..] == own[start - (text.size - own.size)..]
+proof fn phrases_carry_over(texts: [List<u32>], phrases: [List<u32>], text: [u32], state: Int) {
+  require is_longest(texts, state, text), every phrase in phrases { texts.has(phrase) }
+  claim every start in 0..text.size - texts[state].size { not phrases.has(text[start..]) }
+  claim every start in text.size - texts[state].size..text.size + 1 {
+    text[start..] == texts[state][start - (text.size - texts[state].size)..]
   }
+}
 
-  prove every start in 0..text.size - link.permitted { not meaning.permitted.has(text[start..]) }
+proof fn lengths_carry_over(meaning: Meaning, chains: Chains, chain: u32, text: [u32], state: Int) {
+  require meaning.has_states(), is_longest(meaning.texts, state, text)
+  require meaning.are_lengths(chains, chain, meaning.texts[state])
+  claim meaning.are_lengths(chains, chain, text)
+
+  phrases_carry_over(meaning.texts, meaning.possible, text, state)
+  prove every placement in Placement.all { meaning.are_sets(chains, chain, placement, text) } by {
+    phrases_carry_over(meaning.texts, meaning.blocked[Int(placement)], text, state)
+    phrases_carry_over(meaning.texts, meaning.permitted[Int(placement)], text, state)
+  }
 }
 
 proof fn finds_phrases(
@@ -232,21 +265,9 @@ proof fn finds_phrases(
   claim meaning.are_endings(automaton.chains(), chars, endings)
 
   chains = automaton.chains()
-  prove every last, chain in endings {
-    chains.longest(chain) <= last + 1
-      and meaning.are_lengths(chains.links[chain], chars[..last + 1])
-  } by {
+  prove every last, chain in endings { meaning.are_lengths(chains, chain, chars[..last + 1]) } by {
     highest_is_true(automaton, meaning, chars, symbols, reached, last)
     walk_is_longest(automaton, meaning, chars, symbols, 0, last + 1)
-    lengths_carry_over(meaning, chains.links[chain], chars[..last + 1], reached[last] - 1)
-  }
-
-  prove every span: Span {
-    excuses.occurs(chains, endings, span) == is_at(meaning.blocked, chars, span)
-  } by {
-    if 0 < span.end <= chars.size {
-      highest_is_true(automaton, meaning, chars, symbols, reached, span.end - 1)
-      walk_is_longest(automaton, meaning, chars, symbols, 0, span.end)
-    }
+    lengths_carry_over(meaning, chains, chain, chars[..last + 1], reached[last] - 1)
   }
 }

@@ -6,6 +6,7 @@
 // ones that come just before it.
 
 import parallel
+import ./code { first_symbol }
 
 // The low 21 bits are a label: 0 for nothing, a symbol, or from `first_ending` on, a phrase's end.
 pub data Token { bits: u32 }
@@ -13,6 +14,9 @@ pub data Token { bits: u32 }
 const label_bits = 21
 const first_ending = 0x12_0000
 const opens_flag: u32 = 1 << label_bits
+
+// Phrases of more different lengths than this would have over 2^31 characters.
+const most_lengths = 1 << 16
 
 pub const most_closes = (1 << (31 - label_bits)) - 1
 
@@ -25,9 +29,9 @@ pub inline fn Token.new(bits: u32) -> Token { Token { bits } }
 pub inline fn Token.edge(symbol: u32) -> Token { Token { bits: symbol } }
 
 pub inline fn Token.ending(length_place: Size, mark: u32) -> Token {
-  require length_place < 1 << 17 and mark < 4
+  require length_place < most_lengths and mark < first_symbol
 
-  Token { bits: u32(first_ending + 4 * length_place + mark) }
+  Token { bits: u32(first_ending + most_lengths * mark + length_place) }
 }
 
 // This is for a state that has nothing else, and for more closes than one token can count.
@@ -46,8 +50,8 @@ pub inline fn Token.closes(self) -> Size { @bits >> (label_bits + 1) }
 pub inline fn Token.symbol(self) -> u32 { @label() * u32(not @is_ending()) }
 
 pub inline fn Token.is_ending(self) -> Bool { @label() >= first_ending }
-pub inline fn Token.mark(self) -> u32 { @bits % 4 }
-pub inline fn Token.length_place(self) -> Size { (Int(@label()) - first_ending) / 4 }
+pub inline fn Token.mark(self) -> u32 { (@label() - first_ending) / most_lengths }
+pub inline fn Token.length_place(self) -> Size { (@label() - first_ending) % most_lengths }
 
 inline fn Token.label(self) -> u32 { @bits & (opens_flag - 1) }
 

@@ -4,6 +4,7 @@ import parallel
 import ./code { Code, Spelling, blocked_mark, first_symbol, permitted_mark, possible_mark }
 import ./folding { Folded, Spacing }
 import ./letters { bare, exact_text, reads_one_way }
+import ./words { Placement }
 
 pub type Kind = blocked | permitted
 pub type Refusal = blank(Kind, Size) | too_large
@@ -40,7 +41,7 @@ fn Lengths.add(edit self, other: Lengths) {
 const batch_size = 1 << 16
 
 // A part of one list, which is folded on one core.
-type Job { kind: Kind, start: Size, phrases: [Str] }
+type Job { kind: Kind, start: Size, phrases: [Str], placements: [Placement] }
 
 // `units` has each phrase's characters and mark. A character beyond 16 bits takes two units: its
 // high bits added to `wide_unit`, and then its low ones. Folding stops at the first blank phrase.
@@ -49,10 +50,21 @@ type CharCount { char: u32, count: Size }
 
 const wide_unit = 0xd800  // This is a surrogate, and so no character.
 
+// `placements` has one for each blocked phrase and then each permitted one, or is empty if they all
+// count anywhere.
+//
 // Fails with whichever comes first: a blank phrase, or the character that's one too many.
-pub fn Phrases.new(blocked: [Str], permitted: [Str], spacing: Spacing, max_chars: Size) -> Phrases
-    fails Refusal {
-  jobs = jobs_for(:blocked, blocked) + jobs_for(:permitted, permitted)
+pub fn Phrases.new(
+  blocked: [Str],
+  permitted: [Str],
+  spacing: Spacing,
+  max_chars: Size,
+  placements: [Placement] = [],
+) -> Phrases fails Refusal {
+  require placements.is_empty() or placements.size == blocked.size + permitted.size
+
+  jobs = jobs_for(:blocked, blocked, placements.first_items(blocked.size))
+    + jobs_for(:permitted, permitted, placements.last_items(permitted.size))
   check_size(jobs, spacing, max_chars)
   batches = parallel.map(jobs, job => fold_batch(job, spacing))
   var lengths = Lengths {}
@@ -77,9 +89,15 @@ pub fn Phrases.new(blocked: [Str], permitted: [Str], spacing: Spacing, max_chars
   Phrases { text, code, chars, lengths }
 }
 
-fn jobs_for(kind: Kind, phrases: [Str]) -> List<Job> {
+fn jobs_for(kind: Kind, phrases: [Str], placements: [Placement]) -> List<Job> {
   List.filled_by(phrases.size.ceil_div(batch_size), i => {
-    Job { kind, start: i * batch_size, phrases: phrases.chunk_up_to(i, batch_size) }
+    own = if placements.is_empty() { placements } else { placements.chunk_up_to(i, batch_size) }
+    Job {
+      kind,
+      start: i * batch_size,
+      phrases: phrases.chunk_up_to(i, batch_size),
+      placements: own,
+    }
   })
 }
 
@@ -112,6 +130,7 @@ fn fold_batch(job: Job, spacing: Spacing) -> Batch {
     end = folding.fold_onto(edit folded, size, phrase, spacing, false)
     if end == size { return Batch { units: [], counts: [], lengths, blank: i } }
     var mark = u32(if job.kind is :blocked { blocked_mark } else { permitted_mark })
+    if not job.placements.is_empty() { mark += u32(Int(job.placements[i])) }
     if second_text(job.kind, folded.chars[size..end]) is some(exact) {
       lengths.add(Lengths.of(exact.size))
       keep(exact + [mark], edit units, edit counts, edit wide_counts)
@@ -201,7 +220,7 @@ fn Spellings.new(chars: [u32], code: Code) -> Spellings {
     }
   }
 
-  for mark in [blocked_mark, permitted_mark, possible_mark] { narrow[mark].size = 2 }
+  for mark in blocked_mark..first_symbol { narrow[mark].size = 2 }
   Spellings { narrow, wide }
 }
 

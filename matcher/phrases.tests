@@ -32,6 +32,18 @@ test "several batches and a large alphabet read back in order" {
   expect read_back(Phrases(texts.map(text => text[..]), [], :ignored, 1 << 30)) == texts
 }
 
+test "each phrase's mark has its placement, in every batch" {
+  (blocked, permitted) =
+    (List<Str>.filled(batch_size + 2, "a"), List<Str>.filled(batch_size + 3, "b"))
+  placements = List.filled_by(blocked.size + permitted.size, i => Placement.all[i % 7 % 4])
+  marks = Phrases(blocked, permitted, :ignored, 1 << 30, placements).text
+    .filter(byte => 0 < byte < first_symbol)
+  expect marks.size == placements.size
+  for i, mark in marks {
+    expect mark - Int(placements[i]) == if i < blocked.size { blocked_mark } else { permitted_mark }
+  }
+}
+
 test "the first problem is the one that's reported" {
   var list = List<Str>.filled(batch_size + 2, "a")
   list[batch_size + 1] = " "

@@ -1,5 +1,6 @@
 import random
 import ./trie { Trie }
+import ./words { Placement }
 
 // A state's closing parentheses, its edges' symbols, and its phrases' lengths and marks.
 type State { closes: Size, symbols: List<u32> = [], endings: List<(u32, u32)> = [] }
@@ -26,8 +27,16 @@ fn states_of(written: Outline) -> List<State> {
 }
 
 fn expect_same_as_trie(blocked: [Text], permitted: [Text]) {
-  phrases =
-    Phrases(blocked.map(text => text[..]), permitted.map(text => text[..]), :collapsed, 1 << 30)
+  var rng = random.new(1)
+  mixed = List.filled_by(blocked.size + permitted.size, _ => Placement.all[rng.below(4)])
+  placements = if each(false, true) { mixed } else { [] }
+  phrases = Phrases(
+    blocked.map(text => text[..]),
+    permitted.map(text => text[..]),
+    :collapsed,
+    1 << 30,
+    placements,
+  )
   expect states_of(outline_of(phrases)) == states_of(Trie(phrases).outline())
 }
 
@@ -48,12 +57,12 @@ test "symbols of two and three bytes have the trie's outline" {
   letters = each(600, 13_000)
   var phrases = List.filled_by(letters, ideograph)
   for _ in 0..3000 {
-    // With 189 first bytes, these are often the same but for their trails.
+    // With 182 first bytes, these are often the same but for their trails.
     phrases.push(
       List
         .filled_by(
           1 + rng.below(5),
-          _ => ideograph(rng.below(3) * 189 + rng.below(rng.below(400) + 1)),
+          _ => ideograph(rng.below(3) * 182 + rng.below(rng.below(400) + 1)),
         )
         .join("")
     )

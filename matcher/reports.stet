@@ -21,7 +21,7 @@ pub type Reports {
     and (every block in blocks {
       block.changes_before + block.all_changes().count_ones() < numbers.size
     })
-    and (every place in 0..numbers.size { numbers.get(place) < chains.links.size })
+    and (every place in 0..numbers.size { numbers.get(place) < chains.count })
 
 // For 64 states, a bit for each whose chain is new. In halves, they need no padding.
 type Block { changes: [u32; 2], changes_before: u32 }
@@ -111,7 +111,7 @@ pub inline fn Reports.chain_at(self, place: Size) -> u32 {
   require @is_place(place)
 
   claim never panics
-  claim result < @chains.links.size
+  claim result < @chains.count
 
   @numbers.get(place)
 }

@@ -1,17 +1,13 @@
 import ./code
+import ./helpers { read_back }
 
 // Returns the lengths of the state's blocked phrases, and of its longest permitted one.
 fn lengths_at(built: (Reports, List<u64>), state: Int) -> (List<Int>, Int) {
   (reports, reporting) = built
   if (reporting[state / 64] >> (state % 64)) & 1 == 0 { return ([], 0) }
-  first = reports.chains.links[reports.chain_at(reports.locate(u32(state)))]
-  var blocked = List<Int>(), link = first
-  while link.blocked > 0 {
-    blocked.push(link.blocked)
-    link = reports.chains.links[link.rest]
-  }
-
-  (blocked, first.permitted)
+  (chains, chain) = (reports.chains, reports.chain_at(reports.locate(u32(state))))
+  blocked = read_back(chains.sets, chains.blocked(chain, :anywhere)).flatten()
+  (blocked, chains.sets.windows[chains.permitted(chain, :anywhere)].longest)
 }
 
 test "a state lists the phrases that its text ends with, longest first" {

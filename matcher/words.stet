@@ -4,6 +4,14 @@ import unicode
 import ../succinct/places { Places }
 import ./letters { exact, is_spaced }
 
+// Where a phrase counts: whether an occurrence has to begin at a word edge, and to end at one.
+pub table Placement | needs_start: Bool | needs_end: Bool {
+  anywhere          | false             | false
+  word_start        | true              | false
+  word_end          | false             | true
+  whole_word        | true              | true
+}
+
 // Only two letters or two digits can be in one word. A mark counts as the character that it's on.
 type Kind = letter | digit | mark | other
 
