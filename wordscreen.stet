@@ -14,6 +14,8 @@ import ./matcher/folding { Folded }
 import ./matcher/letters { bare_of }
 import ./matcher/phrases { Phrases }
 import ./matcher/span
+import ./matcher/words { is_edge }
+import ./succinct/places { Places }
 
 // Bytes of a message, as in `message[span.start..span.end]`.
 pub type Span = span.Span
@@ -21,6 +23,13 @@ pub type Span = span.Span
 // How spacing is compared in finding a blocked phrase: `:ignored` finds "b a d", and `:collapsed`
 // keeps words apart. With either, a permitted phrase needs its own word breaks.
 pub type Spacing = folding.Spacing
+
+// Where a phrase counts: `:anywhere`, or only where it begins at a word edge (`:word_start`), ends
+// at one (`:word_end`) or does both (`:whole_word`). README.md says what makes an edge.
+pub type Placement = words.Placement
+
+// A phrase for `compile_placed`. No character of its text is special.
+pub data Phrase { text: Str, placement: Placement }
 
 // The two lists of phrases: `:blocked` and `:permitted`.
 pub type Kind = phrases.Kind
@@ -41,10 +50,23 @@ pub CompileError is Shown {
 // Compiled lists. Reviewing a message doesn't change it, and it doesn't keep the phrases' text.
 pub type Screen { automaton: Automaton, spacing: Spacing }
 
-// Compiles the lists, which may be in any order and have repeats.
+// Compiles the lists, which may be in any order and have repeats. Each phrase counts anywhere.
 pub fn compile(blocked: [Str], permitted: [Str], spacing: Spacing = :ignored) -> Screen
     fails CompileError {
   compile_within(automaton.max_chars, blocked, permitted, spacing)
+}
+
+// The same, but each phrase counts only where its placement fits. One that is listed with several
+// counts wherever any of them does.
+pub fn compile_placed(blocked: [Phrase], permitted: [Str], spacing: Spacing = :ignored) -> Screen
+    fails CompileError {
+  compile_within(
+    automaton.max_chars,
+    blocked.map(phrase => phrase.text),
+    permitted,
+    spacing,
+    blocked.map(phrase => phrase.placement) + permitted.map(_ => Placement.anywhere),
+  )
 }
 
 // Returns the spans that need staff review, which is none if the message is clean. There's one for
@@ -77,11 +99,13 @@ pub fn Screen.review(self, message: Str) -> List<Span> {
   Folded { chars, origins } = folding.fold_message(message, @spacing)
   spec letters = chars
   endings = @automaton.endings(chars, :bare)
+  needs_edges = @automaton.chains().placements.any(placement => placement is not :anywhere)
+  edges = if needs_edges { words.find_edges(chars) } else { Places() }
 
   // The letters aren't needed again, so their list is reused.
   var lengths = take chars
   exceptions.measure(@automaton, endings, edit lengths)
-  occurrences = excuses.unexcused(@automaton.chains(), endings, lengths)
+  occurrences = excuses.unexcused(@automaton.chains(), endings, edges, lengths)
   prove every lists: Meaning {
     if @is_right_for(lists) {
       every each: Span { occurrences.has(each) == needs_review(lists, letters, each) }
@@ -99,9 +123,14 @@ pub fn Screen.state_count(self) -> Size { @automaton.state_count }
 // Returns the size of all the automaton's tables.
 pub fn Screen.size_in_bytes(self) -> Int { @automaton.size_in_bytes() }
 
-fn compile_within(max_chars: Size, blocked: [Str], permitted: [Str], spacing: Spacing) -> Screen
-    fails CompileError {
-  folded = Phrases(blocked, permitted, spacing, max_chars) catch refusal {
+fn compile_within(
+  max_chars: Size,
+  blocked: [Str],
+  permitted: [Str],
+  spacing: Spacing,
+  placements: [Placement] = [],
+) -> Screen fails CompileError {
+  folded = Phrases(blocked, permitted, spacing, max_chars, placements) catch refusal {
     match refusal {
       :blank(kind, index) => fail CompileError.blank_phrase(kind, index)
       :too_large => fail CompileError.too_large
@@ -111,7 +140,8 @@ fn compile_within(max_chars: Size, blocked: [Str], permitted: [Str], spacing: Sp
   Screen { automaton: Automaton(folded), spacing }
 }
 
-// Different occurrences can come from the same bytes, as the two of "s" in "ß" do.
+// Different occurrences can come from the same bytes, as the two of "s" in "ß" do, and one may be
+// there for each of its placements.
 fn in_message(take occurrences: List<Span>, origins: [Span]) -> List<Span> {
   proved require every each in occurrences { each.start < each.end <= origins.size }
   claim never panics
@@ -143,11 +173,17 @@ spec fn are_spans_for(lists: Meaning, folded: Folded, spans: [Span]) -> Bool {
 
 // These letters' bare text is a blocked phrase, and no single permitted phrase covers them all.
 spec fn needs_review(lists: Meaning, letters: [u32], span: Span) -> Bool {
-  automaton.is_at(lists.blocked[0], bare_of(letters), span) and not any excuse: Span {
-    lists.permits(letters, excuse.start, excuse.end)
-      and excuse.start <= span.start
-      and span.end <= excuse.end
-  }
+  span.start < span.end <= letters.size
+    and lists.is_blocked(
+      bare_of(letters)[span.start..span.end],
+      is_edge(letters, span.start),
+      is_edge(letters, span.end),
+    )
+    and not any excuse: Span {
+      lists.permits(letters, excuse.start, excuse.end)
+        and excuse.start <= span.start
+        and span.end <= excuse.end
+    }
 }
 
 // The span runs from the piece that made the occurrence's first character to the one that made its

@@ -25,7 +25,7 @@ import ./prefixes
 import ./reports { Reports }
 import ./span { Span }
 import ./trie { Trie }
-import ./words { Placement }
+import ./words { Placement, fits }
 
 // The most characters that the phrases can have in all. A state's number has to fit in 31 bits.
 pub const max_chars = (1 << 31) - 2

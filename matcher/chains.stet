@@ -54,6 +54,12 @@ pub inline fn Chains.possible(self, chain: u32) -> u32 {
   @numbers[possible_mark].get(chain)
 }
 
+pub inline fn Chains.blocks_nothing(self, chain: u32) -> Bool {
+  require chain < @count
+
+  @placements.all(placement => @blocked(chain, placement) == empty_set)
+}
+
 pub fn Chains.size_in_bytes(self) -> Int {
   @numbers.sum(own => own.size_in_bytes()) + @sets.size_in_bytes()
 }

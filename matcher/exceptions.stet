@@ -61,7 +61,7 @@ pub fn measure(automaton: Automaton, endings: [u32], edit letters: [u32]) {
     }
 
     start = stretch_start(chains, endings, end)
-    if endings[start..end].all(chain => chains.blocked(chain, :anywhere) == 0) {
+    if endings[start..end].all(chain => chains.blocks_nothing(chain)) {
       letters[start..end].fill(0)  // There's nothing here to excuse.
     } else if reads_one_way(letters[start..end]) {
       // The first walk has read the exact text already.
@@ -194,7 +194,7 @@ pub spec fn is_measured(
 
 spec fn ends_nothing(chains: Chains, endings: [u32], start: Int, end: Int) -> Bool {
   0 <= start and end <= endings.size and every at in start..end {
-    endings[at] < chains.count and chains.blocked(endings[at], :anywhere) == 0
+    endings[at] < chains.count and chains.blocks_nothing(endings[at])
   }
 }
 

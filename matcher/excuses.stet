@@ -1,28 +1,32 @@
 // Decides which occurrences of blocked phrases are excused.
 
 import ../succinct/bits { clears_lowest_bit, has_bit }
+import ../succinct/places { Places }
 import ./chains { Chains }
-import ./lengths { Sets, empty_set }
+import ./lengths { empty_set }
 import ./span { Span }
+import ./words { Placement, fits }
 
 // For each character, takes the chain of the phrases that end with it, and the length of the
 // longest *excuse* that does, which is a permitted occurrence, or 0. Returns the blocked
-// occurrences that no single excuse covers, from the last end to the first.
+// occurrences that fit the word edges and that no single excuse covers, from the last end to the
+// first. One that fits in several ways is there for each.
 //
-// It never looks at the excused ones, so however many there are, they take no time or memory.
-pub fn unexcused(chains: Chains, endings: [u32], excuses: [u32]) -> List<Span> {
+// It never looks at the excused ones, so however many there are, they take no time or memory. Those
+// in the wrong place take no memory either, and are passed over a window at a time.
+pub fn unexcused(chains: Chains, endings: [u32], edges: Places, excuses: [u32]) -> List<Span> {
   proved require excuses.size == endings.size
   proved require every chain in endings { chain < chains.count }
   claim never panics except [phrase_starts_before_message]
   claim terminates
   claim before phrase_starts_before_message() { not all_fit(chains, endings) }
   claim every span: Span {
-    result.has(span) == needs_review(chains, endings, excuses, span)
+    result.has(span) == needs_review(chains, endings, edges, excuses, span)
   }
 
   // However the permitted phrases lie, a position that is in none of them always gets reviewed.
   claim every span: Span {
-    if occurs(chains, endings, span) {
+    if occurs(chains, endings, edges, span) {
       every at in span.start..span.end {
         result.has(span) or is_covered(excuses, Span { start: at, end: at + 1 })
       }
@@ -34,46 +38,66 @@ pub fn unexcused(chains: Chains, endings: [u32], excuses: [u32]) -> List<Span> {
   for last, chain in reverse endings {
     invariant is_earliest_excuse(excuses, last, covered_from)
     invariant every span: Span {
-      kept.has(span) == (span.end > last and needs_review(chains, endings, excuses, span))
+      kept.has(span) == (span.end > last and needs_review(chains, endings, edges, excuses, span))
     }
 
     covered_from = min(covered_from, last + 1 - excuses[last])
-    keep_uncovered(chains.sets, chains.blocked(chain, :anywhere), last + 1, covered_from, edit kept)
+    for placement in chains.placements {
+      keep_uncovered(chains, chain, placement, edges, last + 1, covered_from, edit kept)
+    }
   }
 
   kept
 }
 
-// Keeps the phrases of one set that start before every excuse.
+// Keeps one chain's blocked phrases of one placement, if they fit and start before every excuse.
 inline fn keep_uncovered(
-  sets: Sets,
-  whole: u32,
+  chains: Chains,
+  chain: u32,
+  placement: Placement,
+  edges: Places,
   end: Size,
   covered_from: Int,
   edit kept: List<Span>,
 ) {
-  proved require whole < sets.windows.size
+  proved require chain < chains.count and covered_from <= end
   claim never panics except [phrase_starts_before_message]
   claim terminates
-  claim before phrase_starts_before_message() { sets.longest(whole) > end }
-  claim every span: Span {
-    kept.has(span) == ((old kept).has(span) or is_uncovered(sets, whole, end, covered_from, span))
+  claim before phrase_starts_before_message() {
+    chains.sets.longest(chains.blocked(chain, placement)) > end
   }
 
-  var set = whole
+  claim every span: Span {
+    kept.has(span)
+      == ((old kept).has(span)
+        or (span.end == end
+          and span.start < covered_from
+          and is_blocked(chains, chain, placement, edges, span)))
+  }
+
+  if placement.needs_end and not edges.has(end) { return }
+  var set = chains.blocked(chain, placement)
   while set != empty_set {
-    invariant set < sets.windows.size and sets.longest(set) <= sets.longest(whole)
+    invariant set < chains.sets.windows.size
+    invariant chains.sets.longest(set) <= chains.sets.longest(chains.blocked(chain, placement))
+
+    // Each phrase that's due has been kept, or is in the rest of the set. Nothing else was kept.
     invariant every span: Span {
-      (kept.has(span) or is_uncovered(sets, set, end, covered_from, span))
-        == ((old kept).has(span) or is_uncovered(sets, whole, end, covered_from, span))
+      is_due = span.end == end
+        and span.start < covered_from
+        and (edges.has(span.start) or not placement.needs_start)
+      (kept.has(span) or (is_due and chains.sets.has(set, end - span.start)))
+        == ((old kept).has(span)
+          or (is_due and chains.sets.has(chains.blocked(chain, placement), end - span.start)))
     }
 
     decreases set
 
-    window = sets.windows[set]
+    window = chains.sets.windows[set]
     first = Size.of(end - window.longest) else phrase_starts_before_message()
     if first >= covered_from { break }
-    keep_starts(window.bits, first, end, covered_from, edit kept)
+    starts = if placement.needs_start { window.bits & edges.from(first) } else { window.bits }
+    keep_starts(starts, first, end, covered_from, edit kept)
     set = window.rest
   }
 }
@@ -86,7 +110,7 @@ inline fn keep_starts(
   covered_from: Int,
   edit kept: List<Span>,
 ) {
-  proved require covered_from <= 1 << 56
+  proved require covered_from <= end
   claim never panics
   claim terminates
   claim every span: Span {
@@ -107,8 +131,16 @@ inline fn keep_starts(
   }
 }
 
-spec fn is_uncovered(sets: Sets, set: u32, end: Int, covered_from: Int, span: Span) -> Bool {
-  span.end == end and span.start < covered_from and sets.has(set, end - span.start)
+spec fn is_blocked(
+  chains: Chains,
+  chain: u32,
+  placement: Placement,
+  edges: Places,
+  span: Span,
+) -> Bool {
+  chain < chains.count
+    and chains.sets.has(chains.blocked(chain, placement), span.end - span.start)
+    and fits(placement, edges.has(span.start), edges.has(span.end))
 }
 
 // Only a wrong automaton could report a phrase that is longer than the text so far.
@@ -117,18 +149,26 @@ pub fn phrase_starts_before_message() -> never { panic("a phrase starts before t
 // No blocked phrase is longer than the text up to its end.
 pub spec fn all_fit(chains: Chains, endings: [u32]) -> Bool {
   every last, chain in endings {
-    chain < chains.count and chains.sets.longest(chains.blocked(chain, :anywhere)) <= last + 1
+    chain < chains.count and every placement in chains.placements {
+      chains.sets.longest(chains.blocked(chain, placement)) <= last + 1
+    }
   }
 }
 
-pub spec fn needs_review(chains: Chains, endings: [u32], excuses: [u32], span: Span) -> Bool {
-  occurs(chains, endings, span) and not is_covered(excuses, span)
+pub spec fn needs_review(
+  chains: Chains,
+  endings: [u32],
+  edges: Places,
+  excuses: [u32],
+  span: Span,
+) -> Bool {
+  occurs(chains, endings, edges, span) and not is_covered(excuses, span)
 }
 
-pub spec fn occurs(chains: Chains, endings: [u32], span: Span) -> Bool {
-  0 < span.end <= endings.size
-    and endings[span.end - 1] < chains.count
-    and chains.sets.has(chains.blocked(endings[span.end - 1], :anywhere), span.end - span.start)
+pub spec fn occurs(chains: Chains, endings: [u32], edges: Places, span: Span) -> Bool {
+  0 < span.end <= endings.size and any placement in chains.placements {
+    is_blocked(chains, endings[span.end - 1], placement, edges, span)
+  }
 }
 
 pub spec fn is_covered(excuses: [u32], span: Span) -> Bool {

@@ -15,7 +15,7 @@ fn kept(blocked: [(Size, Size)], permitted: [(Size, Size)]) -> List<(Size, Size)
     }
   }
 
-  unexcused(builder.finish(), endings, excuses).map(span => (span.start, span.end))
+  unexcused(builder.finish(), endings, Places(), excuses).map(span => (span.start, span.end))
 }
 
 fn is_excused(permitted: [(Size, Size)]) -> Bool { kept([(4, 8)], permitted).is_empty() }

@@ -14,9 +14,16 @@ pub data Meaning {
   texts: List<List<u32>>,
 }
 
-// These characters of the text are one of the phrases.
-pub spec fn is_at(phrases: [List<u32>], text: [u32], span: Span) -> Bool {
-  span.start < span.end <= text.size and phrases.has(text[span.start..span.end])
+// This bare text is a blocked phrase, with a placement that fits its two ends.
+pub spec fn Meaning.is_blocked(
+  self,
+  text: [u32],
+  starts_at_edge: Bool,
+  ends_at_edge: Bool,
+) -> Bool {
+  any placement in Placement.all {
+    fits(placement, starts_at_edge, ends_at_edge) and @blocked[Int(placement)].has(text)
+  }
 }
 
 // These letters are a permitted phrase, with just its own word breaks and letters.

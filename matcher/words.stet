@@ -61,6 +61,16 @@ fn is_written_without_spaces(c: Char) -> Bool {
       | :myanmar
 }
 
+// Whether a phrase with this placement counts, given which of its two ends are at word edges.
+pub spec fn fits(placement: Placement, starts_at_edge: Bool, ends_at_edge: Bool) -> Bool {
+  match placement {
+    :anywhere => true
+    :word_start => starts_at_edge
+    :word_end => ends_at_edge
+    :whole_word => starts_at_edge and ends_at_edge
+  }
+}
+
 // Every place is an edge, unless it's between two letters or two digits with no spacing there.
 pub spec fn is_edge(letters: [u32], at: Int) -> Bool {
   not (0 < at < letters.size

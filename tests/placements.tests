@@ -1,0 +1,77 @@
+// Whole words, word starts and word ends, as a caller sees them.
+
+import sim
+import wordscreen { Phrase, Screen, Spacing, compile_placed }
+
+fn anywhere(text: Str) -> Phrase { Phrase { text, placement: :anywhere } }
+fn start(text: Str) -> Phrase { Phrase { text, placement: :word_start } }
+fn end(text: Str) -> Phrase { Phrase { text, placement: :word_end } }
+fn whole(text: Str) -> Phrase { Phrase { text, placement: :whole_word } }
+
+fn screen_of(blocked: [Phrase]) -> Screen { compile_placed(blocked, [], each(Spacing.all)) }
+
+fn spans(screen: Screen, message: Str) -> List<(Int, Int)> {
+  screen.review(message).map(span => (span.start, span.end))
+}
+
+test "a whole word needs an edge at each end" {
+  screen = screen_of([whole("ass")])
+  expect spans(screen, each("ass", "ass1")) == [(0, 3)]
+  expect spans(screen, "You ASS!") == [(4, 7)]
+  expect spans(screen, each("class", "assist", "It was so good", "cl\u{200b}ass")).is_empty()
+  expect spans(screen, each("asses", "youass")).is_empty()
+}
+
+test "only an occurrence's two ends are tested" {
+  expect spans(compile_placed([whole("ass")], []), "you a s s") == [(4, 9)]
+  expect spans(compile_placed([whole("ass")], [], :collapsed), "you a s s").is_empty()
+}
+
+test "one screen can mix placements" {
+  screen = screen_of([start("fuck"), end("shit"), anywhere("nazi")])
+  expect spans(screen, "fucking bullshit") == [(0, 4), (12, 16)]
+  expect spans(screen, "neonazis") == [(3, 7)]
+  expect spans(screen, "shitake").is_empty()
+}
+
+test "a phrase with several placements counts where any one fits, and gives one span" {
+  screen = screen_of([start("tit"), end("tit")])
+  expect spans(screen, each("tit", "title")) == [(0, 3)]
+  expect spans(screen, "petit") == [(2, 5)]
+  expect spans(screen, "entity").is_empty()
+}
+
+test "an occurrence in the wrong place doesn't hide one that shares an end with it" {
+  screen = screen_of([whole("big ass"), whole("ass")])
+  expect spans(screen, "big ass") == [(0, 7), (4, 7)]
+  expect spans(screen, "abig ass") == [(5, 8)]
+  expect spans(screen_of([whole("as"), whole("ass"), whole("ss")]), "ass") == [(0, 3)]
+}
+
+test "digits make words of their own, and scripts without spaces have an edge everywhere" {
+  screen = screen_of([whole("69"), whole("笨蛋"), whole("ass")])
+  expect spans(screen, "in 1969").is_empty()
+  expect spans(screen, "x69") == [(1, 3)]
+  expect spans(screen, "你是笨蛋吗") == [(6, 12)]
+  expect spans(screen, "你是ass吗") == [(6, 9)]
+}
+
+test "edges are judged on the folded text, and a mark is a part of its word" {
+  screen = screen_of([whole("mas"), whole("कम")])
+  expect spans(screen, each("Maß", "कमी")).is_empty()
+  expect spans(screen, "ＭＡＳ") == [(0, 9)]
+  expect spans(screen, "कम है") == [(0, 6)]
+}
+
+test "no character of a phrase is special, and a blank one is refused" {
+  expect spans(screen_of([whole("*a$"), start("^b")]), "a b x*a$x^b") == [(5, 8), (9, 11)]
+  expect compile_placed([whole("a"), end(" ")], []) fails :blank_phrase(:blocked, 1)
+}
+
+test "occurrences in the wrong place take no memory, however many there are" {
+  runs = List.filled_by(50, i => "a".repeat(i + 1))
+  screen = screen_of(runs.map(run => whole(run)) + runs.map(run => start(run)))
+  message = "b" + "a".repeat(10_000)
+  expect screen.review(message).is_empty()
+  expect sim.bytes_allocated(() => { _ = screen.review(message) }) < 30 * message.size
+}
