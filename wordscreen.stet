@@ -11,7 +11,7 @@ import ./matcher/automaton { Automaton, Meaning }
 import ./matcher/exceptions
 import ./matcher/excuses
 import ./matcher/folding { Folded }
-import ./matcher/letters { bare_of }
+import ./matcher/letters { bare_of, exact_of }
 import ./matcher/phrases { Phrases }
 import ./matcher/span
 import ./matcher/words { is_edge }
@@ -58,21 +58,21 @@ pub fn compile(blocked: [Str], permitted: [Str], spacing: Spacing = :ignored) ->
 
 // The same, but each phrase counts only where its placement fits. One that is listed with several
 // counts wherever any of them does.
-pub fn compile_placed(blocked: [Phrase], permitted: [Str], spacing: Spacing = :ignored) -> Screen
+pub fn compile_placed(blocked: [Phrase], permitted: [Phrase], spacing: Spacing = :ignored) -> Screen
     fails CompileError {
   compile_within(
     automaton.max_chars,
     blocked.map(phrase => phrase.text),
-    permitted,
+    permitted.map(phrase => phrase.text),
     spacing,
-    blocked.map(phrase => phrase.placement) + permitted.map(_ => Placement.anywhere),
+    blocked.map(phrase => phrase.placement) + permitted.map(phrase => phrase.placement),
   )
 }
 
 // Returns the spans that need staff review, which is none if the message is clean. There's one for
 // each occurrence of a blocked phrase that no permitted phrase covers, with its own word breaks and
-// letters. They may overlap, and are in the order of their starts and then their ends, with no
-// repeats.
+// letters. Both count only where their placements fit. Spans may overlap, and are in the order of
+// their starts and then their ends, with no repeats.
 pub fn Screen.review(self, message: Str) -> List<Span> {
   claim never panics except [excuses.phrase_starts_before_message]
   claim terminates
@@ -104,7 +104,7 @@ pub fn Screen.review(self, message: Str) -> List<Span> {
 
   // The letters aren't needed again, so their list is reused.
   var lengths = take chars
-  exceptions.measure(@automaton, endings, edit lengths)
+  exceptions.measure(@automaton, endings, edges, edit lengths)
   occurrences = excuses.unexcused(@automaton.chains(), endings, edges, lengths)
   prove every lists: Meaning {
     if @is_right_for(lists) {
@@ -171,19 +171,32 @@ spec fn are_spans_for(lists: Meaning, folded: Folded, spans: [Span]) -> Bool {
   }
 }
 
-// These letters' bare text is a blocked phrase, and no single permitted phrase covers them all.
+// These letters are a blocked phrase, and no single permitted phrase covers them all.
 spec fn needs_review(lists: Meaning, letters: [u32], span: Span) -> Bool {
+  blocks(lists, letters, span) and not any excuse: Span {
+    permits(lists, letters, excuse) and excuse.start <= span.start and span.end <= excuse.end
+  }
+}
+
+// These letters' bare text is a blocked phrase, with a placement that fits here.
+spec fn blocks(lists: Meaning, letters: [u32], span: Span) -> Bool {
   span.start < span.end <= letters.size
     and lists.is_blocked(
       bare_of(letters)[span.start..span.end],
       is_edge(letters, span.start),
       is_edge(letters, span.end),
     )
-    and not any excuse: Span {
-      lists.permits(letters, excuse.start, excuse.end)
-        and excuse.start <= span.start
-        and span.end <= excuse.end
-    }
+}
+
+// These letters are a permitted phrase, with just its own word breaks and letters, and a placement
+// that fits here.
+spec fn permits(lists: Meaning, letters: [u32], span: Span) -> Bool {
+  span.start < span.end <= letters.size
+    and lists.is_permitted(
+      exact_of(letters[span.start..span.end]),
+      is_edge(letters, span.start),
+      is_edge(letters, span.end),
+    )
 }
 
 // The span runs from the piece that made the occurrence's first character to the one that made its

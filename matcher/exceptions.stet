@@ -3,18 +3,21 @@
 // The walk through the bare text has already shown where one is *possible*. Only those stretches
 // are read again, and none of them twice, so this takes one more walk at the very most.
 
-import ./automaton { Automaton, Meaning, is_longest_of }
+import ../succinct/places { Places }
+import ./automaton { Automaton, Meaning }
 import ./chains { Chains }
 import ./excuses { phrase_starts_before_message }
+import ./lengths { Sets, empty_set }
 import ./letters {
   bare_of, exact_has_bare, exact_of, exact_of_prefix, exact_of_suffix, exact_size, exact_text,
   is_letter, is_plain, is_spaced, plain_reads_one_way, reads_one_way,
 }
+import ./words { Placement, fits }
 
-// Takes the chains of the letters' bare text. Replaces each letter with the length, in letters, of
-// the longest permitted phrase that ends with it. That's 0 if there's none, and may be 0 if it has
-// nothing to excuse.
-pub fn measure(automaton: Automaton, endings: [u32], edit letters: [u32]) {
+// Takes the chains of the letters' bare text, and their word edges. Replaces each letter with the
+// length, in letters, of the longest permitted phrase that ends with it and fits. That's 0 if
+// there's none, and may be 0 if it has nothing to excuse.
+pub fn measure(automaton: Automaton, endings: [u32], edges: Places, edit letters: [u32]) {
   proved require endings.size == letters.size
   proved require every chain in endings { chain < automaton.chains().count }
   claim never panics except [phrase_starts_before_message]
@@ -26,7 +29,7 @@ pub fn measure(automaton: Automaton, endings: [u32], edit letters: [u32]) {
   claim every lists: Meaning {
     if is_walked(automaton, lists, old letters, endings) {
       every last, length in letters {
-        is_measured(lists, automaton.chains(), old letters, endings, last + 1, length)
+        is_measured(lists, automaton.chains(), old letters, endings, edges, last + 1, length)
       }
     }
   }
@@ -39,7 +42,7 @@ pub fn measure(automaton: Automaton, endings: [u32], edit letters: [u32]) {
     invariant every lists: Meaning {
       if is_walked(automaton, lists, text, endings) {
         every last in end..letters.size {
-          is_measured(lists, chains, text, endings, last + 1, letters[last])
+          is_measured(lists, chains, text, endings, edges, last + 1, letters[last])
         }
       }
     }
@@ -49,10 +52,10 @@ pub fn measure(automaton: Automaton, endings: [u32], edit letters: [u32]) {
     if chains.possible(endings[end - 1]) == 0 {
       prove every lists: Meaning {
         if is_walked(automaton, lists, text, endings) {
-          is_measured(lists, chains, text, endings, end, 0)
+          is_measured(lists, chains, text, endings, edges, end, 0)
         }
       } by {
-        stays_within(automaton, lists, text, endings, end, end)
+        stays_within(automaton, lists, text, endings, edges, end, end)
       }
 
       end -= 1
@@ -65,19 +68,21 @@ pub fn measure(automaton: Automaton, endings: [u32], edit letters: [u32]) {
       letters[start..end].fill(0)  // There's nothing here to excuse.
     } else if reads_one_way(letters[start..end]) {
       // The first walk has read the exact text already.
-      for at in start..end { letters[at] = longest_permitted(chains, endings[at]) }
+      for at in start..end {
+        letters[at] = longest_permitted(chains, endings[at], edges, at + 1, edges.has(at + 1))
+      }
     } else {
-      read_again(automaton, edit letters[start..end])
+      read_again(automaton, edges, start, edit letters[start..end])
     }
 
     prove every lists: Meaning {
       every last in start..end {
         if is_walked(automaton, lists, text, endings) {
-          is_measured(lists, chains, text, endings, last + 1, letters[last])
+          is_measured(lists, chains, text, endings, edges, last + 1, letters[last])
         }
       }
     } by {
-      stretch_is_enough(automaton, lists, text, endings, start, end, last + 1, letters[last])
+      stretch_is_enough(automaton, lists, text, endings, edges, start, end, last + 1, letters[last])
     }
 
     end = start
@@ -108,7 +113,8 @@ fn stretch_start(chains: Chains, endings: [u32], end: Size) -> Size {
   start
 }
 
-fn read_again(automaton: Automaton, edit letters: [u32]) {
+// The letters are a stretch of the message, from place `first` on.
+fn read_again(automaton: Automaton, edges: Places, first: Size, edit letters: [u32]) {
   claim never panics except [phrase_starts_before_message]
   claim terminates
   claim before phrase_starts_before_message() {
@@ -117,7 +123,9 @@ fn read_again(automaton: Automaton, edit letters: [u32]) {
 
   claim every lists: Meaning {
     if automaton.is_right_for(lists) {
-      every last, length in letters { is_longest_excuse(lists, old letters, last + 1, length) }
+      every last, length in letters {
+        is_longest_excuse(lists, old letters, edges, first, last + 1, length)
+      }
     }
   }
 
@@ -125,7 +133,7 @@ fn read_again(automaton: Automaton, edit letters: [u32]) {
   endings = automaton.endings(exact_text(letters), :exact)
 
   // For each character of the exact text so far, this has the number of letters before it.
-  var before = List<Size>()
+  var before = List<Size>(), exact_edges = Places()
   before.reserve_exact(endings.size)
   for i, edit letter in letters {
     invariant before.size == exact_size(text, i)
@@ -135,30 +143,130 @@ fn read_again(automaton: Automaton, edit letters: [u32]) {
         and exact_size(text, count) <= at < exact_size(text, count + 1)
     }
 
+    // The word edges so far are where their letters are in the exact text.
+    invariant every at: Int { at < before.size or not exact_edges.has(at) }
+    invariant every count in 0..i {
+      exact_edges.has(exact_size(text, count + 1) - 1) == edges.has(first + count)
+    }
+
     // The letters so far have been replaced with their lengths.
     invariant every lists: Meaning {
       if automaton.is_right_for(lists) {
-        every last in 0..i { is_longest_excuse(lists, text, last + 1, letters[last]) }
+        every last in 0..i {
+          is_longest_excuse(lists, text, edges, first, last + 1, letters[last])
+        }
       }
     }
 
     proof exact_of_prefix(text, i + 1)
     if i > 0 and is_spaced(letter) { before.push(i) }
+    if edges.has(first + i) { exact_edges.add(before.size) }
     before.push(i)
     prove before.size == exact_size(text, i + 1)
-    length = longest_permitted(automaton.chains(), endings[before.size - 1])
+    (chain, ends_at_edge) = (endings[before.size - 1], edges.has(first + i + 1))
+    length = longest_permitted(automaton.chains(), chain, exact_edges, before.size, ends_at_edge)
+    prove every lists: Meaning {
+      if automaton.is_right_for(lists) {
+        is_longest_permitted(lists, exact_of(text[..i + 1]), exact_edges, ends_at_edge, length)
+      }
+    } by {
+      chain_is_enough(
+        lists,
+        automaton.chains(),
+        chain,
+        exact_of(text[..i + 1]),
+        exact_edges,
+        ends_at_edge,
+        length,
+      )
+    }
+
     start = Size.of(before.size - length) else phrase_starts_before_message()
     letter = if length == 0 { 0 } else { u32(i + 1 - before[start]) }
     prove every lists: Meaning {
-      if automaton.is_right_for(lists) { is_longest_excuse(lists, text, i + 1, letter) }
+      if automaton.is_right_for(lists) {
+        is_longest_excuse(lists, text, edges, first, i + 1, letter)
+      }
     } by {
-      counts_in_letters(lists, text[..i + 1], length, letter)
+      counts_in_letters(lists, text[..i + 1], edges, first, exact_edges, length, letter)
     }
   }
 }
 
-inline fn longest_permitted(chains: Chains, chain: u32) -> u32 {
-  chains.sets.windows[chains.permitted(chain, :anywhere)].longest
+// Returns the length of the chain's longest permitted phrase that fits, or 0. The chain is for the
+// text up to `end`, and `edges` has the word edges before that.
+inline fn longest_permitted(
+  chains: Chains,
+  chain: u32,
+  edges: Places,
+  end: Size,
+  ends_at_edge: Bool,
+) -> u32 {
+  proved require chain < chains.count
+  claim never panics except [phrase_starts_before_message]
+  claim terminates
+  claim before phrase_starts_before_message() {
+    any placement in chains.placements {
+      chains.sets.longest(chains.permitted(chain, placement)) > end
+    }
+  }
+
+  claim is_longest_in(chains, chain, chains.placements, edges, end, ends_at_edge, result)
+
+  var longest = u32(0)
+  for i, placement in chains.placements {
+    invariant is_longest_in(
+      chains,
+      chain,
+      chains.placements[..i],
+      edges,
+      end,
+      ends_at_edge,
+      longest,
+    )
+
+    if placement.needs_end and not ends_at_edge { continue }
+    set = chains.permitted(chain, placement)
+    length = if placement.needs_start {
+      longest_from_edge(chains.sets, set, edges, end)
+    } else {
+      chains.sets.windows[set].longest
+    }
+
+    longest = max(longest, length)
+  }
+
+  longest
+}
+
+// Returns the set's longest length that starts at a word edge, or 0.
+fn longest_from_edge(sets: Sets, whole: u32, edges: Places, end: Size) -> u32 {
+  proved require whole < sets.windows.size
+  claim never panics except [phrase_starts_before_message]
+  claim terminates
+  claim before phrase_starts_before_message() { sets.longest(whole) > end }
+  claim result == 0 or (sets.has(whole, result) and edges.has(end - result))
+  claim every length: Int {
+    if sets.has(whole, length) and edges.has(end - length) { length <= result }
+  }
+
+  var set = whole
+  while set != empty_set {
+    invariant set < sets.windows.size and sets.longest(set) <= sets.longest(whole)
+    invariant every length: Int {
+      if edges.has(end - length) { sets.has(whole, length) == sets.has(set, length) }
+    }
+
+    decreases set
+
+    window = sets.windows[set]
+    first = Size.of(end - window.longest) else phrase_starts_before_message()
+    starts = window.bits & edges.from(first)
+    if starts != 0 { return window.longest - u32(starts.trailing_zeros()) }
+    set = window.rest
+  }
+
+  0
 }
 
 // The rest of this file is only for the proof.
@@ -175,6 +283,24 @@ pub spec fn is_walked(
     and every letter in letters { is_letter(letter, lists.spacing is :ignored) }
 }
 
+// These letters are a permitted phrase that fits, with just its own word breaks and letters. In
+// `edges`, the first letter is at place `first`.
+pub spec fn is_excuse(
+  lists: Meaning,
+  letters: [u32],
+  edges: Places,
+  first: Int,
+  start: Int,
+  end: Int,
+) -> Bool {
+  0 <= start < end <= letters.size
+    and lists.is_permitted(
+      exact_of(letters[start..end]),
+      edges.has(first + start),
+      edges.has(first + end),
+    )
+}
+
 // The length is 0, or that of a permitted phrase that ends here. No blocked phrase ends inside any
 // longer one that does.
 pub spec fn is_measured(
@@ -182,13 +308,16 @@ pub spec fn is_measured(
   chains: Chains,
   letters: [u32],
   endings: [u32],
+  edges: Places,
   end: Int,
   length: Int,
 ) -> Bool {
   end <= endings.size
-    and (length == 0 or lists.permits(letters, end - length, end))
+    and (length == 0 or is_excuse(lists, letters, edges, 0, end - length, end))
     and every start in 0..end - length {
-      if lists.permits(letters, start, end) { ends_nothing(chains, endings, start, end) }
+      if is_excuse(lists, letters, edges, 0, start, end) {
+        ends_nothing(chains, endings, start, end)
+      }
     }
 }
 
@@ -198,9 +327,94 @@ spec fn ends_nothing(chains: Chains, endings: [u32], start: Int, end: Int) -> Bo
   }
 }
 
-spec fn is_longest_excuse(lists: Meaning, letters: [u32], end: Int, length: Int) -> Bool {
-  (length == 0 or lists.permits(letters, end - length, end))
-    and every start in 0..end - length { not lists.permits(letters, start, end) }
+spec fn is_longest_excuse(
+  lists: Meaning,
+  letters: [u32],
+  edges: Places,
+  first: Int,
+  end: Int,
+  length: Int,
+) -> Bool {
+  (length == 0 or is_excuse(lists, letters, edges, first, end - length, end))
+    and every start in 0..end - length { not is_excuse(lists, letters, edges, first, start, end) }
+}
+
+// The chain has a permitted phrase of this length and placement, and it fits.
+spec fn has_fitting(
+  chains: Chains,
+  chain: u32,
+  placement: Placement,
+  edges: Places,
+  end: Int,
+  ends_at_edge: Bool,
+  length: Int,
+) -> Bool {
+  if chain >= chains.count { return false }
+  set = chains.permitted(chain, placement)
+  fits(placement, edges.has(end - length), ends_at_edge)
+    and if placement.needs_start {
+      chains.sets.has(set, length)
+    } else {
+      length == chains.sets.longest(set)
+    }
+}
+
+spec fn is_longest_in(
+  chains: Chains,
+  chain: u32,
+  placements: [Placement],
+  edges: Places,
+  end: Int,
+  ends_at_edge: Bool,
+  length: Int,
+) -> Bool {
+  (length == 0 or any placement in placements {
+    has_fitting(chains, chain, placement, edges, end, ends_at_edge, length)
+  })
+    and every placement in placements {
+      every other: Int {
+        if has_fitting(chains, chain, placement, edges, end, ends_at_edge, other) {
+          other <= length
+        }
+      }
+    }
+}
+
+// Of the permitted phrases that the text ends with and that fit, the longest has this length, which
+// is 0 if there are none.
+spec fn is_longest_permitted(
+  lists: Meaning,
+  text: [u32],
+  edges: Places,
+  ends_at_edge: Bool,
+  length: Int,
+) -> Bool {
+  0 <= length <= text.size
+    and (length == 0
+      or lists.is_permitted(
+        text[text.size - length..],
+        edges.has(text.size - length),
+        ends_at_edge,
+      ))
+    and every start in 0..text.size - length {
+      not lists.is_permitted(text[start..], edges.has(start), ends_at_edge)
+    }
+}
+
+// A chain that is right for a text has its longest permitted phrase that fits.
+proof fn chain_is_enough(
+  lists: Meaning,
+  chains: Chains,
+  chain: u32,
+  text: [u32],
+  edges: Places,
+  ends_at_edge: Bool,
+  length: Int,
+) {
+  require lists.are_lengths(chains, chain, text), lists.has_only(chains.placements), length >= 0
+  require is_longest_in(chains, chain, chains.placements, edges, text.size, ends_at_edge, length)
+  claim is_longest_permitted(lists, text, edges, ends_at_edge, length)
+  claim length <= chains.possible(chain)
 }
 
 // Wherever a permitted phrase is, the first walk saw that it was possible.
@@ -209,14 +423,15 @@ proof fn stays_within(
   lists: Meaning,
   letters: [u32],
   endings: [u32],
+  edges: Places,
   first: Int,
   end: Int,
 ) {
   require is_walked(automaton, lists, letters, endings), 0 < end <= letters.size
   require 0 <= first <= end - automaton.chains().possible(endings[end - 1])
-  claim every start in 0..first { not lists.permits(letters, start, end) }
+  claim every start in 0..first { not is_excuse(lists, letters, edges, 0, start, end) }
 
-  prove every start in 0..first { not lists.permits(letters, start, end) } by {
+  prove every start in 0..first { not is_excuse(lists, letters, edges, 0, start, end) } by {
     exact_has_bare(letters[start..end], lists.spacing is :ignored)
     prove bare_of(letters[start..end]) == bare_of(letters)[..end][start..]
   }
@@ -228,28 +443,51 @@ proof fn stretch_is_enough(
   lists: Meaning,
   letters: [u32],
   endings: [u32],
+  edges: Places,
   first: Int,
   limit: Int,
   end: Int,
   length: Int,
 ) {
   require is_walked(automaton, lists, letters, endings), 0 <= first < end <= limit <= letters.size
-  require first <= end - automaton.chains().possible(endings[end - 1])
+  require first <= end - automaton.chains().possible(endings[end - 1]), length >= 0
   require (length == 0 and ends_nothing(automaton.chains(), endings, first, limit))
     or (is_plain(letters[first..limit])
-      and length == longest_permitted(automaton.chains(), endings[end - 1]))
-    or is_longest_excuse(lists, letters[first..limit], end - first, length)
-  claim is_measured(lists, automaton.chains(), letters, endings, end, length)
+      and is_longest_in(
+        automaton.chains(),
+        endings[end - 1],
+        automaton.chains().placements,
+        edges,
+        end,
+        edges.has(end),
+        length,
+      ))
+    or is_longest_excuse(lists, letters[first..limit], edges, first, end - first, length)
+  claim is_measured(lists, automaton.chains(), letters, endings, edges, end, length)
 
-  stays_within(automaton, lists, letters, endings, first, end)
+  stays_within(automaton, lists, letters, endings, edges, first, end)
   stretch = letters[first..limit]
   prove every start in first..end {
-    lists.permits(letters, start, end) == lists.permits(stretch, start - first, end - first)
+    is_excuse(lists, letters, edges, 0, start, end)
+      == is_excuse(lists, stretch, edges, first, start - first, end - first)
   }
 
-  if is_plain(stretch) {
+  chains = automaton.chains()
+  if is_plain(stretch)
+      and is_longest_in(
+        chains,
+        endings[end - 1],
+        chains.placements,
+        edges,
+        end,
+        edges.has(end),
+        length,
+      ) {
+    text = bare_of(letters)[..end]
+    chain_is_enough(lists, chains, endings[end - 1], text, edges, edges.has(end), length)
     prove every start in first..end {
-      lists.permits(letters, start, end) == lists.permitted[0].has(bare_of(letters)[..end][start..])
+      is_excuse(lists, letters, edges, 0, start, end)
+        == lists.is_permitted(text[start..], edges.has(start), edges.has(end))
     } by {
       plain_reads_one_way(letters[start..end])
     }
@@ -258,23 +496,44 @@ proof fn stretch_is_enough(
 
 // The longest phrase at the end of the exact text starts with a letter, and not with a space before
 // one, so it's the longest in letters too.
-proof fn counts_in_letters(lists: Meaning, letters: [u32], chars: Int, length: Int) {
-  require lists.is_consistent(), is_longest_of(lists.permitted[0], chars, exact_of(letters))
+proof fn counts_in_letters(
+  lists: Meaning,
+  letters: [u32],
+  edges: Places,
+  first: Int,
+  exact_edges: Places,
+  chars: Int,
+  length: Int,
+) {
+  require lists.is_consistent()
+  require is_longest_permitted(
+    lists,
+    exact_of(letters),
+    exact_edges,
+    edges.has(first + letters.size),
+    chars,
+  )
+  require every i in 0..letters.size {
+    exact_edges.has(exact_size(letters, i + 1) - 1) == edges.has(first + i)
+  }
+
   require 0 <= length <= letters.size, (chars == 0) == (length == 0)
   require length == 0
     or exact_size(letters, letters.size - length)
       <= exact_of(letters).size - chars
       < exact_size(letters, letters.size - length + 1)
-  claim is_longest_excuse(lists, letters, letters.size, length)
+  claim is_longest_excuse(lists, letters, edges, first, letters.size, length)
 
-  first = letters.size - length
+  from = letters.size - length
   if length > 0 {
-    exact_of_suffix(letters, first)
-    exact_of_prefix(letters, first + 1)
+    exact_of_suffix(letters, from)
+    exact_of_prefix(letters, from + 1)
   }
 
-  prove every start in 0..first { not lists.permits(letters, start, letters.size) } by {
+  prove every start in 0..from {
+    not is_excuse(lists, letters, edges, first, start, letters.size)
+  } by {
     exact_of_suffix(letters, start)
-    exact_of_prefix(letters[..first], start + 1)
+    exact_of_prefix(letters[..from], start + 1)
   }
 }

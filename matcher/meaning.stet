@@ -26,9 +26,16 @@ pub spec fn Meaning.is_blocked(
   }
 }
 
-// These letters are a permitted phrase, with just its own word breaks and letters.
-pub spec fn Meaning.permits(self, letters: [u32], start: Int, end: Int) -> Bool {
-  0 <= start < end <= letters.size and @permitted[0].has(exact_of(letters[start..end]))
+// The same for an exact text and the permitted phrases.
+pub spec fn Meaning.is_permitted(
+  self,
+  text: [u32],
+  starts_at_edge: Bool,
+  ends_at_edge: Bool,
+) -> Bool {
+  any placement in Placement.all {
+    fits(placement, starts_at_edge, ends_at_edge) and @permitted[Int(placement)].has(text)
+  }
 }
 
 // No permitted phrase starts with a space, and each one's bare text is among the possible ones.

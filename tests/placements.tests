@@ -8,7 +8,9 @@ fn start(text: Str) -> Phrase { Phrase { text, placement: :word_start } }
 fn end(text: Str) -> Phrase { Phrase { text, placement: :word_end } }
 fn whole(text: Str) -> Phrase { Phrase { text, placement: :whole_word } }
 
-fn screen_of(blocked: [Phrase]) -> Screen { compile_placed(blocked, [], each(Spacing.all)) }
+fn screen_of(blocked: [Phrase], permitted: [Phrase] = []) -> Screen {
+  compile_placed(blocked, permitted, each(Spacing.all))
+}
 
 fn spans(screen: Screen, message: Str) -> List<(Int, Int)> {
   screen.review(message).map(span => (span.start, span.end))
@@ -63,9 +65,41 @@ test "edges are judged on the folded text, and a mark is a part of its word" {
   expect spans(screen, "कम है") == [(0, 6)]
 }
 
+test "an exception in the wrong place excuses nothing" {
+  screen = screen_of([start("tit")], [whole("blue tit"), start("title")])
+  expect spans(screen, each("a blue tit.", "titles")).is_empty()
+  expect spans(screen, "blue titties") == [(5, 8)]
+  expect spans(screen, "skyblue tit") == [(8, 11)]
+}
+
+test "an exception in the wrong place doesn't spoil one that shares an end with it" {
+  screen = screen_of([start("tit")], [whole("blue tit"), start("title"), whole("tit")])
+  expect spans(screen, "skyblue tit").is_empty()
+  joined = screen_of([anywhere("rat")], [whole("x.pirate"), start("pirate"), whole("pirates")])
+  expect spans(joined, "ax.piratesque").is_empty()
+}
+
+test "an exception in the right place still needs its own word breaks and letters, and to cover" {
+  screen = screen_of(
+    [anywhere("tit"), anywhere("sik"), anywhere("tit s")],
+    [whole("blue tit"), end("sık")],
+  )
+  expect spans(screen, "bluetit") == [(4, 7)]
+  expect spans(screen, "blue tit sık") == [(5, 10)]
+  expect spans(screen, "sik") == [(0, 3)]
+}
+
+test "the edges around an exception are the message's, even where it's walked again" {
+  screen = screen_of([anywhere("b")], [whole("a b c"), start("\u{301}b c")])
+  before = "a b c, ".repeat(each(0, 1, 30))
+  expect spans(screen, before + "1a b c1 .\u{301}b c").is_empty()
+  expect spans(screen, before + each("xa b c", "a b cx", "q\u{301}b c")).size == 1
+}
+
 test "no character of a phrase is special, and a blank one is refused" {
   expect spans(screen_of([whole("*a$"), start("^b")]), "a b x*a$x^b") == [(5, 8), (9, 11)]
   expect compile_placed([whole("a"), end(" ")], []) fails :blank_phrase(:blocked, 1)
+  expect compile_placed([whole("a")], [start("\u{200b}")]) fails :blank_phrase(:permitted, 0)
 }
 
 test "occurrences in the wrong place take no memory, however many there are" {
