@@ -1,58 +1,66 @@
 // Compares the package with a model of SPEC.md that shares no code with it.
 
 import random
-import wordscreen { Spacing, Span }
+import wordscreen { Placement, Spacing, Span }
 
 // Things that a visitor might type, and what each is without its case or style. Any kind of spacing
 // means a space, and what's invisible means nothing.
-table Key       | typed: Str         | meaning: Str {
-  a             | "a"                | "a"
-  capital_a     | "A"                | "a"
-  s             | "s"                | "s"
-  sharp_s       | "ß"                | "ss"
-  ya            | "я"                | "я"
-  capital_ya    | "Я"                | "я"
-  accented      | "A\u{301}"         | "á"
-  space         | " "                | " "
-  wide_space    | "\u{3000}"         | " "
-  new_line      | "\n"               | " "
-  braille_blank | "\u{2800}"         | " "
-  zero_width    | "\u{200b}"         | ""
-  control       | "\u{1}"            | ""
-  tag           | "\u{e0061}"        | ""
-  stretch       | "\u{640}"          | ""
-  stroke        | "\u{336}"          | ""
-  wide_a        | "Ａ"               | "a"
-  bold_a        | "𝐚"                | "a"
-  composed      | "\u{e1}"           | "á"
-  split_accent  | "a\u{ad}\u{301}"   | "á"
-  q             | "q"                | "q"
-  accented_q    | "Q\u{301}"         | "q\u{301}"
-  diaeresis     | "\u{a8}"           | " \u{308}"
-  f             | "f"                | "f"
-  ligature      | "ﬁ"                | "fi"
-  dotted_i      | "İ"                | "i"
-  capital_i     | "I"                | "i"
-  dotless_i     | "ı"                | "ı"
-  styled_i      | "𝚤"                | "ı"
-  alpha         | "α"                | "α"
-  capital_alpha | "Α"                | "α"
-  tonos         | "ά"                | "ά"
-  split_tonos   | "Α\u{301}"         | "ά"
-  breathing     | "ἄ"                | "ἄ"
-  iota          | "Ι"                | "ι"
-  dialytika     | "Ϊ"                | "ϊ"
-  both_accents  | "ΐ"                | "ΐ"
-  split_accents | "Ϊ\u{301}"         | "ΐ"
-  syllable      | "\u{bc14}"         | "바"
-  jamo          | "\u{1107}\u{1161}" | "바"
-  long_syllable | "발"               | "발"
-  kana          | "バ"               | "バ"
-  narrow_kana   | "ﾊﾞ"               | "バ"
-  emoji         | "💩"               | "💩"
-  styled_emoji  | "💩\u{fe0f}"       | "💩"
-  ideograph     | "\u{20001}"        | "\u{20001}"
-  period        | "."                | "."
+table Key       | typed: Str          | meaning: Str {
+  a             | "a"                 | "a"
+  capital_a     | "A"                 | "a"
+  s             | "s"                 | "s"
+  sharp_s       | "ß"                 | "ss"
+  ya            | "я"                 | "я"
+  capital_ya    | "Я"                 | "я"
+  accented      | "A\u{301}"          | "á"
+  space         | " "                 | " "
+  wide_space    | "\u{3000}"          | " "
+  new_line      | "\n"                | " "
+  braille_blank | "\u{2800}"          | " "
+  zero_width    | "\u{200b}"          | ""
+  control       | "\u{1}"             | ""
+  tag           | "\u{e0061}"         | ""
+  stretch       | "\u{640}"           | ""
+  stroke        | "\u{336}"           | ""
+  wide_a        | "Ａ"                | "a"
+  bold_a        | "𝐚"                 | "a"
+  composed      | "\u{e1}"            | "á"
+  split_accent  | "a\u{ad}\u{301}"    | "á"
+  q             | "q"                 | "q"
+  accented_q    | "Q\u{301}"          | "q\u{301}"
+  diaeresis     | "\u{a8}"            | " \u{308}"
+  f             | "f"                 | "f"
+  ligature      | "ﬁ"                 | "fi"
+  dotted_i      | "İ"                 | "i"
+  capital_i     | "I"                 | "i"
+  dotless_i     | "ı"                 | "ı"
+  styled_i      | "𝚤"                 | "ı"
+  alpha         | "α"                 | "α"
+  capital_alpha | "Α"                 | "α"
+  tonos         | "ά"                 | "ά"
+  split_tonos   | "Α\u{301}"          | "ά"
+  breathing     | "ἄ"                 | "ἄ"
+  iota          | "Ι"                 | "ι"
+  dialytika     | "Ϊ"                 | "ϊ"
+  both_accents  | "ΐ"                 | "ΐ"
+  split_accents | "Ϊ\u{301}"          | "ΐ"
+  syllable      | "\u{bc14}"          | "바"
+  jamo          | "\u{1107}\u{1161}"  | "바"
+  long_syllable | "발"                | "발"
+  kana          | "バ"                | "バ"
+  narrow_kana   | "ﾊﾞ"                | "バ"
+  emoji         | "💩"                | "💩"
+  styled_emoji  | "💩\u{fe0f}"        | "💩"
+  ideograph     | "\u{20001}"         | "\u{20001}"
+  period        | "."                 | "."
+  one           | "1"                 | "1"
+  raised_two    | "²"                 | "2"
+  keycap        | "1\u{fe0f}\u{20e3}" | "1\u{20e3}"
+  arabic_three  | "\u{663}"           | "\u{663}"
+  half          | "½"                 | "1\u{2044}2"
+  hindi         | "\u{92e}\u{940}"    | "\u{92e}\u{940}"
+  thai          | "\u{e01}\u{e34}"    | "\u{e01}\u{e34}"
+  long_vowel    | "ｰ"                 | "ー"
 }
 
 // What a character counts as in finding a blocked phrase.
@@ -61,6 +69,17 @@ table bare(char: Char) -> Char {
   'ϊ' or 'ΐ' => 'ι'
   'ı'        => 'i'
   else       => char
+}
+
+type Role = letter | digit | mark | alone
+
+// What a compared character is in a word. Those that stand alone have an edge on each side.
+table role(char: Char) -> Role {
+  '1' or '2' or '\u{663}'                  => :digit
+  '\u{301}' or '\u{308}' or '\u{20e3}' or '\u{940}' or '\u{e34}' => :mark
+  ' ' or '.' or '💩' or '\u{2044}'         => :alone
+  'バ' or 'ー' or '\u{20001}' or '\u{e01}' => :alone
+  else                                     => :letter
 }
 
 // Generated phrases only have the first few keys, so that they often occur in a generated message.
@@ -100,16 +119,41 @@ fn is_excused_by(phrase: [Compared], text: [Compared]) -> Bool {
     and phrase[1..].map(each => each.follows_spacing) == text[1..].map(each => each.follows_spacing)
 }
 
+// A mark has the role of the character that it's on, which may be a space.
+fn role_at(text: [Compared], at: Int) -> Role {
+  own = role(text[at].char)
+  if own is not :mark { return own }
+  if at == 0 or text[at].follows_spacing { :alone } else { role_at(text, at - 1) }
+}
+
+fn is_edge(text: [Compared], at: Int) -> Bool {
+  if at == 0 or at == text.size or text[at].follows_spacing { return true }
+  (role_at(text, at - 1), role_at(text, at)) is not (:letter, :letter) | (:digit, :digit)
+}
+
+fn fits(placement: Placement, text: [Compared], start: Int, end: Int) -> Bool {
+  match placement {
+    :anywhere => true
+    :word_start => is_edge(text, start)
+    :word_end => is_edge(text, end)
+    :whole_word => is_edge(text, start) and is_edge(text, end)
+  }
+}
+
+data Listed { keys: List<Key>, placement: Placement }
+
 fn occurrences(
-  phrases: [List<Key>],
+  phrases: [Listed],
   text: [Compared],
   spacing: Spacing,
   matches: fn([Compared], [Compared]) -> Bool,
 ) -> List<(Int, Int)> {
   var found = List<(Int, Int)>()
-  for phrase in phrases.map(keys => compared(keys, spacing)) {
+  for listed in phrases {
+    phrase = compared(listed.keys, spacing)
     for start in 0..text.size {
-      if matches(phrase, text[start..].first_items(phrase.size)) {
+      if matches(phrase, text[start..].first_items(phrase.size))
+          and fits(listed.placement, text, start, start + phrase.size) {
         found.push((start, start + phrase.size))
       }
     }
@@ -119,8 +163,8 @@ fn occurrences(
 }
 
 fn model_review(
-  blocked: [List<Key>],
-  permitted: [List<Key>],
+  blocked: [Listed],
+  permitted: [Listed],
   message: [Key],
   spacing: Spacing,
 ) -> List<Span> {
@@ -140,8 +184,28 @@ fn model_review(
   spans.sorted_by(span => (span.start, span.end))
 }
 
-// Blank phrases are left out, since they're refused.
+fn placed(edit rng: random.Rng, phrases: [List<Key>], choices: [Placement]) -> List<Listed> {
+  phrases.map(keys => Listed { keys, placement: choices[rng.below(choices.size)] })
+}
+
+fn placed_review(
+  blocked: [Listed],
+  permitted: [Listed],
+  message: [Key],
+  spacing: Spacing,
+) -> List<Span> {
+  all = blocked + permitted
+  texts = all.map(listed => typed(listed.keys))
+  phrases =
+    List.filled_by(all.size, i => wordscreen.Phrase { text: texts[i], placement: all[i].placement })
+  wordscreen.compile_placed(phrases[..blocked.size], phrases[blocked.size..], spacing)
+    .review(typed(message))
+}
+
+// Tries the lists as they are, and then with placements. Blank phrases are left out, since they're
+// refused.
 fn expect_model_review(
+  edit rng: random.Rng,
   any_blocked: [List<Key>],
   any_permitted: [List<Key>],
   message: [Key],
@@ -155,7 +219,18 @@ fn expect_model_review(
     permitted_texts.map(text => text[..]),
     spacing,
   )
-  expect screen.review(typed(message)) == model_review(blocked, permitted, message, spacing)
+  expect screen.review(typed(message)) == model_review(
+    placed(edit rng, blocked, [:anywhere]),
+    placed(edit rng, permitted, [:anywhere]),
+    message,
+    spacing,
+  )
+
+  choices = if rng.chance(0.3) { Placement.all[rng.below(4)..][..1] } else { Placement.all[..] }
+  (blocks, permits) =
+    (placed(edit rng, blocked, choices), placed(edit rng, permitted, Placement.all))
+  expect placed_review(blocks, permits, message, spacing)
+    == model_review(blocks, permits, message, spacing)
 }
 
 fn random_keys(edit rng: random.Rng, size: Size, choices: [Key]) -> List<Key> {
@@ -170,8 +245,15 @@ fn retyped_part(edit rng: random.Rng, message: [Key], longest: Size) -> List<Key
   })
 }
 
-test "review agrees with the model" (blocked: Phrases, permitted: Phrases, message: Message) {
+test "review agrees with the model" (
+  blocked: Phrases,
+  permitted: Phrases,
+  message: Message,
+  seed: u32,
+) {
+  var rng = random.new(seed)
   expect_model_review(
+    edit rng,
     blocked.map(keys => keys.map(key => key)),
     permitted.map(keys => keys.map(key => key)),
     message.map(key => key),
@@ -184,7 +266,7 @@ test "review agrees with the model where phrases crowd together" (seed: u32) {
   choices = if each(true, false) { copy Key.all[..9] } else { random_keys(edit rng, 8, Key.all) }
   message = random_keys(edit rng, 24, choices)
   phrases = List.filled_by(12, _ => retyped_part(edit rng, message, 4))
-  expect_model_review(phrases[..6], phrases[6..], message, each(Spacing.all))
+  expect_model_review(edit rng, phrases[..6], phrases[6..], message, each(Spacing.all))
 }
 
 fn bare_meaning(key: Key) -> List<Char> { key.meaning.char_list().map(bare) }
@@ -205,7 +287,7 @@ test "review agrees with the model where exceptions nearly match" (seed: u32) {
   message = misspelled(edit rng, random_keys(edit rng, 30, choices))
   parts = List.filled_by(14, i => retyped_part(edit rng, message, if i < 6 { 3 } else { 8 }))
   phrases = parts.map(keys => misspelled(edit rng, keys))
-  expect_model_review(phrases[..6], phrases[6..], message, each(Spacing.all))
+  expect_model_review(edit rng, phrases[..6], phrases[6..], message, each(Spacing.all))
 }
 
 // A list of over 8,000 characters is sorted, unless it has a phrase of over 1,000.
@@ -219,5 +301,48 @@ test "review agrees with the model on long lists, however their states are numbe
   spacing = each(Spacing.all)
   expect phrases.sum(keys => compared(keys, spacing).size) > 12_000
   if each(false, true) { phrases.push(List.filled(1001, Key.a)) }
-  expect_model_review(phrases[..1800], phrases[1700..], message, spacing)
+  expect_model_review(edit rng, phrases[..1800], phrases[1700..], message, spacing)
+}
+
+// Their lengths take several windows of 64.
+test "review agrees with the model where long phrases end at one place" (seed: u32) {
+  var rng = random.new(seed)
+  breaks = each(0.02, 0.3)
+  message = List.filled_by(220, _ => if rng.chance(breaks) { Key.space } else { Key.a })
+  phrases = List.filled_by(10, i => {
+    if i < 6 {
+      List.filled(1 + rng.below(150), Key.a)
+    } else {
+      retyped_part(edit rng, message, 150)
+    }
+  })
+
+  expect_model_review(edit rng, phrases[..7], phrases[5..], message, each(Spacing.all))
+}
+
+// Gives some of the phrases a placement that fits in fewer places.
+fn narrowed(edit rng: random.Rng, phrases: [Listed]) -> List<Listed> {
+  phrases.map(listed => {
+    choices = Placement.all.filter(
+      other => listed.placement is :anywhere or other == listed.placement or other is :whole_word
+    )
+    Listed { ..listed, placement: choices[rng.below(choices.size)] }
+  })
+}
+
+test "narrowing a blocked phrase adds no span, and narrowing an exception removes none" (
+  seed: u32,
+) {
+  var rng = random.new(seed)
+  spacing = each(Spacing.all)
+  message = random_keys(edit rng, 30, random_keys(edit rng, 3, Key.all) + [Key.a, Key.space])
+  parts = List
+    .filled_by(14, i => retyped_part(edit rng, message, 2 + i / 2))
+    .filter(keys => not compared(keys, spacing).is_empty())
+  phrases = placed(edit rng, parts, Placement.all)
+  (blocked, permitted) = (phrases[..phrases.size / 2], phrases[phrases.size / 2..])
+  spans = placed_review(blocked, permitted, message, spacing)
+  fewer = placed_review(narrowed(edit rng, blocked), permitted, message, spacing)
+  more = placed_review(blocked, narrowed(edit rng, permitted), message, spacing)
+  expect fewer.all(span => spans.has(span)) and spans.all(span => more.has(span))
 }
