@@ -3,7 +3,7 @@
 
 import random
 import unix { Process }
-import wordscreen { Screen, Span }
+import wordscreen { Phrase, Placement, Screen, Span }
 import ./plain { check }
 
 // Each has the first letter of a run that folding leaves alone, and the length of that run.
@@ -97,7 +97,52 @@ fn check_hostile_messages() {
   }
 }
 
+fn placed(texts: [Str], placement: Placement) -> List<Phrase> {
+  texts.map(text => Phrase { text, placement })
+}
+
+// In each of these, many phrases end at each place, and nearly all are in the wrong place.
+fn check_misplaced_phrases() {
+  size = 1_000_000
+  run = "a".repeat(size)
+  runs = List.filled_by(5000, i => run[..i + 1])
+  for spacing in wordscreen.Spacing.all {
+    words = wordscreen.compile_placed(placed(runs[..50], :whole_word), [], spacing)
+    check(review_in_time(words, run).is_empty(), "no run is a whole word")
+  }
+
+  starts = wordscreen.compile_placed(placed(runs, :word_start) + placed(runs, :word_end), [])
+  check(review_in_time(starts, "b" + run + "b").is_empty(), "5,000 phrases are in mid-word")
+
+  // Half of the places are edges, but never both ends of a phrase.
+  odd = wordscreen.compile_placed(placed(runs.filter(text => text.size % 2 == 1), :whole_word), [])
+  check(review_in_time(odd, "aa ".repeat(size)).is_empty(), "2,500 phrases start in mid-word")
+
+  a = placed(["a"], :anywhere)
+  excuses = wordscreen.compile_placed(a, placed(runs, :word_start))
+  check(review_in_time(excuses, "b" + run).size == size, "5,000 exceptions start in mid-word")
+
+  sentence = "a" + " ba".repeat(size)
+  spaced = wordscreen.compile_placed(
+    a,
+    placed(List.filled_by(5000, i => sentence[..3 * i + 1]), :whole_word),
+  )
+  check(
+    review_in_time(spaced, sentence[2..]).size == size,
+    "5,000 spaced exceptions start in mid-word",
+  )
+
+  for filler in ["\u{301}\u{323}", " \u{301}", "\u{200b}"] {
+    whole = wordscreen.compile_placed(placed(["rat"], :whole_word), [])
+    check(
+      review_in_time(whole, "x" + filler.repeat(size) + "rat rat").size == 1,
+      "a word goes on through {size} fillers",
+    )
+  }
+}
+
 fn main() {
   check_a_million_phrases()
   check_hostile_messages()
+  check_misplaced_phrases()
 }

@@ -9,7 +9,11 @@ fn main() {
   screen = wordscreen.compile(runs.map(run => run[..]), [runs[49]])
   check(screen.review("a".repeat(1_000_000)).is_empty(), "every run is excused")
 
+  placed = runs.map(run => wordscreen.Phrase { text: run, placement: :word_start })
+  message = "b" + "a".repeat(1_000_000)
+  check(wordscreen.compile_placed(placed, []).review(message).is_empty(), "no run starts a word")
+
   :ok(_, _, peak) = Process.resource_usage() else panic("the system didn't say")
   Console.print("the peak was {peak.with_commas()} bytes")
-  check(peak < 60_000_000, "the review takes under 60 MB")
+  check(peak < 60_000_000, "each review takes under 60 MB")
 }

@@ -2,7 +2,7 @@
 
 import bytes
 import random
-import wordscreen
+import wordscreen { Phrase, Placement }
 import ./plain { check }
 
 // Each has random phrases of `shortest` to `longest` letters, which folding leaves alone. A state
@@ -75,6 +75,34 @@ fn check_spaced_exceptions() {
   }
 }
 
+fn with_any_placement(edit rng: random.Rng, texts: [Str]) -> List<Phrase> {
+  texts.map(text => Phrase { text, placement: Placement.all[rng.below(4)] })
+}
+
+fn check_mixed_placements(load: Load, most_bytes: F64) {
+  var rng = random.new(1)
+  texts = List.filled_by(load.phrases, _ => random_phrase(edit rng, load))
+  phrases = with_any_placement(edit rng, texts.map(text => text[..]))
+  (permitted, blocked) = (phrases[..load.phrases / 10], phrases[load.phrases / 10..])
+  screen = wordscreen.compile_placed(blocked, permitted)
+  check_bytes_per_state("mixed {load.name}", screen, most_bytes)
+
+  var message = "."
+  for _ in 0..2000 {
+    message.add(texts[rng.below(texts.size)] + if rng.chance(0.5) { "." } else { "" })
+  }
+
+  message.add(".")
+  expected = plain.placed_review(
+    blocked,
+    permitted,
+    message,
+    at => message[at - 1] == '.' or message[at] == '.',
+  )
+  check(expected.size > 1000, "the message has plenty to find")
+  check(screen.review(message) == expected, "the spans are those of a plain search")
+}
+
 // Each list has half of all the strings of up to 18 a's and b's, so few states share a chain.
 fn check_varied_chains() {
   var rng = random.new(1)
@@ -85,10 +113,16 @@ fn check_varied_chains() {
   all = strings.map(text => text[..])
   screen = wordscreen.compile(all.filter(_ => rng.chance(0.5)), all.filter(_ => rng.chance(0.5)))
   check_bytes_per_state("varied", screen, 12.0)
+
+  blocked = with_any_placement(edit rng, all.filter(_ => rng.chance(0.5)))
+  permitted = with_any_placement(edit rng, all.filter(_ => rng.chance(0.5)))
+  check_bytes_per_state("mixed varied", wordscreen.compile_placed(blocked, permitted), 22.0)
 }
 
 fn main() {
   for load in Load.all { check_load(load) }
+  check_mixed_placements(:nested, 4.2)
+  check_mixed_placements(:latin, 4.0)
   check_spaced_exceptions()
   check_varied_chains()
 }
