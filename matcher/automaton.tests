@@ -26,10 +26,8 @@ fn Automaton.find_all(self, text: [u32]) -> Matches {
   var matches = Matches {}
   for last, chain in @endings(text, :bare) {
     (sets, end) = (@chains().sets, last + 1)
-    for length in read_back(sets, @chains().permitted(chain, :anywhere)).flatten() {
-      matches.permitted.push(Span { start: end - length, end })
-    }
-
+    longest = @chains().permitted(chain, :anywhere)
+    if longest > 0 { matches.permitted.push(Span { start: end - longest, end }) }
     for length in read_back(sets, @chains().blocked(chain, :anywhere)).flatten() {
       matches.blocked.push(Span { start: end - length, end })
     }

@@ -1,6 +1,7 @@
 // The phrases that end at one place, as a *chain*. For each placement, it has a set of the blocked
-// phrases' lengths, and one of the permitted ones' (lengths.stet). Where it doesn't matter how a
-// permitted phrase starts, the set has only the longest, which covers all that the others do.
+// phrases' lengths, and one of the permitted ones' (lengths.stet). But where it doesn't matter how
+// a permitted phrase starts, it has just the length of the longest, which covers all that the
+// others do.
 //
 // Even a million phrases make few different chains, so each is kept once and has a number.
 
@@ -13,8 +14,8 @@ import ./words { Placement }
 pub const empty_chain = 0
 
 pub type Chains {
-  // For each mark, these have a number for each chain. It's a set's, or for `possible_mark`, a
-  // length. They're all 0 for a mark that no phrase has, and then take no memory.
+  // For each mark, these have a number for each chain. It's a set's, or else a length.
+  // They're all 0 for a mark that no phrase has, and then take no memory.
   numbers: [Packed; first_symbol],
 
   pub readonly sets: Sets,
@@ -23,9 +24,16 @@ pub type Chains {
 }
   where count > 0
     and (every own in numbers { own.size == count })
-    and every mark in 0..possible_mark {
-      every chain in 0..count { numbers[mark].get(chain) < sets.windows.size }
+    and every mark in 0..first_symbol {
+      every chain in 0..count {
+        not has_sets(mark) or numbers[mark].get(chain) < sets.windows.size
+      }
     }
+
+inline fn has_sets(mark: Size) -> Bool {
+  mark < permitted_mark
+    or (mark < possible_mark and Placement.all[mark - permitted_mark].needs_start)
+}
 
 pub inline fn Chains.blocked(self, chain: u32, placement: Placement) -> u32 {
   require chain < @count
@@ -36,11 +44,12 @@ pub inline fn Chains.blocked(self, chain: u32, placement: Placement) -> u32 {
   @numbers[blocked_mark + Int(placement)].get(chain)
 }
 
+// Returns a set if the placement needs a word's start, and otherwise the longest length, or 0.
 pub inline fn Chains.permitted(self, chain: u32, placement: Placement) -> u32 {
   require chain < @count
 
   claim never panics
-  claim result < @sets.windows.size
+  claim if placement.needs_start { result < @sets.windows.size }
 
   @numbers[permitted_mark + Int(placement)].get(chain)
 }
@@ -81,20 +90,29 @@ pub inline fn Builder.extend(edit self, chain: u32, length: u32, mark: u32) -> u
 
   var numbers = copy @chains.key_at(chain)
   if mark >= permitted_mark { numbers[possible_mark] = length }
-  if mark != possible_mark {
-    keeps_shorter = mark < permitted_mark or Placement.all[mark - permitted_mark].needs_start
-    numbers[mark] = @sets.extend(if keeps_shorter { numbers[mark] } else { empty_set }, length)
-  }
-
+  numbers[mark] = if has_sets(mark) { @sets.extend(numbers[mark], length) } else { length }
   @chains.add(numbers)
   extended = u32(@chains.position(numbers) else panic("the chain was just added"))
   @steps[(chain, length, mark)] = extended
   extended
 }
 
-pub fn Builder.finish(take self) -> Chains {
+// Keeps the chains that are used, and gives them new numbers. The others were only steps on the way
+// to one, at a state that has several phrases.
+pub fn Builder.finish(take self, edit used: [u32]) -> Chains {
+  var kept: List<u32> = [empty_chain], renumbered = List.filled(@chains.size, u32(empty_chain))
+  for edit chain in used {
+    if chain != empty_chain and renumbered[chain] == empty_chain {
+      renumbered[chain] = u32(kept.size)
+      kept.push(chain)
+    }
+
+    chain = renumbered[chain]
+  }
+
   chains = @chains
-  numbers: [Packed; first_symbol] = arrays.filled_by(mark => Packed(chains.map(own => own[mark])))
+  numbers: [Packed; first_symbol] =
+    arrays.filled_by(mark => Packed(kept.map(chain => chains.key_at(chain)[mark])))
   placements = Placement.all.filter(placement => {
     chains.any(
       own => own[blocked_mark + Int(placement)] | own[permitted_mark + Int(placement)] != 0
@@ -102,5 +120,5 @@ pub fn Builder.finish(take self) -> Chains {
   })
 
   // allow(slow-guard): the sets' numbers are checked once, here, so that no review has to.
-  Chains { numbers, sets: @sets.finish(), placements, count: chains.size }
+  Chains { numbers, sets: @sets.finish(), placements, count: kept.size }
 }

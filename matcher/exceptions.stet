@@ -207,7 +207,7 @@ inline fn longest_permitted(
   claim terminates
   claim before phrase_starts_before_message() {
     any placement in chains.placements {
-      chains.sets.longest(chains.permitted(chain, placement)) > end
+      placement.needs_start and chains.sets.longest(chains.permitted(chain, placement)) > end
     }
   }
 
@@ -226,11 +226,11 @@ inline fn longest_permitted(
     )
 
     if placement.needs_end and not ends_at_edge { continue }
-    set = chains.permitted(chain, placement)
+    own = chains.permitted(chain, placement)
     length = if placement.needs_start {
-      longest_from_edge(chains.sets, set, edges, end)
+      longest_from_edge(chains.sets, own, edges, end)
     } else {
-      chains.sets.windows[set].longest
+      own
     }
 
     longest = max(longest, length)
@@ -350,13 +350,9 @@ spec fn has_fitting(
   length: Int,
 ) -> Bool {
   if chain >= chains.count { return false }
-  set = chains.permitted(chain, placement)
+  own = chains.permitted(chain, placement)
   fits(placement, edges.has(end - length), ends_at_edge)
-    and if placement.needs_start {
-      chains.sets.has(set, length)
-    } else {
-      length == chains.sets.longest(set)
-    }
+    and if placement.needs_start { chains.sets.has(own, length) } else { length == own }
 }
 
 spec fn is_longest_in(

@@ -15,7 +15,8 @@ fn kept(blocked: [(Size, Size)], permitted: [(Size, Size)]) -> List<(Size, Size)
     }
   }
 
-  unexcused(builder.finish(), endings, Places(), excuses).map(span => (span.start, span.end))
+  finished = builder.finish(edit endings)
+  unexcused(finished, endings, Places(), excuses).map(span => (span.start, span.end))
 }
 
 fn is_excused(permitted: [(Size, Size)]) -> Bool { kept([(4, 8)], permitted).is_empty() }

@@ -81,11 +81,12 @@ pub spec fn Meaning.are_sets(
   if chain >= chains.count { return false }
   permitted = chains.permitted(chain, placement)
   is_set_of(@blocked[Int(placement)], chains.sets, chains.blocked(chain, placement), text)
-    and chains.sets.longest(permitted) <= chains.possible(chain)
     and if placement.needs_start {
       is_set_of(@permitted[Int(placement)], chains.sets, permitted, text)
+        and chains.sets.longest(permitted) <= chains.possible(chain)
     } else {
-      is_longest_of(@permitted[Int(placement)], chains.sets.longest(permitted), text)
+      is_longest_of(@permitted[Int(placement)], permitted, text)
+        and permitted <= chains.possible(chain)
     }
 }
 

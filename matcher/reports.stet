@@ -75,11 +75,13 @@ pub simd fn build(outline: Outline) -> (Reports, List<u64>) {
     }
   }
 
+  finished = builder.finish(edit numbers)
+
   // allow(slow-guard): the places are checked once, here, so that no review has to.
   built = Reports {
     blocks,
     numbers: Packed(numbers),
-    chains: builder.finish(),
+    chains: finished,
     state_count: outline.state_count,
   }
 

@@ -7,7 +7,7 @@ fn lengths_at(built: (Reports, List<u64>), state: Int) -> (List<Int>, Int) {
   if (reporting[state / 64] >> (state % 64)) & 1 == 0 { return ([], 0) }
   (chains, chain) = (reports.chains, reports.chain_at(reports.locate(u32(state))))
   blocked = read_back(chains.sets, chains.blocked(chain, :anywhere)).flatten()
-  (blocked, chains.sets.windows[chains.permitted(chain, :anywhere)].longest)
+  (blocked, chains.permitted(chain, :anywhere))
 }
 
 test "a state lists the phrases that its text ends with, longest first" {

@@ -116,12 +116,12 @@ fn check_varied_chains() {
 
   blocked = with_any_placement(edit rng, all.filter(_ => rng.chance(0.5)))
   permitted = with_any_placement(edit rng, all.filter(_ => rng.chance(0.5)))
-  check_bytes_per_state("mixed varied", wordscreen.compile_placed(blocked, permitted), 22.0)
+  check_bytes_per_state("mixed varied", wordscreen.compile_placed(blocked, permitted), 16.5)
 }
 
 fn main() {
   for load in Load.all { check_load(load) }
-  check_mixed_placements(:nested, 4.2)
+  check_mixed_placements(:nested, 4.0)
   check_mixed_placements(:latin, 4.0)
   check_spaced_exceptions()
   check_varied_chains()
