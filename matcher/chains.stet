@@ -23,7 +23,7 @@ pub type Chains {
   pub readonly count: Size,
 }
   where count > 0
-    and (every own in numbers { own.size == count })
+    and (every own in numbers { own.size == count and own.get(empty_chain) == 0 })
     and every mark in 0..first_symbol {
       every chain in 0..count {
         not has_sets(mark) or numbers[mark].get(chain) < sets.windows.size
@@ -73,28 +73,19 @@ pub fn Chains.size_in_bytes(self) -> Int {
   @numbers.sum(own => own.size_in_bytes()) + @sets.size_in_bytes()
 }
 
-// `steps` has what each call of `extend` returned, since that's quicker to look up than a chain.
-pub type Builder {
-  chains: Set<[u32; first_symbol]>,
-  sets: lengths.Builder,
-  steps: Map<(u32, u32, u32), u32> = Map(),
-}
+// A chain's number is its position in the map.
+pub type Builder { chains: Map<[u32; first_symbol], ()>, sets: lengths.Builder }
 
 pub fn Builder.new() -> Builder {
-  Builder { chains: Set.of([[u32(0); first_symbol]]), sets: lengths.Builder() }
+  Builder { chains: Map.of_pairs([([u32(0); first_symbol], ())]), sets: lengths.Builder() }
 }
 
 // Returns the chain with one more phrase, which is at least as long as those that it has.
 pub inline fn Builder.extend(edit self, chain: u32, length: u32, mark: u32) -> u32 {
-  if @steps.get((chain, length, mark)) is some(known) { return known }
-
   var numbers = copy @chains.key_at(chain)
   if mark >= permitted_mark { numbers[possible_mark] = length }
   numbers[mark] = if has_sets(mark) { @sets.extend(numbers[mark], length) } else { length }
-  @chains.add(numbers)
-  extended = u32(@chains.position(numbers) else panic("the chain was just added"))
-  @steps[(chain, length, mark)] = extended
-  extended
+  u32(@chains.position_or_insert(numbers, ()))
 }
 
 // Keeps the chains that are used, and gives them new numbers. The others were only steps on the way
@@ -115,7 +106,7 @@ pub fn Builder.finish(take self, edit used: [u32]) -> Chains {
     arrays.filled_by(mark => Packed(kept.map(chain => chains.key_at(chain)[mark])))
   placements = Placement.all.filter(placement => {
     chains.any(
-      own => own[blocked_mark + Int(placement)] | own[permitted_mark + Int(placement)] != 0
+      (own, _) => own[blocked_mark + Int(placement)] | own[permitted_mark + Int(placement)] != 0
     )
   })
 

@@ -5,7 +5,7 @@
 
 import ../succinct/places { Places }
 import ./automaton { Automaton, Meaning }
-import ./chains { Chains }
+import ./chains { Chains, empty_chain }
 import ./excuses { phrase_starts_before_message }
 import ./lengths { Sets, empty_set }
 import ./letters {
@@ -49,7 +49,7 @@ pub fn measure(automaton: Automaton, endings: [u32], edges: Places, edit letters
 
     decreases end
 
-    if chains.possible(endings[end - 1]) == 0 {
+    if endings[end - 1] == empty_chain or chains.possible(endings[end - 1]) == 0 {
       prove every lists: Meaning {
         if is_walked(automaton, lists, text, endings) {
           is_measured(lists, chains, text, endings, edges, end, 0)

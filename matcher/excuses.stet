@@ -2,7 +2,7 @@
 
 import ../succinct/bits { clears_lowest_bit, has_bit }
 import ../succinct/places { Places }
-import ./chains { Chains }
+import ./chains { Chains, empty_chain }
 import ./lengths { empty_set }
 import ./span { Span }
 import ./words { Placement, fits }
@@ -42,6 +42,7 @@ pub fn unexcused(chains: Chains, endings: [u32], edges: Places, excuses: [u32]) 
     }
 
     covered_from = min(covered_from, last + 1 - excuses[last])
+    if chain == empty_chain { continue }
     for placement in chains.placements {
       keep_uncovered(chains, chain, placement, edges, last + 1, covered_from, edit kept)
     }
