@@ -11,10 +11,10 @@ import ./matcher/automaton { Automaton, Meaning }
 import ./matcher/exceptions
 import ./matcher/excuses
 import ./matcher/folding { Folded }
-import ./matcher/letters { bare_of, exact_of }
 import ./matcher/phrases { Phrases }
+import ./matcher/rules { are_spans_for, comes_from, needs_review }
 import ./matcher/span
-import ./matcher/words { is_edge }
+import ./matcher/words
 import ./succinct/places { Places }
 
 // Bytes of a message, as in `message[span.start..span.end]`.
@@ -110,6 +110,8 @@ pub fn Screen.review(self, message: Str) -> List<Span> {
     if @is_right_for(lists) {
       every each: Span { occurrences.has(each) == needs_review(lists, letters, each) }
     }
+  } by {
+    rules.finds_what_needs_review(@automaton, lists, letters, endings, edges, lengths)
   }
 
   in_message(occurrences, origins)
@@ -160,51 +162,6 @@ fn in_message(take occurrences: List<Span>, origins: [Span]) -> List<Span> {
 
 spec fn Screen.is_right_for(self, lists: Meaning) -> Bool {
   @automaton.is_right_for(lists) and lists.spacing == @spacing
-}
-
-// There's a span for each occurrence that needs review, and no other.
-spec fn are_spans_for(lists: Meaning, folded: Folded, spans: [Span]) -> Bool {
-  every span: Span {
-    spans.has(span) == any each: Span {
-      needs_review(lists, folded.chars, each) and comes_from(folded.origins, each, span)
-    }
-  }
-}
-
-// These letters are a blocked phrase, and no single permitted phrase covers them all.
-spec fn needs_review(lists: Meaning, letters: [u32], span: Span) -> Bool {
-  blocks(lists, letters, span) and not any excuse: Span {
-    permits(lists, letters, excuse) and excuse.start <= span.start and span.end <= excuse.end
-  }
-}
-
-// These letters' bare text is a blocked phrase, with a placement that fits here.
-spec fn blocks(lists: Meaning, letters: [u32], span: Span) -> Bool {
-  span.start < span.end <= letters.size
-    and lists.is_blocked(
-      bare_of(letters)[span.start..span.end],
-      is_edge(letters, span.start),
-      is_edge(letters, span.end),
-    )
-}
-
-// These letters are a permitted phrase, with just its own word breaks and letters, and a placement
-// that fits here.
-spec fn permits(lists: Meaning, letters: [u32], span: Span) -> Bool {
-  span.start < span.end <= letters.size
-    and lists.is_permitted(
-      exact_of(letters[span.start..span.end]),
-      is_edge(letters, span.start),
-      is_edge(letters, span.end),
-    )
-}
-
-// The span runs from the piece that made the occurrence's first character to the one that made its
-// last.
-spec fn comes_from(origins: [Span], occurrence: Span, span: Span) -> Bool {
-  occurrence.start < occurrence.end <= origins.size
-    and span.start == origins[occurrence.start].start
-    and span.end == origins[occurrence.end - 1].end
 }
 
 spec fn is_in_order(spans: [Span]) -> Bool {

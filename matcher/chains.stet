@@ -8,7 +8,7 @@
 import arrays
 import ../succinct/packed { Packed }
 import ./code { blocked_mark, first_symbol, permitted_mark, possible_mark }
-import ./lengths { Sets, empty_set }
+import ./lengths { Sets }
 import ./words { Placement }
 
 pub const empty_chain = 0
@@ -61,12 +61,6 @@ pub inline fn Chains.possible(self, chain: u32) -> u32 {
   claim never panics
 
   @numbers[possible_mark].get(chain)
-}
-
-pub inline fn Chains.blocks_nothing(self, chain: u32) -> Bool {
-  require chain < @count
-
-  @placements.all(placement => @blocked(chain, placement) == empty_set)
 }
 
 pub fn Chains.size_in_bytes(self) -> Int {

@@ -64,12 +64,26 @@ pub fn measure(automaton: Automaton, endings: [u32], edges: Places, edit letters
     }
 
     start = stretch_start(chains, endings, end)
-    if endings[start..end].all(chain => chains.blocks_nothing(chain)) {
+    if blocks_nothing(chains, endings, start, end) {
       letters[start..end].fill(0)  // There's nothing here to excuse.
     } else if reads_one_way(letters[start..end]) {
       // The first walk has read the exact text already.
+      spec unread = letters
       for at in start..end {
-        letters[at] = longest_permitted(chains, endings[at], edges, at + 1, edges.has(at + 1))
+        invariant every i, letter in letters { start <= i < at or letter == unread[i] }
+        invariant every last in start..at {
+          is_longest_in(
+            chains,
+            endings[last],
+            chains.placements,
+            edges,
+            last + 1,
+            edges.has(last + 1),
+            letters[last],
+          )
+        }
+
+        letters[at] = longest_permitted(chains, endings[at], edges, at + 1, edges.includes(at + 1))
       }
     } else {
       read_again(automaton, edges, start, edit letters[start..end])
@@ -113,8 +127,23 @@ fn stretch_start(chains: Chains, endings: [u32], end: Size) -> Size {
   start
 }
 
+inline fn blocks_nothing(chains: Chains, endings: [u32], start: Size, end: Size) -> Bool {
+  proved require start <= end <= endings.size and every chain in endings { chain < chains.count }
+  claim never panics
+  claim result == ends_nothing(chains, endings, start, end)
+
+  for at in start..end {
+    for placement in chains.placements {
+      if chains.blocked(endings[at], placement) != empty_set { return false }
+    }
+  }
+
+  true
+}
+
 // The letters are a stretch of the message, from place `first` on.
 fn read_again(automaton: Automaton, edges: Places, first: Size, edit letters: [u32]) {
+  proved require first + letters.size <= 1 << 56
   claim never panics except [phrase_starts_before_message]
   claim terminates
   claim before phrase_starts_before_message() {
@@ -146,7 +175,8 @@ fn read_again(automaton: Automaton, edges: Places, first: Size, edit letters: [u
     // The word edges so far are where their letters are in the exact text.
     invariant every at: Int { at < before.size or not exact_edges.has(at) }
     invariant every count in 0..i {
-      exact_edges.has(exact_size(text, count + 1) - 1) == edges.has(first + count)
+      exact_size(text, count + 1) <= before.size
+        and exact_edges.has(exact_size(text, count + 1) - 1) == edges.has(first + count)
     }
 
     // The letters so far have been replaced with their lengths.
@@ -160,10 +190,10 @@ fn read_again(automaton: Automaton, edges: Places, first: Size, edit letters: [u
 
     proof exact_of_prefix(text, i + 1)
     if i > 0 and is_spaced(letter) { before.push(i) }
-    if edges.has(first + i) { exact_edges.add(before.size) }
+    if edges.includes(first + i) { exact_edges.add(before.size) }
     before.push(i)
     prove before.size == exact_size(text, i + 1)
-    (chain, ends_at_edge) = (endings[before.size - 1], edges.has(first + i + 1))
+    (chain, ends_at_edge) = (endings[before.size - 1], edges.includes(first + i + 1))
     length = longest_permitted(automaton.chains(), chain, exact_edges, before.size, ends_at_edge)
     prove every lists: Meaning {
       if automaton.is_right_for(lists) {
@@ -188,6 +218,7 @@ fn read_again(automaton: Automaton, edges: Places, first: Size, edit letters: [u
         is_longest_excuse(lists, text, edges, first, i + 1, letter)
       }
     } by {
+      prove every count in 0..i + 2 { exact_size(text[..i + 1], count) == exact_size(text, count) }
       counts_in_letters(lists, text[..i + 1], edges, first, exact_edges, length, letter)
     }
   }
@@ -246,14 +277,14 @@ fn longest_from_edge(sets: Sets, whole: u32, edges: Places, end: Size) -> u32 {
   claim terminates
   claim before phrase_starts_before_message() { sets.longest(whole) > end }
   claim result == 0 or (sets.has(whole, result) and edges.has(end - result))
-  claim every length: Int {
+  claim every length in 1..end + 1 {
     if sets.has(whole, length) and edges.has(end - length) { length <= result }
   }
 
   var set = whole
   while set != empty_set {
     invariant set < sets.windows.size and sets.longest(set) <= sets.longest(whole)
-    invariant every length: Int {
+    invariant every length in 1..end + 1 {
       if edges.has(end - length) { sets.has(whole, length) == sets.has(set, length) }
     }
 
@@ -321,9 +352,11 @@ pub spec fn is_measured(
     }
 }
 
-spec fn ends_nothing(chains: Chains, endings: [u32], start: Int, end: Int) -> Bool {
+pub spec fn ends_nothing(chains: Chains, endings: [u32], start: Int, end: Int) -> Bool {
   0 <= start and end <= endings.size and every at in start..end {
-    endings[at] < chains.count and chains.blocks_nothing(endings[at])
+    endings[at] < chains.count and every placement in chains.placements {
+      chains.blocked(endings[at], placement) == empty_set
+    }
   }
 }
 
@@ -368,7 +401,7 @@ spec fn is_longest_in(
     has_fitting(chains, chain, placement, edges, end, ends_at_edge, length)
   })
     and every placement in placements {
-      every other: Int {
+      every other in 1..end + 1 {
         if has_fitting(chains, chain, placement, edges, end, ends_at_edge, other) {
           other <= length
         }
@@ -411,6 +444,17 @@ proof fn chain_is_enough(
   require is_longest_in(chains, chain, chains.placements, edges, text.size, ends_at_edge, length)
   claim is_longest_permitted(lists, text, edges, ends_at_edge, length)
   claim length <= chains.possible(chain)
+
+  prove every start in 0..text.size - length {
+    not lists.is_permitted(text[start..], edges.has(start), ends_at_edge)
+  } by {
+    prove every placement in Placement.all {
+      not (fits(placement, edges.has(start), ends_at_edge)
+        and lists.permitted[Int(placement)].has(text[start..]))
+    } by {
+      prove lists.are_sets(chains, chain, placement, text)
+    }
+  }
 }
 
 // Wherever a permitted phrase is, the first walk saw that it was possible.

@@ -43,7 +43,16 @@ pub fn unexcused(chains: Chains, endings: [u32], edges: Places, excuses: [u32]) 
 
     covered_from = min(covered_from, last + 1 - excuses[last])
     if chain == empty_chain { continue }
-    for placement in chains.placements {
+    spec later = kept
+    for i, placement in chains.placements {
+      invariant every span: Span {
+        kept.has(span)
+          == (later.has(span)
+            or (span.end == last + 1
+              and span.start < covered_from
+              and any k in 0..i { is_blocked(chains, chain, chains.placements[k], edges, span) }))
+      }
+
       keep_uncovered(chains, chain, placement, edges, last + 1, covered_from, edit kept)
     }
   }
@@ -76,7 +85,7 @@ inline fn keep_uncovered(
           and is_blocked(chains, chain, placement, edges, span)))
   }
 
-  if placement.needs_end and not edges.has(end) { return }
+  if placement.needs_end and not edges.includes(end) { return }
   var set = chains.blocked(chain, placement)
   while set != empty_set {
     invariant set < chains.sets.windows.size

@@ -6,11 +6,11 @@ fn with_bars(text: Str, spacing: Spacing) -> Text {
   edges = find_edges(letters)
   var shown = ""
   for at, letter in letters {
-    if edges.has(at) { shown.add("|") }
+    if edges.includes(at) { shown.add("|") }
     shown.push_char(Char.of(exact(letter)) else panic("{letter} isn't a character"))
   }
 
-  if edges.has(letters.size) { shown.add("|") }
+  if edges.includes(letters.size) { shown.add("|") }
   shown.replace("| |", "|")
 }
 

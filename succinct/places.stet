@@ -10,8 +10,15 @@ pub fn Places.new() -> Places {
   Places { words: [] }
 }
 
-pub inline fn Places.has(self, at: Int) -> Bool {
-  at >= 0 and (@word(at / 64) >> (at % 64)) & 1 == 1
+pub spec fn Places.has(self, at: Int) -> Bool {
+  0 <= at < 64 * @words.size and has_bit(@words[at / 64], at % 64)
+}
+
+pub inline fn Places.includes(self, at: Size) -> Bool {
+  claim never panics
+  claim result == @has(at)
+
+  (@word(at / 64) >> (at % 64)) & 1 == 1
 }
 
 pub inline fn Places.add(edit self, at: Size) {
