@@ -245,17 +245,7 @@ inline fn longest_permitted(
   claim is_longest_in(chains, chain, chains.placements, edges, end, ends_at_edge, result)
 
   var longest = u32(0)
-  for i, placement in chains.placements {
-    invariant is_longest_in(
-      chains,
-      chain,
-      chains.placements[..i],
-      edges,
-      end,
-      ends_at_edge,
-      longest,
-    )
-
+  for placement in chains.placements {
     if placement.needs_end and not ends_at_edge { continue }
     own = chains.permitted(chain, placement)
     length = if placement.needs_start {

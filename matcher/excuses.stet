@@ -88,7 +88,6 @@ inline fn keep_uncovered(
   if placement.needs_end and not edges.includes(end) { return }
   var set = chains.blocked(chain, placement)
   while set != empty_set {
-    invariant set < chains.sets.windows.size
     invariant chains.sets.longest(set) <= chains.sets.longest(chains.blocked(chain, placement))
 
     // Each phrase that's due has been kept, or is in the rest of the set. Nothing else was kept.

@@ -72,6 +72,7 @@ pub proof fn narrowing_works_one_way(
     if few.has(span) { many.has(span) }
   }
 
+  // The strict lists block all that the lenient ones do, and permit nothing more.
   prove every each: Span {
     if blocks(lenient, folded.chars, each) { blocks(strict, folded.chars, each) }
   }
@@ -121,7 +122,6 @@ pub proof fn finds_what_needs_review(
     if 0 < span.end <= letters.size {
       text = bare_of(letters)[..span.end]
       prove lists.are_lengths(chains, endings[span.end - 1], text)
-      prove span.start >= span.end or text[span.start..] == bare_of(letters)[span.start..span.end]
     }
   }
 
@@ -141,8 +141,6 @@ pub proof fn finds_what_needs_review(
     }
   } by {
     prove not ends_nothing(chains, endings, excuse.start, excuse.end)
-    prove is_excuse(lists, letters, edges, 0, excuse.start, excuse.end)
-    prove excuse.end - lengths[excuse.end - 1] <= excuse.start
   }
 
   prove every last, length in lengths {
