@@ -1,4 +1,3 @@
-import arrays
 import random
 import ./folding
 import ./helpers { read_back }
@@ -88,8 +87,8 @@ fn meaning_of(
 ) -> Meaning {
   var meaning = Meaning {
     spacing,
-    blocked: arrays.filled_by(_ => List<List<u32>>()),
-    permitted: arrays.filled_by(_ => List<List<u32>>()),
+    blocked: [[], [], [], []],
+    permitted: [[], [], [], []],
     possible: permitted.map(text => folded(text, spacing).map(letter => bare(letter))),
     texts: [],
   }

@@ -5,7 +5,6 @@
 //
 // Even a million phrases make few different chains, so each is kept once and has a number.
 
-import arrays
 import ../succinct/packed { Packed }
 import ./code { blocked_mark, first_symbol, permitted_mark, possible_mark }
 import ./lengths { Sets }
@@ -16,13 +15,14 @@ pub const empty_chain = 0
 pub type Chains {
   // For each mark, these have a number for each chain. It's a set's, or else a length.
   // They're all 0 for a mark that no phrase has, and then take no memory.
-  numbers: [Packed; first_symbol],
+  numbers: List<Packed>,
 
   pub readonly sets: Sets,
   pub readonly placements: List<Placement>,  // Those that any phrase has.
   pub readonly count: Size,
 }
   where count > 0
+    and numbers.size == first_symbol
     and (every own in numbers { own.size == count and own.get(empty_chain) == 0 })
     and every mark in 0..first_symbol {
       every chain in 0..count {
@@ -96,8 +96,8 @@ pub fn Builder.finish(take self, edit used: [u32]) -> Chains {
   }
 
   chains = @chains
-  numbers: [Packed; first_symbol] =
-    arrays.filled_by(mark => Packed(kept.map(chain => chains.key_at(chain)[mark])))
+  numbers =
+    List.filled_by(first_symbol, mark => Packed(kept.map(chain => chains.key_at(chain)[mark])))
   placements = Placement.all.filter(placement => {
     chains.any(
       (own, _) => own[blocked_mark + Int(placement)] | own[permitted_mark + Int(placement)] != 0
