@@ -112,7 +112,7 @@ fn check_varied_chains() {
 
   all = strings.map(text => text[..])
   screen = wordscreen.compile(all.filter(_ => rng.chance(0.5)), all.filter(_ => rng.chance(0.5)))
-  check_bytes_per_state("varied", screen, 12.0)
+  check_bytes_per_state("varied", screen, 7.5)
 
   blocked = with_any_placement(edit rng, all.filter(_ => rng.chance(0.5)))
   permitted = with_any_placement(edit rng, all.filter(_ => rng.chance(0.5)))
