@@ -52,6 +52,7 @@ None.
   Myanmar, with their digits. Korean has spaces, so its syllables are ordinary letters.
 - A mark takes the kind of the character that it's on, whatever its own script. So a whole-word "rat"
   isn't found in "rat́", nor with a Thai tone mark on its t. A mark that is on nothing or on a space
-  has an edge on each side, as a stand-alone accent such as ´ does.
-- Hangul's joining vowels and finals (U+1161 to U+11FF) are letters, but ignored spacing before one
-  makes no edge, just as before a mark.
+  has an edge on each side. That goes for a stand-alone accent such as ´, and with `:collapsed`, for
+  any mark after spacing.
+- Hangul's joining vowels and finals (U+1161 to U+11FF) and Kirat Rai's two joining vowels are
+  letters, but ignored spacing before one makes no edge, just as before a mark.

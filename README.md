@@ -29,15 +29,70 @@ demo/main.stet is a longer example. To build and run it: `stet build demo/main.s
 |-|-|
 | `compile(blocked, permitted)` | Makes a `Screen`. For a file with a phrase on each line, pass `text.lines()`. It fails if a phrase is blank, saying which, or if there are over 2^31 - 2 characters in all. An exception with ignored spacing, a Greek accent or ı counts twice toward that. |
 | `compile(blocked, permitted, :collapsed)` | The same, but keeps words apart (see below). |
+| `compile_placed(blocked, permitted)` | The same as `compile`, with either spacing, but takes lists of `Phrase`, each with its own placement (see below). |
 | `screen.review(message)` | Returns a span of the message's bytes for each blocked occurrence that isn't excused. Spans may overlap, and are ordered by start and then by end. |
 | `screen.state_count()`, `screen.size_in_bytes()` | Say how large the automaton is. |
 
 **The kiosk must remove controls that reverse text, such as U+202E, before it shows a message.** They
 are ignored as invisible, so "tar" after one is clean, though a wall that obeys it shows "rat".
 
+## Whole words, word starts and word ends
+With `compile_placed`, each phrase, blocked or permitted, counts only where its *placement* fits.
+
+```stet
+import museum/wordscreen { Phrase }
+
+fn main() {
+  blocked = [
+    Phrase { text: "ass", placement: :whole_word },
+    Phrase { text: "tit", placement: :word_start },
+    Phrase { text: "shit", placement: :word_end },
+    Phrase { text: "nazi", placement: :anywhere },
+  ]
+  permitted = [
+    Phrase { text: "blue tit", placement: :whole_word },
+    Phrase { text: "title", placement: :word_start },
+  ]
+  screen = wordscreen.compile_placed(blocked, permitted)
+  message = "A class saw a blue tit. Titles? Bullshit, you ASS! Blue titties, neonazis"
+  for span in screen.review(message) {
+    Console.print("{span.start}..{span.end}: {message[span.start..span.end]}")
+  }
+}
+```
+```text
+36..40: shit
+46..49: ASS
+56..59: tit
+68..72: nazi
+```
+
+| Placement | The occurrence must | With "ass", it finds | It passes | Choose it for |
+|-|-|-|-|-|
+| `:anywhere` | Only be there | All that the others do, and "password" | Nothing | A phrase that innocent text seldom holds |
+| `:word_start` | Begin at a word edge | "ass", "asses", "assist" | "class", "youass" | A stem that takes endings |
+| `:word_end` | End at a word edge | "ass", "youass", "class" | "assist", "asses" | The last part of compounds |
+| `:whole_word` | Do both, and may have several words | "ass", "ASS!", "ass1" | "class", "assist", "It was so good" | A short word that many innocent ones hold |
+
+- **A whole-word "ass" misses "asses" and "youass".** A narrower placement sends staff less innocent
+  text, and lets more rude text through. So list the other forms that you want found, or choose a
+  wider placement and permit the innocent words.
+- For an exception, narrower is safer. Permitted anywhere, "blue tit" also excuses "blue titties".
+- A phrase may be listed with several placements, and counts wherever any one fits. At both a word's
+  start and its end, "tit" is found in "title" and "petit", and still not in "entity".
+- Only an occurrence's two ends are tested. So where spacing is ignored, a whole-word "ass" is found
+  in "a s s", and in "c l a s s" too.
+- Every place is a *word edge*, including the message's ends, unless it's between two letters or two
+  digits with no spacing there. So punctuation, emoji and a digit beside a letter each make one.
+- Edges are judged after case and styled forms are ignored, so there's none inside ß. A mark counts
+  as the character that it's on. Invisible characters make no edge and hide none. Ignored spacing
+  still makes one, except between a character and its mark.
+- Chinese, Japanese, Thai, Lao, Khmer and Burmese characters, and ー, have an edge on each side. So
+  placements don't narrow a phrase in those scripts, and its innocent uses need exceptions.
+
 ## What matches
-- A phrase matches anywhere, even inside a word. It's excused only if a single permitted phrase
-  covers that whole occurrence, with that phrase's own word breaks and letters.
+- With `compile`, a phrase matches anywhere, even inside a word. It's excused only if a single
+  permitted phrase covers that whole occurrence, with that phrase's own word breaks and letters.
 - Case is ignored, so ß matches SS. So are invisible characters, and the styled forms that Unicode
   counts as the same letters, such as ＢＡＤ or 𝐛𝐚𝐝. Others, such as 🅑🅐🅓 or ʙᴀᴅ, are look-alikes.
 - Arabic's stretch (U+0640) and the strokes U+0335 and U+0336 count as invisible, in messages and in
@@ -68,6 +123,7 @@ States are numbered in the order of their reversed text, which implies the links
 | Where an edge leads | A bit count, in a block of 16 states that has the count before it | matcher/edges.stet |
 | A state's fallback | The enclosing pair of parentheses, with a sample for those in earlier blocks | succinct/parens.stet |
 | The phrases that end at a state | One bit, and a shared chain of lengths | matcher/reports.stet, matcher/chains.stet |
+| Which of them start at a word edge | A bit for each length against a bit for each edge, 64 at a time | matcher/lengths.stet, matcher/words.stet |
 
 A large automaton mostly waits for memory, so a message is walked in several lanes that take turns
 (matcher/lanes.stet). That walk compares text as blocked phrases need, so it only shows where
@@ -87,39 +143,51 @@ tenth of the phrases were permitted.
 
 - On one core, compiling the larger list takes 0.6 s. That run peaked at 135 MB, with the
   benchmark's own copy of the lists and messages.
+- With the four placements evenly mixed, lists like these took up to 6% more bytes and a fifth longer
+  to review. The larger took a third longer to compile, and 32 MB more at its peak.
+- Occurrences in the wrong place take no memory. At each character, a placement takes at most one
+  step to pass over them for every 64 characters of the longest phrase. With 5,000 phrases in the
+  wrong place at every character, a review took about 250 ns a character. With 1,000 phrases of up to
+  64,000 characters, chosen to need a step each, it took 2,100 ns.
 - No part of a message is walked more than twice, however many exceptions nearly match it. A message
   made wholly of exceptions that have word breaks takes two or three times as long as with one walk.
   With a list of 260 million states, it took 700 ns a character.
 - A state's size grows with the alphabet. Huge lists of random phrases take 2.5 bytes a state in two
   letters, 3.9 in 26, 4.0 in 80 and 6.0 in 20,000 ideographs. Contrived lists take more: 14.6 in
-  600,000 unassigned characters, and 10.6 when each list has a random half of all the strings of up
-  to 18 a's and b's. A small list takes more for each too, since it may spend a megabyte on speed,
-  and the tables for its alphabet take tens of kilobytes.
+  600,000 unassigned characters, and 6.9 when each list has a random half of all the strings of up
+  to 18 a's and b's. With mixed placements, that list takes 16.0, and the random ones 3.8 in two
+  letters and 3.9 in 26. A small list takes more for each too, since it may spend a megabyte on
+  speed, and the tables for its alphabet take tens of kilobytes.
 - A review takes about 30 bytes for each byte of the message, or several times that for a character
   such as ﷺ, which folds to 18. A stretch that is walked again takes about 20 more. An excused
-  occurrence takes nothing for itself. Any other takes a span of 16 bytes and room to sort it, and
-  many phrases may end at one place, so limit a message's length.
+  occurrence takes nothing for itself. Any other takes a span of 16 bytes for each placement that
+  fits, and room to sort it. Many phrases may end at one place, so limit a message's length.
 - If a phrase has over 1,000 characters, or most have over 200, the states are numbered on one core
   (matcher/trie.stet). A million phrases then take about 1.6 s and 265 MB.
 - Random strings are reviewed two or three times as slowly as words, since their edges are kept in
   a form that stays small.
 
 ## What's proved, and what's tested
-**Proved, for any screen and any message** (the claims on `Screen.review`, and on `unexcused`):
+**Proved, for any screen and any message** (the claims on `Screen.review`, `unexcused` and
+`find_edges`):
 - A review always ends, and every index and sum in it is safe. Its only panic is a check that no
   phrase starts before the message. Running out of memory isn't covered.
 - A span is never empty, lies inside the message, and never cuts a character's bytes in two. Spans
   are in order, with no repeats.
-- Of the occurrences that the two walks report, a blocked one is dropped exactly when a single
-  permitted one covers all of it. So one with any character outside every permitted occurrence is
-  always kept.
+- Of the occurrences that the two walks report, a blocked one is dropped exactly when it's in the
+  wrong place, or a single permitted one covers all of it. So one that fits, and has any
+  character outside every permitted occurrence, is always kept.
+- The folded message's word edges follow the rule above, given which characters are letters, digits
+  and marks, and which belong to a script without spaces. Telling those apart is only tested.
 
 **Proved, if compiling made the right tables:** the spans are exactly those of the blocked phrases in
-the folded message that no single permitted phrase covers, with its own word breaks and letters. None
-is missed and nothing else is flagged, wherever the lanes start and stop and whichever stretches are
-walked again, and that one panic can't happen. *Right* means that each state has its place in the
-order, reads as leading to the right state for each character, and reads as having the phrases that
-its text ends with, and that each exception is held both ways (`is_right_for`, in
+the folded message that no single permitted phrase covers, with its own word breaks and letters, where
+each phrase counts only if one of its placements fits. None is missed and nothing else is flagged,
+wherever the lanes start and stop and whichever stretches are walked again, and that one panic can't
+happen. Narrowing a blocked phrase's placement never adds a span, and narrowing an exception's never
+removes one (matcher/rules.stet). *Right* means that each state has its place in the order, reads as
+leading to the right state for each character, and reads as having the phrases that its text ends
+with, each with its placements, and that each exception is held both ways (`is_right_for`, in
 matcher/meaning.stet).
 
 No proof says what the folded message holds, where its words break, or which of the visitor's
@@ -140,11 +208,13 @@ Many of compiling's own indexes and sums are only checked as it runs too, and it
 | The tables are right | `is_right_for`'s conditions are run on generated small lists. Each succinct structure is compared with a plain version, and the sort of prefixes with a trie. Lists of up to 21 million states are compared with a plain search (test/sizes.stet, test/large.stet). |
 | Folding ignores case, spacing and invisible characters, and nothing else that it shouldn't | Every character is folded in each of its cases, and every kind of spacing and invisible character is typed inside a phrase. Spacing drawn between any two code points, of a message or a phrase, has to change nothing that's found, and spacing that breaks no word nothing that's excused. Folding's shortcuts and word breaks are compared with its plain rule. |
 | Greek accents and Turkish ı count for excusing, and not for finding | Each of those letters is tried against each other, in both cases and with its accent joined or apart. No other character may be found as a different one. |
-| A span is over the characters that made the phrase, with their marks | The whole package is compared with a model of the spec, with both kinds of spacing, on short lists and on those that are sorted (tests/model.tests). |
+| Which characters make a word | Every code point is compared with Unicode's categories and scripts. |
+| A span is over the characters that made the phrase, with their marks | The whole package is compared with a model of the spec, with both kinds of spacing, with and without placements, on short lists and on those that are sorted (tests/model.tests). |
 | A review doesn't stall | Hostile messages of one to four million characters each have a time limit (test/large.stet). |
 | A review's memory | Its allocations are counted, and test/memory.stet limits its peak. |
-| A state's size | Nine huge lists each have a limit. Stet counts the bytes of seven, and `size_in_bytes` has to agree to within 2.5% (test/sizes.stet). |
+| A state's size | Twelve huge lists each have a limit, three of them with mixed placements. Stet counts the bytes of seven, and `size_in_bytes` has to agree to within 2.5% (test/sizes.stet). |
 
 No test has a list near the limit of 2^31 characters. One at the limit was run by hand on an earlier
 version: its 2 billion states took five minutes and 13 GB to compile, and gave the right spans for
-2,000 messages.
+2,000 messages. One of 340 million states with mixed placements took ten seconds and 4.5 GB, and
+gave the right number of spans for 4,000.
