@@ -1,7 +1,10 @@
 # Notes
 
 ## Open questions about the spec
-None.
+- May stars hide a phrase that is itself only stars? With "rat" and "***" blocked, "rat" is starred
+  out as "***", which is a blocked phrase on the wall (rule 1). No amount of starring can clear it,
+  and stars say nothing, so they are shown for now. The other choice is to drop them, which would
+  leave most flagged words without stars as soon as a curator lists "***".
 
 ## Rules that must always hold
 1. No blocked phrase reaches the wall unreviewed: every occurrence that counts (rule 8) is found, even
@@ -19,8 +22,16 @@ None.
 8. A phrase counts, to block or to excuse, exactly where one of its placements fits.
 9. Narrowing a blocked phrase's placement never adds a span, and narrowing an exception's never
    removes one.
+10. Nothing that was in a span can be read in the starred text.
+11. A message with no spans is never changed.
+12. Rule 1 holds for the starred text too. Stars can uncover a blocked phrase, by making a word edge,
+    breaking an exception or completing a phrase that has a star. That is starred out as well, until
+    a review of the text finds nothing but stars and spacing.
 
 ## Other rules
+- Whatever attaches to the character before it gives no star. So a Korean syllable typed in parts, or
+  a half-width kana with its voicing mark, gives one star. A stand-alone accent such as ´ gives one.
+- A span that has only marks gives no stars at all.
 - A phrase on both lists is excused, where it is typed and placed as permitted.
 - Capitals that drop other accents, as in French or polytonic Greek, are a different spelling, to be
   listed too. So "ἄνθρωπος" isn't found in "ΑΝΘΡΩΠΟΣ".
