@@ -2,6 +2,7 @@
 //
 //     screen = wordscreen.compile(["rat"], ["pirate"])
 //     spans = screen.review("A pirate and a R A T")   // One span, over "R A T".
+//     shown = screen.star_out("A pirate and a R A T") // "A pirate and a * * *"
 //
 // The phrases are held in a succinct Aho-Corasick automaton, which finds them all in one pass.
 
@@ -14,6 +15,7 @@ import ./matcher/folding { Folded }
 import ./matcher/phrases { Phrases }
 import ./matcher/rules { are_spans_for, comes_from, needs_review }
 import ./matcher/span
+import ./matcher/stars
 import ./matcher/words
 import ./succinct/places { Places }
 
@@ -115,6 +117,12 @@ pub fn Screen.review(self, message: Str) -> List<Span> {
   }
 
   in_message(occurrences, origins)
+}
+
+// Returns the text for the wall to show until staff have reviewed the message. Each character in a
+// span becomes a star, except that spacing stays, and marks and invisible characters are dropped.
+pub fn Screen.star_out(self, message: Str) -> Text {
+  stars.over(message, stars.merged(@review(message)))
 }
 
 // The automaton has a state for each different prefix of a folded phrase, including the empty one.

@@ -1,0 +1,70 @@
+// Starring out a message, as a caller sees it.
+
+import wordscreen { Phrase, Screen, Spacing, compile, compile_placed }
+
+fn screen_of(blocked: [Str], permitted: [Str] = []) -> Screen {
+  compile(blocked, permitted, each(Spacing.all))
+}
+
+fn placed_screen(blocked: [Phrase], permitted: [Phrase] = []) -> Screen {
+  compile_placed(blocked, permitted, each(Spacing.all))
+}
+
+fn whole(text: Str) -> Phrase { Phrase { text, placement: :whole_word } }
+
+test "only a span is starred out" {
+  expect screen_of(["rat"], ["pirate"]).star_out("A pirate, a RAT!") == "A pirate, a ***!"
+}
+
+test "a message with no spans comes back as it was typed" {
+  message = each(" A  Pirate\n", "", "\u{200b}ﬁ e\u{301}\u{336}\r\n*")
+  expect screen_of(["rat"], ["pirate"]).star_out(message) == message
+}
+
+test "stars follow the placements" {
+  screen = placed_screen([whole("big ass"), whole("ass")])
+  expect screen.star_out("a big ass.") == "a *** ***."
+  expect screen.star_out("class") == "class"
+}
+
+test "a character gives one star, however many spans hold it" {
+  screen = screen_of(["aba"])
+  expect screen.star_out("xababax") == "x*****x"
+  expect screen.star_out("aba, aba") == "***, ***"
+}
+
+test "a span inside a longer one doesn't cut its stars short" {
+  expect screen_of(["ushers", "she"]).star_out("ushers!") == "******!"
+}
+
+test "spacing in a span stays as it was typed" {
+  expect compile(["rat"], []).star_out("r  a\nt!") == "*  *\n*!"
+  expect compile(["rat"], [], :collapsed).star_out("r  a\nt!") == "r  a\nt!"
+  expect screen_of(["go away"]).star_out("go\r\n\u{3000}\u{2800}away")
+    == "**\r\n\u{3000}\u{2800}****"
+}
+
+test "a character gives one star, however many bytes or letters it has" {
+  screen = screen_of(["дурак", "笨蛋", "as", "🖕"])
+  expect screen.star_out("ты ДУРАК") == "ты *****"
+  expect screen.star_out("你是笨蛋吗") == "你是**吗"
+  expect screen.star_out("Maß") == "M**"
+  expect screen.star_out("hi 🖕") == "hi *"
+}
+
+test "marks and invisible characters are dropped, but only in a span" {
+  screen = screen_of(["rat", "café"])
+  expect screen.star_out(each("r\u{336}a\u{336}t\u{336}", "r\u{200b}at")) == "***"
+  expect screen.star_out("cafe\u{301} ole\u{301}") == "**** ole\u{301}"
+  expect screen.star_out("\u{200b}rat\u{301} \u{200b}!") == "\u{200b}*** \u{200b}!"
+}
+
+test "a syllable or a kana gives one star, even if it's typed in parts" {
+  screen = screen_of(["바보", "バカ"])
+  expect screen.star_out(each("바보", "\u{1107}\u{1161}\u{1107}\u{1169}", "ﾊﾞｶ")) == "**"
+}
+
+test "a stand-alone accent gives a star, and a span of marks gives none" {
+  expect screen_of(["\u{301}"]).star_out("he´s") == "he*s"
+  expect screen_of(["\u{301}"]).star_out("\u{301}hi") == "hi"
+}
