@@ -121,8 +121,17 @@ pub fn Screen.review(self, message: Str) -> List<Span> {
 
 // Returns the text for the wall to show until staff have reviewed the message. Each character in a
 // span becomes a star, except that spacing stays, and marks and invisible characters are dropped.
+//
+// Stars can uncover a blocked phrase, as they make "ass" a whole word in "***ass". So the text is
+// reviewed and starred out in *rounds*, until there's nothing left to hide.
 pub fn Screen.star_out(self, message: Str) -> Text {
-  stars.over(message, stars.merged(@review(message)))
+  var shown: Text = message
+  loop {
+    runs =
+      stars.merged(@review(shown)).filter(run => not stars.is_hidden(shown[run.start..run.end]))
+    if runs.is_empty() { return shown }
+    shown = stars.over(shown, runs)
+  }
 }
 
 // The automaton has a state for each different prefix of a folded phrase, including the empty one.

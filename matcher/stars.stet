@@ -30,6 +30,9 @@ pub fn over(text: Str, runs: [Span]) -> Text {
   shown
 }
 
+// A list may block stars too, but there's nothing more to hide in them.
+pub fn is_hidden(text: Str) -> Bool { text.chars.all(c => c == '*' or pieces.is_spacing(c)) }
+
 // Spacing stays, marks and invisible characters are dropped, and any other character is a star.
 fn stars_for(text: Str) -> Text {
   var stars = ""

@@ -1,7 +1,7 @@
 // Compares the package with a model of SPEC.md that shares no code with it.
 
 import random
-import wordscreen { Placement, Spacing, Span }
+import wordscreen { Placement, Screen, Spacing, Span }
 
 // Things that a visitor might type, and what each is without its case or style. Any kind of spacing
 // means a space, and what's invisible means nothing.
@@ -61,6 +61,7 @@ table Key       | typed: Str          | meaning: Str {
   hindi         | "\u{92e}\u{940}"    | "\u{92e}\u{940}"
   thai          | "\u{e01}\u{e34}"    | "\u{e01}\u{e34}"
   long_vowel    | "ｰ"                 | "ー"
+  star          | "*"                 | "*"
 }
 
 // What a character counts as in finding a blocked phrase.
@@ -77,7 +78,7 @@ type Role = letter | digit | mark | alone
 table role(char: Char) -> Role {
   '1' or '2' or '\u{663}'                  => :digit
   '\u{301}' or '\u{308}' or '\u{20e3}' or '\u{940}' or '\u{e34}' => :mark
-  ' ' or '.' or '💩' or '\u{2044}'         => :alone
+  ' ' or '.' or '*' or '💩' or '\u{2044}'  => :alone
   'バ' or 'ー' or '\u{20001}' or '\u{e01}' => :alone
   else                                     => :letter
 }
@@ -188,18 +189,21 @@ fn placed(edit rng: random.Rng, phrases: [List<Key>], choices: [Placement]) -> L
   phrases.map(keys => Listed { keys, placement: choices[rng.below(choices.size)] })
 }
 
+fn placed_screen(blocked: [Listed], permitted: [Listed], spacing: Spacing) -> Screen {
+  all = blocked + permitted
+  texts = all.map(listed => typed(listed.keys))
+  phrases =
+    List.filled_by(all.size, i => wordscreen.Phrase { text: texts[i], placement: all[i].placement })
+  wordscreen.compile_placed(phrases[..blocked.size], phrases[blocked.size..], spacing)
+}
+
 fn placed_review(
   blocked: [Listed],
   permitted: [Listed],
   message: [Key],
   spacing: Spacing,
 ) -> List<Span> {
-  all = blocked + permitted
-  texts = all.map(listed => typed(listed.keys))
-  phrases =
-    List.filled_by(all.size, i => wordscreen.Phrase { text: texts[i], placement: all[i].placement })
-  wordscreen.compile_placed(phrases[..blocked.size], phrases[blocked.size..], spacing)
-    .review(typed(message))
+  placed_screen(blocked, permitted, spacing).review(typed(message))
 }
 
 // Tries the lists as they are, and then with placements. Blank phrases are left out, since they're
@@ -345,4 +349,40 @@ test "narrowing a blocked phrase adds no span, and narrowing an exception remove
   fewer = placed_review(narrowed(edit rng, blocked), permitted, message, spacing)
   more = placed_review(blocked, narrowed(edit rng, permitted), message, spacing)
   expect fewer.all(span => spans.has(span)) and spans.all(span => more.has(span))
+}
+
+// Each key is one character, with any marks that it has.
+fn model_star_out(
+  blocked: [Listed],
+  permitted: [Listed],
+  message: [Key],
+  spacing: Spacing,
+) -> List<Key> {
+  spans = model_review(blocked, permitted, message, spacing)
+  var shown = List<Key>(), at = 0
+  for key in message {
+    if key.meaning == " " or not spans.any(span => span.start <= at < span.end) {
+      shown.push(key)
+    } else if not key.meaning.is_empty() {
+      shown.push(:star)
+    }
+
+    at += key.typed.size
+  }
+
+  if shown == message { shown } else { model_star_out(blocked, permitted, shown, spacing) }
+}
+
+test "starring out agrees with the model" (seed: u32) {
+  var rng = random.new(seed)
+  spacing = each(Spacing.all)
+  others = each([Key.a, Key.s], [Key.a, Key.space], [Key.star, Key.space])
+  message = random_keys(edit rng, 30, random_keys(edit rng, 1 + rng.below(5), Key.all) + others)
+  parts = List
+    .filled_by(10, i => retyped_part(edit rng, message, 2 + i / 2))
+    .filter(keys => not compared(keys, spacing).is_empty())
+  phrases = placed(edit rng, parts, Placement.all)
+  (blocked, permitted) = (phrases[..phrases.size / 2], phrases[phrases.size / 2..])
+  expect placed_screen(blocked, permitted, spacing).star_out(typed(message))
+    == typed(model_star_out(blocked, permitted, message, spacing))
 }

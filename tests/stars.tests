@@ -10,6 +10,8 @@ fn placed_screen(blocked: [Phrase], permitted: [Phrase] = []) -> Screen {
   compile_placed(blocked, permitted, each(Spacing.all))
 }
 
+fn start(text: Str) -> Phrase { Phrase { text, placement: :word_start } }
+fn end(text: Str) -> Phrase { Phrase { text, placement: :word_end } }
 fn whole(text: Str) -> Phrase { Phrase { text, placement: :whole_word } }
 
 test "only a span is starred out" {
@@ -67,4 +69,32 @@ test "a syllable or a kana gives one star, even if it's typed in parts" {
 test "a stand-alone accent gives a star, and a span of marks gives none" {
   expect screen_of(["\u{301}"]).star_out("he´s") == "he*s"
   expect screen_of(["\u{301}"]).star_out("\u{301}hi") == "hi"
+}
+
+test "a phrase that stars put at a word edge is starred out too" {
+  screen = placed_screen([start("dumb"), whole("ass"), end("hole")])
+  expect screen.star_out("You dumbass, in class") == "You *******, in class"
+  expect screen.star_out("asshole!") == "*******!"
+  expect screen.star_out("dumbassist") == "****assist"
+}
+
+test "a phrase whose exception the stars break is starred out too" {
+  screen = screen_of(["rat", "eek"], ["pirate"])
+  expect screen.star_out("A pirate, pirateek") == "A pirate, pi******"
+}
+
+test "a phrase that the stars complete is starred out too" {
+  expect screen_of(["f**k", "oo"]).star_out("a fook, a book") == "a ****, a b**k"
+}
+
+test "stars that uncover one phrase after another go as far as they have to, and no further" {
+  screen = placed_screen([start("ass"), end("tit")], [Phrase { text: "rat", placement: :anywhere }])
+  expect screen.star_out("class " + "ass".repeat(100) + "rat") == "class " + "*".repeat(300) + "rat"
+  expect screen.star_out("rat" + "tit".repeat(100) + " title") == "rat" + "*".repeat(300) + " title"
+}
+
+test "stars are shown even if they are blocked" {
+  screen = screen_of(["rat", each("*", "***")])
+  expect screen.star_out("a rat, * ***") == "a ***, * ***"
+  expect screen.star_out("＊**\u{301}") == "***"
 }
