@@ -98,25 +98,9 @@ pub fn Screen.review(self, message: Str) -> List<Span> {
     every lists: Meaning { not @is_right_for(lists) }
   }
 
-  Folded { chars, origins } = folding.fold_message(message, @spacing)
-  spec letters = chars
-  endings = @automaton.endings(chars, :bare)
-  needs_edges = @automaton.chains().placements.any(placement => placement is not :anywhere)
-  edges = if needs_edges { words.find_edges(chars) } else { Places() }
-
-  // The letters aren't needed again, so their list is reused.
-  var lengths = take chars
-  exceptions.measure(@automaton, endings, edges, edit lengths)
-  occurrences = excuses.unexcused(@automaton.chains(), endings, edges, lengths)
-  prove every lists: Meaning {
-    if @is_right_for(lists) {
-      every each: Span { occurrences.has(each) == needs_review(lists, letters, each) }
-    }
-  } by {
-    rules.finds_what_needs_review(@automaton, lists, letters, endings, edges, lengths)
-  }
-
-  in_message(occurrences, origins)
+  walk = @walk(message)
+  occurrences = excuses.unexcused(@automaton.chains(), walk.endings, walk.edges, walk.excuses)
+  in_message(occurrences, walk.origins)
 }
 
 // Returns the text for the wall to show until staff have reviewed the message. Each character in a
@@ -127,8 +111,10 @@ pub fn Screen.review(self, message: Str) -> List<Span> {
 pub fn Screen.star_out(self, message: Str) -> Text {
   var shown: Text = message
   loop {
-    runs =
-      stars.merged(@review(shown)).filter(run => not stars.is_hidden(shown[run.start..run.end]))
+    walk = @walk(shown)
+    widest = excuses.widest(@automaton.chains(), walk.endings, walk.edges, walk.excuses)
+    runs = stars.merged(in_message(widest, walk.origins))
+      .filter(run => not stars.is_hidden(shown[run.start..run.end]))
     if runs.is_empty() { return shown }
     shown = stars.over(shown, runs)
   }
@@ -157,6 +143,35 @@ fn compile_within(
   }
 
   Screen { automaton: Automaton(folded), spacing }
+}
+
+// For each of a message's folded characters: the bytes that it came from, the chain of the phrases
+// that end with it, and the length of the longest excuse that does. Then the word edges, which are
+// left out if every phrase counts anywhere.
+data Walk { origins: List<Span>, endings: List<u32>, excuses: List<u32>, edges: Places }
+
+inline fn Screen.walk(self, message: Str) -> Walk {
+  Folded { chars, origins } = folding.fold_message(message, @spacing)
+  spec letters = chars
+  endings = @automaton.endings(chars, :bare)
+  needs_edges = @automaton.chains().placements.any(placement => placement is not :anywhere)
+  edges = if needs_edges { words.find_edges(chars) } else { Places() }
+
+  // The letters aren't needed again, so their list is reused.
+  var lengths = take chars
+  exceptions.measure(@automaton, endings, edges, edit lengths)
+  prove every lists: Meaning {
+    if @is_right_for(lists) {
+      every each: Span {
+        excuses.needs_review(@automaton.chains(), endings, edges, lengths, each)
+          == needs_review(lists, letters, each)
+      }
+    }
+  } by {
+    rules.finds_what_needs_review(@automaton, lists, letters, endings, edges, lengths)
+  }
+
+  Walk { origins, endings, excuses: lengths, edges }
 }
 
 // Different occurrences can come from the same bytes, as the two of "s" in "ß" do, and one may be

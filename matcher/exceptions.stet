@@ -6,8 +6,8 @@
 import ../succinct/places { Places }
 import ./automaton { Automaton, Meaning }
 import ./chains { Chains, empty_chain }
-import ./excuses { phrase_starts_before_message }
-import ./lengths { Sets, empty_set }
+import ./excuses { longest_from_edge, phrase_starts_before_message }
+import ./lengths { empty_set }
 import ./letters {
   bare_of, exact_has_bare, exact_of, exact_of_prefix, exact_of_suffix, exact_size, exact_text,
   is_letter, is_plain, is_spaced, plain_reads_one_way, reads_one_way,
@@ -258,36 +258,6 @@ inline fn longest_permitted(
   }
 
   longest
-}
-
-// Returns the set's longest length that starts at a word edge, or 0.
-fn longest_from_edge(sets: Sets, whole: u32, edges: Places, end: Size) -> u32 {
-  proved require whole < sets.windows.size
-  claim never panics except [phrase_starts_before_message]
-  claim terminates
-  claim before phrase_starts_before_message() { sets.longest(whole) > end }
-  claim result == 0 or (sets.has(whole, result) and edges.has(end - result))
-  claim every length in 1..end + 1 {
-    if sets.has(whole, length) and edges.has(end - length) { length <= result }
-  }
-
-  var set = whole
-  while set != empty_set {
-    invariant set < sets.windows.size and sets.longest(set) <= sets.longest(whole)
-    invariant every length in 1..end + 1 {
-      if edges.has(end - length) { sets.has(whole, length) == sets.has(set, length) }
-    }
-
-    decreases set
-
-    window = sets.windows[set]
-    first = Size.of(end - window.longest) else phrase_starts_before_message()
-    starts = window.bits & edges.from(first)
-    if starts != 0 { return window.longest - u32(starts.trailing_zeros()) }
-    set = window.rest
-  }
-
-  0
 }
 
 // The rest of this file is only for the proof.

@@ -3,7 +3,7 @@
 import ../succinct/bits { clears_lowest_bit, has_bit }
 import ../succinct/places { Places }
 import ./chains { Chains, empty_chain }
-import ./lengths { empty_set }
+import ./lengths { Sets, empty_set }
 import ./span { Span }
 import ./words { Placement, fits }
 
@@ -138,6 +138,70 @@ inline fn keep_starts(
     kept.push(Span { start, end })
     left &= left - 1
   }
+}
+
+// The same as `unexcused`, but of the occurrences with one end, keeps only the longest. Those cover
+// all that the others do, and however many phrases end at each place, there's at most one for it.
+pub fn widest(chains: Chains, endings: [u32], edges: Places, excuses: [u32]) -> List<Span> {
+  var kept = List<Span>(), covered_from = Int(endings.size)
+  for last, chain in reverse endings {
+    covered_from = min(covered_from, last + 1 - excuses[last])
+    if chain == empty_chain { continue }
+    end = last + 1
+    length = longest_blocked(chains, chain, edges, end)
+    start = Size.of(end - length) else phrase_starts_before_message()
+    if start < covered_from { kept.push(Span { start, end }) }
+  }
+
+  kept
+}
+
+// Returns the length of the chain's longest blocked phrase that fits, or 0.
+fn longest_blocked(chains: Chains, chain: u32, edges: Places, end: Size) -> u32 {
+  var longest = u32(0)
+  for placement in chains.placements {
+    if placement.needs_end and not edges.includes(end) { continue }
+    set = chains.blocked(chain, placement)
+    length = if placement.needs_start {
+      longest_from_edge(chains.sets, set, edges, end)
+    } else {
+      chains.sets.windows[set].longest
+    }
+
+    longest = max(longest, length)
+  }
+
+  longest
+}
+
+// Returns the set's longest length that starts at a word edge, or 0.
+pub fn longest_from_edge(sets: Sets, whole: u32, edges: Places, end: Size) -> u32 {
+  proved require whole < sets.windows.size
+  claim never panics except [phrase_starts_before_message]
+  claim terminates
+  claim before phrase_starts_before_message() { sets.longest(whole) > end }
+  claim result == 0 or (sets.has(whole, result) and edges.has(end - result))
+  claim every length in 1..end + 1 {
+    if sets.has(whole, length) and edges.has(end - length) { length <= result }
+  }
+
+  var set = whole
+  while set != empty_set {
+    invariant set < sets.windows.size and sets.longest(set) <= sets.longest(whole)
+    invariant every length in 1..end + 1 {
+      if edges.has(end - length) { sets.has(whole, length) == sets.has(set, length) }
+    }
+
+    decreases set
+
+    window = sets.windows[set]
+    first = Size.of(end - window.longest) else phrase_starts_before_message()
+    starts = window.bits & edges.from(first)
+    if starts != 0 { return window.longest - u32(starts.trailing_zeros()) }
+    set = window.rest
+  }
+
+  0
 }
 
 spec fn is_blocked(

@@ -141,8 +141,28 @@ fn check_misplaced_phrases() {
   }
 }
 
+fn star_out_in_time(screen: Screen, message: Str) -> Text {
+  started = processor_time()
+  shown = screen.star_out(message)
+  taken = processor_time() - started
+  Console.print("starring out {message.size} bytes took {taken}")
+  check(taken < 5s, "starring out takes under five seconds")
+  shown
+}
+
+// The longer list has five billion spans.
+fn check_crowded_stars(spacing: wordscreen.Spacing) {
+  size = 1_000_000
+  run = "a".repeat(size)
+  for count in [3, 5000] {
+    screen = wordscreen.compile(List.filled_by(count, i => run[..i + 1]), [], spacing)
+    check(star_out_in_time(screen, run) == "*".repeat(size), "{count} phrases give each a one star")
+  }
+}
+
 fn main() {
   check_a_million_phrases()
   check_hostile_messages()
   check_misplaced_phrases()
+  for spacing in wordscreen.Spacing.all { check_crowded_stars(spacing) }
 }
