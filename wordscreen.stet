@@ -52,6 +52,10 @@ pub CompileError is Shown {
 // Compiled lists. Reviewing a message doesn't change it, and it doesn't keep the phrases' text.
 pub type Screen { automaton: Automaton, spacing: Spacing }
 
+// Starring out reviews this many bytes, over all of its rounds, before it takes more than it has
+// to. Each round hides a character, so that's enough for any message of up to 1,000.
+const exact_work = 4_000_000
+
 // Compiles the lists, which may be in any order and have repeats. Each phrase counts anywhere.
 pub fn compile(blocked: [Str], permitted: [Str], spacing: Spacing = :ignored) -> Screen
     fails CompileError {
@@ -109,15 +113,7 @@ pub fn Screen.review(self, message: Str) -> List<Span> {
 // Stars can uncover a blocked phrase, as they make "ass" a whole word in "***ass". So the text is
 // reviewed and starred out in *rounds*, until there's nothing left to hide.
 pub fn Screen.star_out(self, message: Str) -> Text {
-  var shown: Text = message
-  loop {
-    walk = @walk(shown)
-    widest = excuses.widest(@automaton.chains(), walk.endings, walk.edges, walk.excuses)
-    runs = stars.merged(in_message(widest, walk.origins))
-      .filter(run => not stars.is_hidden(shown[run.start..run.end]))
-    if runs.is_empty() { return shown }
-    shown = stars.over(shown, runs)
-  }
+  @star_out_within(max(exact_work / max(message.size, 1), 1), message)
 }
 
 // The automaton has a state for each different prefix of a folded phrase, including the empty one.
@@ -143,6 +139,29 @@ fn compile_within(
   }
 
   Screen { automaton: Automaton(folded), spacing }
+}
+
+// A round may uncover just one more phrase, so a long message could take hours. After the exact
+// rounds, each takes in the phrases that might be next, and reaches much farther than the last.
+fn Screen.star_out_within(self, exact_rounds: Size, message: Str) -> Text {
+  chains = @automaton.chains()
+  var shown: Text = message, rounds_left = exact_rounds, reach: Size = 0
+  loop {
+    walk = @walk(shown)
+    widest = excuses.widest(chains, walk.endings, walk.edges, walk.excuses)
+    var runs = stars.merged(in_message(widest, walk.origins))
+    runs.retain(run => not stars.is_hidden(shown[run.start..run.end]))
+    if runs.is_empty() { return shown }
+    if rounds_left > 0 {
+      rounds_left -= 1
+    } else {
+      phrases = stars.merged(in_message(stars.listed(chains, walk.endings), walk.origins))
+      runs = stars.widened(stars.widened(runs, phrases, 0), walk.origins, reach)
+      reach = min(100 * max(reach, 1), shown.size)
+    }
+
+    shown = stars.over(shown, runs)
+  }
 }
 
 // For each of a message's folded characters: the bytes that it came from, the chain of the phrases

@@ -383,3 +383,68 @@ test "a review's other memory is in proportion to the spans that it returns" {
   message = "a".repeat(each(100, 700, 1000))
   expect bytes_to_review(screen, message) < 30 * message.size + 100 * screen.review(message).size
 }
+
+fn word_starts(blocked: [Str], permitted: [Str] = []) -> Screen {
+  compile_within(
+    100,
+    blocked,
+    permitted,
+    each(Spacing.all),
+    (blocked + permitted).map(_ => :word_start),
+  )
+}
+
+test "after the exact rounds, stars take the listed phrases that touch an uncovered one" {
+  screen = word_starts(["ass"], ["assist"])
+  message = "A class, assassassassist, assist"
+  expect screen.star_out_within(4, message) == "A class, *********assist, assist"
+  expect screen.star_out_within(1, message) == "A class, ***************, assist"
+}
+
+test "listed phrases touch even if they share only a typed character" {
+  expect word_starts(["as"]).star_out_within(1, "aßaßaßaßaß! Hi") == "**********! Hi"
+}
+
+test "stars that complete one phrase after another reach farther, and take whole characters" {
+  message = "e\u{301}".repeat(100) + "aaaaarat"
+
+  // The third round finds the fourth a. The 100 bytes before that have three a's and touch 33 é's.
+  expect compile(["rat", "a**"], []).star_out_within(1, message)
+    == "e\u{301}".repeat(67) + "*".repeat(41)
+}
+
+test "however few rounds are exact, no span is shown, and none is left but of stars" (seed: u32) {
+  var rng = random.new(seed)
+  choices = each("as ", "as*", "sß* \u{301}\u{200b}", parts + gaps + "*")
+  texts = List
+    .filled_by(8, _ => random_text(edit rng, rng.between(1, 3), choices))
+    .filter(text => not without_gaps(text).is_empty())
+  phrases = texts.map(text => Phrase { text, placement: Placement.all[rng.below(4)] })
+  split = 2 * phrases.size / 3
+  screen = compile_placed(phrases[..split], phrases[split..], each(Spacing.all))
+  message = random_text(edit rng, 80, choices)
+  shown = screen.star_out_within(rng.below(3), message)
+  expect screen.review(shown).all(span => legible(shown[span.start..span.end], []).is_empty())
+
+  // What can be read is some of what was outside the spans, in the same order.
+  outside = legible(message, screen.review(message))
+  var at = 0
+  for c in legible(shown, []) {
+    expect outside[at..].has(c)
+    at += (outside[at..].find(c) else 0) + 1
+  }
+
+  expect spacing_of(shown) == spacing_of(message)
+}
+
+// Returns the characters outside the spans, apart from stars and spacing.
+fn legible(text: Str, hidden: [Span]) -> List<Char> {
+  unicode.char_indices(text).filter_map(((at, c)) => {
+    is_hidden = hidden.any(span => span.start <= at < span.end)
+    if is_hidden or c == '*' or c.is_space() or c == '\u{2800}' { none } else { c }
+  })
+}
+
+fn spacing_of(text: Str) -> List<Char> {
+  text.char_list().filter(c => c.is_space() or c == '\u{2800}')
+}

@@ -1,5 +1,7 @@
 // Writes stars over parts of a text.
 
+import ./chains { Chains }
+import ./excuses { phrase_starts_before_message }
 import ./pieces
 import ./span { Span }
 
@@ -15,6 +17,36 @@ pub fn merged(spans: [Span]) -> List<Span> {
   }
 
   runs
+}
+
+// Adds the parts that overlap a run, or are less than `reach` bytes from one.
+pub fn widened(runs: [Span], parts: [Span], reach: Size) -> List<Span> {
+  var spans = parts.filter(part => {
+    next = runs.partition_point(run => run.end + reach <= part.start)
+    runs.get(next) is some(run) and run.start < part.end + reach
+  })
+
+  spans.extend(runs)
+  spans.sort_by(span => span.start)
+  merged(spans)
+}
+
+// Returns the longest phrase of either list at each end, whether or not it counts there, from the
+// last end to the first. Stars can only uncover a phrase through one of these, unless it has a
+// star.
+pub fn listed(chains: Chains, endings: [u32]) -> List<Span> {
+  var spans = List<Span>()
+  for last, chain in reverse endings {
+    var length = chains.possible(chain)
+    for placement in chains.placements {
+      length = max(length, chains.sets.windows[chains.blocked(chain, placement)].longest)
+    }
+
+    start = Size.of(last + 1 - length) else phrase_starts_before_message()
+    if length > 0 { spans.push(Span { start, end: last + 1 }) }
+  }
+
+  spans
 }
 
 // Stars out each run, and keeps the rest of the text as it is.

@@ -160,9 +160,40 @@ fn check_crowded_stars(spacing: wordscreen.Spacing) {
   }
 }
 
+// In each of these, starring out one phrase uncovers the next.
+fn check_uncovered_phrases(spacing: wordscreen.Spacing) {
+  count = 333_333
+  blocked = placed(["ass"], :word_start)
+    + placed(["tit"], :word_end)
+    + placed(["ab", "rat", "x**"], :anywhere)
+  screen = wordscreen.compile_placed(blocked, placed(["b ab", "pirate"], :anywhere), spacing)
+  for (part, stars) in [("ass", "***"), ("tit", "***"), ("ab ", "** ")] {
+    for times in [333, count] {
+      check(
+        star_out_in_time(screen, "A class, " + part.repeat(times) + ", a pirate")
+          == "A class, " + stars.repeat(times) + ", a pirate",
+        "a row of {times} is starred out, and nothing else",
+      )
+    }
+  }
+
+  shown = star_out_in_time(screen, "x".repeat(3 * count) + "rat")
+  check(shown == "*".repeat(3 * count + 3), "stars complete a million phrases")
+
+  filler = "\u{fdfa}".repeat(900_000)
+  check(
+    star_out_in_time(screen, filler + " " + "ass".repeat(30_000))
+      == filler + " " + "***".repeat(30_000),
+    "text that is slow to fold is only reviewed a few times",
+  )
+}
+
 fn main() {
   check_a_million_phrases()
   check_hostile_messages()
   check_misplaced_phrases()
-  for spacing in wordscreen.Spacing.all { check_crowded_stars(spacing) }
+  for spacing in wordscreen.Spacing.all {
+    check_crowded_stars(spacing)
+    check_uncovered_phrases(spacing)
+  }
 }
