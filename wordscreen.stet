@@ -11,11 +11,11 @@ pub module
 import ./matcher/automaton { Automaton, Meaning }
 import ./matcher/exceptions
 import ./matcher/excuses
-import ./matcher/folding { Folded }
+import ./matcher/folding { Folded, is_whole }
 import ./matcher/phrases { Phrases }
-import ./matcher/rules { are_spans_for, comes_from, needs_review }
-import ./matcher/span
-import ./matcher/stars
+import ./matcher/rules { are_spans_for, comes_from, is_flagged, needs_review }
+import ./matcher/span { is_inside }
+import ./matcher/stars { are_runs, hides, is_illegible }
 import ./matcher/words
 import ./succinct/places { Places }
 
@@ -113,6 +113,25 @@ pub fn Screen.review(self, message: Str) -> List<Span> {
 // Stars can uncover a blocked phrase, as they make "ass" a whole word in "***ass". So the text is
 // reviewed and starred out in *rounds*, until there's nothing left to hide.
 pub fn Screen.star_out(self, message: Str) -> Text {
+  claim never panics except [excuses.phrase_starts_before_message]
+  claim terminates
+
+  // If compiling did its job, a message with no spans is never changed.
+  claim every lists: Meaning {
+    if @is_right_for(lists) and is_clean(lists, message) { result == message }
+  }
+
+  // What was in a span can't be read, and no blocked phrase can be read in what's left.
+  claim every lists: Meaning {
+    if @is_right_for(lists) {
+      hides_spans(lists, message, result) and are_runs_for(lists, result, [])
+    }
+  }
+
+  claim before excuses.phrase_starts_before_message() {
+    every lists: Meaning { not @is_right_for(lists) }
+  }
+
   @star_out_within(max(exact_work / max(message.size, 1), 1), message)
 }
 
@@ -144,24 +163,146 @@ fn compile_within(
 // A round may uncover just one more phrase, so a long message could take hours. After the exact
 // rounds, each takes in the phrases that might be next, and reaches much farther than the last.
 fn Screen.star_out_within(self, exact_rounds: Size, message: Str) -> Text {
-  chains = @automaton.chains()
+  claim never panics except [excuses.phrase_starts_before_message]
+  claim terminates
+  claim every lists: Meaning {
+    if @is_right_for(lists) {
+      (result == message or not is_clean(lists, message))
+        and hides_spans(lists, message, result)
+        and are_runs_for(lists, result, [])
+    }
+  }
+
+  claim before excuses.phrase_starts_before_message() {
+    every lists: Meaning { not @is_right_for(lists) }
+  }
+
   var shown: Text = message, rounds_left = exact_rounds, reach: Size = 0
+  spec var first_runs = List<Span>()
   loop {
+    invariant first_runs.size <= Size.max_items() and are_runs(message, first_runs)
+    invariant hides(shown, message, first_runs) and (shown == message or not first_runs.is_empty())
+    invariant every lists: Meaning {
+      if @is_right_for(lists) and not first_runs.is_empty() {
+        are_runs_for(lists, message, first_runs) and not is_clean(lists, message)
+      }
+    }
+
+    decreases stars.legible(shown).size
+
     walk = @walk(shown)
-    widest = excuses.widest(chains, walk.endings, walk.edges, walk.excuses)
-    var runs = stars.merged(in_message(widest, walk.origins))
-    runs.retain(run => not stars.is_hidden(shown[run.start..run.end]))
+    var runs = @legible_runs(shown, walk)
     if runs.is_empty() { return shown }
+    spec found = runs[0]
     if rounds_left > 0 {
       rounds_left -= 1
     } else {
-      phrases = stars.merged(in_message(stars.listed(chains, walk.endings), walk.origins))
-      runs = stars.widened(stars.widened(runs, phrases, 0), walk.origins, reach)
+      runs = @widened(shown, walk, runs, reach)
       reach = min(100 * max(reach, 1), shown.size)
     }
 
+    spec first_runs = if first_runs.is_empty() { runs } else { first_runs }
+    prove every run in runs {
+      if run.start <= found.start and found.end <= run.end { not is_illegible(shown, run) }
+    } by {
+      stars.part_is_illegible(shown, run, found)
+    }
+
+    proof stars.leaves_less(shown, runs, shown.size)
     shown = stars.over(shown, runs)
   }
+}
+
+// Returns the text's spans as runs, without those that have only stars and spacing.
+fn Screen.legible_runs(self, text: Str, walk: Walk) -> List<Span> {
+  proved require @is_walk_of(text, walk)
+  claim never panics except [excuses.phrase_starts_before_message]
+  claim terminates
+  claim are_runs(text, result) and every run in result { not is_illegible(text, run) }
+  claim every lists: Meaning {
+    if @is_right_for(lists) {
+      are_runs_for(lists, text, result) and (result.is_empty() or not is_clean(lists, text))
+    }
+  }
+
+  claim before excuses.phrase_starts_before_message() {
+    every lists: Meaning { not @is_right_for(lists) }
+  }
+
+  spec folded = folding.fold_message(text, @spacing)
+  widest = excuses.widest(@automaton.chains(), walk.endings, walk.edges, walk.excuses)
+  spec found = widest
+  runs = as_runs(text, widest, walk.origins)
+  prove every lists: Meaning {
+    every each: Span {
+      if @is_right_for(lists) and needs_review(lists, folded.chars, each) {
+        excuses.is_end_of(found, each)
+      }
+    }
+  }
+
+  prove every lists: Meaning {
+    every span: Span {
+      if @is_right_for(lists) and is_flagged(lists, folded, span) {
+        is_whole(text, span) and is_inside(runs, span)
+      }
+    }
+  }
+
+  prove every lists: Meaning {
+    if @is_right_for(lists) and not found.is_empty() {
+      is_flagged(lists, folded, folding.origin_of(walk.origins, found[0]))
+    }
+  }
+
+  prove every run in runs {
+    every span: Span {
+      if is_whole(text, span)
+          and run.start <= span.start
+          and span.end <= run.end
+          and is_illegible(text, run) {
+        is_illegible(text, span)
+      }
+    }
+  } by {
+    stars.part_is_illegible(text, run, span)
+  }
+
+  runs.filter(run => not stars.is_hidden(text[run.start..run.end]))
+}
+
+// Adds each row of listed phrases that overlaps a run, and then all that's within reach.
+fn Screen.widened(self, text: Str, walk: Walk, runs: [Span], reach: Size) -> List<Span> {
+  proved require @is_walk_of(text, walk) and are_runs(text, runs)
+  claim never panics except [excuses.phrase_starts_before_message]
+  claim terminates
+  claim are_runs(text, result) and every run in runs { is_inside(result, run) }
+  claim before excuses.phrase_starts_before_message() {
+    every lists: Meaning { not @is_right_for(lists) }
+  }
+
+  rows = as_runs(text, stars.listed(@automaton.chains(), walk.endings), walk.origins)
+  with_rows = stars.widened(runs, rows, 0)
+  proof stars.stays_whole(text, runs + rows, with_rows)
+  wide = stars.widened(with_rows, walk.origins, reach)
+  proof stars.stays_whole(text, with_rows + walk.origins, wide)
+  wide
+}
+
+// Only its claims use the text.
+fn as_runs(text: Str, take occurrences: List<Span>, origins: [Span]) -> List<Span> {
+  proved require every each in occurrences { each.start < each.end <= origins.size }
+  proved require folding.are_origins(text, origins, 0, origins.size, text.size)
+  claim never panics
+  claim terminates
+  claim are_runs(text, result) and (result.is_empty() or not (old occurrences).is_empty())
+  claim every each in old occurrences { is_inside(result, folding.origin_of(origins, each)) }
+
+  spans = in_message(occurrences, origins)
+  prove every each in old occurrences { spans.has(folding.origin_of(origins, each)) }
+  runs = stars.merged(spans)
+  proof stars.stays_whole(text, spans, runs)
+  runs
 }
 
 // For each of a message's folded characters: the bytes that it came from, the chain of the phrases
@@ -170,6 +311,13 @@ fn Screen.star_out_within(self, exact_rounds: Size, message: Str) -> Text {
 data Walk { origins: List<Span>, endings: List<u32>, excuses: List<u32>, edges: Places }
 
 inline fn Screen.walk(self, message: Str) -> Walk {
+  claim never panics except [excuses.phrase_starts_before_message]
+  claim terminates
+  claim @is_walk_of(message, result)
+  claim before excuses.phrase_starts_before_message() {
+    every lists: Meaning { not @is_right_for(lists) }
+  }
+
   Folded { chars, origins } = folding.fold_message(message, @spacing)
   spec letters = chars
   endings = @automaton.endings(chars, :bare)
@@ -213,6 +361,45 @@ fn in_message(take occurrences: List<Span>, origins: [Span]) -> List<Span> {
 
 spec fn Screen.is_right_for(self, lists: Meaning) -> Bool {
   @automaton.is_right_for(lists) and lists.spacing == @spacing
+}
+
+spec fn Screen.is_walk_of(self, text: Str, walk: Walk) -> Bool {
+  chains = @automaton.chains()
+  folded = folding.fold_message(text, @spacing)
+  walk.origins == folded.origins
+    and folding.are_origins(text, walk.origins, 0, walk.origins.size, text.size)
+    and walk.endings.size == walk.origins.size
+    and walk.excuses.size == walk.origins.size
+    and (every chain in walk.endings { chain < chains.count })
+    and every lists: Meaning {
+      if @is_right_for(lists) {
+        exceptions.is_walked(@automaton, lists, folded.chars, walk.endings) and every each: Span {
+          excuses.needs_review(chains, walk.endings, walk.edges, walk.excuses, each)
+            == needs_review(lists, folded.chars, each)
+        }
+      }
+    }
+}
+
+// A review of the text has no spans.
+spec fn is_clean(lists: Meaning, text: Str) -> Bool {
+  are_spans_for(lists, folding.fold_message(text, lists.spacing), [])
+}
+
+// The runs hold each of the text's spans that has anything but stars and spacing.
+spec fn are_runs_for(lists: Meaning, text: Str, runs: [Span]) -> Bool {
+  every span: Span {
+    if is_flagged(lists, folding.fold_message(text, lists.spacing), span) {
+      is_illegible(text, span) or is_inside(runs, span)
+    }
+  }
+}
+
+// All that can be read in `shown` was outside the message's spans.
+spec fn hides_spans(lists: Meaning, message: Str, shown: Str) -> Bool {
+  any runs: List<Span> {
+    are_runs(message, runs) and are_runs_for(lists, message, runs) and hides(shown, message, runs)
+  }
 }
 
 spec fn is_in_order(spans: [Span]) -> Bool {

@@ -143,8 +143,27 @@ inline fn keep_starts(
 // The same as `unexcused`, but of the occurrences with one end, keeps only the longest. Those cover
 // all that the others do, and however many phrases end at each place, there's at most one for it.
 pub fn widest(chains: Chains, endings: [u32], edges: Places, excuses: [u32]) -> List<Span> {
+  proved require excuses.size == endings.size
+  proved require every chain in endings { chain < chains.count }
+  claim never panics except [phrase_starts_before_message]
+  claim terminates
+  claim before phrase_starts_before_message() { not all_fit(chains, endings) }
+  claim every span in result { span.start < span.end <= endings.size }
+  claim every span in result { needs_review(chains, endings, edges, excuses, span) }
+  claim every span: Span {
+    if needs_review(chains, endings, edges, excuses, span) { is_end_of(result, span) }
+  }
+
   var kept = List<Span>(), covered_from = Int(endings.size)
   for last, chain in reverse endings {
+    invariant is_earliest_excuse(excuses, last, covered_from)
+    invariant every span in kept { needs_review(chains, endings, edges, excuses, span) }
+    invariant every span: Span {
+      if span.end > last and needs_review(chains, endings, edges, excuses, span) {
+        is_end_of(kept, span)
+      }
+    }
+
     covered_from = min(covered_from, last + 1 - excuses[last])
     if chain == empty_chain { continue }
     end = last + 1
@@ -158,6 +177,29 @@ pub fn widest(chains: Chains, endings: [u32], edges: Places, excuses: [u32]) -> 
 
 // Returns the length of the chain's longest blocked phrase that fits, or 0.
 fn longest_blocked(chains: Chains, chain: u32, edges: Places, end: Size) -> u32 {
+  proved require chain < chains.count
+  claim never panics except [phrase_starts_before_message]
+  claim terminates
+  claim before phrase_starts_before_message() {
+    any placement in chains.placements {
+      chains.sets.longest(chains.blocked(chain, placement)) > end
+    }
+  }
+
+  claim result == 0 or any placement in chains.placements {
+    chains.sets.has(chains.blocked(chain, placement), result)
+      and fits(placement, edges.has(end - result), edges.has(end))
+  }
+
+  claim every placement in chains.placements {
+    every length in 1..end + 1 {
+      if chains.sets.has(chains.blocked(chain, placement), length)
+          and fits(placement, edges.has(end - length), edges.has(end)) {
+        length <= result
+      }
+    }
+  }
+
   var longest = u32(0)
   for placement in chains.placements {
     if placement.needs_end and not edges.includes(end) { continue }
@@ -202,6 +244,11 @@ pub fn longest_from_edge(sets: Sets, whole: u32, edges: Places, end: Size) -> u3
   }
 
   0
+}
+
+// One of the spans ends where this one does, and is at least as long.
+pub spec fn is_end_of(spans: [Span], span: Span) -> Bool {
+  any wide in spans { wide.start <= span.start and wide.end == span.end }
 }
 
 spec fn is_blocked(

@@ -6,15 +6,16 @@
 
 import ../succinct/bits { has_bit }
 
-// Bit n is for the length `longest - n`. The shorter lengths are in set `rest`.
+// Bit n is for the length `longest - n`, so bit 0 is always set. The shorter lengths are in set
+// `rest`.
 pub data Window { bits: u64 = 0, longest: u32 = 0, rest: u32 = 0 }
 
 pub const empty_set = 0
 
 pub type Sets { pub readonly windows: List<Window> }
-  where windows.size > 0
-    and windows[empty_set].longest == 0
-    and every set in 1..windows.size { leads_to_shorter(windows, set) }
+  where windows.size > 0 and windows[empty_set].longest == 0 and every set in 1..windows.size {
+    windows[set].bits & 1 == 1 and leads_to_shorter(windows, set)
+  }
 
 fn leads_to_shorter(windows: [Window], set: Size) -> Bool {
   require set < windows.size

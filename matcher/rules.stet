@@ -12,10 +12,12 @@ import ./words { Placement, is_edge }
 
 // There's a span for each occurrence that needs review, and no other.
 pub spec fn are_spans_for(lists: Meaning, folded: Folded, spans: [Span]) -> Bool {
-  every span: Span {
-    spans.has(span) == any each: Span {
-      needs_review(lists, folded.chars, each) and comes_from(folded.origins, each, span)
-    }
+  every span: Span { spans.has(span) == is_flagged(lists, folded, span) }
+}
+
+pub spec fn is_flagged(lists: Meaning, folded: Folded, span: Span) -> Bool {
+  any each: Span {
+    needs_review(lists, folded.chars, each) and comes_from(folded.origins, each, span)
   }
 }
 
