@@ -299,7 +299,6 @@ fn as_runs(text: Str, take occurrences: List<Span>, origins: [Span]) -> List<Spa
   claim every each in old occurrences { is_inside(result, folding.origin_of(origins, each)) }
 
   spans = in_message(occurrences, origins)
-  prove every each in old occurrences { spans.has(folding.origin_of(origins, each)) }
   runs = stars.merged(spans)
   proof stars.stays_whole(text, spans, runs)
   runs

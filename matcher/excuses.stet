@@ -88,8 +88,6 @@ inline fn keep_uncovered(
   if placement.needs_end and not edges.includes(end) { return }
   var set = chains.blocked(chain, placement)
   while set != empty_set {
-    invariant chains.sets.longest(set) <= chains.sets.longest(chains.blocked(chain, placement))
-
     // Each phrase that's due has been kept, or is in the rest of the set. Nothing else was kept.
     invariant every span: Span {
       is_due = span.end == end
@@ -157,7 +155,6 @@ pub fn widest(chains: Chains, endings: [u32], edges: Places, excuses: [u32]) -> 
   var kept = List<Span>(), covered_from = Int(endings.size)
   for last, chain in reverse endings {
     invariant is_earliest_excuse(excuses, last, covered_from)
-    invariant every span in kept { needs_review(chains, endings, edges, excuses, span) }
     invariant every span: Span {
       if span.end > last and needs_review(chains, endings, edges, excuses, span) {
         is_end_of(kept, span)

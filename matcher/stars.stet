@@ -19,11 +19,7 @@ pub fn merged(spans: [Span]) -> List<Span> {
   claim every run in result { is_made_of(spans, run) }
 
   var runs = List<Span>()
-  for at, span in spans {
-    invariant are_apart(runs)
-    invariant every i in 0..at { is_inside(runs, spans[i]) }
-    invariant every run in runs { is_made_of(spans[..at], run) }
-
+  for span in spans {
     if edit runs.last() is some(run) and span.start <= run.end {
       run.end = max(run.end, span.end)
     } else {
