@@ -33,9 +33,9 @@
   a half-width kana with its voicing mark, gives one star. A stand-alone accent such as ´ gives one.
 - A span that has only marks gives no stars at all.
 - Rule 6 outranks keeping the rest as typed. Starring out is exact for its first round, and for as
-  many as fit in 4 MB of reviewing. After that, an uncovered phrase takes with it the whole row of
-  listed phrases that it touches, innocent or not. If that isn't enough, the stars reach 100 bytes
-  each way, and 100 times as far in each later round.
+  many as review a million characters in all. After that, an uncovered phrase takes with it the whole
+  row of listed phrases that it touches, innocent or not. If that isn't enough, the stars reach 100
+  bytes each way, and 100 times as far in each later round.
 - A phrase on both lists is excused, where it is typed and placed as permitted.
 - Capitals that drop other accents, as in French or polytonic Greek, are a different spelling, to be
   listed too. So "ἄνθρωπος" isn't found in "ΑΝΘΡΩΠΟΣ".

@@ -52,9 +52,9 @@ pub CompileError is Shown {
 // Compiled lists. Reviewing a message doesn't change it, and it doesn't keep the phrases' text.
 pub type Screen { automaton: Automaton, spacing: Spacing }
 
-// Starring out reviews this many bytes, over all of its rounds, before it takes more than it has
-// to. Each round hides a character, so that's enough for any message of up to 1,000.
-const exact_work = 4_000_000
+// Starring out reviews this many characters, over all of its rounds, before it may take more than
+// it has to. Each round hides at least one, so that's enough for any message of up to 1,000.
+const exact_work = 1_000_000
 
 // Compiles the lists, which may be in any order and have repeats. Each phrase counts anywhere.
 pub fn compile(blocked: [Str], permitted: [Str], spacing: Spacing = :ignored) -> Screen
@@ -132,7 +132,7 @@ pub fn Screen.star_out(self, message: Str) -> Text {
     every lists: Meaning { not @is_right_for(lists) }
   }
 
-  @star_out_within(max(exact_work / max(message.size, 1), 1), message)
+  @star_out_within(max(exact_work / max(message.char_count(), 1), 1), message)
 }
 
 // The automaton has a state for each different prefix of a folded phrase, including the empty one.

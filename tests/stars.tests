@@ -107,3 +107,8 @@ test "memory doesn't grow with the number of spans that hold each character" {
   expect screen.star_out(message) == "*".repeat(2000)
   expect sim.bytes_allocated(() => { _ = screen.star_out(message) }) < 150 * message.size
 }
+
+test "a message of 1,000 characters gets no more stars than it needs, even one in each round" {
+  screen = placed_screen([start("я")], [start("яб")])
+  expect screen.star_out("я".repeat(999) + "б") == "*".repeat(998) + "яб"
+}
