@@ -31,10 +31,41 @@ demo/main.stet is a longer example. To build and run it: `stet build demo/main.s
 | `compile(blocked, permitted, :collapsed)` | The same, but keeps words apart (see below). |
 | `compile_placed(blocked, permitted)` | The same as `compile`, with either spacing, but takes lists of `Phrase`, each with its own placement (see below). |
 | `screen.review(message)` | Returns a span of the message's bytes for each blocked occurrence that isn't excused. Spans may overlap, and are ordered by start and then by end. |
+| `screen.star_out(message)` | Returns the message with its spans starred out, for the wall to show until staff have reviewed it (see below). |
 | `screen.state_count()`, `screen.size_in_bytes()` | Say how large the automaton is. |
 
 **The kiosk must remove controls that reverse text, such as U+202E, before it shows a message.** They
 are ignored as invisible, so "tar" after one is clean, though a wall that obeys it shows "rat".
+
+## Starring out a flagged message
+`star_out` returns the text that the wall can show at once. Staff still review the original.
+
+```stet
+import museum/wordscreen
+
+fn main() {
+  screen = wordscreen.compile(["rat", "eek", "дурак"], ["pirate"])
+  for message in ["A pirate, a RAT!", "ты ДУРАК, r a t", "A pirate", "pirateek"] {
+    Console.print(screen.star_out(message))
+  }
+}
+```
+```text
+A pirate, a ***!
+ты *****, * * *
+A pirate
+pi******
+```
+
+- A message with no spans comes back exactly as it was typed.
+- Each character in a span becomes one `*`, so ß gives one. Spacing in a span stays, and marks and
+  invisible characters there are dropped.
+- **The rest stays as typed, unless the stars would uncover a blocked phrase.** They can break an
+  exception, as "pirat\*\*\*" would above, put a phrase at a word edge, or complete one such as
+  "f\*\*k". That phrase is starred out too, and so on until none is left. A blocked phrase that has
+  only stars and spacing is still shown.
+- A message of over 1,000 characters in which stars uncover phrases may get more stars than it needs,
+  so that it can't stall the kiosk. NOTES.md says where they go.
 
 ## Whole words, word starts and word ends
 With `compile_placed`, each phrase, blocked or permitted, counts only where its *placement* fits.
@@ -162,6 +193,12 @@ tenth of the phrases were permitted.
   such as ﷺ, which folds to 18. A stretch that is walked again takes about 20 more. An excused
   occurrence takes nothing for itself. Any other takes a span of 16 bytes for each placement that
   fits, and room to sort it. Many phrases may end at one place, so limit a message's length.
+- Starring out takes about one review for a clean message, two for most flagged ones, and one more
+  for each round of phrases that the stars uncover. It keeps at most one span for each folded
+  character. A million a's took under 0.1 s, with 3 or 5,000 runs of them blocked, and a million
+  characters in which each phrase uncovers the next took about 0.1 s. The slowest found took 3.3 s
+  with the phrases of 64,000 characters above, and 5 s and 600 MB with nearly a million excused ﷺ and
+  a blocked phrase that has stars.
 - If a phrase has over 1,000 characters, or most have over 200, the states are numbered on one core
   (matcher/trie.stet). A million phrases then take about 1.6 s and 265 MB.
 - Random strings are reviewed two or three times as slowly as words, since their edges are kept in
@@ -190,6 +227,16 @@ leading to the right state for each character, and reads as having the phrases t
 with, each with its placements, and that each exception is held both ways (`is_right_for`, in
 matcher/meaning.stet).
 
+**Proved of `star_out`:** it always ends, and has no panic but a review's. If the tables are right,
+that one can't happen, and:
+- A message with no spans is never changed.
+- Apart from stars and spacing, no character is in the result more often than it's in the message
+  outside the spans.
+- Any span of the result has only stars and spacing. The last round checks that on every call.
+
+How many stars there are, and that the spacing and the rest of a flagged message are kept, are only
+tested.
+
 No proof says what the folded message holds, where its words break, or which of the visitor's
 characters each part of it came from. Nor does one say which letters count as the same in finding a
 phrase. Folding that dropped a letter or a word break would still meet every claim, so only tests
@@ -210,6 +257,8 @@ Many of compiling's own indexes and sums are only checked as it runs too, and it
 | Greek accents and Turkish ı count for excusing, and not for finding | Each of those letters is tried against each other, in both cases and with its accent joined or apart. No other character may be found as a different one. |
 | Which characters make a word | Every code point is compared with Unicode's categories and scripts. |
 | A span is over the characters that made the phrase, with their marks | The whole package is compared with a model of the spec, with both kinds of spacing, with and without placements, on short lists and on those that are sorted (tests/model.tests). |
+| Starring out gives each character its star, and keeps the rest | Short messages are compared with the same model. The rounds that long ones need have examples, and are run on generated lists (wordscreen.tests). |
+| Starring out doesn't stall | Messages of a million characters have a time limit, with five billion spans, or with each phrase uncovering the next (test/large.stet). |
 | A review doesn't stall | Hostile messages of one to four million characters each have a time limit (test/large.stet). |
 | A review's memory | Its allocations are counted, and test/memory.stet limits its peak. |
 | A state's size | Twelve huge lists each have a limit, three of them with mixed placements. Stet counts the bytes of seven, and `size_in_bytes` has to agree to within 2.5% (test/sizes.stet). |
