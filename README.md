@@ -234,8 +234,8 @@ that one can't happen, and:
   outside the spans.
 - Any span of the result has only stars and spacing. The last round checks that on every call.
 
-How many stars there are, and that the spacing and the rest of a flagged message are kept, are only
-tested.
+How many stars there are, which characters count as spacing, and that the spacing and the rest of a
+flagged message are kept, are only tested.
 
 No proof says what the folded message holds, where its words break, or which of the visitor's
 characters each part of it came from. Nor does one say which letters count as the same in finding a
