@@ -205,48 +205,40 @@ tenth of the phrases were permitted.
   a form that stays small.
 
 ## What's proved, and what's tested
-**Proved, for any screen and any message** (the claims on `Screen.review`, `unexcused` and
-`find_edges`):
-- A review always ends, and every index and sum in it is safe. Its only panic is a check that no
-  phrase starts before the message. Running out of memory isn't covered.
+**Proved, for any screen and any message** (the claims on `Screen.review` and `Screen.star_out`):
+- `review` and `star_out` always end. How soon is only tested.
+- Neither can crash, unless memory runs out, or wrong tables put a phrase before the message's start.
 - A span is never empty, lies inside the message, and never cuts a character's bytes in two. Spans
   are in order, with no repeats.
-- Of the occurrences that the two walks report, a blocked one is dropped exactly when it's in the
-  wrong place, or a single permitted one covers all of it. So one that fits, and has any
-  character outside every permitted occurrence, is always kept.
-- The folded message's word edges follow the rule above, given which characters are letters, digits
-  and marks, and which belong to a script without spaces. Telling those apart is only tested.
 
-**Proved, if compiling made the right tables:** the spans are exactly those of the blocked phrases in
-the folded message that no single permitted phrase covers, with its own word breaks and letters, where
-each phrase counts only if one of its placements fits. None is missed and nothing else is flagged,
-wherever the lanes start and stop and whichever stretches are walked again, and that one panic can't
-happen. Narrowing a blocked phrase's placement never adds a span, and narrowing an exception's never
-removes one (matcher/rules.stet). *Right* means that each state has its place in the order, reads as
-leading to the right state for each character, and reads as having the phrases that its text ends
-with, each with its placements, and that each exception is held both ways (`is_right_for`, in
-matcher/meaning.stet).
+**The other proofs rest on two jobs that are only tested.** A slip in either could let a blocked
+phrase through, and leave every claim true.
+- *Folding* reduces a message or a phrase to the letters that are compared. It sets aside case, style
+  and invisible characters, and decides what counts as spacing, a letter, a digit or a mark. It also
+  records where the words break, and which typed character each letter came from.
+- *Compiling* has to make the right tables, which hold just your phrases, with their placements.
+  `is_right_for`, in matcher/meaning.stet, says what *right* means.
 
-**Proved of `star_out`:** it always ends, and has no panic but a review's. If the tables are right,
-that one can't happen, and:
-- A message with no spans is never changed.
-- Apart from stars and spacing, no character is in the result more often than it's in the message
-  outside the spans.
-- Any span of the result has only stars and spacing. The last round checks that on every call.
+**Proved, if those two are right** (the same claims, and matcher/rules.stet):
+- Every occurrence of a blocked phrase gets a span, unless a single permitted phrase covers all of
+  it, with its own word breaks and letters. Nothing else gets one.
+- A phrase counts, to block or to excuse, exactly where one of its placements fits the word edges.
+- Narrowing a blocked phrase's placement never adds a span, and narrowing an exception's never
+  removes one.
+- `star_out` never changes a message that has no spans.
+- Nothing that was in a span can be read in the starred text. This is proved by counting: apart from
+  stars and spacing, the result has no character more often than the message has it outside its
+  spans.
+- A review of the starred text flags nothing but stars and spacing. `star_out` checks that on every
+  call, and adds stars until it's so.
 
-How many stars there are, which characters count as spacing, and that the spacing and the rest of a
-flagged message are kept, are only tested.
-
-No proof says what the folded message holds, where its words break, or which of the visitor's
-characters each part of it came from. Nor does one say which letters count as the same in finding a
-phrase. Folding that dropped a letter or a word break would still meet every claim, so only tests
-rule that out.
+The number of stars is only tested, and so is keeping a flagged message's spacing and its other text,
+in their order. Starring out all of a flagged message would meet these claims.
 
 The proofs take the claims of Stet's standard and Unicode libraries as given.
 
-**Checked at run time, in `compile`:** each table stays in its bounds. For instance, every edge leads
-to a state, and every fallback to an earlier one. The proof that a review is safe rests on that.
-Many of compiling's own indexes and sums are only checked as it runs too, and it isn't proved to end.
+**Checked at run time, in `compile`:** no table points outside its bounds, which the proof that a
+review can't crash relies on. Compiling itself isn't proved to end, or never to crash.
 
 **Only tested:**
 
