@@ -54,3 +54,51 @@ README.md or NOTES.md allows each of these, so none is counted as a bug. Each wa
 5. **A blocked "\*\*\*" is still shown,** as NOTES.md's open question says.
 6. **`review` has no limit on its spans.** With 1 to 50 a's blocked, 20,000 a's gave a million, so
    the kiosk has to limit a message's length.
+
+## 2027-01-09, at b2168c3
+A second review of the same code, looking where the first didn't. One more small bug, and some gaps
+for the owner to decide. The Armenian bug above is still there.
+
+**Tried,** through a caller that isn't committed:
+- Lopsided lists against a plain search, with no difference: three million repeats, phone numbers,
+  URLs, long shared starts, middles and ends, short Chinese and Korean words, and a phrase of over
+  three million letters. Also lists of 2^24 - 1 to 2^24 + 2 states, where the counts widen. Each huge
+  automaton took at most 6.1 bytes a state, and the slowest took 14 s to compile, for 54 MB.
+- Compiling on one core, on three, and in 16 tasks, and several threads sharing a screen. Empty
+  lists, a list over the limit, and a blank phrase at indexes around 65,536. All were right.
+- The rounds that `star_out` makes after its exact ones, against a model of NOTES.md, on 1,200
+  messages padded to 340,000 characters or more. There was no difference.
+- 18 messages of a million odd characters, such as marks of every class in reverse order, each with
+  a long row of phrases to uncover. The slowest took 1.3 s.
+- Cased letters with 11 kinds of accent, against ICU 72's capitals and lower case in six locales.
+- Every format character, and every one that is blank in the DejaVu fonts, typed inside a phrase.
+
+### Bug: four invisible characters hide any phrase
+- **Input:** `compile(["rat"], [])`, with either spacing, and the message `"r\u{fff9}at"`. U+FFFA,
+  U+FFFB and U+FFFC do the same.
+- **Right answer:** one span, 0..6, and `***`, as for `"r\u{200b}at"`. README.md says that invisible
+  characters are ignored, and names no exception. Drawn by Pango in DejaVu Sans or DejaVu Serif, each
+  of the four messages is "rat", pixel for pixel. So a blocked phrase reaches the wall unreviewed,
+  against rule 1 of NOTES.md. Unicode doesn't list these four as ignorable, and another font may
+  draw a box for them.
+- **What it did:** no spans, and `star_out` returned the message unchanged.
+
+### For the owner to decide
+Each was run. README.md or NOTES.md allows the first four, and hardly anyone would type the last.
+
+1. **Removing U+202E isn't enough to stop reversed text.** With "rat" blocked,
+   `"\u{200f}t\u{200f}a\u{200f}r"` has no span, and Pango draws it as "rat". U+061C does the same.
+   These are the ordinary direction marks of Hebrew and Arabic text, which a kiosk may well keep.
+   README.md says "controls that reverse text, such as U+202E", and doesn't list them.
+2. **`star_out` can drop the control that ends a reversal, and keep the one that starts it.**
+   `"\u{202e}rat\u{202c} tar"` is drawn as "tar tar". It comes back as `"\u{202e}*** tar"`, which is
+   drawn as "rat \*\*\*". That only matters if the kiosk leaves such controls in.
+3. **A loose dot hides a word that is typed exactly.** With spacing ignored, `"rat \u{307}"`,
+   `"rat \u{323}"` and `"rat\n\n\u{307}"` have no span, since the dot counts as being on the t. With
+   `:collapsed`, all three are found.
+4. **The flags of England, Scotland and Wales all count as the plain black flag,** since they differ
+   only in invisible characters. Blocking "🏴" and permitting the Welsh flag lets 🏴 itself through.
+   Blocking the English flag stars out the Scottish one, and makes the pirate flag `*☠️`. Also,
+   blocking Iceland's "🇮🇸" makes Finland's and Sweden's, `🇫🇮🇸🇪`, into `🇫**🇪`.
+5. **Rule 4 fails for a few rare accents.** `"J\u{303}"` isn't found in its Lithuanian lower case,
+   `"j\u{307}\u{303}"`, nor "ịx" in its Turkish capitals, `"İ\u{323}X"`.
