@@ -133,6 +133,17 @@ test "stretching and striking through are ignored in both lists" {
   expect compile(["rat"], ["ـ\u{335}\u{336}"]) fails :blank_phrase(:permitted, 0)
 }
 
+test "underlining or slashing hides no phrase, and spoils no exception" {
+  screen = compile(["rat", "a=b"], ["pirate"], each(Spacing.all))
+  line = each("\u{332}\u{333}\u{334}\u{335}\u{336}\u{337}\u{338}".char_list())
+  expect screen.review("r{line}a{line}t{line}") == [Span { start: 0, end: 9 }]
+  expect screen.star_out("r{line}a{line}t{line}") == "***"
+  expect screen.review("p{line}i{line}r{line}a{line}t{line}e{line}").is_empty()
+  expect screen.review("a≠b") == [Span { start: 0, end: 5 }]
+  expect screen.review("rát").is_empty()
+  expect compile(["{line}"], [], each(Spacing.all)) fails :blank_phrase(:blocked, 0)
+}
+
 test "vowel marks, look-alikes and reversed text count as other spellings" {
   expect flagged(["كلب", "bad"], [], "كَلْب 🅑🅐🅓 ʙᴀᴅ \u{202e}dab").is_empty()
 }
