@@ -193,11 +193,35 @@ test "no kind of spacing hides a phrase" {
   }
 }
 
+const lines = "\u{332}\u{333}\u{334}\u{335}\u{336}\u{337}\u{338}"
+
+fn all_invisibles() -> List<Char> {
+  controls = chars_with("Control").filter(c => not c.is_space())
+  chars_with("Default_Ignorable_Code_Point") + controls + "ـ{lines}".char_list()
+}
+
 test "no invisible character hides a phrase" {
   screen = compile(["rat"], [], each(Spacing.all))
-  controls = chars_with("Control").filter(c => not c.is_space())
-  for c in chars_with("Default_Ignorable_Code_Point") + controls + "ـ\u{335}\u{336}".char_list() {
+  for c in all_invisibles() {
     expect screen.review("{c}r{c}at") == [Span { start: c.utf8_size(), end: 3 + 2 * c.utf8_size() }]
+  }
+}
+
+test "a character that Unicode spells with an invisible one counts as the rest of its spelling" {
+  (invisible, spacing) = (Set.of(all_invisibles()), each(Spacing.all))
+  chars = List.filled_by(0x3_0000, code => u32(code)).filter_map(code => Char.of(code))
+  spelled = chars.filter(c => {
+    not invisible.has(c) and unicode.nfkd("{c}").chars.any(part => invisible.has(part))
+  })
+
+  expect spelled.has('≠') and spelled.has('‗')
+  for c in spelled {
+    rest = unicode.nfkd("{c}").char_list().filter(part => not invisible.has(part))
+    (whole, plain) = ("a{c}b", "a" + rest.map(part => "{part}").join("") + "b")
+    for (phrase, message) in [(whole, plain), (plain, whole)] {
+      expect spans([phrase], [], message, spacing) == [(0, message.size)]
+      expect spans([phrase], [phrase], message, spacing).is_empty()
+    }
   }
 }
 
@@ -271,7 +295,10 @@ test "every character that has parts is found when they're spaced out" {
   screen = compile(wholes.map(text => text[..]), [])
   for whole in wholes {
     message = unicode.nfd(whole).char_list().map(part => "{part}").join(" ")
-    expect screen.review(message).has(Span { start: 0, end: message.size })
+
+    // A slash is invisible, so a span doesn't reach over spacing for it.
+    end = message.trim_suffix(" \u{338}").size
+    expect screen.review(message).has(Span { start: 0, end })
   }
 }
 
@@ -280,12 +307,12 @@ test "a character that is spelled with stand-alone letters or marks isn't put to
 }
 
 // These letters and marks compose, change places or fold to something else when they meet.
-const marks = "\u{1161}\u{11af}\u{bc6}\u{bbe}\u{64e}\u{651}\u{301}\u{307}\u{323}\u{338}\u{345}"
+const marks = "\u{1161}\u{11af}\u{bc6}\u{bbe}\u{64e}\u{651}\u{301}\u{307}\u{323}\u{345}"
   + "\u{ff9e}\u{3099}\u{110ba}"
 
-const parts = "aI<ßﾊハカ바\u{1107}\u{b95}\u{628}\u{a8}\u{11099}💩" + marks
+const parts = "aI<≮ßﾊハカ바\u{1107}\u{b95}\u{628}\u{a8}\u{11099}💩" + marks
 
-const invisibles = "\u{200b}\u{fe0f}\u{1160}\u{e0061}\u{640}\u{335}\u{336}"
+const invisibles = "\u{200b}\u{fe0f}\u{1160}\u{e0061}\u{640}" + lines
 const gaps = " \n\u{3000}\u{2800}" + invisibles
 
 fn random_text(edit rng: random.Rng, size: Size, choices: Str) -> Text {

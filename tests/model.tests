@@ -22,6 +22,8 @@ table Key       | typed: Str          | meaning: Str {
   tag           | "\u{e0061}"         | ""
   stretch       | "\u{640}"           | ""
   stroke        | "\u{336}"           | ""
+  underline     | "\u{332}"           | ""
+  slash         | "\u{338}"           | ""
   wide_a        | "Ａ"                | "a"
   bold_a        | "𝐚"                 | "a"
   composed      | "\u{e1}"            | "á"
@@ -53,6 +55,8 @@ table Key       | typed: Str          | meaning: Str {
   styled_emoji  | "💩\u{fe0f}"        | "💩"
   ideograph     | "\u{20001}"         | "\u{20001}"
   period        | "."                 | "."
+  equal         | "="                 | "="
+  unequal       | "≠"                 | "="
   one           | "1"                 | "1"
   raised_two    | "²"                 | "2"
   keycap        | "1\u{fe0f}\u{20e3}" | "1\u{20e3}"
@@ -78,7 +82,7 @@ type Role = letter | digit | mark | alone
 table role(char: Char) -> Role {
   '1' or '2' or '\u{663}'                  => :digit
   '\u{301}' or '\u{308}' or '\u{20e3}' or '\u{940}' or '\u{e34}' => :mark
-  ' ' or '.' or '*' or '💩' or '\u{2044}'  => :alone
+  ' ' or '.' or '=' or '*' or '💩' or '\u{2044}' => :alone
   'バ' or 'ー' or '\u{20001}' or '\u{e01}' => :alone
   else                                     => :letter
 }
