@@ -27,6 +27,8 @@
 12. Rule 1 holds for the starred text too. Stars can uncover a blocked phrase, by making a word edge,
     breaking an exception or completing a phrase that has a star. That is starred out as well, until
     a review of the text finds nothing but stars and spacing.
+13. Adding invisible characters, lines or slashes to a message never changes which phrases are found
+    or excused.
 
 ## Other rules
 - Whatever attaches to the character before it gives no star. So a Korean syllable typed in parts, or
@@ -47,6 +49,7 @@
 - An ı with a dot typed after it is found as i. It looks like one, so a permitted ı doesn't excuse
   it, and it has an ı, so nor does a permitted i.
 - An Arabic form that Unicode spells with a stretch, such as U+FE77, counts as just its vowel marks.
+- Unicode spells ‗ as an underlined space, so it counts as a space. In a span it still gives a star.
 - A span takes the whole of each character that it touches, with any marks and invisible characters
   that follow it. "as" is found in "Maß" as "aß".
 - An emoji's parts count as separate characters. So "👎" is found in "👎🏽", with a span that leaves out

@@ -126,8 +126,9 @@ fn main() {
   permitted phrase covers that whole occurrence, with that phrase's own word breaks and letters.
 - Case is ignored, so ß matches SS. So are invisible characters, and the styled forms that Unicode
   counts as the same letters, such as ＢＡＤ or 𝐛𝐚𝐝. Others, such as 🅑🅐🅓 or ʙᴀᴅ, are look-alikes.
-- Arabic's stretch (U+0640) and the strokes U+0335 and U+0336 count as invisible, in messages and in
-  both lists. So "كلب" is found in "كـلـب", and a phrase that has nothing else is blank.
+- Arabic's stretch (U+0640) and the lines and slashes from U+0332 to U+0338 count as invisible, in
+  messages and in both lists. So "كلب" is found in "كـلـب", underlining hides nothing, and a phrase
+  that has nothing else is blank. ≠, which Unicode spells with a slash, counts as =.
 - Spacing is ignored in finding a blocked phrase. So "rat" is found in "r a t" and in "for a time".
   With `:collapsed`, any run of spacing counts as one space instead, and neither happens.
 - A permitted phrase excuses only text that has spacing in exactly the places where it does. So

@@ -32,6 +32,7 @@ test unspaced {
   "\u{1107}\u{1161}\u{11af}"         => "\u{bc1c}"
   "ﾊﾞｶ"                              => "バカ"
   "ﾊ ﾞ ｶ e \u{200b}\n\u{301}"        => "バカ\u{e9}"
+  "a≠b e‗\u{301}"                    => "a=be\u{301}"
   "b.a-d 1"                          => "b.a-d1"
 }
 
@@ -131,6 +132,10 @@ test "the quick way agrees where marks follow their own script, or one another" 
   }
 
   expect_plain_fold(text, each(Spacing.all))
+}
+
+test "the quick way agrees where a mark follows a sign that is spelled with a line" {
+  expect_plain_fold("e" + each("‗", "≠", "\u{2adc}") + each("", " ") + "\u{301}", each(Spacing.all))
 }
 
 test "the quick way agrees on any text" (text: Text, spacing: Spacing) {

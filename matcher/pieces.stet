@@ -12,8 +12,10 @@ pub fn fold_piece(piece: Str) -> Text {
   var visible = ""
   for c in piece.chars {
     is_inner_spacing = is_spacing(c) and not visible.is_empty()
-    if is_stretched_mark(c) {
-      visible.add(unicode.nfkd("{c}").replace("\u{640}", ""))
+    if is_stretched_mark(c) or lined_signs.any(((first, last)) => first <= c <= last) {
+      for part in unicode.nfkd("{c}").chars {
+        if not is_invisible(part) { visible.push_char(part) }
+      }
     } else if not is_invisible(c) and not is_inner_spacing {
       visible.push_char(c)
     }
@@ -43,8 +45,12 @@ fn as_dotless(folded: Str, has_dot: Bool) -> Text {
 // The blank braille pattern isn't whitespace to Unicode, but it looks like it on a wall.
 pub fn is_spacing(c: Char) -> Bool { c.is_space() or c == '\u{2800}' }
 
-// Arabic's stretch and the two strokes through a letter do show, but the word still reads the same.
-const decorations = [0x640, 0x335, 0x336]
+// Arabic's stretch, and the lines and slashes under or through a letter, do show, but the word
+// still reads the same.
+const decorations = [0x640, 0x332, 0x333, 0x334, 0x335, 0x336, 0x337, 0x338]
+
+// These ranges have every sign that Unicode spells with a line or a slash, as it does ≠.
+const lined_signs = [('‗', '‗'), ('↚', '⋭'), ('\u{2adc}', '\u{2adc}')]
 
 pub fn is_invisible(c: Char) -> Bool {
   unicode.is_default_ignorable(c)
@@ -136,6 +142,10 @@ fn find_shortcuts() -> List<u32> {
     table[code] = changed_shortcut(char_of(code))
   }
 
+  for (first, last) in lined_signs {
+    for code in Int(first)..=Int(last) { table[code] = changed_shortcut(char_of(code)) }
+  }
+
   for code in codes_with("Mark") { table[code] |= attaches_flag }
   for code in 0x1160..0x1200 { table[code] = slow_shortcut(char_of(code)) }
   table
@@ -145,6 +155,9 @@ fn find_shortcuts() -> List<u32> {
 fn changed_shortcut(c: Char) -> u32 {
   if attaches(c) { return slow_shortcut(c) }
   [folded] = fold_piece("{c}").char_list() else return slow_flag
+
+  // ‗ folds to a space, but it isn't spacing, so a mark after it stays on it.
+  if is_spacing(folded) and not is_spacing(c) { return slow_flag }
   u32(Int(if is_spacing(folded) { ' ' } else { folded })) | before_anything
 }
 
