@@ -144,6 +144,15 @@ test "underlining or slashing hides no phrase, and spoils no exception" {
   expect compile(["{line}"], [], each(Spacing.all)) fails :blank_phrase(:blocked, 0)
 }
 
+test "the controls for annotations and the place of a missing object hide no phrase" {
+  screen = compile(["rat"], [], each(Spacing.all))
+  unseen = each('\u{fff9}', '\u{fffa}', '\u{fffb}', '\u{fffc}')
+  expect screen.review("r{unseen}at") == [Span { start: 0, end: 6 }]
+  expect screen.star_out("r{unseen}at") == "***"
+  expect screen.review("r\u{fffd}at").is_empty()
+  expect compile(["{unseen}"], [], each(Spacing.all)) fails :blank_phrase(:blocked, 0)
+}
+
 test "vowel marks, look-alikes and reversed text count as other spellings" {
   expect flagged(["كلب", "bad"], [], "كَلْب 🅑🅐🅓 ʙᴀᴅ \u{202e}dab").is_empty()
 }
