@@ -203,10 +203,11 @@ test "no kind of spacing hides a phrase" {
 }
 
 const lines = "\u{332}\u{333}\u{334}\u{335}\u{336}\u{337}\u{338}"
+const placeholders = "\u{fff9}\u{fffa}\u{fffb}\u{fffc}"
 
 fn all_invisibles() -> List<Char> {
   controls = chars_with("Control").filter(c => not c.is_space())
-  chars_with("Default_Ignorable_Code_Point") + controls + "ـ{lines}".char_list()
+  chars_with("Default_Ignorable_Code_Point") + controls + "ـ{lines}{placeholders}".char_list()
 }
 
 test "no invisible character hides a phrase" {
@@ -214,6 +215,15 @@ test "no invisible character hides a phrase" {
   for c in all_invisibles() {
     expect screen.review("{c}r{c}at") == [Span { start: c.utf8_size(), end: 3 + 2 * c.utf8_size() }]
   }
+}
+
+test "just the invisible characters are ignored, in every plane" {
+  (invisible, screen) = (Set.of(all_invisibles()), compile(["11"], [], :collapsed))
+  first = 0x1_0000 * each(0..17)
+  chars = List.filled_by(0x1_0000, i => u32(first + i)).filter_map(code => Char.of(code))
+  seen = chars.filter(c => not invisible.has(c) and not unicode.nfkd("{c}").contains("1"))
+  expect screen.review(seen.map(c => "1{c}1.").join("")).is_empty()
+  for c in chars.filter(c => invisible.has(c)) { expect screen.star_out("1{c}1") == "**" }
 }
 
 test "a character that Unicode spells with an invisible one counts as the rest of its spelling" {
@@ -321,7 +331,7 @@ const marks = "\u{1161}\u{11af}\u{bc6}\u{bbe}\u{64e}\u{651}\u{301}\u{307}\u{323}
 
 const parts = "aI<≮ßﾊハカ바\u{1107}\u{b95}\u{628}\u{a8}\u{11099}💩" + marks
 
-const invisibles = "\u{200b}\u{fe0f}\u{1160}\u{e0061}\u{640}" + lines
+const invisibles = "\u{200b}\u{fe0f}\u{1160}\u{e0061}\u{640}" + lines + placeholders
 const gaps = " \n\u{3000}\u{2800}" + invisibles
 
 fn random_text(edit rng: random.Rng, size: Size, choices: Str) -> Text {

@@ -20,6 +20,8 @@ table Key       | typed: Str          | meaning: Str {
   zero_width    | "\u{200b}"          | ""
   control       | "\u{1}"             | ""
   tag           | "\u{e0061}"         | ""
+  annotation    | "\u{fff9}"          | ""
+  object        | "\u{fffc}"          | ""
   stretch       | "\u{640}"           | ""
   stroke        | "\u{336}"           | ""
   underline     | "\u{332}"           | ""
