@@ -129,6 +129,7 @@ fn main() {
 - Arabic's stretch (U+0640) and the lines and slashes from U+0332 to U+0338 count as invisible, in
   messages and in both lists. So "كلب" is found in "كـلـب", underlining hides nothing, and a phrase
   that has nothing else is blank. ≠, which Unicode spells with a slash, counts as =.
+- U+FFF9 to U+FFFC are invisible too, just like U+200B. U+FFFD can be seen, and counts.
 - Spacing is ignored in finding a blocked phrase. So "rat" is found in "r a t" and in "for a time".
   With `:collapsed`, any run of spacing counts as one space instead, and neither happens.
 - A permitted phrase excuses only text that has spacing in exactly the places where it does. So

@@ -52,10 +52,15 @@ const decorations = [0x640, 0x332, 0x333, 0x334, 0x335, 0x336, 0x337, 0x338]
 // These ranges have every sign that Unicode spells with a line or a slash, as it does ≠.
 const lined_signs = [('‗', '‗'), ('↚', '⋭'), ('\u{2adc}', '\u{2adc}')]
 
+// Unicode doesn't call these ignorable, but common fonts draw nothing for them. Three mark an
+// annotation, and the last stands for a missing object.
+const placeholders = [0xfff9, 0xfffa, 0xfffb, 0xfffc]
+
 pub fn is_invisible(c: Char) -> Bool {
   unicode.is_default_ignorable(c)
     or (unicode.category(c) is :control and not c.is_space())
     or decorations.has(Int(c))
+    or placeholders.has(Int(c))
 }
 
 // Unicode spells each of these as Arabic's stretch and then marks, so only the marks count.
@@ -138,7 +143,8 @@ fn find_shortcuts() -> List<u32> {
 
   flag_decompositions(edit table)
   unusual = codes_with("Changes_When_NFKC_Casefolded") + codes_with("Control")
-  for code in unusual + codes_with("White_Space") + [Int('ı'), 0x2800] + decorations {
+  exceptions = decorations[..] + placeholders + [Int('ı'), 0x2800]
+  for code in unusual + codes_with("White_Space") + exceptions {
     table[code] = changed_shortcut(char_of(code))
   }
 
