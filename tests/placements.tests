@@ -65,6 +65,15 @@ test "edges are judged on the folded text, and a mark is a part of its word" {
   expect spans(screen, "कम है") == [(0, 6)]
 }
 
+test "™ and ℹ have an edge on each side, and still count as their letters" {
+  screen = screen_of([whole("ass")])
+  expect spans(screen, each("you ass™", "you assℹ\u{fe0f}")) == [(4, 7)]
+  expect screen.star_out("you ass™") == "you ***™"
+  expect spans(screen, "ℹ\u{fe0f}ass") == [(6, 9)]
+  expect spans(screen, each("class™", "ⓒⓛⓐⓢⓢ", "ⓂⒶⓈⓈ")).is_empty()
+  expect spans(screen_of([anywhere("atm")]), "a™") == [(0, 4)]
+}
+
 test "an exception in the wrong place excuses nothing" {
   screen = screen_of([start("tit")], [whole("blue tit"), start("title")])
   expect spans(screen, each("a blue tit.", "titles")).is_empty()
