@@ -244,6 +244,15 @@ test "a character that Unicode spells with an invisible one counts as the rest o
   }
 }
 
+test "every emoji has a word edge on each side, apart from Ⓜ, which is a styled letter" {
+  screen = compile_placed([Phrase { text: "ass", placement: :whole_word }], [], each(Spacing.all))
+  style = each("", "\u{fe0f}", "\u{fe0f}\u{20e3}")
+  for c in chars_with("Emoji") {
+    emoji = "{c}{style}"
+    expect screen.review("x{emoji}ass{emoji}x").size == Int(c != 'Ⓜ')
+  }
+}
+
 // Each row is a bare Greek vowel, and then its accented forms.
 const greek_vowels = ["αά", "εέ", "ηή", "ιίϊΐ", "οό", "υύϋΰ", "ωώ"]
 

@@ -55,6 +55,10 @@ table Key       | typed: Str          | meaning: Str {
   narrow_kana   | "ﾊﾞ"                | "バ"
   emoji         | "💩"                | "💩"
   styled_emoji  | "💩\u{fe0f}"        | "💩"
+  t             | "t"                 | "t"
+  circled_m     | "Ⓜ"                 | "m"
+  trade_mark    | "™"                 | "tm"
+  information   | "ℹ\u{fe0f}"         | "i"
   ideograph     | "\u{20001}"         | "\u{20001}"
   period        | "."                 | "."
   equal         | "="                 | "="
@@ -98,7 +102,7 @@ type Message = List<CommonKey> where it.size <= 40
 fn typed(keys: [Key]) -> Text { keys.map(key => key.typed).join("") }
 
 // A character that is compared, with the place of the key that it came from.
-data Compared { char: Char, key: Int, follows_spacing: Bool }
+data Compared { char: Char, key: Int, follows_spacing: Bool, is_emoji: Bool }
 
 fn compared(keys: [Key], spacing: Spacing) -> List<Compared> {
   var chars = List<Compared>(), follows_spacing = false
@@ -106,7 +110,8 @@ fn compared(keys: [Key], spacing: Spacing) -> List<Compared> {
     for char in key.meaning.chars {
       follows_word = not chars.is_empty() and not follows_spacing
       if char != ' ' or (spacing is :collapsed and follows_word) {
-        chars.push(Compared { char, key: i, follows_spacing })
+        is_emoji = key is :trade_mark | :information
+        chars.push(Compared { char, key: i, follows_spacing, is_emoji })
       }
 
       follows_spacing = char == ' '
@@ -135,6 +140,7 @@ fn role_at(text: [Compared], at: Int) -> Role {
 
 fn is_edge(text: [Compared], at: Int) -> Bool {
   if at == 0 or at == text.size or text[at].follows_spacing { return true }
+  if text[at - 1].is_emoji or text[at].is_emoji { return text[at - 1].key != text[at].key }
   (role_at(text, at - 1), role_at(text, at)) is not (:letter, :letter) | (:digit, :digit)
 }
 

@@ -74,6 +74,13 @@ test "™ and ℹ have an edge on each side, and still count as their letters" {
   expect spans(screen_of([anywhere("atm")]), "a™") == [(0, 4)]
 }
 
+test "the edges of ™ and ℹ are no word breaks, and there's none inside ™" {
+  expect spans(screen_of([anywhere("at")], [whole("atmi")]), "a™ℹ").is_empty()
+  expect spans(screen_of([anywhere("at")], [whole("a™ℹ")]), "atmi").is_empty()
+  expect spans(screen_of([anywhere("a")], [whole("a tm")]), "a™") == [(0, 1)]
+  expect spans(screen_of([whole("t"), whole("m")]), "a™a").is_empty()
+}
+
 test "an exception in the wrong place excuses nothing" {
   screen = screen_of([start("tit")], [whole("blue tit"), start("title")])
   expect spans(screen, each("a blue tit.", "titles")).is_empty()
