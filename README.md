@@ -118,6 +118,8 @@ fn main() {
 - Edges are judged after case and styled forms are ignored, so there's none inside ß. A mark counts
   as the character that it's on. Invisible characters make no edge and hide none. Ignored spacing
   still makes one, except between a character and its mark.
+- ™ and ℹ have an edge on each side, like other emoji, though they match as "tm" and "i". Other
+  styled letters, such as Ⓜ, are just letters.
 - Chinese, Japanese, Thai, Lao, Khmer and Burmese characters, and ー, have an edge on each side. So
   placements don't narrow a phrase in those scripts, and its innocent uses need exceptions.
 

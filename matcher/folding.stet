@@ -4,7 +4,7 @@
 // characters that follow it, so that it folds the same way in a phrase as in any message. Spacing
 // that is ignored doesn't keep a mark from its character, so a piece may have some inside it.
 
-import ./letters { is_letter, spaced_flag }
+import ./letters { edge_flag, exact, is_letter, spaced_flag }
 import ./pieces { Shortcut }
 import ./span { Span }
 
@@ -116,7 +116,7 @@ pub inline fn fold_onto(
         // The piece began with a plain character, which is taken back.
         at = last
         size -= Int(read_char(text, at).0.folded() != skipped)
-        flag = chars[size] & spaced_flag
+        flag = chars[size] & (spaced_flag | edge_flag)
       }
 
       (at, size) = fold_unusual(edit out, text, at, size, edit flag, skipped, wants_origins)
@@ -131,7 +131,7 @@ spec fn are_letters(chars: [u32], first: Int, size: Int, has_flags: Bool) -> Boo
 }
 
 spec fn is_flag(flag: u32, skipped: u32) -> Bool {
-  flag == 0 or (flag == spaced_flag and skipped == ' ')
+  flag == 0 or flag == edge_flag or (flag == spaced_flag and skipped == ' ')
 }
 
 spec fn Folded.has_room(self, size: Int, wants_origins: Bool) -> Bool {
@@ -196,15 +196,25 @@ fn fold_unusual(
   var size = first
   if is_slow {
     folded = pieces.fold_piece(text[start..end])
+    edges = pieces.edges_in(text[start..end])
     out.make_room(size + folded.size, wants_origins)
     edit chars = out.chars[..]
+    var place: Size = 0
+    if edges.includes(0) { flag = max(flag, edge_flag) }
     for c in folded.chars {
       invariant are_letters(chars, first, size, skipped == ' ') and is_flag(flag, skipped)
 
       char = if pieces.is_spacing(c) { ' ' } else { u32(Int(c)) }
       chars[size] = char | flag
       size += Int(char != skipped)
-      flag = if char != skipped { 0 } else { spaced_flag }
+      place += 1
+      flag = if char == skipped {
+        spaced_flag
+      } else if edges.includes(place) {
+        edge_flag
+      } else {
+        0
+      }
     }
   } else {
     out.make_room(size + end - start, wants_origins)
@@ -249,8 +259,8 @@ fn collapse(edit out: Folded, text: Str, first: Size, size: Size, wants_origins:
     char = out.chars[at]
     out.chars[kept] = char
     if wants_origins { out.origins[kept] = out.origins[at] }
-    kept += Int(follows_word | (char != ' '))
-    follows_word = char != ' '
+    kept += Int(follows_word | (exact(char) != ' '))
+    follows_word = exact(char) != ' '
   }
 
   kept - Int(kept > first and not follows_word)

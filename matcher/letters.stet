@@ -1,10 +1,12 @@
-// A *letter* is a folded character, with a flag if spacing was dropped just before it.
+// A *letter* is a folded character, with a flag if spacing was dropped just before it. Another flag
+// says that there's a word edge before it, which the characters don't show and is no word break.
 //
 // Letters are read in two ways. A blocked phrase is found in their *bare* text, which has no sign
 // of that spacing or of what capitals lose. A permitted phrase has to be in their *exact* text,
 // which has a space for the spacing, and each character as it was folded.
 
 pub const spaced_flag: u32 = 1 << 31
+pub const edge_flag: u32 = 1 << 30
 
 // Each of these has a bare character, and then those that count as it.
 const alike = [
@@ -18,7 +20,8 @@ const alike = [
 const bare_chars: List<u32> = list_bare_chars()
 
 pub inline fn is_spaced(letter: u32) -> Bool { letter >= spaced_flag }
-pub inline fn exact(letter: u32) -> u32 { letter % spaced_flag }
+pub inline fn has_flag(letter: u32) -> Bool { letter >= edge_flag }
+pub inline fn exact(letter: u32) -> u32 { letter % edge_flag }
 pub inline fn bare(letter: u32) -> u32 { bare_chars.get(exact(letter)) else exact(letter) }
 
 fn list_bare_chars() -> List<u32> {

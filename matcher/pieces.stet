@@ -2,6 +2,7 @@
 // that follow it, and a table of shortcuts that is worked out from them as the package is built.
 
 import unicode
+import ../succinct/places { Places }
 
 // This is Unicode's NFKC_Casefold, except that Turkish İ is i, and ı has a stand-in. Spacing
 // between a character and its marks is dropped.
@@ -40,6 +41,24 @@ fn as_dotless(folded: Str, has_dot: Bool) -> Text {
   }
 
   marked
+}
+
+// These are emoji, though they fold to letters.
+const lettered_emoji = ['™', 'ℹ']
+
+// Returns the word edges that a piece has as it was typed, and that its folded characters don't
+// show. Place n is just before the nth of those.
+pub fn edges_in(piece: Str) -> Places {
+  claim never panics
+  claim terminates
+
+  var edges = Places()
+  if piece.chars.first() is some(c) and lettered_emoji.has(c) {
+    edges.add(0)
+    edges.add(fold_piece("{c}").char_count())
+  }
+
+  edges
 }
 
 // The blank braille pattern isn't whitespace to Unicode, but it looks like it on a wall.
@@ -159,7 +178,7 @@ fn find_shortcuts() -> List<u32> {
 
 // A character that folding changes has a shortcut if it begins a piece and becomes one character.
 fn changed_shortcut(c: Char) -> u32 {
-  if attaches(c) { return slow_shortcut(c) }
+  if attaches(c) or lettered_emoji.has(c) { return slow_shortcut(c) }
   [folded] = fold_piece("{c}").char_list() else return slow_flag
 
   // ‗ folds to a space, but it isn't spacing, so a mark after it stays on it.

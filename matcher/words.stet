@@ -2,7 +2,7 @@
 
 import unicode
 import ../succinct/places { Places }
-import ./letters { exact, is_spaced }
+import ./letters { exact, has_flag }
 
 // Where a phrase counts: whether an occurrence has to begin at a word edge, and to end at one.
 pub table Placement | needs_start: Bool | needs_end: Bool {
@@ -27,7 +27,7 @@ pub fn find_edges(letters: [u32]) -> Places {
       edges.has(place) == (0 <= place < at and is_edge(letters, place))
     }
 
-    if is_spaced(letter) { before = :other }
+    if has_flag(letter) { before = :other }
     own = kind_of(exact(letter))
     kind = if own is :mark { before } else { own }
     if kind is :other or kind != before { edges.add(at) }
@@ -71,16 +71,16 @@ pub spec fn fits(placement: Placement, starts_at_edge: Bool, ends_at_edge: Bool)
   }
 }
 
-// Every place is an edge, unless it's between two letters or two digits with no spacing there.
+// Every place is an edge, unless it's between two letters or two digits, and folding flagged
+// neither spacing nor an edge there.
 pub spec fn is_edge(letters: [u32], at: Int) -> Bool {
   not (0 < at < letters.size
     and kind_at(letters, at) is :letter | :digit
     and kind_at(letters, at - 1) == kind_at(letters, at)
-    and not is_spaced(letters[at]))
+    and not has_flag(letters[at]))
 }
 
-// Folding drops the spacing between a character and its mark, so a mark that still has some is on a
-// space, as the one in ´ is.
+// A mark that has a flag is no part of the word before it.
 spec fn kind_at(letters: [u32], at: Int) -> Kind {
   decreases max(at + 1, 0)
 
@@ -88,7 +88,7 @@ spec fn kind_at(letters: [u32], at: Int) -> Kind {
   own = kind_of(exact(letters[at]))
   if own is not :mark {
     own
-  } else if is_spaced(letters[at]) {
+  } else if has_flag(letters[at]) {
     :other
   } else {
     kind_at(letters, at - 1)

@@ -30,6 +30,8 @@ test barred {
   "\u{301}a.\u{301}a"             => "|\u{301}|a|.|\u{301}|a|"
   "q\u{e48}a ก\u{301}a he´s"      => "|q\u{e48}a|ก|\u{301}|a|he|\u{301}|s|"
   "你是ass吗 ばかカナㄅㄆ"        => "|你|是|ass|吗|ば|か|カ|ナ|ㄅ|ㄆ|"
+  "a™b ™™ ℹ\u{fe0f}a  ℹ  Ⓜa"      => "|a|tm|b|tm|tm|i|a|i|ma|"
+  "aℹ\u{301}b™\u{20e3}c™e\u{301}" => "|a|í|b|tm|\u{20e3}|c|tm|é|"
   "aーーｰb"                       => "|a|ー|ー|ー|b|"
   "กิน๑๒ ກຂ កខ ကခ"                 => "|ก|\u{0e34}|น|๑|๒|ກ|ຂ|ក|ខ|က|ခ|"
   "cl\u{200b}a\u{336}s\u{ad}s"    => "|class|"
