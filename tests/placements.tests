@@ -81,6 +81,15 @@ test "the edges of ™ and ℹ are no word breaks, and there's none inside ™" 
   expect spans(screen_of([whole("t"), whole("m")]), "a™a").is_empty()
 }
 
+test "a mark after spacing has an edge on each side" {
+  (joined, apart) =
+    (compile_placed([whole("ass")], []), compile_placed([whole("ass")], [], :collapsed))
+  expect spans(joined, "you ass \u{ff9f}･✿") == [(4, 11)]
+  expect spans(apart, "you ass \u{ff9f}･✿") == [(4, 7)]
+  expect spans(screen_of([whole("ass")]), "you \u{ff9f}ass") == [(7, 10)]
+  expect spans(compile_placed([whole("バカ")], []), "ﾊ ﾞ ｶ") == [(0, 11)]
+}
+
 test "an exception in the wrong place excuses nothing" {
   screen = screen_of([start("tit")], [whole("blue tit"), start("title")])
   expect spans(screen, each("a blue tit.", "titles")).is_empty()
