@@ -253,6 +253,18 @@ test "every emoji has a word edge on each side, apart from Ⓜ, which is a style
   }
 }
 
+test "no mark beyond spacing hides a whole word, unless Unicode joins it to the last letter" {
+  screen = compile_placed([Phrase { text: "rat", placement: :whole_word }], [], each(Spacing.all))
+  gap = each(" ", "\u{200b}\n \u{332}")
+  for mark in chars_with("Mark") + "\u{ff9e}\u{ff9f}\u{fe77}".char_list() {
+    is_joined = screen.spacing is :ignored and not unicode.nfc("t{mark}").starts_with("t")
+    expect screen.review("you rat{gap}{mark}x").size == Int(not is_joined)
+
+    // U+0345 is the letter ι without its case.
+    expect screen.review("you{gap}{mark}rat").size == Int(mark != '\u{345}')
+  }
+}
+
 // Each row is a bare Greek vowel, and then its accented forms.
 const greek_vowels = ["αά", "εέ", "ηή", "ιίϊΐ", "οό", "υύϋΰ", "ωώ"]
 

@@ -1,3 +1,4 @@
+import random
 import ./folding { Spacing }
 
 // Returns the folded text with a bar at each edge, and without its spaces.
@@ -38,9 +39,22 @@ test barred {
   "a\u{200b} \u{200b}b\u{200b}.c" => "|a|b|.|c|"
 }
 
-test "ignored spacing makes no edge between a character and its mark" {
-  expect with_bars("q \u{301}a e \u{301} b", :ignored) == "|q\u{301}a|\u{e9}|b|"
+test "a mark that joins a letter across ignored spacing leaves its edge after that letter" {
+  expect with_bars("q \u{301}a e \u{301} b", :ignored) == "|q|\u{301}|a|\u{e9}|b|"
   expect with_bars("q \u{301}a", :collapsed) == "|q|\u{301}|a|"
+  expect with_bars("xe \u{302} \u{301}a e \u{301}\u{316}a", :ignored) == "|xế|a|é|\u{316}|a|"
+  expect with_bars("\u{1107} \u{1161}보 \u{1107} \u{1161} \u{301}a", :ignored)
+    == "|바보|바|\u{301}|a|"
+}
+
+// None of these marks and joining letters can join or change places with what comes before it.
+test "ignored spacing makes the same edges as spacing that keeps words apart" (seed: u32) {
+  var rng = random.new(seed)
+  others = ["q", "1", "ß", "™", ".", "´\u{20e0}", "‗", "笨", " ", " ", "\n", "\u{200b}", "\u{332}"]
+  marks = ["\u{ff9f}", "\u{20e0}", "\u{940}", "\u{20e0}\u{316}\u{940}", "\u{1161}", "\u{11ba}"]
+  choices = others[..] + marks
+  text = List.filled_by(30, _ => "{choices[rng.below(choices.size)]}").join("")
+  expect with_bars(text, :ignored) == with_bars(text, :collapsed)
 }
 
 test "every character has the kind that Unicode's properties give it" {

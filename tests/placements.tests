@@ -90,6 +90,12 @@ test "a mark after spacing has an edge on each side" {
   expect spans(compile_placed([whole("バカ")], []), "ﾊ ﾞ ｶ") == [(0, 11)]
 }
 
+test "the edges of a mark after ignored spacing place an exception, and break none of its words" {
+  screen = compile_placed([anywhere("rat")], [whole("pirate"), whole("rat\u{20e0}s")])
+  expect spans(screen, each("pirate \u{ff9f}", "a \u{ff9f}pirate", "rat \u{20e0}s")).is_empty()
+  expect spans(screen, "rat \u{20e0} s") == [(0, 7)]
+}
+
 test "an exception in the wrong place excuses nothing" {
   screen = screen_of([start("tit")], [whole("blue tit"), start("title")])
   expect spans(screen, each("a blue tit.", "titles")).is_empty()
