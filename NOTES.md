@@ -70,7 +70,8 @@
   Myanmar, with their digits. Korean has spaces, so its syllables are ordinary letters.
 - A mark takes the kind of the character that it's on, whatever its own script. So a whole-word "rat"
   isn't found in "rat́", nor with a Thai tone mark on its t. A mark that is on nothing or on a space
-  has an edge on each side. That goes for a stand-alone accent such as ´, and with `:collapsed`, for
-  any mark after spacing.
+  has an edge on each side. That goes for a stand-alone accent such as ´, and for any mark after
+  spacing. If ignored spacing lets that mark join a letter, there's an edge after that letter.
 - Hangul's joining vowels and finals (U+1161 to U+11FF) and Kirat Rai's two joining vowels are
-  letters, but ignored spacing before one makes no edge, just as before a mark.
+  letters. Ignored spacing before one makes an edge, as before a mark, unless it joins the syllable
+  before it.

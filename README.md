@@ -116,8 +116,14 @@ fn main() {
 - Every place is a *word edge*, including the message's ends, unless it's between two letters or two
   digits with no spacing there. So punctuation, emoji and a digit beside a letter each make one.
 - Edges are judged after case and styled forms are ignored, so there's none inside ß. A mark counts
-  as the character that it's on. Invisible characters make no edge and hide none. Ignored spacing
-  still makes one, except between a character and its mark.
+  as the character that it's on. Invisible characters make no edge and hide none.
+- Ignored spacing still makes an edge, even before a mark, and that mark has an edge after it too. So
+  a whole-word "ass" is found in "you ass ﾟ･✿", with a span that takes the ﾟ. These edges aren't
+  word breaks for exceptions.
+- **With spacing ignored, a loose mark can still hide a word.** Where Unicode joins the mark and the
+  letter before the spacing into one, as with t and U+0307, they are that other letter. So "rat"
+  isn't found when a space and U+0307 follow it. Nor is a word that ends in a mark of its own, if
+  Unicode sorts the loose one ahead of that, as in "โง่ ﾟ". With `:collapsed`, both are found.
 - ™ and ℹ have an edge on each side, like other emoji, though they match as "tm" and "i". Other
   styled letters, such as Ⓜ, are just letters.
 - Chinese, Japanese, Thai, Lao, Khmer and Burmese characters, and ー, have an edge on each side. So

@@ -265,6 +265,12 @@ test "no mark beyond spacing hides a whole word, unless Unicode joins it to the 
   }
 }
 
+test "a loose mark that joins a word's last letter, or sorts into its marks, respells it" {
+  message = each("rat \u{307}", "โง่ \u{ff9f}")
+  expect spans(["rat", "โง่"], [], message).is_empty()
+  expect spans(["rat", "โง่"], [], message, :collapsed).size == 1
+}
+
 // Each row is a bare Greek vowel, and then its accented forms.
 const greek_vowels = ["αά", "εέ", "ηή", "ιίϊΐ", "οό", "υύϋΰ", "ωώ"]
 

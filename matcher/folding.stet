@@ -196,7 +196,7 @@ fn fold_unusual(
   var size = first
   if is_slow {
     folded = pieces.fold_piece(text[start..end])
-    edges = pieces.edges_in(text[start..end])
+    edges = pieces.edges_in(text[start..end], folded)
     out.make_room(size + folded.size, wants_origins)
     edit chars = out.chars[..]
     var place: Size = 0

@@ -46,9 +46,10 @@ fn as_dotless(folded: Str, has_dot: Bool) -> Text {
 // These are emoji, though they fold to letters.
 const lettered_emoji = ['™', 'ℹ']
 
-// Returns the word edges that a piece has as it was typed, and that its folded characters don't
-// show. Place n is just before the nth of those.
-pub fn edges_in(piece: Str) -> Places {
+// Returns the word edges that a piece has as it was typed, and that its folded text doesn't show:
+// around a lettered emoji, and where spacing was dropped. Place n is just before the nth character
+// of that text.
+pub fn edges_in(piece: Str, folded: Str) -> Places {
   claim never panics
   claim terminates
 
@@ -56,6 +57,21 @@ pub fn edges_in(piece: Str) -> Places {
   if piece.chars.first() is some(c) and lettered_emoji.has(c) {
     edges.add(0)
     edges.add(fold_piece("{c}").char_count())
+  }
+
+  (head, rest) = unicode.split_prefix_where(piece, c => not is_spacing(c))
+  if rest.is_empty() { return edges }
+
+  // The parts are counted back from the end, since the first may have joined the head's letter. A
+  // mark that has still leaves an edge after that letter, but the rest of a syllable doesn't.
+  size = folded.char_count()
+  head_end = min(fold_piece(head).char_count(), size)
+  var place = size
+  for part in reverse unicode.split_where(rest, is_spacing) {
+    if part.is_empty() { continue }
+    own = fold_piece(part)
+    place = max(place - own.char_count(), head_end)
+    if place < size or own.chars.any(is_mark) { edges.add(place) }
   }
 
   edges
@@ -102,8 +118,12 @@ fn combines(c: Char) -> Bool {
     '\u{ff9e}' | '\u{ff9f}' => true    // The voicing marks of half-width katakana.
     '\u{16d67}' | '\u{16d68}' => true  // Kirat Rai's vowels, which Unicode counts as letters.
     _ if is_stretched_mark(c) => true
-    else => unicode.category(c) is :nonspacing_mark | :spacing_mark | :enclosing_mark
+    else => is_mark(c)
   }
+}
+
+fn is_mark(c: Char) -> Bool {
+  unicode.category(c) is :nonspacing_mark | :spacing_mark | :enclosing_mark
 }
 
 // What is known about a character without asking Unicode's tables: its folded form in the low 21
