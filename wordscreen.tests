@@ -116,6 +116,23 @@ test "a permitted ı excuses only ı" {
   expect spans(["sik"], ["sık"], "SİK", spacing) == [(0, 4)]
 }
 
+test "Armenian capitals hide no phrase that has և" {
+  spacing = each(Spacing.all)
+  message = each("ԲԱՐԵՎ", "ԲԱՐԵՒ", "բարեվ")
+  expect spans(["բարև"], [], message, spacing) == [(0, 10)]
+  expect compile(["բարև"], [], spacing).star_out(message) == "*****"
+  expect spans(["բարև"], [], "ԲԱՐԵ Վ") == [(0, 11)]
+  expect spans(["ԲԱՐԵՎ"], [], "բարև", spacing) == [(0, 8)]
+  expect compile(["ԲԱՐԵՎ"], [], spacing).star_out("բարև") == "****"
+}
+
+test "an exception has every spelling of և, and elsewhere ւ and վ are different letters" {
+  screen = compile(["արև", "կով", "ւս"], ["բարև"], each(Spacing.all))
+  expect screen.review(each("ԲԱՐԵՎ", "կու")).is_empty()
+  expect screen.review("ԱՐԵՎ") == [Span { start: 0, end: 8 }]
+  expect screen.review("եւս") == [Span { start: 2, end: 6 }]
+}
+
 test "other accents still count, on Greek letters too" {
   expect flagged(["αν", "rat", "иод"], [], "ἀν ἄν ὰν ᾶν rát йод").is_empty()
 }
