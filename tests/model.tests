@@ -48,6 +48,11 @@ table Key       | typed: Str          | meaning: Str {
   dialytika     | "Ϊ"                 | "ϊ"
   both_accents  | "ΐ"                 | "ΐ"
   split_accents | "Ϊ\u{301}"          | "ΐ"
+  yech          | "Ե"                 | "ե"
+  yiwn          | "ւ"                 | "ւ"
+  vew           | "Վ"                 | "վ"
+  yech_yiwn     | "և"                 | "եւ"
+  men_yech      | "ﬔ"                 | "մե"
   syllable      | "\u{bc14}"          | "바"
   jamo          | "\u{1107}\u{1161}"  | "바"
   long_syllable | "발"                | "발"
@@ -102,7 +107,7 @@ type Message = List<CommonKey> where it.size <= 40
 fn typed(keys: [Key]) -> Text { keys.map(key => key.typed).join("") }
 
 // A character that is compared, with the place of the key that it came from.
-data Compared { char: Char, key: Int, follows_spacing: Bool, is_emoji: Bool }
+data Compared { char: Char, previous: Char?, key: Int, follows_spacing: Bool, is_emoji: Bool }
 
 fn compared(keys: [Key], spacing: Spacing) -> List<Compared> {
   var chars = List<Compared>(), follows_spacing = false
@@ -111,7 +116,8 @@ fn compared(keys: [Key], spacing: Spacing) -> List<Compared> {
       follows_word = not chars.is_empty() and not follows_spacing
       if char != ' ' or (spacing is :collapsed and follows_word) {
         is_emoji = key is :trade_mark | :information
-        chars.push(Compared { char, key: i, follows_spacing, is_emoji })
+        previous = chars.last()?.char
+        chars.push(Compared { char, previous, key: i, follows_spacing, is_emoji })
       }
 
       follows_spacing = char == ' '
@@ -122,13 +128,31 @@ fn compared(keys: [Key], spacing: Spacing) -> List<Compared> {
   chars
 }
 
+// Where a message has ե and then ւ or վ, it might as well have had the other.
+fn is_either_half(listed: Compared, seen: Compared) -> Bool {
+  seen.previous == 'ե' and seen.char is 'ւ' | 'վ' and listed.char is 'ւ' | 'վ'
+}
+
 fn is_found_as(phrase: [Compared], text: [Compared]) -> Bool {
-  phrase.map(each => bare(each.char)) == text.map(each => bare(each.char))
+  if phrase.size != text.size { return false }
+  for i, seen in text {
+    if bare(phrase[i].char) != bare(seen.char) and not is_either_half(phrase[i], seen) {
+      return false
+    }
+  }
+
+  true
 }
 
 fn is_excused_by(phrase: [Compared], text: [Compared]) -> Bool {
-  phrase.map(each => each.char) == text.map(each => each.char)
-    and phrase[1..].map(each => each.follows_spacing) == text[1..].map(each => each.follows_spacing)
+  if phrase.size != text.size { return false }
+  for i, seen in text {
+    is_respelled = is_either_half(phrase[i], seen) and not seen.follows_spacing
+    if phrase[i].char != seen.char and not is_respelled { return false }
+    if i > 0 and phrase[i].follows_spacing != seen.follows_spacing { return false }
+  }
+
+  true
 }
 
 // A mark has the role of the character that it's on, which may be a space.
@@ -304,6 +328,14 @@ test "review agrees with the model where exceptions nearly match" (seed: u32) {
   parts = List.filled_by(14, i => retyped_part(edit rng, message, if i < 6 { 3 } else { 8 }))
   phrases = parts.map(keys => misspelled(edit rng, keys))
   expect_model_review(edit rng, phrases[..6], phrases[6..], message, each(Spacing.all))
+}
+
+test "review agrees with the model on the spellings of և" (seed: u32) {
+  var rng = random.new(seed)
+  choices: List<Key> = [:yech, :yiwn, :vew, :yech_yiwn, :men_yech, :s, :space, :zero_width]
+  phrases = List.filled_by(10, _ => random_keys(edit rng, 1 + rng.below(3), choices))
+  message = random_keys(edit rng, 40, choices)
+  expect_model_review(edit rng, phrases[..4], phrases[4..], message, each(Spacing.all))
 }
 
 // A list of over 8,000 characters is sorted, unless it has a phrase of over 1,000.

@@ -1,0 +1,73 @@
+// The spellings of Armenian's և, as a caller sees them.
+
+import random
+import unicode
+import wordscreen { Phrase, Placement, Screen, Spacing, compile, compile_placed }
+
+const letters = ["ե", "ե", "ւ", "վ", "ո", "ս", " "]
+
+fn random_text(edit rng: random.Rng, size: Size) -> Text {
+  List.filled_by(size, _ => "{letters[rng.below(letters.size)]}").join("")
+}
+
+// Types the same words another way: with any spelling of each և, in any case.
+fn respelled(edit rng: random.Rng, text: Str) -> Text {
+  spellings = ["և", "եւ", "եվ", "ե\u{200b}վ", "ե\u{332}ւ"]
+  var spelled = "", typed = ""
+  for i, part in text.replace("եվ", "եւ").split_text("եւ").list() {
+    if i > 0 { spelled.add(spellings[rng.below(spellings.size)]) }
+    spelled.add(part)
+  }
+
+  for c in spelled.chars {
+    typed.add(if rng.chance(0.5) { unicode.upper("{c}") } else { "{c}" })
+  }
+
+  typed
+}
+
+fn screen_of(texts: [Text], placements: [Placement], spacing: Spacing) -> Screen {
+  phrases = List.filled_by(texts.size, i => Phrase { text: texts[i], placement: placements[i] })
+  compile_placed(phrases[..1], phrases[1..], spacing)
+}
+
+test "any part of a message is found in it, however each of them spells և" (seed: u32) {
+  var rng = random.new(seed)
+  (before, after) = (random_text(edit rng, rng.below(3)), random_text(edit rng, rng.below(3)))
+  phrase = random_text(edit rng, rng.between(1, 5))
+  if phrase.is_blank() { return }
+  screen = compile([respelled(edit rng, phrase)], [], each(Spacing.all))
+  expect not screen.review(respelled(edit rng, before + phrase + after)).is_empty()
+}
+
+test "no spelling of և changes how often a phrase is flagged, in a message or a list" (seed: u32) {
+  var rng = random.new(seed)
+  spacing = each(Spacing.all)
+  message = random_text(edit rng, 60)
+  texts = List
+    .filled_by(6, _ => random_text(edit rng, rng.between(1, 3)))
+    .filter(text => not text.is_blank())
+  placements = texts.map(_ => if rng.chance(0.5) { Placement.all[rng.below(4)] } else { :anywhere })
+  if texts.is_empty() { return }
+  other = screen_of(texts.map(text => respelled(edit rng, text)), placements, spacing)
+  expect other.review(respelled(edit rng, message)).size
+    == screen_of(texts, placements, spacing).review(message).size
+}
+
+test "a phrase that starts with ւ or վ has the other only after ե" {
+  (own, other) = each(("ւ", "վ"), ("վ", "ւ"))
+  screen = compile(["{own}ս"], [], each(Spacing.all))
+  expect screen.review(each("ո{own}ս", "ե {own}ս", "ե{own}ս", "ե{other}ս", "ևս")).size == 1
+  expect screen.review(each("{other}ս", "ո{other}ս", "ե.{other}ս", "ե\u{301}{other}ս")).is_empty()
+}
+
+test "across a word break, ւ and վ are found as each other after ե, but not excused" {
+  (own, other) = each(("ւ", "վ"), ("վ", "ւ"))
+  screen = compile(["ե{own}ս"], ["ե {own}ս"])
+  expect screen.review("ե {own}ս").is_empty()
+  expect screen.review("ե {other}ս").size == 1
+
+  inside = compile(["ս"], ["{own}ս"], each(Spacing.all))
+  expect inside.review(each("ե {own}ս", "ե{other}ս")).is_empty()
+  expect inside.review("ե {other}ս").size == 1
+}
