@@ -29,6 +29,7 @@
     a review of the text finds nothing but stars and spacing.
 13. Adding invisible characters, lines or slashes to a message never changes which phrases are found
     or excused.
+14. An Armenian phrase is found in capitals and in lower case, in either spelling of և.
 
 ## Other rules
 - Whatever attaches to the character before it gives no star. So a Korean syllable typed in parts, or
@@ -48,6 +49,9 @@
   million, which take 800 MB. So rule 6 depends on the kiosk limiting a message's length.
 - An ı with a dot typed after it is found as i. It looks like one, so a permitted ı doesn't excuse
   it, and it has an ı, so nor does a permitted i.
+- After ե in a message, ւ and վ are the same even to a phrase that starts there. So "ւս" and "վս" are
+  each found in "եւս" and in "եվս". With ignored spacing after the ե, they're still found as each
+  other, but an exception needs its own.
 - An Arabic form that Unicode spells with a stretch, such as U+FE77, counts as just its vowel marks.
 - Unicode spells ‗ as an underlined space, so it counts as a space. In a span it still gives a star.
 - A span takes the whole of each character that it touches, with any marks and invisible characters

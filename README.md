@@ -27,7 +27,7 @@ demo/main.stet is a longer example. To build and run it: `stet build demo/main.s
 
 | Call | What it does |
 |-|-|
-| `compile(blocked, permitted)` | Makes a `Screen`. For a file with a phrase on each line, pass `text.lines()`. It fails if a phrase is blank, saying which, or if there are over 2^31 - 2 characters in all. An exception with ignored spacing, a Greek accent or ı counts twice toward that. |
+| `compile(blocked, permitted)` | Makes a `Screen`. For a file with a phrase on each line, pass `text.lines()`. It fails if a phrase is blank, saying which, or if there are over 2^31 - 2 characters in all. An exception with ignored spacing, a Greek accent or ı counts twice toward that. A phrase that starts with Armenian ւ or վ counts twice, or up to five times if it's an exception. |
 | `compile(blocked, permitted, :collapsed)` | The same, but keeps words apart (see below). |
 | `compile_placed(blocked, permitted)` | The same as `compile`, with either spacing, but takes lists of `Phrase`, each with its own placement (see below). |
 | `screen.review(message)` | Returns a span of the message's bytes for each blocked occurrence that isn't excused. Spans may overlap, and are ordered by start and then by end. |
@@ -149,6 +149,8 @@ fn main() {
   "μαλακά" excuses neither "μαλάκα" nor "ΜΑΛΑΚΑ", which could be either word.
 - In finding a blocked phrase, Turkish ı and İ are the same letter as i and I. For excusing, ı
   matches only ı, and the other three match each other. So "sık" excuses neither "sik" nor "SIK".
+- Armenian և, եւ and եվ are the same, in any case, in messages and in both lists. So "բարև" is found
+  in "ԲԱՐԵՎ". Elsewhere ւ and վ are different letters.
 - **List an exception in each spacing, and each Greek or Turkish spelling, that it should excuse:**
   "blue tit" and "bluetit", or "μαλακά" and "ΜΑΛΑΚΑ". Permitting "SIK" also permits "sik".
 - Other accents, punctuation and look-alikes count: "rat" doesn't match "rát", "r.a.t" or "r4t".

@@ -137,7 +137,7 @@ pub fn Screen.star_out(self, message: Str) -> Text {
 
 // The automaton has a state for each different prefix of a folded phrase, including the empty one.
 // A permitted phrase is there both as a blocked one would be, and with its own word breaks and
-// letters.
+// letters. A phrase that starts with ւ or վ is also there as it reads after ե.
 pub fn Screen.state_count(self) -> Size { @automaton.state_count }
 
 // Returns the size of all the automaton's tables.

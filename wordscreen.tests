@@ -452,6 +452,13 @@ test "the limit counts both texts of a permitted phrase that has two" {
   expect compile_within(32, [], ["\u{fdfa}"], :ignored) fails :too_large
 }
 
+test "the limit counts each text of a phrase that starts with ւ or վ" {
+  expect compile_within(4, ["վա"], [], :ignored).state_count() == 5
+  expect compile_within(3, ["վա"], [], :ignored) fails :too_large
+  expect compile_within(13, [], ["ւ ա"], :ignored).state_count() == 12
+  expect compile_within(12, [], ["ւ ա"], :ignored) fails :too_large
+}
+
 test "any phrase that is typed is flagged from its first character to its last" (phrase: Text) {
   message = "<{phrase} >"
   expect flagged([message], [], "1 {message} 2") == [message]

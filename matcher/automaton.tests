@@ -76,6 +76,13 @@ fn random_text(edit rng: random.Rng, size: Size, letters: Size) -> Text {
   text
 }
 
+// A phrase's first letter may fold differently in a message, after ե or after that and spacing.
+fn readings(phrase: Str, spacing: Spacing) -> List<List<u32>> {
+  letters = folded(phrase, spacing)
+  firsts = ["", "ե", "ե "].map(lead => folded(lead + phrase.trim())[Int(not lead.is_empty())])
+  firsts.map(first => [first] + letters[1..])
+}
+
 // Works out what the states should stand for, from the phrases alone. They're in the order of their
 // symbols, read backward.
 fn meaning_of(
@@ -89,16 +96,21 @@ fn meaning_of(
     spacing,
     blocked: [[], [], [], []],
     permitted: [[], [], [], []],
-    possible: permitted.map(text => folded(text, spacing).map(letter => bare(letter))),
+    possible: [],
     texts: [],
   }
 
   for i, text in blocked {
-    meaning.blocked[Int(placements[i])].push(folded(text, spacing).map(letter => bare(letter)))
+    for letters in readings(text, spacing) {
+      meaning.blocked[Int(placements[i])].push(letters.map(letter => bare(letter)))
+    }
   }
 
   for i, text in permitted {
-    meaning.permitted[Int(placements[blocked.size + i])].push(exact_text(folded(text, spacing)))
+    for letters in readings(text, spacing) {
+      meaning.permitted[Int(placements[blocked.size + i])].push(exact_text(letters))
+      meaning.possible.push(letters.map(letter => bare(letter)))
+    }
   }
 
   var prefixes = Set<List<u32>>.of([[]])
@@ -150,9 +162,9 @@ test "compiling makes the tables that the proof needs" (seed: u32) {
   expect_right_tables(edit rng, phrases[phrases.size / 3..], phrases[..phrases.size / 2])
 }
 
-test "compiling makes those tables for phrases that have two texts" (seed: u32) {
+test "compiling makes those tables for phrases that have several texts" (seed: u32) {
   var rng = random.new(seed)
-  parts = ["a", " a", "α", "ά ", "i", "ı"]
+  parts = each(["a", " a", "α", "ά ", "i", "ı"], ["ե", "ե ", "ւ", "վ", " վ", "և"])
   phrases = List.filled_by(rng.below(12), _ => {
     List.filled_by(1 + rng.below(4), _ => "{parts[rng.below(parts.size)]}").join("")
   })

@@ -4,7 +4,7 @@
 // characters that follow it, so that it folds the same way in a phrase as in any message. Spacing
 // that is ignored doesn't keep a mark from its character, so a piece may have some inside it.
 
-import ./letters { edge_flag, exact, is_letter, spaced_flag }
+import ./letters { after_yech, edge_flag, exact, is_letter, spaced_flag }
 import ./pieces { Shortcut }
 import ./span { Span }
 
@@ -123,7 +123,16 @@ pub inline fn fold_onto(
     }
   }
 
-  if spacing is :collapsed { collapse(edit out, text, first, size, wants_origins) } else { size }
+  if spacing is :collapsed { size = collapse(edit out, text, first, size, wants_origins) }
+  respell_armenian(edit out.chars[first..size])
+  size
+}
+
+// This is the one rule that reaches from a piece into the next.
+inline fn respell_armenian(edit chars: [u32]) {
+  for at in 1..chars.size {
+    if exact(chars[at - 1]) == 'ե' { chars[at] = after_yech(chars[at]) }
+  }
 }
 
 spec fn are_letters(chars: [u32], first: Int, size: Int, has_flags: Bool) -> Bool {

@@ -98,7 +98,9 @@ fn plain_fold(text: Str, spacing: Spacing) -> List<(Char, Span, Bool)> {
       }
 
       if owes_space and spacing is :collapsed { folded.push((' ', origin, false)) }
-      folded.push((c, origin, owes_space and spacing is :ignored))
+      follows_yech = folded.last()?.0 == 'ե' and c is 'ւ' | 'վ'
+      letter = if not follows_yech { c } else if owes_space { unicode.upper_char(c) } else { 'և' }
+      folded.push((letter, origin, owes_space and spacing is :ignored))
       owes_space = false
     }
   }

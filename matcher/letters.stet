@@ -15,6 +15,9 @@ const alike = [
 
   // Turkish ı has the same capital as English i. A capital stands for ı here (pieces.stet).
   "iIİ", "ìÌ", "íÍ", "îÎ", "ïÏ", "ĩĨ", "īĪ", "ĭĬ", "įĮ", "ǐǏ", "ȉȈ", "ȋȊ", "ḭḬ", "ḯḮ", "ỉỈ", "ịỊ",
+
+  // These stand for ւ and վ after ե (`after_yech`).
+  "ևՒՎ",
 ]
 
 const bare_chars: List<u32> = list_bare_chars()
@@ -35,6 +38,20 @@ fn list_bare_chars() -> List<u32> {
   }
 
   chars
+}
+
+// Armenian's և is also spelled եւ and եվ. So after ե, which is called yech, ւ and վ have one
+// stand-in, which no other folded text has. Across a word break they're only alike.
+pub fn after_yech(letter: u32) -> u32 {
+  claim never panics
+
+  flags = letter - exact(letter)
+  match exact(letter) {
+    'ւ' | 'վ' if not is_spaced(letter) => flags + 'և'
+    'ւ' => flags + 'Ւ'
+    'վ' => flags + 'Վ'
+    else => letter
+  }
 }
 
 // Whether the letters' exact text is the same as their bare text.

@@ -3,7 +3,7 @@
 import parallel
 import ./code { Code, Spelling, blocked_mark, first_symbol, permitted_mark, possible_mark }
 import ./folding { Folded, Spacing }
-import ./letters { bare, exact_text, reads_one_way }
+import ./letters { after_yech, bare, exact_text, reads_one_way, spaced_flag }
 import ./words { Placement }
 
 pub type Kind = blocked | permitted
@@ -103,8 +103,8 @@ fn jobs_for(kind: Kind, phrases: [Str], placements: [Placement]) -> List<Job> {
 
 // Lists that might be too large are counted first, so that they're refused before they fill memory.
 fn check_size(jobs: [Job], spacing: Spacing, max_chars: Size) fails Refusal {
-  bytes = jobs.sum(job => job.phrases.sum(phrase => phrase.size))
-  if bytes <= max_chars / (2 * folding.most_chars_per_byte) { return }
+  bytes = jobs.sum(job => most_texts(job.kind) * job.phrases.sum(phrase => phrase.size))
+  if bytes <= max_chars / folding.most_chars_per_byte { return }
 
   var room = max_chars, folded = Folded { chars: [], origins: [] }
   for job in jobs {
@@ -112,7 +112,8 @@ fn check_size(jobs: [Job], spacing: Spacing, max_chars: Size) fails Refusal {
       size = folding.fold_onto(edit folded, 0, phrase, spacing, false)
       if size == 0 { fail :blank(job.kind, job.start + i) }
       exact_size = second_text(job.kind, folded.chars[..size])?.size else 0
-      room = Size.of(room - size - exact_size) else fail :too_large
+      respelled_size = respellings(job.kind, folded.chars[..size]).sum(each => each.text.size)
+      room = Size.of(room - size - exact_size - respelled_size) else fail :too_large
     }
   }
 }
@@ -120,6 +121,29 @@ fn check_size(jobs: [Job], spacing: Spacing, max_chars: Size) fails Refusal {
 // Returns the phrase's exact text, if that has to be kept as well as its bare text.
 inline fn second_text(kind: Kind, letters: [u32]) -> List<u32>? {
   if kind is :permitted and not reads_one_way(letters) { exact_text(letters) } else { none }
+}
+
+data Respelling { text: List<u32>, is_only_possible: Bool = false }
+
+// A phrase that starts with ւ or վ may follow an ե in a message, where that letter has a stand-in.
+// Returns the texts that it's kept as for that: a bare one, and an exception's exact ones.
+inline fn respellings(kind: Kind, letters: [u32]) -> List<Respelling> {
+  if bare(letters[0]) is not 'ւ' | 'վ' { return [] }
+
+  (joined, apart) = (after_yech(bare(letters[0])), after_yech(letters[0] | spaced_flag))
+  bare_text = [joined] + letters[1..].map(letter => bare(letter))
+  if kind is :blocked { return [Respelling { text: bare_text }] }
+  [
+    Respelling { text: bare_text, is_only_possible: true },
+    Respelling { text: exact_text([joined] + letters[1..]) },
+    Respelling { text: exact_text([apart] + letters[1..]) },
+  ]
+}
+
+// This counts a phrase's bare text, its second text and its respellings.
+table most_texts(kind: Kind) -> Int {
+  :blocked   => 2
+  :permitted => 5
 }
 
 fn fold_batch(job: Job, spacing: Spacing) -> Batch {
@@ -131,6 +155,12 @@ fn fold_batch(job: Job, spacing: Spacing) -> Batch {
     if end == size { return Batch { units: [], counts: [], lengths, blank: i } }
     var mark = u32(if job.kind is :blocked { blocked_mark } else { permitted_mark })
     if not job.placements.is_empty() { mark += u32(Int(job.placements[i])) }
+    for each in respellings(job.kind, folded.chars[size..end]) {
+      lengths.add(Lengths.of(each.text.size))
+      own_mark = if each.is_only_possible { possible_mark } else { mark }
+      keep(each.text + [own_mark], edit units, edit counts, edit wide_counts)
+    }
+
     if second_text(job.kind, folded.chars[size..end]) is some(exact) {
       lengths.add(Lengths.of(exact.size))
       keep(exact + [mark], edit units, edit counts, edit wide_counts)

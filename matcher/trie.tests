@@ -4,12 +4,17 @@ import ./letters { bare }
 
 fn folded(texts: [Text]) -> Phrases { Phrases(texts.map(text => text[..]), [], :ignored, 1 << 30) }
 
+// A phrase is also kept as it reads after ե, if that's different.
+fn bare_texts(phrase: Str) -> List<List<u32>> {
+  own = folding.fold_message(phrase, :ignored).chars.map(letter => bare(letter))
+  if own[0] is 'ւ' | 'վ' { [own, [u32('և')] + own[1..]] } else { [own] }
+}
+
 fn expect_plain_states(any_texts: [Text]) {
   visible = any_texts.filter(text => not folding.fold_message(text, :ignored).chars.is_empty())
   phrases = folded(visible)
-  spelled = visible.map(text => {
-    folding.fold_message(text, :ignored).chars.map(char => phrases.chars.find(bare(char)) else -1)
-  })
+  kept = visible.flat_map(text => bare_texts(text))
+  spelled = kept.map(text => text.map(char => phrases.chars.find(char) else -1))
 
   // These are the states' texts, written backward.
   var prefixes = Set<List<Int>>.of([[]])
@@ -24,8 +29,8 @@ fn expect_plain_states(any_texts: [Text]) {
   expect trie.endings.all(ending => ending.length == texts[ending.state].size)
 
   for state, text in texts {
-    other = texts[state..].find_where(later => later.first_items(text.size) != text)
-    expect trie.suffix_ends[state] == state + (other else texts.size - state)
+    sharing = texts[state..].partition_point(later => later.first_items(text.size) == text)
+    expect trie.suffix_ends[state] == state + sharing
     symbol = text.first() else continue
     expect texts[trie.parents[state]] == text[1..]
     expect trie.first_states[symbol] <= state < trie.first_states[symbol + 1]
