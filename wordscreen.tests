@@ -175,7 +175,7 @@ test "vowel marks, look-alikes and reversed text count as other spellings" {
 }
 
 test "a skin tone, an accent that doesn't compose and a phrase's outer spacing hide nothing" {
-  expect flagged(["👎", "rat"], [], "👎🏽 rat\u{301}") == ["👎", "rat\u{301}"]
+  expect flagged(["👎", "rat"], [], "👎🏽 rat\u{301}") == ["👎🏽", "rat\u{301}"]
   expect compile([" rat "], [], :collapsed).review("pirate") == [Span { start: 2, end: 5 }]
 }
 

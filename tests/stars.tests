@@ -1,7 +1,7 @@
 // Starring out a message, as a caller sees it.
 
 import sim
-import wordscreen { Phrase, Screen, Spacing, compile, compile_placed }
+import wordscreen { Phrase, Screen, Spacing, Span, compile, compile_placed }
 
 fn screen_of(blocked: [Str], permitted: [Str] = []) -> Screen {
   compile(blocked, permitted, each(Spacing.all))
@@ -65,6 +65,21 @@ test "marks and invisible characters are dropped, but only in a span" {
 test "a syllable or a kana gives one star, even if it's typed in parts" {
   screen = screen_of(["바보", "バカ"])
   expect screen.star_out(each("바보", "\u{1107}\u{1161}\u{1107}\u{1169}", "ﾊﾞｶ")) == "**"
+}
+
+test "a span takes an emoji and its skin tone, and they give one star" {
+  screen = screen_of(["🖕"])
+  expect screen.review("hi 🖕🏽!") == [Span { start: 3, end: 11 }]
+  expect screen.star_out("hi 🖕🏽!") == "hi *!"
+  expect screen.star_out("👍🏽") == "👍🏽"
+}
+
+test "a skin tone still counts in a phrase, and hides no word" {
+  screen = placed_screen([Phrase { text: "👍🏿", placement: :anywhere }, whole("ass")])
+  expect screen.review("👍🏿") == [Span { start: 0, end: 8 }]
+  expect screen.star_out("👍🏿") == "*"
+  expect screen.review(each("👍", "👍🏽")).is_empty()
+  expect screen.review("ass🏽").map(span => span.start) == [0]
 }
 
 test "a stand-alone accent gives a star, and a span of marks gives none" {
