@@ -288,6 +288,29 @@ test "a loose mark that joins a word's last letter, or sorts into its marks, res
   expect spans(["rat", "โง่"], [], message, :collapsed).size == 1
 }
 
+const skin_tones = "🏻🏼🏽🏾🏿"
+
+test "whichever part of a colored emoji is blocked, its span and its one star take all of it" {
+  (tone, spacing) = (each(skin_tones.char_list()), each(Spacing.all))
+  emoji = chars_with("Emoji_Modifier_Base")
+  phrases = each(emoji.map(c => "{c}"), emoji.map(c => "{c}{tone}"), ["{tone}"])
+  screen = compile(phrases.map(text => text[..]), [], spacing)
+  for c in emoji {
+    for colored in ["{c}{tone}", "{c}\u{fe0f}{tone}\u{200d}", "{c}\u{332}{tone}\u{20e0}"] {
+      expect screen.review("a{colored}!") == [Span { start: 1, end: 1 + colored.size }]
+      expect screen.star_out("a{colored}{colored} b") == "a** b"
+    }
+  }
+}
+
+test "a skin tone that colors nothing is a character of its own" {
+  (tone, before) = (each(skin_tones.char_list()), each("", "a", "👍 ", "👍🏽", "💩", "™"))
+  message = "{before}{tone}ass"
+  screen = compile_placed([Phrase { text: "ass", placement: :whole_word }], [], each(Spacing.all))
+  expect screen.star_out(message) == "{before}{tone}***"
+  expect compile(["{tone}a"], [], screen.spacing).star_out(message) == "{before}**ss"
+}
+
 // Each row is a bare Greek vowel, and then its accented forms.
 const greek_vowels = ["αά", "εέ", "ηή", "ιίϊΐ", "οό", "υύϋΰ", "ωώ"]
 

@@ -60,6 +60,9 @@ table Key       | typed: Str          | meaning: Str {
   narrow_kana   | "ﾊﾞ"                | "バ"
   emoji         | "💩"                | "💩"
   styled_emoji  | "💩\u{fe0f}"        | "💩"
+  thumb         | "👍"                | "👍"
+  tanned_thumb  | "👍🏽"                | "👍🏽"
+  dark_thumb    | "👍\u{fe0f}🏿"      | "👍🏿"
   t             | "t"                 | "t"
   circled_m     | "Ⓜ"                 | "m"
   trade_mark    | "™"                 | "tm"
@@ -94,6 +97,7 @@ table role(char: Char) -> Role {
   '1' or '2' or '\u{663}'                  => :digit
   '\u{301}' or '\u{308}' or '\u{20e3}' or '\u{940}' or '\u{e34}' => :mark
   ' ' or '.' or '=' or '*' or '💩' or '\u{2044}' => :alone
+  '👍' or '🏽' or '🏿'                     => :alone
   'バ' or 'ー' or '\u{20001}' or '\u{e01}' => :alone
   else                                     => :letter
 }
@@ -395,7 +399,7 @@ test "narrowing a blocked phrase adds no span, and narrowing an exception remove
   expect fewer.all(span => spans.has(span)) and spans.all(span => more.has(span))
 }
 
-// Each key is one character, with any marks that it has.
+// Each key is one character, with any marks or skin tone that it has.
 fn model_star_out(
   blocked: [Listed],
   permitted: [Listed],
