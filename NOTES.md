@@ -56,8 +56,10 @@
 - Unicode spells ‗ as an underlined space, so it counts as a space. In a span it still gives a star.
 - A span takes the whole of each character that it touches, with any marks and invisible characters
   that follow it. "as" is found in "Maß" as "aß".
-- An emoji's parts count as separate characters. So "👎" is found in "👎🏽", with a span that leaves out
-  the skin tone, and one flag can be found across two others.
+- In finding a phrase, an emoji's parts count as separate characters. So "👎" and "🏽" are each found
+  in "👎🏽", with a span that takes both, and one flag can be found across two others.
+- A skin tone colors only an emoji that Unicode lets have one, with nothing but invisible characters
+  between them. After anything else, it's a character of its own.
 - An accent that Unicode can't compose with its letter counts as a character after it. So "rat" is
   found in "rat́", though not in "raṭ".
 - Spacing at a phrase's ends is dropped, even with `:collapsed`. So " rat " is found in "pirate".

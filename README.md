@@ -59,7 +59,8 @@ pi******
 
 - A message with no spans comes back exactly as it was typed.
 - Each character in a span becomes one `*`, so ß gives one. Spacing in a span stays, and marks and
-  invisible characters there are dropped.
+  invisible characters there are dropped. A span takes an emoji with its skin tone, and they give
+  one star.
 - **The rest stays as typed, unless the stars would uncover a blocked phrase.** They can break an
   exception, as "pirat\*\*\*" would above, put a phrase at a word edge, or complete one such as
   "f\*\*k". That phrase is starred out too, and so on until none is left. A blocked phrase that has

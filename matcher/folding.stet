@@ -16,7 +16,7 @@ pub type Spacing = ignored | collapsed
 pub const most_chars_per_byte = 6
 
 // The characters are letters (letters.stet), and each one's origin is the bytes of its piece. One
-// piece may make several, as ß makes ss.
+// piece may make several, as ß makes ss. An emoji and its skin tone have the bytes of both.
 pub data Folded { chars: List<u32>, origins: List<Span> }
 
 pub fn fold_message(message: Str, spacing: Spacing) -> Folded {
@@ -34,7 +34,32 @@ pub fn fold_message(message: Str, spacing: Spacing) -> Folded {
   size = fold_onto(edit folded, 0, message, spacing, true)
   folded.chars.truncate(size)
   folded.origins.truncate(size)
+  if folded.chars.any(letter => pieces.is_skin_tone(letter)) {
+    join_skin_tones(message, folded.chars, edit folded.origins)
+  }
+
   folded
+}
+
+// Gives an emoji's piece and its skin tone's one origin, so that a span takes both or neither. A
+// tone that follows spacing has a flag, and so is passed over. Only the claims use the text.
+fn join_skin_tones(text: Str, letters: [u32], edit origins: [Span]) {
+  proved require letters.size == origins.size
+  proved require are_origins(text, origins, 0, origins.size, text.size)
+  claim never panics
+  claim terminates
+  claim are_origins(text, origins, 0, origins.size, text.size)
+
+  for at in 1..letters.size {
+    invariant are_origins(text, origins, 0, origins.size, text.size)
+
+    if pieces.is_skin_tone(letters[at]) and pieces.has_skin(exact(letters[at - 1])) {
+      origins[at - 1].end = origins[at].end
+    }
+
+    // This goes on through any marks that the tone has.
+    if origins[at].end == origins[at - 1].end { origins[at].start = origins[at - 1].start }
+  }
 }
 
 // The span has one or more of the text's characters, and doesn't cut any in two.

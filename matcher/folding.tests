@@ -89,6 +89,16 @@ fn plain_fold(text: Str, spacing: Spacing) -> List<(Char, Span, Bool)> {
     }
   }
 
+  // An emoji's piece takes in that of its skin tone.
+  for at in reverse 1..origins.size {
+    (before, own) = (origins[at - 1], origins[at])
+    if pieces.is_skin_tone(u32(text[own.start..own.end].char_list()[0]))
+        and pieces.fold_piece(text[before.start..before.end]).char_list() is [emoji]
+        and pieces.has_skin(u32(emoji)) {
+      origins[at - 1].end = origins.remove(at).end
+    }
+  }
+
   var folded = List<(Char, Span, Bool)>(), owes_space = false
   for origin in origins {
     for c in pieces.fold_piece(text[origin.start..origin.end]).chars {
@@ -138,6 +148,13 @@ test "the quick way agrees where marks follow their own script, or one another" 
 
 test "the quick way agrees where a mark follows a sign that is spelled with a line" {
   expect_plain_fold("e" + each("‗", "≠", "\u{2adc}") + each("", " ") + "\u{301}", each(Spacing.all))
+}
+
+test "the quick way agrees where skin tones follow anything" (seed: u32) {
+  var rng = random.new(seed)
+  choices = "👍☝🏽🏿💩™ \u{fe0f}\u{301}".char_list()
+  text = List.filled_by(20, _ => "{choices[rng.below(choices.size)]}").join("")
+  expect_plain_fold(text, each(Spacing.all))
 }
 
 test "the quick way agrees on any text" (text: Text, spacing: Spacing) {

@@ -126,6 +126,13 @@ fn is_mark(c: Char) -> Bool {
   unicode.category(c) is :nonspacing_mark | :spacing_mark | :enclosing_mark
 }
 
+pub inline fn is_skin_tone(code: u32) -> Bool { code is 0x1_f3fb..=0x1_f3ff }
+
+const emoji_with_skin: List<Int> = codes_with("Emoji_Modifier_Base", 0x11_0000)
+
+// Whether a skin tone colors this character, if it comes next.
+pub fn has_skin(code: u32) -> Bool { emoji_with_skin.has(Int(code)) }
+
 // What is known about a character without asking Unicode's tables: its folded form in the low 21
 // bits, with all spacing as ' ', and flags above that.
 pub type Shortcut { bits: u32 }
@@ -228,11 +235,11 @@ fn flag_decompositions(edit table: [u32]) {
 // Only a mark whose combining class isn't 0 lets the highest and lowest classes pass each other.
 fn can_be_reordered(c: Char) -> Bool { not unicode.nfd("\u{345}{c}\u{334}").starts_with("\u{345}") }
 
-fn codes_with(property: Str) -> List<Int> {
+fn codes_with(property: Str, end: Int = table_size) -> List<Int> {
   ranges = unicode.property_ranges(property) else panic("Unicode has this property")
   var codes = List<Int>()
   for i in 0..ranges.size by 2 {
-    for code in ranges[i]..min(ranges[i + 1] + 1, table_size) { codes.push(code) }
+    for code in ranges[i]..min(ranges[i + 1] + 1, end) { codes.push(code) }
   }
 
   codes

@@ -106,21 +106,26 @@ pub fn is_hidden(text: Str) -> Bool {
   text.chars.all(c => c == '*' or pieces.is_spacing(c))
 }
 
-// Spacing stays, marks and invisible characters are dropped, and any other character is a star.
+// Spacing stays, marks and invisible characters are dropped, and any other character is a star. An
+// emoji's star stands for its skin tone too.
 fn stars_for(text: Str) -> Text {
   claim never panics
   claim terminates
   claim legible(result).is_empty()
 
-  var stars = ""
+  var stars = "", last_visible = ' '
   for c in text.chars {
     invariant legible(stars).is_empty()
 
+    if pieces.is_invisible(c) { continue }
+    is_coloring = pieces.is_skin_tone(u32(c)) and pieces.has_skin(u32(last_visible))
     if pieces.is_spacing(c) {
       stars.push_char(c)
-    } else if not pieces.attaches(c) {
+    } else if not pieces.attaches(c) and not is_coloring {
       stars.push('*')
     }
+
+    last_visible = c
   }
 
   stars
