@@ -458,6 +458,34 @@ test "invisible characters, and spacing that breaks no word, change nothing that
   expect found.map(text => without_gaps(text)) == flagged(blocked, [permitted], message)
 }
 
+test "adding invisible characters to a message changes nothing that's flagged, however placed" (
+  seed: u32,
+) {
+  var rng = random.new(seed)
+  choices = random_text(edit rng, 6, parts + "=‗") + each("a ", "™ℹ ", "եւվև ", "👍🏽", marks + "  ")
+  message = random_text(edit rng, 30, choices)
+  texts = List
+    .filled_by(12, _ => random_text(edit rng, rng.between(1, 2), choices))
+    .filter(text => not without_gaps(text).replace("‗", "").is_empty())
+  phrases = texts.map(text => Phrase { text, placement: Placement.all[rng.below(4)] })
+  split = 2 * phrases.size / 3
+  screen = compile_placed(phrases[..split], phrases[split..], each(Spacing.all))
+  var padded = random_text(edit rng, rng.below(3), invisibles)
+  for c in message.chars {
+    padded.add("{c}" + random_text(edit rng, rng.below(3), invisibles))
+  }
+
+  expect visible_spans(screen, padded) == visible_spans(screen, message)
+}
+
+// Returns each span's ends, counted in visible characters.
+fn visible_spans(screen: Screen, message: Str) -> List<(Int, Int)> {
+  screen.review(message)
+    .map(span => (visible_count(message[..span.start]), visible_count(message[..span.end])))
+}
+
+fn visible_count(text: Str) -> Int { text.char_list().count(c => not invisibles.contains("{c}")) }
+
 test "a blank phrase is refused, with its place" {
   expect compile(["rat", ""], []) fails :blank_phrase(:blocked, 1)
   expect compile(["rat"], [" \t\u{200b}"]) fails :blank_phrase(:permitted, 0)

@@ -89,6 +89,11 @@ fn check_hostile_messages() {
     " \u{200b}",
     " \u{301} \u{323}",
     "\u{640}\u{fe77}",
+    "≠\u{332}\u{fffc}",
+    "™",
+    "և",
+    "👍🏽",
+    " \u{1161}",
   ] {
     check(
       review_in_time(short, "x" + filler.repeat(size) + "rat").size == 1,
@@ -132,11 +137,11 @@ fn check_misplaced_phrases() {
     "5,000 spaced exceptions start in mid-word",
   )
 
-  for filler in ["\u{301}\u{323}", " \u{301}", "\u{200b}"] {
-    whole = wordscreen.compile_placed(placed(["rat"], :whole_word), [])
+  whole = wordscreen.compile_placed(placed(["rat"], :whole_word), [])
+  for (filler, words) in [("\u{301}\u{323}", 1), (" \u{301}", 2), ("\u{200b}", 1)] {
     check(
-      review_in_time(whole, "x" + filler.repeat(size) + "rat rat").size == 1,
-      "a word goes on through {size} fillers",
+      review_in_time(whole, "x" + filler.repeat(size) + "rat rat").size == words,
+      "a word goes on through {size} fillers, unless they have spacing",
     )
   }
 }
