@@ -4,7 +4,7 @@
 // characters that follow it, so that it folds the same way in a phrase as in any message. Spacing
 // that is ignored doesn't keep a mark from its character, so a piece may have some inside it.
 
-import ./letters { after_yech, edge_flag, exact, is_letter, spaced_flag }
+import ./letters { after_yech, edge_flag, exact, is_letter, is_spaced, spaced_flag }
 import ./pieces { Shortcut }
 import ./span { Span }
 
@@ -165,7 +165,7 @@ spec fn are_letters(chars: [u32], first: Int, size: Int, has_flags: Bool) -> Boo
 }
 
 spec fn is_flag(flag: u32, skipped: u32) -> Bool {
-  flag == 0 or flag == edge_flag or (flag == spaced_flag and skipped == ' ')
+  exact(flag) == 0 and (not is_spaced(flag) or skipped == ' ')
 }
 
 spec fn Folded.has_room(self, size: Int, wants_origins: Bool) -> Bool {
