@@ -23,7 +23,7 @@ const alike = [
 const bare_chars: List<u32> = list_bare_chars()
 
 pub inline fn is_spaced(letter: u32) -> Bool { letter >= spaced_flag }
-pub inline fn has_flag(letter: u32) -> Bool { letter >= edge_flag }
+pub inline fn follows_edge(letter: u32) -> Bool { letter >= edge_flag }
 pub inline fn exact(letter: u32) -> u32 { letter % edge_flag }
 pub inline fn bare(letter: u32) -> u32 { bare_chars.get(exact(letter)) else exact(letter) }
 

@@ -2,7 +2,7 @@
 
 import unicode
 import ../succinct/places { Places }
-import ./letters { exact, has_flag }
+import ./letters { exact, follows_edge }
 
 // Where a phrase counts: whether an occurrence has to begin at a word edge, and to end at one.
 pub table Placement | needs_start: Bool | needs_end: Bool {
@@ -27,7 +27,7 @@ pub fn find_edges(letters: [u32]) -> Places {
       edges.has(place) == (0 <= place < at and is_edge(letters, place))
     }
 
-    if has_flag(letter) { before = :other }
+    if follows_edge(letter) { before = :other }
     own = kind_of(exact(letter))
     kind = if own is :mark { before } else { own }
     if kind is :other or kind != before { edges.add(at) }
@@ -77,7 +77,7 @@ pub spec fn is_edge(letters: [u32], at: Int) -> Bool {
   not (0 < at < letters.size
     and kind_at(letters, at) is :letter | :digit
     and kind_at(letters, at - 1) == kind_at(letters, at)
-    and not has_flag(letters[at]))
+    and not follows_edge(letters[at]))
 }
 
 // A mark that has a flag is no part of the word before it.
@@ -88,7 +88,7 @@ spec fn kind_at(letters: [u32], at: Int) -> Kind {
   own = kind_of(exact(letters[at]))
   if own is not :mark {
     own
-  } else if has_flag(letters[at]) {
+  } else if follows_edge(letters[at]) {
     :other
   } else {
     kind_at(letters, at - 1)
