@@ -1,10 +1,10 @@
 # Notes
 
 ## Open questions about the spec
-- May stars hide a phrase that is itself only stars? With "rat" and "***" blocked, "rat" is starred
-  out as "***", which is a blocked phrase on the wall (rule 1). No amount of starring can clear it,
-  and stars say nothing, so they are shown for now. The other choice is to drop them, which would
-  leave most flagged words without stars as soon as a curator lists "***".
+- May a loose mark hide a word that ends in a mark of its own? With spacing ignored, "โง่" isn't found
+  in "โง่ ﾟ", since Unicode sorts the ﾟ ahead of the tone mark, just as if there were no space. It
+  stays hidden for now, like a word whose last letter joins the mark, because rule 4 has a phrase's
+  own marks sorted across spacing too. The other choice is to read such a message both ways.
 
 ## Rules that must always hold
 1. No blocked phrase reaches the wall unreviewed: every occurrence that counts (rule 8) is found, even
@@ -14,7 +14,9 @@
    in the message is not enough.
 3. Staff aren't sent innocent text: every span holds a blocked phrase that nothing excuses.
 4. Typing a blocked phrase in capitals, or in any other case, never keeps it from being found. Nor
-   does changing the spacing inside it, unless the screen was compiled to keep words apart.
+   does changing the spacing inside it, unless the screen was compiled to keep words apart. The
+   limit is the dot that Lithuanian or Turkish adds to an i or j that has another accent, which makes
+   a different spelling.
 5. A span points at what the visitor typed, and never cuts a character in two.
 6. Nothing that a visitor types can crash or stall the kiosk.
 7. A huge list takes only a few bytes for each state. The sizes in README.md count as a few, even
@@ -26,7 +28,8 @@
 11. A message with no spans is never changed.
 12. Rule 1 holds for the starred text too. Stars can uncover a blocked phrase, by making a word edge,
     breaking an exception or completing a phrase that has a star. That is starred out as well, until
-    a review of the text finds nothing but stars and spacing.
+    a review of the text finds nothing but stars and spacing. A blocked phrase that has only stars and
+    spacing is still shown.
 13. Adding invisible characters, lines or slashes to a message never changes which phrases are found
     or excused.
 14. An Armenian phrase is found in capitals and in lower case, in either spelling of և.

@@ -228,9 +228,11 @@ tenth of the phrases were permitted.
 phrase through, and leave every claim true.
 - *Folding* reduces a message or a phrase to the letters that are compared. It sets aside case, style
   and invisible characters, and decides what counts as spacing, a letter, a digit or a mark. It also
-  records where the words break, and which typed character each letter came from.
-- *Compiling* has to make the right tables, which hold just your phrases, with their placements.
-  `is_right_for`, in matcher/meaning.stet, says what *right* means.
+  records where the words break, the edges around ™, ℹ and loose marks, and which typed character
+  each letter came from. Respelling և and keeping a skin tone with its emoji are part of it.
+- *Compiling* has to make the right tables, which hold just your phrases, with their placements, and
+  the respellings of any that start with ւ or վ. `is_right_for`, in matcher/meaning.stet, says what
+  *right* means.
 
 **Proved, if those two are right** (the same claims, and matcher/rules.stet):
 - Every occurrence of a blocked phrase gets a span, unless a single permitted phrase covers all of
@@ -258,9 +260,11 @@ review can't crash relies on. Compiling itself isn't proved to end, or never to 
 | What | How |
 |-|-|
 | The tables are right | `is_right_for`'s conditions are run on generated small lists. Each succinct structure is compared with a plain version, and the sort of prefixes with a trie. Lists of up to 21 million states are compared with a plain search (test/sizes.stet, test/large.stet). |
-| Folding ignores case, spacing and invisible characters, and nothing else that it shouldn't | Every character is folded in each of its cases, and every kind of spacing and invisible character is typed inside a phrase. Spacing drawn between any two code points, of a message or a phrase, has to change nothing that's found, and spacing that breaks no word nothing that's excused. Folding's shortcuts and word breaks are compared with its plain rule. |
+| Folding ignores case, spacing and invisible characters, and nothing else that it shouldn't | Every character is folded in each of its cases, and every kind of spacing and invisible character is typed inside a phrase. Spacing drawn between any two code points, of a message or a phrase, has to change nothing that's found, and spacing that breaks no word nothing that's excused. Nor may drawn invisible characters, lines or slashes change either, with any placements. Folding's shortcuts and word breaks are compared with its plain rule. |
 | Greek accents and Turkish ı count for excusing, and not for finding | Each of those letters is tried against each other, in both cases and with its accent joined or apart. No other character may be found as a different one. |
-| Which characters make a word | Every code point is compared with Unicode's categories and scripts. |
+| The spellings of և are the same | Drawn messages and lists are respelled and recased, which has to change nothing that's flagged (tests/armenian.tests). |
+| Which characters make a word | Every code point is compared with Unicode's categories and scripts. Every emoji, and every mark after spacing, is tried on each side of a whole word. |
+| A skin tone stays with its emoji | Every emoji that takes one is reviewed and starred out with each tone. |
 | A span is over the characters that made the phrase, with their marks | The whole package is compared with a model of the spec, with both kinds of spacing, with and without placements, on short lists and on those that are sorted (tests/model.tests). |
 | Starring out gives each character its star, and keeps the rest | Short messages are compared with the same model. The rounds that long ones need have examples, and are run on generated lists (wordscreen.tests). |
 | Starring out doesn't stall | Messages of a million characters have a time limit, with five billion spans, or with each phrase uncovering the next (test/large.stet). |
