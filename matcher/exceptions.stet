@@ -467,6 +467,8 @@ proof fn stretch_is_enough(
 
   stays_within(automaton, lists, letters, endings, edges, first, end)
   stretch = letters[first..limit]
+
+  // An excuse in the stretch is one in the message, at the same place.
   prove every start in first..end {
     is_excuse(lists, letters, edges, 0, start, end)
       == is_excuse(lists, stretch, edges, first, start - first, end - first)

@@ -51,8 +51,6 @@ fn join_skin_tones(text: Str, letters: [u32], edit origins: [Span]) {
   claim are_origins(text, origins, 0, origins.size, text.size)
 
   for at in 1..letters.size {
-    invariant are_origins(text, origins, 0, origins.size, text.size)
-
     if pieces.is_skin_tone(letters[at]) and pieces.has_skin(exact(letters[at - 1])) {
       origins[at - 1].end = origins[at].end
     }
@@ -153,7 +151,7 @@ pub inline fn fold_onto(
   size
 }
 
-// This is the one rule that reaches from a piece into the next.
+// Only ւ and վ fold differently because of the piece before them.
 inline fn respell_armenian(edit chars: [u32]) {
   for at in 1..chars.size {
     if exact(chars[at - 1]) == 'ե' { chars[at] = after_yech(chars[at]) }

@@ -62,8 +62,9 @@ pub fn edges_in(piece: Str, folded: Str) -> Places {
   (head, rest) = unicode.split_prefix_where(piece, c => not is_spacing(c))
   if rest.is_empty() { return edges }
 
-  // The parts are counted back from the end, since the first may have joined the head's letter. A
-  // mark that has still leaves an edge after that letter, but the rest of a syllable doesn't.
+  // The parts are counted back from the end, since the first may have joined the head's letter. If
+  // it's a mark, its edge then comes after that letter. If it's the rest of a syllable, there's
+  // none.
   size = folded.char_count()
   head_end = min(fold_piece(head).char_count(), size)
   var place = size
