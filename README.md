@@ -124,7 +124,8 @@ fn main() {
 - **With spacing ignored, a loose mark can still hide a word.** Where Unicode joins the mark and the
   letter before the spacing into one, as with t and U+0307, they are that other letter. So "rat"
   isn't found when a space and U+0307 follow it. Nor is a word that ends in a mark of its own, if
-  Unicode sorts the loose one ahead of that, as in "โง่ ﾟ". With `:collapsed`, both are found.
+  Unicode sorts the loose one ahead of that, as in "โง่ ﾟ". The dot of İ counts as such a mark, so a
+  whole-word "ali" isn't found in "ALİ ﾟ". With `:collapsed`, all of these are found.
 - ™ and ℹ have an edge on each side, like other emoji, though they match as "tm" and "i". Other
   styled letters, such as Ⓜ, are just letters.
 - Chinese, Japanese, Thai, Lao, Khmer and Burmese characters, and ー, have an edge on each side. So
@@ -132,7 +133,8 @@ fn main() {
 
 ## What matches
 - With `compile`, a phrase matches anywhere, even inside a word. It's excused only if a single
-  permitted phrase covers that whole occurrence, with that phrase's own word breaks and letters.
+  permitted phrase covers that whole occurrence, with that phrase's own word breaks and letters. So
+  a phrase on both lists is excused where it is typed and placed as permitted.
 - Case is ignored, so ß matches SS. So are invisible characters, and the styled forms that Unicode
   counts as the same letters, such as ＢＡＤ or 𝐛𝐚𝐝. Others, such as 🅑🅐🅓 or ʙᴀᴅ, are look-alikes.
 - Arabic's stretch (U+0640) and the lines and slashes from U+0332 to U+0338 count as invisible, in
@@ -205,7 +207,8 @@ tenth of the phrases were permitted.
 - A review takes about 30 bytes for each byte of the message, or several times that for a character
   such as ﷺ, which folds to 18. A stretch that is walked again takes about 20 more. An excused
   occurrence takes nothing for itself. Any other takes a span of 16 bytes for each placement that
-  fits, and room to sort it. Many phrases may end at one place, so limit a message's length.
+  fits, and room to sort it. Many phrases may end at one place, so limit a message's length. With 1
+  to 50 a's blocked, a million a's have 50 million spans, which take 800 MB.
 - Starring out takes about one review for a clean message, two for most flagged ones, and one more
   for each round of phrases that the stars uncover. It keeps at most one span for each folded
   character. A million a's took under 0.1 s, with 3 or 5,000 runs of them blocked, and a million
