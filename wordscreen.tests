@@ -56,6 +56,12 @@ test "permitted phrases that differ only in spacing each count" {
   expect spans(["tit"], ["blue tit", "bluetit"], "blu etit") == [(5, 8)]
 }
 
+test "a stand-alone accent has a word break before it, and none after it" {
+  spacing = each(Spacing.all)
+  expect spans(["he"], ["he´s"], each("he´s", "he ´s"), spacing).is_empty()
+  expect spans(["he"], ["he´s"], "he´ s", spacing) == [(0, 2)]
+}
+
 test "a short permitted phrase still counts inside a longer one that is spaced differently" {
   expect spans(["rat"], ["pirate", "a pirate ship"], "apirate ship").is_empty()
   expect spans(["rat"], ["pirate", "spacepirate"], "space pirate").is_empty()
@@ -137,6 +143,12 @@ test "other accents still count, on Greek letters too" {
   expect flagged(["αν", "rat", "иод"], [], "ἀν ἄν ὰν ᾶν rát йод").is_empty()
 }
 
+test "capitals that drop other accents are a different spelling" {
+  (blocked, spacing) = (["enculé", "ἄνθρωπος"], each(Spacing.all))
+  expect spans(blocked, [], "ENCULÉ", spacing) == [(0, 7)]
+  expect spans(blocked, [], each("ENCULE", "ΑΝΘΡΩΠΟΣ"), spacing).is_empty()
+}
+
 test "stretching or striking through hides no phrase, and spoils no exception" {
   screen = compile(["كلب", "rat"], ["pirate"], each(Spacing.all))
   expect screen.review("كـلـب") == [Span { start: 0, end: 10 }]
@@ -172,6 +184,13 @@ test "the controls for annotations and the place of a missing object hide no phr
 
 test "vowel marks, look-alikes and reversed text count as other spellings" {
   expect flagged(["كلب", "bad"], [], "كَلْب 🅑🅐🅓 ʙᴀᴅ \u{202e}dab").is_empty()
+}
+
+test "text that direction controls reverse is clean, and comes back with those controls" {
+  (screen, control) = (compile(["rat"], [], each(Spacing.all)), each('\u{200f}', '\u{61c}'))
+  message = "{control}t{control}a{control}r"
+  expect screen.review(message).is_empty()
+  expect screen.star_out(message) == message
 }
 
 test "a skin tone, an accent that doesn't compose and a phrase's outer spacing hide nothing" {
@@ -217,6 +236,19 @@ test "no kind of spacing hides a phrase" {
     expect joined.review("r{c}a{c}{c}t") == [Span { start: 0, end: 3 + 3 * c.utf8_size() }]
     expect apart.review("go{c}{c}away") == [Span { start: 0, end: 6 + 2 * c.utf8_size() }]
   }
+}
+
+test "‗ counts as a space, and gives a star" {
+  screen = compile(["go away"], [], each(Spacing.all))
+  expect screen.review("go‗away") == [Span { start: 0, end: 9 }]
+  expect screen.star_out("go‗away") == "*******"
+}
+
+test "Hangul's filler is invisible, so it keeps no words apart" {
+  message = "go\u{3164}away"
+  expect spans(["go away"], [], message) == [(0, 9)]
+  expect compile(["go away"], []).star_out(message) == "******"
+  expect spans(["go away"], [], message, :collapsed).is_empty()
 }
 
 const lines = "\u{332}\u{333}\u{334}\u{335}\u{336}\u{337}\u{338}"

@@ -61,6 +61,16 @@ test "a phrase that starts with ւ or վ has the other only after ե" {
   expect screen.review(each("{other}ս", "ո{other}ս", "ե.{other}ս", "ե\u{301}{other}ս")).is_empty()
 }
 
+test "a phrase that starts with վ keeps its placement after ե" {
+  screen = compile_placed(
+    [Phrase { text: "վատ", placement: :word_start }],
+    [Phrase { text: "վատիկան", placement: :whole_word }],
+    each(Spacing.all),
+  )
+  expect screen.review(each("ԵՎԱՏ", "եթե Վատիկան")).is_empty()
+  expect screen.review(each("եթե վատ", "եթե Վատիկանը")) == [wordscreen.Span { start: 7, end: 13 }]
+}
+
 test "across a word break, ւ and վ are found as each other after ե, but not excused" {
   (own, other) = each(("ւ", "վ"), ("վ", "ւ"))
   screen = compile(["ե{own}ս"], ["ե {own}ս"])

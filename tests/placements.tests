@@ -90,6 +90,20 @@ test "a mark after spacing has an edge on each side" {
   expect spans(compile_placed([whole("バカ")], []), "ﾊ ﾞ ｶ") == [(0, 11)]
 }
 
+test "a loose mark that joins a word's last letter leaves an edge after it" {
+  expect spans(screen_of([whole("café")]), "cafés").is_empty()
+  (joined, message) = (compile_placed([whole("café")], []), "cafe \u{301}s")
+  expect spans(joined, message) == [(0, 7)]
+  expect joined.star_out(message) == "**** s"
+  expect spans(compile_placed([whole("café")], [], :collapsed), message).is_empty()
+}
+
+test "the dot of İ is a mark of its word's own, which a loose mark may sort ahead of" {
+  expect spans(screen_of([whole("ali")]), "ALI \u{ff9f}").size == 1
+  expect spans(compile_placed([whole("ali")], []), "ALİ \u{ff9f}").is_empty()
+  expect spans(compile_placed([whole("ali")], [], :collapsed), "ALİ \u{ff9f}") == [(0, 4)]
+}
+
 test "the edges of a mark after ignored spacing place an exception, and break none of its words" {
   screen = compile_placed([anywhere("rat")], [whole("pirate"), whole("rat\u{20e0}s")])
   expect spans(screen, each("pirate \u{ff9f}", "a \u{ff9f}pirate", "rat \u{20e0}s")).is_empty()

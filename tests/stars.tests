@@ -82,6 +82,12 @@ test "a skin tone still counts in a phrase, and hides no word" {
   expect screen.review("ass🏽").map(span => span.start) == [0]
 }
 
+test "one flag can be found across two others" {
+  screen = screen_of(["🇮🇸"])
+  expect screen.review("🇫🇮🇸🇪") == [Span { start: 4, end: 12 }]
+  expect screen.star_out("🇫🇮🇸🇪") == "🇫**🇪"
+}
+
 test "a stand-alone accent gives a star, and a span of marks gives none" {
   expect screen_of(["\u{301}"]).star_out("he´s") == "he*s"
   expect screen_of(["\u{301}"]).star_out("\u{301}hi") == "hi"
@@ -101,6 +107,13 @@ test "a phrase whose exception the stars break is starred out too" {
 
 test "a phrase that the stars complete is starred out too" {
   expect screen_of(["f**k", "oo"]).star_out("a fook, a book") == "a ****, a b**k"
+}
+
+test "with spacing ignored, a blocked spelling that has stars takes innocent letters with it" {
+  (blocked, message) = (["shit", "s***"], "this is shit")
+  expect screen_of(blocked).review(message) == [Span { start: 8, end: 12 }]
+  expect compile(blocked, []).star_out(message) == "this i* ****"
+  expect compile(blocked, [], :collapsed).star_out(message) == "this is ****"
 }
 
 test "stars that uncover one phrase after another go as far as they have to, and no further" {
