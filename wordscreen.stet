@@ -12,6 +12,7 @@ import ./matcher/automaton { Automaton, Meaning }
 import ./matcher/exceptions
 import ./matcher/excuses
 import ./matcher/folding { Folded, is_whole }
+import ./matcher/forms
 import ./matcher/phrases { Phrases }
 import ./matcher/rules { are_spans_for, comes_from, is_flagged, needs_review }
 import ./matcher/span { is_inside }
@@ -34,7 +35,7 @@ pub type Placement = words.Placement
 pub data Phrase { text: Str, placement: Placement }
 
 // The two lists of phrases: `:blocked` and `:permitted`.
-pub type Kind = phrases.Kind
+pub type Kind = forms.Kind
 
 // `blank_phrase` has the list and the index of a phrase with only spacing and invisible characters.
 // It would match everywhere or nowhere, and neither is likely to be what was meant.

@@ -72,12 +72,18 @@ pub fn exact_text(letters: [u32]) -> List<u32> {
 
   var text = List<u32>()
   text.reserve_exact(letters.size + letters.count(letter => is_spaced(letter)))
+  add_exact_text(edit text, letters)
+  text
+}
+
+pub inline fn add_exact_text(edit text: List<u32>, letters: [u32]) {
+  claim never panics
+  claim text == old text + exact_of(letters)
+
   for i, letter in letters {
     if i > 0 and is_spaced(letter) { text.push(' ') }
     text.push(exact(letter))
   }
-
-  text
 }
 
 // The rest of this file is only for the proof.

@@ -1,12 +1,11 @@
 // Folds both lists of phrases into one text of symbols, on every core.
 
 import parallel
-import ./code { Code, Spelling, blocked_mark, first_symbol, permitted_mark, possible_mark }
+import ./code { Code, Spelling, blocked_mark, first_symbol }
 import ./folding { Folded, Spacing }
-import ./letters { after_yech, bare, exact_text, reads_one_way, spaced_flag }
+import ./forms { Kind }
 import ./words { Placement }
 
-pub type Kind = blocked | permitted
 pub type Refusal = blank(Kind, Size) | too_large
 
 // The text has this many zeros at each end, and a multiple of it in all, so that it can be read a
@@ -42,6 +41,10 @@ const batch_size = 1 << 16
 
 // A part of one list, which is folded on one core.
 type Job { kind: Kind, start: Size, phrases: [Str], placements: [Placement] }
+
+inline fn Job.placement(self, index: Size) -> Placement {
+  if @placements.is_empty() { :anywhere } else { @placements[index] }
+}
 
 // `units` has each phrase's characters and mark. A character beyond 16 bits takes two units: its
 // high bits added to `wide_unit`, and then its low ones. Folding stops at the first blank phrase.
@@ -103,77 +106,38 @@ fn jobs_for(kind: Kind, phrases: [Str], placements: [Placement]) -> List<Job> {
 
 // Lists that might be too large are counted first, so that they're refused before they fill memory.
 fn check_size(jobs: [Job], spacing: Spacing, max_chars: Size) fails Refusal {
-  bytes = jobs.sum(job => most_texts(job.kind) * job.phrases.sum(phrase => phrase.size))
+  bytes = jobs.sum(job => forms.most_texts(job.kind) * job.phrases.sum(phrase => phrase.size))
   if bytes <= max_chars / folding.most_chars_per_byte { return }
 
-  var room = max_chars, folded = Folded { chars: [], origins: [] }
+  var total = 0, folded = Folded { chars: [], origins: [] }, texts = List<u32>()
   for job in jobs {
     for i, phrase in job.phrases {
       size = folding.fold_onto(edit folded, 0, phrase, spacing, false)
       if size == 0 { fail :blank(job.kind, job.start + i) }
-      exact_size = second_text(job.kind, folded.chars[..size])?.size else 0
-      respelled_size = respellings(job.kind, folded.chars[..size]).sum(each => each.text.size)
-      room = Size.of(room - size - exact_size - respelled_size) else fail :too_large
+      texts.clear()
+      forms.add_texts(edit texts, job.kind, job.placement(i), folded.chars[..size], length => {
+        total += length
+      })
+
+      if total > max_chars { fail :too_large }
     }
   }
 }
 
-// Returns the phrase's exact text, if that has to be kept as well as its bare text.
-inline fn second_text(kind: Kind, letters: [u32]) -> List<u32>? {
-  if kind is :permitted and not reads_one_way(letters) { exact_text(letters) } else { none }
-}
-
-data Respelling { text: List<u32>, is_only_possible: Bool = false }
-
-// A phrase that starts with ւ or վ may follow an ե in a message, where that letter has a stand-in.
-// Returns the texts that it's kept as for that: a bare one, and an exception's exact ones.
-inline fn respellings(kind: Kind, letters: [u32]) -> List<Respelling> {
-  if bare(letters[0]) is not 'ւ' | 'վ' { return [] }
-
-  (joined, apart) = (after_yech(bare(letters[0])), after_yech(letters[0] | spaced_flag))
-  bare_text = [joined] + letters[1..].map(letter => bare(letter))
-  if kind is :blocked { return [Respelling { text: bare_text }] }
-  [
-    Respelling { text: bare_text, is_only_possible: true },
-    Respelling { text: exact_text([joined] + letters[1..]) },
-    Respelling { text: exact_text([apart] + letters[1..]) },
-  ]
-}
-
-// This counts a phrase's bare text, its second text and its respellings.
-table most_texts(kind: Kind) -> Int {
-  :blocked   => 2
-  :permitted => 5
-}
-
 fn fold_batch(job: Job, spacing: Spacing) -> Batch {
   var units = List<u16>(), counts = List.filled(first_symbol, u32(0)), wide_counts = Map<u32, Int>()
-  var folded = Folded { chars: [], origins: [] }, size: Size = 0, lengths = Lengths {}
+  var folded = Folded { chars: [], origins: [] }, texts = List<u32>(), lengths = Lengths {}
   units.reserve(job.phrases.sum(phrase => phrase.size + 1))
   for i, phrase in job.phrases {
-    end = folding.fold_onto(edit folded, size, phrase, spacing, false)
-    if end == size { return Batch { units: [], counts: [], lengths, blank: i } }
-    var mark = u32(if job.kind is :blocked { blocked_mark } else { permitted_mark })
-    if not job.placements.is_empty() { mark += u32(Int(job.placements[i])) }
-    for each in respellings(job.kind, folded.chars[size..end]) {
-      lengths.add(Lengths.of(each.text.size))
-      own_mark = if each.is_only_possible { possible_mark } else { mark }
-      keep(each.text + [own_mark], edit units, edit counts, edit wide_counts)
-    }
+    size = folding.fold_onto(edit folded, 0, phrase, spacing, false)
+    if size == 0 { return Batch { units: [], counts: [], lengths, blank: i } }
+    forms.add_texts(edit texts, job.kind, job.placement(i), folded.chars[..size], length => {
+      lengths.add(Lengths.of(length))
+    })
 
-    if second_text(job.kind, folded.chars[size..end]) is some(exact) {
-      lengths.add(Lengths.of(exact.size))
-      keep(exact + [mark], edit units, edit counts, edit wide_counts)
-      mark = possible_mark
-    }
-
-    for edit letter in folded.chars[size..end] { letter = bare(letter) }
-    lengths.add(Lengths.of(end - size))
-    if end == folded.chars.size { folded.chars.push(0) }
-    folded.chars[end] = mark
-    size = end + 1
-    if size >= 2048 or i == job.phrases.size - 1 {
-      keep(folded.chars[..replace(edit size, 0)], edit units, edit counts, edit wide_counts)
+    if texts.size >= 2048 or i == job.phrases.size - 1 {
+      keep(texts, edit units, edit counts, edit wide_counts)
+      texts.clear()
     }
   }
 

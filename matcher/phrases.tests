@@ -40,7 +40,8 @@ test "each phrase's mark has its placement, in every batch" {
     .filter(byte => 0 < byte < first_symbol)
   expect marks.size == placements.size
   for i, mark in marks {
-    expect mark - Int(placements[i]) == if i < blocked.size { blocked_mark } else { permitted_mark }
+    expect mark - Int(placements[i])
+      == if i < blocked.size { blocked_mark } else { code.permitted_mark }
   }
 }
 
