@@ -4,8 +4,10 @@
 // characters that follow it, so that it folds the same way in a phrase as in any message. Spacing
 // that is ignored doesn't keep a mark from its character, so a piece may have some inside it.
 
+import ./characters
 import ./letters { after_yech, edge_flag, exact, is_letter, is_spaced, spaced_flag }
-import ./pieces { Shortcut }
+import ./pieces
+import ./shortcuts { Shortcut }
 import ./span { Span }
 
 // With `ignored`, "b a d" matches "bad", and so does "club admission". With `collapsed`, neither
@@ -34,7 +36,7 @@ pub fn fold_message(message: Str, spacing: Spacing) -> Folded {
   size = fold_onto(edit folded, 0, message, spacing, true)
   folded.chars.truncate(size)
   folded.origins.truncate(size)
-  if folded.chars.any(letter => pieces.is_skin_tone(letter)) {
+  if folded.chars.any(letter => characters.is_skin_tone(letter)) {
     join_skin_tones(message, folded.chars, edit folded.origins)
   }
 
@@ -51,7 +53,7 @@ fn join_skin_tones(text: Str, letters: [u32], edit origins: [Span]) {
   claim are_origins(text, origins, 0, origins.size, text.size)
 
   for at in 1..letters.size {
-    if pieces.is_skin_tone(letters[at]) and pieces.has_skin(exact(letters[at - 1])) {
+    if characters.is_skin_tone(letters[at]) and characters.has_skin(exact(letters[at - 1])) {
       origins[at - 1].end = origins[at].end
     }
 
@@ -236,7 +238,7 @@ fn fold_unusual(
     for c in folded.chars {
       invariant are_letters(chars, first, size, skipped == ' ') and is_flag(flag, skipped)
 
-      char = if pieces.is_spacing(c) { ' ' } else { u32(Int(c)) }
+      char = if characters.is_spacing(c) { ' ' } else { u32(Int(c)) }
       chars[size] = char | flag
       size += Int(char != skipped)
       place += 1

@@ -74,15 +74,15 @@ fn chars_of_block(block: Int) -> List<Char> {
 fn plain_fold(text: Str, spacing: Spacing) -> List<(Char, Span, Bool)> {
   var origins = List<Span>()
   for (at, c) in unicode.char_indices(text) {
-    if spacing is :ignored and pieces.attaches(c) and not pieces.is_invisible(c) {
+    if spacing is :ignored and characters.attaches(c) and not characters.is_invisible(c) {
       // A mark reaches back over spacing.
       while origins.size > 1
-          and pieces.is_spacing(text[origins[origins.size - 1].start..].char_list()[0]) {
+          and characters.is_spacing(text[origins[origins.size - 1].start..].char_list()[0]) {
         _ = origins.pop()
       }
     }
 
-    if edit origins.last() is some(last) and pieces.attaches(c) {
+    if edit origins.last() is some(last) and characters.attaches(c) {
       last.end = at + c.utf8_size()
     } else {
       origins.push(Span { start: at, end: at + c.utf8_size() })
@@ -92,9 +92,9 @@ fn plain_fold(text: Str, spacing: Spacing) -> List<(Char, Span, Bool)> {
   // An emoji's piece takes in that of its skin tone.
   for at in reverse 1..origins.size {
     (before, own) = (origins[at - 1], origins[at])
-    if pieces.is_skin_tone(u32(text[own.start..own.end].char_list()[0]))
+    if characters.is_skin_tone(u32(text[own.start..own.end].char_list()[0]))
         and pieces.fold_piece(text[before.start..before.end]).char_list() is [emoji]
-        and pieces.has_skin(u32(emoji)) {
+        and characters.has_skin(u32(emoji)) {
       origins[at - 1].end = origins.remove(at).end
     }
   }
@@ -102,7 +102,7 @@ fn plain_fold(text: Str, spacing: Spacing) -> List<(Char, Span, Bool)> {
   var folded = List<(Char, Span, Bool)>(), owes_space = false
   for origin in origins {
     for c in pieces.fold_piece(text[origin.start..origin.end]).chars {
-      if pieces.is_spacing(c) {
+      if characters.is_spacing(c) {
         owes_space = not folded.is_empty()
         continue
       }

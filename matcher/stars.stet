@@ -1,9 +1,9 @@
 // Writes stars over parts of a text.
 
 import ./chains { Chains }
+import ./characters
 import ./excuses { all_fit, phrase_starts_before_message }
 import ./folding { is_whole }
-import ./pieces
 import ./span { Span, is_inside }
 
 // Takes spans in the order of their starts, and joins those that overlap or touch into *runs*.
@@ -103,7 +103,7 @@ pub fn is_hidden(text: Str) -> Bool {
   claim result == legible(text).is_empty()
 
   prove text.char_list().map(c => Int(u32(c))) == utf8_chars(text)
-  text.chars.all(c => c == '*' or pieces.is_spacing(c))
+  text.chars.all(c => c == '*' or characters.is_spacing(c))
 }
 
 // Spacing stays, marks and invisible characters are dropped, and any other character is a star. An
@@ -117,11 +117,11 @@ fn stars_for(text: Str) -> Text {
   for c in text.chars {
     invariant legible(stars).is_empty()
 
-    if pieces.is_invisible(c) { continue }
-    is_coloring = pieces.is_skin_tone(u32(c)) and pieces.has_skin(u32(last_visible))
-    if pieces.is_spacing(c) {
+    if characters.is_invisible(c) { continue }
+    is_coloring = characters.is_skin_tone(u32(c)) and characters.has_skin(u32(last_visible))
+    if characters.is_spacing(c) {
       stars.push_char(c)
-    } else if not pieces.attaches(c) and not is_coloring {
+    } else if not characters.attaches(c) and not is_coloring {
       stars.push('*')
     }
 
@@ -153,7 +153,7 @@ spec fn is_made_of(spans: [Span], run: Span) -> Bool {
 pub spec fn legible(text: [u8]) -> [Int] { utf8_chars(text).filter(code => is_legible(code)) }
 
 spec fn is_legible(code: Int) -> Bool {
-  not (u32.of(code) is some(n) and Char.of(n) is some(c) and (c == '*' or pieces.is_spacing(c)))
+  not (u32.of(code) is some(n) and Char.of(n) is some(c) and (c == '*' or characters.is_spacing(c)))
 }
 
 // The same, for what's before `end` and in none of the runs.
