@@ -13,6 +13,7 @@ import ./matcher/exceptions
 import ./matcher/excuses
 import ./matcher/folding { Folded, is_whole }
 import ./matcher/forms
+import ./matcher/letters
 import ./matcher/phrases { Phrases }
 import ./matcher/rules { are_spans_for, comes_from, is_flagged, needs_review }
 import ./matcher/span { is_inside }
@@ -25,7 +26,7 @@ pub type Span = span.Span
 
 // How spacing is compared in finding a blocked phrase: `:ignored` finds "b a d", and `:collapsed`
 // keeps words apart. With either, a permitted phrase needs its own word breaks.
-pub type Spacing = folding.Spacing
+pub type Spacing = letters.Spacing
 
 // Where a phrase counts: `:anywhere`, or only where it begins at a word edge (`:word_start`), ends
 // at one (`:word_end`) or does both (`:whole_word`). README.md says what makes an edge.

@@ -16,9 +16,8 @@ import ../succinct/parens { Tree }
 import ./alphabet { Alphabet }
 import ./chains { Chains, empty_chain }
 import ./edges { Edges }
-import ./folding { Spacing }
 import ./lengths { Sets }
-import ./letters { bare, bare_of, bared, exact_of, is_spaced }
+import ./letters { Spacing, bare, bare_of, bared, exact_of, is_spaced }
 import ./outline { Outline, Token }
 import ./phrases { Phrases }
 import ./prefixes

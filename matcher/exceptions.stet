@@ -271,7 +271,7 @@ pub spec fn is_walked(
 ) -> Bool {
   automaton.is_right_for(lists)
     and lists.are_endings(automaton.chains(), bare_of(letters), endings)
-    and every letter in letters { is_letter(letter, lists.spacing is :ignored) }
+    and every letter in letters { is_letter(letter, lists.spacing) }
 }
 
 // These letters are a permitted phrase that fits, with just its own word breaks and letters. In
@@ -432,7 +432,7 @@ proof fn stays_within(
   claim every start in 0..first { not is_excuse(lists, letters, edges, 0, start, end) }
 
   prove every start in 0..first { not is_excuse(lists, letters, edges, 0, start, end) } by {
-    exact_has_bare(letters[start..end], lists.spacing is :ignored)
+    exact_has_bare(letters[start..end], lists.spacing)
     prove bare_of(letters[start..end]) == bare_of(letters)[..end][start..]
   }
 }

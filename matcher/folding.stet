@@ -5,14 +5,12 @@
 // that is ignored doesn't keep a mark from its character, so a piece may have some inside it.
 
 import ./characters
-import ./letters { after_yech, edge_flag, exact, is_letter, is_spaced, spaced_flag }
+import ./letters {
+  Spacing, after_yech, exact, flag_of, is_dropped, is_letter, is_spaced, spaced_flag, with_edge,
+}
 import ./pieces
 import ./shortcuts { Shortcut }
 import ./span { Span }
-
-// With `ignored`, "b a d" matches "bad", and so does "club admission". With `collapsed`, neither
-// does: spacing separates words, and only its kind and amount are ignored.
-pub type Spacing = ignored | collapsed
 
 // No text folds to more characters than this for each of its bytes.
 pub const most_chars_per_byte = 6
@@ -25,7 +23,7 @@ pub fn fold_message(message: Str, spacing: Spacing) -> Folded {
   claim never panics
   claim terminates
   claim result.origins.size == result.chars.size
-  claim every letter in result.chars { is_letter(letter, spacing is :ignored) }
+  claim every letter in result.chars { is_letter(letter, spacing) }
   claim are_origins(message, result.origins, 0, result.origins.size, message.size)
 
   var folded = Folded {
@@ -96,17 +94,16 @@ pub inline fn fold_onto(
   claim never panics
   claim terminates
   claim first <= result and out.has_room(result, wants_origins)
-  claim are_letters(out.chars, first, result, spacing is :ignored)
+  claim are_letters(out.chars, first, result, spacing)
   claim if wants_origins { are_origins(text, out.origins, first, result, text.size) }
 
-  // A character that's skipped is written too, since testing for it is slower.
-  skipped = if spacing is :ignored { u32(' ') } else { u32.max_value() }
+  // A character that's dropped is written too, since testing for it is slower.
   bytes = text.bytes
   var at: Size = 0, size = first, flag = u32(0)  // The flag is for the next letter.
   while at < bytes.size {
     invariant text.is_boundary(at) and first <= size and out.has_room(size, wants_origins)
     invariant if wants_origins { are_origins(text, out.origins, first, size, at) }
-    invariant are_letters(out.chars, first, size, skipped == ' ') and is_flag(flag, skipped)
+    invariant are_letters(out.chars, first, size, spacing) and is_flag(flag, spacing)
     invariant at == 0 or not attaches_at(text, at)
     decreases bytes.size - at
 
@@ -118,18 +115,18 @@ pub inline fn fold_onto(
     edit origins = out.origins[..]
     while at < bytes.size {
       invariant text.is_boundary(at) and first <= size and size + bytes.size - at <= chars.size
-      invariant are_letters(chars, first, size, skipped == ' ') and is_flag(flag, skipped)
+      invariant are_letters(chars, first, size, spacing) and is_flag(flag, spacing)
       invariant run_start <= last <= at and text.is_boundary(last)
       invariant if wants_origins { are_origins(text, origins, first, size, last + 1) }
       invariant at == run_start
-        or (last < at and (size > first or read_char(text, last).0.folded() == skipped))
+        or (last < at and (size > first or is_dropped(read_char(text, last).0.folded(), spacing)))
       decreases bytes.size - at
 
       (shortcut, end) = read_char(text, at)
       if not shortcut.is_plain() { break }
       chars[size] = shortcut.folded() | flag
       if wants_origins { origins[size] = Span { start: at, end } }
-      is_kept = shortcut.folded() != skipped
+      is_kept = not is_dropped(shortcut.folded(), spacing)
       size += Int(is_kept)
       flag = if is_kept { 0 } else { spaced_flag }
       last = if is_kept { at } else { last }
@@ -140,11 +137,11 @@ pub inline fn fold_onto(
       if at > 0 and read_char(text, at).0.attaches() {
         // The piece began with a plain character, which is taken back.
         at = last
-        size -= Int(read_char(text, at).0.folded() != skipped)
-        flag = chars[size] & (spaced_flag | edge_flag)
+        size -= Int(not is_dropped(read_char(text, at).0.folded(), spacing))
+        flag = flag_of(chars[size])
       }
 
-      (at, size) = fold_unusual(edit out, text, at, size, edit flag, skipped, wants_origins)
+      (at, size) = fold_unusual(edit out, text, at, size, edit flag, spacing, wants_origins)
     }
   }
 
@@ -160,12 +157,12 @@ inline fn respell_armenian(edit chars: [u32]) {
   }
 }
 
-spec fn are_letters(chars: [u32], first: Int, size: Int, has_flags: Bool) -> Bool {
-  0 <= first and size <= chars.size and every i in first..size { is_letter(chars[i], has_flags) }
+spec fn are_letters(chars: [u32], first: Int, size: Int, spacing: Spacing) -> Bool {
+  0 <= first and size <= chars.size and every i in first..size { is_letter(chars[i], spacing) }
 }
 
-spec fn is_flag(flag: u32, skipped: u32) -> Bool {
-  exact(flag) == 0 and (not is_spaced(flag) or skipped == ' ')
+spec fn is_flag(flag: u32, spacing: Spacing) -> Bool {
+  exact(flag) == 0 and (not is_spaced(flag) or spacing is :ignored)
 }
 
 spec fn Folded.has_room(self, size: Int, wants_origins: Bool) -> Bool {
@@ -186,17 +183,17 @@ fn fold_unusual(
   start: Size,
   first: Size,
   edit flag: u32,
-  skipped: u32,
+  spacing: Spacing,
   wants_origins: Bool,
 ) -> (Size, Size) {
   proved require start < text.size and text.is_boundary(start)
-  proved require (skipped == ' ' or skipped == u32.max_value()) and is_flag(flag, skipped)
+  proved require is_flag(flag, spacing)
   proved require out.has_room(first, wants_origins)
   claim never panics
   claim terminates
   claim is_whole(text, Span { start, end: result.0 }) and not attaches_at(text, result.0)
   claim first <= result.1 and out.has_room(result.1, wants_origins)
-  claim are_letters(out.chars, first, result.1, skipped == ' ') and is_flag(flag, skipped)
+  claim are_letters(out.chars, first, result.1, spacing) and is_flag(flag, spacing)
   claim every i in 0..first { out.chars[i] == (old out).chars[i] }
   claim if wants_origins {
     (every i in 0..first { out.origins[i] == (old out).origins[i] })
@@ -211,11 +208,11 @@ fn fold_unusual(
   var at = end
   while at < text.size {
     invariant start < end <= at and text.is_boundary(end) and text.is_boundary(at)
-    invariant at == end or skipped == ' '
+    invariant at == end or spacing is :ignored
     decreases text.size - at
 
     (next, next_end) = read_char(text, at)
-    if not next.attaches() and next.folded() != skipped { break }
+    if not next.attaches() and not is_dropped(next.folded(), spacing) { break }
 
     // After spacing, only a mark makes the piece longer, so that no span ends in a blank.
     is_apart = at > end
@@ -234,18 +231,18 @@ fn fold_unusual(
     out.make_room(size + folded.size, wants_origins)
     edit chars = out.chars[..]
     var place: Size = 0
-    if edges.includes(0) { flag = max(flag, edge_flag) }
+    if edges.includes(0) { flag = with_edge(flag) }
     for c in folded.chars {
-      invariant are_letters(chars, first, size, skipped == ' ') and is_flag(flag, skipped)
+      invariant are_letters(chars, first, size, spacing) and is_flag(flag, spacing)
 
       char = if characters.is_spacing(c) { ' ' } else { u32(Int(c)) }
       chars[size] = char | flag
-      size += Int(char != skipped)
+      size += Int(not is_dropped(char, spacing))
       place += 1
-      flag = if char == skipped {
+      flag = if is_dropped(char, spacing) {
         spaced_flag
       } else if edges.includes(place) {
-        edge_flag
+        with_edge(0)
       } else {
         0
       }
@@ -256,13 +253,13 @@ fn fold_unusual(
     var from = start
     while from < end {
       invariant text.is_boundary(from) and from <= end
-      invariant are_letters(chars, first, size, skipped == ' ') and is_flag(flag, skipped)
+      invariant are_letters(chars, first, size, spacing) and is_flag(flag, spacing)
       decreases end - from
 
       (last, from) = read_char(text, from)
       chars[size] = last.folded() | flag
-      size += Int(last.folded() != skipped)
-      flag = if last.folded() != skipped { 0 } else { spaced_flag }
+      size += Int(not is_dropped(last.folded(), spacing))
+      flag = if not is_dropped(last.folded(), spacing) { 0 } else { spaced_flag }
     }
   }
 
@@ -276,10 +273,10 @@ fn fold_unusual(
 fn collapse(edit out: Folded, text: Str, first: Size, size: Size, wants_origins: Bool) -> Size {
   proved require first <= size and out.has_room(size, wants_origins)
   proved require if wants_origins { are_origins(text, out.origins, first, size, text.size) }
-  proved require are_letters(out.chars, first, size, false)
+  proved require are_letters(out.chars, first, size, :collapsed)
   claim never panics
   claim first <= result <= size and out.has_room(size, wants_origins)
-  claim are_letters(out.chars, first, size, false)
+  claim are_letters(out.chars, first, size, :collapsed)
   claim if wants_origins { are_origins(text, out.origins, first, result, text.size) }
 
   var kept = first, follows_word = false

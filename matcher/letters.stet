@@ -5,8 +5,14 @@
 // of that spacing or of what capitals lose. A permitted phrase has to be in their *exact* text,
 // which has a space for the spacing, and each character as it was folded.
 
+// With `ignored`, "b a d" matches "bad", and so does "club admission". With `collapsed`, neither
+// does: spacing separates words, and only its kind and amount are ignored.
+pub type Spacing = ignored | collapsed
+
+// A letter has one flag at most. The flags are its top two bits, so that one comparison tests for
+// them. Spacing makes a word edge too, so `spaced_flag` says more and has to be the higher.
 pub const spaced_flag: u32 = 1 << 31
-pub const edge_flag: u32 = 1 << 30
+const edge_flag: u32 = 1 << 30
 
 // Each of these has a bare character, and then those that count as it.
 const alike = [
@@ -25,7 +31,25 @@ const bare_chars: List<u32> = list_bare_chars()
 pub inline fn is_spaced(letter: u32) -> Bool { letter >= spaced_flag }
 pub inline fn follows_edge(letter: u32) -> Bool { letter >= edge_flag }
 pub inline fn exact(letter: u32) -> u32 { letter % edge_flag }
+pub inline fn flag_of(letter: u32) -> u32 { letter - exact(letter) }
 pub inline fn bare(letter: u32) -> u32 { bare_chars.get(exact(letter)) else exact(letter) }
+
+// This fails if the flags are put in another order.
+claim every letter: u32 {
+  is_spaced(letter) == (letter & spaced_flag != 0)
+    and follows_edge(letter) == (letter & (spaced_flag | edge_flag) != 0)
+}
+
+// Returns the flag for a letter that has a word edge before it, as well as what its flag says.
+pub inline fn with_edge(flag: u32) -> u32 {
+  if is_spaced(flag) { flag } else { edge_flag }
+}
+
+// Whether a folded character is left out, and becomes the next letter's flag. In a loop, this is
+// one comparison with a number that doesn't change.
+pub inline fn is_dropped(char: u32, spacing: Spacing) -> Bool {
+  char == if spacing is :ignored { u32(' ') } else { u32.max_value() }
+}
 
 fn list_bare_chars() -> List<u32> {
   var chars = List<u32>()
@@ -45,11 +69,11 @@ fn list_bare_chars() -> List<u32> {
 pub fn after_yech(letter: u32) -> u32 {
   claim never panics
 
-  flags = letter - exact(letter)
+  flag = flag_of(letter)
   match exact(letter) {
-    'ւ' | 'վ' if not is_spaced(letter) => flags + 'և'
-    'ւ' => flags + 'Ւ'
-    'վ' => flags + 'Վ'
+    'ւ' | 'վ' if not is_spaced(letter) => flag + 'և'
+    'ւ' => flag + 'Ւ'
+    'վ' => flag + 'Վ'
     else => letter
   }
 }
@@ -106,13 +130,13 @@ pub spec fn is_plain(letters: [u32]) -> Bool {
 }
 
 // Spacing is either a letter or a flag, and no text has both.
-pub spec fn is_letter(letter: u32, has_flags: Bool) -> Bool {
-  if has_flags { exact(letter) != ' ' } else { not is_spaced(letter) }
+pub spec fn is_letter(letter: u32, spacing: Spacing) -> Bool {
+  if spacing is :ignored { exact(letter) != ' ' } else { not is_spaced(letter) }
 }
 
 // The bare text that goes with an exact one.
-pub spec fn bared(text: [u32], has_flags: Bool) -> [u32] {
-  bare_of(text.filter(char => char != ' ' or not has_flags))
+pub spec fn bared(text: [u32], spacing: Spacing) -> [u32] {
+  bare_of(text.filter(char => char != ' ' or spacing is :collapsed))
 }
 
 // The size of the exact text of the first few letters.
@@ -127,11 +151,11 @@ pub proof fn plain_reads_one_way(letters: [u32]) {
   if letters.size > 0 { plain_reads_one_way(letters[..letters.size - 1]) }
 }
 
-pub proof fn exact_has_bare(letters: [u32], has_flags: Bool) {
-  require every letter in letters { is_letter(letter, has_flags) }
-  claim bared(exact_of(letters), has_flags) == bare_of(letters)
+pub proof fn exact_has_bare(letters: [u32], spacing: Spacing) {
+  require every letter in letters { is_letter(letter, spacing) }
+  claim bared(exact_of(letters), spacing) == bare_of(letters)
 
-  if letters.size > 0 { exact_has_bare(letters[..letters.size - 1], has_flags) }
+  if letters.size > 0 { exact_has_bare(letters[..letters.size - 1], spacing) }
 }
 
 pub proof fn exact_of_prefix(letters: [u32], count: Int) {

@@ -42,7 +42,7 @@ pub spec fn Meaning.is_permitted(
 pub spec fn Meaning.is_consistent(self) -> Bool {
   every phrases in @permitted {
     every phrase in phrases {
-      phrase.first() != ' ' and @possible.has(bared(phrase, @spacing is :ignored))
+      phrase.first() != ' ' and @possible.has(bared(phrase, @spacing))
     }
   }
 }

@@ -2,8 +2,9 @@
 
 import parallel
 import ./code { Code, Spelling, blocked_mark, first_symbol }
-import ./folding { Folded, Spacing }
+import ./folding { Folded }
 import ./forms { Kind }
+import ./letters { Spacing }
 import ./words { Placement }
 
 pub type Refusal = blank(Kind, Size) | too_large

@@ -1,5 +1,6 @@
 import random
-import ./folding { Spacing }
+import ./folding
+import ./letters { Spacing }
 
 // Returns the folded text with a bar at each edge, and without its spaces.
 fn with_bars(text: Str, spacing: Spacing) -> Text {
