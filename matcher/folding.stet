@@ -97,7 +97,6 @@ pub inline fn fold_onto(
   claim are_letters(out.chars, first, result, spacing)
   claim if wants_origins { are_origins(text, out.origins, first, result, text.size) }
 
-  // A character that's dropped is written too, since testing for it is slower.
   bytes = text.bytes
   var at: Size = 0, size = first, flag = u32(0)  // The flag is for the next letter.
   while at < bytes.size {
@@ -124,11 +123,9 @@ pub inline fn fold_onto(
 
       (shortcut, end) = read_char(text, at)
       if not shortcut.is_plain() { break }
-      chars[size] = shortcut.folded() | flag
       if wants_origins { origins[size] = Span { start: at, end } }
-      is_kept = not is_dropped(shortcut.folded(), spacing)
+      is_kept = put(edit chars[size], shortcut.folded(), edit flag, spacing)
       size += Int(is_kept)
-      flag = if is_kept { 0 } else { spaced_flag }
       last = if is_kept { at } else { last }
       at = end
     }
@@ -204,7 +201,35 @@ fn fold_unusual(
       }
   }
 
-  var (last, end) = read_char(text, start), is_slow = last.is_slow()
+  piece = find_piece(text, start, spacing)
+  size = if piece.needs_rules {
+    fold_by_rules(edit out, first, text[start..piece.end], edit flag, spacing, wants_origins)
+  } else {
+    out.make_room(first + piece.end - start, wants_origins)
+    fold_by_shortcuts(edit out.chars, first, text, start, piece.end, edit flag, spacing)
+  }
+
+  if piece.next > piece.end { flag = spaced_flag }
+  if wants_origins {
+    out.origins[first..size].fill(Span { start, end: piece.end })
+  }
+
+  (piece.next, size)
+}
+
+// The next piece starts after any ignored spacing that follows this one's end. A piece needs the
+// rules if its characters' shortcuts may not add up to it.
+data Piece { end: Size, next: Size, needs_rules: Bool }
+
+inline fn find_piece(text: Str, start: Size, spacing: Spacing) -> Piece {
+  proved require start < text.size and text.is_boundary(start)
+  claim never panics
+  claim terminates
+  claim start < result.end <= result.next and text.is_boundary(result.end)
+  claim text.is_boundary(result.next) and not attaches_at(text, result.next)
+  claim result.next == result.end or spacing is :ignored
+
+  var (last, end) = read_char(text, start), needs_rules = last.is_slow()
   var at = end
   while at < text.size {
     invariant start < end <= at and text.is_boundary(end) and text.is_boundary(at)
@@ -217,55 +242,91 @@ fn fold_unusual(
     // After spacing, only a mark makes the piece longer, so that no span ends in a blank.
     is_apart = at > end
     if next.attaches() and not (is_apart and next.is_invisible()) {
-      is_slow = is_slow | is_apart | next.is_slow() | last.interacts_with(next)
+      needs_rules = needs_rules | is_apart | next.is_slow() | last.interacts_with(next)
       (last, end) = (next, next_end)
     }
 
     at = next_end
   }
 
-  var size = first
-  if is_slow {
-    folded = pieces.fold_piece(text[start..end])
-    edges = pieces.edges_in(text[start..end], folded)
-    out.make_room(size + folded.size, wants_origins)
-    edit chars = out.chars[..]
-    var place: Size = 0
-    if edges.includes(0) { flag = with_edge(flag) }
-    for c in folded.chars {
-      invariant are_letters(chars, first, size, spacing) and is_flag(flag, spacing)
+  Piece { end, next: at, needs_rules }
+}
 
-      char = if characters.is_spacing(c) { ' ' } else { u32(Int(c)) }
-      chars[size] = char | flag
-      size += Int(not is_dropped(char, spacing))
-      place += 1
-      flag = if is_dropped(char, spacing) {
-        spaced_flag
-      } else if edges.includes(place) {
-        with_edge(0)
-      } else {
-        0
-      }
-    }
-  } else {
-    out.make_room(size + end - start, wants_origins)
-    edit chars = out.chars[..]
-    var from = start
-    while from < end {
-      invariant text.is_boundary(from) and from <= end
-      invariant are_letters(chars, first, size, spacing) and is_flag(flag, spacing)
-      decreases end - from
-
-      (last, from) = read_char(text, from)
-      chars[size] = last.folded() | flag
-      size += Int(not is_dropped(last.folded(), spacing))
-      flag = if not is_dropped(last.folded(), spacing) { 0 } else { spaced_flag }
-    }
+// Writes the piece's letters from `first` on, with its word edges, and returns where they end.
+inline fn fold_by_rules(
+  edit out: Folded,
+  first: Size,
+  piece: Str,
+  edit flag: u32,
+  spacing: Spacing,
+  wants_origins: Bool,
+) -> Size {
+  proved require is_flag(flag, spacing) and out.has_room(first, wants_origins)
+  claim never panics
+  claim terminates
+  claim first <= result and out.has_room(result, wants_origins)
+  claim are_letters(out.chars, first, result, spacing) and is_flag(flag, spacing)
+  claim every i in 0..first { out.chars[i] == (old out).chars[i] }
+  claim if wants_origins {
+    every i in 0..first { out.origins[i] == (old out).origins[i] }
   }
 
-  if at > end { flag = spaced_flag }
-  if wants_origins { out.origins[first..size].fill(Span { start, end }) }
-  (at, size)
+  folded = pieces.fold_piece(piece)
+  edges = pieces.edges_in(piece, folded)
+  out.make_room(first + folded.size, wants_origins)
+  edit chars = out.chars[..]
+  var size = first, place: Size = 0
+  if edges.includes(0) { flag = with_edge(flag) }
+  for c in folded.chars {
+    invariant are_letters(chars, first, size, spacing) and is_flag(flag, spacing)
+
+    char = if characters.is_spacing(c) { ' ' } else { u32(Int(c)) }
+    size += Int(put(edit chars[size], char, edit flag, spacing))
+    place += 1
+    if edges.includes(place) { flag = with_edge(flag) }
+  }
+
+  size
+}
+
+// The same, for a piece whose characters each fold to one, whatever is beside them.
+inline fn fold_by_shortcuts(
+  edit chars: [u32],
+  first: Size,
+  text: Str,
+  start: Size,
+  end: Size,
+  edit flag: u32,
+  spacing: Spacing,
+) -> Size {
+  proved require start <= end and text.is_boundary(start) and text.is_boundary(end)
+  proved require is_flag(flag, spacing) and first + end - start <= chars.size
+  claim never panics
+  claim terminates
+  claim first <= result and are_letters(chars, first, result, spacing) and is_flag(flag, spacing)
+  claim every i in 0..first { chars[i] == (old chars)[i] }
+
+  var size = first, at = start
+  while at < end {
+    invariant text.is_boundary(at) and at <= end
+    invariant are_letters(chars, first, size, spacing) and is_flag(flag, spacing)
+    decreases end - at
+
+    (shortcut, next) = read_char(text, at)
+    size += Int(put(edit chars[size], shortcut.folded(), edit flag, spacing))
+    at = next
+  }
+
+  size
+}
+
+// Writes a character with the flag that's waiting, leaves the flag for the next, and returns
+// whether the character is kept. One that's dropped is written too, since testing for it is slower.
+inline fn put(edit letter: u32, char: u32, edit flag: u32, spacing: Spacing) -> Bool {
+  letter = char | flag
+  is_kept = not is_dropped(char, spacing)
+  flag = if is_kept { 0 } else { spaced_flag }
+  is_kept
 }
 
 // Leaves one space between words, and none at either end. So no match starts or ends with one.
