@@ -72,8 +72,10 @@ pub inline fn is_skin_tone(code: u32) -> Bool { code is 0x1_f3fb..=0x1_f3ff }
 
 const emoji_with_skin: List<Int> = codes_with("Emoji_Modifier_Base", 0x11_0000)
 
-// Whether a skin tone colors this character, if it comes next.
 pub fn has_skin(code: u32) -> Bool { emoji_with_skin.has(Int(code)) }
+
+// Whether a character is a skin tone that colors the visible one just before it.
+pub inline fn colors(code: u32, before: u32) -> Bool { is_skin_tone(code) and has_skin(before) }
 
 // Returns the code points that these rules single out, and that no property of Unicode lists for
 // them. Each needs its shortcut worked out (shortcuts.stet).

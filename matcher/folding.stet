@@ -51,7 +51,7 @@ fn join_skin_tones(text: Str, letters: [u32], edit origins: [Span]) {
   claim are_origins(text, origins, 0, origins.size, text.size)
 
   for at in 1..letters.size {
-    if characters.is_skin_tone(letters[at]) and characters.has_skin(exact(letters[at - 1])) {
+    if characters.colors(letters[at], exact(letters[at - 1])) {
       origins[at - 1].end = origins[at].end
     }
 

@@ -118,7 +118,7 @@ fn stars_for(text: Str) -> Text {
     invariant legible(stars).is_empty()
 
     if characters.is_invisible(c) { continue }
-    is_coloring = characters.is_skin_tone(u32(c)) and characters.has_skin(u32(last_visible))
+    is_coloring = characters.colors(u32(c), u32(last_visible))
     if characters.is_spacing(c) {
       stars.push_char(c)
     } else if not characters.attaches(c) and not is_coloring {
