@@ -9,17 +9,16 @@
 pub module
 
 import ./matcher/automaton { Automaton, Meaning }
-import ./matcher/exceptions
 import ./matcher/excuses
-import ./matcher/folding { Folded, is_whole }
+import ./matcher/folding { is_whole }
 import ./matcher/forms
 import ./matcher/letters
 import ./matcher/phrases { Phrases }
-import ./matcher/rules { are_spans_for, comes_from, is_flagged, needs_review }
+import ./matcher/rules { are_spans_for, is_flagged, is_in_order, needs_review }
 import ./matcher/span { is_inside }
 import ./matcher/stars { are_runs, hides, is_illegible }
+import ./matcher/walk { Matcher, Walk, in_message }
 import ./matcher/words
-import ./succinct/places { Places }
 
 // Bytes of a message, as in `message[span.start..span.end]`.
 pub type Span = span.Span
@@ -52,7 +51,7 @@ pub CompileError is Shown {
 }
 
 // Compiled lists. Reviewing a message doesn't change it, and it doesn't keep the phrases' text.
-pub type Screen { automaton: Automaton, spacing: Spacing }
+pub type Screen { matcher: Matcher }
 
 // Starring out reviews this many characters, over all of its rounds, before it may take more than
 // it has to. Each round hides at least one, so that's enough for any message of up to 1,000.
@@ -94,18 +93,19 @@ pub fn Screen.review(self, message: Str) -> List<Span> {
 
   // If compiling did its job, no unexcused phrase is missed, and staff are sent nothing else.
   claim every lists: Meaning {
-    if @is_right_for(lists) {
-      are_spans_for(lists, folding.fold_message(message, @spacing), result)
+    if @matcher.is_right_for(lists) {
+      are_spans_for(lists, folding.fold_message(message, @matcher.spacing), result)
     }
   }
 
   // Nor can the one panic happen then.
   claim before excuses.phrase_starts_before_message() {
-    every lists: Meaning { not @is_right_for(lists) }
+    every lists: Meaning { not @matcher.is_right_for(lists) }
   }
 
-  walk = @walk(message)
-  occurrences = excuses.unexcused(@automaton.chains(), walk.endings, walk.edges, walk.excuses)
+  walk = @matcher.walk(message)
+  occurrences =
+    excuses.unexcused(@matcher.automaton.chains(), walk.endings, walk.edges, walk.excuses)
   in_message(occurrences, walk.origins)
 }
 
@@ -120,18 +120,18 @@ pub fn Screen.star_out(self, message: Str) -> Text {
 
   // If compiling did its job, a message with no spans is never changed.
   claim every lists: Meaning {
-    if @is_right_for(lists) and is_clean(lists, message) { result == message }
+    if @matcher.is_right_for(lists) and is_clean(lists, message) { result == message }
   }
 
   // What was in a span can't be read, and no blocked phrase can be read in what's left.
   claim every lists: Meaning {
-    if @is_right_for(lists) {
+    if @matcher.is_right_for(lists) {
       hides_spans(lists, message, result) and are_runs_for(lists, result, [])
     }
   }
 
   claim before excuses.phrase_starts_before_message() {
-    every lists: Meaning { not @is_right_for(lists) }
+    every lists: Meaning { not @matcher.is_right_for(lists) }
   }
 
   @star_out_within(max(exact_work / max(message.char_count(), 1), 1), message)
@@ -140,10 +140,10 @@ pub fn Screen.star_out(self, message: Str) -> Text {
 // The automaton has a state for each different prefix of a folded phrase, including the empty one.
 // A permitted phrase is there both as a blocked one would be, and with its own word breaks and
 // letters. A phrase that starts with ւ or վ is also there as it reads after ե.
-pub fn Screen.state_count(self) -> Size { @automaton.state_count }
+pub fn Screen.state_count(self) -> Size { @matcher.automaton.state_count }
 
 // Returns the size of all the automaton's tables.
-pub fn Screen.size_in_bytes(self) -> Int { @automaton.size_in_bytes() }
+pub fn Screen.size_in_bytes(self) -> Int { @matcher.automaton.size_in_bytes() }
 
 fn compile_within(
   max_chars: Size,
@@ -159,7 +159,7 @@ fn compile_within(
     }
   }
 
-  Screen { automaton: Automaton(folded), spacing }
+  Screen { matcher: Matcher { automaton: Automaton(folded), spacing } }
 }
 
 // A round may uncover just one more phrase, so a long message could take hours. After the exact
@@ -168,7 +168,7 @@ fn Screen.star_out_within(self, exact_rounds: Size, message: Str) -> Text {
   claim never panics except [excuses.phrase_starts_before_message]
   claim terminates
   claim every lists: Meaning {
-    if @is_right_for(lists) {
+    if @matcher.is_right_for(lists) {
       (result == message or not is_clean(lists, message))
         and hides_spans(lists, message, result)
         and are_runs_for(lists, result, [])
@@ -176,7 +176,7 @@ fn Screen.star_out_within(self, exact_rounds: Size, message: Str) -> Text {
   }
 
   claim before excuses.phrase_starts_before_message() {
-    every lists: Meaning { not @is_right_for(lists) }
+    every lists: Meaning { not @matcher.is_right_for(lists) }
   }
 
   var shown: Text = message, rounds_left = exact_rounds, reach: Size = 0
@@ -185,14 +185,14 @@ fn Screen.star_out_within(self, exact_rounds: Size, message: Str) -> Text {
     invariant first_runs.size <= Size.max_items() and are_runs(message, first_runs)
     invariant hides(shown, message, first_runs) and (shown == message or not first_runs.is_empty())
     invariant every lists: Meaning {
-      if @is_right_for(lists) and not first_runs.is_empty() {
+      if @matcher.is_right_for(lists) and not first_runs.is_empty() {
         are_runs_for(lists, message, first_runs) and not is_clean(lists, message)
       }
     }
 
     decreases stars.legible(shown).size
 
-    walk = @walk(shown)
+    walk = @matcher.walk(shown)
     var runs = @legible_runs(shown, walk)
     if runs.is_empty() { return shown }
     spec found = runs[0]
@@ -217,27 +217,27 @@ fn Screen.star_out_within(self, exact_rounds: Size, message: Str) -> Text {
 
 // Returns the text's spans as runs, without those that have only stars and spacing.
 fn Screen.legible_runs(self, text: Str, walk: Walk) -> List<Span> {
-  proved require @is_walk_of(text, walk)
+  proved require @matcher.is_walk_of(text, walk)
   claim never panics except [excuses.phrase_starts_before_message]
   claim terminates
   claim are_runs(text, result) and every run in result { not is_illegible(text, run) }
   claim every lists: Meaning {
-    if @is_right_for(lists) {
+    if @matcher.is_right_for(lists) {
       are_runs_for(lists, text, result) and (result.is_empty() or not is_clean(lists, text))
     }
   }
 
   claim before excuses.phrase_starts_before_message() {
-    every lists: Meaning { not @is_right_for(lists) }
+    every lists: Meaning { not @matcher.is_right_for(lists) }
   }
 
-  spec folded = folding.fold_message(text, @spacing)
-  widest = excuses.widest(@automaton.chains(), walk.endings, walk.edges, walk.excuses)
+  spec folded = folding.fold_message(text, @matcher.spacing)
+  widest = excuses.widest(@matcher.automaton.chains(), walk.endings, walk.edges, walk.excuses)
   spec found = widest
   runs = as_runs(text, widest, walk.origins)
   prove every lists: Meaning {
     every each: Span {
-      if @is_right_for(lists) and needs_review(lists, folded.chars, each) {
+      if @matcher.is_right_for(lists) and needs_review(lists, folded.chars, each) {
         excuses.is_end_of(found, each)
       }
     }
@@ -245,14 +245,14 @@ fn Screen.legible_runs(self, text: Str, walk: Walk) -> List<Span> {
 
   prove every lists: Meaning {
     every span: Span {
-      if @is_right_for(lists) and is_flagged(lists, folded, span) {
+      if @matcher.is_right_for(lists) and is_flagged(lists, folded, span) {
         is_whole(text, span) and is_inside(runs, span)
       }
     }
   }
 
   prove every lists: Meaning {
-    if @is_right_for(lists) and not found.is_empty() {
+    if @matcher.is_right_for(lists) and not found.is_empty() {
       is_flagged(lists, folded, folding.origin_of(walk.origins, found[0]))
     }
   }
@@ -275,15 +275,15 @@ fn Screen.legible_runs(self, text: Str, walk: Walk) -> List<Span> {
 
 // Adds each row of listed phrases that overlaps a run, and then all that's within reach.
 fn Screen.widened(self, text: Str, walk: Walk, runs: [Span], reach: Size) -> List<Span> {
-  proved require @is_walk_of(text, walk) and are_runs(text, runs)
+  proved require @matcher.is_walk_of(text, walk) and are_runs(text, runs)
   claim never panics except [excuses.phrase_starts_before_message]
   claim terminates
   claim are_runs(text, result) and every run in runs { is_inside(result, run) }
   claim before excuses.phrase_starts_before_message() {
-    every lists: Meaning { not @is_right_for(lists) }
+    every lists: Meaning { not @matcher.is_right_for(lists) }
   }
 
-  rows = as_runs(text, stars.listed(@automaton.chains(), walk.endings), walk.origins)
+  rows = as_runs(text, stars.listed(@matcher.automaton.chains(), walk.endings), walk.origins)
   with_rows = stars.widened(runs, rows, 0)
   proof stars.stays_whole(text, runs + rows, with_rows)
   wide = stars.widened(with_rows, walk.origins, reach)
@@ -306,82 +306,6 @@ fn as_runs(text: Str, take occurrences: List<Span>, origins: [Span]) -> List<Spa
   runs
 }
 
-// For each of a message's folded characters: the bytes that it came from, the chain of the phrases
-// that end with it, and the length of the longest excuse that does. Then the word edges, which are
-// left out if every phrase counts anywhere.
-data Walk { origins: List<Span>, endings: List<u32>, excuses: List<u32>, edges: Places }
-
-inline fn Screen.walk(self, message: Str) -> Walk {
-  claim never panics except [excuses.phrase_starts_before_message]
-  claim terminates
-  claim @is_walk_of(message, result)
-  claim before excuses.phrase_starts_before_message() {
-    every lists: Meaning { not @is_right_for(lists) }
-  }
-
-  Folded { chars, origins } = folding.fold_message(message, @spacing)
-  spec letters = chars
-  endings = @automaton.endings(chars, :bare)
-  needs_edges = @automaton.chains().placements.any(placement => placement is not :anywhere)
-  edges = if needs_edges { words.find_edges(chars) } else { Places() }
-
-  // The letters aren't needed again, so their list is reused.
-  var lengths = take chars
-  exceptions.measure(@automaton, endings, edges, edit lengths)
-  prove every lists: Meaning {
-    if @is_right_for(lists) {
-      every each: Span {
-        excuses.needs_review(@automaton.chains(), endings, edges, lengths, each)
-          == needs_review(lists, letters, each)
-      }
-    }
-  } by {
-    rules.finds_what_needs_review(@automaton, lists, letters, endings, edges, lengths)
-  }
-
-  Walk { origins, endings, excuses: lengths, edges }
-}
-
-// Different occurrences can come from the same bytes, as the two of "s" in "ß" do, and one may be
-// there for each of its placements.
-fn in_message(take occurrences: List<Span>, origins: [Span]) -> List<Span> {
-  proved require every each in occurrences { each.start < each.end <= origins.size }
-  claim never panics
-  claim is_in_order(result)
-  claim every span: Span {
-    result.has(span) == any each in old occurrences { comes_from(origins, each, span) }
-  }
-
-  var spans = take occurrences
-  for edit each in spans { each = folding.origin_of(origins, each) }
-  spans.reverse()  // They're then nearly in order.
-  spans.sort_by(each => (each.start, each.end))
-  spans.dedup()
-  spans
-}
-
-spec fn Screen.is_right_for(self, lists: Meaning) -> Bool {
-  @automaton.is_right_for(lists) and lists.spacing == @spacing
-}
-
-spec fn Screen.is_walk_of(self, text: Str, walk: Walk) -> Bool {
-  chains = @automaton.chains()
-  folded = folding.fold_message(text, @spacing)
-  walk.origins == folded.origins
-    and folding.are_origins(text, walk.origins, 0, walk.origins.size, text.size)
-    and walk.endings.size == walk.origins.size
-    and walk.excuses.size == walk.origins.size
-    and (every chain in walk.endings { chain < chains.count })
-    and every lists: Meaning {
-      if @is_right_for(lists) {
-        exceptions.is_walked(@automaton, lists, folded.chars, walk.endings) and every each: Span {
-          excuses.needs_review(chains, walk.endings, walk.edges, walk.excuses, each)
-            == needs_review(lists, folded.chars, each)
-        }
-      }
-    }
-}
-
 // A review of the text has no spans.
 spec fn is_clean(lists: Meaning, text: Str) -> Bool {
   are_spans_for(lists, folding.fold_message(text, lists.spacing), [])
@@ -400,13 +324,5 @@ spec fn are_runs_for(lists: Meaning, text: Str, runs: [Span]) -> Bool {
 spec fn hides_spans(lists: Meaning, message: Str, shown: Str) -> Bool {
   any runs: List<Span> {
     are_runs(message, runs) and are_runs_for(lists, message, runs) and hides(shown, message, runs)
-  }
-}
-
-spec fn is_in_order(spans: [Span]) -> Bool {
-  every j in 0..spans.size {
-    every i in 0..j {
-      (spans[i].start, spans[i].end) < (spans[j].start, spans[j].end)
-    }
   }
 }

@@ -306,7 +306,7 @@ test "no mark beyond spacing hides a whole word, unless Unicode joins it to the 
   screen = compile_placed([Phrase { text: "rat", placement: :whole_word }], [], each(Spacing.all))
   gap = each(" ", "\u{200b}\n \u{332}")
   for mark in chars_with("Mark") + "\u{ff9e}\u{ff9f}\u{fe77}".char_list() {
-    is_joined = screen.spacing is :ignored and not unicode.nfc("t{mark}").starts_with("t")
+    is_joined = screen.matcher.spacing is :ignored and not unicode.nfc("t{mark}").starts_with("t")
     expect screen.review("you rat{gap}{mark}x").size == Int(not is_joined)
 
     // U+0345 is the letter ι without its case.
@@ -340,7 +340,7 @@ test "a skin tone that colors nothing is a character of its own" {
   message = "{before}{tone}ass"
   screen = compile_placed([Phrase { text: "ass", placement: :whole_word }], [], each(Spacing.all))
   expect screen.star_out(message) == "{before}{tone}***"
-  expect compile(["{tone}a"], [], screen.spacing).star_out(message) == "{before}**ss"
+  expect compile(["{tone}a"], [], screen.matcher.spacing).star_out(message) == "{before}**ss"
 }
 
 // Each row is a bare Greek vowel, and then its accented forms.

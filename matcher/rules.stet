@@ -57,6 +57,14 @@ pub spec fn comes_from(origins: [Span], occurrence: Span, span: Span) -> Bool {
     and span.end == origins[occurrence.end - 1].end
 }
 
+pub spec fn is_in_order(spans: [Span]) -> Bool {
+  every j in 0..spans.size {
+    every i in 0..j {
+      (spans[i].start, spans[i].end) < (spans[j].start, spans[j].end)
+    }
+  }
+}
+
 // Narrowing blocked phrases' placements never adds a span, and narrowing exceptions' never removes
 // one. So `strict`, which has the wider blocked phrases and the narrower exceptions, has every
 // span.
