@@ -10,14 +10,15 @@ pub module
 
 import ./matcher/automaton { Automaton, Meaning }
 import ./matcher/excuses
-import ./matcher/folding { is_whole }
+import ./matcher/folding
 import ./matcher/forms
+import ./matcher/hiding { are_runs_for, hides_spans, is_clean }
 import ./matcher/letters
 import ./matcher/phrases { Phrases }
-import ./matcher/rules { are_spans_for, is_flagged, is_in_order, needs_review }
-import ./matcher/span { is_inside }
-import ./matcher/stars { are_runs, hides, is_illegible }
-import ./matcher/walk { Matcher, Walk, in_message }
+import ./matcher/rules { are_spans_for, is_in_order }
+import ./matcher/span
+import ./matcher/stars
+import ./matcher/walk { Matcher, in_message }
 import ./matcher/words
 
 // Bytes of a message, as in `message[span.start..span.end]`.
@@ -52,10 +53,6 @@ pub CompileError is Shown {
 
 // Compiled lists. Reviewing a message doesn't change it, and it doesn't keep the phrases' text.
 pub type Screen { matcher: Matcher }
-
-// Starring out reviews this many characters, over all of its rounds, before it may take more than
-// it has to. Each round hides at least one, so that's enough for any message of up to 1,000.
-const exact_work = 1_000_000
 
 // Compiles the lists, which may be in any order and have repeats. Each phrase counts anywhere.
 pub fn compile(blocked: [Str], permitted: [Str], spacing: Spacing = :ignored) -> Screen
@@ -134,7 +131,7 @@ pub fn Screen.star_out(self, message: Str) -> Text {
     every lists: Meaning { not @matcher.is_right_for(lists) }
   }
 
-  @star_out_within(max(exact_work / max(message.char_count(), 1), 1), message)
+  stars.star_out(@matcher, message, stars.exact_rounds_for(message))
 }
 
 // The automaton has a state for each different prefix of a folded phrase, including the empty one.
@@ -160,169 +157,4 @@ fn compile_within(
   }
 
   Screen { matcher: Matcher { automaton: Automaton(folded), spacing } }
-}
-
-// A round may uncover just one more phrase, so a long message could take hours. After the exact
-// rounds, each takes in the phrases that might be next, and reaches much farther than the last.
-fn Screen.star_out_within(self, exact_rounds: Size, message: Str) -> Text {
-  claim never panics except [excuses.phrase_starts_before_message]
-  claim terminates
-  claim every lists: Meaning {
-    if @matcher.is_right_for(lists) {
-      (result == message or not is_clean(lists, message))
-        and hides_spans(lists, message, result)
-        and are_runs_for(lists, result, [])
-    }
-  }
-
-  claim before excuses.phrase_starts_before_message() {
-    every lists: Meaning { not @matcher.is_right_for(lists) }
-  }
-
-  var shown: Text = message, rounds_left = exact_rounds, reach: Size = 0
-  spec var first_runs = List<Span>()
-  loop {
-    invariant first_runs.size <= Size.max_items() and are_runs(message, first_runs)
-    invariant hides(shown, message, first_runs) and (shown == message or not first_runs.is_empty())
-    invariant every lists: Meaning {
-      if @matcher.is_right_for(lists) and not first_runs.is_empty() {
-        are_runs_for(lists, message, first_runs) and not is_clean(lists, message)
-      }
-    }
-
-    decreases stars.legible(shown).size
-
-    walk = @matcher.walk(shown)
-    var runs = @legible_runs(shown, walk)
-    if runs.is_empty() { return shown }
-    spec found = runs[0]
-    if rounds_left > 0 {
-      rounds_left -= 1
-    } else {
-      runs = @widened(shown, walk, runs, reach)
-      reach = min(100 * max(reach, 1), shown.size)
-    }
-
-    spec first_runs = if first_runs.is_empty() { runs } else { first_runs }
-    prove every run in runs {
-      if run.start <= found.start and found.end <= run.end { not is_illegible(shown, run) }
-    } by {
-      stars.part_is_illegible(shown, run, found)
-    }
-
-    proof stars.leaves_less(shown, runs, shown.size)
-    shown = stars.over(shown, runs)
-  }
-}
-
-// Returns the text's spans as runs, without those that have only stars and spacing.
-fn Screen.legible_runs(self, text: Str, walk: Walk) -> List<Span> {
-  proved require @matcher.is_walk_of(text, walk)
-  claim never panics except [excuses.phrase_starts_before_message]
-  claim terminates
-  claim are_runs(text, result) and every run in result { not is_illegible(text, run) }
-  claim every lists: Meaning {
-    if @matcher.is_right_for(lists) {
-      are_runs_for(lists, text, result) and (result.is_empty() or not is_clean(lists, text))
-    }
-  }
-
-  claim before excuses.phrase_starts_before_message() {
-    every lists: Meaning { not @matcher.is_right_for(lists) }
-  }
-
-  spec folded = folding.fold_message(text, @matcher.spacing)
-  widest = excuses.widest(@matcher.automaton.chains(), walk.endings, walk.edges, walk.excuses)
-  spec found = widest
-  runs = as_runs(text, widest, walk.origins)
-  prove every lists: Meaning {
-    every each: Span {
-      if @matcher.is_right_for(lists) and needs_review(lists, folded.chars, each) {
-        excuses.is_end_of(found, each)
-      }
-    }
-  }
-
-  prove every lists: Meaning {
-    every span: Span {
-      if @matcher.is_right_for(lists) and is_flagged(lists, folded, span) {
-        is_whole(text, span) and is_inside(runs, span)
-      }
-    }
-  }
-
-  prove every lists: Meaning {
-    if @matcher.is_right_for(lists) and not found.is_empty() {
-      is_flagged(lists, folded, folding.origin_of(walk.origins, found[0]))
-    }
-  }
-
-  prove every run in runs {
-    every span: Span {
-      if is_whole(text, span)
-          and run.start <= span.start
-          and span.end <= run.end
-          and is_illegible(text, run) {
-        is_illegible(text, span)
-      }
-    }
-  } by {
-    stars.part_is_illegible(text, run, span)
-  }
-
-  runs.filter(run => not stars.is_hidden(text[run.start..run.end]))
-}
-
-// Adds each row of listed phrases that overlaps a run, and then all that's within reach.
-fn Screen.widened(self, text: Str, walk: Walk, runs: [Span], reach: Size) -> List<Span> {
-  proved require @matcher.is_walk_of(text, walk) and are_runs(text, runs)
-  claim never panics except [excuses.phrase_starts_before_message]
-  claim terminates
-  claim are_runs(text, result) and every run in runs { is_inside(result, run) }
-  claim before excuses.phrase_starts_before_message() {
-    every lists: Meaning { not @matcher.is_right_for(lists) }
-  }
-
-  rows = as_runs(text, stars.listed(@matcher.automaton.chains(), walk.endings), walk.origins)
-  with_rows = stars.widened(runs, rows, 0)
-  proof stars.stays_whole(text, runs + rows, with_rows)
-  wide = stars.widened(with_rows, walk.origins, reach)
-  proof stars.stays_whole(text, with_rows + walk.origins, wide)
-  wide
-}
-
-// Only its claims use the text.
-fn as_runs(text: Str, take occurrences: List<Span>, origins: [Span]) -> List<Span> {
-  proved require every each in occurrences { each.start < each.end <= origins.size }
-  proved require folding.are_origins(text, origins, 0, origins.size, text.size)
-  claim never panics
-  claim terminates
-  claim are_runs(text, result) and (result.is_empty() or not (old occurrences).is_empty())
-  claim every each in old occurrences { is_inside(result, folding.origin_of(origins, each)) }
-
-  spans = in_message(occurrences, origins)
-  runs = stars.merged(spans)
-  proof stars.stays_whole(text, spans, runs)
-  runs
-}
-
-// A review of the text has no spans.
-spec fn is_clean(lists: Meaning, text: Str) -> Bool {
-  are_spans_for(lists, folding.fold_message(text, lists.spacing), [])
-}
-
-// The runs hold each of the text's spans that has anything but stars and spacing.
-spec fn are_runs_for(lists: Meaning, text: Str, runs: [Span]) -> Bool {
-  every span: Span {
-    if is_flagged(lists, folding.fold_message(text, lists.spacing), span) {
-      is_illegible(text, span) or is_inside(runs, span)
-    }
-  }
-}
-
-// All that can be read in `shown` was outside the message's spans.
-spec fn hides_spans(lists: Meaning, message: Str, shown: Str) -> Bool {
-  any runs: List<Span> {
-    are_runs(message, runs) and are_runs_for(lists, message, runs) and hides(shown, message, runs)
-  }
 }

@@ -588,19 +588,19 @@ fn word_starts(blocked: [Str], permitted: [Str] = []) -> Screen {
 test "after the exact rounds, stars take the listed phrases that touch an uncovered one" {
   screen = word_starts(["ass"], ["assist"])
   message = "A class, assassassassist, assist"
-  expect screen.star_out_within(4, message) == "A class, *********assist, assist"
-  expect screen.star_out_within(1, message) == "A class, ***************, assist"
+  expect stars.star_out(screen.matcher, message, 4) == "A class, *********assist, assist"
+  expect stars.star_out(screen.matcher, message, 1) == "A class, ***************, assist"
 }
 
 test "listed phrases touch even if they share only a typed character" {
-  expect word_starts(["as"]).star_out_within(1, "aßaßaßaßaß! Hi") == "**********! Hi"
+  expect stars.star_out(word_starts(["as"]).matcher, "aßaßaßaßaß! Hi", 1) == "**********! Hi"
 }
 
 test "stars that complete one phrase after another reach farther, and take whole characters" {
   message = "e\u{301}".repeat(100) + "aaaaarat"
 
   // The third round finds the fourth a. The 100 bytes before that have three a's and touch 33 é's.
-  expect compile(["rat", "a**"], []).star_out_within(1, message)
+  expect stars.star_out(compile(["rat", "a**"], []).matcher, message, 1)
     == "e\u{301}".repeat(67) + "*".repeat(41)
 }
 
@@ -614,7 +614,7 @@ test "however few rounds are exact, no span is shown, and none is left but of st
   split = 2 * phrases.size / 3
   screen = compile_placed(phrases[..split], phrases[split..], each(Spacing.all))
   message = random_text(edit rng, 80, choices)
-  shown = screen.star_out_within(rng.below(3), message)
+  shown = stars.star_out(screen.matcher, message, rng.below(3))
   expect screen.review(shown).all(span => legible(shown[span.start..span.end], []).is_empty())
 
   // What can be read is some of what was outside the spans, in the same order.
