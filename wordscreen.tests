@@ -1,18 +1,9 @@
 import random
 import sim
 import unicode
-
-fn flagged(blocked: [Str], permitted: [Str], message: Str) -> List<Text> {
-  compile(blocked, permitted).review(message).map(found => "{message[found.start..found.end]}")
-}
-
-fn spans(
-  blocked: [Str],
-  permitted: [Str],
-  message: Str,
-  spacing: Spacing = :ignored,
-) -> List<(Int, Int)> {
-  compile(blocked, permitted, spacing).review(message).map(found => (found.start, found.end))
+import ./tests/helpers {
+  chars_with, flagged, gaps, invisibles, lines, marks, parts, placed_screen, placeholders,
+  random_text, screen_of, spans, split_screen, whole, without_gaps,
 }
 
 test "a clean message needs no review" {
@@ -28,7 +19,7 @@ test "overlapping and nested occurrences are all found, in order" {
 }
 
 test "a permitted phrase excuses only the occurrence that it covers" {
-  expect spans(["rat"], ["pirate"], "A pirate and a R A T") == [(15, 20)]
+  expect spans(compile(["rat"], ["pirate"]), "A pirate and a R A T") == [(15, 20)]
 }
 
 test "covering part of an occurrence doesn't excuse it" {
@@ -38,40 +29,40 @@ test "covering part of an occurrence doesn't excuse it" {
 }
 
 test "a permitted phrase doesn't excuse text that has more spacing" {
-  expect spans(["rapist"], ["therapist"], "the rapist") == [(4, 10)]
-  expect spans(["rapist"], ["therapist"], "my THERAPIST").is_empty()
-  expect spans(["rapist"], ["therapist"], "the\u{200b}rapist").is_empty()
+  expect spans(compile(["rapist"], ["therapist"]), "the rapist") == [(4, 10)]
+  expect spans(compile(["rapist"], ["therapist"]), "my THERAPIST").is_empty()
+  expect spans(compile(["rapist"], ["therapist"]), "the\u{200b}rapist").is_empty()
 }
 
 test "a permitted phrase needs its own word breaks, of any kind and amount" {
-  expect spans(["penis"], ["pen is"], "penis") == [(0, 5)]
-  expect spans(["penis"], ["pen is"], "pe n is") == [(0, 7)]
-  expect spans(["penis"], ["pen is"], "The PEN  is nice").is_empty()
-  expect spans(["penis"], ["pen is"], "pen\nis").is_empty()
-  expect spans(["penis"], [" pen\t is "], "open island").is_empty()
+  expect spans(compile(["penis"], ["pen is"]), "penis") == [(0, 5)]
+  expect spans(compile(["penis"], ["pen is"]), "pe n is") == [(0, 7)]
+  expect spans(compile(["penis"], ["pen is"]), "The PEN  is nice").is_empty()
+  expect spans(compile(["penis"], ["pen is"]), "pen\nis").is_empty()
+  expect spans(compile(["penis"], [" pen\t is "]), "open island").is_empty()
 }
 
 test "permitted phrases that differ only in spacing each count" {
-  expect spans(["tit"], ["blue tit", "bluetit"], each("blue tit", "bluetit")).is_empty()
-  expect spans(["tit"], ["blue tit", "bluetit"], "blu etit") == [(5, 8)]
+  expect spans(compile(["tit"], ["blue tit", "bluetit"]), each("blue tit", "bluetit")).is_empty()
+  expect spans(compile(["tit"], ["blue tit", "bluetit"]), "blu etit") == [(5, 8)]
 }
 
 test "a stand-alone accent has a word break before it, and none after it" {
   spacing = each(Spacing.all)
-  expect spans(["he"], ["he´s"], each("he´s", "he ´s"), spacing).is_empty()
-  expect spans(["he"], ["he´s"], "he´ s", spacing) == [(0, 2)]
+  expect spans(compile(["he"], ["he´s"], spacing), each("he´s", "he ´s")).is_empty()
+  expect spans(compile(["he"], ["he´s"], spacing), "he´ s") == [(0, 2)]
 }
 
 test "a short permitted phrase still counts inside a longer one that is spaced differently" {
-  expect spans(["rat"], ["pirate", "a pirate ship"], "apirate ship").is_empty()
-  expect spans(["rat"], ["pirate", "spacepirate"], "space pirate").is_empty()
+  expect spans(compile(["rat"], ["pirate", "a pirate ship"]), "apirate ship").is_empty()
+  expect spans(compile(["rat"], ["pirate", "spacepirate"]), "space pirate").is_empty()
 }
 
 test "a phrase on both lists is excused where it's typed as permitted" {
-  expect spans(["rat"], ["rat"], "rat").is_empty()
-  expect spans(["rat"], ["rat"], "r a t") == [(0, 5)]
-  expect spans(["rat"], ["R AT"], "r at").is_empty()
-  expect spans(["rat"], ["R AT"], "rat") == [(0, 3)]
+  expect spans(compile(["rat"], ["rat"]), "rat").is_empty()
+  expect spans(compile(["rat"], ["rat"]), "r a t") == [(0, 5)]
+  expect spans(compile(["rat"], ["R AT"]), "r at").is_empty()
+  expect spans(compile(["rat"], ["R AT"]), "rat") == [(0, 3)]
 }
 
 test "a repeated phrase is reported once" {
@@ -100,13 +91,13 @@ test "accents and whole syllables count" {
 
 test "Greek accents don't count in finding a phrase, so capitals hide none" {
   spacing = each(Spacing.all)
-  expect spans(["βλάκας", "γάιδαρος"], [], each("ΒΛΑΚΑΣ", "βλακας"), spacing) == [(0, 12)]
-  expect spans(["βλάκας", "γάιδαρος"], [], "ΓΑΪΔΑΡΟΣ", spacing) == [(0, 16)]
-  expect spans(["ΒΛΑΚΑΣ"], [], "βλα\u{301}κας", spacing) == [(0, 14)]
+  expect spans(compile(["βλάκας", "γάιδαρος"], [], spacing), each("ΒΛΑΚΑΣ", "βλακας")) == [(0, 12)]
+  expect spans(compile(["βλάκας", "γάιδαρος"], [], spacing), "ΓΑΪΔΑΡΟΣ") == [(0, 16)]
+  expect spans(compile(["ΒΛΑΚΑΣ"], [], spacing), "βλα\u{301}κας") == [(0, 14)]
 }
 
 test "a permitted phrase needs its own Greek accents" {
-  screen = compile(["μαλάκα"], ["μαλακά"], each(Spacing.all))
+  screen = screen_of(["μαλάκα"], ["μαλακά"])
   expect screen.review(each("Μαλακά", "μαλακα\u{301}")).is_empty()
   expect screen.review(each("μαλάκα", "ΜΑΛΑΚΑ")) == [Span { start: 0, end: 12 }]
 }
@@ -117,23 +108,23 @@ test "permitting a Greek word's capitals too excuses them, and still not the ins
 
 test "a permitted ı excuses only ı" {
   spacing = each(Spacing.all)
-  expect spans(["sik"], ["sık"], "Sık", spacing).is_empty()
-  expect spans(["sik"], ["sık"], each("sik", "SIK"), spacing) == [(0, 3)]
-  expect spans(["sik"], ["sık"], "SİK", spacing) == [(0, 4)]
+  expect spans(compile(["sik"], ["sık"], spacing), "Sık").is_empty()
+  expect spans(compile(["sik"], ["sık"], spacing), each("sik", "SIK")) == [(0, 3)]
+  expect spans(compile(["sik"], ["sık"], spacing), "SİK") == [(0, 4)]
 }
 
 test "Armenian capitals hide no phrase that has և" {
   spacing = each(Spacing.all)
   message = each("ԲԱՐԵՎ", "ԲԱՐԵՒ", "բարեվ")
-  expect spans(["բարև"], [], message, spacing) == [(0, 10)]
+  expect spans(compile(["բարև"], [], spacing), message) == [(0, 10)]
   expect compile(["բարև"], [], spacing).star_out(message) == "*****"
-  expect spans(["բարև"], [], "ԲԱՐԵ Վ") == [(0, 11)]
-  expect spans(["ԲԱՐԵՎ"], [], "բարև", spacing) == [(0, 8)]
+  expect spans(compile(["բարև"], []), "ԲԱՐԵ Վ") == [(0, 11)]
+  expect spans(compile(["ԲԱՐԵՎ"], [], spacing), "բարև") == [(0, 8)]
   expect compile(["ԲԱՐԵՎ"], [], spacing).star_out("բարև") == "****"
 }
 
 test "an exception has every spelling of և, and elsewhere ւ and վ are different letters" {
-  screen = compile(["արև", "կով", "ւս"], ["բարև"], each(Spacing.all))
+  screen = screen_of(["արև", "կով", "ւս"], ["բարև"])
   expect screen.review(each("ԲԱՐԵՎ", "կու")).is_empty()
   expect screen.review("ԱՐԵՎ") == [Span { start: 0, end: 8 }]
   expect screen.review("եւս") == [Span { start: 2, end: 6 }]
@@ -145,12 +136,12 @@ test "other accents still count, on Greek letters too" {
 
 test "capitals that drop other accents are a different spelling" {
   (blocked, spacing) = (["enculé", "ἄνθρωπος"], each(Spacing.all))
-  expect spans(blocked, [], "ENCULÉ", spacing) == [(0, 7)]
-  expect spans(blocked, [], each("ENCULE", "ΑΝΘΡΩΠΟΣ"), spacing).is_empty()
+  expect spans(compile(blocked, [], spacing), "ENCULÉ") == [(0, 7)]
+  expect spans(compile(blocked, [], spacing), each("ENCULE", "ΑΝΘΡΩΠΟΣ")).is_empty()
 }
 
 test "stretching or striking through hides no phrase, and spoils no exception" {
-  screen = compile(["كلب", "rat"], ["pirate"], each(Spacing.all))
+  screen = screen_of(["كلب", "rat"], ["pirate"])
   expect screen.review("كـلـب") == [Span { start: 0, end: 10 }]
   expect screen.review("r\u{336}a\u{336}t\u{336}") == [Span { start: 0, end: 9 }]
   expect screen.review("p\u{336}i\u{336}r\u{336}a\u{336}t\u{336}e\u{336}").is_empty()
@@ -163,23 +154,23 @@ test "stretching and striking through are ignored in both lists" {
 }
 
 test "underlining or slashing hides no phrase, and spoils no exception" {
-  screen = compile(["rat", "a=b"], ["pirate"], each(Spacing.all))
+  screen = screen_of(["rat", "a=b"], ["pirate"])
   line = each("\u{332}\u{333}\u{334}\u{335}\u{336}\u{337}\u{338}".char_list())
   expect screen.review("r{line}a{line}t{line}") == [Span { start: 0, end: 9 }]
   expect screen.star_out("r{line}a{line}t{line}") == "***"
   expect screen.review("p{line}i{line}r{line}a{line}t{line}e{line}").is_empty()
   expect screen.review("a≠b") == [Span { start: 0, end: 5 }]
   expect screen.review("rát").is_empty()
-  expect compile(["{line}"], [], each(Spacing.all)) fails :blank_phrase(:blocked, 0)
+  expect screen_of(["{line}"]) fails :blank_phrase(:blocked, 0)
 }
 
 test "the controls for annotations and the place of a missing object hide no phrase" {
-  screen = compile(["rat"], [], each(Spacing.all))
+  screen = screen_of(["rat"])
   unseen = each('\u{fff9}', '\u{fffa}', '\u{fffb}', '\u{fffc}')
   expect screen.review("r{unseen}at") == [Span { start: 0, end: 6 }]
   expect screen.star_out("r{unseen}at") == "***"
   expect screen.review("r\u{fffd}at").is_empty()
-  expect compile(["{unseen}"], [], each(Spacing.all)) fails :blank_phrase(:blocked, 0)
+  expect screen_of(["{unseen}"]) fails :blank_phrase(:blocked, 0)
 }
 
 test "vowel marks, look-alikes and reversed text count as other spellings" {
@@ -187,7 +178,7 @@ test "vowel marks, look-alikes and reversed text count as other spellings" {
 }
 
 test "text that direction controls reverse is clean, and comes back with those controls" {
-  (screen, control) = (compile(["rat"], [], each(Spacing.all)), each('\u{200f}', '\u{61c}'))
+  (screen, control) = (screen_of(["rat"]), each('\u{200f}', '\u{61c}'))
   message = "{control}t{control}a{control}r"
   expect screen.review(message).is_empty()
   expect screen.star_out(message) == message
@@ -218,18 +209,6 @@ test "collapsed spacing keeps words apart, in both lists" {
   expect compile([" "], [], :collapsed) fails :blank_phrase(:blocked, 0)
 }
 
-fn chars_with(property: Str) -> List<Char> {
-  ranges = unicode.property_ranges(property) else panic("Unicode has this property")
-  var chars = List<Char>()
-  for i in 0..ranges.size by 2 {
-    for code in ranges[i]..=ranges[i + 1] {
-      chars.push(Char.of(u32(code)) else panic("{code} is a surrogate"))
-    }
-  }
-
-  chars
-}
-
 test "no kind of spacing hides a phrase" {
   (joined, apart) = (compile(["rat"], []), compile(["go away"], [], :collapsed))
   for c in chars_with("White_Space") {
@@ -239,20 +218,17 @@ test "no kind of spacing hides a phrase" {
 }
 
 test "‗ counts as a space, and gives a star" {
-  screen = compile(["go away"], [], each(Spacing.all))
+  screen = screen_of(["go away"])
   expect screen.review("go‗away") == [Span { start: 0, end: 9 }]
   expect screen.star_out("go‗away") == "*******"
 }
 
 test "Hangul's filler is invisible, so it keeps no words apart" {
   message = "go\u{3164}away"
-  expect spans(["go away"], [], message) == [(0, 9)]
+  expect spans(compile(["go away"], []), message) == [(0, 9)]
   expect compile(["go away"], []).star_out(message) == "******"
-  expect spans(["go away"], [], message, :collapsed).is_empty()
+  expect spans(compile(["go away"], [], :collapsed), message).is_empty()
 }
-
-const lines = "\u{332}\u{333}\u{334}\u{335}\u{336}\u{337}\u{338}"
-const placeholders = "\u{fff9}\u{fffa}\u{fffb}\u{fffc}"
 
 fn all_invisibles() -> List<Char> {
   controls = chars_with("Control").filter(c => not c.is_space())
@@ -260,7 +236,7 @@ fn all_invisibles() -> List<Char> {
 }
 
 test "no invisible character hides a phrase" {
-  screen = compile(["rat"], [], each(Spacing.all))
+  screen = screen_of(["rat"])
   for c in all_invisibles() {
     expect screen.review("{c}r{c}at") == [Span { start: c.utf8_size(), end: 3 + 2 * c.utf8_size() }]
   }
@@ -287,14 +263,14 @@ test "a character that Unicode spells with an invisible one counts as the rest o
     rest = unicode.nfkd("{c}").char_list().filter(part => not invisible.has(part))
     (whole, plain) = ("a{c}b", "a" + rest.map(part => "{part}").join("") + "b")
     for (phrase, message) in [(whole, plain), (plain, whole)] {
-      expect spans([phrase], [], message, spacing) == [(0, message.size)]
-      expect spans([phrase], [phrase], message, spacing).is_empty()
+      expect spans(compile([phrase], [], spacing), message) == [(0, message.size)]
+      expect spans(compile([phrase], [phrase], spacing), message).is_empty()
     }
   }
 }
 
 test "every emoji has a word edge on each side, apart from Ⓜ, which is a styled letter" {
-  screen = compile_placed([Phrase { text: "ass", placement: :whole_word }], [], each(Spacing.all))
+  screen = placed_screen([whole("ass")])
   style = each("", "\u{fe0f}", "\u{fe0f}\u{20e3}")
   for c in chars_with("Emoji") {
     emoji = "{c}{style}"
@@ -303,10 +279,11 @@ test "every emoji has a word edge on each side, apart from Ⓜ, which is a style
 }
 
 test "no mark beyond spacing hides a whole word, unless Unicode joins it to the last letter" {
-  screen = compile_placed([Phrase { text: "rat", placement: :whole_word }], [], each(Spacing.all))
+  spacing = each(Spacing.all)
+  screen = compile_placed([whole("rat")], [], spacing)
   gap = each(" ", "\u{200b}\n \u{332}")
   for mark in chars_with("Mark") + "\u{ff9e}\u{ff9f}\u{fe77}".char_list() {
-    is_joined = screen.matcher.spacing is :ignored and not unicode.nfc("t{mark}").starts_with("t")
+    is_joined = spacing is :ignored and not unicode.nfc("t{mark}").starts_with("t")
     expect screen.review("you rat{gap}{mark}x").size == Int(not is_joined)
 
     // U+0345 is the letter ι without its case.
@@ -316,8 +293,8 @@ test "no mark beyond spacing hides a whole word, unless Unicode joins it to the 
 
 test "a loose mark that joins a word's last letter, or sorts into its marks, respells it" {
   message = each("rat \u{307}", "โง่ \u{ff9f}")
-  expect spans(["rat", "โง่"], [], message).is_empty()
-  expect spans(["rat", "โง่"], [], message, :collapsed).size == 1
+  expect spans(compile(["rat", "โง่"], []), message).is_empty()
+  expect spans(compile(["rat", "โง่"], [], :collapsed), message).size == 1
 }
 
 const skin_tones = "🏻🏼🏽🏾🏿"
@@ -338,9 +315,9 @@ test "whichever part of a colored emoji is blocked, its span and its one star ta
 test "a skin tone that colors nothing is a character of its own" {
   (tone, before) = (each(skin_tones.char_list()), each("", "a", "👍 ", "👍🏽", "💩", "™"))
   message = "{before}{tone}ass"
-  screen = compile_placed([Phrase { text: "ass", placement: :whole_word }], [], each(Spacing.all))
-  expect screen.star_out(message) == "{before}{tone}***"
-  expect compile(["{tone}a"], [], screen.matcher.spacing).star_out(message) == "{before}**ss"
+  spacing = each(Spacing.all)
+  expect compile_placed([whole("ass")], [], spacing).star_out(message) == "{before}{tone}***"
+  expect compile(["{tone}a"], [], spacing).star_out(message) == "{before}**ss"
 }
 
 // Each row is a bare Greek vowel, and then its accented forms.
@@ -424,20 +401,6 @@ test "a character that is spelled with stand-alone letters or marks isn't put to
   expect flagged(["é", "バカ", "바보"], [], "e´, ハ゛カ, ㅂㅏㅂㅗ").is_empty()
 }
 
-// These letters and marks compose, change places or fold to something else when they meet.
-const marks = "\u{1161}\u{11af}\u{bc6}\u{bbe}\u{64e}\u{651}\u{301}\u{307}\u{323}\u{345}"
-  + "\u{ff9e}\u{3099}\u{110ba}"
-
-const parts = "aI<≮ßﾊハカ바\u{1107}\u{b95}\u{628}\u{a8}\u{11099}💩" + marks
-
-const invisibles = "\u{200b}\u{fe0f}\u{1160}\u{e0061}\u{640}" + lines + placeholders
-const gaps = " \n\u{3000}\u{2800}" + invisibles
-
-fn random_text(edit rng: random.Rng, size: Size, choices: Str) -> Text {
-  chars = choices.char_list()
-  List.filled_by(size, _ => "{chars[rng.below(chars.size)]}").join("")
-}
-
 fn with_gaps(edit rng: random.Rng, text: Str) -> Text {
   var spaced = random_text(edit rng, rng.below(3), gaps)
   for c in text.chars {
@@ -456,10 +419,6 @@ fn with_harmless_gaps(edit rng: random.Rng, text: Str) -> Text {
   }
 
   spaced + random_text(edit rng, rng.below(3), gaps)
-}
-
-fn without_gaps(text: Str) -> Text {
-  text.char_list().filter(c => not gaps.char_list().has(c)).map(c => "{c}").join("")
 }
 
 test "spacing and invisible characters change nothing that's found, wherever they are" (seed: u32) {
@@ -499,9 +458,8 @@ test "adding invisible characters to a message changes nothing that's flagged, h
   texts = List
     .filled_by(12, _ => random_text(edit rng, rng.between(1, 2), choices))
     .filter(text => not without_gaps(text).replace("‗", "").is_empty())
-  phrases = texts.map(text => Phrase { text, placement: Placement.all[rng.below(4)] })
-  split = 2 * phrases.size / 3
-  screen = compile_placed(phrases[..split], phrases[split..], each(Spacing.all))
+  placements = texts.map(_ => Placement.all[rng.below(4)])
+  screen = split_screen(texts, placements, 2 * texts.size / 3, each(Spacing.all))
   var padded = random_text(edit rng, rng.below(3), invisibles)
   for c in message.chars {
     padded.add("{c}" + random_text(edit rng, rng.below(3), invisibles))
@@ -610,9 +568,8 @@ test "however few rounds are exact, no span is shown, and none is left but of st
   texts = List
     .filled_by(8, _ => random_text(edit rng, rng.between(1, 3), choices))
     .filter(text => not without_gaps(text).is_empty())
-  phrases = texts.map(text => Phrase { text, placement: Placement.all[rng.below(4)] })
-  split = 2 * phrases.size / 3
-  screen = compile_placed(phrases[..split], phrases[split..], each(Spacing.all))
+  placements = texts.map(_ => Placement.all[rng.below(4)])
+  screen = split_screen(texts, placements, 2 * texts.size / 3, each(Spacing.all))
   message = random_text(edit rng, 80, choices)
   shown = stars.star_out(screen.matcher, message, rng.below(3))
   expect screen.review(shown).all(span => legible(shown[span.start..span.end], []).is_empty())

@@ -66,7 +66,7 @@ fn expect_plain_matches(blocked: List<Text>, permitted: List<Text>, text: Str) {
 }
 
 // Low letters are much the commonest, so phrases overlap even in a large alphabet.
-fn random_text(edit rng: random.Rng, size: Size, letters: Size) -> Text {
+fn random_ideographs(edit rng: random.Rng, size: Size, letters: Size) -> Text {
   var text = ""
   for _ in 0..size {
     letter = rng.below(if rng.chance(0.7) { min(letters, 3) } else { letters })
@@ -158,7 +158,8 @@ fn expect_right_steps(automaton: Automaton, meaning: Meaning, char: u32) {
 test "compiling makes the tables that the proof needs" (seed: u32) {
   var rng = random.new(seed)
   letters = 1 + rng.below(4)
-  phrases = List.filled_by(rng.below(16), _ => random_text(edit rng, 1 + rng.below(6), letters))
+  phrases =
+    List.filled_by(rng.below(16), _ => random_ideographs(edit rng, 1 + rng.below(6), letters))
   expect_right_tables(edit rng, phrases[phrases.size / 3..], phrases[..phrases.size / 2])
 }
 
@@ -192,16 +193,18 @@ test "an automaton with no phrases finds nothing" {
 test "small automata agree with trying every stretch" (seed: u32) {
   var rng = random.new(seed)
   letters = 1 + rng.below(4)
-  blocked = List.filled_by(rng.below(12), _ => random_text(edit rng, 1 + rng.below(6), letters))
-  permitted = List.filled_by(rng.below(6), _ => random_text(edit rng, 1 + rng.below(6), letters))
-  expect_plain_matches(blocked, permitted, random_text(edit rng, 60, letters + rng.below(2)))
+  blocked =
+    List.filled_by(rng.below(12), _ => random_ideographs(edit rng, 1 + rng.below(6), letters))
+  permitted =
+    List.filled_by(rng.below(6), _ => random_ideographs(edit rng, 1 + rng.below(6), letters))
+  expect_plain_matches(blocked, permitted, random_ideographs(edit rng, 60, letters + rng.below(2)))
 }
 
 test "large automata agree with trying every stretch" {
   var rng = random.new(6)
   letters = each(3, 40, 2000)
-  phrases = List.filled_by(4000, _ => random_text(edit rng, 1 + rng.below(12), letters))
-  var text = random_text(edit rng, 2000, letters)
+  phrases = List.filled_by(4000, _ => random_ideographs(edit rng, 1 + rng.below(12), letters))
+  var text = random_ideographs(edit rng, 2000, letters)
   for i in 0..phrases.size by 8 { text.add(phrases[i]) }
   expect_plain_matches(copy phrases[..3000], copy phrases[2500..], text)
 }

@@ -2,13 +2,10 @@
 
 import random
 import unicode
-import wordscreen { Phrase, Placement, Screen, Spacing, compile, compile_placed }
+import wordscreen { Placement, Spacing, compile }
+import ./helpers { placed_screen, random_text, screen_of, spans, split_screen, start, whole }
 
-const letters = ["ե", "ե", "ւ", "վ", "ո", "ս", " "]
-
-fn random_text(edit rng: random.Rng, size: Size) -> Text {
-  List.filled_by(size, _ => "{letters[rng.below(letters.size)]}").join("")
-}
+const letters = "եեւվոս "
 
 // Types the same words another way: with any spelling of each և, in any case.
 fn respelled(edit rng: random.Rng, text: Str) -> Text {
@@ -26,49 +23,41 @@ fn respelled(edit rng: random.Rng, text: Str) -> Text {
   typed
 }
 
-fn screen_of(texts: [Text], placements: [Placement], spacing: Spacing) -> Screen {
-  phrases = List.filled_by(texts.size, i => Phrase { text: texts[i], placement: placements[i] })
-  compile_placed(phrases[..1], phrases[1..], spacing)
-}
-
 test "any part of a message is found in it, however each of them spells և" (seed: u32) {
   var rng = random.new(seed)
-  (before, after) = (random_text(edit rng, rng.below(3)), random_text(edit rng, rng.below(3)))
-  phrase = random_text(edit rng, rng.between(1, 5))
+  (before, after) =
+    (random_text(edit rng, rng.below(3), letters), random_text(edit rng, rng.below(3), letters))
+  phrase = random_text(edit rng, rng.between(1, 5), letters)
   if phrase.is_blank() { return }
-  screen = compile([respelled(edit rng, phrase)], [], each(Spacing.all))
+  screen = screen_of([respelled(edit rng, phrase)])
   expect not screen.review(respelled(edit rng, before + phrase + after)).is_empty()
 }
 
 test "no spelling of և changes how often a phrase is flagged, in a message or a list" (seed: u32) {
   var rng = random.new(seed)
   spacing = each(Spacing.all)
-  message = random_text(edit rng, 60)
+  message = random_text(edit rng, 60, letters)
   texts = List
-    .filled_by(6, _ => random_text(edit rng, rng.between(1, 3)))
+    .filled_by(6, _ => random_text(edit rng, rng.between(1, 3), letters))
     .filter(text => not text.is_blank())
   placements = texts.map(_ => if rng.chance(0.5) { Placement.all[rng.below(4)] } else { :anywhere })
   if texts.is_empty() { return }
-  other = screen_of(texts.map(text => respelled(edit rng, text)), placements, spacing)
+  other = split_screen(texts.map(text => respelled(edit rng, text)), placements, 1, spacing)
   expect other.review(respelled(edit rng, message)).size
-    == screen_of(texts, placements, spacing).review(message).size
+    == split_screen(texts, placements, 1, spacing).review(message).size
 }
 
 test "a phrase that starts with ւ or վ has the other only after ե" {
   (own, other) = each(("ւ", "վ"), ("վ", "ւ"))
-  screen = compile(["{own}ս"], [], each(Spacing.all))
+  screen = screen_of(["{own}ս"])
   expect screen.review(each("ո{own}ս", "ե {own}ս", "ե{own}ս", "ե{other}ս", "ևս")).size == 1
   expect screen.review(each("{other}ս", "ո{other}ս", "ե.{other}ս", "ե\u{301}{other}ս")).is_empty()
 }
 
 test "a phrase that starts with վ keeps its placement after ե" {
-  screen = compile_placed(
-    [Phrase { text: "վատ", placement: :word_start }],
-    [Phrase { text: "վատիկան", placement: :whole_word }],
-    each(Spacing.all),
-  )
+  screen = placed_screen([start("վատ")], [whole("վատիկան")])
   expect screen.review(each("ԵՎԱՏ", "եթե Վատիկան")).is_empty()
-  expect screen.review(each("եթե վատ", "եթե Վատիկանը")) == [wordscreen.Span { start: 7, end: 13 }]
+  expect spans(screen, each("եթե վատ", "եթե Վատիկանը")) == [(7, 13)]
 }
 
 test "across a word break, ւ and վ are found as each other after ե, but not excused" {
@@ -77,7 +66,7 @@ test "across a word break, ւ and վ are found as each other after ե, but not e
   expect screen.review("ե {own}ս").is_empty()
   expect screen.review("ե {other}ս").size == 1
 
-  inside = compile(["ս"], ["{own}ս"], each(Spacing.all))
+  inside = screen_of(["ս"], ["{own}ս"])
   expect inside.review(each("ե {own}ս", "ե{other}ս")).is_empty()
   expect inside.review("ե {other}ս").size == 1
 }

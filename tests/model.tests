@@ -2,6 +2,7 @@
 
 import random
 import wordscreen { Placement, Screen, Spacing, Span }
+import ./helpers { split_screen }
 
 // Things that a visitor might type, and what each is without its case or style. Any kind of spacing
 // means a space, and what's invisible means nothing.
@@ -229,12 +230,10 @@ fn placed(edit rng: random.Rng, phrases: [List<Key>], choices: [Placement]) -> L
   phrases.map(keys => Listed { keys, placement: choices[rng.below(choices.size)] })
 }
 
-fn placed_screen(blocked: [Listed], permitted: [Listed], spacing: Spacing) -> Screen {
+fn listed_screen(blocked: [Listed], permitted: [Listed], spacing: Spacing) -> Screen {
   all = blocked + permitted
   texts = all.map(listed => typed(listed.keys))
-  phrases =
-    List.filled_by(all.size, i => wordscreen.Phrase { text: texts[i], placement: all[i].placement })
-  wordscreen.compile_placed(phrases[..blocked.size], phrases[blocked.size..], spacing)
+  split_screen(texts, all.map(listed => listed.placement), blocked.size, spacing)
 }
 
 fn placed_review(
@@ -243,7 +242,7 @@ fn placed_review(
   message: [Key],
   spacing: Spacing,
 ) -> List<Span> {
-  placed_screen(blocked, permitted, spacing).review(typed(message))
+  listed_screen(blocked, permitted, spacing).review(typed(message))
 }
 
 // Tries the lists as they are, and then with placements. Blank phrases are left out, since they're
@@ -431,6 +430,6 @@ test "starring out agrees with the model" (seed: u32) {
     .filter(keys => not compared(keys, spacing).is_empty())
   phrases = placed(edit rng, parts, Placement.all)
   (blocked, permitted) = (phrases[..phrases.size / 2], phrases[phrases.size / 2..])
-  expect placed_screen(blocked, permitted, spacing).star_out(typed(message))
+  expect listed_screen(blocked, permitted, spacing).star_out(typed(message))
     == typed(model_star_out(blocked, permitted, message, spacing))
 }

@@ -1,19 +1,8 @@
 // Starring out a message, as a caller sees it.
 
 import sim
-import wordscreen { Phrase, Screen, Spacing, Span, compile, compile_placed }
-
-fn screen_of(blocked: [Str], permitted: [Str] = []) -> Screen {
-  compile(blocked, permitted, each(Spacing.all))
-}
-
-fn placed_screen(blocked: [Phrase], permitted: [Phrase] = []) -> Screen {
-  compile_placed(blocked, permitted, each(Spacing.all))
-}
-
-fn start(text: Str) -> Phrase { Phrase { text, placement: :word_start } }
-fn end(text: Str) -> Phrase { Phrase { text, placement: :word_end } }
-fn whole(text: Str) -> Phrase { Phrase { text, placement: :whole_word } }
+import wordscreen { Span, compile }
+import ./helpers { anywhere, end, placed_screen, screen_of, start, whole }
 
 test "only a span is starred out" {
   expect screen_of(["rat"], ["pirate"]).star_out("A pirate, a RAT!") == "A pirate, a ***!"
@@ -75,7 +64,7 @@ test "a span takes an emoji and its skin tone, and they give one star" {
 }
 
 test "a skin tone still counts in a phrase, and hides no word" {
-  screen = placed_screen([Phrase { text: "👍🏿", placement: :anywhere }, whole("ass")])
+  screen = placed_screen([anywhere("👍🏿"), whole("ass")])
   expect screen.review("👍🏿") == [Span { start: 0, end: 8 }]
   expect screen.star_out("👍🏿") == "*"
   expect screen.review(each("👍", "👍🏽")).is_empty()
@@ -117,7 +106,7 @@ test "with spacing ignored, a blocked spelling that has stars takes innocent let
 }
 
 test "stars that uncover one phrase after another go as far as they have to, and no further" {
-  screen = placed_screen([start("ass"), end("tit")], [Phrase { text: "rat", placement: :anywhere }])
+  screen = placed_screen([start("ass"), end("tit")], [anywhere("rat")])
   expect screen.star_out("class " + "ass".repeat(100) + "rat") == "class " + "*".repeat(300) + "rat"
   expect screen.star_out("rat" + "tit".repeat(100) + " title") == "rat" + "*".repeat(300) + " title"
 }
