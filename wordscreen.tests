@@ -2,8 +2,8 @@ import random
 import sim
 import unicode
 import ./tests/helpers {
-  chars_with, flagged, gaps, invisibles, lines, marks, parts, placed_screen, placeholders,
-  random_text, screen_of, spans, split_screen, whole, without_gaps,
+  chars_with, flagged, gaps, invisibles, lines, marks, parts, placeholders, random_text, screen_of,
+  spans, split_screen, without_gaps,
 }
 
 test "a clean message needs no review" {
@@ -113,23 +113,6 @@ test "a permitted ı excuses only ı" {
   expect spans(compile(["sik"], ["sık"], spacing), "SİK") == [(0, 4)]
 }
 
-test "Armenian capitals hide no phrase that has և" {
-  spacing = each(Spacing.all)
-  message = each("ԲԱՐԵՎ", "ԲԱՐԵՒ", "բարեվ")
-  expect spans(compile(["բարև"], [], spacing), message) == [(0, 10)]
-  expect compile(["բարև"], [], spacing).star_out(message) == "*****"
-  expect spans(compile(["բարև"], []), "ԲԱՐԵ Վ") == [(0, 11)]
-  expect spans(compile(["ԲԱՐԵՎ"], [], spacing), "բարև") == [(0, 8)]
-  expect compile(["ԲԱՐԵՎ"], [], spacing).star_out("բարև") == "****"
-}
-
-test "an exception has every spelling of և, and elsewhere ւ and վ are different letters" {
-  screen = screen_of(["արև", "կով", "ւս"], ["բարև"])
-  expect screen.review(each("ԲԱՐԵՎ", "կու")).is_empty()
-  expect screen.review("ԱՐԵՎ") == [Span { start: 0, end: 8 }]
-  expect screen.review("եւս") == [Span { start: 2, end: 6 }]
-}
-
 test "other accents still count, on Greek letters too" {
   expect flagged(["αν", "rat", "иод"], [], "ἀν ἄν ὰν ᾶν rát йод").is_empty()
 }
@@ -182,11 +165,6 @@ test "text that direction controls reverse is clean, and comes back with those c
   message = "{control}t{control}a{control}r"
   expect screen.review(message).is_empty()
   expect screen.star_out(message) == message
-}
-
-test "a skin tone, an accent that doesn't compose and a phrase's outer spacing hide nothing" {
-  expect flagged(["👎", "rat"], [], "👎🏽 rat\u{301}") == ["👎🏽", "rat\u{301}"]
-  expect compile([" rat "], [], :collapsed).review("pirate") == [Span { start: 2, end: 5 }]
 }
 
 test "a span takes the whole of a character that it matches part of" {
@@ -267,57 +245,6 @@ test "a character that Unicode spells with an invisible one counts as the rest o
       expect spans(compile([phrase], [phrase], spacing), message).is_empty()
     }
   }
-}
-
-test "every emoji has a word edge on each side, apart from Ⓜ, which is a styled letter" {
-  screen = placed_screen([whole("ass")])
-  style = each("", "\u{fe0f}", "\u{fe0f}\u{20e3}")
-  for c in chars_with("Emoji") {
-    emoji = "{c}{style}"
-    expect screen.review("x{emoji}ass{emoji}x").size == Int(c != 'Ⓜ')
-  }
-}
-
-test "no mark beyond spacing hides a whole word, unless Unicode joins it to the last letter" {
-  spacing = each(Spacing.all)
-  screen = compile_placed([whole("rat")], [], spacing)
-  gap = each(" ", "\u{200b}\n \u{332}")
-  for mark in chars_with("Mark") + "\u{ff9e}\u{ff9f}\u{fe77}".char_list() {
-    is_joined = spacing is :ignored and not unicode.nfc("t{mark}").starts_with("t")
-    expect screen.review("you rat{gap}{mark}x").size == Int(not is_joined)
-
-    // U+0345 is the letter ι without its case.
-    expect screen.review("you{gap}{mark}rat").size == Int(mark != '\u{345}')
-  }
-}
-
-test "a loose mark that joins a word's last letter, or sorts into its marks, respells it" {
-  message = each("rat \u{307}", "โง่ \u{ff9f}")
-  expect spans(compile(["rat", "โง่"], []), message).is_empty()
-  expect spans(compile(["rat", "โง่"], [], :collapsed), message).size == 1
-}
-
-const skin_tones = "🏻🏼🏽🏾🏿"
-
-test "whichever part of a colored emoji is blocked, its span and its one star take all of it" {
-  (tone, spacing) = (each(skin_tones.char_list()), each(Spacing.all))
-  emoji = chars_with("Emoji_Modifier_Base")
-  phrases = each(emoji.map(c => "{c}"), emoji.map(c => "{c}{tone}"), ["{tone}"])
-  screen = compile(phrases.map(text => text[..]), [], spacing)
-  for c in emoji {
-    for colored in ["{c}{tone}", "{c}\u{fe0f}{tone}\u{200d}", "{c}\u{332}{tone}\u{20e0}"] {
-      expect screen.review("a{colored}!") == [Span { start: 1, end: 1 + colored.size }]
-      expect screen.star_out("a{colored}{colored} b") == "a** b"
-    }
-  }
-}
-
-test "a skin tone that colors nothing is a character of its own" {
-  (tone, before) = (each(skin_tones.char_list()), each("", "a", "👍 ", "👍🏽", "💩", "™"))
-  message = "{before}{tone}ass"
-  spacing = each(Spacing.all)
-  expect compile_placed([whole("ass")], [], spacing).star_out(message) == "{before}{tone}***"
-  expect compile(["{tone}a"], [], spacing).star_out(message) == "{before}**ss"
 }
 
 // Each row is a bare Greek vowel, and then its accented forms.

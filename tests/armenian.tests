@@ -2,7 +2,7 @@
 
 import random
 import unicode
-import wordscreen { Placement, Spacing, compile }
+import wordscreen { Placement, Spacing, Span, compile }
 import ./helpers { placed_screen, random_text, screen_of, spans, split_screen, start, whole }
 
 const letters = "եեւվոս "
@@ -21,6 +21,23 @@ fn respelled(edit rng: random.Rng, text: Str) -> Text {
   }
 
   typed
+}
+
+test "Armenian capitals hide no phrase that has և" {
+  spacing = each(Spacing.all)
+  message = each("ԲԱՐԵՎ", "ԲԱՐԵՒ", "բարեվ")
+  expect spans(compile(["բարև"], [], spacing), message) == [(0, 10)]
+  expect compile(["բարև"], [], spacing).star_out(message) == "*****"
+  expect spans(compile(["բարև"], []), "ԲԱՐԵ Վ") == [(0, 11)]
+  expect spans(compile(["ԲԱՐԵՎ"], [], spacing), "բարև") == [(0, 8)]
+  expect compile(["ԲԱՐԵՎ"], [], spacing).star_out("բարև") == "****"
+}
+
+test "an exception has every spelling of և, and elsewhere ւ and վ are different letters" {
+  screen = screen_of(["արև", "կով", "ւս"], ["բարև"])
+  expect screen.review(each("ԲԱՐԵՎ", "կու")).is_empty()
+  expect screen.review("ԱՐԵՎ") == [Span { start: 0, end: 8 }]
+  expect screen.review("եւս") == [Span { start: 2, end: 6 }]
 }
 
 test "any part of a message is found in it, however each of them spells և" (seed: u32) {

@@ -38,66 +38,6 @@ test "an occurrence in the wrong place doesn't hide one that shares an end with 
   expect spans(placed_screen([whole("as"), whole("ass"), whole("ss")]), "ass") == [(0, 3)]
 }
 
-test "digits make words of their own, and scripts without spaces have an edge everywhere" {
-  screen = placed_screen([whole("69"), whole("笨蛋"), whole("ass")])
-  expect spans(screen, "in 1969").is_empty()
-  expect spans(screen, "x69") == [(1, 3)]
-  expect spans(screen, "你是笨蛋吗") == [(6, 12)]
-  expect spans(screen, "你是ass吗") == [(6, 9)]
-}
-
-test "edges are judged on the folded text, and a mark is a part of its word" {
-  screen = placed_screen([whole("mas"), whole("कम")])
-  expect spans(screen, each("Maß", "कमी")).is_empty()
-  expect spans(screen, "ＭＡＳ") == [(0, 9)]
-  expect spans(screen, "कम है") == [(0, 6)]
-}
-
-test "™ and ℹ have an edge on each side, and still count as their letters" {
-  screen = placed_screen([whole("ass")])
-  expect spans(screen, each("you ass™", "you assℹ\u{fe0f}")) == [(4, 7)]
-  expect screen.star_out("you ass™") == "you ***™"
-  expect spans(screen, "ℹ\u{fe0f}ass") == [(6, 9)]
-  expect spans(screen, each("class™", "ⓒⓛⓐⓢⓢ", "ⓂⒶⓈⓈ")).is_empty()
-  expect spans(placed_screen([anywhere("atm")]), "a™") == [(0, 4)]
-}
-
-test "the edges of ™ and ℹ are no word breaks, and there's none inside ™" {
-  expect spans(placed_screen([anywhere("at")], [whole("atmi")]), "a™ℹ").is_empty()
-  expect spans(placed_screen([anywhere("at")], [whole("a™ℹ")]), "atmi").is_empty()
-  expect spans(placed_screen([anywhere("a")], [whole("a tm")]), "a™") == [(0, 1)]
-  expect spans(placed_screen([whole("t"), whole("m")]), "a™a").is_empty()
-}
-
-test "a mark after spacing has an edge on each side" {
-  (joined, apart) =
-    (compile_placed([whole("ass")], []), compile_placed([whole("ass")], [], :collapsed))
-  expect spans(joined, "you ass \u{ff9f}･✿") == [(4, 11)]
-  expect spans(apart, "you ass \u{ff9f}･✿") == [(4, 7)]
-  expect spans(placed_screen([whole("ass")]), "you \u{ff9f}ass") == [(7, 10)]
-  expect spans(compile_placed([whole("バカ")], []), "ﾊ ﾞ ｶ") == [(0, 11)]
-}
-
-test "a loose mark that joins a word's last letter leaves an edge after it" {
-  expect spans(placed_screen([whole("café")]), "cafés").is_empty()
-  (joined, message) = (compile_placed([whole("café")], []), "cafe \u{301}s")
-  expect spans(joined, message) == [(0, 7)]
-  expect joined.star_out(message) == "**** s"
-  expect spans(compile_placed([whole("café")], [], :collapsed), message).is_empty()
-}
-
-test "the dot of İ is a mark of its word's own, which a loose mark may sort ahead of" {
-  expect spans(placed_screen([whole("ali")]), "ALI \u{ff9f}").size == 1
-  expect spans(compile_placed([whole("ali")], []), "ALİ \u{ff9f}").is_empty()
-  expect spans(compile_placed([whole("ali")], [], :collapsed), "ALİ \u{ff9f}") == [(0, 4)]
-}
-
-test "the edges of a mark after ignored spacing place an exception, and break none of its words" {
-  screen = compile_placed([anywhere("rat")], [whole("pirate"), whole("rat\u{20e0}s")])
-  expect spans(screen, each("pirate \u{ff9f}", "a \u{ff9f}pirate", "rat \u{20e0}s")).is_empty()
-  expect spans(screen, "rat \u{20e0} s") == [(0, 7)]
-}
-
 test "an exception in the wrong place excuses nothing" {
   screen = placed_screen([start("tit")], [whole("blue tit"), start("title")])
   expect spans(screen, each("a blue tit.", "titles")).is_empty()

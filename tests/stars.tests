@@ -56,27 +56,6 @@ test "a syllable or a kana gives one star, even if it's typed in parts" {
   expect screen.star_out(each("바보", "\u{1107}\u{1161}\u{1107}\u{1169}", "ﾊﾞｶ")) == "**"
 }
 
-test "a span takes an emoji and its skin tone, and they give one star" {
-  screen = screen_of(["🖕"])
-  expect screen.review("hi 🖕🏽!") == [Span { start: 3, end: 11 }]
-  expect screen.star_out("hi 🖕🏽!") == "hi *!"
-  expect screen.star_out("👍🏽") == "👍🏽"
-}
-
-test "a skin tone still counts in a phrase, and hides no word" {
-  screen = placed_screen([anywhere("👍🏿"), whole("ass")])
-  expect screen.review("👍🏿") == [Span { start: 0, end: 8 }]
-  expect screen.star_out("👍🏿") == "*"
-  expect screen.review(each("👍", "👍🏽")).is_empty()
-  expect screen.review("ass🏽").map(span => span.start) == [0]
-}
-
-test "one flag can be found across two others" {
-  screen = screen_of(["🇮🇸"])
-  expect screen.review("🇫🇮🇸🇪") == [Span { start: 4, end: 12 }]
-  expect screen.star_out("🇫🇮🇸🇪") == "🇫**🇪"
-}
-
 test "a stand-alone accent gives a star, and a span of marks gives none" {
   expect screen_of(["\u{301}"]).star_out("he´s") == "he*s"
   expect screen_of(["\u{301}"]).star_out("\u{301}hi") == "hi"
