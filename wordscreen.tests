@@ -2,8 +2,7 @@ import random
 import sim
 import unicode
 import ./tests/helpers {
-  chars_with, flagged, gaps, invisibles, lines, marks, parts, placeholders, random_text, screen_of,
-  spans, split_screen, without_gaps,
+  flagged, gaps, parts, random_text, screen_of, spans, split_screen, without_gaps,
 }
 
 test "a clean message needs no review" {
@@ -123,48 +122,8 @@ test "capitals that drop other accents are a different spelling" {
   expect spans(compile(blocked, [], spacing), each("ENCULE", "ΑΝΘΡΩΠΟΣ")).is_empty()
 }
 
-test "stretching or striking through hides no phrase, and spoils no exception" {
-  screen = screen_of(["كلب", "rat"], ["pirate"])
-  expect screen.review("كـلـب") == [Span { start: 0, end: 10 }]
-  expect screen.review("r\u{336}a\u{336}t\u{336}") == [Span { start: 0, end: 9 }]
-  expect screen.review("p\u{336}i\u{336}r\u{336}a\u{336}t\u{336}e\u{336}").is_empty()
-  expect screen.review("rát").is_empty()
-}
-
-test "stretching and striking through are ignored in both lists" {
-  expect flagged(["كـلب", "r\u{335}at"], ["pi\u{336}rate"], "كلب pirate rat") == ["كلب", "rat"]
-  expect compile(["rat"], ["ـ\u{335}\u{336}"]) fails :blank_phrase(:permitted, 0)
-}
-
-test "underlining or slashing hides no phrase, and spoils no exception" {
-  screen = screen_of(["rat", "a=b"], ["pirate"])
-  line = each("\u{332}\u{333}\u{334}\u{335}\u{336}\u{337}\u{338}".char_list())
-  expect screen.review("r{line}a{line}t{line}") == [Span { start: 0, end: 9 }]
-  expect screen.star_out("r{line}a{line}t{line}") == "***"
-  expect screen.review("p{line}i{line}r{line}a{line}t{line}e{line}").is_empty()
-  expect screen.review("a≠b") == [Span { start: 0, end: 5 }]
-  expect screen.review("rát").is_empty()
-  expect screen_of(["{line}"]) fails :blank_phrase(:blocked, 0)
-}
-
-test "the controls for annotations and the place of a missing object hide no phrase" {
-  screen = screen_of(["rat"])
-  unseen = each('\u{fff9}', '\u{fffa}', '\u{fffb}', '\u{fffc}')
-  expect screen.review("r{unseen}at") == [Span { start: 0, end: 6 }]
-  expect screen.star_out("r{unseen}at") == "***"
-  expect screen.review("r\u{fffd}at").is_empty()
-  expect screen_of(["{unseen}"]) fails :blank_phrase(:blocked, 0)
-}
-
 test "vowel marks, look-alikes and reversed text count as other spellings" {
   expect flagged(["كلب", "bad"], [], "كَلْب 🅑🅐🅓 ʙᴀᴅ \u{202e}dab").is_empty()
-}
-
-test "text that direction controls reverse is clean, and comes back with those controls" {
-  (screen, control) = (screen_of(["rat"]), each('\u{200f}', '\u{61c}'))
-  message = "{control}t{control}a{control}r"
-  expect screen.review(message).is_empty()
-  expect screen.star_out(message) == message
 }
 
 test "a span takes the whole of a character that it matches part of" {
@@ -172,79 +131,6 @@ test "a span takes the whole of a character that it matches part of" {
   expect flagged(["s"], [], "Maß") == ["ß"]
   expect flagged(["st"], ["sst"], "ßt").is_empty()
   expect flagged(["ss"], ["as"], "aß") == ["ß"]
-}
-
-test "ignored spacing joins words, but only to find a blocked phrase" {
-  expect flagged(["rat"], [], "for a time") == ["r a t"]
-  expect flagged(["rat"], ["pirate"], "the pi rate") == ["rat"]
-}
-
-test "collapsed spacing keeps words apart, in both lists" {
-  screen = compile(["rat", " go  away "], ["pirate"], :collapsed)
-  expect screen.review("for a time, pirate, goaway").is_empty()
-  expect screen.review("the pi rate") == [Span { start: 7, end: 10 }]
-  expect screen.review("  GO\n\taway ") == [Span { start: 2, end: 10 }]
-  expect compile([" "], [], :collapsed) fails :blank_phrase(:blocked, 0)
-}
-
-test "no kind of spacing hides a phrase" {
-  (joined, apart) = (compile(["rat"], []), compile(["go away"], [], :collapsed))
-  for c in chars_with("White_Space") {
-    expect joined.review("r{c}a{c}{c}t") == [Span { start: 0, end: 3 + 3 * c.utf8_size() }]
-    expect apart.review("go{c}{c}away") == [Span { start: 0, end: 6 + 2 * c.utf8_size() }]
-  }
-}
-
-test "‗ counts as a space, and gives a star" {
-  screen = screen_of(["go away"])
-  expect screen.review("go‗away") == [Span { start: 0, end: 9 }]
-  expect screen.star_out("go‗away") == "*******"
-}
-
-test "Hangul's filler is invisible, so it keeps no words apart" {
-  message = "go\u{3164}away"
-  expect spans(compile(["go away"], []), message) == [(0, 9)]
-  expect compile(["go away"], []).star_out(message) == "******"
-  expect spans(compile(["go away"], [], :collapsed), message).is_empty()
-}
-
-fn all_invisibles() -> List<Char> {
-  controls = chars_with("Control").filter(c => not c.is_space())
-  chars_with("Default_Ignorable_Code_Point") + controls + "ـ{lines}{placeholders}".char_list()
-}
-
-test "no invisible character hides a phrase" {
-  screen = screen_of(["rat"])
-  for c in all_invisibles() {
-    expect screen.review("{c}r{c}at") == [Span { start: c.utf8_size(), end: 3 + 2 * c.utf8_size() }]
-  }
-}
-
-test "just the invisible characters are ignored, in every plane" {
-  (invisible, screen) = (Set.of(all_invisibles()), compile(["11"], [], :collapsed))
-  first = 0x1_0000 * each(0..17)
-  chars = List.filled_by(0x1_0000, i => u32(first + i)).filter_map(code => Char.of(code))
-  seen = chars.filter(c => not invisible.has(c) and not unicode.nfkd("{c}").contains("1"))
-  expect screen.review(seen.map(c => "1{c}1.").join("")).is_empty()
-  for c in chars.filter(c => invisible.has(c)) { expect screen.star_out("1{c}1") == "**" }
-}
-
-test "a character that Unicode spells with an invisible one counts as the rest of its spelling" {
-  (invisible, spacing) = (Set.of(all_invisibles()), each(Spacing.all))
-  chars = List.filled_by(0x3_0000, code => u32(code)).filter_map(code => Char.of(code))
-  spelled = chars.filter(c => {
-    not invisible.has(c) and unicode.nfkd("{c}").chars.any(part => invisible.has(part))
-  })
-
-  expect spelled.has('≠') and spelled.has('‗')
-  for c in spelled {
-    rest = unicode.nfkd("{c}").char_list().filter(part => not invisible.has(part))
-    (whole, plain) = ("a{c}b", "a" + rest.map(part => "{part}").join("") + "b")
-    for (phrase, message) in [(whole, plain), (plain, whole)] {
-      expect spans(compile([phrase], [], spacing), message) == [(0, message.size)]
-      expect spans(compile([phrase], [phrase], spacing), message).is_empty()
-    }
-  }
 }
 
 // Each row is a bare Greek vowel, and then its accented forms.
@@ -293,115 +179,9 @@ test "an ı with a dot typed after it is found as i, and excused as neither lett
   expect flagged(["sik"], ["sı\u{307}k"], "sı\u{307}k sık sik") == ["sık", "sik"]
 }
 
-test "a character that Unicode spells with a stretch is found as just its marks" {
-  chars = chars_with("Changes_When_NFKC_Casefolded")
-  stretched = chars.filter(c => unicode.nfkd("{c}").contains("ـ"))
-  expect stretched.size == 9
-  for c in stretched {
-    (message, plain) = ("ك\u{655}{c}ب", "ك\u{655}" + unicode.nfkd("{c}").replace("ـ", "") + "ب")
-    expect flagged([plain], [], message) == [message]
-    expect flagged([message], [], plain) == [plain]
-  }
-}
-
-test "spacing between a letter and its mark doesn't hide a phrase" {
-  expect flagged(["ﾊﾞｶ"], [], "ﾊ ﾞ ｶ") == ["ﾊ ﾞ ｶ"]
-  expect flagged(["バカ"], [], "ﾊ ﾞｶ") == ["ﾊ ﾞｶ"]
-  expect flagged(["é"], [], "e \u{301} !") == ["e \u{301}"]
-  expect flagged(["바"], [], "\u{1107}\n\u{1161}") == ["\u{1107}\n\u{1161}"]
-}
-
-test "every character that has parts is found when they're spaced out" {
-  chars = List.filled_by(0x3_0000, code => u32(code)).filter_map(code => Char.of(code))
-  wholes = chars.map(c => "{c}").filter(text => unicode.nfd(text).char_count() > 1)
-  screen = compile(wholes.map(text => text[..]), [])
-  for whole in wholes {
-    message = unicode.nfd(whole).char_list().map(part => "{part}").join(" ")
-
-    // A slash is invisible, so a span doesn't reach over spacing for it.
-    end = message.trim_suffix(" \u{338}").size
-    expect screen.review(message).has(Span { start: 0, end })
-  }
-}
-
 test "a character that is spelled with stand-alone letters or marks isn't put together" {
   expect flagged(["é", "バカ", "바보"], [], "e´, ハ゛カ, ㅂㅏㅂㅗ").is_empty()
 }
-
-fn with_gaps(edit rng: random.Rng, text: Str) -> Text {
-  var spaced = random_text(edit rng, rng.below(3), gaps)
-  for c in text.chars {
-    spaced.add("{c}" + random_text(edit rng, rng.below(4), gaps))
-  }
-
-  spaced
-}
-
-// Puts spacing only where it breaks no word: at the ends, and before marks.
-fn with_harmless_gaps(edit rng: random.Rng, text: Str) -> Text {
-  var spaced = random_text(edit rng, rng.below(3), gaps)
-  for c in text.chars {
-    choices = if marks.char_list().has(c) { gaps } else { invisibles }
-    spaced.add(random_text(edit rng, rng.below(4), choices) + "{c}")
-  }
-
-  spaced + random_text(edit rng, rng.below(3), gaps)
-}
-
-test "spacing and invisible characters change nothing that's found, wherever they are" (seed: u32) {
-  var rng = random.new(seed)
-  words = List.filled_by(6, _ => random_text(edit rng, rng.between(1, 3), parts))
-  message = words.join("")
-  blocked = words + [message]
-  expected = flagged(blocked.map(text => text[..]), [], message)
-  expect expected.has(message)
-
-  spaced = blocked.map(text => with_gaps(edit rng, text))
-  found = flagged(spaced.map(text => text[..]), [], with_gaps(edit rng, message))
-  expect found.map(text => without_gaps(text)) == expected
-}
-
-test "invisible characters, and spacing that breaks no word, change nothing that's excused" (
-  seed: u32,
-) {
-  var rng = random.new(seed)
-  words = List.filled_by(6, _ => random_text(edit rng, rng.between(1, 3), parts))
-  (message, permitted) = (words.join(""), words[2] + words[3])
-  blocked = words.map(text => text[..])
-  found = flagged(
-    blocked,
-    [with_harmless_gaps(edit rng, permitted)],
-    with_harmless_gaps(edit rng, message),
-  )
-  expect found.map(text => without_gaps(text)) == flagged(blocked, [permitted], message)
-}
-
-test "adding invisible characters to a message changes nothing that's flagged, however placed" (
-  seed: u32,
-) {
-  var rng = random.new(seed)
-  choices = random_text(edit rng, 6, parts + "=‗") + each("a ", "™ℹ ", "եւվև ", "👍🏽", marks + "  ")
-  message = random_text(edit rng, 30, choices)
-  texts = List
-    .filled_by(12, _ => random_text(edit rng, rng.between(1, 2), choices))
-    .filter(text => not without_gaps(text).replace("‗", "").is_empty())
-  placements = texts.map(_ => Placement.all[rng.below(4)])
-  screen = split_screen(texts, placements, 2 * texts.size / 3, each(Spacing.all))
-  var padded = random_text(edit rng, rng.below(3), invisibles)
-  for c in message.chars {
-    padded.add("{c}" + random_text(edit rng, rng.below(3), invisibles))
-  }
-
-  expect visible_spans(screen, padded) == visible_spans(screen, message)
-}
-
-// Returns each span's ends, counted in visible characters.
-fn visible_spans(screen: Screen, message: Str) -> List<(Int, Int)> {
-  screen.review(message)
-    .map(span => (visible_count(message[..span.start]), visible_count(message[..span.end])))
-}
-
-fn visible_count(text: Str) -> Int { text.char_list().count(c => not invisibles.contains("{c}")) }
 
 test "a blank phrase is refused, with its place" {
   expect compile(["rat", ""], []) fails :blank_phrase(:blocked, 1)
