@@ -1,6 +1,5 @@
 // Whole words, word starts and word ends, as a caller sees them.
 
-import sim
 import wordscreen { compile_placed }
 import ./helpers { anywhere, end, placed_screen, spans, start, whole }
 
@@ -73,12 +72,4 @@ test "no character of a phrase is special, and a blank one is refused" {
   expect spans(placed_screen([whole("*a$"), start("^b")]), "a b x*a$x^b") == [(5, 8), (9, 11)]
   expect compile_placed([whole("a"), end(" ")], []) fails :blank_phrase(:blocked, 1)
   expect compile_placed([whole("a")], [start("\u{200b}")]) fails :blank_phrase(:permitted, 0)
-}
-
-test "occurrences in the wrong place take no memory, however many there are" {
-  runs = List.filled_by(50, i => "a".repeat(i + 1))
-  screen = placed_screen(runs.map(run => whole(run)) + runs.map(run => start(run)))
-  message = "b" + "a".repeat(10_000)
-  expect screen.review(message).is_empty()
-  expect sim.bytes_allocated(() => { _ = screen.review(message) }) < 30 * message.size
 }

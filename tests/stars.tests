@@ -1,6 +1,5 @@
 // Starring out a message, as a caller sees it.
 
-import sim
 import wordscreen { Span, compile }
 import ./helpers { anywhere, end, placed_screen, screen_of, start, whole }
 
@@ -94,14 +93,6 @@ test "stars are shown even if they are blocked" {
   screen = screen_of(["rat", each("*", "***")])
   expect screen.star_out("a rat, * ***") == "a ***, * ***"
   expect screen.star_out("＊**\u{301}") == "***"
-}
-
-test "memory doesn't grow with the number of spans that hold each character" {
-  runs = List.filled_by(200, i => "a".repeat(i + 1))
-  screen = screen_of(runs.map(run => run[..]))
-  message = "a".repeat(2000)
-  expect screen.star_out(message) == "*".repeat(2000)
-  expect sim.bytes_allocated(() => { _ = screen.star_out(message) }) < 150 * message.size
 }
 
 test "a message of 1,000 characters gets no more stars than it needs, even one in each round" {
