@@ -1,3 +1,5 @@
+// The lists that compiling refuses. The other tests of the package's calls are in tests/.
+
 test "a blank phrase is refused, with its place" {
   expect compile(["rat", ""], []) fails :blank_phrase(:blocked, 1)
   expect compile(["rat"], [" \t\u{200b}"]) fails :blank_phrase(:permitted, 0)

@@ -45,13 +45,21 @@ fn processor_time() -> Duration {
   Duration.from_ms((user + system) / 1000)
 }
 
-fn review_in_time(screen: Screen, message: Str) -> List<Span> {
+fn in_time<T>(job: Str, message: Str, limit: Duration, run: fn() -> T) -> T {
   started = processor_time()
-  spans = screen.review(message)
+  answer = run()
   taken = processor_time() - started
-  Console.print("{message.size} bytes took {taken}")
-  check(taken < 10s, "a hostile message takes under ten seconds")
-  spans
+  Console.print("{job} {message.size} bytes took {taken}")
+  check(taken < limit, "{job} a hostile message takes under {limit}")
+  answer
+}
+
+fn review_in_time(screen: Screen, message: Str) -> List<Span> {
+  in_time("reviewing", message, 10s, () => screen.review(message))
+}
+
+fn star_out_in_time(screen: Screen, message: Str) -> Text {
+  in_time("starring out", message, 5s, () => screen.star_out(message))
 }
 
 // Each of these would take hours if its work grew with the square of its size.
@@ -144,15 +152,6 @@ fn check_misplaced_phrases() {
       "a word goes on through {size} fillers, unless they have spacing",
     )
   }
-}
-
-fn star_out_in_time(screen: Screen, message: Str) -> Text {
-  started = processor_time()
-  shown = screen.star_out(message)
-  taken = processor_time() - started
-  Console.print("starring out {message.size} bytes took {taken}")
-  check(taken < 5s, "starring out takes under five seconds")
-  shown
 }
 
 // The longer list has five billion spans.

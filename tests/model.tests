@@ -103,8 +103,20 @@ table role(char: Char) -> Role {
   else                                     => :letter
 }
 
-// Generated phrases only have the first few keys, so that they often occur in a generated message.
-type CommonKey = Key where Int(it) <= Int(Key.wide_space)
+// Generated phrases only have these few keys, so that they often occur in a generated message.
+const common_keys: List<Key> = [
+  :a,
+  :capital_a,
+  :s,
+  :sharp_s,
+  :ya,
+  :capital_ya,
+  :accented,
+  :space,
+  :wide_space,
+]
+
+type CommonKey = Key where common_keys.has(it)
 type Phrase = List<CommonKey> where it.size <= 4
 type Phrases = List<Phrase> where it.size <= 8
 type Message = List<CommonKey> where it.size <= 40
@@ -306,7 +318,7 @@ test "review agrees with the model" (
 
 test "review agrees with the model where phrases crowd together" (seed: u32) {
   var rng = random.new(seed)
-  choices = if each(true, false) { copy Key.all[..9] } else { random_keys(edit rng, 8, Key.all) }
+  choices = if each(true, false) { common_keys } else { random_keys(edit rng, 8, Key.all) }
   message = random_keys(edit rng, 24, choices)
   phrases = List.filled_by(12, _ => retyped_part(edit rng, message, 4))
   expect_model_review(edit rng, phrases[..6], phrases[6..], message, each(Spacing.all))
