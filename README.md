@@ -166,7 +166,7 @@ States are numbered in the order of their reversed text, which implies the links
 | To find | It uses | In |
 |-|-|-|
 | The states' order | A sort of the phrases' prefixes, read backward | matcher/prefixes.stet |
-| Where an edge leads | A bit count, in a block of 16 states that has the count before it | matcher/edges.stet |
+| Where a transition leads | A bit count, in a block of 16 states that has the count before it | matcher/transitions.stet |
 | A state's fallback | The enclosing pair of parentheses, with a sample for those in earlier blocks | succinct/parens.stet |
 | The phrases that end at a state | One bit, and a shared chain of lengths | matcher/reports.stet, matcher/chains.stet |
 | Which of them start at a word edge | A bit for each length against a bit for each edge, 64 at a time | matcher/lengths.stet, matcher/words.stet |
@@ -217,7 +217,7 @@ tenth of the phrases were permitted.
   a blocked phrase that has stars.
 - If a phrase has over 1,000 characters, or most have over 200, the states are numbered on one core
   (matcher/trie.stet). A million phrases then take about 1.6 s and 265 MB.
-- Random strings are reviewed two or three times as slowly as words, since their edges are kept in
+- Random strings are reviewed two or three times as slowly as words, since their transitions are kept in
   a form that stays small.
 
 ## What's proved, and what's tested

@@ -2,8 +2,8 @@
 // after Belazzougui's "Succinct dictionary matching with no slowdown" (2010).
 //
 // Both kinds of link follow from numbering the states by their reversed text (prefixes.stet):
-// - The nth edge with a symbol leads to the nth state that ends in it, so a forward step only has
-//   to count the edges before its own (edges.stet).
+// - The nth transition with a symbol leads to the nth state that ends in it, so a forward step only
+//   has to count the transitions before its own (transitions.stet).
 // - A state's fallback is its longest proper suffix that is a state too. The numbers are a preorder
 //   of the tree that those links make, so its shape, as parentheses, is all that has to be kept,
 //   with a sample or two for each block of them (parens.stet).
@@ -15,7 +15,7 @@ import ../succinct/bits { clears_lowest_bit, has_bit }
 import ../succinct/parens { Tree }
 import ./alphabet { Alphabet }
 import ./chains { Chains, empty_chain }
-import ./edges { Edges }
+import ./transitions { Transitions }
 import ./lengths { Sets }
 import ./letters { Spacing, bare, bare_of, bared, exact_of, is_spaced }
 import ./outline { Outline, Token }
@@ -34,15 +34,15 @@ const start_state = 0
 pub type Automaton {
   pub readonly state_count: Size,
   alphabet: Alphabet,
-  edges: Edges,
+  transitions: Transitions,
   fallbacks: Tree,
   reports: Reports,
 }
   where 0 < state_count <= max_chars + 1
-    and edges.state_count == state_count
+    and transitions.state_count == state_count
     and fallbacks.node_count == state_count
     and reports.state_count == state_count
-    and edges.symbol_end == alphabet.symbol_end
+    and transitions.symbol_end == alphabet.symbol_end
 
 // The phrases may have `max_chars` characters in all.
 pub fn Automaton.new(take phrases: Phrases) -> Automaton {
@@ -54,12 +54,12 @@ pub fn Automaton.new(take phrases: Phrases) -> Automaton {
   outline = outline_of(take phrases)
   state_count = outline.state_count
   (unjoined, fallbacks, reports) = tables_of(take outline, symbol_end)
-  Automaton { state_count, alphabet, edges: unjoined.join(), fallbacks, reports }
+  Automaton { state_count, alphabet, transitions: unjoined.join(), fallbacks, reports }
 }
 
-fn tables_of(take outline: Outline, symbol_end: Size) -> (edges.Unjoined, Tree, Reports) {
+fn tables_of(take outline: Outline, symbol_end: Size) -> (transitions.Unjoined, Tree, Reports) {
   (unjoined, (fallbacks, endings)) = parallel.both_complete(
-    () => edges.build(outline, symbol_end),
+    () => transitions.build(outline, symbol_end),
     () => parallel.both_complete(() => fallbacks_of(outline), () => reports.build(outline)),
   )
 
@@ -106,7 +106,7 @@ pub fn Automaton.endings(self, text: [u32], reading: Reading) -> List<u32> {
 pub fn Automaton.chains(self) -> read Chains { @reports.chains }
 
 pub fn Automaton.size_in_bytes(self) -> Int {
-  links = @edges.size_in_bytes() + @fallbacks.size_in_bytes()
+  links = @transitions.size_in_bytes() + @fallbacks.size_in_bytes()
   @alphabet.size_in_bytes() + links + @reports.size_in_bytes()
 }
 

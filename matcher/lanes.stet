@@ -2,7 +2,8 @@
 
 part of automaton
 
-// A walk through the text, which is about to try the edge at `slot` for the character at `at`.
+// A walk through the text, which is about to try the transition at `slot` for the character at
+// `at`.
 type Lane { at: Size, slot: Size, state: u32, symbol: u32 }
 
 const most_lanes = 16
@@ -85,7 +86,7 @@ simd fn Automaton.walk(self, symbols: [u32], edit reached: [u32], text: [u32]) {
   }
 }
 
-// Moves the lane on by one read of the edges. Returns none if it stops.
+// Moves the lane on by one read of the transitions. Returns none if it stops.
 inline fn Automaton.take_turn(self, symbols: [u32], edit reached: [u32], lane: Lane) -> Lane? {
   proved require @is_walk(symbols, reached) and @is_lane(symbols, lane)
   claim never panics
@@ -94,7 +95,7 @@ inline fn Automaton.take_turn(self, symbols: [u32], edit reached: [u32], lane: L
   claim if result is some(next) { @is_lane(symbols, next) and is_further(next, lane) }
   claim @hands_on(symbols, old reached, reached, lane.at, lane.state, result)
 
-  match @try_edge(lane.slot, lane.state, lane.symbol) {
+  match @try_transition(lane.slot, lane.state, lane.symbol) {
     :back(far) => {
       if far == start_state { return @restart(symbols, edit reached, lane.at) }
       @fallbacks.prefetch(far)
@@ -112,17 +113,17 @@ inline fn Automaton.take_turn(self, symbols: [u32], edit reached: [u32], lane: L
 
 type Move = forward(u32) | back(u32)
 
-// Follows the edge from the state or its nearest fallback in the same block, or else falls back to
-// an earlier block.
-inline fn Automaton.try_edge(self, slot: Size, state: u32, symbol: u32) -> Move {
-  proved require start_state < state < @state_count and symbol < @edges.symbol_end
-  proved require slot == @edges.slot_for(state, symbol)
+// Follows the transition from the state or its nearest fallback in the same block, or else falls
+// back to an earlier block.
+inline fn Automaton.try_transition(self, slot: Size, state: u32, symbol: u32) -> Move {
+  proved require start_state < state < @state_count and symbol < @transitions.symbol_end
+  proved require slot == @transitions.slot_for(state, symbol)
   claim never panics
   claim terminates
   claim if result is :forward(next) { start_state < next < @state_count }
   claim if result is :back(far) { far < state }
 
-  block = @edges.block(slot, state, symbol)
+  block = @transitions.block(slot, state, symbol)
   var place = Int(state % 16)
   if (u32(block.bits) >> place) & 1 == 0 {
     earlier = block.bits & ((1 << place) - 1)
@@ -131,7 +132,7 @@ inline fn Automaton.try_edge(self, slot: Size, state: u32, symbol: u32) -> Move 
     place = near.bit_width() - 1
   }
 
-  :forward(edges.follow(block, place))
+  :forward(transitions.follow(block, place))
 }
 
 // Goes on from the start state, whose steps needn't wait.
@@ -155,7 +156,7 @@ inline fn Automaton.restart(self, symbols: [u32], edit reached: [u32], from: Siz
 
     decreases symbols.size - at
 
-    state = @edges.step_from_start(symbols[at])
+    state = @transitions.step_from_start(symbols[at])
     proof next_is_reachable(self, symbols, at, start_state)
     if not @record(edit reached[at], state) { return none }
     at += 1
@@ -168,13 +169,13 @@ inline fn Automaton.restart(self, symbols: [u32], edit reached: [u32], from: Siz
 inline fn Automaton.record(self, edit reached: u32, state: u32) -> Bool {
   if reached > state { return false }
   reached = state + 1
-  @fallbacks.prefetch(state)  // If there turns out to be no edge, this has loaded meanwhile.
+  @fallbacks.prefetch(state)  // If there turns out to be no transition, this has loaded meanwhile.
   @reports.prefetch(state)
   true
 }
 
 inline fn Automaton.lane_at(self, at: Size, state: u32, symbol: u32) -> Lane {
-  Lane { at, slot: @edges.locate(state, symbol), state, symbol }
+  Lane { at, slot: @transitions.locate(state, symbol), state, symbol }
 }
 
 // The rest of this file is only for the proof, which meaning.stet finishes.
@@ -184,8 +185,8 @@ spec fn Automaton.next_state(self, state: u32, symbol: u32) -> u32 {
   claim result < @state_count
   decreases state
 
-  if state >= @state_count or symbol >= @edges.symbol_end { return start_state }
-  if state == start_state or symbol == 0 { return @edges.step_from_start(symbol) }
+  if state >= @state_count or symbol >= @transitions.symbol_end { return start_state }
+  if state == start_state or symbol == 0 { return @transitions.step_from_start(symbol) }
   match @move_from(state, symbol) {
     some(:forward(next)) => next
     some(:back(far)) => @next_state(far, symbol)
@@ -198,8 +199,8 @@ fn Automaton.move_from(self, state: u32, symbol: u32) -> Move? {
   claim if result is some(:forward(next)) { next < @state_count }
   claim if result is some(:back(far)) { far < state }
 
-  if not (start_state < state < @state_count and symbol < @edges.symbol_end) { return none }
-  @try_edge(@edges.locate(state, symbol), state, symbol)
+  if not (start_state < state < @state_count and symbol < @transitions.symbol_end) { return none }
+  @try_transition(@transitions.locate(state, symbol), state, symbol)
 }
 
 // The state after the symbols from `from` up to `to`.
@@ -235,7 +236,7 @@ spec fn Automaton.is_walk(self, symbols: [u32], reached: [u32]) -> Bool {
     and (every at in 0..end {
       reached[at] == 0 or @is_reachable(symbols, at + 1, reached[at] - 1)
     })
-    and (every symbol in symbols { symbol < @edges.symbol_end })
+    and (every symbol in symbols { symbol < @transitions.symbol_end })
     and (every at in 0..end { reached[at] <= @state_count })
 }
 
@@ -246,7 +247,7 @@ spec fn Automaton.is_lane(self, symbols: [u32], lane: Lane) -> Bool {
     and lane.symbol != 0
     and start_state < lane.state < @state_count
     and @is_reachable(symbols, lane.at + 1, @next_state(lane.state, lane.symbol))
-    and lane.slot == @edges.slot_for(lane.state, lane.symbol)
+    and lane.slot == @transitions.slot_for(lane.state, lane.symbol)
 }
 
 spec fn Automaton.are_lanes(self, symbols: [u32], lanes: [Lane], live: Int) -> Bool {

@@ -1,7 +1,7 @@
 // The automaton as one row of tokens, which is the only thing that its tables are built from.
 //
-// The states are in the order of their numbers. Each has a token for every edge that leaves it and
-// for every phrase that is its whole text, and the first of those *opens* the state.
+// The states are in the order of their numbers. Each has a token for every transition that leaves
+// it and for every phrase that is its whole text, and the first of those *opens* the state.
 // That is its opening parenthesis in the tree of fallbacks, and a token also counts the closing
 // ones that come just before it.
 
@@ -26,7 +26,7 @@ pub data Outline { tokens: List<u32>, lengths: List<u32>, state_count: Size }
 
 pub inline fn Token.new(bits: u32) -> Token { Token { bits } }
 
-pub inline fn Token.edge(symbol: u32) -> Token { Token { bits: symbol } }
+pub inline fn Token.transition(symbol: u32) -> Token { Token { bits: symbol } }
 
 pub inline fn Token.ending(length_place: Size, mark: u32) -> Token {
   require length_place < most_lengths and mark < first_symbol
@@ -46,7 +46,7 @@ pub inline fn Token.placed(self, closes: Size, opens: Bool) -> Token {
 pub inline fn Token.opens(self) -> Bool { @bits & opens_flag != 0 }
 pub inline fn Token.closes(self) -> Size { @bits >> (label_bits + 1) }
 
-// Returns 0 if it isn't an edge.
+// Returns 0 if it isn't a transition.
 pub inline fn Token.symbol(self) -> u32 { @label() * u32(not @is_ending()) }
 
 pub inline fn Token.is_ending(self) -> Bool { @label() >= first_ending }

@@ -2,7 +2,7 @@ import random
 import ./trie { Trie }
 import ./words { Placement }
 
-// A state's closing parentheses, its edges' symbols, and its phrases' lengths and marks.
+// A state's closing parentheses, its transitions' symbols, and its phrases' lengths and marks.
 type State { closes: Size, symbols: List<u32> = [], endings: List<(u32, u32)> = [] }
 
 fn states_of(written: Outline) -> List<State> {

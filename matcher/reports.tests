@@ -12,12 +12,12 @@ fn lengths_at(built: (Reports, List<u64>), state: Int) -> (List<Int>, Int) {
 
 test "a state lists the phrases that its text ends with, longest first" {
   // The states are "", "a", "ba", "cba", "dcba", "ea", "b" and "cb". "a" is blocked, "cba" is on
-  // both lists, and "cb" is permitted. Their edges don't matter here.
+  // both lists, and "cb" is permitted. Their transitions don't matter here.
   tokens: List<Token> = [
     Token.blank().placed(0, true),
     Token.ending(0, code.blocked_mark).placed(0, true),
     Token.blank().placed(0, true),
-    Token.edge(5).placed(0, true),
+    Token.transition(5).placed(0, true),
     Token.ending(2, code.blocked_mark),
     Token.ending(2, code.permitted_mark),
     Token.blank().placed(0, true),

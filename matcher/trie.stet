@@ -57,7 +57,7 @@ pub fn Trie.outline(self) -> Outline {
   var owned = List<(u32, Token)>()
   for symbol in 0..@symbol_count() {
     for parent in @parents[@first_states[symbol]..@first_states[symbol + 1]] {
-      owned.push((parent, Token.edge(u32(symbol))))
+      owned.push((parent, Token.transition(u32(symbol))))
     }
   }
 

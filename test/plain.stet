@@ -49,10 +49,10 @@ fn fitting(phrases: [Phrase], message: Str, is_edge: fn(Size) -> Bool) -> List<S
 fn occurrences(phrases: [Text], message: Str) -> List<Span> {
   wanted = Set.of(phrases)
   longest = phrases.map(phrase => phrase.char_count()).max() else 0
-  var edges: List<Size> = [0], found = List<Span>()
-  for i, c in message.char_list() { edges.push(edges[i] + c.utf8_size()) }
-  for i, start in edges {
-    for end in edges[i + 1..].first_items(longest) {
+  var boundaries: List<Size> = [0], found = List<Span>()
+  for i, c in message.char_list() { boundaries.push(boundaries[i] + c.utf8_size()) }
+  for i, start in boundaries {
+    for end in boundaries[i + 1..].first_items(longest) {
       if wanted.has(message[start..end]) { found.push(Span { start, end }) }
     }
   }

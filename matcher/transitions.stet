@@ -1,10 +1,10 @@
-// Says where an edge leads, by counting bits.
+// Says where a *transition* leads, by counting bits. That's a state's forward step by one symbol.
 //
-// Think of a row of bits for each symbol, with a one for each state that has such an edge. States
-// are numbered by their reversed text, so the nth one in that row leads to the nth state that ends
-// in the symbol. The rows are cut into *blocks* of 16 states, each with the count of all the ones
-// before it, and only the blocks that have a one are kept. Neighbors end alike, and so tend to go
-// on alike, which leaves few blocks.
+// Think of a row of bits for each symbol, with a one for each state that has such a transition.
+// States are numbered by their reversed text, so the nth one in that row leads to the nth state
+// that ends in the symbol. The rows are cut into *blocks* of 16 states, each with the count of all
+// the ones before it, and only the blocks that have a one are kept. Neighbors end alike, and so
+// tend to go on alike, which leaves few blocks.
 //
 // Each *section* of 65,536 states fits its blocks into a table where one read finds any of them. If
 // that would be large, as it is for random text, it keeps sorted lists instead.
@@ -17,7 +17,7 @@ import ./outline { Outline, Token }
 
 const section_size = 1 << 16
 
-// A table may take this many bytes for every 100 edges. Lists take about 220, but are slower.
+// A table may take this many bytes for every 100 transitions. Lists take about 220, but are slower.
 const bytes_per_hundred = 290
 
 // The sections share this much more, so that a list that is small anyway gets tables throughout.
@@ -26,7 +26,7 @@ const spare_bytes = 1 << 20
 // A slot is a block's 16 bits and then its count, which takes three bytes if it can, or else four.
 type SlotSize = Int where 5 <= it <= 6
 
-pub type Edges {
+pub type Transitions {
   // The states that end in symbol s are from `firsts[s]` up to `firsts[s + 1]`.
   firsts: List<u32>,
 
@@ -59,7 +59,8 @@ const no_table = u32.max_value()
 
 type Section = fitted(List<u16>, List<u8>) | listed(Lists)
 
-// The edges before their sections' tables are joined, which can wait until the outline is gone.
+// The transitions before their sections' tables are joined, which can wait until the outline is
+// gone.
 pub type Unjoined {
   firsts: List<u32>,
   from_start: List<u32>,
@@ -97,7 +98,7 @@ fn slot_size_for(state_count: Size) -> SlotSize {
 
 fn count_mask_for(slot_size: SlotSize) -> u32 { u32.max_value() >> (48 - 8 * slot_size) }
 
-pub fn Unjoined.join(take self) -> Edges {
+pub fn Unjoined.join(take self) -> Transitions {
   var section_starts = List<u32>()
   var shifts = List<u16>()
   var slots = List<u8>()
@@ -123,8 +124,8 @@ pub fn Unjoined.join(take self) -> Edges {
   slots.grow_by(3, 0)  // A slot is read as eight bytes.
   symbol_end = @from_start.size
 
-  // allow(slow-guard): the edges are checked once, here, so that no review has to.
-  Edges {
+  // allow(slow-guard): the transitions are checked once, here, so that no review has to.
+  Transitions {
     firsts: take @firsts,
     from_start: take @from_start,
     section_starts,
@@ -170,7 +171,7 @@ spec fn is_sound_slot(
     or leads_to_states(block_in(slots.load_le64(at), count_mask), state_count)
 }
 
-// Each of the block's edges leads to a state, and none to the start state.
+// Each of the block's transitions leads to a state, and none to the start state.
 pub inline fn leads_to_states(block: Block, state_count: Size) -> Bool {
   lists.are_numbers(block.first, block.bits.count_ones(), state_count)
 }
@@ -179,8 +180,8 @@ inline fn block_in(slot_bytes: u64, count_mask: u32) -> Block {
   Block { bits: u16.wrap(slot_bytes), first: u32.wrap(slot_bytes >> 16) & count_mask }
 }
 
-// Returns the start state itself if it has no such edge, as for symbol 0.
-pub inline fn Edges.step_from_start(self, symbol: u32) -> u32 {
+// Returns the start state itself if it has no such transition, as for symbol 0.
+pub inline fn Transitions.step_from_start(self, symbol: u32) -> u32 {
   require symbol < @symbol_end
 
   claim never panics
@@ -190,7 +191,7 @@ pub inline fn Edges.step_from_start(self, symbol: u32) -> u32 {
 }
 
 // Returns where the symbol's block for this state would be, and starts to load it.
-pub inline fn Edges.locate(self, state: u32, symbol: u32) -> Size {
+pub inline fn Transitions.locate(self, state: u32, symbol: u32) -> Size {
   require state < @state_count
 
   claim never panics
@@ -202,13 +203,13 @@ pub inline fn Edges.locate(self, state: u32, symbol: u32) -> Size {
   slot
 }
 
-pub spec fn Edges.slot_for(self, state: u32, symbol: u32) -> Size {
+pub spec fn Transitions.slot_for(self, state: u32, symbol: u32) -> Size {
   if state >= @state_count { return 0 }
   @slot_size * (Int(@section_starts[state / section_size]) + @shifts[state / 16] + symbol)
 }
 
 // Returns the symbol's block for this state, given what `locate` said.
-pub inline fn Edges.block(self, slot: Size, state: u32, symbol: u32) -> Block {
+pub inline fn Transitions.block(self, slot: Size, state: u32, symbol: u32) -> Block {
   proved require state < @state_count and symbol < @symbol_end and slot == @slot_for(state, symbol)
   claim never panics
   claim terminates
@@ -227,7 +228,7 @@ pub inline fn Edges.block(self, slot: Size, state: u32, symbol: u32) -> Block {
 }
 
 // Most steps don't need this, so it's kept out of their loop.
-simd fn Edges.listed_block(self, state: u32, symbol: u32) -> Block {
+simd fn Transitions.listed_block(self, state: u32, symbol: u32) -> Block {
   require state < @state_count
 
   claim never panics
@@ -238,7 +239,8 @@ simd fn Edges.listed_block(self, state: u32, symbol: u32) -> Block {
   own.block(symbol, u16.wrap(state) / 16)
 }
 
-// Returns where the edge leads from the state at this place in the block, which has to have one.
+// Returns where the transition leads from the state at this place in the block, which has to have
+// one.
 pub inline fn follow(block: Block, place: Lane16) -> u32 {
   proved require (block.bits >> place) & 1 == 1 and leads_to_states(block, 1 << 32)
   claim never panics
@@ -247,7 +249,7 @@ pub inline fn follow(block: Block, place: Lane16) -> u32 {
   block.first + u32((u32(block.bits) & ((u32(1) << place) - 1)).count_ones())
 }
 
-pub fn Edges.size_in_bytes(self) -> Int {
+pub fn Transitions.size_in_bytes(self) -> Int {
   tables =
     4 * (@firsts.size + @from_start.size + @section_starts.size) + 2 * @shifts.size + @slots.size
   tables + @lists.sum(each => each?.size_in_bytes() else 0)
@@ -265,7 +267,8 @@ fn tally(tokens: [u32], symbol_end: Size) -> List<Tally> {
   tallies
 }
 
-// Gives each tally the state that its first edge leads to, and returns each symbol's first state.
+// Gives each tally the state that its first transition leads to, and returns each symbol's first
+// state.
 fn number_states(edit tallies: [List<Tally>], symbol_end: Size) -> List<u32> {
   var firsts = List.filled(symbol_end + 1, u32(0))
   for section in tallies {
@@ -293,8 +296,8 @@ simd fn build_section(
 ) -> Section {
   symbol_end = Int(tallies.last()?.symbol else 0) + 1
   (entries, bounds) = list_blocks(tokens, symbol_end)
-  edge_count = tallies.sum(each => Int(each.count))
-  room = min(1 << 16, (edge_count * bytes_per_hundred / 100 + spare) / slot_size)
+  transition_count = tallies.sum(each => Int(each.count))
+  room = min(1 << 16, (transition_count * bytes_per_hundred / 100 + spare) / slot_size)
   if entries.size > room { return :listed(Lists(tallies, entries)) }
   fit = rows.fit(entries.map(entry => entry.symbol), bounds, room)
     else return :listed(Lists(tallies, entries))
@@ -320,7 +323,7 @@ fn list_blocks(tokens: [u32], symbol_end: Size) -> (List<Entry>, List<u32>) {
   var at: Size = 0
   while at < tokens.size {
     var seen_count: Size = 0, state_bit = u32(1) << 15
-    bits_of[0] = 1  // So tokens that aren't edges are never seen.
+    bits_of[0] = 1  // So tokens that aren't transitions are never seen.
     while at < tokens.size {
       token = Token(tokens[at])
       state_bit <<%= Int(token.opens())

@@ -1,13 +1,13 @@
 import random
 import ./code
 
-// Takes the symbols of each state's edges, and checks some states against counting them all.
+// Takes the symbols of each state's transitions, and checks some states against counting them all.
 fn expect_plain_steps(
   states: [List<u32>],
   symbol_end: Size,
   is_roomy: Bool,
   stride: Size,
-) -> Edges {
+) -> Transitions {
   var tokens = List<Token>(), counts = List.filled(symbol_end, u32(0))
   for symbols in states {
     if symbols.is_empty() {
@@ -15,16 +15,17 @@ fn expect_plain_steps(
     }
 
     for i, symbol in symbols {
-      tokens.push(Token.edge(symbol).placed(0, i == 0))
+      tokens.push(Token.transition(symbol).placed(0, i == 0))
       counts[symbol] += 1
     }
   }
 
-  // Each edge leads to a state of its own, so there may have to be more, which have no edges.
+  // Each transition leads to a state of its own, so there may have to be more, which have no
+  // transitions.
   state_count = max(states.size, 1 + Int(counts.sum()))
   tokens.grow_by(state_count - states.size, Token.ending(0, code.blocked_mark).placed(0, true))
 
-  edges = build(
+  transitions = build(
     Outline { tokens: tokens.map(token => token.bits), lengths: [1], state_count },
     symbol_end,
     is_roomy,
@@ -36,8 +37,9 @@ fn expect_plain_steps(
       state = u32(i)
       for symbol in u32(1)..u32(symbol_end) {
         expect i > 0
-          or edges.step_from_start(symbol) == if symbols.has(symbol) { next[symbol] } else { 0 }
-        block = edges.block(edges.locate(state, symbol), state, symbol)
+          or transitions.step_from_start(symbol)
+            == if symbols.has(symbol) { next[symbol] } else { 0 }
+        block = transitions.block(transitions.locate(state, symbol), state, symbol)
         expect ((block.bits >> (i % 16)) & 1 == 1) == symbols.has(symbol)
         expect not symbols.has(symbol) or follow(block, i % 16) == next[symbol]
       }
@@ -46,7 +48,7 @@ fn expect_plain_steps(
     for symbol in symbols { next[symbol] += 1 }
   }
 
-  edges
+  transitions
 }
 
 fn random_states(edit rng: random.Rng, count: Size, symbols: Size) -> List<List<u32>> {
@@ -60,7 +62,7 @@ fn random_states(edit rng: random.Rng, count: Size, symbols: Size) -> List<List<
   })
 }
 
-test "edges lead where counting says" (seed: u32, is_roomy: Bool) {
+test "transitions lead where counting says" (seed: u32, is_roomy: Bool) {
   var rng = random.new(seed)
   symbols = each(1, 4, 30)
   _ = expect_plain_steps(
@@ -76,11 +78,11 @@ test "a section with a table and one with lists can be neighbors" {
   states = random_states(edit rng, section_size, 4)
     + random_states(edit rng, section_size, 60)
     + random_states(edit rng, 3000, 3)
-  edges = expect_plain_steps(states, 62, each(false, true), 127)
-  expect edges.lists.map(own => own is none) == [true, false, true]
+  transitions = expect_plain_steps(states, 62, each(false, true), 127)
+  expect transitions.lists.map(own => own is none) == [true, false, true]
 }
 
-test "the check of the slots refuses an edge that leads beyond the last state, or to the first" {
+test "the check of the slots refuses a transition that leads beyond the last state, or to the first" {
   mask = count_mask_for(5)
   expect all_lead_to_states([0, 0, 0, 0, 0, 0b101, 0, 7, 0, 0, 0, 0, 0], 5, mask, 9)
   expect not all_lead_to_states([0, 0, 0, 0, 0, 0b101, 0, 7, 0, 0, 0, 0, 0], 5, mask, 8)
