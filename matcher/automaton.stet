@@ -63,9 +63,10 @@ fn tables_of(take outline: Outline, symbol_end: Size) -> (transitions.Unjoined, 
     () => parallel.both_complete(() => fallbacks_of(outline), () => reports.build(outline)),
   )
 
-  var marked = take fallbacks
-  marked.mark(endings.1)
-  (unjoined, marked, take endings.0)
+  // A state's bit in the tree says whether any phrase ends there.
+  var tree = take fallbacks
+  tree.set_node_bits(endings.1)
+  (unjoined, tree, take endings.0)
 }
 
 // Whether a text is letters that are to be read bare, or is an exact text already.
@@ -137,12 +138,12 @@ inline fn Automaton.find_near_chains(self, edit near: [u32]) {
   var ending = u64(0)
   for i, edit place in near {
     invariant every k in 0..64 {
-      has_bit(ending, k) == (k < i and @fallbacks.is_marked((old near)[k] - 1))
+      has_bit(ending, k) == (k < i and @fallbacks.node_bit((old near)[k] - 1))
     }
 
-    is_marked = @fallbacks.is_marked(place - 1)
-    ending |= u64(is_marked) << i
-    place = if is_marked { place } else { empty_chain }
+    has_phrases = @fallbacks.node_bit(place - 1)
+    ending |= u64(has_phrases) << i
+    place = if has_phrases { place } else { empty_chain }
   }
 
   var left = ending
@@ -187,7 +188,7 @@ inline fn Automaton.find_near_chains(self, edit near: [u32]) {
 spec fn Automaton.chain_of(self, state: u32) -> u32 {
   claim result < @chains().count
 
-  has_phrases = state < @state_count and @fallbacks.is_marked(state)
+  has_phrases = state < @state_count and @fallbacks.node_bit(state)
   if has_phrases { @reports.chain_at(@reports.locate(state)) } else { empty_chain }
 }
 

@@ -6,15 +6,15 @@
 // Even a million phrases make few different chains, so each is kept once and has a number.
 
 import ../succinct/packed { Packed }
-import ./code { blocked_mark, first_symbol, permitted_mark, possible_mark }
+import ./code { blocked_tag, first_symbol, permitted_tag, possible_tag }
 import ./lengths { Sets }
 import ./words { Placement }
 
 pub const empty_chain = 0
 
 pub type Chains {
-  // For each mark, these have a number for each chain. It's a set's, or else a length.
-  // They're all 0 for a mark that no phrase has, and then take no memory.
+  // For each tag, these have a number for each chain. It's a set's, or else a length.
+  // They're all 0 for a tag that no phrase has, and then take no memory.
   numbers: List<Packed>,
 
   pub readonly sets: Sets,
@@ -24,15 +24,14 @@ pub type Chains {
   where count > 0
     and numbers.size == first_symbol
     and (every own in numbers { own.size == count and own.get(empty_chain) == 0 })
-    and every mark in 0..first_symbol {
+    and every tag in 0..first_symbol {
       every chain in 0..count {
-        not has_sets(mark) or numbers[mark].get(chain) < sets.windows.size
+        not has_sets(tag) or numbers[tag].get(chain) < sets.windows.size
       }
     }
 
-inline fn has_sets(mark: Size) -> Bool {
-  mark < permitted_mark
-    or (mark < possible_mark and Placement.all[mark - permitted_mark].needs_start)
+inline fn has_sets(tag: Size) -> Bool {
+  tag < permitted_tag or (tag < possible_tag and Placement.all[tag - permitted_tag].needs_start)
 }
 
 pub inline fn Chains.blocked(self, chain: u32, placement: Placement) -> u32 {
@@ -41,7 +40,7 @@ pub inline fn Chains.blocked(self, chain: u32, placement: Placement) -> u32 {
   claim never panics
   claim result < @sets.windows.size
 
-  @numbers[blocked_mark + Int(placement)].get(chain)
+  @numbers[blocked_tag + Int(placement)].get(chain)
 }
 
 // Returns a set if the placement needs a word's start, and otherwise the longest length, or 0.
@@ -51,7 +50,7 @@ pub inline fn Chains.permitted(self, chain: u32, placement: Placement) -> u32 {
   claim never panics
   claim if placement.needs_start { result < @sets.windows.size }
 
-  @numbers[permitted_mark + Int(placement)].get(chain)
+  @numbers[permitted_tag + Int(placement)].get(chain)
 }
 
 // Returns the length of the longest possible phrase, or 0. A permitted one counts as possible too.
@@ -60,7 +59,7 @@ pub inline fn Chains.possible(self, chain: u32) -> u32 {
 
   claim never panics
 
-  @numbers[possible_mark].get(chain)
+  @numbers[possible_tag].get(chain)
 }
 
 pub fn Chains.size_in_bytes(self) -> Int {
@@ -75,10 +74,10 @@ pub fn Builder.new() -> Builder {
 }
 
 // Returns the chain with one more phrase, which is at least as long as those that it has.
-pub inline fn Builder.extend(edit self, chain: u32, length: u32, mark: u32) -> u32 {
+pub inline fn Builder.extend(edit self, chain: u32, length: u32, tag: u32) -> u32 {
   var numbers = copy @chains.key_at(chain)
-  if mark >= permitted_mark { numbers[possible_mark] = length }
-  numbers[mark] = if has_sets(mark) { @sets.extend(numbers[mark], length) } else { length }
+  if tag >= permitted_tag { numbers[possible_tag] = length }
+  numbers[tag] = if has_sets(tag) { @sets.extend(numbers[tag], length) } else { length }
   u32(@chains.position_or_insert(numbers, ()))
 }
 
@@ -97,10 +96,10 @@ pub fn Builder.finish(take self, edit used: [u32]) -> Chains {
 
   chains = @chains
   numbers =
-    List.filled_by(first_symbol, mark => Packed(kept.map(chain => chains.key_at(chain)[mark])))
+    List.filled_by(first_symbol, tag => Packed(kept.map(chain => chains.key_at(chain)[tag])))
   placements = Placement.all.filter(placement => {
     chains.any(
-      (own, _) => own[blocked_mark + Int(placement)] | own[permitted_mark + Int(placement)] != 0
+      (own, _) => own[blocked_tag + Int(placement)] | own[permitted_tag + Int(placement)] != 0
     )
   })
 

@@ -4,12 +4,11 @@
 // `first_trail` are one byte, and the others are such a byte followed by a fixed number of trail
 // bytes, whose last is the most significant. So comparing bytes backward compares symbols backward.
 
-// A phrase is followed by one of these marks, and then a zero. A blocked phrase is its bare text,
-// and a permitted one is its exact text (letters.stet). If that one's bare text differs, it's kept
-// too, as *possible*. The first two marks have the number of the phrase's placement added to them.
-pub const blocked_mark = 1
-pub const permitted_mark = 5
-pub const possible_mark = 9
+// Each of a phrase's texts (forms.stet) is followed by one of these *tags*, and then a zero. The
+// first two have the number of the phrase's placement added to them.
+pub const blocked_tag = 1
+pub const permitted_tag = 5
+pub const possible_tag = 9
 pub const first_symbol = 10
 pub const first_trail = 192
 
@@ -43,7 +42,7 @@ pub fn Code.spell(self, symbol: Size) -> Spelling {
   Spelling { bytes: u32(bytes), size: u8(1 + @trail_count) }
 }
 
-// Returns the symbol or the mark that starts at `at`. The text has to have three more bytes.
+// Returns the symbol or the tag that starts at `at`. The text has to have three more bytes.
 pub inline fn Code.symbol_at(self, text: [u8], at: Size) -> u32 { @symbol_in(text.load_le32(at)) }
 
 // The same, from four bytes with the first one lowest.

@@ -1,4 +1,4 @@
-import ./code { blocked_mark }
+import ./code { blocked_tag }
 
 // Takes occurrences as their starts and ends, and chains those with the same end, shortest first.
 fn kept(blocked: [(Size, Size)], permitted: [(Size, Size)]) -> List<(Size, Size)> {
@@ -7,9 +7,7 @@ fn kept(blocked: [(Size, Size)], permitted: [(Size, Size)]) -> List<(Size, Size)
   for end in 1..=endings.size {
     for start in reverse 0..end {
       edit chain = endings[end - 1]
-      if blocked.has((start, end)) {
-        chain = builder.extend(chain, u32(end - start), blocked_mark)
-      }
+      if blocked.has((start, end)) { chain = builder.extend(chain, u32(end - start), blocked_tag) }
 
       if permitted.has((start, end)) { excuses[end - 1] = u32(end - start) }
     }

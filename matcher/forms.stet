@@ -1,6 +1,6 @@
 // Decides which texts a phrase is kept as. The limit on the lists and the automaton both go by it.
 
-import ./code { blocked_mark, permitted_mark, possible_mark }
+import ./code { blocked_tag, permitted_tag, possible_tag }
 import ./letters { add_exact_text, after_yech, bare, exact, reads_one_way, spaced_flag }
 import ./words { Placement }
 
@@ -31,7 +31,7 @@ const forms_by_kind: List<List<Form>> =
 // No phrase of this kind is kept as more texts than this.
 pub fn most_texts(kind: Kind) -> Int { forms_by_kind[Int(kind)].size }
 
-// Adds each text that a phrase is kept as, with its mark after it, and tells `on_text` its length.
+// Adds each text that a phrase is kept as, with its tag after it, and tells `on_text` its length.
 pub inline fn add_texts(
   edit chars: List<u32>,
   kind: Kind,
@@ -51,7 +51,7 @@ pub inline fn add_texts(
 
     chars[start] = form.lead.respell(chars[start])
     on_text(chars.size - start)
-    chars.push(form.role.mark(placement))
+    chars.push(form.role.tag(placement))
   }
 }
 
@@ -70,10 +70,10 @@ inline fn Lead.respell(self, first: u32) -> u32 {
   }
 }
 
-inline fn Role.mark(self, placement: Placement) -> u32 {
+inline fn Role.tag(self, placement: Placement) -> u32 {
   match self {
-    :blocked => u32(blocked_mark + Int(placement))
-    :permitted => u32(permitted_mark + Int(placement))
-    :possible => possible_mark
+    :blocked => u32(blocked_tag + Int(placement))
+    :permitted => u32(permitted_tag + Int(placement))
+    :possible => possible_tag
   }
 }

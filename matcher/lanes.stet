@@ -227,7 +227,8 @@ proof fn next_is_reachable(automaton: Automaton, symbols: [u32], at: Int, state:
   }
 }
 
-// The lists have their extra place, and each mark is for a state that some walk has there.
+// The lists have their extra place, and each number in `reached` is for a state that some walk has
+// there.
 spec fn Automaton.is_walk(self, symbols: [u32], reached: [u32]) -> Bool {
   end = symbols.size - 1
   0 < symbols.size == reached.size
@@ -258,7 +259,7 @@ spec fn is_further(lane: Lane, before: Lane) -> Bool {
   lane.at > before.at or (lane.at == before.at and lane.state < before.state)
 }
 
-// What a place is *due*: the mark that a lane would leave there if it went on from the highest
+// What a place is *due*: the number that a lane would leave there if it went on from the highest
 // state at the place before. Nothing is due until a lane has been to that one.
 spec fn Automaton.due(self, symbols: [u32], reached: [u32], at: Int) -> Int {
   if not (0 <= at < min(symbols.size, reached.size)) { return 0 }

@@ -28,10 +28,10 @@ pub inline fn Token.new(bits: u32) -> Token { Token { bits } }
 
 pub inline fn Token.transition(symbol: u32) -> Token { Token { bits: symbol } }
 
-pub inline fn Token.ending(length_place: Size, mark: u32) -> Token {
-  require length_place < most_lengths and mark < first_symbol
+pub inline fn Token.ending(length_place: Size, tag: u32) -> Token {
+  require length_place < most_lengths and tag < first_symbol
 
-  Token { bits: u32(first_ending + most_lengths * mark + length_place) }
+  Token { bits: u32(first_ending + most_lengths * tag + length_place) }
 }
 
 // This is for a state that has nothing else, and for more closes than one token can count.
@@ -50,7 +50,7 @@ pub inline fn Token.closes(self) -> Size { @bits >> (label_bits + 1) }
 pub inline fn Token.symbol(self) -> u32 { @label() * u32(not @is_ending()) }
 
 pub inline fn Token.is_ending(self) -> Bool { @label() >= first_ending }
-pub inline fn Token.mark(self) -> u32 { (@label() - first_ending) / most_lengths }
+pub inline fn Token.tag(self) -> u32 { (@label() - first_ending) / most_lengths }
 pub inline fn Token.length_place(self) -> Size { (@label() - first_ending) % most_lengths }
 
 inline fn Token.label(self) -> u32 { @bits & (opens_flag - 1) }

@@ -1,7 +1,7 @@
 // Folds both lists of phrases into one text of symbols, on every core.
 
 import parallel
-import ./code { Code, Spelling, blocked_mark, first_symbol }
+import ./code { Code, Spelling, blocked_tag, first_symbol }
 import ./folding { Folded }
 import ./forms { Kind }
 import ./letters { Spacing }
@@ -14,7 +14,7 @@ pub type Refusal = blank(Kind, Size) | too_large
 pub const margin = 64
 
 pub data Phrases {
-  // Each phrase is its symbols and its mark, and there are zeros between them.
+  // Each phrase is its symbols and its tag, and there are zeros between them.
   text: List<u8>,
   code: Code,
 
@@ -47,7 +47,7 @@ inline fn Job.placement(self, index: Size) -> Placement {
   if @placements.is_empty() { :anywhere } else { @placements[index] }
 }
 
-// `units` has each phrase's characters and mark. A character beyond 16 bits takes two units: its
+// `units` has each phrase's characters and tag. A character beyond 16 bits takes two units: its
 // high bits added to `wide_unit`, and then its low ones. Folding stops at the first blank phrase.
 type Batch { units: List<u16>, counts: List<CharCount>, lengths: Lengths, blank: Size? }
 type CharCount { char: u32, count: Size }
@@ -189,7 +189,7 @@ simd fn in_use(counts: [u32]) -> List<CharCount> {
   used
 }
 
-// The marks keep their own numbers, which are control characters and so are in no folded text.
+// The tags keep their own numbers, which are control characters and so are in no folded text.
 fn commonest_first(batches: [Batch]) -> List<u32> {
   var totals = Map<u32, Int>()
   for batch in batches {
@@ -198,10 +198,10 @@ fn commonest_first(batches: [Batch]) -> List<u32> {
 
   var used = totals.entry_list()
   used.sort_by_int(each => -each.value)
-  List.filled_by(first_symbol, mark => u32(mark)) + used.map(each => each.key)
+  List.filled_by(first_symbol, tag => u32(tag)) + used.map(each => each.key)
 }
 
-// Each character's spelling. A mark's includes the zero after it.
+// Each character's spelling. A tag's includes the zero after it.
 type Spellings { narrow: List<Spelling>, wide: Map<u32, Spelling> }
 
 fn Spellings.new(chars: [u32], code: Code) -> Spellings {
@@ -215,7 +215,7 @@ fn Spellings.new(chars: [u32], code: Code) -> Spellings {
     }
   }
 
-  for mark in blocked_mark..first_symbol { narrow[mark].size = 2 }
+  for tag in blocked_tag..first_symbol { narrow[tag].size = 2 }
   Spellings { narrow, wide }
 }
 

@@ -8,8 +8,8 @@ fn read_back(phrases: Phrases) -> List<Text> {
       text.push_char(Char.of(phrases.chars[symbol]) else panic("{symbol} has no character"))
     } else {
       suffix = match symbol {
-        code.permitted_mark => "+"
-        code.possible_mark => "?"
+        code.permitted_tag => "+"
+        code.possible_tag => "?"
         else => ""
       }
 
@@ -20,7 +20,7 @@ fn read_back(phrases: Phrases) -> List<Text> {
   texts
 }
 
-test "phrases are folded and marked, and the commonest character has the first symbol" {
+test "phrases are folded and tagged, and the commonest character has the first symbol" {
   phrases = Phrases(["B a D", "💩\u{20001}"], ["Aß a", " a "], :ignored, 99)
   expect read_back(phrases) == ["bad", "💩\u{20001}", "ass a+", "assa?", "a+"]
   expect phrases.chars[code.first_symbol] == u32('a')
@@ -32,16 +32,16 @@ test "several batches and a large alphabet read back in order" {
   expect read_back(Phrases(texts.map(text => text[..]), [], :ignored, 1 << 30)) == texts
 }
 
-test "each phrase's mark has its placement, in every batch" {
+test "each phrase's tag has its placement, in every batch" {
   (blocked, permitted) =
     (List<Str>.filled(batch_size + 2, "a"), List<Str>.filled(batch_size + 3, "b"))
   placements = List.filled_by(blocked.size + permitted.size, i => Placement.all[i % 7 % 4])
-  marks = Phrases(blocked, permitted, :ignored, 1 << 30, placements).text
+  tags = Phrases(blocked, permitted, :ignored, 1 << 30, placements).text
     .filter(byte => 0 < byte < first_symbol)
-  expect marks.size == placements.size
-  for i, mark in marks {
-    expect mark - Int(placements[i])
-      == if i < blocked.size { blocked_mark } else { code.permitted_mark }
+  expect tags.size == placements.size
+  for i, tag in tags {
+    expect tag - Int(placements[i])
+      == if i < blocked.size { blocked_tag } else { code.permitted_tag }
   }
 }
 

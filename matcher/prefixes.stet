@@ -1,6 +1,6 @@
 // Writes the automaton's outline by sorting the phrases' prefixes, on every core and with no trie.
 //
-// A symbol or a mark in the text is *new* if no phrase that sorts earlier is the same up to and
+// A symbol or a tag in the text is *new* if no phrase that sorts earlier is the same up to and
 // including it. Each new one becomes a token of the state whose text comes just before it, so
 // sorting their places by that text, read backward, puts the tokens in order.
 
@@ -40,7 +40,7 @@ pub fn outline_of(phrases: Phrases) -> Outline {
   Outline { tokens, lengths, state_count: parts.sum(part => part.state_count) }
 }
 
-// Returns a bit for each place where a new symbol or mark begins.
+// Returns a bit for each place where a new symbol or tag begins.
 fn new_places(text: [u8]) -> List<u64> {
   var chosen = List.filled(text.size / 64, u64(0))
   chosen.parallel_chunks(4096, (first, edit words) => find_starts(text, first, edit words))
@@ -139,7 +139,7 @@ fn write_tokens(phrases: Phrases, byte: Size, starts: [u32], edit places: [u32])
   Part { state_count, still_open: if byte == 0 { 0 } else { depth } }
 }
 
-// Turns each place into the token for the symbol or mark that's there.
+// Turns each place into the token for the symbol or tag that's there.
 simd fn label_tokens(text: [u8], code: Code, edit places: [u32], edit labels: [u32]) {
   require labels.size == places.size
 
@@ -147,17 +147,17 @@ simd fn label_tokens(text: [u8], code: Code, edit places: [u32], edit labels: [u
   for edit label in labels { label = code.symbol_in(label) }
   for first in 0..labels.size by 32 {
     own = labels[first..].first_items(32)
-    var marks = u32(0)
+    var tags = u32(0)
     if own.size == 32 {
-      marks = masks.bitmask_x32(k => own[k] < first_symbol)
+      tags = masks.bitmask_x32(k => own[k] < first_symbol)
     } else {
-      for k, label in own { marks |= u32(label < first_symbol) << k }
+      for k, label in own { tags |= u32(label < first_symbol) << k }
     }
 
-    while marks != 0 {
-      i = first + marks.trailing_zeros()
+    while tags != 0 {
+      i = first + tags.trailing_zeros()
       labels[i] = Token.ending(symbols_before(text, places[i]), labels[i]).bits
-      marks &= marks - 1
+      tags &= tags - 1
     }
   }
 

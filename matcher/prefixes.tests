@@ -2,7 +2,7 @@ import random
 import ./trie { Trie }
 import ./words { Placement }
 
-// A state's closing parentheses, its transitions' symbols, and its phrases' lengths and marks.
+// A state's closing parentheses, its transitions' symbols, and its phrases' lengths and tags.
 type State { closes: Size, symbols: List<u32> = [], endings: List<(u32, u32)> = [] }
 
 fn states_of(written: Outline) -> List<State> {
@@ -14,7 +14,7 @@ fn states_of(written: Outline) -> List<State> {
     edit state = states[states.size - 1]
     if token.symbol() != 0 { state.symbols.push(token.symbol()) }
     if token.is_ending() {
-      state.endings.push_unique((written.lengths[token.length_place()], token.mark()))
+      state.endings.push_unique((written.lengths[token.length_place()], token.tag()))
     }
   }
 

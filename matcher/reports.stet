@@ -49,7 +49,7 @@ pub simd fn build(outline: Outline) -> (Reports, List<u64>) {
       var chain = open[depth]
       if token.is_ending() {
         length = outline.lengths[token.length_place()]
-        chain = builder.extend(chain, length, token.mark())
+        chain = builder.extend(chain, length, token.tag())
       }
 
       depth += Int(token.opens())

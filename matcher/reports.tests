@@ -15,16 +15,16 @@ test "a state lists the phrases that its text ends with, longest first" {
   // both lists, and "cb" is permitted. Their transitions don't matter here.
   tokens: List<Token> = [
     Token.blank().placed(0, true),
-    Token.ending(0, code.blocked_mark).placed(0, true),
+    Token.ending(0, code.blocked_tag).placed(0, true),
     Token.blank().placed(0, true),
     Token.transition(5).placed(0, true),
-    Token.ending(2, code.blocked_mark),
-    Token.ending(2, code.permitted_mark),
+    Token.ending(2, code.blocked_tag),
+    Token.ending(2, code.permitted_tag),
     Token.blank().placed(0, true),
     Token.blank().placed(2, false),
     Token.blank().placed(1, true),
     Token.blank().placed(2, true),
-    Token.ending(1, code.permitted_mark).placed(0, true),
+    Token.ending(1, code.permitted_tag).placed(0, true),
   ]
   reports =
     build(Outline { tokens: tokens.map(token => token.bits), lengths: [1, 2, 3], state_count: 8 })

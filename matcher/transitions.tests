@@ -11,7 +11,7 @@ fn expect_plain_steps(
   var tokens = List<Token>(), counts = List.filled(symbol_end, u32(0))
   for symbols in states {
     if symbols.is_empty() {
-      tokens.push(Token.ending(0, code.blocked_mark).placed(0, true))
+      tokens.push(Token.ending(0, code.blocked_tag).placed(0, true))
     }
 
     for i, symbol in symbols {
@@ -23,7 +23,7 @@ fn expect_plain_steps(
   // Each transition leads to a state of its own, so there may have to be more, which have no
   // transitions.
   state_count = max(states.size, 1 + Int(counts.sum()))
-  tokens.grow_by(state_count - states.size, Token.ending(0, code.blocked_mark).placed(0, true))
+  tokens.grow_by(state_count - states.size, Token.ending(0, code.blocked_tag).placed(0, true))
 
   transitions = build(
     Outline { tokens: tokens.map(token => token.bits), lengths: [1], state_count },

@@ -25,8 +25,8 @@ pub data Trie {
   endings: List<Ending>,
 }
 
-// `mark` says which kind of phrase it is, and `length` is in characters.
-pub data Ending { state: u32, mark: u8, length: u32 }
+// `tag` says which kind of phrase it is, and `length` is in characters.
+pub data Ending { state: u32, tag: u8, length: u32 }
 
 // The phrases may repeat, and have to have fewer than 2^31 - 1 characters in all.
 pub fn Trie.new(phrases: Phrases) -> Trie {
@@ -63,7 +63,7 @@ pub fn Trie.outline(self) -> Outline {
 
   for ending in @endings {
     place = lengths.partition_point(length => length < ending.length)
-    owned.push((ending.state, Token.ending(place, ending.mark)))
+    owned.push((ending.state, Token.ending(place, ending.tag)))
   }
 
   if owned.is_empty() { owned.push((0, Token.blank())) }
@@ -102,11 +102,11 @@ fn insert_all(phrases: Phrases) -> Nodes {
     start = at + 1
   }
 
-  spelled.sort_by(((from, mark)) => text[from..mark])
+  spelled.sort_by(((from, tag)) => text[from..tag])
   var nodes = Nodes { parents: [0], labels: [0], endings: [] }, path = List<u32>()
-  for (from, mark) in spelled {
+  for (from, tag) in spelled {
     var node = u32(0), depth = 0
-    for at in from..mark {
+    for at in from..tag {
       if code.is_trail(text[at]) { continue }
       label = phrases.code.symbol_at(text, at)
       if depth == path.size or nodes.labels[path[depth]] != label {
@@ -120,7 +120,7 @@ fn insert_all(phrases: Phrases) -> Nodes {
       depth += 1
     }
 
-    nodes.endings.push(Ending { state: node, mark: text[mark], length: u32(depth) })
+    nodes.endings.push(Ending { state: node, tag: text[tag], length: u32(depth) })
   }
 
   nodes

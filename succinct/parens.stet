@@ -14,8 +14,8 @@ pub type Tree { blocks: List<Block>, more_parents: List<u32>, pub readonly node_
     and every i, block in blocks { block.is_sound(16 * i, node_count, more_parents) }
 
 // If there are over two pioneers, `parents[1]` is where the later ones' are in `more_parents`.
-// The marks fill what would be padding.
-type Block { parens: u32, pioneers: u16, marks: u16 = 0, parents: [u32; 2] }
+// `node_bits` has a bit for each node, for the caller to use, in what would be padding.
+type Block { parens: u32, pioneers: u16, node_bits: u16 = 0, parents: [u32; 2] }
 
 // The block has a one for each of its nodes, and its roots' parents come before them.
 inline fn Block.is_sound(self, first_node: Int, node_count: Size, more_parents: [u32]) -> Bool {
@@ -107,16 +107,16 @@ pub inline fn Tree.far_ancestor(self, node: u32) -> u32 {
 }
 
 // Takes a bit for each node, which can then be read along with its parentheses.
-pub fn Tree.mark(edit self, marks: [u64]) {
-  for i, edit block in @blocks { block.marks = u16.wrap(marks[i / 4] >> (16 * (i % 4))) }
+pub fn Tree.set_node_bits(edit self, words: [u64]) {
+  for i, edit block in @blocks { block.node_bits = u16.wrap(words[i / 4] >> (16 * (i % 4))) }
 }
 
-pub inline fn Tree.is_marked(self, node: u32) -> Bool {
+pub inline fn Tree.node_bit(self, node: u32) -> Bool {
   require node < @node_count
 
   claim never panics
 
-  (u32(@blocks[node / 16].marks) >> (node % 16)) & 1 == 1
+  (u32(@blocks[node / 16].node_bits) >> (node % 16)) & 1 == 1
 }
 
 pub inline fn Tree.prefetch(self, node: u32) { @blocks.prefetch(node / 16) }

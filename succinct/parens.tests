@@ -39,12 +39,12 @@ test "a chain, a comb and a wide fan" {
   expect_plain_parents(depths_from(List.filled(40, 0) + List.filled(20_000, 1) + [20]))
 }
 
-test "each node keeps its own mark" (marks: [u64; 2]) {
+test "each node keeps its own bit" (words: [u64; 2]) {
   var builder = Builder(100)
   for block in List.filled(100, u32(0)).chunks(16) { builder.add_block(block) }
   var tree = builder.finish()
-  tree.mark(marks)
+  tree.set_node_bits(words)
   for node in 0..100 {
-    expect tree.is_marked(u32(node)) == ((marks[node / 64] >> (node % 64)) & 1 == 1)
+    expect tree.node_bit(u32(node)) == ((words[node / 64] >> (node % 64)) & 1 == 1)
   }
 }
