@@ -174,9 +174,9 @@ States are numbered in the order of their reversed text, which implies the links
 A large automaton mostly waits for memory, so a message is walked in several lanes that take turns
 (matcher/lanes.stet). That walk compares text as blocked phrases need, so it only shows where
 an exception is possible. The automaton also has each exception with its own word breaks and letters,
-and a stretch that has one to check is walked again, as typed (matcher/exceptions.stet). The chains
+and a stretch that has one to check is walked again, as typed (matcher/excuse_lengths.stet). The chains
 are then read from the end, and each only as far as the first phrase that's excused
-(matcher/excuses.stet).
+(matcher/unexcused.stet).
 
 These were measured with bench/main.stet on four cores of a shared AMD EPYC, whose times vary by a
 quarter or more. The phrases and messages came from software translations in many languages, and a

@@ -9,7 +9,7 @@
 pub module
 
 import ./matcher/automaton { Automaton, Meaning }
-import ./matcher/excuses
+import ./matcher/unexcused
 import ./matcher/folding
 import ./matcher/forms
 import ./matcher/hiding { are_runs_for, hides_spans, is_clean }
@@ -78,7 +78,7 @@ pub fn compile_placed(blocked: [Phrase], permitted: [Phrase], spacing: Spacing =
 // letters. Both count only where their placements fit. Spans may overlap, and are in the order of
 // their starts and then their ends, with no repeats.
 pub fn Screen.review(self, message: Str) -> List<Span> {
-  claim never panics except [excuses.phrase_starts_before_message]
+  claim never panics except [unexcused.phrase_starts_before_message]
   claim terminates
 
   // A caller can always slice the message by a span, and gets something to show.
@@ -96,13 +96,13 @@ pub fn Screen.review(self, message: Str) -> List<Span> {
   }
 
   // Nor can the one panic happen then.
-  claim before excuses.phrase_starts_before_message() {
+  claim before unexcused.phrase_starts_before_message() {
     every lists: Meaning { not @matcher.is_right_for(lists) }
   }
 
   walk = @matcher.walk(message)
   occurrences =
-    excuses.unexcused(@matcher.automaton.chains(), walk.endings, walk.edges, walk.excuses)
+    unexcused.occurrences(@matcher.automaton.chains(), walk.endings, walk.edges, walk.excuses)
   in_message(occurrences, walk.origins)
 }
 
@@ -112,7 +112,7 @@ pub fn Screen.review(self, message: Str) -> List<Span> {
 // Stars can uncover a blocked phrase, as they make "ass" a whole word in "***ass". So the text is
 // reviewed and starred out in *rounds*, until there's nothing left to hide.
 pub fn Screen.star_out(self, message: Str) -> Text {
-  claim never panics except [excuses.phrase_starts_before_message]
+  claim never panics except [unexcused.phrase_starts_before_message]
   claim terminates
 
   // If compiling did its job, a message with no spans is never changed.
@@ -127,7 +127,7 @@ pub fn Screen.star_out(self, message: Str) -> Text {
     }
   }
 
-  claim before excuses.phrase_starts_before_message() {
+  claim before unexcused.phrase_starts_before_message() {
     every lists: Meaning { not @matcher.is_right_for(lists) }
   }
 

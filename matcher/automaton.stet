@@ -195,8 +195,8 @@ spec fn Automaton.chain_of(self, state: u32) -> u32 {
 // Sorting has tables to set up, which a few phrases aren't worth. Its time also grows with the
 // square of a repetitive phrase's length, and the trie's doesn't.
 fn outline_of(take phrases: Phrases) -> Outline {
-  lengths = phrases.lengths
-  is_worth_sorting = lengths.total > 8000 and lengths.total_of_squares <= 200 * lengths.total
+  totals = phrases.totals
+  is_worth_sorting = totals.total > 8000 and totals.total_of_squares <= 200 * totals.total
   if is_worth_sorting and prefixes.can_outline(phrases) { return prefixes.outline_of(phrases) }
   Trie(phrases).outline()
 }

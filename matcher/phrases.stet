@@ -21,17 +21,22 @@ pub data Phrases {
   // The character that each symbol stands for. Those before `first_symbol` mean nothing.
   chars: List<u32>,
 
-  lengths: Lengths,
+  totals: LengthTotals,
 }
 
 // These are of the phrases' lengths in characters.
-pub data Lengths { count: Size = 0, longest: Size = 0, total: Int = 0, total_of_squares: Int = 0 }
-
-fn Lengths.of(length: Size) -> Lengths {
-  Lengths { count: 1, longest: length, total: length, total_of_squares: length * length }
+pub data LengthTotals {
+  count: Size = 0,
+  longest: Size = 0,
+  total: Int = 0,
+  total_of_squares: Int = 0,
 }
 
-fn Lengths.add(edit self, other: Lengths) {
+fn LengthTotals.of(length: Size) -> LengthTotals {
+  LengthTotals { count: 1, longest: length, total: length, total_of_squares: length * length }
+}
+
+fn LengthTotals.add(edit self, other: LengthTotals) {
   @count += other.count
   @longest = max(@longest, other.longest)
   @total += other.total
@@ -49,7 +54,7 @@ inline fn Job.placement(self, index: Size) -> Placement {
 
 // `units` has each phrase's characters and tag. A character beyond 16 bits takes two units: its
 // high bits added to `wide_unit`, and then its low ones. Folding stops at the first blank phrase.
-type Batch { units: List<u16>, counts: List<CharCount>, lengths: Lengths, blank: Size? }
+type Batch { units: List<u16>, counts: List<CharCount>, totals: LengthTotals, blank: Size? }
 type CharCount { char: u32, count: Size }
 
 const wide_unit = 0xd800  // This is a surrogate, and so no character.
@@ -71,10 +76,10 @@ pub fn Phrases.new(
     + jobs_for(:permitted, permitted, placements.last_items(permitted.size))
   check_size(jobs, spacing, max_chars)
   batches = parallel.map(jobs, job => fold_batch(job, spacing))
-  var lengths = Lengths {}
+  var totals = LengthTotals {}
   for i, batch in batches {
     if batch.blank is some(index) { fail :blank(jobs[i].kind, jobs[i].start + index) }
-    lengths.add(batch.lengths)
+    totals.add(batch.totals)
   }
 
   chars = commonest_first(batches)
@@ -85,12 +90,12 @@ pub fn Phrases.new(
   var bounds: List<Int> = [margin]
   for i, batch in batches {
     size = batch.counts.sum(each => each.count * Int(spellings.of(each.char).size))
-    bounds.push(bounds[i] + size + 2 * batch.lengths.count + 4)
+    bounds.push(bounds[i] + size + 2 * batch.totals.count + 4)
   }
 
   var text = List.filled((bounds[batches.size] + margin).round_up(64), u8(0))
   parallel.parts(edit text, bounds, (i, edit part) => spell(batches[i].units, spellings, edit part))
-  Phrases { text, code, chars, lengths }
+  Phrases { text, code, chars, totals }
 }
 
 fn jobs_for(kind: Kind, phrases: [Str], placements: [Placement]) -> List<Job> {
@@ -127,13 +132,13 @@ fn check_size(jobs: [Job], spacing: Spacing, max_chars: Size) fails Refusal {
 
 fn fold_batch(job: Job, spacing: Spacing) -> Batch {
   var units = List<u16>(), counts = List.filled(first_symbol, u32(0)), wide_counts = Map<u32, Int>()
-  var folded = Folded { chars: [], origins: [] }, texts = List<u32>(), lengths = Lengths {}
+  var folded = Folded { chars: [], origins: [] }, texts = List<u32>(), totals = LengthTotals {}
   units.reserve(job.phrases.sum(phrase => phrase.size + 1))
   for i, phrase in job.phrases {
     size = folding.fold_onto(edit folded, 0, phrase, spacing, false)
-    if size == 0 { return Batch { units: [], counts: [], lengths, blank: i } }
+    if size == 0 { return Batch { units: [], counts: [], totals, blank: i } }
     forms.add_texts(edit texts, job.kind, job.placement(i), folded.chars[..size], length => {
-      lengths.add(Lengths.of(length))
+      totals.add(LengthTotals.of(length))
     })
 
     if texts.size >= 2048 or i == job.phrases.size - 1 {
@@ -144,7 +149,7 @@ fn fold_batch(job: Job, spacing: Spacing) -> Batch {
 
   counts[..first_symbol].fill(0)
   wide = wide_counts.map((char, count) => CharCount { char, count })
-  Batch { units, counts: in_use(counts) + wide, lengths, blank: none }
+  Batch { units, counts: in_use(counts) + wide, totals, blank: none }
 }
 
 // Counts the characters, and adds them to the units.
@@ -191,12 +196,12 @@ simd fn in_use(counts: [u32]) -> List<CharCount> {
 
 // The tags keep their own numbers, which are control characters and so are in no folded text.
 fn commonest_first(batches: [Batch]) -> List<u32> {
-  var totals = Map<u32, Int>()
+  var counts = Map<u32, Int>()
   for batch in batches {
-    for each in batch.counts { totals.get_or_insert(each.char, 0) += each.count }
+    for each in batch.counts { counts.get_or_insert(each.char, 0) += each.count }
   }
 
-  var used = totals.entry_list()
+  var used = counts.entry_list()
   used.sort_by_int(each => -each.value)
   List.filled_by(first_symbol, tag => u32(tag)) + used.map(each => each.key)
 }

@@ -24,7 +24,7 @@ test "phrases are folded and tagged, and the commonest character has the first s
   phrases = Phrases(["B a D", "💩\u{20001}"], ["Aß a", " a "], :ignored, 99)
   expect read_back(phrases) == ["bad", "💩\u{20001}", "ass a+", "assa?", "a+"]
   expect phrases.chars[code.first_symbol] == u32('a')
-  expect phrases.lengths == Lengths { count: 5, longest: 5, total: 15, total_of_squares: 55 }
+  expect phrases.totals == LengthTotals { count: 5, longest: 5, total: 15, total_of_squares: 55 }
 }
 
 test "several batches and a large alphabet read back in order" {

@@ -15,7 +15,7 @@ import ./sorting { Buckets, Gap, Sorter, no_gap }
 const longest_phrase = 1000
 
 pub fn can_outline(phrases: Phrases) -> Bool {
-  0 < phrases.lengths.longest <= longest_phrase and phrases.text.size < 1 << 32
+  0 < phrases.totals.longest <= longest_phrase and phrases.text.size < 1 << 32
 }
 
 pub fn outline_of(phrases: Phrases) -> Outline {
@@ -36,7 +36,7 @@ pub fn outline_of(phrases: Phrases) -> Outline {
     still_open = part.still_open
   }
 
-  lengths = List.filled_by(phrases.lengths.longest + 1, length => u32(length))
+  lengths = List.filled_by(phrases.totals.longest + 1, length => u32(length))
   Outline { tokens, lengths, state_count: parts.sum(part => part.state_count) }
 }
 

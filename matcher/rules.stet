@@ -3,8 +3,8 @@
 
 import ../succinct/places { Places }
 import ./automaton { Automaton, Meaning }
-import ./exceptions { ends_nothing, is_excuse, is_measured, is_walked }
-import ./excuses
+import ./excuse_lengths { ends_nothing, is_excuse, is_measured, is_walked }
+import ./unexcused
 import ./folding { Folded }
 import ./letters { bare_of, exact_of }
 import ./span { Span }
@@ -121,13 +121,13 @@ pub proof fn finds_what_needs_review(
   }
 
   claim every span: Span {
-    excuses.needs_review(automaton.chains(), endings, edges, lengths, span)
+    unexcused.needs_review(automaton.chains(), endings, edges, lengths, span)
       == needs_review(lists, letters, span)
   }
 
   chains = automaton.chains()
   prove every span: Span {
-    excuses.occurs(chains, endings, edges, span) == blocks(lists, letters, span)
+    unexcused.occurs(chains, endings, edges, span) == blocks(lists, letters, span)
   } by {
     if 0 < span.end <= letters.size {
       text = bare_of(letters)[..span.end]
@@ -142,11 +142,11 @@ pub proof fn finds_what_needs_review(
   // An excuse that has a blocked phrase in it is no longer than what was measured at its end.
   prove every span: Span {
     every excuse: Span {
-      if excuses.occurs(chains, endings, edges, span)
+      if unexcused.occurs(chains, endings, edges, span)
           and permits(lists, letters, excuse)
           and excuse.start <= span.start
           and span.end <= excuse.end {
-        excuses.is_covered(lengths, span)
+        unexcused.is_covered(lengths, span)
       }
     }
   } by {

@@ -4,7 +4,7 @@
 import ./automaton { Meaning }
 import ./chains { Chains }
 import ./characters
-import ./excuses { all_fit, phrase_starts_before_message }
+import ./unexcused { all_start_in_text, phrase_starts_before_message }
 import ./folding { is_whole }
 import ./hiding {
   are_apart, are_runs, are_runs_for, hides, hides_spans, is_clean, is_illegible, is_made_of,
@@ -96,13 +96,13 @@ fn legible_runs(matcher: Matcher, text: Str, walk: Walk) -> List<Span> {
   }
 
   spec folded = folding.fold_message(text, matcher.spacing)
-  widest = excuses.widest(matcher.automaton.chains(), walk.endings, walk.edges, walk.excuses)
+  widest = unexcused.widest(matcher.automaton.chains(), walk.endings, walk.edges, walk.excuses)
   spec found = widest
   runs = as_runs(text, widest, walk.origins)
   prove every lists: Meaning {
     every each: Span {
       if matcher.is_right_for(lists) and needs_review(lists, folded.chars, each) {
-        excuses.is_end_of(found, each)
+        unexcused.is_end_of(found, each)
       }
     }
   }
@@ -220,7 +220,8 @@ fn listed(chains: Chains, endings: [u32]) -> List<Span> {
   claim never panics except [phrase_starts_before_message]
   claim terminates
   claim before phrase_starts_before_message() {
-    not all_fit(chains, endings) or any last, chain in endings { chains.possible(chain) > last + 1 }
+    not all_start_in_text(chains, endings)
+      or any last, chain in endings { chains.possible(chain) > last + 1 }
   }
 
   claim every span in result { span.start < span.end <= endings.size }

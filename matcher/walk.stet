@@ -3,8 +3,8 @@
 
 import ../succinct/places { Places }
 import ./automaton { Automaton, Meaning }
-import ./exceptions
-import ./excuses
+import ./excuse_lengths
+import ./unexcused
 import ./folding { Folded }
 import ./letters { Spacing }
 import ./rules { comes_from, is_in_order, needs_review }
@@ -20,10 +20,10 @@ pub data Matcher { automaton: Automaton, spacing: Spacing }
 pub data Walk { origins: List<Span>, endings: List<u32>, excuses: List<u32>, edges: Places }
 
 pub inline fn Matcher.walk(self, message: Str) -> Walk {
-  claim never panics except [excuses.phrase_starts_before_message]
+  claim never panics except [unexcused.phrase_starts_before_message]
   claim terminates
   claim @is_walk_of(message, result)
-  claim before excuses.phrase_starts_before_message() {
+  claim before unexcused.phrase_starts_before_message() {
     every lists: Meaning { not @is_right_for(lists) }
   }
 
@@ -35,11 +35,11 @@ pub inline fn Matcher.walk(self, message: Str) -> Walk {
 
   // The letters aren't needed again, so their list is reused.
   var lengths = take chars
-  exceptions.measure(@automaton, endings, edges, edit lengths)
+  excuse_lengths.measure(@automaton, endings, edges, edit lengths)
   prove every lists: Meaning {
     if @is_right_for(lists) {
       every each: Span {
-        excuses.needs_review(@automaton.chains(), endings, edges, lengths, each)
+        unexcused.needs_review(@automaton.chains(), endings, edges, lengths, each)
           == needs_review(lists, letters, each)
       }
     }
@@ -85,10 +85,11 @@ pub spec fn Matcher.is_walk_of(self, text: Str, walk: Walk) -> Bool {
     and (every chain in walk.endings { chain < chains.count })
     and every lists: Meaning {
       if @is_right_for(lists) {
-        exceptions.is_walked(@automaton, lists, folded.chars, walk.endings) and every each: Span {
-          excuses.needs_review(chains, walk.endings, walk.edges, walk.excuses, each)
-            == needs_review(lists, folded.chars, each)
-        }
+        excuse_lengths.is_walked(@automaton, lists, folded.chars, walk.endings)
+          and every each: Span {
+            unexcused.needs_review(chains, walk.endings, walk.edges, walk.excuses, each)
+              == needs_review(lists, folded.chars, each)
+          }
       }
     }
 }

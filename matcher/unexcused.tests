@@ -14,7 +14,7 @@ fn kept(blocked: [(Size, Size)], permitted: [(Size, Size)]) -> List<(Size, Size)
   }
 
   finished = builder.finish(edit endings)
-  unexcused(finished, endings, Places(), excuses).map(span => (span.start, span.end))
+  occurrences(finished, endings, Places(), excuses).map(span => (span.start, span.end))
 }
 
 fn is_excused(permitted: [(Size, Size)]) -> Bool { kept([(4, 8)], permitted).is_empty() }

@@ -1,4 +1,5 @@
-// Finds the permitted phrases, which have to be in a message's exact text (letters.stet).
+// Measures the longest *excuse* that ends at each place. That's an occurrence of a permitted
+// phrase, which has to be in the message's exact text (letters.stet).
 //
 // The walk through the bare text has already shown where one is *possible*. Only those stretches
 // are read again, and none of them twice, so this takes one more walk at the very most.
@@ -6,7 +7,7 @@
 import ../succinct/places { Places }
 import ./automaton { Automaton, Meaning }
 import ./chains { Chains, empty_chain }
-import ./excuses { longest_from_edge, phrase_starts_before_message }
+import ./unexcused { longest_from_edge, phrase_starts_before_message }
 import ./lengths { empty_set }
 import ./letters {
   bare_of, exact_has_bare, exact_of, exact_of_prefix, exact_of_suffix, exact_size, exact_text,
