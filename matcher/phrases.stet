@@ -130,6 +130,10 @@ fn check_size(jobs: [Job], spacing: Spacing, max_chars: Size) fails Refusal {
   }
 }
 
+// Texts are gathered until they have this many characters. One is too short to pay for a call of
+// `keep` and its vector loops, and this many take 8 KB, so they're still in the nearest cache.
+const keep_size = 2048
+
 fn fold_batch(job: Job, spacing: Spacing) -> Batch {
   var units = List<u16>(), counts = List.filled(first_symbol, u32(0)), wide_counts = Map<u32, Int>()
   var folded = Folded { chars: [], origins: [] }, texts = List<u32>(), totals = LengthTotals {}
@@ -141,7 +145,7 @@ fn fold_batch(job: Job, spacing: Spacing) -> Batch {
       totals.add(LengthTotals.of(length))
     })
 
-    if texts.size >= 2048 or i == job.phrases.size - 1 {
+    if texts.size >= keep_size or i == job.phrases.size - 1 {
       keep(texts, edit units, edit counts, edit wide_counts)
       texts.clear()
     }

@@ -240,30 +240,50 @@ inline fn make_keys(
     for i, place in places { keys[i] = text.load_le64(place - depth - 8) }
   }
 
+  kept = string_mask(width)
+  for i, edit key in keys { key = ((up_to_zero(key) & kept) >> tie_bits) | u64(i) }
+}
+
+// The top `width` bytes, which is where a key with no tie has its string.
+inline fn string_mask(width: Width) -> u64 { ~(u64.max_value() >> (8 * width)) }
+
+// Clears every byte below the highest zero byte, since those belong to another string. It tests all
+// eight at once and has no branch, so that a loop over keys can use vectors.
+inline fn up_to_zero(bytes: u64) -> u64 {
+  // Adding 0x7f to a byte's low bits carries into its top bit, unless they're all 0. So this leaves
+  // 0x80 in each zero byte, and 0 in the others.
   low_bits: u64 = 0x7f7f_7f7f_7f7f_7f7f
-  kept = ~(u64.max_value() >> (8 * width))
-  for i, edit key in keys {
-    var ended = ~(((key & low_bits) +% low_bits) | key | low_bits)
-    ended |= ended >> 8
-    ended |= ended >> 16
-    ended |= ended >> 32
-    key = ((key & kept & ~(ended | (ended -% (ended >> 7)))) >> tie_bits) | u64(i)
-  }
+  var ended = ~(((bytes & low_bits) +% low_bits) | bytes | low_bits)
+
+  // Each 0x80 is copied to all the bytes below it, and then made 0xff.
+  ended |= ended >> 8
+  ended |= ended >> 16
+  ended |= ended >> 32
+  bytes & ~(ended | (ended -% (ended >> 7)))
 }
 
 inline fn find_gaps(keys: [u64], depth: Depth, width: Width, edit gaps: [Gap]) {
   require gaps.size == keys.size
 
-  kept = ~(u64.max_value() >> (8 * width))
+  kept = string_mask(width)
   for i in 1..keys.size {
     gaps[i] = gap_between(keys[i - 1] & kept, keys[i] & kept, depth, width)
   }
 }
 
+// Takes `width` bytes of two strings from `depth` on, with the first one highest. It works out both
+// answers as a gap's 16 bits and then picks one, so that a loop over keys can use vectors.
 inline fn gap_between(before: u64, after: u64, depth: Depth, width: Width) -> Gap {
+  // The 1 keeps the count below 64, and the mask rounds it down to whole bytes.
   same_bits = ((before ^ after) | 1).leading_zeros() & 56
-  apart = u16(2 * depth) + u16(same_bits / 4) + u16(before <<% same_bits == 0)
-  alike = no_gap.bits | u16(after <<% (8 * width - 8) != 0)
+
+  // This is `Gap.of`: twice the shared bytes, and one more if the earlier string has no others.
+  has_ended = before <<% same_bits == 0
+  apart = u16(2 * depth) + u16(same_bits / 4) + u16(has_ended)
+
+  // Unless their last byte is a zero, both strings may go on. That bit makes it `unknown_gap`.
+  may_go_on = after <<% (8 * width - 8) != 0
+  alike = no_gap.bits | u16(may_go_on)
   Gap { bits: if before == after { alike } else { apart } }
 }
 

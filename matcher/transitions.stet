@@ -307,13 +307,21 @@ simd fn build_section(
   var slots = List.filled(fit.size * slot_size, u8(0))
   for entry in entries {
     slot = slot_size * (Int(fit.shifts[entry.index]) + entry.symbol)
-    slots.store_le16(slot, entry.bits)
-    slots.store_le16(slot + 2, u16.wrap(next[entry.symbol]))
-    slots.store_le16(slot + slot_size - 2, u16.wrap(next[entry.symbol] >> (8 * slot_size - 32)))
+    store_block(edit slots, slot, slot_size, Block { bits: entry.bits, first: next[entry.symbol] })
     next[entry.symbol] += u32(entry.bits.count_ones())
   }
 
   :fitted(take fit.shifts, slots)
+}
+
+// A count takes three bytes or four, and one store of four could spoil the next slot. So its lowest
+// two bytes and its highest two are stored apart, which suits either size with no branch. If there
+// are three, both stores write the middle one.
+inline fn store_block(edit slots: [u8], slot: Size, slot_size: SlotSize, block: Block) {
+  count_bits = 8 * (slot_size - 2)
+  slots.store_le16(slot, block.bits)
+  slots.store_le16(slot + 2, u16.wrap(block.first))
+  slots.store_le16(slot + slot_size - 2, u16.wrap(block.first >> (count_bits - 16)))
 }
 
 // Returns the section's blocks, and where those of each 16 states begin and end.
@@ -322,6 +330,8 @@ fn list_blocks(tokens: [u32], symbol_end: Size) -> (List<Entry>, List<u32>) {
   var bits_of = List.filled(symbol_end, u16(0)), seen = List.filled(symbol_end + 1, u32(0))
   var at: Size = 0
   while at < tokens.size {
+    // The top half of `state_bit` has the current state's bit in its block. It starts just below
+    // there and moves up as each state opens, so the 17th shifts it out, and nothing has to count.
     var seen_count: Size = 0, state_bit = u32(1) << 15
     bits_of[0] = 1  // So tokens that aren't transitions are never seen.
     while at < tokens.size {
@@ -329,6 +339,9 @@ fn list_blocks(tokens: [u32], symbol_end: Size) -> (List<Entry>, List<u32>) {
       state_bit <<%= Int(token.opens())
       if state_bit == 0 { break }
       symbol = token.symbol()
+
+      // Every symbol is written, and only a new one is counted, since a branch would often be
+      // guessed wrong.
       seen[seen_count] = symbol
       seen_count += Int(bits_of[symbol] == 0)
       bits_of[symbol] |= u16(state_bit >> 16)
