@@ -101,9 +101,11 @@ pub inline fn fold_onto(
   var at: Size = 0, size = first, flag = u32(0)  // The flag is for the next letter.
   while at < bytes.size {
     invariant text.is_boundary(at) and first <= size and out.has_room(size, wants_origins)
-    invariant if wants_origins { are_origins(text, out.origins, first, size, at) }
     invariant are_letters(out.chars, first, size, spacing) and is_flag(flag, spacing)
     invariant at == 0 or not attaches_at(text, at)
+
+    // Each origin so far is whole, and starts before the text that's left.
+    invariant if wants_origins { are_origins(text, out.origins, first, size, at) }
     decreases bytes.size - at
 
     // The last character that was kept, or else the first of this run.
@@ -371,8 +373,6 @@ inline fn read_char(text: Str, at: Size) -> (Shortcut, Size) {
 
   bytes = text.bytes
   proof utf8_chars_cut(bytes, at)
-  proof utf8_rest(bytes[at..])
-  prove utf8_whole(bytes, at) and text.is_boundary(at + utf8_width(bytes[at]))
   lead = u32(bytes[at])
   if lead < 0x80 { return (Shortcut.of(lead), at + 1) }
   two = ((lead & 0x1f) << 6) | (bytes[at + 1] & 0x3f)
